@@ -1,0 +1,13 @@
+// The tables.
+import server/db
+
+pub type Migrations {}
+
+// At startup the server runs any of these that it hasn't run before. To change a table, add a step
+// at the end, and never edit one that has run.
+pub Migrations is db.Schema {
+  steps = [
+    db.app_id("1c4f44761cbb39d0"),
+    db.step("create_work", "create table work (key text primary key, title text not null)"),
+  ]
+}
