@@ -30,3 +30,15 @@ Works is tables.Shared { name = "work" }
 
 pub fn works() -> sql.Rows<Works> { Works.rows().read_only() }
 pub fn works_to_edit(_: Cataloger) -> Editable<Works> { Works.rows() }
+
+pub type Texts {}
+Texts is tables.Shared { name = "work_text" }
+
+pub fn texts() -> sql.Rows<Texts> { Texts.rows().read_only() }
+pub fn texts_to_edit(_: Cataloger) -> Editable<Texts> { Texts.rows() }
+
+pub type Editions {}
+Editions is tables.Shared { name = "edition" }
+
+pub fn editions() -> sql.Rows<Editions> { Editions.rows().read_only() }
+pub fn editions_to_edit(_: Cataloger) -> Editable<Editions> { Editions.rows() }

@@ -1,16 +1,39 @@
-// The routes for the things that volumes and searches name.
+// The routes for the things that volumes and searches name: works such as Exodus, texts such as
+// Rashi's commentary, and editions. Each is just a key and a title.
+import error
 import json { Json }
 import sql { Row }
-import server/db { Tx }
-import server/http
+import server/db { Page, Tx }
+import server/http { Anyone }
+import server/owned
 import server/verbs { Verbs }
 import ./access { Cataloger }
 import ./names { Slug, Title }
 
-pub fn add_routes(edit router: http.Router<Text>) { router.change("PUT /works/:key", put_work) }
+pub fn add_routes(edit router: http.Router<Text>) {
+  router.read("GET /works", list_works)
+  router.change("PUT /works/:key", put_work)
+  router.change("DELETE /works/:key", delete_work)
+  router.read("GET /texts", list_texts)
+  router.change("PUT /texts/:key", put_text)
+  router.change("DELETE /texts/:key", delete_text)
+  router.read("GET /editions", list_editions)
+  router.change("PUT /editions/:key", put_edition)
+  router.change("DELETE /editions/:key", delete_edition)
+}
+
+// The key of the text that is a work itself. A migration adds it.
+pub const original: Str = "original"
+
+// Reads a list's `after` and `limit` from the query string.
+pub type Paging = owned.Wanted<200>
 
 data Titled is Json { title: Title }
 data Entry is Json, Row { key: Text, title: Text }
+
+fn list_works(_: Anyone, paging: Paging) -> Page<Entry> {
+  db.page<Entry>(access.works(), "key", paging.page())
+}
 
 fn put_work(cataloger: Cataloger, edit tx: Tx, key: Slug, given: Titled) -> Entry {
   tx.execute("""
@@ -18,4 +41,44 @@ fn put_work(cataloger: Cataloger, edit tx: Tx, key: Slug, given: Titled) -> Entr
     on conflict (key) do update set title = excluded.title
     """)
   Entry { key, title: given.title }
+}
+
+fn delete_work(cataloger: Cataloger, edit tx: Tx, key: Slug) {
+  tx.must_change("delete from {access.works_to_edit(cataloger)} where key = {key}")
+}
+
+fn list_texts(_: Anyone, paging: Paging) -> Page<Entry> {
+  db.page<Entry>(access.texts(), "key", paging.page())
+}
+
+fn put_text(cataloger: Cataloger, edit tx: Tx, key: Slug, given: Titled) -> Entry {
+  tx.execute("""
+    insert into {access.texts_to_edit(cataloger)} (key, title) values ({key}, {given.title})
+    on conflict (key) do update set title = excluded.title
+    """)
+  Entry { key, title: given.title }
+}
+
+fn delete_text(cataloger: Cataloger, edit tx: Tx, key: Slug) {
+  if key == original {
+    fail error.conflict("every search needs the original", code: "in_use")
+  }
+
+  tx.must_change("delete from {access.texts_to_edit(cataloger)} where key = {key}")
+}
+
+fn list_editions(_: Anyone, paging: Paging) -> Page<Entry> {
+  db.page<Entry>(access.editions(), "key", paging.page())
+}
+
+fn put_edition(cataloger: Cataloger, edit tx: Tx, key: Slug, given: Titled) -> Entry {
+  tx.execute("""
+    insert into {access.editions_to_edit(cataloger)} (key, title) values ({key}, {given.title})
+    on conflict (key) do update set title = excluded.title
+    """)
+  Entry { key, title: given.title }
+}
+
+fn delete_edition(cataloger: Cataloger, edit tx: Tx, key: Slug) {
+  tx.must_change("delete from {access.editions_to_edit(cataloger)} where key = {key}")
 }

@@ -9,5 +9,13 @@ pub Migrations is db.Schema {
   steps = [
     db.app_id("1c4f44761cbb39d0"),
     db.step("create_work", "create table work (key text primary key, title text not null)"),
+    db.step(
+      "create_work_text",
+      """
+        create table work_text (key text primary key, title text not null);
+        insert into work_text (key, title) values ('original', 'Original text')
+        """,
+    ),
+    db.step("create_edition", "create table edition (key text primary key, title text not null)"),
   ]
 }

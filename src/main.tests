@@ -30,3 +30,25 @@ test "a work is recorded under its key, and can be given another title" {
     expect test_db.rows("select title from work").size == 1
   })
 }
+
+test "anyone can list the works, texts and editions, but only a cataloger can remove one" {
+  with_server(() => {
+    for kind in ["works", "texts", "editions"] {
+      for key in ["b", "a"] { _ = admin().put("/{kind}/{key}", `{"title":"Some title"}`) }
+      first = anonymous().get("/{kind}?limit=1")
+      expect first.text_at("items.0.key") == "a"
+      expect anonymous().get("/{kind}?after={first.text_at("next")}").text_at("items.0.key") == "b"
+      expect anonymous().delete("/{kind}/a").status() == 401
+      expect admin().delete("/{kind}/a").status() == 204
+      expect admin().delete("/{kind}/a").status() == 404
+      expect anonymous().get("/{kind}").text_at("items.0.key") == "b"
+    }
+  })
+}
+
+test "the original is always among the texts" {
+  with_server(() => {
+    expect admin().delete("/texts/original").status() == 409
+    expect anonymous().get("/texts").text_at("items.0.key") == "original"
+  })
+}
