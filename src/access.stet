@@ -2,9 +2,9 @@
 // functions. Anyone may read the catalog, but it takes a cataloger to get rows that can be changed.
 
 import keys
-import sql
+import sql { Row }
 import server/auth
-import server/http { SignedIn }
+import server/http { SignedIn, Staff }
 import server/tables
 
 // ## Callers
@@ -12,18 +12,38 @@ import server/tables
 // Only those who keep the catalog sign in.
 pub type Cataloger = SignedIn<Text>
 
-// The admin's token is a setting.
+// The admin is a cataloger who also hands out the others' tokens.
+pub type Admin = Staff<Text>
+
+// In order of rank, since the library knows a role by its number.
+pub type Role = cataloger | admin
+
+data TokenOwner is Row { key: Text }
+
+// The admin's token is a setting. Every other is stored, as its hash.
 pub fn sign_in(request: http.SignInRequest, admin_token: keys.Key) -> auth.SignIn<Text> {
   proof = auth.verify_key("ADMIN_TOKEN", request.bearer(), admin_token) catch e {
     return auth.key_unavailable(e)
   }
 
-  auth.by_proof_lookup(proof, _ => :found("admin", 0))
+  if proof is not none {
+    return auth.by_proof_lookup(proof, _ => :found("admin", Int(Role.admin)))
+  }
+
+  auth.by_hash(request.bearer(), hash => {
+    owner = Catalogers.whole().find_by_token<TokenOwner>("token_hash", hash) else return :unknown
+    :found("cataloger:{owner.key}", Int(Role.cataloger))
+  })
 }
 
 // ## Tables
 
 pub type Editable<T> = sql.Writable<T, sql.Everyone>
+
+pub type Catalogers {}
+Catalogers is tables.Shared { name = "cataloger" }
+
+pub fn catalogers_to_edit(_: Admin) -> Editable<Catalogers> { Catalogers.rows() }
 
 pub type Works {}
 Works is tables.Shared { name = "work" }

@@ -17,5 +17,9 @@ pub Migrations is db.Schema {
         """,
     ),
     db.step("create_edition", "create table edition (key text primary key, title text not null)"),
+    db.step(
+      "create_cataloger",
+      "create table cataloger (key text primary key, token_hash bytea not null unique)",
+    ),
   ]
 }

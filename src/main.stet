@@ -8,14 +8,16 @@ import system
 import server/config
 import server/db { Db }
 import server/http
-import ./access
+import ./access { Role }
 import ./catalog
+import ./catalogers
 import ./database
 
 fn add_routes(edit router: http.Router<Text>) {
   // A cataloger names each record, so any write can simply be sent again.
   router.ignore_idempotency_keys()
 
+  catalogers.add_routes(edit router)
   catalog.add_routes(edit router)
   router.health("/healthz", () => true)
 }
@@ -30,7 +32,7 @@ fn main() {
     fail config.invalid("ADMIN_TOKEN", "it's under 16 bytes, so it could be guessed")
   }
 
-  http_config = http.Config { max_body: 65_536 }
+  http_config = http.Config { max_body: 65_536, staff_role: Int(Role.admin) }
 
   // Check the settings first, since a migration can't be undone.
   http_config.validate(host)

@@ -20,6 +20,27 @@ fn with_token(name: Str, token: Str) -> TestClient {
 
 fn admin() -> TestClient { with_token("admin", admin_token) }
 
+fn add_cataloger(name: Str) -> TestClient {
+  with_token(name, admin().post("/catalogers/{name}/token", "").text_at("token"))
+}
+
+test "only the admin hands out tokens, and a replaced or withdrawn one stops working" {
+  with_server(() => {
+    body = `{"title":"Exodus"}`
+    first = add_cataloger("miriam")
+    expect first.put("/works/exodus", body).status() == 200
+    expect first.post("/catalogers/dan/token", "").status() == 403
+    expect first.delete("/catalogers/miriam").status() == 403
+    expect add_cataloger("admin").post("/catalogers/dan/token", "").status() == 403
+
+    second = add_cataloger("miriam")
+    expect first.put("/works/exodus", body).status() == 401
+    expect second.put("/works/exodus", body).status() == 200
+    expect admin().delete("/catalogers/miriam").status() == 204
+    expect second.put("/works/exodus", body).status() == 401
+  })
+}
+
 test "a work is recorded under its key, and can be given another title" {
   with_server(() => {
     expect anonymous().put("/works/exodus", `{"title":"Exodus"}`).status() == 401
