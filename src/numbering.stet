@@ -1,0 +1,157 @@
+// How an edition's chapters and verses map to a work's common sequence, whose positions are
+// numbered from 1. It's the only way from one edition's citations to another's.
+import json { Json }
+import ./citation { Citation, Ref, Span, VerseRange }
+
+// One line of a map, within one chapter. It's one of these:
+// - As many verses as positions, which pair up in order.
+// - One verse that takes in several positions.
+// - Several verses that divide one position among them.
+// - Verses with no positions, which have no counterpart in the common sequence.
+pub data Run { verses: VerseRange, positions: Span? = none }
+  where verses.first.chapter == verses.last.chapter, "must stay within one chapter",
+    pairs_up(verses, positions), "must have as many verses as positions, or just one of either"
+
+pub Run is Json
+
+fn pairs_up(verses: VerseRange, positions: Span?) -> Bool {
+  span = positions else return true
+  count = verses.last.verse - verses.first.verse + 1
+  count == span.size() or count == 1 or span.size() == 1
+}
+
+pub fn Run.verse_count(self) -> Int { @verses.last.verse - @verses.first.verse + 1 }
+
+// Whether the run says that the verse `at` has some or all of the words at `position`.
+pub spec fn Run.maps(self, at: Ref, position: Int) -> Bool {
+  span = @positions else return false
+  @verses.has(at)
+    and span.has(position)
+    and (@verse_count() != span.size() or position - span.first == at.verse - @verses.first.verse)
+}
+
+// One of an edition's verses, and where it is in the common sequence.
+pub data Verse { at: Ref, positions: Span? }
+
+pub fn Verse.touches(self, position: Int) -> Bool {
+  @positions is some(span) and span.has(position)
+}
+
+// Whether this is one of the run's verses, at just the positions that the run gives it.
+pub spec fn Run.gives(self, verse: Verse) -> Bool {
+  @verses.has(verse.at)
+    and every position: Int { verse.touches(position) == @maps(verse.at, position) }
+}
+
+fn Run.verse(self, offset: Int) -> Verse {
+  require 0 <= offset < @verse_count()
+  claim @gives(result) and result.at.verse == @verses.first.verse + offset
+
+  at = Ref { chapter: @verses.first.chapter, verse: @verses.first.verse + offset }
+  if @positions is some(span) and span.size() == @verse_count() {
+    return Verse { at, positions: Span { first: span.first + offset, last: span.first + offset } }
+  }
+
+  Verse { at, positions: @positions }
+}
+
+// The verses of a map, or of some of its runs, in the edition's order.
+pub type Numbering { pub readonly verses: List<Verse> }
+  claim every i in 0..@verses.size {
+    every j in i..@verses.size { @verses[i].at <= @verses[j].at }
+  }
+
+pub fn Numbering.of(runs: [Run]) -> Numbering {
+  // No verse is made up or moved, and none is left out.
+  claim every verse in result.verses {
+    any run in runs { run.gives(verse) }
+  }
+
+  claim every run in runs {
+    every at: Ref {
+      if run.verses.has(at) {
+        any verse in result.verses { verse.at == at }
+      }
+    }
+  }
+
+  var verses = List<Verse>()
+  for run in runs {
+    for offset in 0..run.verse_count() { verses.push(run.verse(offset)) }
+  }
+
+  verses.sort_by(verse => verse.at)
+  Numbering { verses }
+}
+
+// Returns where the range's verses begin in `verses`, and where those after it begin.
+pub fn Numbering.locate(self, range: VerseRange) -> (Int, Int) {
+  claim 0 <= result.0 <= result.1 <= @verses.size
+  claim every i in 0..@verses.size { (result.0 <= i < result.1) == range.has(@verses[i].at) }
+
+  (
+    @verses.partition_point(verse => verse.at < range.first),
+    @verses.partition_point(verse => verse.at <= range.last),
+  )
+}
+
+spec fn cites(citation: Citation, at: Ref) -> Bool {
+  match citation {
+    :chapters(chapters) => chapters.has(at.chapter)
+    :verses(range) => range.has(at)
+  }
+}
+
+// Returns the verses that a citation means, or none if either of its ends isn't in the map.
+pub fn Numbering.cited(self, citation: Citation) -> [Verse]? {
+  claim if result is some(passage) {
+    passage.size > 0
+      and every verse in passage { cites(citation, verse.at) and @verses.has(verse) }
+      and every verse in @verses {
+        if cites(citation, verse.at) { passage.has(verse) }
+      }
+  }
+
+  (from, to) = match citation {
+    :chapters(chapters) => (
+      @verses.partition_point(verse => verse.at.chapter < chapters.first),
+      @verses.partition_point(verse => verse.at.chapter <= chapters.last),
+    )
+    :verses(range) => @locate(range)
+  }
+
+  if from >= to { return none }
+  (first, last) = (@verses[from].at, @verses[to - 1].at)
+  has_both_ends = match citation {
+    :chapters(chapters) => first.chapter == chapters.first and last.chapter == chapters.last
+    :verses(range) => first == range.first and last == range.last
+  }
+
+  if has_both_ends { @verses[from..to] } else { none }
+}
+
+// Returns the range from the first of these verses to the last.
+pub fn range_of(verses: [Verse]) -> VerseRange {
+  require not verses.is_empty()
+
+  VerseRange { first: verses[0].at, last: verses[verses.size - 1].at }
+}
+
+// Returns the index of the first run that doesn't begin where the one before it left off. A map may
+// have no such gap, since a citation that spanned it would lose verses without anyone being told.
+pub fn find_gap(runs: [Run]) -> Int? {
+  for i, run in runs {
+    start = run.verses.first
+    follows = if i == 0 {
+      start.verse <= 1
+    } else {
+      end = runs[i - 1].verses.last
+      (start.chapter == end.chapter and start.verse == end.verse + 1)
+        or (start.chapter == end.chapter + 1 and start.verse <= 1)
+    }
+
+    if not follows { return i }
+  }
+
+  none
+}
