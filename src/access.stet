@@ -62,3 +62,14 @@ Editions is tables.Shared { name = "edition" }
 
 pub fn editions() -> sql.Rows<Editions> { Editions.rows().read_only() }
 pub fn editions_to_edit(_: Cataloger) -> Editable<Editions> { Editions.rows() }
+
+pub type Numberings {}
+Numberings is tables.Shared { name = "numbering" }
+
+pub fn numberings_to_edit(_: Cataloger) -> Editable<Numberings> { Numberings.rows() }
+
+pub type Runs {}
+Runs is tables.Shared { name = "run" }
+
+pub fn runs() -> sql.Rows<Runs> { Runs.rows().read_only() }
+pub fn runs_to_edit(_: Cataloger) -> Editable<Runs> { Runs.rows() }

@@ -31,6 +31,10 @@ pub type Paging = owned.Wanted<200>
 data Titled is Json { title: Title }
 data Entry is Json, Row { key: Text, title: Text }
 
+pub fn has_work(edit tx: Tx, key: Str) -> Bool {
+  tx.one<Text>("select key from {access.works()} where key = {key}") is not none
+}
+
 fn list_works(_: Anyone, paging: Paging) -> Page<Entry> {
   db.page<Entry>(access.works(), "key", paging.page())
 }
@@ -65,6 +69,10 @@ fn delete_text(cataloger: Cataloger, edit tx: Tx, key: Slug) {
   }
 
   tx.must_change("delete from {access.texts_to_edit(cataloger)} where key = {key}")
+}
+
+pub fn has_edition(edit tx: Tx, key: Str) -> Bool {
+  tx.one<Text>("select key from {access.editions()} where key = {key}") is not none
 }
 
 fn list_editions(_: Anyone, paging: Paging) -> Page<Entry> {

@@ -21,5 +21,26 @@ pub Migrations is db.Schema {
       "create_cataloger",
       "create table cataloger (key text primary key, token_hash bytea not null unique)",
     ),
+    db.step(
+      "create_numbering",
+      """
+        create table numbering (
+          work text not null references work,
+          edition text not null references edition,
+          primary key (work, edition));
+        create index numbering_by_edition on numbering (edition);
+        create table run (
+          work text not null,
+          edition text not null,
+          chapter integer not null,
+          first_verse integer not null,
+          last_verse integer not null check (first_verse <= last_verse),
+          first_position integer,
+          last_position integer check (first_position <= last_position),
+          check ((first_position is null) = (last_position is null)),
+          primary key (work, edition, chapter, first_verse),
+          foreign key (work, edition) references numbering on delete cascade)
+        """,
+    ),
   ]
 }

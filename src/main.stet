@@ -12,6 +12,7 @@ import ./access { Role }
 import ./catalog
 import ./catalogers
 import ./database
+import ./numberings
 
 fn add_routes(edit router: http.Router<Text>) {
   // A cataloger names each record, so any write can simply be sent again.
@@ -19,6 +20,7 @@ fn add_routes(edit router: http.Router<Text>) {
 
   catalogers.add_routes(edit router)
   catalog.add_routes(edit router)
+  numberings.add_routes(edit router)
   router.health("/healthz", () => true)
 }
 

@@ -1,8 +1,10 @@
 // These tests run the real server beside an empty database, on a simulated network and clock.
+import json
 import keys { FakeKeys }
 import server/db { Schema }
-import server/scenarios { TestClient, anonymous, as_user }
+import server/scenarios { Reply, TestClient, anonymous, as_user }
 import server/test_db
+import ./samples
 
 with scenarios
 
@@ -71,5 +73,52 @@ test "the original is always among the texts" {
   with_server(() => {
     expect admin().delete("/texts/original").status() == 409
     expect anonymous().get("/texts").text_at("items.0.key") == "original"
+  })
+}
+
+// ## Numbering maps
+
+// Adds works, texts or editions, each by a path such as "works/exodus".
+fn add_entries(paths: Str) {
+  for path in paths.words() {
+    expect admin().put("/{path}", `{"title":"A title"}`).status() == 200
+  }
+}
+
+fn map_body(runs: Str) -> Text { json.object().put("runs", samples.runs_of(runs)).finish() }
+
+fn put_map(edition: Str, work: Str, runs: Str) -> Reply {
+  admin().put("/editions/{edition}/numberings/{work}", map_body(runs))
+}
+
+test "a map reads back as it was recorded, and a new one replaces all of it" {
+  with_server(() => {
+    add_entries("works/psalms editions/kjv")
+    path = "/editions/kjv/numberings/psalms"
+    expect anonymous().get(path).status() == 404
+    for runs in ["1:1-6=1-6 2:0=7-8 2:1-2=9 2:3", "1:1-5=2-6"] {
+      expect put_map("kjv", "psalms", runs).status() == 204
+      expect anonymous().get(path).body == map_body(runs)
+    }
+
+    expect admin().delete("/works/psalms").status() == 409
+    expect admin().delete("/editions/kjv").status() == 409
+    expect admin().delete(path).status() == 204
+    expect anonymous().get(path).status() == 404
+  })
+}
+
+test "a faulty map is refused, and the recorded one stays" {
+  with_server(() => {
+    add_entries("works/psalms editions/kjv")
+    path = "/editions/kjv/numberings/psalms"
+    _ = put_map("kjv", "psalms", "1:1-6=1-6")
+    expect put_map("kjv", "psalms", "1:1-2=1-2 1:4=4").text_at("field") == "runs[1].verses"
+    expect put_map("kjv", "psalms", "1:1=1-50000 1:2=1-50000 1:3").text_at("code") == "too_large"
+    expect put_map("kjv", "psalms", "").status() == 400
+    expect admin().put(path, `{"runs":[{"verses":"1:1-3","positions":"1-4"}]}`).status() == 400
+    expect put_map("kjv", "job", "1:1=1").status() == 404
+    expect put_map("jps", "psalms", "1:1=1").status() == 404
+    expect anonymous().get(path).body == map_body("1:1-6=1-6")
   })
 }

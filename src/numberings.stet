@@ -1,0 +1,105 @@
+// The routes for the map of an edition's numbering of a work, and the rows that keep it.
+import error
+import json { Json }
+import sql { Row }
+import server/db { Tx }
+import server/http { Anyone }
+import server/verbs { Verbs }
+import ./access { Cataloger }
+import ./catalog
+import ./citation { Chapter, Ref, Span, VerseNumber, VerseRange }
+import ./names { Slug }
+import ./numbering { Run }
+
+pub fn add_routes(edit router: http.Router<Text>) {
+  router.query("GET /editions/:edition/numberings/:work", show_numbering)
+  router.change("DELETE /editions/:edition/numberings/:work", delete_numbering)
+  router.with(http.Options { max_body: 2_000_000, cpu: 2s }, group => {
+    group.change("PUT /editions/:edition/numberings/:work", put_numbering)
+  })
+}
+
+// A search expands each run, so this bounds its work. A verse counts once for each of its
+// positions.
+const max_map_size = 100_000
+
+type Runs = List<Run> where 1 <= it.size <= 20_000, "must have 1 to 20,000 runs"
+data NumberingMap is Json { runs: Runs }
+
+data RunRow is Row {
+  edition: Text,
+  work: Text,
+  chapter: Chapter,
+  first_verse: VerseNumber,
+  last_verse: VerseNumber,
+  first_position: Int?,
+  last_position: Int?,
+}
+
+fn RunRow.of(edition: Str, work: Str, run: Run) -> RunRow {
+  RunRow {
+    edition,
+    work,
+    chapter: run.verses.first.chapter,
+    first_verse: run.verses.first.verse,
+    last_verse: run.verses.last.verse,
+    first_position: run.positions?.first,
+    last_position: run.positions?.last,
+  }
+}
+
+fn RunRow.run(self) -> Run {
+  verses = VerseRange {
+    first: Ref { chapter: @chapter, verse: @first_verse },
+    last: Ref { chapter: @chapter, verse: @last_verse },
+  }
+
+  (some(first), some(last)) = (@first_position, @last_position) else return Run { verses }
+  Run { verses, positions: Span { first, last } }
+}
+
+// Returns a map's runs in order, or none if it hasn't been recorded.
+pub fn find_runs(edit tx: Tx, edition: Str, work: Str) -> List<Run>? {
+  rows = tx.all<RunRow>("""
+    select * from {access.runs()} where work = {work} and edition = {edition}
+    order by chapter, first_verse
+    """)
+  if rows.is_empty() { none } else { rows.map(row => row.run()) }
+}
+
+fn show_numbering(_: Anyone, edit tx: Tx, edition: Slug, work: Slug) -> NumberingMap {
+  NumberingMap { runs: error.found(find_runs(edit tx, edition, work)) }
+}
+
+// Records the map, or replaces all of it.
+fn put_numbering(cataloger: Cataloger, edit tx: Tx, edition: Slug, work: Slug, map: NumberingMap) {
+  if not catalog.has_edition(edit tx, edition) { fail error.not_found("there's no such edition") }
+  if not catalog.has_work(edit tx, work) { fail error.not_found("there's no such work") }
+  check_runs(map.runs)
+
+  tx.execute("""
+    insert into {access.numberings_to_edit(cataloger)} (work, edition) values ({work}, {edition})
+    on conflict do nothing
+    """)
+  runs = access.runs_to_edit(cataloger)
+  tx.execute("delete from {runs} where work = {work} and edition = {edition}")
+  _ = tx.insert_all(runs, map.runs.map(run => RunRow.of(edition, work, run)))
+}
+
+fn check_runs(runs: [Run]) {
+  if numbering.find_gap(runs) is some(i) {
+    reason = error.bad_request("must follow the run before it, or begin a chapter", code: "gap")
+    fail error.with_field(reason, "runs[{i}].verses")
+  }
+
+  size = runs.sum(run => max(run.verse_count(), run.positions?.size() else 0))
+  if size > max_map_size {
+    fail error.bad_request("a map may have up to {max_map_size} verses", code: "too_large")
+  }
+}
+
+fn delete_numbering(cataloger: Cataloger, edit tx: Tx, edition: Slug, work: Slug) {
+  tx.must_change(
+    "delete from {access.numberings_to_edit(cataloger)} where work = {work} and edition = {edition}"
+  )
+}
