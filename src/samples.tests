@@ -1,5 +1,7 @@
 // Short ways for tests to write the core's values.
+import bitset { BitSet }
 import ./citation { Citation, Span, VerseRange }
+import ./holdings { Holding, Stretch }
 import ./numbering { Numbering, Run, Verse }
 
 pub fn span(text: Str) -> Span { Span.read(text) else panic("not a span") }
@@ -15,3 +17,19 @@ pub fn runs_of(text: Str) -> List<Run> {
 }
 
 pub fn numbering_of(text: Str) -> Numbering { Numbering.of(runs_of(text)) }
+
+// Reads stretches such as "rashi/1:1-5/10-11", each of which is a text, its verses and its pages.
+pub fn stretches_of(text: Str) -> List<Stretch> {
+  text.words().map(word => {
+    [key, verses, pages] = word.split('/').list() else panic("not a stretch")
+    Stretch { text: key, verses: range(verses), pages: span(pages) }
+  })
+}
+
+pub fn holding_of(map: Str, stretches: Str, missing_pages: [Size] = []) -> Holding {
+  Holding {
+    numbering: Frozen.of(numbering_of(map)),
+    stretches: stretches_of(stretches),
+    missing_pages: BitSet.of(missing_pages),
+  }
+}

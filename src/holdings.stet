@@ -1,0 +1,97 @@
+// Which positions of a work's common sequence can be read in a volume.
+import bitset { BitSet }
+import ./citation { Ref, Span, VerseRange }
+import ./numbering { Numbering }
+
+// Some verses of one text, in the volume's own numbering, and the pages that they're printed on.
+pub data Stretch { text: Text, verses: VerseRange, pages: Span }
+
+// What a volume has of one work. `numbering` is its edition's. For a question about a position, it
+// needs every verse that touches that position, and may leave out the rest.
+pub data Holding { numbering: Frozen<Numbering>, stretches: List<Stretch>, missing_pages: BitSet }
+
+spec fn Stretch.lists(self, text: Str, at: Ref) -> Bool { @text == text and @verses.has(at) }
+
+spec fn lacks_a_page(pages: Span, missing_pages: BitSet) -> Bool {
+  any page in pages.first..=pages.last { missing_pages.has(page) }
+}
+
+// A stretch doesn't say which of its pages a verse is on, so any missing page spoils all of it. A
+// verse that runs on from one stretch into another needs both.
+pub spec fn Holding.can_read(self, text: Str, at: Ref) -> Bool {
+  (any stretch in @stretches { stretch.lists(text, at) }) and every stretch in @stretches {
+    if stretch.lists(text, at) { not lacks_a_page(stretch.pages, @missing_pages) }
+  }
+}
+
+// If the edition divides a position among several verses, it takes all of them.
+pub spec fn Holding.holds(self, text: Str, position: Int) -> Bool {
+  (any verse in @numbering.verses { verse.touches(position) })
+    and every verse in @numbering.verses {
+      if verse.touches(position) { @can_read(text, verse.at) }
+    }
+}
+
+pub fn is_damaged(pages: Span, missing_pages: BitSet) -> Bool {
+  claim result == lacks_a_page(pages, missing_pages)
+
+  missing_pages.first_from(pages.first) is some(page) and page <= pages.last
+}
+
+// Adds the numbers from `from` up to but not including `to`. BitSet.add_range makes no claims.
+pub fn add_between(edit set: BitSet, from: Size, to: Size) {
+  claim every n: Int { set.has(n) == ((old set).has(n) or from <= n < to) }
+
+  for number in from..to { set.add(number) }
+}
+
+// Returns the indexes, in the numbering, of the verses that can be read.
+fn Holding.readable_verses(self, text: Str) -> BitSet {
+  claim every i, verse in @numbering.verses { result.has(i) == @can_read(text, verse.at) }
+
+  var listed = BitSet(), damaged = BitSet()
+  for done, stretch in @stretches {
+    invariant every i, verse in @numbering.verses {
+      listed.has(i) == any earlier in @stretches[..done] { earlier.lists(text, verse.at) }
+    }
+
+    invariant every i, verse in @numbering.verses {
+      damaged.has(i) == any earlier in @stretches[..done] {
+        earlier.lists(text, verse.at) and lacks_a_page(earlier.pages, @missing_pages)
+      }
+    }
+
+    if stretch.text != text { continue }
+    (from, to) = @numbering.locate(stretch.verses)
+    add_between(edit listed, from, to)
+    if is_damaged(stretch.pages, @missing_pages) { add_between(edit damaged, from, to) }
+  }
+
+  listed.remove_all(damaged)
+  listed
+}
+
+pub fn Holding.positions(self, text: Str) -> BitSet {
+  claim every position: Int { result.has(position) == @holds(text, position) }
+
+  readable = @readable_verses(text)
+  var found = BitSet(), incomplete = BitSet()
+  for i, verse in @numbering.verses {
+    invariant every position: Int {
+      found.has(position) == any j in 0..i { @numbering.verses[j].touches(position) }
+    }
+
+    invariant every position: Int {
+      incomplete.has(position) == any j in 0..i {
+        @numbering.verses[j].touches(position) and not readable.has(j)
+      }
+    }
+
+    span = verse.positions else continue
+    add_between(edit found, span.first, span.last + 1)
+    if not readable.has(i) { add_between(edit incomplete, span.first, span.last + 1) }
+  }
+
+  found.remove_all(incomplete)
+  found
+}
