@@ -73,3 +73,15 @@ Runs is tables.Shared { name = "run" }
 
 pub fn runs() -> sql.Rows<Runs> { Runs.rows().read_only() }
 pub fn runs_to_edit(_: Cataloger) -> Editable<Runs> { Runs.rows() }
+
+pub type Volumes {}
+Volumes is tables.Shared { name = "volume" }
+
+pub fn volumes() -> sql.Rows<Volumes> { Volumes.rows().read_only() }
+pub fn volumes_to_edit(_: Cataloger) -> Editable<Volumes> { Volumes.rows() }
+
+pub type Stretches {}
+Stretches is tables.Shared { name = "stretch" }
+
+pub fn stretches() -> sql.Rows<Stretches> { Stretches.rows().read_only() }
+pub fn stretches_to_edit(_: Cataloger) -> Editable<Stretches> { Stretches.rows() }

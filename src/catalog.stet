@@ -31,6 +31,15 @@ pub type Paging = owned.Wanted<200>
 data Titled is Json { title: Title }
 data Entry is Json, Row { key: Text, title: Text }
 
+// Returns the error for an input that's well formed, but names something that the catalog lacks.
+pub fn unknown(field: Str, take reason: error.Sentence, code: error.Sentence) -> error.Error {
+  error.with_field(error.new(422, reason, code), field)
+}
+
+pub fn unknown_text(field: Str) -> error.Error {
+  unknown(field, "isn't a text in the catalog", "unknown_text")
+}
+
 pub fn has_work(edit tx: Tx, key: Str) -> Bool {
   tx.one<Text>("select key from {access.works()} where key = {key}") is not none
 }
@@ -49,6 +58,11 @@ fn put_work(cataloger: Cataloger, edit tx: Tx, key: Slug, given: Titled) -> Entr
 
 fn delete_work(cataloger: Cataloger, edit tx: Tx, key: Slug) {
   tx.must_change("delete from {access.works_to_edit(cataloger)} where key = {key}")
+}
+
+// Returns those of these keys that are in the catalog.
+pub fn known_texts(edit tx: Tx, keys: [Slug]) -> Set<Text> {
+  Set.of(tx.all<Text>("select key from {access.texts()} where key = any({keys})"))
 }
 
 fn list_texts(_: Anyone, paging: Paging) -> Page<Entry> {

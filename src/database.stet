@@ -42,5 +42,34 @@ pub Migrations is db.Schema {
           foreign key (work, edition) references numbering on delete cascade)
         """,
     ),
+    // A stretch is kept in its edition's own numbers, so a corrected map applies to it at once.
+    db.step(
+      "create_volume",
+      """
+        create table volume (
+          key text primary key,
+          title text not null,
+          shelf_mark text not null,
+          edition text not null references edition,
+          unique (edition, key));
+        create table stretch (
+          volume text not null,
+          line integer not null,
+          edition text not null,
+          work text not null,
+          text text not null references work_text,
+          first_chapter integer not null,
+          first_verse integer not null,
+          last_chapter integer not null,
+          last_verse integer not null,
+          first_page integer not null,
+          last_page integer not null check (first_page <= last_page),
+          check ((first_chapter, first_verse) <= (last_chapter, last_verse)),
+          primary key (volume, line),
+          foreign key (edition, volume) references volume (edition, key) on delete cascade,
+          foreign key (work, edition) references numbering);
+        create index stretch_by_chapter on stretch (work, edition, text, first_chapter, last_chapter)
+        """,
+    ),
   ]
 }

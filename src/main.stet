@@ -13,6 +13,7 @@ import ./catalog
 import ./catalogers
 import ./database
 import ./numberings
+import ./volumes
 
 fn add_routes(edit router: http.Router<Text>) {
   // A cataloger names each record, so any write can simply be sent again.
@@ -21,6 +22,7 @@ fn add_routes(edit router: http.Router<Text>) {
   catalogers.add_routes(edit router)
   catalog.add_routes(edit router)
   numberings.add_routes(edit router)
+  volumes.add_routes(edit router)
   router.health("/healthz", () => true)
 }
 

@@ -122,3 +122,84 @@ test "a faulty map is refused, and the recorded one stays" {
     expect anonymous().get(path).body == map_body("1:1-6=1-6")
   })
 }
+
+// ## Volumes
+
+// Reads stretches such as "rashi/1:1-5/10-11", each of which is a text, its verses and its pages.
+fn volume_body(edition: Str, work: Str, stretches: Str) -> Text {
+  contents = stretches.words().map(word => {
+    [text, verses, pages] = word.split('/').list() else panic("not a stretch")
+    Map.of_pairs([("work", work), ("text", text), ("verses", verses), ("pages", pages)])
+  })
+
+  json.object()
+    .put("title", "A volume")
+    .put("shelf_mark", "222.12")
+    .put("edition", edition)
+    .put("contents", contents)
+    .finish()
+}
+
+fn put_volume(key: Str, edition: Str, stretches: Str, work: Str = "exodus") -> Reply {
+  admin().put("/volumes/{key}", volume_body(edition, work, stretches))
+}
+
+// Three editions of the Ten Commandments. Positions 13 to 16 are one verse in the first edition and
+// four in the second. The third starts a new chapter before them, and has a verse of its own.
+fn add_exodus() {
+  add_entries("works/exodus texts/rashi texts/ramban texts/onkelos")
+  add_entries("editions/hebrew editions/english editions/odd")
+  for (edition, runs) in [
+    ("hebrew", "20:1-12=1-12 20:13=13-16 20:14-23=17-26 21:1-10=27-36"),
+    ("english", "20:1-26=1-26 21:1-10=27-36"),
+    ("odd", "20:1-12=1-12 21:1-4=13-16 21:5 21:6-25=17-36"),
+  ] {
+    expect put_map(edition, "exodus", runs).status() == 204
+  }
+}
+
+test "a volume is recorded, described afresh and removed" {
+  with_server(() => {
+    add_exodus()
+    expect put_volume("a", "hebrew", "original/20-21/1-9 rashi/20:13/5").status() == 204
+    shown = anonymous().get("/volumes/a")
+    expect shown.text_at("shelf_mark") == "222.12" and shown.int_at("contents.size") == 2
+    expect shown.json_at("contents.0")
+      == `{"work":"exodus","text":"original","verses":"20:1-21:10","pages":"1-9"}`
+
+    expect put_volume("a", "english", "onkelos/20:26/3").status() == 204
+    expect anonymous().get("/volumes/a").int_at("contents.size") == 1
+    expect anonymous().get("/volumes").text_at("items.0.edition") == "english"
+    expect admin().delete("/texts/onkelos").status() == 409
+    expect admin().delete("/editions/english/numberings/exodus").status() == 409
+
+    expect admin().delete("/volumes/a").status() == 204
+    expect anonymous().get("/volumes/a").status() == 404
+    expect admin().delete("/texts/onkelos").status() == 204
+  })
+}
+
+test "a stretch has to be in its own edition's map, and a refusal changes nothing" {
+  with_server(() => {
+    add_exodus()
+    add_entries("works/job")
+    _ = put_volume("a", "hebrew", "original/20/1-9")
+    before = anonymous().get("/volumes/a").body
+    for (reply, code, field) in [
+      (
+        put_volume("a", "hebrew", "rashi/20/1 rashi/20:24-26/2"),
+        "not_in_map",
+        "contents[1].verses",
+      ),
+      (put_volume("a", "hebrew", "sforno/20/1"), "unknown_text", "contents[0].text"),
+      (put_volume("a", "hebrew", "rashi/20/1", "job"), "no_numbering", "contents[0].work"),
+      (put_volume("a", "vilna", "rashi/20/1"), "unknown_edition", "edition"),
+    ] {
+      expect reply.status() == 422 and reply.text_at("code") == code
+      expect reply.text_at("field") == field
+    }
+
+    expect put_volume("a", "hebrew", "rashi/20/9-1").status() == 400
+    expect anonymous().get("/volumes/a").body == before
+  })
+}

@@ -9,7 +9,7 @@ import ./access { Cataloger }
 import ./catalog
 import ./citation { Chapter, Ref, Span, VerseNumber, VerseRange }
 import ./names { Slug }
-import ./numbering { Run }
+import ./numbering { Numbering, Run }
 
 pub fn add_routes(edit router: http.Router<Text>) {
   router.query("GET /editions/:edition/numberings/:work", show_numbering)
@@ -59,12 +59,23 @@ fn RunRow.run(self) -> Run {
 }
 
 // Returns a map's runs in order, or none if it hasn't been recorded.
-pub fn find_runs(edit tx: Tx, edition: Str, work: Str) -> List<Run>? {
+fn find_runs(edit tx: Tx, edition: Str, work: Str) -> List<Run>? {
   rows = tx.all<RunRow>("""
     select * from {access.runs()} where work = {work} and edition = {edition}
     order by chapter, first_verse
     """)
   if rows.is_empty() { none } else { rows.map(row => row.run()) }
+}
+
+// Returns the whole map that an input relies on, or refuses that input's field.
+pub fn load(edit tx: Tx, edition: Str, work: Str, field: Str) -> Numbering {
+  runs = find_runs(edit tx, edition, work)
+    else fail catalog.unknown(field, "has no numbering map for this edition", "no_numbering")
+  Numbering.of(runs)
+}
+
+pub fn not_in_map(field: Str) -> error.Error {
+  catalog.unknown(field, "begins or ends outside the edition's numbering map", "not_in_map")
 }
 
 fn show_numbering(_: Anyone, edit tx: Tx, edition: Slug, work: Slug) -> NumberingMap {

@@ -1,0 +1,142 @@
+// The routes for the library's volumes, and the stretches of text that each contains.
+import error
+import format
+import json { Json }
+import sql { Row }
+import server/db { Page, Tx }
+import server/http { Anyone }
+import server/verbs { Verbs }
+import ./access { Cataloger }
+import ./catalog { Paging }
+import ./citation { Chapter, Citation, Ref, Span, VerseNumber, VerseRange }
+import ./holdings { Stretch }
+import ./names { Slug, Title }
+import ./numbering { Numbering }
+import ./numberings
+
+pub fn add_routes(edit router: http.Router<Text>) {
+  router.read("GET /volumes", list_volumes)
+  router.query("GET /volumes/:key", show_volume)
+  router.change("DELETE /volumes/:key", delete_volume)
+  router.with(http.Options { max_body: 2_000_000, cpu: 2s }, group => {
+    group.change("PUT /volumes/:key", put_volume)
+  })
+}
+
+// A search goes through each stretch's verses, so this bounds its work.
+const max_verses_in_volume = 500_000
+
+// A stretch, as a cataloger writes it.
+data Content is Json { work: Slug, text: Slug, verses: Citation, pages: Span }
+
+type Contents = List<Content> where it.size <= 10_000, "may have up to 10,000 stretches"
+data Description is Json { title: Title, shelf_mark: Title, edition: Slug, contents: Contents }
+
+pub data VolumeRow is Json, Row { key: Text, title: Text, shelf_mark: Text, edition: Text }
+
+data VolumeView is Json { volume: format.Flat<VolumeRow>, contents: List<Content> }
+
+pub data StretchRow is Row {
+  volume: Text,
+  line: Int,  // Its index in the volume's contents.
+  edition: Text,
+  work: Slug,
+  text: Slug,
+  first_chapter: Chapter,
+  first_verse: VerseNumber,
+  last_chapter: Chapter,
+  last_verse: VerseNumber,
+  first_page: Int,
+  last_page: Int,
+}
+
+pub fn StretchRow.stretch(self) -> Stretch {
+  Stretch {
+    text: @text,
+    verses: VerseRange {
+      first: Ref { chapter: @first_chapter, verse: @first_verse },
+      last: Ref { chapter: @last_chapter, verse: @last_verse },
+    },
+    pages: Span { first: @first_page, last: @last_page },
+  }
+}
+
+fn list_volumes(_: Anyone, paging: Paging) -> Page<VolumeRow> {
+  db.page<VolumeRow>(access.volumes(), "key", paging.page())
+}
+
+fn show_volume(_: Anyone, edit tx: Tx, key: Slug) -> VolumeView {
+  volume = error.found(tx.one<VolumeRow>("select * from {access.volumes()} where key = {key}"))
+  rows = tx.all<StretchRow>("select * from {access.stretches()} where volume = {key} order by line")
+  contents = rows.map(row => {
+    stretch = row.stretch()
+    Content {
+      work: row.work,
+      text: row.text,
+      verses: :verses(stretch.verses),
+      pages: stretch.pages,
+    }
+  })
+
+  VolumeView { volume: format.Flat(volume), contents }
+}
+
+// Adds the volume, or replaces its description.
+fn put_volume(cataloger: Cataloger, edit tx: Tx, key: Slug, given: Description) {
+  if not catalog.has_edition(edit tx, given.edition) {
+    fail catalog.unknown("edition", "isn't an edition in the catalog", "unknown_edition")
+  }
+
+  rows = checked_rows(edit tx, key, given)
+  stretches = access.stretches_to_edit(cataloger)
+  tx.execute("delete from {stretches} where volume = {key}")
+  tx.execute("""
+    insert into {access.volumes_to_edit(cataloger)} (key, title, shelf_mark, edition)
+    values ({key}, {given.title}, {given.shelf_mark}, {given.edition})
+    on conflict (key) do update
+    set title = excluded.title, shelf_mark = excluded.shelf_mark, edition = excluded.edition
+    """)
+  _ = tx.insert_all(stretches, rows)
+}
+
+// Refuses a stretch unless its text is in the catalog, and its verses are in the edition's map.
+fn checked_rows(edit tx: Tx, volume: Str, given: Description) -> List<StretchRow> {
+  texts = catalog.known_texts(edit tx, given.contents.map(content => content.text))
+  var maps = Map<Text, Numbering>(), rows = List<StretchRow>(), verse_count = 0
+  for line, content in given.contents {
+    if not texts.has(content.text) { fail catalog.unknown_text("contents[{line}].text") }
+    map = maps.get_or_insert_by(content.work, () => {
+      numberings.load(edit tx, given.edition, content.work, field: "contents[{line}].work")
+    })
+
+    verses = map.cited(content.verses) else fail numberings.not_in_map("contents[{line}].verses")
+    verse_count += verses.size
+    if verse_count > max_verses_in_volume {
+      fail error.bad_request(
+        "a volume may have up to {max_verses_in_volume} verses",
+        code: "too_large",
+      )
+    }
+
+    range = numbering.range_of(verses)
+    rows.push(StretchRow {
+      volume,
+      line,
+      edition: given.edition,
+      work: content.work,
+      text: content.text,
+      first_chapter: range.first.chapter,
+      first_verse: range.first.verse,
+      last_chapter: range.last.chapter,
+      last_verse: range.last.verse,
+      first_page: content.pages.first,
+      last_page: content.pages.last,
+    })
+  }
+
+  rows
+}
+
+fn delete_volume(cataloger: Cataloger, edit tx: Tx, key: Slug) {
+  tx.must_change("delete from {access.volumes_to_edit(cataloger)} where key = {key}")
+}
