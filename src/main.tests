@@ -1,6 +1,7 @@
 // These tests run the real server beside an empty database, on a simulated network and clock.
 import json
 import keys { FakeKeys }
+import tasks
 import server/db { Schema }
 import server/scenarios { Reply, TestClient, anonymous, as_user }
 import server/test_db
@@ -201,5 +202,33 @@ test "a stretch has to be in its own edition's map, and a refusal changes nothin
 
     expect put_volume("a", "hebrew", "rashi/20/9-1").status() == 400
     expect anonymous().get("/volumes/a").body == before
+  })
+}
+
+test "a new map has to keep the verses that volumes are cataloged by" {
+  with_server(() => {
+    add_exodus()
+    _ = put_volume("a", "english", "rashi/20:26-21:10/1-9")
+    before = anonymous().get("/editions/english/numberings/exodus").body
+    for runs in ["20:1-25=1-25 21:1-10=27-36", "20:1-26=1-26 21:1-9=27-35"] {
+      refusal = put_map("english", "exodus", runs)
+      expect refusal.status() == 409 and refusal.text_at("error").starts_with("volume a ")
+      expect anonymous().get("/editions/english/numberings/exodus").body == before
+    }
+
+    expect put_map("english", "exodus", "20:1-26=2-27 21:1-10=28-37").status() == 204
+    expect put_map("hebrew", "exodus", "1:1=1").status() == 204
+  })
+}
+
+test "if a map is shortened while a volume is added at its end, only one of them is saved" {
+  with_server(() => {
+    add_exodus()
+    statuses = simulate(only: [], () => tasks.map_index(2, i => {
+      if i == 0 { return put_map("english", "exodus", "20:1-26=1-26").status() }
+      put_volume("a", "english", "rashi/21/1-9").status()
+    }))
+
+    expect statuses == [204, 422] or statuses == [409, 204]
   })
 }

@@ -95,6 +95,28 @@ fn put_numbering(cataloger: Cataloger, edit tx: Tx, edition: Slug, work: Slug, m
   runs = access.runs_to_edit(cataloger)
   tx.execute("delete from {runs} where work = {work} and edition = {edition}")
   _ = tx.insert_all(runs, map.runs.map(run => RunRow.of(edition, work, run)))
+
+  if find_stranded_volume(edit tx, edition, work) is some(volume) {
+    // A key has only letters, digits and hyphens, so it's safe in a reply and in the log.
+    reason = error.any_text("volume {volume} has a stretch that this map leaves out")
+    fail error.conflict(reason, code: "in_use")
+  }
+}
+
+// Finds a volume with a stretch that begins or ends outside the map that's now recorded.
+fn find_stranded_volume(edit tx: Tx, edition: Str, work: Str) -> Slug? {
+  tx.one<Slug>("""
+    select stretch.volume
+    from {access.stretches()},
+      lateral (values
+        (stretch.first_chapter, stretch.first_verse),
+        (stretch.last_chapter, stretch.last_verse)) ends (chapter, verse)
+    where stretch.work = {work} and stretch.edition = {edition} and not exists (
+      select 1 from {access.runs()}
+      where run.work = {work} and run.edition = {edition} and run.chapter = ends.chapter
+        and ends.verse between run.first_verse and run.last_verse)
+    order by stretch.volume limit 1
+    """)
 }
 
 fn check_runs(runs: [Run]) {
