@@ -85,3 +85,9 @@ Stretches is tables.Shared { name = "stretch" }
 
 pub fn stretches() -> sql.Rows<Stretches> { Stretches.rows().read_only() }
 pub fn stretches_to_edit(_: Cataloger) -> Editable<Stretches> { Stretches.rows() }
+
+pub type MissingPages {}
+MissingPages is tables.Shared { name = "missing_page" }
+
+pub fn missing_pages() -> sql.Rows<MissingPages> { MissingPages.rows().read_only() }
+pub fn missing_pages_to_edit(_: Cataloger) -> Editable<MissingPages> { MissingPages.rows() }

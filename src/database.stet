@@ -71,5 +71,18 @@ pub Migrations is db.Schema {
         create index stretch_by_chapter on stretch (work, edition, text, first_chapter, last_chapter)
         """,
     ),
+    db.step(
+      "add_availability",
+      "alter table volume add column is_available boolean not null default true",
+    ),
+    db.step(
+      "create_missing_page",
+      """
+        create table missing_page (
+          volume text not null references volume on delete cascade,
+          page integer not null,
+          primary key (volume, page))
+        """,
+    ),
   ]
 }

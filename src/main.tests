@@ -3,7 +3,7 @@ import json
 import keys { FakeKeys }
 import tasks
 import server/db { Schema }
-import server/scenarios { Reply, TestClient, anonymous, as_user }
+import server/scenarios { Reply, TestClient, anonymous, as_user, kill, start }
 import server/test_db
 import ./samples
 
@@ -230,5 +230,44 @@ test "if a map is shortened while a volume is added at its end, only one of them
     }))
 
     expect statuses == [204, 422] or statuses == [409, 204]
+  })
+}
+
+fn lose_pages(key: Str, pages: Str) -> Reply {
+  admin().put("/volumes/{key}/missing-pages/{pages}", "")
+}
+
+fn set_available(key: Str, is_available: Bool) -> Reply {
+  admin()
+    .put("/volumes/{key}/availability", json.object().put("is_available", is_available).finish())
+}
+
+test "missing pages and availability outlast a new description, and a restart" {
+  with_server(() => {
+    add_exodus()
+    _ = put_volume("a", "hebrew", "original/20/1-9")
+    expect anonymous().get("/volumes/a").json_at("is_available") == "true"
+    expect set_available("a", false).status() == 204 and lose_pages("a", "2-6").status() == 204
+    expect admin().delete("/volumes/a/missing-pages/4-5").status() == 204
+    _ = put_volume("a", "hebrew", "original/20-21/1-20")
+    kill()
+    start([])
+
+    shown = anonymous().get("/volumes/a")
+    expect shown.json_at("missing_pages") == `["2-3","6"]`
+      and shown.json_at("is_available") == "false"
+    expect set_available("b", false).status() == 404 and lose_pages("b", "1").status() == 404
+    expect admin().delete("/volumes/b/missing-pages/1").status() == 404
+  })
+}
+
+test "catalogers who report missing pages at once don't undo each other" {
+  with_server(() => {
+    add_exodus()
+    _ = put_volume("a", "hebrew", "original/20/1-9")
+    pages = ["1-2", "2-3", "7"]
+    statuses = simulate(only: [], () => tasks.map_index(3, i => lose_pages("a", pages[i]).status()))
+    expect statuses == [204, 204, 204]
+    expect anonymous().get("/volumes/a").json_at("missing_pages") == `["1-3","7"]`
   })
 }

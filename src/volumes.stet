@@ -18,6 +18,9 @@ pub fn add_routes(edit router: http.Router<Text>) {
   router.read("GET /volumes", list_volumes)
   router.query("GET /volumes/:key", show_volume)
   router.change("DELETE /volumes/:key", delete_volume)
+  router.change("PUT /volumes/:key/availability", put_availability)
+  router.change("PUT /volumes/:key/missing-pages/:pages", mark_pages_missing)
+  router.change("DELETE /volumes/:key/missing-pages/:pages", mark_pages_restored)
   router.with(http.Options { max_body: 2_000_000, cpu: 2s }, group => {
     group.change("PUT /volumes/:key", put_volume)
   })
@@ -32,9 +35,19 @@ data Content is Json { work: Slug, text: Slug, verses: Citation, pages: Span }
 type Contents = List<Content> where it.size <= 10_000, "may have up to 10,000 stretches"
 data Description is Json { title: Title, shelf_mark: Title, edition: Slug, contents: Contents }
 
-pub data VolumeRow is Json, Row { key: Text, title: Text, shelf_mark: Text, edition: Text }
+pub data VolumeRow is Json, Row {
+  key: Text,
+  title: Text,
+  shelf_mark: Text,
+  edition: Text,
+  is_available: Bool,
+}
 
-data VolumeView is Json { volume: format.Flat<VolumeRow>, contents: List<Content> }
+data VolumeView is Json {
+  volume: format.Flat<VolumeRow>,
+  contents: List<Content>,
+  missing_pages: List<Span>,
+}
 
 pub data StretchRow is Row {
   volume: Text,
@@ -78,10 +91,27 @@ fn show_volume(_: Anyone, edit tx: Tx, key: Slug) -> VolumeView {
     }
   })
 
-  VolumeView { volume: format.Flat(volume), contents }
+  pages =
+    tx.all<Int>("select page from {access.missing_pages()} where volume = {key} order by page")
+  VolumeView { volume: format.Flat(volume), contents, missing_pages: spans_of(pages) }
 }
 
-// Adds the volume, or replaces its description.
+// Joins rising page numbers into ranges.
+fn spans_of(pages: [Int]) -> List<Span> {
+  var spans = List<Span>()
+  for page in pages {
+    if edit spans.last() is some(span) and span.last + 1 == page {
+      span.last = page
+    } else {
+      spans.push(Span { first: page, last: page })
+    }
+  }
+
+  spans
+}
+
+// Adds the volume, or replaces its description. Its availability and missing pages stay as they
+// are.
 fn put_volume(cataloger: Cataloger, edit tx: Tx, key: Slug, given: Description) {
   if not catalog.has_edition(edit tx, given.edition) {
     fail catalog.unknown("edition", "isn't an edition in the catalog", "unknown_edition")
@@ -139,4 +169,35 @@ fn checked_rows(edit tx: Tx, volume: Str, given: Description) -> List<StretchRow
 
 fn delete_volume(cataloger: Cataloger, edit tx: Tx, key: Slug) {
   tx.must_change("delete from {access.volumes_to_edit(cataloger)} where key = {key}")
+}
+
+data Availability is Json { is_available: Bool }
+
+fn put_availability(cataloger: Cataloger, edit tx: Tx, key: Slug, given: Availability) {
+  tx.must_change("""
+    update {access.volumes_to_edit(cataloger)} set is_available = {given.is_available}
+    where key = {key}
+    """)
+}
+
+fn check_exists(edit tx: Tx, key: Str) {
+  _ = error.found(tx.one<Text>("select key from {access.volumes()} where key = {key}"))
+}
+
+// This adds to the missing pages and doesn't replace them, so two catalogers can't undo each other.
+fn mark_pages_missing(cataloger: Cataloger, edit tx: Tx, key: Slug, pages: Span) {
+  check_exists(edit tx, key)
+  tx.execute("""
+    insert into {access.missing_pages_to_edit(cataloger)} (volume, page)
+    select {key}, generate_series({pages.first}, {pages.last})
+    on conflict do nothing
+    """)
+}
+
+fn mark_pages_restored(cataloger: Cataloger, edit tx: Tx, key: Slug, pages: Span) {
+  check_exists(edit tx, key)
+  tx.execute("""
+    delete from {access.missing_pages_to_edit(cataloger)}
+    where volume = {key} and page between {pages.first} and {pages.last}
+    """)
 }
