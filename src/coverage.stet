@@ -1,5 +1,6 @@
 // A set of positions for each text of a search. A text goes by its index in the search.
 import bitset { BitSet }
+import ./numbering { Verse }
 
 // One position of the common sequence, in one text.
 pub data Unit { text: Size, position: Int }
@@ -8,6 +9,34 @@ pub data Coverage { by_text: List<BitSet> = [] }
 
 pub fn Coverage.has(self, unit: Unit) -> Bool {
   unit.text < @by_text.size and @by_text[unit.text].has(unit.position)
+}
+
+// A verse with no place in the common sequence is never included.
+pub spec fn Coverage.includes(self, text: Size, verse: Verse) -> Bool {
+  verse.positions is not none and every position: Int {
+    if verse.touches(position) { @has(Unit { text, position }) }
+  }
+}
+
+pub fn Coverage.has_verse(self, text: Size, verse: Verse) -> Bool {
+  claim result == @includes(text, verse)
+
+  span = verse.positions else return false
+  for position in span.first..span.last + 1 {
+    if not @has(Unit { text, position }) { return false }
+  }
+
+  true
+}
+
+pub fn Coverage.union(parts: [Coverage]) -> Coverage {
+  claim every unit: Unit {
+    result.has(unit) == any part in parts { part.has(unit) }
+  }
+
+  var whole = Coverage {}
+  for part in parts { whole.add_all(part) }
+  whole
 }
 
 pub fn Coverage.add_all(edit self, other: Coverage) {

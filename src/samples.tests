@@ -3,6 +3,7 @@ import bitset { BitSet }
 import ./citation { Citation, Span, VerseRange }
 import ./holdings { Holding, Stretch }
 import ./numbering { Numbering, Run, Verse }
+import ./plan { Volume }
 
 pub fn span(text: Str) -> Span { Span.read(text) else panic("not a span") }
 pub fn range(text: Str) -> VerseRange { VerseRange.read(text) else panic("not a range of verses") }
@@ -32,4 +33,9 @@ pub fn holding_of(map: Str, stretches: Str, missing_pages: [Size] = []) -> Holdi
     stretches: stretches_of(stretches),
     missing_pages: BitSet.of(missing_pages),
   }
+}
+
+pub fn volume_of(key: Str, map: Str, stretches: Str, missing_pages: [Size] = []) -> Volume {
+  holding = holding_of(map, stretches, missing_pages)
+  Volume { key, title: key, shelf_mark: key, edition: "any", is_available: true, holding }
 }
