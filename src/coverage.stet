@@ -29,6 +29,11 @@ pub fn Coverage.has_verse(self, text: Size, verse: Verse) -> Bool {
   true
 }
 
+pub fn Coverage.has_part_of(self, text: Size, verse: Verse) -> Bool {
+  span = verse.positions else return false
+  text < @by_text.size and @by_text[text].count_in(span.first, span.last + 1) > 0
+}
+
 pub fn Coverage.union(parts: [Coverage]) -> Coverage {
   claim every unit: Unit {
     result.has(unit) == any part in parts { part.has(unit) }

@@ -13,6 +13,7 @@ import ./catalog
 import ./catalogers
 import ./database
 import ./numberings
+import ./search
 import ./volumes
 
 fn add_routes(edit router: http.Router<Text>) {
@@ -23,6 +24,7 @@ fn add_routes(edit router: http.Router<Text>) {
   catalog.add_routes(edit router)
   numberings.add_routes(edit router)
   volumes.add_routes(edit router)
+  search.add_routes(edit router)
   router.health("/healthz", () => true)
 }
 

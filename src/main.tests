@@ -5,6 +5,7 @@ import tasks
 import server/db { Schema }
 import server/scenarios { Reply, TestClient, anonymous, as_user, kill, start }
 import server/test_db
+import ./answer { Answer }
 import ./samples
 
 with scenarios
@@ -269,5 +270,92 @@ test "catalogers who report missing pages at once don't undo each other" {
     statuses = simulate(only: [], () => tasks.map_index(3, i => lose_pages("a", pages[i]).status()))
     expect statuses == [204, 204, 204]
     expect anonymous().get("/volumes/a").json_at("missing_pages") == `["1-3","7"]`
+  })
+}
+
+// ## Searches
+
+fn ask(edition: Str, passage: Str, companions: Str = "") -> Reply {
+  more = companions.words().map(text => "&with={text}").join("")
+  anonymous().get("/search?work=exodus&edition={edition}&passage={passage}{more}")
+}
+
+fn answer_to(edition: Str, passage: Str, companions: Str = "") -> Answer {
+  json.decode<Answer>(ask(edition, passage, companions).body)
+}
+
+fn Answer.keys(self) -> List<Text> { @volumes.map(volume => volume.key) }
+
+fn Answer.covered_lines(self) -> List<Text> {
+  @covered.map(line => "{line.text} {line.verses} {line.volumes.join("+")}")
+}
+
+fn Answer.missing_lines(self) -> List<Text> { @missing.map(line => "{line.text} {line.verses}") }
+
+test "a teacher gets a passage with two commentaries and a translation from several editions" {
+  with_server(() => {
+    add_exodus()
+    _ = put_volume("plain", "hebrew", "original/20-21/1-9")
+    _ = put_volume("rashi", "hebrew", "original/20-21/1-20 rashi/20-21/1-20")
+    _ = put_volume("ramban", "odd", "ramban/20:1-21:3/1-30")
+    _ = put_volume("targum", "english", "onkelos/20/1-4")
+
+    found = answer_to("english", "20:12-17", "rashi ramban onkelos")
+    expect found.keys() == ["ramban", "rashi", "targum"] and not found.is_complete
+    expect found.covered_lines() == [
+      "original 20:12-17 rashi",
+      "rashi 20:12-17 rashi",
+      "ramban 20:12-15 ramban",
+      "onkelos 20:12-17 targum",
+    ]
+    expect found.missing_lines() == ["ramban 20:16-17"]
+    expect answer_to("english", "20:12-15", "ramban ramban original").is_complete
+  })
+}
+
+test "equal numbers in two editions don't make a match" {
+  with_server(() => {
+    add_exodus()
+    _ = put_volume("a", "odd", "original/21:1-4/1")
+    expect answer_to("english", "21:1-4").missing_lines() == ["original 21:1-4"]
+    expect answer_to("hebrew", "20:13").covered_lines() == ["original 20:13 a"]
+
+    // A corrected map applies to the volumes that are already cataloged.
+    _ = put_map("odd", "exodus", "21:1-4=27-30")
+    expect answer_to("english", "21:1-4").keys() == ["a"]
+    expect answer_to("hebrew", "20:13").keys().is_empty()
+  })
+}
+
+test "a search follows loans and missing pages" {
+  with_server(() => {
+    add_exodus()
+    _ = put_volume("a", "english", "original/20:1-10/1 original/20:11-26/2")
+    _ = put_volume("b", "hebrew", "original/20:8-23/5-6")
+    expect answer_to("english", "20").keys() == ["a"]
+    _ = lose_pages("a", "2")
+    expect answer_to("english", "20").covered_lines()
+      == ["original 20:1-7 a", "original 20:8-10 a+b", "original 20:11-26 b"]
+    _ = set_available("b", false)
+    expect answer_to("english", "20").missing_lines() == ["original 20:11-26"]
+  })
+}
+
+test "a verse that the map can't place is listed as missing" {
+  with_server(() => {
+    add_exodus()
+    _ = put_volume("a", "odd", "original/20-21/1-9")
+    expect answer_to("odd", "21:4-6").missing_lines() == ["original 21:5"]
+    expect answer_to("odd", "21:5").keys().is_empty()
+  })
+}
+
+test "a question that can't be translated is refused" {
+  with_server(() => {
+    add_exodus()
+    expect ask("hebrew", "20:20-26").text_at("code") == "not_in_map"
+    expect ask("vilna", "20:1").text_at("code") == "no_numbering"
+    expect ask("hebrew", "20:1", "rashi sforno").text_at("code") == "unknown_text"
+    expect ask("hebrew", "20:5-1").status() == 400
   })
 }

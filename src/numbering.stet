@@ -137,6 +137,24 @@ pub fn range_of(verses: [Verse]) -> VerseRange {
   VerseRange { first: verses[0].at, last: verses[verses.size - 1].at }
 }
 
+// Returns a span that has all of these verses' positions, or none if they have none.
+pub fn extent_of(verses: [Verse]) -> Span? {
+  claim every verse in verses {
+    if verse.positions is some(span) {
+      result is some(extent) and extent.first <= span.first and span.last <= extent.last
+    }
+  }
+
+  var extent: Span? = none
+  for verse in verses {
+    span = verse.positions else continue
+    so_far = extent else span
+    extent = Span { first: min(so_far.first, span.first), last: max(so_far.last, span.last) }
+  }
+
+  extent
+}
+
 // Returns the index of the first run that doesn't begin where the one before it left off. A map may
 // have no such gap, since a citation that spanned it would lose verses without anyone being told.
 pub fn find_gap(runs: [Run]) -> Int? {

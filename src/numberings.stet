@@ -26,7 +26,7 @@ const max_map_size = 100_000
 type Runs = List<Run> where 1 <= it.size <= 20_000, "must have 1 to 20,000 runs"
 data NumberingMap is Json { runs: Runs }
 
-data RunRow is Row {
+pub data RunRow is Row {
   edition: Text,
   work: Text,
   chapter: Chapter,
@@ -48,7 +48,7 @@ fn RunRow.of(edition: Str, work: Str, run: Run) -> RunRow {
   }
 }
 
-fn RunRow.run(self) -> Run {
+pub fn RunRow.run(self) -> Run {
   verses = VerseRange {
     first: Ref { chapter: @chapter, verse: @first_verse },
     last: Ref { chapter: @chapter, verse: @last_verse },

@@ -1,0 +1,120 @@
+// The route that finds a passage, and the statements that load the volumes that may have it.
+import bitset { BitSet }
+import sql { Row }
+import server/db { Tx }
+import server/http { Anyone }
+import server/rate
+import server/verbs { Verbs }
+import ./access
+import ./answer { Answer }
+import ./catalog
+import ./citation { Citation, Span }
+import ./holdings { Holding, Stretch }
+import ./names { Slug }
+import ./numbering { Numbering, Verse }
+import ./numberings { RunRow }
+import ./plan { Volume }
+import ./volumes { StretchRow, VolumeRow }
+
+pub fn add_routes(edit router: http.Router<Text>) {
+  router.with(http.Options { cpu: 2s }, group => group.read("GET /search", search))
+}
+
+// For each address. A whole reading room may share one.
+type Searches {}
+Searches is http.Limit { rate = rate.Rate { name: "searches", n: 600, per: 1m } }
+
+type Companions = List<Slug> where it.size <= 30, "may name up to 30 texts"
+
+// `edition` is the one whose numbering the citation follows.
+data Question { work: Slug, edition: Slug, passage: Citation, companions: Companions = [] }
+Question is http.Query { companions as "with" }
+
+fn search(_: Anyone<Searches>, request: http.Request, question: Question) -> Answer {
+  var texts: List<Slug> = [catalog.original]
+  for text in question.companions { texts.push_unique(text) }
+
+  (passage, candidates) = db.snapshot(tx => {
+    map = numberings.load(edit tx, question.edition, question.work, field: "work")
+    verses = map.cited(question.passage) else fail numberings.not_in_map("passage")
+    if catalog.known_texts(edit tx, texts).size != texts.size { fail catalog.unknown_text("with") }
+    (copy verses, load_candidates(edit tx, question.work, verses, texts))
+  })
+
+  request.compute(() => answer.find(passage, texts, candidates))
+}
+
+// An edition's chapters, from the first to the last that has any of some positions.
+data Window is Row { edition: Text, first_chapter: Int, last_chapter: Int }
+
+fn windows_on(work: Str, positions: Span) -> sql.Rows<Window> {
+  """
+    select edition, min(chapter) as first_chapter, max(chapter) as last_chapter from {access.runs()}
+    where work = {work} and first_position <= {positions.last} and last_position >= {positions.first}
+    group by edition
+    """
+}
+
+// Returns the volumes that may have some of the passage, in order of their keys. Each has just the
+// stretches and the part of its map that are in its edition's window.
+fn load_candidates(edit tx: Tx, work: Str, passage: [Verse], texts: [Slug]) -> List<Volume> {
+  windows = windows_on(work, numbering.extent_of(passage) else return [])
+  var stretches = load_stretches(edit tx, work, windows, texts)
+  keys = stretches.keys()
+  maps = load_maps(edit tx, work, windows)
+  missing_pages = load_missing_pages(edit tx, keys)
+  rows = tx.all<VolumeRow>("""
+    select * from {access.volumes()} where key = any({keys}) order by key collate "C"
+    """)
+
+  rows.map(row => {
+    VolumeRow { key, title, shelf_mark, edition, is_available } = row
+    holding = Holding {
+      numbering: maps.get(edition) else panic("an edition with a window has runs in it"),
+      stretches: stretches.swap_remove(key) else panic("a volume is loaded for its stretches"),
+      missing_pages: missing_pages.get(key) else BitSet(),
+    }
+
+    Volume { key, title, shelf_mark, edition, is_available, holding }
+  })
+}
+
+fn load_stretches(
+  edit tx: Tx,
+  work: Str,
+  windows: sql.Rows<Window>,
+  texts: [Slug],
+) -> Map<Text, List<Stretch>> {
+  rows = tx.all<StretchRow>("""
+    select stretch.* from {windows} near join {access.stretches()} on stretch.edition = near.edition
+    where stretch.work = {work} and stretch.text = any({texts})
+      and stretch.first_chapter <= near.last_chapter and stretch.last_chapter >= near.first_chapter
+    order by stretch.line
+    """)
+
+  var by_volume = Map<Text, List<Stretch>>()
+  for row in rows { by_volume.get_or_insert(row.volume, []).push(row.stretch()) }
+  by_volume
+}
+
+fn load_maps(edit tx: Tx, work: Str, windows: sql.Rows<Window>) -> Map<Text, Frozen<Numbering>> {
+  rows = tx.all<RunRow>("""
+    select run.* from {windows} near join {access.runs()} on run.edition = near.edition
+    where run.work = {work} and run.chapter between near.first_chapter and near.last_chapter
+    order by run.edition, run.chapter, run.first_verse
+    """)
+
+  Map.of(rows.chunks_by(row => row.edition), runs => {
+    (runs[0].edition, Frozen.of(Numbering.of(runs.map(row => row.run()))))
+  })
+}
+
+data MissingPages is Row { volume: Text, pages: List<Size> }
+
+fn load_missing_pages(edit tx: Tx, keys: [Text]) -> Map<Text, BitSet> {
+  rows = tx.all<MissingPages>("""
+    select volume, array_agg(page) as pages from {access.missing_pages()}
+    where volume = any({keys}) group by volume
+    """)
+  Map.of(rows, row => (row.volume, BitSet.of(row.pages)))
+}
