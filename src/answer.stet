@@ -2,6 +2,7 @@
 import json { Json }
 import ./citation { VerseRange }
 import ./coverage { Coverage }
+import ./holdings { Stretch }
 import ./numbering { Verse }
 import ./plan { Volume }
 
@@ -14,7 +15,13 @@ pub data Answer is Json {
   missing: List<Missing>,
 }
 
-pub data Suggestion is Json { key: Text, title: Text, shelf_mark: Text, edition: Text }
+pub data Suggestion is Json {
+  key: Text,
+  title: Text,
+  shelf_mark: Text,
+  edition: Text,
+  references: List<Stretch>,  // What to read, in the volume's own numbering.
+}
 
 // `volumes` has the key of each suggested volume that has some or all of each of these verses.
 pub data Covered is Json { text: Text, verses: VerseRange, volumes: List<Text> }
@@ -34,9 +41,8 @@ pub fn find(passage: [Verse], texts: [Text], volumes: [Volume]) -> Answer {
   var suggestions = List<Suggestion>(), sources = List<Source>()
   for i, volume in volumes {
     if not chosen.is_chosen[i] { continue }
-    Volume { key, title, shelf_mark, edition, .. } = volume
-    suggestions.push(Suggestion { key, title, shelf_mark, edition })
-    sources.push(Source { key, coverage: plan.coverage_of(volume.holding, texts) })
+    suggestions.push(suggest(volume, texts, chosen.needed))
+    sources.push(Source { key: volume.key, coverage: plan.coverage_of(volume.holding, texts) })
   }
 
   var covered = List<Covered>(), missing = List<Missing>()
@@ -67,6 +73,16 @@ pub fn find(passage: [Verse], texts: [Text], volumes: [Volume]) -> Answer {
     covered,
     missing,
   }
+}
+
+fn suggest(volume: Volume, texts: [Text], needed: Coverage) -> Suggestion {
+  Volume { key, title, shelf_mark, edition, holding, .. } = volume
+  var references = List<Stretch>()
+  for t, text in texts {
+    references.append(holding.references(text, needed.by_text[t]))
+  }
+
+  Suggestion { key, title, shelf_mark, edition, references }
 }
 
 fn keys_with(sources: [Source], text: Size, verse: Verse) -> List<Text> {

@@ -30,8 +30,7 @@ pub fn Coverage.has_verse(self, text: Size, verse: Verse) -> Bool {
 }
 
 pub fn Coverage.has_part_of(self, text: Size, verse: Verse) -> Bool {
-  span = verse.positions else return false
-  text < @by_text.size and @by_text[text].count_in(span.first, span.last + 1) > 0
+  text < @by_text.size and verse.touches_any(@by_text[text])
 }
 
 pub fn Coverage.union(parts: [Coverage]) -> Coverage {

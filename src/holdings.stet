@@ -1,10 +1,11 @@
 // Which positions of a work's common sequence can be read in a volume.
 import bitset { BitSet }
+import json { Json }
 import ./citation { Ref, Span, VerseRange }
-import ./numbering { Numbering }
+import ./numbering { Numbering, Verse }
 
 // Some verses of one text, in the volume's own numbering, and the pages that they're printed on.
-pub data Stretch { text: Text, verses: VerseRange, pages: Span }
+pub data Stretch is Json { text: Text, verses: VerseRange, pages: Span }
 
 // What a volume has of one work. `numbering` is its edition's. For a question about a position, it
 // needs every verse that touches that position, and may leave out the rest.
@@ -94,4 +95,37 @@ pub fn Holding.positions(self, text: Str) -> BitSet {
 
   found.remove_all(incomplete)
   found
+}
+
+// Whether all of a reference's verses can be read, and are cataloged on the pages that it gives.
+pub spec fn Holding.bears_out(self, reference: Stretch) -> Bool {
+  every verse in @numbering.verses {
+    if reference.verses.has(verse.at) {
+      @can_read(reference.text, verse.at) and any stretch in @stretches {
+        stretch.lists(reference.text, verse.at) and stretch.pages == reference.pages
+      }
+    }
+  }
+}
+
+// Returns the parts of the volume's stretches to read for those wanted positions that it holds.
+pub fn Holding.references(self, text: Str, wanted: BitSet) -> List<Stretch> {
+  claim every reference in result { reference.text == text and @bears_out(reference) }
+
+  var supplied = @positions(text)
+  supplied.retain_all(wanted)
+
+  var references = List<Stretch>()
+  for stretch in @stretches {
+    invariant every reference in references { reference.text == text and @bears_out(reference) }
+
+    if stretch.text != text { continue }
+    for verses in @numbering.ranges_touching(supplied, inside: stretch.verses) {
+      invariant every reference in references { reference.text == text and @bears_out(reference) }
+
+      references.push(Stretch { text, verses, pages: stretch.pages })
+    }
+  }
+
+  references
 }

@@ -1,4 +1,4 @@
-import ./samples { holding_of }
+import ./samples { holding_of, stretches_of }
 
 test "a volume holds the positions that its own numbering gives its verses, text by text" {
   holding = holding_of("1:1-3=11-13 2:1=1-2 2:2", "original/1:3-2:2/1-4 rashi/1:1/1")
@@ -23,4 +23,15 @@ test "a position that the edition divides takes all of its verses" {
   map = "1:1=1 1:2-4=2"
   expect holding_of(map, "rashi/1:1-3/1").positions("rashi").list() == [1]
   expect holding_of(map, "rashi/1:1-3/1 rashi/1:4/2").positions("rashi").list() == [1, 2]
+}
+
+test "references are in the volume's own numbers and order, with the pages of each stretch" {
+  holding = holding_of("1:1-2=3-4 2:1=5 2:2 2:3-4=1-2 2:5=9", "rashi/1:1-2:3/7-8 rashi/2:3-5/9")
+  expect holding.references("rashi", BitSet.of([1, 2, 4, 5]))
+    == stretches_of("rashi/1:2-2:1/7-8 rashi/2:3/7-8 rashi/2:3-4/9")
+}
+
+test "no reference leads to a verse that runs on to a missing page" {
+  holding = holding_of("1:1-5=1-5", "rashi/1:1-3/1 rashi/1:3-5/2", [2])
+  expect holding.references("rashi", BitSet.of([2, 3, 4])) == stretches_of("rashi/1:2/1")
 }

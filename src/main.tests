@@ -359,3 +359,20 @@ test "a question that can't be translated is refused" {
     expect ask("hebrew", "20:5-1").status() == 400
   })
 }
+
+test "each volume comes with its own references" {
+  with_server(() => {
+    add_exodus()
+    _ = put_volume("a", "hebrew", "original/20/1-9 original/21/10-12")
+    _ = put_volume("b", "odd", "rashi/20-21/31-50")
+    found = answer_to("english", "20:12-21:2", "rashi")
+    expect found.volumes.map(volume => volume.references) == [
+      samples.stretches_of("original/20:12-23/1-9 original/21:1-2/10-12"),
+      samples.stretches_of("rashi/20:12-21:4/31-50 rashi/21:6-17/31-50"),
+    ]
+
+    // A volume that has the teacher's verse inside a longer one refers her to that.
+    expect ask("english", "20:15").json_at("volumes.0.references")
+      == `[{"text":"original","verses":"20:13","pages":"1-9"}]`
+  })
+}

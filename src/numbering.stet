@@ -1,5 +1,6 @@
 // How an edition's chapters and verses map to a work's common sequence, whose positions are
 // numbered from 1. It's the only way from one edition's citations to another's.
+import bitset { BitSet }
 import json { Json }
 import ./citation { Citation, Ref, Span, VerseRange }
 
@@ -35,6 +36,13 @@ pub data Verse { at: Ref, positions: Span? }
 
 pub fn Verse.touches(self, position: Int) -> Bool {
   @positions is some(span) and span.has(position)
+}
+
+pub fn Verse.touches_any(self, positions: BitSet) -> Bool {
+  claim result == any position: Int { @touches(position) and positions.has(position) }
+
+  span = @positions else return false
+  positions.first_from(span.first) is some(position) and position <= span.last
 }
 
 // Whether this is one of the run's verses, at just the positions that the run gives it.
@@ -93,6 +101,44 @@ pub fn Numbering.locate(self, range: VerseRange) -> (Int, Int) {
     @verses.partition_point(verse => verse.at < range.first),
     @verses.partition_point(verse => verse.at <= range.last),
   )
+}
+
+// Returns the verses inside a range that touch any of these positions, with neighbors joined.
+pub fn Numbering.ranges_touching(self, positions: BitSet, inside: VerseRange) -> List<VerseRange> {
+  claim every range in result { @has_only_touching(range, positions, inside) }
+
+  (from, to) = @locate(inside)
+  var ranges = List<VerseRange>(), start = from
+  for i in from..to {
+    invariant from <= start <= i and every j in start..i { @verses[j].touches_any(positions) }
+    invariant every range in ranges { @has_only_touching(range, positions, inside) }
+
+    if not @verses[i].touches_any(positions) {
+      start = i + 1
+    } else if i + 1 == to or not @verses[i + 1].touches_any(positions) {
+      ranges.push(VerseRange { first: @verses[start].at, last: @verses[i].at })
+    }
+  }
+
+  ranges
+}
+
+// If runs overlapped, several verses could have one number, so this asks only that one of them
+// touch.
+pub spec fn Numbering.has_only_touching(
+  self,
+  range: VerseRange,
+  positions: BitSet,
+  inside: VerseRange,
+) -> Bool {
+  every verse in @verses {
+    if range.has(verse.at) {
+      inside.has(verse.at) and any same in @verses {
+        same.at == verse.at
+          and any position: Int { same.touches(position) and positions.has(position) }
+      }
+    }
+  }
 }
 
 spec fn cites(citation: Citation, at: Ref) -> Bool {
