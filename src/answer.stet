@@ -5,6 +5,7 @@ import ./coverage { Coverage }
 import ./holdings { Stretch }
 import ./numbering { Verse }
 import ./plan { Volume }
+import ./reasons { Prospects, Reason }
 
 // `passage`, `covered` and `missing` are in the teacher's own numbering.
 pub data Answer is Json {
@@ -26,10 +27,10 @@ pub data Suggestion is Json {
 // `volumes` has the key of each suggested volume that has some or all of each of these verses.
 pub data Covered is Json { text: Text, verses: VerseRange, volumes: List<Text> }
 
-pub data Missing is Json { text: Text, verses: VerseRange }
+pub data Missing is Json { text: Text, verses: VerseRange, reason: Reason }
 
 // What became of one verse in one text.
-type Outcome = covered(List<Text>) | missing
+type Outcome = covered(List<Text>) | missing(Reason)
 
 // A chosen volume, and what it has.
 data Source { key: Text, coverage: Coverage }
@@ -45,13 +46,14 @@ pub fn find(passage: [Verse], texts: [Text], volumes: [Volume]) -> Answer {
     sources.push(Source { key: volume.key, coverage: plan.coverage_of(volume.holding, texts) })
   }
 
+  prospects = Prospects.of(volumes, texts)
   var covered = List<Covered>(), missing = List<Missing>()
   for t, text in texts {
     outcomes = List.filled_by(passage.size, v => {
       if chosen.is_covered[t][v] {
         Outcome.covered(keys_with(sources, t, passage[v]))
       } else {
-        :missing
+        :missing(prospects.why_missing(t, passage[v]))
       }
     })
 
@@ -61,7 +63,7 @@ pub fn find(passage: [Verse], texts: [Text], volumes: [Volume]) -> Answer {
       start += alike.size
       match alike[0] {
         :covered(keys) => covered.push(Covered { text, verses, volumes: keys })
-        :missing => missing.push(Missing { text, verses })
+        :missing(reason) => missing.push(Missing { text, verses, reason })
       }
     }
   }

@@ -290,7 +290,9 @@ fn Answer.covered_lines(self) -> List<Text> {
   @covered.map(line => "{line.text} {line.verses} {line.volumes.join("+")}")
 }
 
-fn Answer.missing_lines(self) -> List<Text> { @missing.map(line => "{line.text} {line.verses}") }
+fn Answer.missing_lines(self) -> List<Text> {
+  @missing.map(line => "{line.text} {line.verses} {line.reason.name}")
+}
 
 test "a teacher gets a passage with two commentaries and a translation from several editions" {
   with_server(() => {
@@ -308,7 +310,7 @@ test "a teacher gets a passage with two commentaries and a translation from seve
       "ramban 20:12-15 ramban",
       "onkelos 20:12-17 targum",
     ]
-    expect found.missing_lines() == ["ramban 20:16-17"]
+    expect found.missing_lines() == ["ramban 20:16-17 not_held"]
     expect answer_to("english", "20:12-15", "ramban ramban original").is_complete
   })
 }
@@ -317,7 +319,7 @@ test "equal numbers in two editions don't make a match" {
   with_server(() => {
     add_exodus()
     _ = put_volume("a", "odd", "original/21:1-4/1")
-    expect answer_to("english", "21:1-4").missing_lines() == ["original 21:1-4"]
+    expect answer_to("english", "21:1-4").missing_lines() == ["original 21:1-4 not_held"]
     expect answer_to("hebrew", "20:13").covered_lines() == ["original 20:13 a"]
 
     // A corrected map applies to the volumes that are already cataloged.
@@ -337,7 +339,7 @@ test "a search follows loans and missing pages" {
     expect answer_to("english", "20").covered_lines()
       == ["original 20:1-7 a", "original 20:8-10 a+b", "original 20:11-26 b"]
     _ = set_available("b", false)
-    expect answer_to("english", "20").missing_lines() == ["original 20:11-26"]
+    expect answer_to("english", "20").missing_lines() == ["original 20:11-26 unavailable"]
   })
 }
 
@@ -345,7 +347,7 @@ test "a verse that the map can't place is listed as missing" {
   with_server(() => {
     add_exodus()
     _ = put_volume("a", "odd", "original/20-21/1-9")
-    expect answer_to("odd", "21:4-6").missing_lines() == ["original 21:5"]
+    expect answer_to("odd", "21:4-6").missing_lines() == ["original 21:5 not_mapped"]
     expect answer_to("odd", "21:5").keys().is_empty()
   })
 }
@@ -374,5 +376,20 @@ test "each volume comes with its own references" {
     // A volume that has the teacher's verse inside a longer one refers her to that.
     expect ask("english", "20:15").json_at("volumes.0.references")
       == `[{"text":"original","verses":"20:13","pages":"1-9"}]`
+  })
+}
+
+test "each missing verse has its reason" {
+  with_server(() => {
+    add_exodus()
+    _ = put_volume("damaged", "english", "original/20:1-2/1 original/20:3-8/2")
+    _ = put_volume("lent", "hebrew", "original/20:1-4/1")
+    _ = lose_pages("damaged", "2")
+    _ = set_available("lent", false)
+    expect answer_to("odd", "20:1-10").missing_lines() == [
+      "original 20:3-4 unavailable",
+      "original 20:5-8 missing_pages",
+      "original 20:9-10 not_held",
+    ]
   })
 }
