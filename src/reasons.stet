@@ -17,7 +17,7 @@ pub fn Prospects.of(volumes: [Volume], texts: [Text]) -> Prospects {
   for volume in volumes {
     if_available.add_all(plan.coverage_of(volume.holding, texts))
     if not volume.holding.missing_pages.is_empty() {
-      repaired = Holding { ..volume.holding, missing_pages: BitSet() }
+      repaired = Holding { ..copy volume.holding, missing_pages: BitSet() }
       if_repaired.add_all(plan.coverage_of(repaired, texts))
     }
   }
