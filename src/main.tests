@@ -1,11 +1,13 @@
 // These tests run the real server beside an empty database, on a simulated network and clock.
 import json
 import keys { FakeKeys }
+import random
 import tasks
 import server/db { Schema }
 import server/scenarios { Reply, TestClient, anonymous, as_user, kill, start }
 import server/test_db
 import ./answer { Answer }
+import ./model { ModelQuestion, ModelVolume }
 import ./samples
 
 with scenarios
@@ -391,5 +393,35 @@ test "each missing verse has its reason" {
       "original 20:5-8 missing_pages",
       "original 20:9-10 not_held",
     ]
+  })
+}
+
+test "searches agree with a plain model, in libraries that are made up at random" {
+  set_time_limit(120s)
+  var rng = random.new(each(0..16))
+  with_server(() => {
+    add_entries("works/exodus texts/rashi texts/ramban editions/a editions/b editions/c")
+    editions = ["a", "b", "c"].map(key => model.random_edition(edit rng, key))
+    for edition in editions {
+      body = json.object().put("runs", edition.runs).finish()
+      expect admin().put("/editions/{edition.key}/numberings/exodus", body).status() == 204
+    }
+
+    var shelf = List<ModelVolume>()
+    for i in 0..9 {
+      volume = model.random_volume(edit rng, "v{i}", editions[i % 3])
+      expect put_volume(volume.key, volume.edition.key, volume.contents()).status() == 204
+      for page in volume.missing_pages { _ = lose_pages(volume.key, "{page}") }
+      _ = set_available(volume.key, volume.is_available)
+      shelf.push(volume)
+    }
+
+    for i in 0..24 {
+      edition = editions[i % 3]
+      (from, to) = edition.random_range(edit rng)
+      texts = copy model.texts[..1 + rng.below(3)]
+      reply = ask(edition.key, edition.cite(from, to), texts[1..].join(" "))
+      model.check_answer(shelf, ModelQuestion { edition, from, to, texts }, reply.body)
+    }
   })
 }
