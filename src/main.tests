@@ -3,7 +3,9 @@ import json
 import keys { FakeKeys }
 import random
 import tasks
+import server/access_test { Customer }
 import server/db { Schema }
+import server/request_search
 import server/scenarios { Reply, TestClient, anonymous, as_user, kill, start }
 import server/test_db
 import ./answer { Answer }
@@ -424,4 +426,43 @@ test "searches agree with a plain model, in libraries that are made up at random
       model.check_answer(shelf, ModelQuestion { edition, from, to, texts }, reply.body)
     }
   })
+}
+
+// ## Every route
+
+test "someone who isn't a cataloger can't change the catalog" {
+  with_server(() => {
+    add_exodus()
+    _ = put_volume("a", "hebrew", "original/20/1-9")
+    records = [
+      "/works/exodus", "/texts/rashi", "/editions/odd", "/editions/odd/numberings/exodus",
+      "/volumes/a", "/volumes/a/missing-pages/1",
+    ]
+
+    for stranger in [anonymous(), with_token("guesser", "not a token that was issued")] {
+      for path in records {
+        expect stranger.put(path, "\{}").status() == 401 and stranger.delete(path).status() == 401
+      }
+
+      expect stranger.put("/volumes/a/availability", `{"is_available":false}`).status() == 401
+      expect stranger.post("/catalogers/me/token", "").status() == 401
+    }
+  })
+}
+
+fn set_up_cataloger(name: Str) -> Customer {
+  cataloger = add_cataloger(name.lower_ascii())
+  add_entries("works/exodus texts/rashi editions/hebrew")
+  _ = put_map("hebrew", "exodus", "20:1-12=1-12 20:13=13-16 20:14")
+  _ = put_volume("a", "hebrew", "original/20/1-4 rashi/20:13/5")
+  _ = lose_pages("a", "5")
+  _ = ask("hebrew", "20:12-14", "rashi")
+  Customer { people: [admin(), cataloger] }
+}
+
+test "no run of generated requests makes the server panic or answer with a 500" (
+  seed: request_search.Seed,
+) {
+  set_time_limit(5m)
+  request_search.run(with_server, seed, set_up_cataloger, requests: 250)
 }
