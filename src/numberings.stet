@@ -10,6 +10,7 @@ import ./catalog
 import ./citation { Chapter, Ref, Span, VerseNumber, VerseRange }
 import ./names { Slug }
 import ./numbering { Numbering, Run }
+import ./volumes { StretchRow }
 
 pub fn add_routes(edit router: http.Router<Text>) {
   router.query("GET /editions/:edition/numberings/:work", show_numbering)
@@ -87,6 +88,7 @@ fn put_numbering(cataloger: Cataloger, edit tx: Tx, edition: Slug, work: Slug, m
   if not catalog.has_edition(edit tx, edition) { fail error.not_found("there's no such edition") }
   if not catalog.has_work(edit tx, work) { fail error.not_found("there's no such work") }
   check_runs(map.runs)
+  check_keeps_stretches(edit tx, edition, work, Numbering.of(map.runs))
 
   tx.execute("""
     insert into {access.numberings_to_edit(cataloger)} (work, edition) values ({work}, {edition})
@@ -95,28 +97,21 @@ fn put_numbering(cataloger: Cataloger, edit tx: Tx, edition: Slug, work: Slug, m
   runs = access.runs_to_edit(cataloger)
   tx.execute("delete from {runs} where work = {work} and edition = {edition}")
   _ = tx.insert_all(runs, map.runs.map(run => RunRow.of(edition, work, run)))
-
-  if find_stranded_volume(edit tx, edition, work) is some(volume) {
-    // A key has only letters, digits and hyphens, so it's safe in a reply and in the log.
-    reason = error.any_text("volume {volume} has a stretch that this map leaves out")
-    fail error.conflict(reason, code: "in_use")
-  }
 }
 
-// Finds a volume with a stretch that begins or ends outside the map that's now recorded.
-fn find_stranded_volume(edit tx: Tx, edition: Str, work: Str) -> Slug? {
-  tx.one<Slug>("""
-    select stretch.volume
-    from {access.stretches()},
-      lateral (values
-        (stretch.first_chapter, stretch.first_verse),
-        (stretch.last_chapter, stretch.last_verse)) ends (chapter, verse)
-    where stretch.work = {work} and stretch.edition = {edition} and not exists (
-      select 1 from {access.runs()}
-      where run.work = {work} and run.edition = {edition} and run.chapter = ends.chapter
-        and ends.verse between run.first_verse and run.last_verse)
-    order by stretch.volume limit 1
+// Refuses a map if some volume has a stretch that begins or ends outside it.
+fn check_keeps_stretches(edit tx: Tx, edition: Str, work: Str, map: Numbering) {
+  rows = tx.all<StretchRow>("""
+    select distinct on (first_chapter, first_verse, last_chapter, last_verse) *
+    from {access.stretches()} where work = {work} and edition = {edition}
+    order by first_chapter, first_verse, last_chapter, last_verse, volume
     """)
+
+  if rows.first_where(row => map.cited(:verses(row.stretch().verses)) is none) is some(row) {
+    // A key has only letters, digits and hyphens, so it's safe in a reply and in the log.
+    reason = error.any_text("volume {row.volume} has a stretch that this map leaves out")
+    fail error.conflict(reason, code: "in_use")
+  }
 }
 
 fn check_runs(runs: [Run]) {

@@ -50,7 +50,7 @@ data VolumeView is Json {
 }
 
 pub data StretchRow is Row {
-  volume: Text,
+  volume: Slug,
   line: Int,  // Its index in the volume's contents.
   edition: Text,
   work: Slug,
@@ -130,7 +130,7 @@ fn put_volume(cataloger: Cataloger, edit tx: Tx, key: Slug, given: Description) 
 }
 
 // Refuses a stretch unless its text is in the catalog, and its verses are in the edition's map.
-fn checked_rows(edit tx: Tx, volume: Str, given: Description) -> List<StretchRow> {
+fn checked_rows(edit tx: Tx, volume: Slug, given: Description) -> List<StretchRow> {
   texts = catalog.known_texts(edit tx, given.contents.map(content => content.text))
   var maps = Map<Text, Numbering>(), rows = List<StretchRow>(), verse_count = 0
   for line, content in given.contents {

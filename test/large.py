@@ -1,0 +1,133 @@
+#!/usr/bin/env python3
+"""Runs the built server on a library of a real size, and on the largest inputs that it accepts."""
+import json
+import os
+import secrets
+import subprocess
+import time
+import urllib.error
+import urllib.request
+from concurrent.futures import ThreadPoolExecutor
+
+TOKEN = secrets.token_hex(16)
+opener = urllib.request.build_opener(urllib.request.ProxyHandler({}))
+
+
+def call(method, path, body=None, status=None):
+    data = None if body is None else json.dumps(body, separators=(",", ":")).encode()
+    headers = {"authorization": f"Bearer {TOKEN}", "content-type": "application/json"}
+    request = urllib.request.Request(os.environ["URL"] + path, data, headers, method=method)
+    try:
+        reply = opener.open(request, timeout=60)
+    except urllib.error.HTTPError as refusal:
+        reply = refusal
+    text = reply.read()
+    assert reply.status == status if status else reply.status < 300, (path, reply.status, text)
+    return json.loads(text) if text.startswith(b"{") else None
+
+
+def timed(label, *arguments):
+    began = time.monotonic()
+    result = call(*arguments)
+    print(f"{time.monotonic() - began:6.2f} s  {label}", flush=True)
+    return result
+
+
+def add(kind, keys):
+    for key in keys:
+        call("PUT", f"/{kind}/{key}", {"title": key})
+
+
+def volume(edition, work, stretches):
+    contents = [{"work": work, "text": t, "verses": v, "pages": str(p)} for t, v, p in stretches]
+    return {"title": "כרך", "shelf_mark": "1", "edition": edition, "contents": contents}
+
+
+def search(work, edition, passage, texts):
+    companions = "".join(f"&with={text}" for text in texts)
+    return f"/search?work={work}&edition={edition}&passage={passage}{companions}"
+
+
+def real_library():
+    """300 volumes of 2,400 verses, in 10 editions whose chapters have different lengths."""
+    texts = [f"c{i}" for i in range(8)]
+    lengths = [16, 8, 10, 12, 15, 20, 24, 25, 30, 40]
+    add("works", ["psalms"])
+    add("texts", texts)
+    add("editions", [f"e{length}" for length in lengths])
+    for length in lengths:
+        runs = [
+            {"verses": f"{c + 1}:1-{length}", "positions": f"{c * length + 1}-{(c + 1) * length}"}
+            for c in range(2400 // length)
+        ]
+        call("PUT", f"/editions/e{length}/numberings/psalms", {"runs": runs})
+
+    for i in range(300):
+        length = lengths[i % 10]
+        chapters = range(1, 2400 // length + 1)
+        stretches = [(t, str(c), c) for c in chapters for t in ["original", texts[i % 8]]]
+        call("PUT", f"/volumes/v{i}", volume(f"e{length}", "psalms", stretches))
+        call("PUT", f"/volumes/v{i}/missing-pages/{1 + i % 50}")
+
+    short = search("psalms", "e16", "23:1-6", texts[:3])
+    found = timed("a short passage", "GET", short)
+    assert found["is_complete"] and len(found["volumes"]) == 3, found
+    whole = timed("a whole book, with 8 commentaries", "GET", search("psalms", "e16", "1-150", texts))
+    assert whole["is_complete"] and len(whole["volumes"]) == 16
+
+    with ThreadPoolExecutor(16) as pool:
+        assert all(again == found for again in pool.map(lambda _: call("GET", short), range(64)))
+
+
+def largest_inputs():
+    texts = [f"t{i}" for i in range(30)]
+    add("works", ["long"])
+    add("texts", texts)
+    add("editions", ["fine", "coarse"])
+
+    # 20,000 runs and 100,000 verses, five to a run. Each position is divided among five of them.
+    runs = [{"verses": f"{i // 4 + 1}:{i % 4 * 5 + 1}-{i % 4 * 5 + 5}", "positions": str(30_001 + i)}
+            for i in range(20_000)]
+    fine = "/editions/fine/numberings/long"
+    timed("the largest map", "PUT", fine, {"runs": runs})
+    assert timed("reading it back", "GET", fine) == {"runs": runs}
+    call("PUT", fine, {"runs": runs + [{"verses": "5001:1"}]}, 400)
+    call("PUT", "/editions/coarse/numberings/long", {"runs": [{"verses": "1:1", "positions": "1-50000"}]})
+
+    # 10,000 stretches and 500,000 verses.
+    halves = [f"{c}:1-{c + 2}:10" if c % 5 == 1 else f"{c - 1}:11-{c + 1}:20"
+              for c in range(1, 5001) if c % 5 in (1, 4)]
+    stretches = [(t, verses, p + 1) for t in ["original"] + texts[:4] for p, verses in enumerate(halves)]
+    largest = volume("fine", "long", stretches)
+    timed("the largest volume", "PUT", "/volumes/largest", largest)
+    assert timed("reading it back", "GET", "/volumes/largest")["contents"] == largest["contents"]
+    timed("replacing the map under it", "PUT", fine, {"runs": runs})
+    too_many = volume("fine", "long", [("original", "1-5000", 1)] * 6)
+    assert call("PUT", "/volumes/over", too_many, 400)["code"] == "too_large"
+
+    everything = search("long", "fine", "1-5000", texts)
+    found = timed("the largest search", "GET", everything)
+    assert len(found["volumes"][0]["references"]) == 10_000
+    assert (len(found["covered"]), len(found["missing"])) == (5, 26)
+    assert timed("the longest verse", "GET", search("long", "coarse", "1:1", texts))["volumes"] == []
+
+    timed("losing every page", "PUT", "/volumes/largest/missing-pages/1-50000")
+    assert timed("searching again", "GET", everything)["missing"][0]["reason"] == "missing_pages"
+    timed("removing the volume", "DELETE", "/volumes/largest")
+
+
+server = subprocess.Popen([os.environ["PROGRAM"]], env={**os.environ, "ADMIN_TOKEN": TOKEN})
+try:
+    for attempt in range(600):
+        try:
+            call("GET", "/healthz")
+            break
+        except OSError:
+            assert server.poll() is None, "the server stopped"
+            time.sleep(0.1)
+
+    real_library()
+    largest_inputs()
+finally:
+    server.terminate()
+    server.wait(30)
