@@ -107,7 +107,8 @@ fn check_keeps_stretches(edit tx: Tx, edition: Str, work: Str, map: Numbering) {
     order by first_chapter, first_verse, last_chapter, last_verse, volume
     """)
 
-  if rows.first_where(row => map.cited(:verses(row.stretch().verses)) is none) is some(row) {
+  if rows.first_where(row => map.cited(:verses(row.columns.stretch().verses)) is none)
+      is some(row) {
     // A key has only letters, digits and hyphens, so it's safe in a reply and in the log.
     reason = error.any_text("volume {row.volume} has a stretch that this map leaves out")
     fail error.conflict(reason, code: "in_use")

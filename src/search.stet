@@ -14,7 +14,7 @@ import ./names { Slug }
 import ./numbering { Numbering, Verse }
 import ./numberings { RunRow }
 import ./plan { Volume }
-import ./volumes { StretchRow, VolumeRow }
+import ./volumes { StretchColumns, VolumeRow }
 
 pub fn add_routes(edit router: http.Router<Text>) {
   router.with(http.Options { cpu: 2s }, group => group.read("GET /search", search))
@@ -79,21 +79,28 @@ fn load_candidates(edit tx: Tx, work: Str, passage: [Verse], texts: [Slug]) -> L
   })
 }
 
+data VolumeStretch is Row { volume: Text, columns: StretchColumns }
+
 fn load_stretches(
   edit tx: Tx,
   work: Str,
   windows: sql.Rows<Window>,
   texts: [Slug],
 ) -> Map<Text, List<Stretch>> {
-  rows = tx.all<StretchRow>("""
-    select stretch.* from {windows} near join {access.stretches()} on stretch.edition = near.edition
+  rows = tx.all<VolumeStretch>("""
+    select volume, text, stretch.first_chapter, first_verse, stretch.last_chapter, last_verse,
+      first_page, last_page
+    from {windows} near join {access.stretches()} on stretch.edition = near.edition
     where stretch.work = {work} and stretch.text = any({texts})
       and stretch.first_chapter <= near.last_chapter and stretch.last_chapter >= near.first_chapter
     order by stretch.line
     """)
 
   var by_volume = Map<Text, List<Stretch>>()
-  for row in rows { by_volume.get_or_insert(row.volume, []).push(row.stretch()) }
+  for row in rows {
+    by_volume.get_or_insert(row.volume, []).push(row.columns.stretch())
+  }
+
   by_volume
 }
 

@@ -54,6 +54,11 @@ pub data StretchRow is Row {
   line: Int,  // Its index in the volume's contents.
   edition: Text,
   work: Slug,
+  columns: StretchColumns,
+}
+
+// A search may read many thousands of stretches, and needs only these columns.
+pub data StretchColumns is Row {
   text: Slug,
   first_chapter: Chapter,
   first_verse: VerseNumber,
@@ -63,7 +68,19 @@ pub data StretchRow is Row {
   last_page: Int,
 }
 
-pub fn StretchRow.stretch(self) -> Stretch {
+fn StretchColumns.of(text: Slug, verses: VerseRange, pages: Span) -> StretchColumns {
+  StretchColumns {
+    text,
+    first_chapter: verses.first.chapter,
+    first_verse: verses.first.verse,
+    last_chapter: verses.last.chapter,
+    last_verse: verses.last.verse,
+    first_page: pages.first,
+    last_page: pages.last,
+  }
+}
+
+pub fn StretchColumns.stretch(self) -> Stretch {
   Stretch {
     text: @text,
     verses: VerseRange {
@@ -82,10 +99,10 @@ fn show_volume(_: Anyone, edit tx: Tx, key: Slug) -> VolumeView {
   volume = error.found(tx.one<VolumeRow>("select * from {access.volumes()} where key = {key}"))
   rows = tx.all<StretchRow>("select * from {access.stretches()} where volume = {key} order by line")
   contents = rows.map(row => {
-    stretch = row.stretch()
+    stretch = row.columns.stretch()
     Content {
       work: row.work,
-      text: row.text,
+      text: row.columns.text,
       verses: :verses(stretch.verses),
       pages: stretch.pages,
     }
@@ -148,20 +165,8 @@ fn checked_rows(edit tx: Tx, volume: Slug, given: Description) -> List<StretchRo
       )
     }
 
-    range = numbering.range_of(verses)
-    rows.push(StretchRow {
-      volume,
-      line,
-      edition: given.edition,
-      work: content.work,
-      text: content.text,
-      first_chapter: range.first.chapter,
-      first_verse: range.first.verse,
-      last_chapter: range.last.chapter,
-      last_verse: range.last.verse,
-      first_page: content.pages.first,
-      last_page: content.pages.last,
-    })
+    columns = StretchColumns.of(content.text, numbering.range_of(verses), content.pages)
+    rows.push(StretchRow { volume, line, edition: given.edition, work: content.work, columns })
   }
 
   rows
