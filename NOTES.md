@@ -8,6 +8,8 @@
   her commentaries.
 - **What if only part of a verse can be had?** That happens where editions divide it differently.
   We list the verse as missing, and suggest no volume for the sake of that part.
+- **Which forms of citation are needed?** We take chapters and verses in digits. Hebrew letters and
+  folios such as 2a have to be turned into those by the client.
 - **Who may do what?** We let anyone search and read the catalog, and only catalogers change it.
 
 ## Rules that must always hold
@@ -21,3 +23,29 @@
    on a missing page.
 5. I'm never told that a verse is missing if the available volumes have all of it.
 6. Only catalogers change the catalog.
+
+## Other rules
+- Of volumes that are equally useful, the one whose key sorts first is suggested.
+- Volumes may cover one verse between them, where their editions divide it.
+- If two suggested volumes have the same verse, both give a reference to it.
+- A volume has a position only if it has every verse that its edition puts there, even if the
+  teacher cites that same edition.
+- A verse that's listed in a damaged stretch is lost to that volume, even if another stretch lists
+  it too, since it may run from one into the other.
+- A reference gives the pages of its whole stretch.
+- A citation with either end outside the map is refused, and never cut down to fit. A whole chapter
+  means the verses that the map has for it.
+- A map may begin at any chapter, at verse 0 or 1. A verse number that an edition skips is recorded
+  as a run with no positions.
+- A corrected map applies at once to the volumes that are already cataloged. It's refused if a
+  stretch would begin or end outside it. A stretch that was given as whole chapters keeps the first
+  and last verse that those had then.
+- A volume follows one edition's numbering throughout, and each physical copy is its own volume.
+- A new volume is available. Describing it afresh keeps its availability and missing pages, and
+  otherwise the last description wins.
+- Chapters and verses go up to 9,999, and pages and positions to 50,000. A title or a shelf mark has
+  up to 300 characters.
+- A map has up to 20,000 runs and 100,000 verses, where a verse counts once for each of its
+  positions. A volume has up to 10,000 stretches, with 500,000 verses in all. Either has to fit in a
+  body of 2 MB.
+- A search names up to 30 texts besides the original, and one address may search 600 times a minute.

@@ -1,4 +1,115 @@
 # Finding a passage across editions
 
 An HTTP service on Postgres that finds the volumes holding a passage and its commentaries, even
-when editions divide and number the text differently.
+when editions divide and number the text differently. A teacher cites the passage in an edition
+that she knows. She gets a small set of available volumes, each with its own references, and a list
+of whatever they leave uncovered.
+
+## Running it
+
+    stet release    # writes the program to out/
+    export ADMIN_TOKEN=$(openssl rand -hex 16)
+    DATABASE_URL=postgres://user:password@localhost/library out/main
+
+It needs Postgres 14 or later, and makes its own tables. It listens on 127.0.0.1:8080, unless `HOST`
+and `PORT` say otherwise. If it's reached by a domain name, list that in `HOSTS`.
+
+## An example
+
+Four of the Ten Commandments are one verse in this Hebrew edition, and four in the English one.
+
+    put() { curl -sS -X PUT "127.0.0.1:8080/$1" -H "Authorization: Bearer $ADMIN_TOKEN" --json "${2-}"; }
+
+    put works/exodus '{"title": "שמות"}'
+    put texts/rashi '{"title": "רש״י"}'
+    put editions/hebrew '{"title": "מקראות גדולות"}'
+    put editions/english '{"title": "An English Bible"}'
+    put editions/english/numberings/exodus '{"runs": [{"verses": "20:1-26", "positions": "1-26"}]}'
+    put editions/hebrew/numberings/exodus '{"runs": [
+      {"verses": "20:1-12", "positions": "1-12"},
+      {"verses": "20:13", "positions": "13-16"},
+      {"verses": "20:14-23", "positions": "17-26"}]}'
+    put volumes/mg-2 '{"title": "ספר שמות", "shelf_mark": "222.12", "edition": "hebrew", "contents": [
+      {"work": "exodus", "text": "original", "verses": "20", "pages": "101-108"},
+      {"work": "exodus", "text": "rashi", "verses": "20:1-13", "pages": "109-110"},
+      {"work": "exodus", "text": "rashi", "verses": "20:14-23", "pages": "111-112"}]}'
+    put volumes/mg-2/missing-pages/112
+
+    curl -sS '127.0.0.1:8080/search?work=exodus&edition=english&passage=20:13-17&with=rashi'
+
+The search answers:
+
+    {"passage": "20:13-17", "is_complete": false,
+     "volumes": [
+       {"key": "mg-2", "title": "ספר שמות", "shelf_mark": "222.12", "edition": "hebrew",
+        "references": [{"text": "original", "verses": "20:13-14", "pages": "101-108"},
+                       {"text": "rashi", "verses": "20:13", "pages": "109-110"}]}],
+     "covered": [{"text": "original", "verses": "20:13-17", "volumes": ["mg-2"]},
+                 {"text": "rashi", "verses": "20:13-16", "volumes": ["mg-2"]}],
+     "missing": [{"text": "rashi", "verses": "20:17", "reason": "missing_pages"}]}
+
+## Searching
+
+`GET /search` takes a `work`, a `passage` such as `20`, `20-21`, `20:13`, `20:13-17` or
+`20:13-21:4`, and the `edition` whose numbering that follows. It always looks for the original, and
+also for each commentary or translation that's named by a `with`.
+
+`covered` and `missing` are in the teacher's numbering, and `references` in the volume's own.
+
+| A missing verse's `reason` | Means |
+|-|-|
+| `unavailable` | It would be covered if every volume were available |
+| `missing_pages` | It would take some missing pages as well |
+| `not_held` | The library has none of it, or only part |
+| `not_mapped` | The teacher's edition gives it no place in the common sequence |
+
+## Cataloging
+
+Anyone may `GET`. The rest take a cataloger's or the admin's bearer token. A key is up to 64
+lower-case letters, digits and hyphens. A list takes `limit`, and `after` from the last page's `next`.
+
+| Route | Body or purpose |
+|-|-|
+| `GET /works`, `/texts`, `/editions`, `/volumes` | Lists them |
+| `PUT`, `DELETE /works/:key`, `/texts/:key`, `/editions/:key` | `{title}`. A text is a commentary, a translation, or the built-in `original` |
+| `GET`, `PUT`, `DELETE /editions/:edition/numberings/:work` | `{runs: [{verses, positions}]}` |
+| `GET`, `PUT`, `DELETE /volumes/:key` | `{title, shelf_mark, edition, contents: [{work, text, verses, pages}]}` |
+| `PUT /volumes/:key/availability` | `{is_available}` |
+| `PUT`, `DELETE /volumes/:key/missing-pages/:pages` | Marks pages such as `41-42` missing, or restored |
+| `POST /catalogers/:key/token`, `DELETE /catalogers/:key` | For the admin alone: issues a token, or withdraws it |
+
+**A numbering map** ties an edition's verses to *positions* in the work's common sequence, which
+the catalogers number from 1 as they see fit. Each run stays within a chapter, and begins where the
+last one ended. It has as many verses as positions, or one verse for several positions, or several
+verses for one position, or no `positions` if its verses have no counterpart. Positions may come in
+any order, and verse 0 is for an unnumbered heading.
+
+**A volume's contents** are stretches in its edition's numbering. One missing page takes its whole
+stretch out of use, so record short stretches around any damage. List a verse that runs from one
+stretch into the next in both.
+
+An error is `{error, code, field}`, with the last two where they apply. It's 400 for malformed
+input, 422 if it names something that the catalog or the map lacks, and 409 for removing something
+that's in use.
+
+## What's proved, and what's only tested
+
+These are proved of the functions that decide a search, for any maps and volumes that they're given:
+
+- Each verse, in each requested text, is marked covered if the suggested volumes have all of it, and
+  otherwise missing.
+- Taking any volume out of the suggested set loses a covered verse.
+- Only available volumes are suggested, and all the available volumes together would cover no more.
+- A volume counts as having a position only if its own map puts verses there, and each of them is
+  in one of its stretches and in none that has a missing page.
+- A citation that's accepted stands for exactly the map's verses that it spans, at the positions
+  that the map's runs give them.
+- Each verse of a reference is cataloged on the pages that it gives, and in no damaged stretch.
+
+The rest is only tested: reading and refusing citations and maps, loading the right rows from
+Postgres, joining verses into the answer's ranges and volume lists, that the references leave
+nothing out and add nothing, the reasons, and who may change what. Searches on the whole server are
+compared with a plain model in random libraries, and test/large.py runs the built program on a
+library of 300 volumes and on the largest maps and volumes that it accepts.
+
+The suggested set is small and has nothing to spare, but isn't always the smallest possible.
