@@ -106,10 +106,11 @@ These are proved of the functions that decide a search, for any maps and volumes
   that the map's runs give them.
 - Each verse of a reference is cataloged on the pages that it gives, and in no damaged stretch.
 
-The rest is only tested: reading and refusing citations and maps, loading the right rows from
-Postgres, joining verses into the answer's ranges and volume lists, that the references leave
-nothing out and add nothing, the reasons, and who may change what. Searches on the whole server are
-compared with a plain model in random libraries, and test/large.py runs the built program on a
-library of 300 volumes and on the largest maps and volumes that it accepts.
+The rest is only tested: reading and refusing citations and maps, the one-line helpers for a range's
+size and members that the proofs share with the code, loading the right rows from Postgres, joining
+verses into the answer's ranges and volume lists, that the references have all that's wanted and no
+more, the reasons, and who may change what. Searches on the whole server are compared with a plain
+model in random libraries, and test/large.py runs the built program on a library of 300 volumes and
+on the largest maps and volumes that it accepts.
 
 The suggested set is small and has nothing to spare, but isn't always the smallest possible.

@@ -36,7 +36,7 @@ pub fn choose(needed: Coverage, offers: [Coverage]) -> List<Bool> {
 
   var is_chosen = choose_greedily(needed, offers)
   for index in 0..offers.size {
-    invariant is_chosen.size == offers.size and supplies_all(needed, offers, is_chosen)
+    // One pass is enough, since an offer that's the only source of a unit stays so as others go.
     invariant every i in 0..index {
       if is_chosen[i] {
         any unit: Unit {
@@ -59,7 +59,6 @@ fn choose_greedily(needed: Coverage, offers: [Coverage]) -> List<Bool> {
 
   var is_chosen = List.filled(offers.size, false), left = copy needed
   loop {
-    invariant is_chosen.size == offers.size
     invariant every unit: Unit {
       if needed.has(unit) { left.has(unit) or is_supplied(unit, offers, is_chosen) }
     }

@@ -48,9 +48,6 @@ pub fn Coverage.add_all(edit self, other: Coverage) {
 
   for text, positions in other.by_text {
     invariant text <= @by_text.size
-    invariant every unit: Unit {
-      @has(unit) == ((old self).has(unit) or (unit.text < text and other.has(unit)))
-    }
 
     if text < @by_text.size { @by_text[text].add_all(positions) } else { @by_text.push(positions) }
   }

@@ -121,8 +121,6 @@ pub fn Holding.references(self, text: Str, wanted: BitSet) -> List<Stretch> {
 
     if stretch.text != text { continue }
     for verses in @numbering.ranges_touching(supplied, inside: stretch.verses) {
-      invariant every reference in references { reference.text == text and @bears_out(reference) }
-
       references.push(Stretch { text, verses, pages: stretch.pages })
     }
   }

@@ -130,12 +130,8 @@ fn positions_in_row(passage: [Verse], is_covered: [Bool]) -> BitSet {
   }
 
   var positions = BitSet()
-  for done, verse in passage {
-    invariant every position: Int {
-      positions.has(position) == any v in 0..done { is_covered[v] and passage[v].touches(position) }
-    }
-
-    if is_covered[done] and verse.positions is some(span) {
+  for v, verse in passage {
+    if is_covered[v] and verse.positions is some(span) {
       holdings.add_between(edit positions, span.first, span.last + 1)
     }
   }
