@@ -1,7 +1,7 @@
 // These tests run the real server beside an empty database, on a simulated network and clock.
 import json
 import keys { FakeKeys }
-import random
+import random { Rng }
 import tasks
 import server/access_test { Customer }
 import server/db { Schema }
@@ -9,6 +9,7 @@ import server/request_search
 import server/scenarios { Reply, TestClient, anonymous, as_user, kill, start }
 import server/test_db
 import ./answer { Answer }
+import ./library { Change, Library }
 import ./model { ModelQuestion, ModelVolume }
 import ./samples
 
@@ -279,9 +280,9 @@ test "catalogers who report missing pages at once don't undo each other" {
 
 // ## Searches
 
-fn ask(edition: Str, passage: Str, companions: Str = "") -> Reply {
+fn ask(edition: Str, passage: Str, companions: Str = "", work: Str = "exodus") -> Reply {
   more = companions.words().map(text => "&with={text}").join("")
-  anonymous().get("/search?work=exodus&edition={edition}&passage={passage}{more}")
+  anonymous().get("/search?work={work}&edition={edition}&passage={passage}{more}")
 }
 
 fn answer_to(edition: Str, passage: Str, companions: Str = "") -> Answer {
@@ -424,6 +425,79 @@ test "searches agree with a plain model, in libraries that are made up at random
       texts = copy model.texts[..1 + rng.below(3)]
       reply = ask(edition.key, edition.cite(from, to), texts[1..].join(" "))
       model.check_answer(shelf, ModelQuestion { edition, from, to, texts }, reply.body)
+    }
+  })
+}
+
+// ## A catalog that changes
+
+fn send(change: Change) -> Reply {
+  match change {
+    :put_map(work, map) => {
+      body = json.object().put("runs", map.runs).finish()
+      admin().put("/editions/{map.key}/numberings/{work}", body)
+    }
+    :remove_map(work, edition) => admin().delete("/editions/{edition}/numberings/{work}")
+    :describe(key, edition, contents) => {
+      labels = json.object().put("title", "A volume").put("shelf_mark", "222.12")
+      admin()
+        .put("/volumes/{key}", labels.put("edition", edition).put("contents", contents).finish())
+    }
+    :remove_volume(key) => admin().delete("/volumes/{key}")
+    :lose_pages(key, pages) => lose_pages(key, pages)
+    :restore_pages(key, pages) => admin().delete("/volumes/{key}/missing-pages/{pages}")
+    :set_available(key, is_available) => set_available(key, is_available)
+  }
+}
+
+fn change_both(edit modeled: Library, change: Change) {
+  expect send(change).status() == modeled.apply(change)
+}
+
+// Fills the server's catalog at random, and returns the model of it.
+fn random_library(edit rng: Rng) -> Library {
+  add_entries("works/exodus works/psalms texts/rashi texts/ramban editions/a editions/b editions/c")
+  var modeled = Library()
+  for work in library.works {
+    for edition in library.editions {
+      change_both(edit modeled, :put_map(work, model.random_edition(edit rng, edition)))
+    }
+  }
+
+  for key in library.keys {
+    change_both(edit modeled, modeled.random_description(edit rng, key))
+  }
+
+  modeled
+}
+
+fn check_random_search(modeled: Library, edit rng: Rng, work: Text) {
+  key = library.one_of(edit rng, library.editions)
+  citation = modeled.random_citation(edit rng, work, key)
+  companions = model.texts[1..].filter(_ => rng.chance(0.7))
+  reply = ask(key, citation, companions.join(" "), work)
+  edition = modeled.map(work, key) else {
+    expect reply.text_at("code") == "no_numbering"
+    return
+  }
+
+  (from, to) = library.ends_of(citation, edition) else {
+    expect reply.text_at("code") == "not_in_map"
+    return
+  }
+
+  question = ModelQuestion { edition, from, to, texts: [model.texts[0]] + companions }
+  model.check_answer(modeled.shelf(work), question, reply.body)
+}
+
+test "searches in two works agree with a plain model after every change to the catalog" {
+  set_time_limit(120s)
+  var rng = random.new(each(0..24))
+  with_server(() => {
+    var modeled = random_library(edit rng)
+    for _ in 0..30 {
+      change_both(edit modeled, modeled.random_change(edit rng))
+      for work in library.works { check_random_search(modeled, edit rng, work) }
     }
   })
 }
