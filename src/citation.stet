@@ -13,7 +13,15 @@ pub Ref is Ordered
 // The verses from `first` to `last`, including both.
 pub data VerseRange { first: Ref, last: Ref } where first <= last
 
-pub fn VerseRange.has(self, at: Ref) -> Bool { @first <= at and at <= @last }
+spec fn is_before(a: Ref, b: Ref) -> Bool {
+  a.chapter < b.chapter or (a.chapter == b.chapter and a.verse < b.verse)
+}
+
+pub fn VerseRange.has(self, at: Ref) -> Bool {
+  claim result == not (is_before(at, @first) or is_before(@last, at))
+
+  @first <= at and at <= @last
+}
 
 pub VerseRange is Shown, FromText {
   misfit = "must be verses in order, such as 20:13, 20:13-17 or 20:13-21:4"
@@ -50,8 +58,17 @@ pub const max_in_span = 50_000
 // Pages, chapters, or positions in a work's common sequence, including both ends.
 pub data Span { first: Int, last: Int } where 1 <= first <= last <= max_in_span
 
-pub fn Span.size(self) -> Int { @last - @first + 1 }
-pub fn Span.has(self, number: Int) -> Bool { @first <= number <= @last }
+pub fn Span.size(self) -> Int {
+  claim result == range_list(@first, @last + 1).size
+
+  @last - @first + 1
+}
+
+pub fn Span.has(self, number: Int) -> Bool {
+  claim result == not (number < @first or @last < number)
+
+  @first <= number <= @last
+}
 
 pub Span is Shown, FromText {
   misfit = "must be a number or a range in order, such as 41 or 41-42, from 1 to 50000"

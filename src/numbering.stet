@@ -2,7 +2,7 @@
 // numbered from 1. It's the only way from one edition's citations to another's.
 import bitset { BitSet }
 import json { Json }
-import ./citation { Citation, Ref, Span, VerseRange }
+import ./citation { Chapter, Citation, Ref, Span, VerseRange }
 
 // One line of a map, within one chapter. It's one of these:
 // - As many verses as positions, which pair up in order.
@@ -21,7 +21,11 @@ fn pairs_up(verses: VerseRange, positions: Span?) -> Bool {
   count == span.size() or count == 1 or span.size() == 1
 }
 
-pub fn Run.verse_count(self) -> Int { @verses.last.verse - @verses.first.verse + 1 }
+pub fn Run.verse_count(self) -> Int {
+  claim result == range_list(@verses.first.verse, @verses.last.verse + 1).size
+
+  @verses.last.verse - @verses.first.verse + 1
+}
 
 // Whether the run says that the verse `at` has some or all of the words at `position`.
 pub spec fn Run.maps(self, at: Ref, position: Int) -> Bool {
@@ -63,13 +67,41 @@ fn Run.verse(self, offset: Int) -> Verse {
   Verse { at, positions: @positions }
 }
 
-// The verses of a map, or of some of its runs, in the edition's order.
-pub type Numbering { pub readonly verses: List<Verse> }
-  claim every i in 0..@verses.size {
-    every j in i..@verses.size { @verses[i].at <= @verses[j].at }
+// Whether a map may have the verse `at` straight after `previous`.
+spec fn may_follow(at: Ref, previous: Ref) -> Bool {
+  if at.chapter == previous.chapter {
+    at.verse == previous.verse + 1
+  } else {
+    at.chapter == previous.chapter + 1 and at.verse <= 1
   }
+}
+
+pub spec fn has_gap_before(runs: [Run], i: Int) -> Bool {
+  run = runs.get(i) else return false
+  previous = runs.get(i - 1) else return run.verses.first.verse > 1
+  not may_follow(run.verses.first, previous.verses.last)
+}
+
+// Whether the verses are in the edition's order, with no number used twice.
+pub spec fn are_in_order(verses: [Verse]) -> Bool {
+  every i in 0..verses.size {
+    every j in i + 1..verses.size { verses[i].at < verses[j].at }
+  }
+}
+
+spec fn skip_nothing(verses: [Verse]) -> Bool {
+  (verses.size == 0 or verses[0].at.verse <= 1)
+    and every i in 1..verses.size { may_follow(verses[i].at, verses[i - 1].at) }
+}
+
+// The verses of a map, or of some consecutive chapters of one.
+pub type Numbering { pub readonly verses: List<Verse> }
+  claim are_in_order(@verses) and skip_nothing(@verses)
 
 pub fn Numbering.of(runs: [Run]) -> Numbering {
+  // No such map is ever saved. If one were, a search has to fail, and not lose verses.
+  require find_gap(runs) is none
+
   // No verse is made up or moved, and none is left out.
   claim every verse in result.verses {
     any run in runs { run.gives(verse) }
@@ -84,11 +116,30 @@ pub fn Numbering.of(runs: [Run]) -> Numbering {
   }
 
   var verses = List<Verse>()
-  for run in runs {
-    for offset in 0..run.verse_count() { verses.push(run.verse(offset)) }
+  for i, run in runs {
+    invariant are_in_order(verses) and skip_nothing(verses)
+    invariant if i == 0 {
+      verses.size == 0
+    } else {
+      verses.size > 0 and verses[verses.size - 1].at == runs[i - 1].verses.last
+    }
+
+    prove not has_gap_before(runs, i)
+    spec start = verses.size
+    for offset in 0..run.verse_count() {
+      invariant are_in_order(verses) and skip_nothing(verses)
+      invariant verses.size == start + offset
+      invariant if offset > 0 {
+        verses[verses.size - 1].at.chapter == run.verses.first.chapter
+          and verses[verses.size - 1].at.verse == run.verses.first.verse + offset - 1
+      }
+
+      invariant if offset == 0 and i > 0 { verses[verses.size - 1].at == runs[i - 1].verses.last }
+
+      verses.push(run.verse(offset))
+    }
   }
 
-  verses.sort_by(verse => verse.at)
   Numbering { verses }
 }
 
@@ -123,8 +174,6 @@ pub fn Numbering.ranges_touching(self, positions: BitSet, inside: VerseRange) ->
   ranges
 }
 
-// If runs overlapped, several verses could have one number, so this asks only that one of them
-// touch.
 pub spec fn Numbering.has_only_touching(
   self,
   range: VerseRange,
@@ -133,11 +182,20 @@ pub spec fn Numbering.has_only_touching(
 ) -> Bool {
   every verse in @verses {
     if range.has(verse.at) {
-      inside.has(verse.at) and any same in @verses {
-        same.at == verse.at
-          and any position: Int { same.touches(position) and positions.has(position) }
-      }
+      inside.has(verse.at)
+        and any position: Int { verse.touches(position) and positions.has(position) }
     }
+  }
+}
+
+// Whether the map has the first and the last verse of a citation, or verses in its first and last
+// chapter.
+spec fn Numbering.has_ends_of(self, citation: Citation) -> Bool {
+  match citation {
+    :chapters(chapters) => (any verse in @verses { verse.at.chapter == chapters.first })
+      and any verse in @verses { verse.at.chapter == chapters.last }
+    :verses(range) => (any verse in @verses { verse.at == range.first })
+      and any verse in @verses { verse.at == range.last }
   }
 }
 
@@ -150,8 +208,10 @@ spec fn cites(citation: Citation, at: Ref) -> Bool {
 
 // Returns the verses that a citation means, or none if either of its ends isn't in the map.
 pub fn Numbering.cited(self, citation: Citation) -> [Verse]? {
+  claim (result is not none) == @has_ends_of(citation)
   claim if result is some(passage) {
     passage.size > 0
+      and are_in_order(passage)
       and every verse in passage { cites(citation, verse.at) and @verses.has(verse) }
       and every verse in @verses {
         if cites(citation, verse.at) { passage.has(verse) }
@@ -174,6 +234,30 @@ pub fn Numbering.cited(self, citation: Citation) -> [Verse]? {
   }
 
   if has_both_ends { @verses[from..to] } else { none }
+}
+
+// A citation never passes over a verse in silence. It has each verse that it spans, up to the last
+// that the map gives that chapter.
+pub proof fn no_verse_is_passed_over(map: Numbering, citation: Citation, at: Ref, later: Size) {
+  require cites(citation, at), at.verse >= 1, later < map.verses.size
+  require map.verses[later].at.chapter == at.chapter, map.verses[later].at.verse >= at.verse
+  claim if map.cited(citation) is some(passage) {
+    any verse in passage { verse.at == at }
+  }
+
+  decreases later
+
+  if map.verses[later].at != at { no_verse_is_passed_over(map, citation, at, later - 1) }
+}
+
+// Nor does it pass over a chapter.
+pub proof fn no_chapter_is_passed_over(map: Numbering, chapter: Chapter, later: Size) {
+  require later < map.verses.size,
+    map.verses[0].at.chapter <= chapter <= map.verses[later].at.chapter
+  claim any verse in map.verses { verse.at.chapter == chapter }
+  decreases later
+
+  if map.verses[later].at.chapter != chapter { no_chapter_is_passed_over(map, chapter, later - 1) }
 }
 
 // Returns the range from the first of these verses to the last.
@@ -204,6 +288,11 @@ pub fn extent_of(verses: [Verse]) -> Span? {
 // Returns the index of the first run that doesn't begin where the one before it left off. A map may
 // have no such gap, since a citation that spanned it would lose verses without anyone being told.
 pub fn find_gap(runs: [Run]) -> Int? {
+  claim (result is none) == every i in 0..runs.size { not has_gap_before(runs, i) }
+  claim if result is some(gap) {
+    has_gap_before(runs, gap) and every i in 0..gap { not has_gap_before(runs, i) }
+  }
+
   for i, run in runs {
     start = run.verses.first
     follows = if i == 0 {
