@@ -1,5 +1,6 @@
 // The tables.
 import server/db
+import server/db_rules
 
 pub type Migrations {}
 
@@ -84,5 +85,68 @@ pub Migrations is db.Schema {
           primary key (volume, page))
         """,
     ),
+    db_rules.always(
+      "map_has_no_gap",
+      "numbering",
+      """
+        (select bool_and(case
+          when pair.chapter = pair.prior_chapter then pair.verse = pair.prior_verse + 1
+          when pair.chapter = pair.prior_chapter + 1 or pair.prior_chapter is null then pair.verse <= 1
+          else false end)
+        from (
+          select run.chapter, run.first_verse as verse,
+            lag(run.chapter) over (order by run.chapter, run.first_verse) as prior_chapter,
+            lag(run.last_verse) over (order by run.chapter, run.first_verse) as prior_verse
+          from run where run.work = numbering.work and run.edition = numbering.edition) pair)
+        """,
+    ),
+    // One `always` rule could stand for the rest, but it would look up every stretch of an edition
+    // when its map is corrected. This way, those with the same ends are only looked up once.
+    db_rules.on_insert("new_stretch_is_in_map", "stretch", new_stretch_is_in_map),
+    db_rules.on_update("changed_stretch_is_in_map", "stretch", new_stretch_is_in_map),
+    db.step(
+      "update_numbering_with_its_runs",
+      """
+        create function update_numbering() returns trigger language plpgsql as $$ begin
+          update numbering set work = work
+          where (work, edition) in (select work, edition from former_run);
+          return null;
+        end $$;
+        create trigger runs_deleted after delete on run referencing old table as former_run
+          for each statement execute function update_numbering();
+        create trigger runs_updated after update on run referencing old table as former_run
+          for each statement execute function update_numbering()
+        """,
+    ),
+    db_rules.on_update(
+      "map_keeps_its_stretches",
+      "numbering",
+      """
+        (select bool_and((
+          select ends.verse <= run.last_verse from run
+          where run.work = new.work and run.edition = new.edition
+            and run.chapter = ends.chapter and run.first_verse <= ends.verse
+          order by run.first_verse desc limit 1) is true)
+        from (
+          select stretch.first_chapter as chapter, stretch.first_verse as verse from stretch
+          where stretch.work = new.work and stretch.edition = new.edition
+          union
+          select stretch.last_chapter, stretch.last_verse from stretch
+          where stretch.work = new.work and stretch.edition = new.edition) ends) is not false
+        """,
+    ),
   ]
 }
+
+// A verse can only be in the last of its chapter's runs that starts at or before it. This is part
+// of two steps, so never edit it.
+const new_stretch_is_in_map: Literal = """
+  new.first_verse <= (
+    select run.last_verse from run where run.work = new.work and run.edition = new.edition
+      and run.chapter = new.first_chapter and run.first_verse <= new.first_verse
+    order by run.first_verse desc limit 1)
+  and new.last_verse <= (
+    select run.last_verse from run where run.work = new.work and run.edition = new.edition
+      and run.chapter = new.last_chapter and run.first_verse <= new.last_verse
+    order by run.first_verse desc limit 1)
+  """

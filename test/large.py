@@ -78,6 +78,11 @@ def real_library():
     with ThreadPoolExecutor(16) as pool:
         assert all(again == found for again in pool.map(lambda _: call("GET", short), range(64)))
 
+    e8 = "/editions/e8/numberings/psalms"
+    runs = call("GET", e8)["runs"]
+    timed("adding to a map under 18,000 stretches", "PUT", e8, {"runs": runs + [{"verses": "301:1"}]})
+    call("PUT", e8, {"runs": runs[:-1]}, 409)
+
 
 def largest_inputs():
     texts = [f"t{i}" for i in range(30)]
