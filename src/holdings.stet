@@ -11,7 +11,7 @@ pub data Stretch is Json { text: Text, verses: VerseRange, pages: Span }
 // needs every verse that touches that position, and may leave out the rest.
 pub data Holding { numbering: Frozen<Numbering>, stretches: List<Stretch>, missing_pages: BitSet }
 
-spec fn Stretch.lists(self, text: Str, at: Ref) -> Bool { @text == text and @verses.has(at) }
+pub spec fn Stretch.lists(self, text: Str, at: Ref) -> Bool { @text == text and @verses.has(at) }
 
 spec fn lacks_a_page(pages: Span, missing_pages: BitSet) -> Bool {
   any page in pages.first..=pages.last { missing_pages.has(page) }
@@ -99,7 +99,7 @@ pub fn Holding.positions(self, text: Str) -> BitSet {
 
 // Whether all of a reference's verses can be read, and are cataloged on the pages that it gives.
 pub spec fn Holding.bears_out(self, reference: Stretch) -> Bool {
-  every verse in @numbering.verses {
+  numbering.has_ends_in(reference.verses, @numbering.verses) and every verse in @numbering.verses {
     if reference.verses.has(verse.at) {
       @can_read(reference.text, verse.at) and any stretch in @stretches {
         stretch.lists(reference.text, verse.at) and stretch.pages == reference.pages
@@ -108,21 +108,63 @@ pub spec fn Holding.bears_out(self, reference: Stretch) -> Bool {
   }
 }
 
+// Whether the references lead to every verse that has some of a position, on every stretch of pages
+// that has some of that verse.
+pub spec fn Holding.is_reached(self, text: Str, position: Int, references: [Stretch]) -> Bool {
+  every verse in @numbering.verses {
+    every stretch in @stretches {
+      if verse.touches(position) and stretch.lists(text, verse.at) {
+        any reference in references {
+          reference.lists(text, verse.at) and reference.pages == stretch.pages
+        }
+      }
+    }
+  }
+}
+
+// Whether each of a reference's verses has a wanted position that the volume holds.
+pub spec fn Holding.has_only_wanted(self, reference: Stretch, wanted: BitSet) -> Bool {
+  every verse in @numbering.verses {
+    if reference.verses.has(verse.at) {
+      any position: Int {
+        verse.touches(position) and wanted.has(position) and @holds(reference.text, position)
+      }
+    }
+  }
+}
+
 // Returns the parts of the volume's stretches to read for those wanted positions that it holds.
 pub fn Holding.references(self, text: Str, wanted: BitSet) -> List<Stretch> {
-  claim every reference in result { reference.text == text and @bears_out(reference) }
+  claim every reference in result {
+    reference.text == text and @bears_out(reference) and @has_only_wanted(reference, wanted)
+  }
+
+  claim every position: Int {
+    if wanted.has(position) and @holds(text, position) { @is_reached(text, position, result) }
+  }
 
   var supplied = @positions(text)
   supplied.retain_all(wanted)
 
   var references = List<Stretch>()
-  for stretch in @stretches {
-    invariant every reference in references { reference.text == text and @bears_out(reference) }
+  for done, stretch in @stretches {
+    invariant every reference in references {
+      reference.text == text and @bears_out(reference) and @has_only_wanted(reference, wanted)
+    }
+
+    invariant every verse in @numbering.verses {
+      every earlier in @stretches[..done] {
+        if verse.touches_any(supplied) and earlier.lists(text, verse.at) {
+          any reference in references {
+            reference.lists(text, verse.at) and reference.pages == earlier.pages
+          }
+        }
+      }
+    }
 
     if stretch.text != text { continue }
-    for verses in @numbering.ranges_touching(supplied, inside: stretch.verses) {
-      references.push(Stretch { text, verses, pages: stretch.pages })
-    }
+    ranges = @numbering.ranges_touching(supplied, inside: stretch.verses)
+    references.append(ranges.map(verses => Stretch { text, verses, pages: stretch.pages }))
   }
 
   references

@@ -89,6 +89,11 @@ pub spec fn are_in_order(verses: [Verse]) -> Bool {
   }
 }
 
+pub spec fn has_ends_in(range: VerseRange, verses: [Verse]) -> Bool {
+  (any verse in verses { verse.at == range.first })
+    and any verse in verses { verse.at == range.last }
+}
+
 spec fn skip_nothing(verses: [Verse]) -> Bool {
   (verses.size == 0 or verses[0].at.verse <= 1)
     and every i in 1..verses.size { may_follow(verses[i].at, verses[i - 1].at) }
@@ -156,13 +161,30 @@ pub fn Numbering.locate(self, range: VerseRange) -> (Int, Int) {
 
 // Returns the verses inside a range that touch any of these positions, with neighbors joined.
 pub fn Numbering.ranges_touching(self, positions: BitSet, inside: VerseRange) -> List<VerseRange> {
-  claim every range in result { @has_only_touching(range, positions, inside) }
+  claim every range in result {
+    has_ends_in(range, @verses) and @has_only_touching(range, positions, inside)
+  }
+
+  claim every verse in @verses {
+    if inside.has(verse.at) and verse.touches_any(positions) {
+      any range in result { range.has(verse.at) }
+    }
+  }
 
   (from, to) = @locate(inside)
   var ranges = List<VerseRange>(), start = from
   for i in from..to {
     invariant from <= start <= i and every j in start..i { @verses[j].touches_any(positions) }
-    invariant every range in ranges { @has_only_touching(range, positions, inside) }
+    invariant every range in ranges {
+      has_ends_in(range, @verses) and @has_only_touching(range, positions, inside)
+    }
+
+    invariant every j in from..i {
+      if @verses[j].touches_any(positions) {
+        (start <= j and i < to and @verses[i].touches_any(positions))
+          or any range in ranges { range.has(@verses[j].at) }
+      }
+    }
 
     if not @verses[i].touches_any(positions) {
       start = i + 1
@@ -194,8 +216,7 @@ spec fn Numbering.has_ends_of(self, citation: Citation) -> Bool {
   match citation {
     :chapters(chapters) => (any verse in @verses { verse.at.chapter == chapters.first })
       and any verse in @verses { verse.at.chapter == chapters.last }
-    :verses(range) => (any verse in @verses { verse.at == range.first })
-      and any verse in @verses { verse.at == range.last }
+    :verses(range) => has_ends_in(range, @verses)
   }
 }
 
