@@ -33,6 +33,16 @@ pub spec fn Holding.holds(self, text: Str, position: Int) -> Bool {
     }
 }
 
+// Whether the volume would hold a position if it had all of its pages.
+pub spec fn Holding.lists_all_of(self, text: Str, position: Int) -> Bool {
+  (any verse in @numbering.verses { verse.touches(position) })
+    and every verse in @numbering.verses {
+      if verse.touches(position) {
+        any stretch in @stretches { stretch.lists(text, verse.at) }
+      }
+    }
+}
+
 pub fn is_damaged(pages: Span, missing_pages: BitSet) -> Bool {
   claim result == lacks_a_page(pages, missing_pages)
 
