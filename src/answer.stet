@@ -3,9 +3,10 @@ import json { Json }
 import ./citation { VerseRange }
 import ./coverage { Coverage }
 import ./holdings { Stretch }
-import ./numbering { Verse }
+import ./lines { Covered, Missing, Outcome }
+import ./numbering { Verse, are_in_order }
 import ./plan { Volume }
-import ./reasons { Prospects, Reason }
+import ./reasons { Prospects }
 
 // `passage`, `covered` and `missing` are in the teacher's own numbering.
 pub data Answer is Json {
@@ -24,19 +25,12 @@ pub data Suggestion is Json {
   references: List<Stretch>,  // What to read, in the volume's own numbering.
 }
 
-// `volumes` has the key of each suggested volume that has some or all of each of these verses.
-pub data Covered is Json { text: Text, verses: VerseRange, volumes: List<Text> }
-
-pub data Missing is Json { text: Text, verses: VerseRange, reason: Reason }
-
-// What became of one verse in one text.
-type Outcome = covered(List<Text>) | missing(Reason)
-
 // A chosen volume, and what it has.
 data Source { key: Text, coverage: Coverage }
 
 pub fn find(passage: [Verse], texts: [Text], volumes: [Volume]) -> Answer {
   require not passage.is_empty()
+  proved require are_in_order(passage)
 
   chosen = plan.make(passage, texts, volumes)
   var suggestions = List<Suggestion>(), sources = List<Source>()
@@ -57,15 +51,9 @@ pub fn find(passage: [Verse], texts: [Text], volumes: [Volume]) -> Answer {
       }
     })
 
-    var start = 0
-    for alike in outcomes.chunks_by(outcome => outcome) {
-      verses = numbering.range_of(passage[start..start + alike.size])
-      start += alike.size
-      match alike[0] {
-        :covered(keys) => covered.push(Covered { text, verses, volumes: keys })
-        :missing(reason) => missing.push(Missing { text, verses, reason })
-      }
-    }
+    (covered_lines, missing_lines) = lines.join(text, passage, outcomes)
+    covered.append(covered_lines)
+    missing.append(missing_lines)
   }
 
   Answer {

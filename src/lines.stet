@@ -1,0 +1,73 @@
+// The lines of an answer, which join neighboring verses that fared alike.
+import json { Json }
+import ./citation { Ref, VerseRange }
+import ./numbering { Verse, are_in_order, has_ends_in }
+import ./reasons { Reason }
+
+// `volumes` has the key of each suggested volume that has some or all of each of these verses.
+pub data Covered is Json { text: Text, verses: VerseRange, volumes: List<Text> }
+
+pub data Missing is Json { text: Text, verses: VerseRange, reason: Reason }
+
+pub spec fn times_listed(covered: [Covered], missing: [Missing], text: Str, at: Ref) -> Int {
+  covered.count(line => line.text == text and line.verses.has(at))
+    + missing.count(line => line.text == text and line.verses.has(at))
+}
+
+// What became of one verse in one text.
+pub type Outcome = covered(List<Text>) | missing(Reason)
+
+// Whether the range is part of the passage, and all of its verses had this outcome.
+pub spec fn all_had(
+  outcome: Outcome,
+  range: VerseRange,
+  passage: [Verse],
+  outcomes: [Outcome],
+) -> Bool {
+  has_ends_in(range, passage) and every v in 0..min(passage.size, outcomes.size) {
+    if range.has(passage[v].at) { outcomes[v] == outcome }
+  }
+}
+
+// Returns the lines for one text, given the outcome of each verse.
+pub fn join(text: Str, passage: [Verse], outcomes: [Outcome]) -> (List<Covered>, List<Missing>) {
+  require outcomes.size == passage.size
+  proved require are_in_order(passage)
+  claim every verse in passage { times_listed(result.0, result.1, text, verse.at) == 1 }
+  claim every line in result.0 {
+    line.text == text and all_had(:covered(line.volumes), line.verses, passage, outcomes)
+  }
+
+  claim every line in result.1 {
+    line.text == text and all_had(:missing(line.reason), line.verses, passage, outcomes)
+  }
+
+  var covered = List<Covered>(), missing = List<Missing>(), start = 0
+  for v, outcome in outcomes {
+    invariant 0 <= start <= v
+      and (start == v or v < outcomes.size)
+      and every w in start..v { outcomes[w] == outcomes[v] }
+    invariant every w, verse in passage {
+      times_listed(covered, missing, text, verse.at) == if w < start { 1 } else { 0 }
+    }
+
+    invariant every line in covered {
+      line.text == text and all_had(:covered(line.volumes), line.verses, passage, outcomes)
+    }
+
+    invariant every line in missing {
+      line.text == text and all_had(:missing(line.reason), line.verses, passage, outcomes)
+    }
+
+    if v + 1 < outcomes.size and outcomes[v + 1] == outcome { continue }
+    verses = numbering.range_of(passage[start..v + 1])
+    prove every w, verse in passage { verses.has(verse.at) == (start <= w <= v) }
+    start = v + 1
+    match outcome {
+      :covered(keys) => covered.push(Covered { text, verses, volumes: keys })
+      :missing(reason) => missing.push(Missing { text, verses, reason })
+    }
+  }
+
+  (covered, missing)
+}
