@@ -30,6 +30,8 @@ pub fn Coverage.has_verse(self, text: Size, verse: Verse) -> Bool {
 }
 
 pub fn Coverage.has_part_of(self, text: Size, verse: Verse) -> Bool {
+  claim result == any position: Int { verse.touches(position) and @has(Unit { text, position }) }
+
   text < @by_text.size and verse.touches_any(@by_text[text])
 }
 

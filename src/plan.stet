@@ -74,7 +74,7 @@ pub fn make(passage: [Verse], texts: [Text], volumes: [Volume]) -> Plan {
   Plan { is_chosen: cover.choose(needed, offers), is_covered, needed }
 }
 
-spec fn availability(volumes: [Volume]) -> [Bool] { volumes.map(volume => volume.is_available) }
+pub spec fn availability(volumes: [Volume]) -> [Bool] { volumes.map(volume => volume.is_available) }
 
 pub fn coverage_of(holding: Holding, texts: [Text]) -> Coverage {
   claim every unit: Unit {

@@ -31,9 +31,7 @@ data Question { work: Slug, edition: Slug, passage: Citation, companions: Compan
 Question is http.Query { companions as "with" }
 
 fn search(_: Anyone<Searches>, request: http.Request, question: Question) -> Answer {
-  var texts: List<Slug> = [catalog.original]
-  for text in question.companions { texts.push_unique(text) }
-
+  texts = texts_to_find(question.companions)
   (passage, candidates) = db.snapshot(tx => {
     map = numberings.load(edit tx, question.edition, question.work, field: "work")
     verses = map.cited(question.passage) else fail numberings.not_in_map("passage")
@@ -42,6 +40,17 @@ fn search(_: Anyone<Searches>, request: http.Request, question: Question) -> Ans
   })
 
   request.compute(() => answer.find(passage, texts, candidates))
+}
+
+fn texts_to_find(companions: [Slug]) -> List<Slug> {
+  claim answer.are_distinct(result)
+  claim every text: Slug {
+    result.has(text) == (text == catalog.original or companions.has(text))
+  }
+
+  var texts: List<Slug> = [catalog.original]
+  for text in companions { texts.push_unique(text) }
+  texts
 }
 
 // An edition's chapters, from the first to the last that has any of some positions.
