@@ -2,7 +2,7 @@
 import json { Json }
 import ./citation { VerseRange }
 import ./coverage { Coverage, Unit }
-import ./holdings { Stretch }
+import ./holdings { Holding, Stretch }
 import ./lines { Covered, Missing, Outcome, times_listed }
 import ./numbering { Verse, are_in_order, has_ends_in }
 import ./plan { Plan, Volume, covers }
@@ -79,6 +79,38 @@ spec fn is_missing_truly(line: Missing, passage: [Verse], volumes: [Volume]) -> 
   }
 }
 
+// Whether each of a verse's positions is in a suggested volume whose references reach all of it.
+spec fn lead_to(suggestions: [Suggestion], volumes: [Volume], text: Str, verse: Verse) -> Bool {
+  every position: Int {
+    if verse.touches(position) {
+      any suggestion in suggestions {
+        any volume in volumes {
+          suggestion.key == volume.key
+            and volume.holding.holds(text, position)
+            and volume.holding.is_reached(text, position, suggestion.references)
+        }
+      }
+    }
+  }
+}
+
+// Whether each verse of a reference shares a position with a verse of the passage that's covered.
+spec fn is_needed(
+  reference: Stretch,
+  holding: Holding,
+  passage: [Verse],
+  volumes: [Volume],
+) -> Bool {
+  every own in holding.numbering.verses {
+    if reference.verses.has(own.at) {
+      any verse in passage {
+        covers(volumes, plan.availability(volumes), reference.text, verse)
+          and any position: Int { own.touches(position) and verse.touches(position) }
+      }
+    }
+  }
+}
+
 // The claims speak only of the answer, and not of the plan that it was made from.
 pub fn find(passage: [Verse], texts: [Text], volumes: [Volume]) -> Answer {
   require not passage.is_empty()
@@ -133,6 +165,26 @@ pub fn find(passage: [Verse], texts: [Text], volumes: [Volume]) -> Answer {
     }
   }
 
+  // Following the references, the teacher reads all of each covered verse.
+  claim every line in result.covered {
+    every verse in passage {
+      if line.verses.has(verse.at) { lead_to(result.volumes, volumes, line.text, verse) }
+    }
+  }
+
+  // They never send her to a verse that she can't read, or that has nothing that she needs.
+  claim every suggestion in result.volumes {
+    every volume in volumes {
+      if suggestion.key == volume.key {
+        every reference in suggestion.references {
+          texts.has(reference.text)
+            and volume.holding.bears_out(reference)
+            and is_needed(reference, volume.holding, passage, volumes)
+        }
+      }
+    }
+  }
+
   prove every i in 0..volumes.size {
     every j in i + 1..volumes.size { volumes[i].key < volumes[j].key }
   }
@@ -141,6 +193,36 @@ pub fn find(passage: [Verse], texts: [Text], volumes: [Volume]) -> Answer {
   suggestions = suggest_chosen(volumes, texts, chosen)
   (covered, missing) = list_verses(passage, texts, volumes, chosen)
   prove shown(volumes, suggestions) == chosen.is_chosen
+  prove every t, text in texts {
+    every v, verse in passage {
+      if chosen.is_covered[t][v] { lead_to(suggestions, volumes, text, verse) }
+    }
+  } by {
+    references_lead_to(suggestions, volumes, texts, chosen.is_chosen, chosen.needed, t, verse)
+  }
+
+  prove every suggestion in suggestions {
+    every volume in volumes {
+      if suggestion.key == volume.key {
+        are_references(suggestion.references, volume.holding, texts, chosen.needed)
+      }
+    }
+  }
+
+  prove every volume in volumes {
+    every suggestion in suggestions {
+      if suggestion.key == volume.key {
+        every reference in suggestion.references {
+          is_needed(reference, volume.holding, passage, volumes)
+        }
+      }
+    }
+  } by {
+    references_are_needed(
+      suggestion.references, volume.holding, texts, chosen.needed, passage, volumes,
+    )
+  }
+
   Answer {
     passage: numbering.range_of(passage),
     is_complete: missing.is_empty(),
@@ -276,7 +358,11 @@ fn suggest_chosen(volumes: [Volume], texts: [Text], chosen: Plan) -> List<Sugges
 
   claim shown(volumes, result) == chosen.is_chosen
   claim every suggestion in result {
-    any i, volume in volumes { chosen.is_chosen[i] and suggestion.describes(volume) }
+    any i, volume in volumes {
+      chosen.is_chosen[i]
+        and suggestion.describes(volume)
+        and are_references(suggestion.references, volume.holding, texts, chosen.needed)
+    }
   }
 
   claim are_distinct(result.map(suggestion => suggestion.key))
@@ -284,7 +370,11 @@ fn suggest_chosen(volumes: [Volume], texts: [Text], chosen: Plan) -> List<Sugges
   var suggestions = List<Suggestion>()
   for i, volume in volumes {
     invariant every suggestion in suggestions {
-      any j in 0..i { chosen.is_chosen[j] and suggestion.describes(volumes[j]) }
+      any j in 0..i {
+        chosen.is_chosen[j]
+          and suggestion.describes(volumes[j])
+          and are_references(suggestion.references, volumes[j].holding, texts, chosen.needed)
+      }
     }
 
     invariant every j in 0..i {
@@ -301,12 +391,88 @@ fn suggest_chosen(volumes: [Volume], texts: [Text], chosen: Plan) -> List<Sugges
   suggestions
 }
 
+// Whether these references lead to all that the volume has of what's needed, and to nothing else.
+spec fn are_references(
+  references: [Stretch],
+  holding: Holding,
+  texts: [Text],
+  needed: Coverage,
+) -> Bool {
+  (every reference in references {
+    holding.bears_out(reference) and any t in 0..min(texts.size, needed.by_text.size) {
+      reference.text == texts[t] and holding.has_only_wanted(reference, needed.by_text[t])
+    }
+  })
+    and every t, text in texts {
+      every position: Int {
+        if needed.has(Unit { text: t, position }) and holding.holds(text, position) {
+          holding.is_reached(text, position, references)
+        }
+      }
+    }
+}
+
 fn suggest(volume: Volume, texts: [Text], needed: Coverage) -> Suggestion {
+  claim result.describes(volume)
+    and are_references(result.references, volume.holding, texts, needed)
+
   Volume { key, title, shelf_mark, edition, holding, .. } = volume
   var references = List<Stretch>()
   for t, text in texts {
+    invariant are_references(references, holding, texts[..t], needed)
+
     references.append(holding.references(text, needed.by_text[t]))
   }
 
   Suggestion { key, title, shelf_mark, edition, references }
+}
+
+proof fn references_lead_to(
+  suggestions: [Suggestion],
+  volumes: [Volume],
+  texts: [Text],
+  is_chosen: [Bool],
+  needed: Coverage,
+  t: Size,
+  verse: Verse,
+) {
+  require t < texts.size,
+    is_chosen.size == volumes.size,
+    covers(volumes, is_chosen, texts[t], verse)
+  require every position: Int {
+    if verse.touches(position) { needed.has(Unit { text: t, position }) }
+  }
+
+  require every i, volume in volumes {
+    if is_chosen[i] {
+      any suggestion in suggestions {
+        suggestion.key == volume.key
+          and are_references(suggestion.references, volume.holding, texts, needed)
+      }
+    }
+  }
+
+  claim lead_to(suggestions, volumes, texts[t], verse)
+}
+
+proof fn references_are_needed(
+  references: [Stretch],
+  holding: Holding,
+  texts: [Text],
+  needed: Coverage,
+  passage: [Verse],
+  volumes: [Volume],
+) {
+  require are_references(references, holding, texts, needed)
+  require every t, text in texts {
+    every position: Int {
+      if needed.has(Unit { text: t, position }) {
+        any verse in passage {
+          verse.touches(position) and covers(volumes, plan.availability(volumes), text, verse)
+        }
+      }
+    }
+  }
+
+  claim every reference in references { is_needed(reference, holding, passage, volumes) }
 }

@@ -65,6 +65,13 @@ pub fn make(passage: [Verse], texts: [Text], volumes: [Volume]) -> Plan {
     }
   }
 
+  claim every unit: Unit {
+    result.needed.has(unit)
+      == (unit.text < texts.size and any v, verse in passage {
+        result.is_covered[unit.text][v] and verse.touches(unit.position)
+      })
+  }
+
   offers = offers_of(volumes, texts)
   on_offer = Coverage.union(offers)
   is_covered = covered_by(on_offer, passage, texts.size)
