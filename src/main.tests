@@ -1,4 +1,5 @@
 // These tests run the real server beside an empty database, on a simulated network and clock.
+import bitset { BitSet }
 import json
 import keys { FakeKeys }
 import random { Rng }
@@ -10,10 +11,13 @@ import server/request_search
 import server/scenarios { Reply, TestClient, anonymous, as_user, kill, start }
 import server/test_db
 import ./answer { Answer }
+import ./holdings { Holding }
 import ./library { Change, Library }
 import ./model { ModelQuestion, ModelVolume }
 import ./samples
-import ./numbering
+import ./window { Window }
+import ./names { Slug }
+import ./numbering { Numbering, Run, Verse }
 
 with scenarios
 
@@ -600,6 +604,53 @@ test "searches in two works agree with a plain model after every change to the c
     for _ in 0..30 {
       change_both(edit modeled, modeled.random_change(edit rng))
       for work in library.works { check_random_search(modeled, edit rng, work) }
+    }
+  })
+}
+
+// Returns all that a volume has of a work, in the server's own types.
+fn whole_holding(volume: ModelVolume) -> Holding {
+  runs = json.decode<List<Run>>(json.encode(volume.edition.runs))
+  Holding {
+    numbering: Frozen.of(Numbering.of(runs)),
+    stretches: samples.stretches_of(volume.contents()),
+    missing_pages: BitSet.of(volume.missing_pages.map(page => Size(page))),
+  }
+}
+
+fn check_windows(edit tx: db.Tx, modeled: Library, work: Text, passage: [Verse], texts: [Slug]) {
+  loaded = search.load_candidates(edit tx, work, passage, texts)
+  expected = modeled.shelf(work).filter_map(volume => {
+    whole = whole_holding(volume)
+    window = try Window.on(whole, passage, texts)
+    (volume.key, volume.is_available, window, whole.missing_pages.list())
+  })
+
+  expect expected == loaded.map(volume => {
+    Holding { numbering, stretches, missing_pages } = volume.holding
+    window = Window { verses: numbering.verses, stretches }
+    (volume.key, volume.is_available, window, missing_pages.list())
+  })
+}
+
+test "a search loads exactly the window on each volume that's proved to be enough" {
+  set_time_limit(120s)
+  var rng = random.new(each(0..6))
+  with_server(() => {
+    var modeled = random_library(edit rng)
+    for _ in 0..20 { change_both(edit modeled, modeled.random_change(edit rng)) }
+    with db.Pool = db.new_pool(), db.Db = test_db.of_scene() {
+      for first in 1..=20 {
+        for last in [first, first + 1, first + 5] {
+          passage = samples.numbering_of("1:1={last} 1:2 1:3={first}").verses
+          texts: List<Slug> = if rng.chance(0.5) { ["original", "rashi"] } else { ["ramban"] }
+          db.snapshot(
+            tx => for work in library.works {
+              check_windows(edit tx, modeled, work, passage, texts)
+            }
+          )
+        }
+      }
     }
   })
 }

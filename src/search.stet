@@ -65,8 +65,9 @@ fn windows_on(work: Str, positions: Span) -> sql.Rows<Window> {
 }
 
 // Returns the volumes that may have some of the passage, in order of their keys. Each has just the
-// stretches and the part of its map that are in its edition's window.
-fn load_candidates(edit tx: Tx, work: Str, passage: [Verse], texts: [Slug]) -> List<Volume> {
+// stretches and the part of its map that are in its edition's window. window.stet
+// proves that those are enough.
+pub fn load_candidates(edit tx: Tx, work: Str, passage: [Verse], texts: [Slug]) -> List<Volume> {
   windows = windows_on(work, numbering.extent_of(passage) else return [])
   var stretches = load_stretches(edit tx, work, windows, texts)
   keys = stretches.keys()
