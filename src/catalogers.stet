@@ -7,6 +7,8 @@ import ./access { Admin }
 import ./names { Slug }
 
 pub fn add_routes(edit router: http.Router<Text>) {
+  claim before http.Router.adds(_, route, _) { route.entry is :staff }
+
   router.change("POST /catalogers/:key/token", issue_token)
   router.change("DELETE /catalogers/:key", remove_cataloger)
 }

@@ -20,6 +20,11 @@ import ./search
 import ./volumes
 
 fn add_routes(edit router: http.Router<Text>) {
+  // Nobody reaches a route that can save anything without signing in.
+  claim before http.Router.adds(_, route, _) {
+    if route.writes { route.entry is :credential | :staff }
+  }
+
   // A cataloger names each record, so any write can simply be sent again.
   router.ignore_idempotency_keys()
 

@@ -31,6 +31,28 @@ data Question { work: Slug, edition: Slug, passage: Citation, companions: Compan
 Question is http.Query { companions as "with" }
 
 fn search(_: Anyone<Searches>, request: http.Request, question: Question) -> Answer {
+  // The answer is for the passage and the texts that were asked for, is made from all the volumes
+  // that were loaded for those, and is sent as it was found.
+  claim before answer.find(passage, texts, _) {
+    texts == texts_to_find(question.companions)
+      and any numberings.load(_, edition, work, _) returned map {
+        edition == question.edition
+          and work == question.work
+          and map.cited(question.passage) == some(passage)
+      }
+  }
+
+  claim before answer.find(passage, texts, candidates) {
+    any load_candidates(_, work, loaded_passage, loaded_texts) returned loaded {
+      work == question.work
+        and loaded_passage == passage
+        and loaded_texts == texts
+        and identical(loaded, candidates)
+    }
+  }
+
+  claim if succeeds { answer.find(_, _, _) returned result }
+
   texts = texts_to_find(question.companions)
   (passage, candidates) = db.snapshot(tx => {
     map = numberings.load(edit tx, question.edition, question.work, field: "work")
