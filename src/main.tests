@@ -10,6 +10,7 @@ import server/db { Schema }
 import server/request_search
 import server/scenarios { Reply, TestClient, anonymous, as_user, kill, start }
 import server/test_db
+import server/two_worlds
 import ./answer { Answer }
 import ./holdings { Holding }
 import ./library { Change, Library }
@@ -608,6 +609,29 @@ test "searches in two works agree with a plain model after every change to the c
   })
 }
 
+test "a search that overlaps a change sees the catalog as it was before or after, and never a mix" {
+  with_server(() => {
+    add_exodus()
+    _ = put_volume("a", "hebrew", "original/20:13/1")
+    before = ask("english", "20:12-17").body
+    change = each(0..3)
+    bodies = simulate(only: [], () => tasks.map_index(3, i => {
+      if i > 0 { return ask("english", "20:12-17").body }
+      reply = match change {
+        0 => put_volume("a", "odd", "original/21:2-6/7")
+        1 => put_map("hebrew", "exodus", "19:1=12 20:1-12=21-32 20:13=17")
+        else => admin().delete("/volumes/a")
+      }
+
+      expect reply.status() == 204
+      reply.body
+    }))
+
+    after = ask("english", "20:12-17").body
+    expect after != before and bodies[1..].all(body => body == before or body == after)
+  })
+}
+
 // Returns all that a volume has of a work, in the server's own types.
 fn whole_holding(volume: ModelVolume) -> Holding {
   runs = json.decode<List<Run>>(json.encode(volume.edition.runs))
@@ -673,6 +697,26 @@ test "someone who isn't a cataloger can't change the catalog" {
 
       expect stranger.put("/volumes/a/availability", `{"is_available":false}`).status() == 401
       expect stranger.post("/catalogers/me/token", "").status() == 401
+    }
+  })
+}
+
+test "nobody but the admin can tell that a cataloger has been given a token" {
+  set_time_limit(120s)
+  two_worlds.run(with_server, worlds => {
+    outsiders = [add_cataloger("dan"), anonymous()]
+    _ = worlds.secretly(owner: admin(), outsiders, () => {
+      _ = admin().post("/catalogers/ruth/token", "")
+      admin().post("/catalogers/miriam/token", "")
+    })
+
+    // No route lists the catalogers, so withdrawing one is the admin's only way to tell.
+    _ = admin().delete("/catalogers/ruth")
+
+    // These are the routes that the test can't make up arguments for.
+    for outsider in outsiders {
+      _ = outsider.put("/editions/miriam/numberings/miriam", map_body("1:1=1"))
+      _ = outsider.delete("/texts/miriam")
     }
   })
 }
