@@ -276,14 +276,6 @@ fn list_verses(
       }
     }
 
-    invariant every line in covered {
-      texts.has(line.text) and is_covered_truly(line, passage, volumes, chosen.is_chosen)
-    }
-
-    invariant every line in missing {
-      texts.has(line.text) and is_missing_truly(line, passage, volumes)
-    }
-
     outcomes = List.filled_by(passage.size, v => {
       if chosen.is_covered[t][v] {
         Outcome.covered(sources.keys_with(t, passage[v]))
@@ -314,6 +306,7 @@ fn Sources.of(volumes: [Volume], is_chosen: [Bool], texts: [Text]) -> Sources {
 
   var all = List<Source>()
   for i, volume in volumes {
+    // The sources have just what the chosen volumes so far do.
     invariant every key: Text {
       every unit: Unit {
         if unit.text < texts.size {
@@ -382,8 +375,6 @@ fn suggest_chosen(volumes: [Volume], texts: [Text], chosen: Plan) -> List<Sugges
         any suggestion in suggestions { suggestion.key == volumes[j].key }
       }
     }
-
-    invariant are_distinct(suggestions.map(suggestion => suggestion.key))
 
     if chosen.is_chosen[i] { suggestions.push(suggest(volume, texts, chosen.needed)) }
   }

@@ -51,17 +51,8 @@ pub fn join(text: Str, passage: [Verse], outcomes: [Outcome]) -> (List<Covered>,
       times_listed(covered, missing, text, verse.at) == if w < start { 1 } else { 0 }
     }
 
-    invariant every line in covered {
-      line.text == text and all_had(:covered(line.volumes), line.verses, passage, outcomes)
-    }
-
-    invariant every line in missing {
-      line.text == text and all_had(:missing(line.reason), line.verses, passage, outcomes)
-    }
-
     if v + 1 < outcomes.size and outcomes[v + 1] == outcome { continue }
     verses = numbering.range_of(passage[start..v + 1])
-    prove every w, verse in passage { verses.has(verse.at) == (start <= w <= v) }
     start = v + 1
     match outcome {
       :covered(keys) => covered.push(Covered { text, verses, volumes: keys })

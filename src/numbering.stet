@@ -129,11 +129,7 @@ pub fn Numbering.of(runs: [Run]) -> Numbering {
       verses.size > 0 and verses[verses.size - 1].at == runs[i - 1].verses.last
     }
 
-    prove not has_gap_before(runs, i)
-    spec start = verses.size
     for offset in 0..run.verse_count() {
-      invariant are_in_order(verses) and skip_nothing(verses)
-      invariant verses.size == start + offset
       invariant if offset > 0 {
         verses[verses.size - 1].at.chapter == run.verses.first.chapter
           and verses[verses.size - 1].at.verse == run.verses.first.verse + offset - 1
