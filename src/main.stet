@@ -2,7 +2,8 @@
 // that number the text differently. NOTES.md lists the rules that must always hold.
 //
 // A search goes from citation.stet through numbering.stet, holdings.stet and plan.stet to
-// answer.stet, none of which touches the database. search.stet loads what they need.
+// answer.stet, none of which touches the database. search.stet loads what they need, and
+// window.stet proves that that's enough.
 
 import cores
 import keys

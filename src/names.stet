@@ -12,3 +12,9 @@ pub type Slug = Text
 pub type Title = Text
   where not unicode.trim(it).is_empty() and it.char_count() <= 300,
     "must be 1 to 300 characters, and not blank"
+
+pub spec fn are_distinct(names: [Text]) -> Bool {
+  every i in 0..names.size {
+    every j in i + 1..names.size { names[i] != names[j] }
+  }
+}

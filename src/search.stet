@@ -65,7 +65,7 @@ fn search(_: Anyone<Searches>, request: http.Request, question: Question) -> Ans
 }
 
 fn texts_to_find(companions: [Slug]) -> List<Slug> {
-  claim answer.are_distinct(result)
+  claim names.are_distinct(result)
   claim every text: Slug {
     result.has(text) == (text == catalog.original or companions.has(text))
   }
