@@ -100,3 +100,11 @@ pub Citation is Shown, FromText {
     if text.has(':') { :verses(try VerseRange.read(text)) } else { :chapters(try Span.read(text)) }
   }
 }
+
+// Ranges and citations are sent as text, which has to mean the same verses and pages.
+pub proof fn reads_back(verses: VerseRange, span: Span) {
+  claim VerseRange.read(verses.text()) == verses
+  claim Span.read(span.text()) == span
+  claim Citation.read(verses.text()) == :verses(verses)
+  claim Citation.read(span.text()) == :chapters(span)
+}
