@@ -10,6 +10,8 @@
   We list the verse as missing, and suggest no volume for the sake of that part.
 - **Which forms of citation are needed?** We take chapters and verses in digits. Hebrew letters and
   folios such as 2a have to be turned into those by the client.
+- **Should a corrected map be able to add verses to a volume?** If it adds a verse in the middle of
+  a cataloged stretch, we take the volume to have that verse, though nobody has looked.
 - **Who may do what?** We let anyone search and read the catalog, and only catalogers change it.
 
 ## Rules that must always hold
@@ -23,6 +25,8 @@
    on a missing page.
 5. I'm never told that a verse is missing if the available volumes have all of it.
 6. Only catalogers change the catalog.
+7. If I follow the references that I'm given, I read all of every verse that's listed as covered.
+8. A saved map never skips or repeats a verse, and each saved stretch begins and ends in its map.
 
 ## Other rules
 - Of volumes that are equally useful, the one whose key sorts first is suggested.

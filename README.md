@@ -94,23 +94,57 @@ that's in use.
 
 ## What's proved, and what's only tested
 
-These are proved of the functions that decide a search, for any maps and volumes that they're given:
+**Proved of each answer** (`answer.find`), for any maps and volumes that were loaded:
 
-- Each verse, in each requested text, is marked covered if the suggested volumes have all of it, and
-  otherwise missing.
-- Taking any volume out of the suggested set loses a covered verse.
-- Only available volumes are suggested, and all the available volumes together would cover no more.
+- Each verse of the passage, in each text that was asked for, is in exactly one line of `covered` or
+  `missing`, and no line goes beyond what was asked.
+- The volumes shown have all of each covered verse, and its line names just those that have some of
+  it. `is_complete` is true exactly if they cover everything.
+- All the available volumes together wouldn't cover a missing verse, and its reason is the right one.
+- Each volume shown is available, and is shown once. Taking any of them out loses a covered verse.
+- Following the references reaches all of each covered verse. Each verse of a reference is cataloged
+  on the pages that it gives, is in no damaged stretch, and has some of a covered verse.
 - A volume counts as having a position only if its own map puts verses there, and each of them is
   in one of its stretches and in none that has a missing page.
-- A citation that's accepted stands for exactly the map's verses that it spans, at the positions
-  that the map's runs give them.
-- Each verse of a reference is cataloged on the pages that it gives, and in no damaged stretch.
 
-The rest is only tested: reading and refusing citations and maps, the one-line helpers for a range's
-size and members that the proofs share with the code, loading the right rows from Postgres, joining
-verses into the answer's ranges and volume lists, that the references have all that's wanted and no
-more, the reasons, and who may change what. Searches on the whole server are compared with a plain
-model in random libraries, and test/large.py runs the built program on a library of 300 volumes and
-on the largest maps and volumes that it accepts.
+**Proved of maps and citations:**
+
+- The check for gaps passes just the maps whose verses and chapters follow one another, with none
+  skipped or repeated.
+- A citation that's well formed fits a map exactly if the map has both of its ends. It then stands
+  for just the map's verses that it spans, at the positions that the runs give them, and passes over
+  no verse up to the last that the map gives each chapter.
+- A range of verses, pages or chapters reads back from the text that's sent for it.
+
+**Proved of the routes:**
+
+- A search returns the answer for the passage and texts in its question, translated by the map of
+  the edition and work that it names, and made from all the volumes that were loaded for those.
+- Every route that can save anything needs a token, and the two that issue and withdraw tokens need
+  the admin's role.
+
+**Where the proofs stop.** They cover calls that return, and don't rule out a panic or a search that
+runs out of time or memory. They can't see what SQL does. A search loads only a window of each map
+and of each volume's stretches, and src/window.stet proves that a plainly written window gives the
+same holdings as the whole volume, and leaves out no volume that has any of the passage. That the
+statements load exactly that window is only tested.
+
+**Checked at run time.** At each commit, the database refuses a map that has a gap or an overlap,
+and a stretch that begins or ends outside its map, whether it's the stretch or the map that changed.
+Each search also checks that the runs that it loaded have no gap between them, and that its volumes
+are in order of their keys, and fails with 500 if not.
+
+**Only tested:**
+
+- Saving and loading the right rows, and that a search sees the catalog at one moment.
+- Reading requests, refusing malformed ones, and the JSON of replies.
+- The order of an answer's lists, that neighboring verses are joined, and which of two equally useful
+  volumes is suggested.
+- Telling whose a token is, and that no reply tells others who has one.
+
+Searches on the whole server are compared with a plain model in random libraries, including ones
+with two works whose maps, volumes, missing pages and loans change between searches. test/large.py
+runs the built program on a library of 300 volumes and on the largest maps and volumes that it
+accepts.
 
 The suggested set is small and has nothing to spare, but isn't always the smallest possible.
