@@ -125,8 +125,8 @@ that's in use.
 
 **Where the proofs stop.** They cover calls that return, and don't rule out a panic or a search that
 runs out of time or memory. They can't see what SQL does. A search loads only a window of each map
-and of each volume's stretches, and src/window.stet proves that a plainly written window gives the
-same holdings as the whole volume, and leaves out no volume that has any of the passage. That the
+and of each volume's stretches, and src/window.stet proves that a plainly written window has just as
+much of the passage as the whole volume does, and leaves out no volume that has any of it. That the
 statements load exactly that window is only tested.
 
 **Checked at run time.** At each commit, the database refuses a map that has a gap or an overlap,
@@ -140,7 +140,7 @@ are in order of their keys, and fails with 500 if not.
 - Reading requests, refusing malformed ones, and the JSON of replies.
 - The order of an answer's lists, that neighboring verses are joined, and which of two equally useful
   volumes is suggested.
-- Telling whose a token is, and that no reply tells others who has one.
+- Telling whose a token is and what role it has, and that no reply tells others who has one.
 
 Searches on the whole server are compared with a plain model in random libraries, including ones
 with two works whose maps, volumes, missing pages and loans change between searches. test/large.py
