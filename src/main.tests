@@ -474,6 +474,17 @@ test "a question that can't be translated is refused" {
   })
 }
 
+test "a commentary that's asked for under another name isn't dropped in silence" {
+  with_server(() => {
+    add_exodus()
+    _ = put_volume("a", "hebrew", "original/20/1-9")
+
+    // Many HTTP clients write a list this way.
+    reply = anonymous().get("/search?work=exodus&edition=hebrew&passage=20:1&with[]=rashi")
+    expect reply.status() == 400 and reply.text_at("code") == "unknown_name"
+  })
+}
+
 test "each volume comes with its own references" {
   with_server(() => {
     add_exodus()
