@@ -485,6 +485,29 @@ test "a commentary that's asked for under another name isn't dropped in silence"
   })
 }
 
+test "a search accounts for every text in its query, under whatever name, or else is refused" (
+  other_name: Text,
+) {
+  with_server(() => {
+    add_exodus()
+    names = ["with", "With", "with ", "with[0]", "wiht", "companions", "work", "", other_name]
+    for name in names {
+      (given, usual) = ("{name.percent_encode()}=rashi", "work=exodus&edition=hebrew&passage=20:1")
+      for query in ["{given}&{usual}&with=ramban", "{usual}&with=ramban&{given}"] {
+        reply = anonymous().get("/search?{query}")
+        if name == "with" {
+          texts = json.decode<Answer>(reply.body).missing.map(line => line.text)
+          expect texts.sorted() == ["original", "ramban", "rashi"]
+        } else {
+          expect reply.status() == 400
+        }
+      }
+    }
+
+    expect anonymous().get("/search?w%6Frk=exodus&edition=hebrew&passage=20:1&").status() == 200
+  })
+}
+
 test "each volume comes with its own references" {
   with_server(() => {
     add_exodus()
