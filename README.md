@@ -52,7 +52,8 @@ The search answers:
 
 `GET /search` takes a `work`, a `passage` such as `20`, `20-21`, `20:13`, `20:13-17` or
 `20:13-21:4`, and the `edition` whose numbering that follows. It always looks for the original, and
-also for each commentary or translation that's named by a `with`.
+also for each commentary or translation that's named by a `with`. A query with any other name in
+it, such as `with[]`, is refused.
 
 `covered` and `missing` are in the teacher's numbering, and `references` in the volume's own.
 

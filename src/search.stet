@@ -1,6 +1,8 @@
 // The route that finds a passage, and the statements that load the volumes that may have it.
 import bitset { BitSet }
+import error
 import sql { Row }
+import url
 import server/db { Tx }
 import server/http { Anyone }
 import server/rate
@@ -30,6 +32,18 @@ type Companions = List<Slug> where it.size <= 30, "may name up to 30 texts"
 data Question { work: Slug, edition: Slug, passage: Citation, companions: Companions = [] }
 Question is http.Query { companions as "with" }
 
+// The library skips a name that a Question lacks. If that were meant as `with`, the answer would
+// leave out a text, and could still say that it's complete.
+fn check_names(request: http.Request) {
+  params = url.parse_query(request.target().cut('?').1 else "")
+  if params.any(param => param.name is not "work" | "edition" | "passage" | "with") {
+    fail error.bad_request(
+      "a search takes only work, edition, passage and with",
+      code: "unknown_name",
+    )
+  }
+}
+
 fn search(_: Anyone<Searches>, request: http.Request, question: Question) -> Answer {
   // The answer is for the passage and the texts that were asked for, is made from all the volumes
   // that were loaded for those, and is sent as it was found.
@@ -53,6 +67,7 @@ fn search(_: Anyone<Searches>, request: http.Request, question: Question) -> Ans
 
   claim if succeeds { answer.find(_, _, _) returned result }
 
+  check_names(request)
   texts = texts_to_find(question.companions)
   (passage, candidates) = db.snapshot(tx => {
     map = numberings.load(edit tx, question.edition, question.work, field: "work")
