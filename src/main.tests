@@ -218,6 +218,23 @@ test "a stretch has to be in its own edition's map, and a refusal changes nothin
   })
 }
 
+test "a volume may quote from a hundred long works" {
+  set_time_limit(120s)
+  with_server(() => {
+    add_entries("editions/kjv")
+    runs = List.filled_by(20, i => "{i + 1}:1-5000").join(" ")
+    contents = List.filled_by(100, i => {
+      add_entries("works/w{i}")
+      expect put_map("kjv", "w{i}", runs).status() == 204
+      Map.of_pairs([("work", "w{i}"), ("text", "original"), ("verses", "1:1"), ("pages", "1")])
+    })
+
+    labels = json.object().put("title", "An anthology").put("shelf_mark", "1").put("edition", "kjv")
+    expect admin().put("/volumes/a", labels.put("contents", contents).finish()).status() == 204
+    expect anonymous().get("/volumes/a").int_at("contents.size") == 100
+  })
+}
+
 test "a new map has to keep the verses that volumes are cataloged by" {
   with_server(() => {
     add_exodus()
