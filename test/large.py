@@ -2,6 +2,7 @@
 """Runs the built server on a library of a real size, and on the largest inputs that it accepts."""
 import json
 import os
+import random
 import secrets
 import subprocess
 import time
@@ -121,6 +122,33 @@ def largest_inputs():
     timed("removing the volume", "DELETE", "/volumes/largest")
 
 
+def many_works():
+    """What a request costs mustn't grow with all the maps that a volume or an edition has."""
+    works = [f"w{i}" for i in range(125)]
+    add("works", works)
+    add("editions", ["collected"])
+    runs = [{"verses": f"{c + 1}:1-5000", "positions": f"{c % 10 * 5000 + 1}-{c % 10 * 5000 + 5000}"}
+            for c in range(20)]
+    for work in works:
+        call("PUT", f"/editions/collected/numberings/{work}", {"runs": runs})
+
+    # 10,000 stretches, which hold 1:1-40 and its double, 11:1-40, of each work.
+    verses = [f"{c}:{v}" for c in (1, 11) for v in range(1, 41)]
+    grouped = [{"work": w, "text": "original", "verses": v, "pages": "1"} for w in works for v in verses]
+    for order, contents in [
+        ("work by work", grouped),
+        ("taking turns", sorted(grouped, key=lambda content: content["verses"])),
+        ("shuffled", random.Random(1).sample(grouped, len(grouped))),
+    ]:
+        anthology = {**volume("collected", None, []), "contents": contents}
+        timed(f"a volume of the longest works, {order}", "PUT", "/volumes/anthology", anthology)
+        assert call("GET", "/volumes/anthology")["contents"] == contents
+        work = contents[-1]["work"]
+        call("PUT", f"/editions/collected/numberings/{work}", {"runs": runs})
+        found = call("GET", search(work, "collected", "1:1-41", []))
+        assert [line["verses"] for line in found["covered"] + found["missing"]] == ["1:1-40", "1:41"]
+
+
 server = subprocess.Popen([os.environ["PROGRAM"]], env={**os.environ, "ADMIN_TOKEN": TOKEN})
 try:
     for attempt in range(600):
@@ -133,6 +161,7 @@ try:
 
     real_library()
     largest_inputs()
+    many_works()
 finally:
     server.terminate()
     server.wait(30)
