@@ -11,7 +11,7 @@ import ./catalog { Paging }
 import ./citation { Chapter, Citation, Ref, Span, VerseNumber, VerseRange }
 import ./holdings { Stretch }
 import ./names { Slug, Title }
-import ./numbering { Numbering }
+import ./numbering
 import ./numberings
 
 pub fn add_routes(edit router: http.Router<Text>) {
@@ -149,24 +149,30 @@ fn put_volume(cataloger: Cataloger, edit tx: Tx, key: Slug, given: Description) 
 // Refuses a stretch unless its text is in the catalog, and its verses are in the edition's map.
 fn checked_rows(edit tx: Tx, volume: Slug, given: Description) -> List<StretchRow> {
   texts = catalog.known_texts(edit tx, given.contents.map(content => content.text))
-  var maps = Map<Text, Numbering>(), rows = List<StretchRow>(), verse_count = 0
+  var lines_by_work = Map<Text, List<Int>>()
   for line, content in given.contents {
     if not texts.has(content.text) { fail catalog.unknown_text("contents[{line}].text") }
-    map = maps.get_or_insert_by(content.work, () => {
-      numberings.load(edit tx, given.edition, content.work, field: "contents[{line}].work")
-    })
+    lines_by_work.get_or_insert(content.work, []).push(line)
+  }
 
-    verses = map.cited(content.verses) else fail numberings.not_in_map("contents[{line}].verses")
-    verse_count += verses.size
-    if verse_count > max_verses_in_volume {
-      fail error.bad_request(
-        "a volume may have up to {max_verses_in_volume} verses",
-        code: "too_large",
-      )
+  // A map may take megabytes, so only one is loaded at a time.
+  var rows = List<StretchRow>(), verse_count = 0
+  for work, lines in lines_by_work {
+    map = numberings.load(edit tx, given.edition, work, field: "contents[{lines[0]}].work")
+    for line in lines {
+      content = given.contents[line]
+      verses = map.cited(content.verses) else fail numberings.not_in_map("contents[{line}].verses")
+      verse_count += verses.size
+      if verse_count > max_verses_in_volume {
+        fail error.bad_request(
+          "a volume may have up to {max_verses_in_volume} verses",
+          code: "too_large",
+        )
+      }
+
+      columns = StretchColumns.of(content.text, numbering.range_of(verses), content.pages)
+      rows.push(StretchRow { volume, line, edition: given.edition, work: content.work, columns })
     }
-
-    columns = StretchColumns.of(content.text, numbering.range_of(verses), content.pages)
-    rows.push(StretchRow { volume, line, edition: given.edition, work: content.work, columns })
   }
 
   rows
