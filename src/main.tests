@@ -251,6 +251,19 @@ test "a new map has to keep the verses that volumes are cataloged by" {
   })
 }
 
+test "a corrected map can't take a volume past its limit on verses" {
+  with_server(() => {
+    add_entries("works/exodus editions/kjv")
+    _ = put_map("kjv", "exodus", "1:1=1 2:1=2")
+    expect put_volume("a", "kjv", "original/1:1-2:1/1 ".repeat(100)).status() == 204
+    expect put_map("kjv", "exodus", "1:1-4999=1 2:1=2").status() == 204  // 500,000 verses
+
+    refusal = put_map("kjv", "exodus", "1:1-4999=1 2:0-1=2")
+    expect refusal.status() == 409 and refusal.text_at("error").starts_with("volume a ")
+    expect anonymous().get("/editions/kjv/numberings/exodus").body == map_body("1:1-4999=1 2:1=2")
+  })
+}
+
 test "if a map is shortened while a volume is added at its end, only one of them is saved" {
   with_server(() => {
     add_exodus()
