@@ -673,6 +673,57 @@ test "searches in two works agree with a plain model after every change to the c
   })
 }
 
+// Four chapters, each of which has verse 1 and may have thousands more. There are no positions.
+fn random_long_map(edit rng: Rng) -> List<Run> {
+  runs = List.filled_by(4, i => "{i + 1}:{rng.below(2)}-{1 + rng.below(2) * rng.below(9_999)}")
+  samples.runs_of(runs.join(" "))
+}
+
+fn count_verses(stretches: Str, map: [Run]) -> Int {
+  samples.stretches_of(stretches).sum(stretch => map.sum(run => {
+    (first, last) =
+      (max(run.verses.first, stretch.verses.first), min(run.verses.last, stretch.verses.last))
+    if first <= last { last.verse - first.verse + 1 } else { 0 }
+  }))
+}
+
+data LongVolume { edition: Text, work: Text, stretches: Text }
+
+test "a change is refused just if it would leave a volume with over 500,000 verses of a work" {
+  set_time_limit(120s)
+  var rng = random.new(each(0..6))
+  with_server(() => {
+    add_entries("works/exodus works/psalms editions/a editions/b")
+    pairs: List<(Text, Text)> = [("a", "exodus"), ("a", "psalms"), ("b", "exodus")]
+    var maps = Map<(Text, Text), List<Run>>(), shelf = Map<Text, LongVolume>()
+    for _ in 0..60 {
+      pair = pairs[rng.below(pairs.size)]
+      (edition, work) = pair
+      if maps.get(pair) is some(map) and rng.chance(0.4) {
+        key = "v{rng.below(6)}"
+        stretches = List
+          .filled_by(20 + rng.below(80), _ => {
+            "original/{1 + rng.below(2)}:1-{3 + rng.below(2)}:1/1"
+          })
+          .join(" ")
+        fits = count_verses(stretches, map) <= 500_000
+        expect put_volume(key, edition, stretches, work).status() == if fits { 204 } else { 400 }
+        if fits { shelf[key] = LongVolume { edition, work, stretches } }
+      } else {
+        runs = random_long_map(edit rng)
+        fits = shelf.all((_, volume) => {
+          (volume.edition, volume.work) != pair or count_verses(volume.stretches, runs) <= 500_000
+        })
+
+        body = json.object().put("runs", runs).finish()
+        reply = admin().put("/editions/{edition}/numberings/{work}", body)
+        expect reply.status() == if fits { 204 } else { 409 }
+        if fits { maps[pair] = runs }
+      }
+    }
+  })
+}
+
 test "a search that overlaps a change sees the catalog as it was before or after, and never a mix" {
   with_server(() => {
     add_exodus()
