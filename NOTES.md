@@ -42,14 +42,14 @@
 - A map may begin at any chapter, at verse 0 or 1. A verse number that an edition skips is recorded
   as a run with no positions.
 - A corrected map applies at once to the volumes that are already cataloged. It's refused if a
-  stretch would begin or end outside it. A stretch that was given as whole chapters keeps the first
-  and last verse that those had then.
+  stretch would begin or end outside it, or if a volume would have too many verses. A stretch that
+  was given as whole chapters keeps the first and last verse that those had then.
 - A volume follows one edition's numbering throughout, and each physical copy is its own volume.
 - A new volume is available. Describing it afresh keeps its availability and missing pages, and
   otherwise the last description wins.
 - Chapters and verses go up to 9,999, and pages and positions to 50,000. A title or a shelf mark has
   up to 300 characters.
 - A map has up to 20,000 runs and 100,000 verses, where a verse counts once for each of its
-  positions. A volume has up to 10,000 stretches, with 500,000 verses in all. Either has to fit in a
-  body of 2 MB.
+  positions. A volume has up to 10,000 stretches, with 500,000 verses in those of any one work.
+  Either has to fit in a body of 2 MB.
 - A search names up to 30 texts besides the original, and one address may search 600 times a minute.

@@ -264,6 +264,35 @@ test "a corrected map can't take a volume past its limit on verses" {
   })
 }
 
+test "each of a volume's works has its own limit on verses" {
+  with_server(() => {
+    add_entries("works/exodus works/job editions/kjv")
+    contents = ["exodus", "job"].flat_map(work => {
+      _ = put_map("kjv", work, "1:1-5000")
+      stretch =
+        Map.of_pairs([("work", work), ("text", "original"), ("verses", "1"), ("pages", "1")])
+      List.filled(100, stretch)
+    })
+
+    labels = json.object().put("title", "A volume").put("shelf_mark", "1").put("edition", "kjv")
+    expect admin().put("/volumes/a", labels.put("contents", contents).finish()).status() == 204
+    expect put_map("kjv", "job", "1:1-5001").status() == 204
+  })
+}
+
+test "if a map is lengthened while a long volume is added, only one of them is saved" {
+  with_server(() => {
+    add_entries("works/exodus editions/kjv")
+    _ = put_map("kjv", "exodus", "1:1 2:1")
+    statuses = simulate(only: [], () => tasks.map_index(2, i => {
+      if i == 0 { return put_map("kjv", "exodus", "1:1-9999 2:1").status() }
+      put_volume("a", "kjv", "original/1-2/1 ".repeat(51)).status()
+    }))
+
+    expect statuses == [204, 400] or statuses == [409, 204]
+  })
+}
+
 test "if a map is shortened while a volume is added at its end, only one of them is saved" {
   with_server(() => {
     add_exodus()

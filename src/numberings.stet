@@ -88,7 +88,9 @@ fn put_numbering(cataloger: Cataloger, edit tx: Tx, edition: Slug, work: Slug, m
   if not catalog.has_edition(edit tx, edition) { fail error.not_found("there's no such edition") }
   if not catalog.has_work(edit tx, work) { fail error.not_found("there's no such work") }
   check_runs(map.runs)
-  check_keeps_stretches(edit tx, edition, work, Numbering.of(map.runs))
+  proposed = Numbering.of(map.runs)
+  check_keeps_stretches(edit tx, edition, work, proposed)
+  check_volume_sizes(edit tx, edition, work, proposed)
 
   tx.execute("""
     insert into {access.numberings_to_edit(cataloger)} (work, edition) values ({work}, {edition})
@@ -109,10 +111,31 @@ fn check_keeps_stretches(edit tx: Tx, edition: Str, work: Str, map: Numbering) {
 
   if rows.first_where(row => map.cited(:verses(row.columns.stretch().verses)) is none)
       is some(row) {
-    // A key has only letters, digits and hyphens, so it's safe in a reply and in the log.
-    reason = error.any_text("volume {row.volume} has a stretch that this map leaves out")
-    fail error.conflict(reason, code: "in_use")
+    fail in_use(row.volume, "has a stretch that this map leaves out")
   }
+}
+
+// Refuses a map that would put too many verses between the ends of some volume's stretches. The map
+// has to have those ends. There may be millions of stretches, so the database adds them up.
+fn check_volume_sizes(edit tx: Tx, edition: Str, work: Str, map: Numbering) {
+  // A verse's index in the map is its number plus its chapter's offset. SQL's arrays begin at 1.
+  var offsets = List.filled(numbering.range_of(map.verses).last.chapter, 0)
+  for index, verse in map.verses { offsets[verse.at.chapter - 1] = index - verse.at.verse }
+
+  too_large = tx.one<Slug>("""
+    select volume from {access.stretches()} where work = {work} and edition = {edition}
+    group by volume
+    having sum(({offsets}::int[])[last_chapter] + last_verse
+      - ({offsets}::int[])[first_chapter] - first_verse + 1) > {volumes.max_verses_of_work}
+    order by volume limit 1
+    """)
+
+  if too_large is some(key) { fail in_use(key, "would have too many verses with this map") }
+}
+
+fn in_use(volume: Slug, problem: Literal) -> error.Error {
+  // A key has only letters, digits and hyphens, so it's safe in a reply and in the log.
+  error.conflict(error.any_text("volume {volume} {problem}"), code: "in_use")
 }
 
 fn check_runs(runs: [Run]) {

@@ -26,8 +26,9 @@ pub fn add_routes(edit router: http.Router<Text>) {
   })
 }
 
-// A search goes through each stretch's verses, so this bounds its work.
-const max_verses_in_volume = 500_000
+// The most that one volume's stretches of one work may add up to. A search goes through each
+// stretch's verses, so this bounds its work.
+pub const max_verses_of_work = 500_000
 
 // A stretch, as a cataloger writes it.
 data Content is Json { work: Slug, text: Slug, verses: Citation, pages: Span }
@@ -156,16 +157,17 @@ fn checked_rows(edit tx: Tx, volume: Slug, given: Description) -> List<StretchRo
   }
 
   // A map may take megabytes, so only one is loaded at a time.
-  var rows = List<StretchRow>(), verse_count = 0
+  var rows = List<StretchRow>()
   for work, lines in lines_by_work {
     map = numberings.load(edit tx, given.edition, work, field: "contents[{lines[0]}].work")
+    var verse_count = 0
     for line in lines {
       content = given.contents[line]
       verses = map.cited(content.verses) else fail numberings.not_in_map("contents[{line}].verses")
       verse_count += verses.size
-      if verse_count > max_verses_in_volume {
+      if verse_count > max_verses_of_work {
         fail error.bad_request(
-          "a volume may have up to {max_verses_in_volume} verses",
+          "a volume may have up to {max_verses_of_work} verses of a work",
           code: "too_large",
         )
       }
