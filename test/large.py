@@ -149,6 +149,24 @@ def many_works():
         assert [line["verses"] for line in found["covered"] + found["missing"]] == ["1:1-40", "1:41"]
 
 
+def many_volumes():
+    """Several teachers at once can search all of a work that's divided among many volumes."""
+    texts = [f"m{i}" for i in range(30)]
+    add("works", ["series"])
+    add("texts", texts)
+    add("editions", ["parts"])
+    runs = [{"verses": f"{c + 1}:1-100", "positions": f"{c * 100 + 1}-{c * 100 + 100}"} for c in range(500)]
+    call("PUT", "/editions/parts/numberings/series", {"runs": runs})
+    for c in range(1, 501):
+        call("PUT", f"/volumes/part-{c}", volume("parts", "series", [("original", str(c), 1)]))
+
+    everything = search("series", "parts", "1-500", texts)
+    found = timed("a work in 500 volumes", "GET", everything)
+    assert (len(found["volumes"]), len(found["covered"]), len(found["missing"])) == (500, 500, 30)
+    with ThreadPoolExecutor(12) as pool:
+        assert all(again == found for again in pool.map(lambda _: call("GET", everything), range(12)))
+
+
 server = subprocess.Popen([os.environ["PROGRAM"]], env={**os.environ, "ADMIN_TOKEN": TOKEN})
 try:
     for attempt in range(600):
@@ -162,6 +180,7 @@ try:
     real_library()
     largest_inputs()
     many_works()
+    many_volumes()
 finally:
     server.terminate()
     server.wait(30)
