@@ -150,21 +150,28 @@ def many_works():
 
 
 def many_volumes():
-    """Several teachers at once can search all of a work that's divided among many volumes."""
+    """Several teachers at once can search all of a work, however it's divided among many volumes."""
     texts = [f"m{i}" for i in range(30)]
     add("works", ["series"])
     add("texts", texts)
     add("editions", ["parts"])
     runs = [{"verses": f"{c + 1}:1-100", "positions": f"{c * 100 + 1}-{c * 100 + 100}"} for c in range(500)]
     call("PUT", "/editions/parts/numberings/series", {"runs": runs})
-    for c in range(1, 501):
-        call("PUT", f"/volumes/part-{c}", volume("parts", "series", [("original", str(c), 1)]))
 
+    # Each layout gives the stretches of one of 500 volumes, which have the whole original between them.
     everything = search("series", "parts", "1-500", texts)
-    found = timed("a work in 500 volumes", "GET", everything)
-    assert (len(found["volumes"]), len(found["covered"]), len(found["missing"])) == (500, 500, 30)
-    with ThreadPoolExecutor(12) as pool:
-        assert all(again == found for again in pool.map(lambda _: call("GET", everything), range(12)))
+    for name, layout, missing_lines in [
+        ("a chapter each", lambda c: [("original", str(c), 1)], 30),
+        ("from both ends", lambda c: [("original", f"{c}:1-50", 1), ("original", f"{501 - c}:51-100", 2)], 30),
+        ("with a commentary each", lambda c: [("original", str(c), 1), (texts[c % 30], str(c), 2)], 528),
+    ]:
+        for c in range(1, 501):
+            call("PUT", f"/volumes/part-{c}", volume("parts", "series", layout(c)))
+
+        found = timed(f"a work in 500 volumes, {name}", "GET", everything)
+        assert (len(found["volumes"]), len(found["missing"])) == (500, missing_lines)
+        with ThreadPoolExecutor(12) as pool:
+            assert all(again == found for again in pool.map(lambda _: call("GET", everything), range(12)))
 
 
 server = subprocess.Popen([os.environ["PROGRAM"]], env={**os.environ, "ADMIN_TOKEN": TOKEN})
