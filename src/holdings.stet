@@ -85,7 +85,10 @@ fn Holding.readable_verses(self, text: Str) -> BitSet {
 pub fn Holding.positions(self, text: Str) -> BitSet {
   claim every position: Int { result.has(position) == @holds(text, position) }
 
+  // Most volumes have few of a search's texts, and the numbering may be far longer than a volume.
   readable = @readable_verses(text)
+  if readable.is_empty() { return BitSet() }
+
   var found = BitSet(), incomplete = BitSet()
   for i, verse in @numbering.verses {
     invariant every position: Int {

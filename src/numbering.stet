@@ -46,6 +46,9 @@ pub fn Verse.touches_any(self, positions: BitSet) -> Bool {
   claim result == any position: Int { @touches(position) and positions.has(position) }
 
   span = @positions else return false
+
+  // Most verses have one position, and `first_from` may go through the whole set.
+  if span.first == span.last { return positions.has(span.first) }
   positions.first_from(span.first) is some(position) and position <= span.last
 }
 
