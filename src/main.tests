@@ -8,7 +8,7 @@ import tasks
 import server/access_test { Customer }
 import server/db { Schema }
 import server/request_search
-import server/scenarios { Reply, TestClient, anonymous, as_user, kill, start }
+import server/scenarios { Reply, TestClient, anonymous, as_user, kill, set_peer, start, wait }
 import server/test_db
 import server/two_worlds
 import ./answer { Answer }
@@ -511,6 +511,23 @@ test "a search follows loans and missing pages" {
       == ["original 20:1-7 a", "original 20:8-10 a+b", "original 20:11-26 b"]
     _ = set_available("b", false)
     expect answer_to("english", "20").missing_lines() == ["original 20:11-26 unavailable"]
+  })
+}
+
+test "while the database is down, no verse is called missing and no token is called wrong" {
+  with_server(() => {
+    add_exodus()
+    _ = put_volume("a", "hebrew", "original/20/1-4")
+    ruth = add_cataloger("ruth")
+
+    set_peer("sql", :down)
+    expect ask("hebrew", "20").status() == 503
+    expect ruth.put("/volumes/a/missing-pages/1", "").status() == 503
+
+    set_peer("sql", :ok)
+    wait(1m)
+    expect answer_to("hebrew", "20").is_complete
+    expect ruth.put("/volumes/a/missing-pages/1", "").status() == 204
   })
 }
 
