@@ -8,10 +8,17 @@
   her commentaries.
 - **What if only part of a verse can be had?** That happens where editions divide it differently.
   We list the verse as missing, and suggest no volume for the sake of that part.
+- **May volumes share a position between them?** Say that an edition puts 1:6-7 at one position, and
+  one of its volumes ends at 1:6 and the next begins at 1:7. Neither has the whole position, so we
+  list both verses as `not_held`, even for a teacher who cites that edition. Likewise a verse with
+  no position is `not_mapped`, even if a volume of her own edition lists it. Catalogers avoid both
+  by giving each such verse a position of its own. The alternative is to choose volumes by their
+  own verses, and not by positions.
 - **Which forms of citation are needed?** We take chapters and verses in digits. Hebrew letters and
   folios such as 2a have to be turned into those by the client.
 - **Should a corrected map be able to add verses to a volume?** If it adds a verse in the middle of
-  a cataloged stretch, we take the volume to have that verse, though nobody has looked.
+  a cataloged stretch, we take the volume to have that verse, though nobody has looked. If it adds
+  one to the last chapter of a stretch that was given as whole chapters, we don't.
 - **Who may do what?** We let anyone search and read the catalog, and only catalogers change it.
 
 ## Rules that must always hold
@@ -23,7 +30,8 @@
    verse.
 4. I'm never sent to a volume that's unavailable, or to a verse that it doesn't contain or that's
    on a missing page.
-5. I'm never told that a verse is missing if the available volumes have all of it.
+5. I'm never told that a verse is missing if it has positions, and each of those is whole in some
+   available volume.
 6. Only catalogers change the catalog.
 7. If I follow the references that I'm given, I read all of every verse that's listed as covered.
 8. A saved map never skips or repeats a verse, and each saved stretch begins and ends in its map.

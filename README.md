@@ -61,7 +61,7 @@ it, such as `with[]`, is refused.
 |-|-|
 | `unavailable` | It would be covered if every volume were available |
 | `missing_pages` | It would take some missing pages as well |
-| `not_held` | The library has none of it, or only part |
+| `not_held` | Some of it is at a position that no one volume has whole |
 | `not_mapped` | The teacher's edition gives it no place in the common sequence |
 
 ## Cataloging
@@ -91,7 +91,7 @@ stretch into the next in both.
 
 An error is `{error, code, field}`, with the last two where they apply. It's 400 for malformed
 input, 422 if it names something that the catalog or the map lacks, and 409 for removing something
-that's in use.
+that's in use, or for a map that doesn't suit the volumes that are cataloged by it.
 
 ## What's proved, and what's only tested
 
@@ -101,7 +101,8 @@ that's in use.
   `missing`, and no line goes beyond what was asked.
 - The volumes shown have all of each covered verse, and its line names just those that have some of
   it. `is_complete` is true exactly if they cover everything.
-- All the available volumes together wouldn't cover a missing verse, and its reason is the right one.
+- A missing verse has no position, or has one that no available volume has whole. Its reason is the
+  one in the table above.
 - Each volume shown is available, and is shown once. Taking any of them out loses a covered verse.
 - Following the references reaches all of each covered verse. Each verse of a reference is cataloged
   on the pages that it gives, is in no damaged stretch, and has some of a covered verse.
@@ -119,10 +120,11 @@ that's in use.
 
 **Proved of the routes:**
 
-- A search returns the answer for the passage and texts in its question, translated by the map of
-  the edition and work that it names, and made from all the volumes that were loaded for those.
-- Every route that can save anything needs a token, and the two that issue and withdraw tokens need
-  the admin's role.
+- A search returns the answer for the passage and texts that were read from its query, translated by
+  the map of the edition and work that it names, and made from all the volumes that were loaded for
+  those. That none of the query's texts is skipped in reading it is only tested.
+- Every route that can save anything needs a token, and the two that issue and withdraw tokens are
+  for staff. That only the admin counts as staff is only tested.
 
 **Where the proofs stop.** They cover calls that return, and don't rule out a panic or a search that
 runs out of time or memory. They can't see what SQL does. A search loads only a window of each map
@@ -139,13 +141,19 @@ are in order of their keys, and fails with 500 if not.
 
 - Saving and loading the right rows, and that a search sees the catalog at one moment.
 - Reading requests, refusing malformed ones, and the JSON of replies.
+- The limit on a volume's verses, whether it's the volume or its map that changes.
+- That a database outage gives 503, and never a missing verse.
 - The order of an answer's lists, that neighboring verses are joined, and which of two equally useful
   volumes is suggested.
 - Telling whose a token is and what role it has, and that no reply tells others who has one.
 
 Searches on the whole server are compared with a plain model in random libraries, including ones
 with two works whose maps, volumes, missing pages and loans change between searches. test/large.py
-runs the built program on a library of 300 volumes and on the largest maps and volumes that it
-accepts.
+runs the built program on a library of 300 volumes, on the largest maps and volumes that it accepts,
+on a volume of 125 long works, and on a long work in 500 volumes.
+
+A search's time grows with the verses of its passage, times the volumes that have some of it, times
+the texts that each of those has. With 31 texts in every volume, all of a work of 40,000 verses in
+40 volumes takes under a second, but one of 50,000 verses in 500 takes nearly half a minute.
 
 The suggested set is small and has nothing to spare, but isn't always the smallest possible.
