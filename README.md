@@ -61,7 +61,7 @@ it, such as `with[]`, is refused.
 |-|-|
 | `unavailable` | It would be covered if every volume were available |
 | `missing_pages` | It would take some missing pages as well |
-| `not_held` | Some of it is at a position that no one volume has whole |
+| `not_held` | Even those wouldn't do, as it has a position that no one volume lists whole |
 | `not_mapped` | The teacher's edition gives it no place in the common sequence |
 
 ## Cataloging
