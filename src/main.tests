@@ -616,6 +616,83 @@ test "each missing verse has its reason" {
   })
 }
 
+// ## Verses that share a position
+
+// Two editions put 20:13-16 at one position, and volumes `a` and `b` each have half of it.
+fn add_divided_exodus() {
+  add_entries("works/exodus editions/english editions/other editions/hebrew")
+  for edition in ["english", "other"] {
+    expect put_map(edition, "exodus", "20:1-12=1-12 20:13-16=13 20:17-26=14-23").status() == 204
+  }
+
+  expect put_map("hebrew", "exodus", "20:1-23=1-23").status() == 204
+  expect put_volume("a", "english", "original/20:1-14/1-2").status() == 204
+  expect put_volume("b", "english", "original/20:15-26/3-4").status() == 204
+}
+
+// Returns the references, the covered lines and the missing lines of a search for the original.
+fn outline(edition: Str, passage: Str) -> (Text, Text, Text) {
+  found = answer_to(edition, passage)
+  expect found.is_complete == found.missing.is_empty()
+  references = found.volumes.map(volume => {
+    "{volume.key} {volume.references.map(it => "{it.verses}/{it.pages}").join(" ")}"
+  })
+
+  (
+    references.join(", "),
+    found.covered.map(line => "{line.verses} {line.volumes.join("+")}").join(", "),
+    found.missing.map(line => "{line.verses} {line.reason.name}").join(", "),
+  )
+}
+
+test "a volume of the cited edition covers its verses, whatever shares their position" {
+  with_server(() => {
+    add_divided_exodus()
+    expect outline("english", "20:13") == ("a 20:13/1-2", "20:13 a", "")
+    expect outline("english", "20:13-16")
+      == ("a 20:13-14/1-2, b 20:15-16/3-4", "20:13-14 a, 20:15-16 b", "")
+  })
+}
+
+test "volumes of one edition supply a position between them" {
+  with_server(() => {
+    add_divided_exodus()
+    expect outline("hebrew", "20:13") == ("a 20:13-14/1-2, b 20:15-16/3-4", "20:13 a+b", "")
+  })
+}
+
+test "a share whose other half is lent or damaged is of use only in the cited edition" {
+  reason = each("unavailable", "missing_pages")
+  with_server(() => {
+    add_divided_exodus()
+    _ = if reason == "unavailable" { set_available("b", false) } else { lose_pages("b", "3") }
+    expect outline("english", "20:13-16") == ("a 20:13-14/1-2", "20:13-14 a", "20:15-16 {reason}")
+    expect outline("hebrew", "20:13") == ("", "", "20:13 {reason}")
+    expect outline("hebrew", "20:12-13") == ("a 20:12/1-2", "20:12 a", "20:13 {reason}")
+  })
+}
+
+test "volumes of different editions never share a position" {
+  with_server(() => {
+    add_divided_exodus()
+    _ = put_volume("b", "other", "original/20:15-26/3-4")
+    expect outline("hebrew", "20:13") == ("", "", "20:13 not_held")
+    expect outline("english", "20:13-16") == ("a 20:13-14/1-2", "20:13-14 a", "20:15-16 not_held")
+  })
+}
+
+test "a volume that has all of a position is preferred to those that share it" {
+  with_server(() => {
+    add_divided_exodus()
+    _ = put_volume("c", "hebrew", "original/20:1-23/5-6")
+    expect outline("hebrew", "20:13") == ("c 20:13/5-6", "20:13 c", "")
+    _ = set_available("b", false)
+    expect outline("english", "20:13-16") == ("c 20:13/5-6", "20:13-16 c", "")
+  })
+}
+
+// ## Random libraries
+
 test "searches agree with a plain model, in libraries that are made up at random" {
   set_time_limit(120s)
   var rng = random.new(each(0..16))
