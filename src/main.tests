@@ -696,6 +696,7 @@ test "a volume that has all of a position is preferred to those that share it" {
 test "searches agree with a plain model, in libraries that are made up at random" {
   set_time_limit(120s)
   var rng = random.new(each(0..16))
+  is_in_series = each(false, true)
   with_server(() => {
     add_entries("works/exodus texts/rashi texts/ramban editions/a editions/b editions/c")
     editions = ["a", "b", "c"].map(key => model.random_edition(edit rng, key))
@@ -704,13 +705,16 @@ test "searches agree with a plain model, in libraries that are made up at random
       expect admin().put("/editions/{edition.key}/numberings/exodus", body).status() == 204
     }
 
-    var shelf = List<ModelVolume>()
-    for i in 0..9 {
-      volume = model.random_volume(edit rng, "v{i}", editions[i % 3])
+    shelf = if is_in_series {
+      model.random_series(edit rng, editions)
+    } else {
+      List.filled_by(9, i => model.random_volume(edit rng, "v{i}", editions[i % 3]))
+    }
+
+    for volume in shelf {
       expect put_volume(volume.key, volume.edition.key, volume.contents()).status() == 204
       for page in volume.missing_pages { _ = lose_pages(volume.key, "{page}") }
       _ = set_available(volume.key, volume.is_available)
-      shelf.push(volume)
     }
 
     for i in 0..24 {

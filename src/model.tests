@@ -87,6 +87,30 @@ pub fn random_volume(edit rng: Rng, key: Str, edition: ModelEdition) -> ModelVol
   ModelVolume { key, edition, stretches, missing_pages, is_available: rng.chance(0.8) }
 }
 
+// Each edition is printed in volumes of a few verses, which may overlap, or end within a position.
+// Some are lent, damaged or not in the library. They're returned in order of their keys.
+pub fn random_series(edit rng: Rng, editions: [ModelEdition]) -> List<ModelVolume> {
+  var shelf = List<ModelVolume>()
+  for edition in editions {
+    var from = 0
+    while from < edition.verses.size {
+      to = min(from + rng.below(4), edition.verses.size - 1)
+      stretches = texts.filter(_ => rng.chance(0.8)).map(text => {
+        page = 1 + rng.below(3)
+        ModelStretch { text, from, to, first_page: page, last_page: page }
+      })
+
+      key = "v{rng.below(10)}-{shelf.size}"
+      missing_pages = numbers(1 + rng.below(12), 1)
+      is_available = rng.chance(0.85)
+      shelf.push(ModelVolume { key, edition, stretches, missing_pages, is_available })
+      from += 1 + rng.below(to - from + 2)
+    }
+  }
+
+  shelf.sorted_by(volume => volume.key[..])
+}
+
 fn ModelStretch.pages(self) -> Text {
   if @first_page == @last_page { "{@first_page}" } else { "{@first_page}-{@last_page}" }
 }
@@ -99,19 +123,50 @@ fn ModelVolume.stretches_with(self, text: Str, index: Int) -> List<ModelStretch>
   @stretches.filter(stretch => stretch.text == text and stretch.from <= index <= stretch.to)
 }
 
-fn ModelVolume.has(self, text: Str, position: Int) -> Bool {
-  indexes = numbers(0, @edition.verses.size).filter(i => @edition.verses[i].positions.has(position))
-  not indexes.is_empty() and indexes.all(index => {
-    found = @stretches_with(text, index)
-    not found.is_empty() and found.all(stretch => {
-      not @missing_pages.any(page => stretch.first_page <= page <= stretch.last_page)
-    })
+fn ModelVolume.can_read(self, text: Str, index: Int) -> Bool {
+  found = @stretches_with(text, index)
+  not found.is_empty() and found.all(stretch => {
+    not @missing_pages.any(page => stretch.first_page <= page <= stretch.last_page)
   })
 }
 
-fn have(volumes: [ModelVolume], text: Str, verse: ModelVerse) -> Bool {
-  not verse.positions.is_empty()
-    and verse.positions.all(position => volumes.any(volume => volume.has(text, position)))
+fn ModelEdition.verses_at(self, position: Int) -> List<Int> {
+  numbers(0, @verses.size).filter(i => @verses[i].positions.has(position))
+}
+
+fn can_read(volumes: [ModelVolume], edition: ModelEdition, text: Str, index: Int) -> Bool {
+  volumes.any(volume => volume.edition.key == edition.key and volume.can_read(text, index))
+}
+
+fn supply(volumes: [ModelVolume], edition: ModelEdition, text: Str, position: Int) -> Bool {
+  indexes = edition.verses_at(position)
+  not indexes.is_empty() and indexes.all(index => can_read(volumes, edition, text, index))
+}
+
+// Whether the volumes have all of a verse of the edition that's cited.
+fn have(volumes: [ModelVolume], cited: ModelEdition, text: Str, index: Int) -> Bool {
+  positions = cited.verses[index].positions
+  if positions.is_empty() { return false }
+  can_read(volumes, cited, text, index)
+    or positions.all(position => volumes.any(it => supply(volumes, it.edition, text, position)))
+}
+
+// Returns the indexes of the verses that one of the chosen volumes gives toward a cited verse.
+fn ModelVolume.share(
+  self,
+  chosen: [ModelVolume],
+  cited: ModelEdition,
+  text: Str,
+  index: Int,
+) -> List<Int> {
+  supplied = cited.verses[index].positions.filter(at => supply(chosen, @edition, text, at))
+  wanted: List<Int> = if @edition.key == cited.key {
+    [index]
+  } else {
+    supplied.flat_map(at => @edition.verses_at(at))
+  }
+
+  wanted.filter(own => @can_read(text, own))
 }
 
 // The parts of the server's JSON.
@@ -131,7 +186,7 @@ pub data ModelQuestion { edition: ModelEdition, from: Int, to: Int, texts: List<
 fn ModelQuestion.coverage(self, volumes: [ModelVolume]) -> List<(Text, Int)> {
   @texts.flat_map(text => {
     numbers(@from, @to - @from + 1)
-      .filter(i => have(volumes, text, @edition.verses[i]))
+      .filter(i => have(volumes, @edition, text, i))
       .map(i => (copy text, i))
   })
 }
@@ -139,18 +194,19 @@ fn ModelQuestion.coverage(self, volumes: [ModelVolume]) -> List<(Text, Int)> {
 fn expected_outcome(
   shelf: [ModelVolume],
   chosen: [ModelVolume],
+  cited: ModelEdition,
   text: Str,
-  verse: ModelVerse,
+  index: Int,
 ) -> Text {
-  if have(shelf.filter(volume => volume.is_available), text, verse) {
-    sources = chosen.filter(volume => verse.positions.any(position => volume.has(text, position)))
+  if have(shelf.filter(volume => volume.is_available), cited, text, index) {
+    sources = chosen.filter(volume => not volume.share(chosen, cited, text, index).is_empty())
     return sources.map(volume => volume.key).join("+")
   }
 
-  if verse.positions.is_empty() { return "not_mapped" }
-  if have(shelf, text, verse) { return "unavailable" }
+  if cited.verses[index].positions.is_empty() { return "not_mapped" }
+  if have(shelf, cited, text, index) { return "unavailable" }
   repaired = shelf.map(volume => ModelVolume { ..copy volume, missing_pages: [] })
-  if have(repaired, text, verse) { "missing_pages" } else { "not_held" }
+  if have(repaired, cited, text, index) { "missing_pages" } else { "not_held" }
 }
 
 pub fn check_answer(shelf: [ModelVolume], question: ModelQuestion, body: Str) {
@@ -169,9 +225,7 @@ pub fn check_answer(shelf: [ModelVolume], question: ModelQuestion, body: Str) {
 
   for text in question.texts {
     for i in question.from..=question.to {
-      expected.push(
-        (copy text, i, expected_outcome(shelf, chosen, text, question.edition.verses[i]))
-      )
+      expected.push((copy text, i, expected_outcome(shelf, chosen, question.edition, text, i)))
     }
   }
 
@@ -184,16 +238,22 @@ pub fn check_answer(shelf: [ModelVolume], question: ModelQuestion, body: Str) {
     expect question.coverage(chosen.filter(volume => volume.key != spare.key)).size < coverage.size
   }
 
+  // If one volume would do, it's the first of those.
+  enough = shelf.first_where(it => it.is_available and question.coverage([copy it]) == coverage)
+  if enough is some(volume) and not coverage.is_empty() {
+    expect chosen.map(it => it.key) == [volume.key]
+  }
+
   for i, volume in chosen {
     wanted = coverage.flat_map(((text, index)) => {
-      question.edition.verses[index].positions.map(position => (copy text, position))
+      volume.share(chosen, question.edition, text, index).map(own => (copy text, own))
     })
 
     check_references(volume, wanted, found.volumes[i].references)
   }
 }
 
-// The references lead to just the verses and pages that have what the volume can give.
+// The references lead to just the wanted verses, on all of the pages that have them.
 fn check_references(volume: ModelVolume, wanted: [(Text, Int)], references: [Reference]) {
   var given = List<(Text, Int, Text)>(), expected = List<(Text, Int, Text)>()
   for reference in references {
@@ -202,14 +262,8 @@ fn check_references(volume: ModelVolume, wanted: [(Text, Int)], references: [Ref
     }
   }
 
-  for text in texts {
-    for i, verse in volume.edition.verses {
-      if verse.positions.any(at => wanted.has((copy text, at)) and volume.has(text, at)) {
-        for stretch in volume.stretches_with(text, i) {
-          expected.push((copy text, i, stretch.pages()))
-        }
-      }
-    }
+  for (text, i) in Set.of(wanted) {
+    for stretch in volume.stretches_with(text, i) { expected.push((copy text, i, stretch.pages())) }
   }
 
   expect given.sorted() == expected.sorted()
