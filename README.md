@@ -83,7 +83,8 @@ lower-case letters, digits and hyphens. A list takes `limit`, and `after` from t
 the catalogers number from 1 as they see fit. Each run stays within a chapter, and begins where the
 last one ended. It has as many verses as positions, or one verse for several positions, or several
 verses for one position, or no `positions` if its verses have no counterpart. Positions may come in
-any order, and verse 0 is for an unnumbered heading.
+any order, and verse 0 is for an unnumbered heading. Give a position to every verse that's really
+printed, even if no other edition has it, since a search lists one without as `not_mapped`.
 
 **A volume's contents** are stretches in its edition's numbering. One missing page takes its whole
 stretch out of use, so record short stretches around any damage. List a verse that runs from one
