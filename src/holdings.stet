@@ -3,6 +3,7 @@ import bitset { BitSet }
 import json { Json }
 import ./citation { Ref, Span, VerseRange }
 import ./numbering { Numbering, Verse }
+import ./tally
 
 // Some verses of one text, in the volume's own numbering, and the pages that they're printed on.
 pub data Stretch is Json { text: Text, verses: VerseRange, pages: Span }
@@ -23,6 +24,16 @@ pub spec fn Holding.can_read(self, text: Str, at: Ref) -> Bool {
   (any stretch in @stretches { stretch.lists(text, at) }) and every stretch in @stretches {
     if stretch.lists(text, at) { not lacks_a_page(stretch.pages, @missing_pages) }
   }
+}
+
+// Whether the verse at an index of the numbering can be read.
+pub spec fn Holding.has_verse(self, text: Str, w: Size) -> Bool {
+  w < @numbering.verses.size and @can_read(text, @numbering.verses[w].at)
+}
+
+// Whether the numbering has a verse, and it can be read.
+pub spec fn Holding.has(self, text: Str, at: Ref) -> Bool {
+  @can_read(text, at) and any verse in @numbering.verses { verse.at == at }
 }
 
 // If the edition divides a position among several verses, it takes all of them.
@@ -57,8 +68,8 @@ pub fn add_between(edit set: BitSet, from: Size, to: Size) {
 }
 
 // Returns the indexes, in the numbering, of the verses that can be read.
-fn Holding.readable_verses(self, text: Str) -> BitSet {
-  claim every i, verse in @numbering.verses { result.has(i) == @can_read(text, verse.at) }
+pub fn Holding.readable_verses(self, text: Str) -> List<Size> {
+  claim tally.are_rising(result) and every w: Size { result.has(w) == @has_verse(text, w) }
 
   var listed = BitSet(), damaged = BitSet()
   for done, stretch in @stretches {
@@ -79,14 +90,14 @@ fn Holding.readable_verses(self, text: Str) -> BitSet {
   }
 
   listed.remove_all(damaged)
-  listed
+  listed.list()
 }
 
 pub fn Holding.positions(self, text: Str) -> BitSet {
   claim every position: Int { result.has(position) == @holds(text, position) }
 
   // Most volumes have few of a search's texts, and the numbering may be far longer than a volume.
-  readable = @readable_verses(text)
+  readable = BitSet.of(@readable_verses(text))
   if readable.is_empty() { return BitSet() }
 
   var found = BitSet(), incomplete = BitSet()

@@ -35,7 +35,8 @@ pub fn holding_of(map: Str, stretches: Str, missing_pages: [Size] = []) -> Holdi
   }
 }
 
+// Volumes with the same map are of one edition.
 pub fn volume_of(key: Str, map: Str, stretches: Str, missing_pages: [Size] = []) -> Volume {
   holding = holding_of(map, stretches, missing_pages)
-  Volume { key, title: key, shelf_mark: key, edition: "any", is_available: true, holding }
+  Volume { key, title: key, shelf_mark: key, edition: map, is_available: true, holding }
 }

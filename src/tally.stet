@@ -14,20 +14,20 @@ spec fn owners_of<Owner: Key>(number: Int, all: SpecMap<Int, SpecSet<Owner>>) ->
 }
 
 pub fn Tally.new<Owner: Key + Copy>() -> Tally<Owner> {
-  claim every number: Int {
+  claim every number: Size {
     every owner: Owner { not result.has(number, owner) }
   }
 
   Tally<Owner> {}
 }
 
-pub spec fn Tally.has(self, number: Int, owner: Owner) -> Bool {
+pub spec fn Tally.has(self, number: Size, owner: Owner) -> Bool {
   owners_of(number, @owners).has(owner)
 }
 
-pub fn Tally.add(edit self, number: Size, owner: Owner) {
+fn Tally.add(edit self, number: Size, owner: Owner) {
   proved require not @has(number, owner)
-  claim every n: Int {
+  claim every n: Size {
     every other: Owner {
       @has(n, other) == ((old self).has(n, other) or (n == number and other == owner))
     }
@@ -38,9 +38,9 @@ pub fn Tally.add(edit self, number: Size, owner: Owner) {
   @owners = proof_only(@owners.with_entry(number, owners_of(number, @owners).with_key(owner)))
 }
 
-pub fn Tally.remove(edit self, number: Size, owner: Owner) {
+fn Tally.remove(edit self, number: Size, owner: Owner) {
   proved require @has(number, owner)
-  claim every n: Int {
+  claim every n: Size {
     every other: Owner {
       @has(n, other) == ((old self).has(n, other) and not (n == number and other == owner))
     }
@@ -48,6 +48,50 @@ pub fn Tally.remove(edit self, number: Size, owner: Owner) {
 
   @counts[number] -= 1
   @owners = proof_only(@owners.with_entry(number, owners_of(number, @owners).without(owner)))
+}
+
+pub spec fn are_rising(numbers: [Size]) -> Bool {
+  every i in 0..numbers.size {
+    every j in i + 1..numbers.size { numbers[i] < numbers[j] }
+  }
+}
+
+pub fn Tally.add_all(edit self, numbers: [Size], owner: Owner) {
+  proved require are_rising(numbers) and every number in numbers { not @has(number, owner) }
+  claim every n: Size {
+    every other: Owner {
+      @has(n, other) == ((old self).has(n, other) or (numbers.has(n) and other == owner))
+    }
+  }
+
+  for done, number in numbers {
+    invariant every n: Size {
+      every other: Owner {
+        @has(n, other) == ((old self).has(n, other) or (numbers[..done].has(n) and other == owner))
+      }
+    }
+
+    @add(number, owner)
+  }
+}
+
+pub fn Tally.remove_all(edit self, numbers: [Size], owner: Owner) {
+  proved require are_rising(numbers) and every number in numbers { @has(number, owner) }
+  claim every n: Size {
+    every other: Owner {
+      @has(n, other) == ((old self).has(n, other) and not (numbers.has(n) and other == owner))
+    }
+  }
+
+  for done, number in numbers {
+    invariant every n: Size {
+      every other: Owner {
+        @has(n, other) == ((old self).has(n, other) and not (numbers[..done].has(n) and other == owner))
+      }
+    }
+
+    @remove(number, owner)
+  }
 }
 
 pub fn Tally.anyone_has(self, number: Size) -> Bool {
@@ -72,11 +116,11 @@ pub fn Tally.alone_has(self, number: Size, owner: Owner) -> Bool {
 
 test "a number is had until its last owner gives it up" {
   var tally = Tally<Int>()
-  for owner in [1, 2] { tally.add(5, owner) }
+  for owner in [1, 2] { tally.add_all([3, 5], owner) }
   expect tally.anyone_has(5) and not tally.anyone_has(4) and not tally.anyone_has(6)
   expect not tally.alone_has(5, 1)
-  tally.remove(5, 2)
+  tally.remove_all([5], 2)
   expect tally.alone_has(5, 1)
-  tally.remove(5, 1)
-  expect not tally.anyone_has(5)
+  tally.remove_all([5], 1)
+  expect not tally.anyone_has(5) and tally.anyone_has(3)
 }
