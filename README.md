@@ -57,11 +57,15 @@ it, such as `with[]`, is refused.
 
 `covered` and `missing` are in the teacher's numbering, and `references` in the volume's own.
 
+A verse is covered if it can be read in a volume of the edition that's cited, or if each of its
+positions is supplied. Volumes of one edition supply a position if, between them, they have every
+verse that it puts there. Volumes of different editions never share one position.
+
 | A missing verse's `reason` | Means |
 |-|-|
 | `unavailable` | It would be covered if every volume were available |
 | `missing_pages` | It would take some missing pages as well |
-| `not_held` | Even those wouldn't do, as it has a position that no one volume lists whole |
+| `not_held` | Even those wouldn't cover it |
 | `not_mapped` | The teacher's edition gives it no place in the common sequence |
 
 ## Cataloging

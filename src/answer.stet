@@ -1,12 +1,16 @@
 // Puts a plan into the words that a teacher gets.
 import json { Json }
 import ./citation { VerseRange }
+import ./holdings { Volume }
 import ./lines { Covered, Missing, times_listed }
 import ./listing { is_covered_truly, is_missing_truly }
 import ./names { are_distinct }
-import ./numbering { Verse, are_in_order }
-import ./plan { Volume, covers }
-import ./suggesting { Suggestion, are_references, is_needed, lead_to, shown }
+import ./numbering
+import ./passage { Passage }
+import ./plan
+import ./stock { covers }
+import ./suggesting { Suggestion, are_references, lead_to, shown }
+import ./supply { have_one_map_per_edition }
 
 // `passage`, `covered` and `missing` are in the teacher's own numbering.
 pub data Answer is Json {
@@ -18,22 +22,22 @@ pub data Answer is Json {
 }
 
 // The claims speak only of the answer, and not of the plan that it was made from.
-pub fn find(passage: [Verse], texts: [Text], volumes: [Volume]) -> Answer {
-  require not passage.is_empty()
+pub fn find(passage: Passage, texts: [Text], volumes: [Volume]) -> Answer {
+  require not passage.verses.is_empty()
 
   // The answer tells volumes apart by their keys, and their order settles a tie.
   require every i in 1..volumes.size { volumes[i - 1].key < volumes[i].key }
 
   // Keep these apart, since `search` isn't proved to meet them if they're joined by `and`.
-  proved require are_in_order(passage)
+  proved require have_one_map_per_edition(volumes)
   proved require are_distinct(texts)
 
-  claim result.passage.first == passage[0].at
-    and result.passage.last == passage[passage.size - 1].at
+  claim result.passage.first == passage.verses[0].at
+    and result.passage.last == passage.verses[passage.verses.size - 1].at
 
   // Each verse of each text is in exactly one line, and each line is true.
   claim every text in texts {
-    every verse in passage {
+    every verse in passage.verses {
       times_listed(result.covered, result.missing, text, verse.at) == 1
     }
   }
@@ -48,7 +52,9 @@ pub fn find(passage: [Verse], texts: [Text], volumes: [Volume]) -> Answer {
   }
 
   claim result.is_complete == every text in texts {
-    every verse in passage { covers(volumes, shown(volumes, result.volumes), text, verse) }
+    every verse in passage.verses {
+      covers(volumes, shown(volumes, result.volumes), passage.edition, text, verse)
+    }
   }
 
   // Each suggestion is an available volume, and none is made twice.
@@ -61,36 +67,32 @@ pub fn find(passage: [Verse], texts: [Text], volumes: [Volume]) -> Answer {
   // Leaving any of them on the shelf loses a verse.
   claim every i, is_shown in shown(volumes, result.volumes) {
     if is_shown {
-      any text in texts {
-        any verse in passage {
-          covers(volumes, shown(volumes, result.volumes), text, verse)
-            and not covers(
-              volumes,
-              shown(volumes, result.volumes).with_item_at(i, false),
-              text,
-              verse,
-            )
-        }
-      }
+      plan.is_essential(i, passage, texts, volumes, shown(volumes, result.volumes))
     }
   }
 
   // Following the references, the teacher reads all of each covered verse.
   claim every line in result.covered {
-    every verse in passage {
-      if line.verses.has(verse.at) { lead_to(result.volumes, volumes, line.text, verse) }
+    every verse in passage.verses {
+      if line.verses.has(verse.at) {
+        lead_to(result.volumes, volumes, passage.edition, line.text, verse)
+      }
     }
   }
 
-  // They never send her to a verse that she can't read, or that has nothing that she needs.
+  // Each volume's references give its share of those verses. They never send her to a verse that
+  // she can't read, or that has nothing that she needs.
   claim every suggestion in result.volumes {
     every volume in volumes {
       if suggestion.key == volume.key {
-        every reference in suggestion.references {
-          texts.has(reference.text)
-            and volume.holding.bears_out(reference)
-            and is_needed(reference, volume.holding, passage, volumes)
-        }
+        are_references(
+          suggestion.references,
+          volume,
+          passage,
+          texts,
+          volumes,
+          shown(volumes, result.volumes),
+        )
       }
     }
   }
@@ -100,43 +102,12 @@ pub fn find(passage: [Verse], texts: [Text], volumes: [Volume]) -> Answer {
   }
 
   chosen = plan.make(passage, texts, volumes)
-  suggestions = suggesting.suggest_chosen(volumes, texts, chosen)
+  suggestions = suggesting.suggest_chosen(passage, texts, volumes, chosen)
   (covered, missing) = listing.list_verses(passage, texts, volumes, chosen)
   prove shown(volumes, suggestions) == chosen.is_chosen
-  prove every t, text in texts {
-    every v, verse in passage {
-      if chosen.is_covered[t][v] { lead_to(suggestions, volumes, text, verse) }
-    }
-  } by {
-    suggesting.references_lead_to(
-      suggestions, volumes, texts, chosen.is_chosen, chosen.needed, t, verse,
-    )
-  }
-
-  prove every suggestion in suggestions {
-    every volume in volumes {
-      if suggestion.key == volume.key {
-        are_references(suggestion.references, volume.holding, texts, chosen.needed)
-      }
-    }
-  }
-
-  prove every volume in volumes {
-    every suggestion in suggestions {
-      if suggestion.key == volume.key {
-        every reference in suggestion.references {
-          is_needed(reference, volume.holding, passage, volumes)
-        }
-      }
-    }
-  } by {
-    suggesting.references_are_needed(
-      suggestion.references, volume.holding, texts, chosen.needed, passage, volumes,
-    )
-  }
 
   Answer {
-    passage: numbering.range_of(passage),
+    passage: numbering.range_of(passage.verses),
     is_complete: missing.is_empty(),
     volumes: suggestions,
     covered,

@@ -1,23 +1,26 @@
 // Says of each verse, in each text, which volumes cover it or why it is missing.
-import ./coverage { Coverage, Unit }
+import ./holdings { Volume }
 import ./lines { Covered, Missing, Outcome, times_listed }
 import ./names { are_distinct }
-import ./numbering { Verse, are_in_order, has_ends_in }
-import ./plan { Plan, Volume, covers }
-import ./reasons { Prospects }
+import ./numbering { Verse, has_ends_in }
+import ./passage { Passage }
+import ./plan { Plan }
+import ./reasons { Reason }
+import ./stock { Stock, covers, gives }
+import ./supply { have_one_map_per_edition }
 
-// The volumes that are taken cover each of the line's verses, and it names those that have some of
+// The volumes that are taken cover each of the line's verses, and it names those that give some of
 // it.
 pub spec fn is_covered_truly(
   line: Covered,
-  passage: [Verse],
+  passage: Passage,
   volumes: [Volume],
   is_taken: [Bool],
 ) -> Bool {
-  has_ends_in(line.verses, passage) and every verse in passage {
+  has_ends_in(line.verses, passage.verses) and every verse in passage.verses {
     if line.verses.has(verse.at) {
-      covers(volumes, is_taken, line.text, verse)
-        and are_sources(line.volumes, volumes, is_taken, line.text, verse)
+      covers(volumes, is_taken, passage.edition, line.text, verse)
+        and are_sources(line.volumes, volumes, is_taken, passage.edition, line.text, verse)
     }
   }
 }
@@ -26,46 +29,46 @@ spec fn are_sources(
   keys: [Text],
   volumes: [Volume],
   is_taken: [Bool],
+  cited: Str,
   text: Str,
   verse: Verse,
 ) -> Bool {
   every key: Text {
     keys.has(key) == any i in 0..min(volumes.size, is_taken.size) {
-      is_taken[i] and volumes[i].key == key and any position: Int {
-        verse.touches(position) and volumes[i].holding.holds(text, position)
+      is_taken[i] and volumes[i].key == key and any own in volumes[i].holding.numbering.verses {
+        gives(volumes, is_taken, cited, text, volumes[i], own, verse)
       }
     }
   }
 }
 
 // All the available volumes together don't cover any of the line's verses, and it rightly says why.
-pub spec fn is_missing_truly(line: Missing, passage: [Verse], volumes: [Volume]) -> Bool {
-  has_ends_in(line.verses, passage) and every verse in passage {
+pub spec fn is_missing_truly(line: Missing, passage: Passage, volumes: [Volume]) -> Bool {
+  has_ends_in(line.verses, passage.verses) and every verse in passage.verses {
     if line.verses.has(verse.at) {
-      not covers(volumes, plan.availability(volumes), line.text, verse)
-        and line.reason == reasons.reason_for(volumes, line.text, verse)
+      not covers(volumes, plan.availability(volumes), passage.edition, line.text, verse)
+        and line.reason == reasons.reason_for(volumes, passage.edition, line.text, verse)
     }
   }
 }
 
 pub fn list_verses(
-  passage: [Verse],
+  passage: Passage,
   texts: [Text],
   volumes: [Volume],
   chosen: Plan,
 ) -> (List<Covered>, List<Missing>) {
-  proved require are_in_order(passage) and are_distinct(texts)
-  proved require chosen.is_chosen.size == volumes.size and chosen.is_covered.size == texts.size
-  proved require every row in chosen.is_covered { row.size == passage.size }
-  proved require every t, text in texts {
-    every v, verse in passage {
-      chosen.is_covered[t][v] == covers(volumes, chosen.is_chosen, text, verse)
-        and chosen.is_covered[t][v] == covers(volumes, plan.availability(volumes), text, verse)
-    }
-  }
-
+  proved require are_distinct(texts) and have_one_map_per_edition(volumes)
+  proved require chosen.is_for(passage, texts, volumes)
+  proved require plan.is_coverage(
+    chosen.is_covered,
+    passage,
+    texts,
+    volumes,
+    plan.availability(volumes),
+  )
   claim every text in texts {
-    every verse in passage { times_listed(result.0, result.1, text, verse.at) == 1 }
+    every verse in passage.verses { times_listed(result.0, result.1, text, verse.at) == 1 }
   }
 
   claim every line in result.0 {
@@ -76,25 +79,28 @@ pub fn list_verses(
     texts.has(line.text) and is_missing_truly(line, passage, volumes)
   }
 
-  sources = Sources.of(volumes, chosen.is_chosen, texts)
-  prospects = Prospects.of(volumes, texts)
+  repaired = volumes.map(reasons.with_every_page)
   var covered = List<Covered>(), missing = List<Missing>()
   for t, text in texts {
     invariant every u, other in texts {
-      every verse in passage {
+      every verse in passage.verses {
         times_listed(covered, missing, other, verse.at) == if u < t { 1 } else { 0 }
       }
     }
 
-    outcomes = List.filled_by(passage.size, v => {
-      if chosen.is_covered[t][v] {
-        Outcome.covered(sources.keys_with(t, passage[v]))
-      } else {
-        :missing(prospects.why_missing(t, passage[v]))
-      }
+    is_covered = chosen.is_covered[t]
+    sources = sources_of(passage, volumes, chosen.is_chosen, text, chosen.stocks[t])
+    why: List<Reason> = if is_covered.has(false) {
+      reasons.for_each_verse(passage, volumes, repaired, text)
+    } else {
+      []
+    }
+
+    outcomes = List.filled_by(passage.verses.size, v => {
+      if is_covered[v] { Outcome.covered(sources[v]) } else { :missing(why[v]) }
     })
 
-    (covered_lines, missing_lines) = lines.join(text, passage, outcomes)
+    (covered_lines, missing_lines) = lines.join(text, passage.verses, outcomes)
     covered.append(covered_lines)
     missing.append(missing_lines)
   }
@@ -102,53 +108,24 @@ pub fn list_verses(
   (covered, missing)
 }
 
-// The key of each chosen volume, and what it has.
-data Source { key: Text, coverage: Coverage }
-data Sources { all: List<Source> }
-
-fn Sources.of(volumes: [Volume], is_chosen: [Bool], texts: [Text]) -> Sources {
-  require is_chosen.size == volumes.size
-  claim every t, text in texts {
-    every verse: Verse {
-      are_sources(result.keys_with(t, verse), volumes, is_chosen, text, verse)
-    }
+// Returns, for each verse, the keys of the chosen volumes that give some of it.
+fn sources_of(
+  passage: Passage,
+  volumes: [Volume],
+  is_chosen: [Bool],
+  text: Str,
+  chosen: Stock,
+) -> List<List<Text>> {
+  proved require chosen.is_of(passage, volumes, is_chosen, text)
+  claim result.size == passage.verses.size and every v, verse in passage.verses {
+    are_sources(result[v], volumes, is_chosen, passage.edition, text, verse)
   }
 
-  var all = List<Source>()
+  var sources = List.filled(passage.verses.size, List<Text>())
   for i, volume in volumes {
-    // The sources have just what the chosen volumes so far do.
-    invariant every key: Text {
-      every unit: Unit {
-        if unit.text < texts.size {
-          (any source in all { source.key == key and source.coverage.has(unit) }) == any j in 0..i {
-            is_chosen[j]
-              and volumes[j].key == key
-              and volumes[j].holding.holds(texts[unit.text], unit.position)
-          }
-        }
-      }
-    }
-
-    if is_chosen[i] {
-      all.push(Source { key: volume.key, coverage: plan.coverage_of(volume.holding, texts) })
-    }
+    if not is_chosen[i] { continue }
+    for v in chosen.served_by_volume(volume, passage) { sources[v].push(volume.key) }
   }
 
-  Sources { all }
-}
-
-fn Sources.keys_with(self, text: Size, verse: Verse) -> List<Text> {
-  claim every key: Text {
-    result.has(key) == any source in @all {
-      source.key == key and any position: Int {
-        verse.touches(position) and source.coverage.has(Unit { text, position })
-      }
-    }
-  }
-
-  @all.filter_map(source => if source.coverage.has_part_of(text, verse) {
-    source.key
-  } else {
-    none
-  })
+  sources
 }

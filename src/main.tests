@@ -1,5 +1,4 @@
 // These tests run the real server beside an empty database, on a simulated network and clock.
-import bitset { BitSet }
 import json
 import keys { FakeKeys }
 import random { Rng }
@@ -874,20 +873,10 @@ test "a search that overlaps a change sees the catalog as it was before or after
   })
 }
 
-// Returns all that a volume has of a work, in the server's own types.
-fn whole_holding(volume: ModelVolume) -> Holding {
-  runs = json.decode<List<Run>>(json.encode(volume.edition.runs))
-  Holding {
-    numbering: Frozen.of(Numbering.of(runs)),
-    stretches: samples.stretches_of(volume.contents()),
-    missing_pages: BitSet.of(volume.missing_pages.map(page => Size(page))),
-  }
-}
-
 fn check_windows(edit tx: db.Tx, modeled: Library, work: Text, passage: [Verse], texts: [Slug]) {
   loaded = search.load_candidates(edit tx, work, passage, texts)
   expected = modeled.shelf(work).filter_map(volume => {
-    whole = whole_holding(volume)
+    whole = samples.volume_like(volume).holding
     window = try Window.on(whole, passage, texts)
     (volume.key, volume.is_available, window, whole.missing_pages.list())
   })

@@ -42,16 +42,6 @@ pub fn Verse.touches(self, position: Int) -> Bool {
   @positions is some(span) and span.has(position)
 }
 
-pub fn Verse.touches_any(self, positions: BitSet) -> Bool {
-  claim result == any position: Int { @touches(position) and positions.has(position) }
-
-  span = @positions else return false
-
-  // Most verses have one position, and `first_from` may go through the whole set.
-  if span.first == span.last { return positions.has(span.first) }
-  positions.first_from(span.first) is some(position) and position <= span.last
-}
-
 // Whether this is one of the run's verses, at just the positions that the run gives it.
 pub spec fn Run.gives(self, verse: Verse) -> Bool {
   @verses.has(verse.at)
@@ -158,14 +148,11 @@ pub fn Numbering.locate(self, range: VerseRange) -> (Int, Int) {
   )
 }
 
-// Returns the verses inside a range that touch any of these positions, with neighbors joined.
-pub fn Numbering.ranges_touching(self, positions: BitSet, inside: VerseRange) -> List<VerseRange> {
-  claim every range in result {
-    has_ends_in(range, @verses) and @has_only_touching(range, positions, inside)
-  }
-
-  claim every verse in @verses {
-    if inside.has(verse.at) and verse.touches_any(positions) {
+// Returns the verses inside a range that are at any of these indexes, with neighbors joined.
+pub fn Numbering.ranges_of(self, indexes: BitSet, inside: VerseRange) -> List<VerseRange> {
+  claim every range in result { @is_piece_of(inside, range) and @has_only(indexes, range) }
+  claim every i, verse in @verses {
+    if inside.has(verse.at) and indexes.has(i) {
       any range in result { range.has(verse.at) }
     }
   }
@@ -173,21 +160,18 @@ pub fn Numbering.ranges_touching(self, positions: BitSet, inside: VerseRange) ->
   (from, to) = @locate(inside)
   var ranges = List<VerseRange>(), start = from
   for i in from..to {
-    invariant from <= start <= i and every j in start..i { @verses[j].touches_any(positions) }
-    invariant every range in ranges {
-      has_ends_in(range, @verses) and @has_only_touching(range, positions, inside)
-    }
-
+    invariant from <= start <= i and every j in start..i { indexes.has(j) }
+    invariant every range in ranges { @is_piece_of(inside, range) and @has_only(indexes, range) }
     invariant every j in from..i {
-      if @verses[j].touches_any(positions) {
-        (start <= j and i < to and @verses[i].touches_any(positions))
+      if indexes.has(j) {
+        (start <= j and i < to and indexes.has(i))
           or any range in ranges { range.has(@verses[j].at) }
       }
     }
 
-    if not @verses[i].touches_any(positions) {
+    if not indexes.has(i) {
       start = i + 1
-    } else if i + 1 == to or not @verses[i + 1].touches_any(positions) {
+    } else if i + 1 == to or not indexes.has(i + 1) {
       ranges.push(VerseRange { first: @verses[start].at, last: @verses[i].at })
     }
   }
@@ -195,17 +179,13 @@ pub fn Numbering.ranges_touching(self, positions: BitSet, inside: VerseRange) ->
   ranges
 }
 
-pub spec fn Numbering.has_only_touching(
-  self,
-  range: VerseRange,
-  positions: BitSet,
-  inside: VerseRange,
-) -> Bool {
-  every verse in @verses {
-    if range.has(verse.at) {
-      inside.has(verse.at)
-        and any position: Int { verse.touches(position) and positions.has(position) }
-    }
+pub spec fn Numbering.is_piece_of(self, whole: VerseRange, range: VerseRange) -> Bool {
+  has_ends_in(range, @verses) and whole.has(range.first) and whole.has(range.last)
+}
+
+pub spec fn Numbering.has_only(self, indexes: BitSet, range: VerseRange) -> Bool {
+  every i, verse in @verses {
+    if range.has(verse.at) { indexes.has(i) }
   }
 }
 

@@ -2,7 +2,7 @@ import ./samples { numbering_of, volume_of }
 
 // The teacher's second verse is two verses in the volumes' edition, and her last isn't mapped.
 fn plan_for(volumes: [Volume]) -> Plan {
-  make(numbering_of("1:1=1 1:2=2-3 1:3").verses, ["original", "rashi"], volumes)
+  make(Passage.of("hers", numbering_of("1:1=1 1:2=2-3 1:3").verses), ["original", "rashi"], volumes)
 }
 
 const map: Str = "5:1-3=1-3"
@@ -25,4 +25,34 @@ test "an unavailable volume is passed over, however much it has" {
     plan_for([Volume { ..everything, is_available: false }, volume_of("b", map, "rashi/5:1-3/1")])
   expect plan.is_chosen == [false, true]
   expect plan.is_covered == [[false, false, false], [true, true, false]]
+}
+
+// Reads volumes such as "123/45", which has those verses of the original and of Rashi.
+fn chosen(passage: Str, offers: Str) -> List<Bool> {
+  volumes = offers.words().map(offer => {
+    (original, rashi) = offer.cut('/')
+    stretches = original.bytes.map(c => "original/1:{Char(c)}/1")
+      + (rashi else "").bytes.map(c => "rashi/1:{Char(c)}/1")
+    volume_of(offer, "1:1-9=1-9", stretches.join(" "))
+  })
+
+  cited = Passage.of(each("hers", "1:1-9=1-9"), numbering_of("1:{passage}={passage}").verses)
+  make(cited, ["original", "rashi"], volumes).is_chosen
+}
+
+test "one volume that has everything is preferred to several that share it" {
+  expect chosen("1-2", "12 /12 12/12") == [false, false, true]
+}
+
+test "the largest volume is dropped if the others turn out to have all of it" {
+  expect chosen("1-6", "2345 123 456") == [false, true, true]
+}
+
+test "of two copies, the first is chosen" {
+  expect chosen("1-2", "3 12 12") == [false, true, false]
+}
+
+test "what no volume has doesn't stop the rest from being covered" {
+  expect chosen("1-2", "1 9") == [true, false]
+  expect chosen("1-2", "").is_empty()
 }

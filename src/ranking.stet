@@ -2,9 +2,9 @@
 // this takes the most useful volume each time. It only affects which volumes are suggested:
 // plan.stet is right for any order.
 import bitset { BitSet }
+import ./holdings { Volume }
 import ./numbering { Verse }
 import ./passage { Passage }
-import ./plan { Volume }
 import ./stock
 
 // What a volume has by itself. A piece is one position of one cited verse, in one text.

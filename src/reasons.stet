@@ -1,74 +1,49 @@
 // Says why a verse is missing, so that a teacher knows whether it's worth waiting for.
 import bitset { BitSet }
 import json { Json }
-import ./coverage { Coverage, Unit }
-import ./holdings { Holding }
+import ./holdings { Holding, Volume }
 import ./numbering { Verse }
-import ./plan { Volume }
+import ./passage { Passage }
+import ./stock { Stock, covers }
+import ./supply { have_one_map_per_edition }
 
 pub type Reason = not_mapped | unavailable | missing_pages | not_held
 pub Reason is Json
 
 // The reason to give for a verse that the available volumes don't cover.
-pub spec fn reason_for(volumes: [Volume], text: Str, verse: Verse) -> Reason {
+pub spec fn reason_for(volumes: [Volume], cited: Str, text: Str, verse: Verse) -> Reason {
   if verse.positions is none { return :not_mapped }
-  is_held = every position: Int {
-    if verse.touches(position) {
-      any volume in volumes { volume.holding.holds(text, position) }
-    }
+  all = volumes.map(_ => true)
+  if covers(volumes, all, cited, text, verse) { return :unavailable }
+  if covers(volumes.map(with_every_page), all, cited, text, verse) {
+    :missing_pages
+  } else {
+    :not_held
   }
-
-  is_listed = every position: Int {
-    if verse.touches(position) {
-      any volume in volumes { volume.holding.lists_all_of(text, position) }
-    }
-  }
-
-  if is_held { :unavailable } else if is_listed { :missing_pages } else { :not_held }
 }
 
-// What the library would have if every volume were available, and if no page were missing either.
-pub type Prospects { if_available: Coverage, if_repaired: Coverage }
-
-pub fn Prospects.of(volumes: [Volume], texts: [Text]) -> Prospects {
-  claim every t, text in texts {
-    every verse: Verse {
-      result.why_missing(t, verse) == reason_for(volumes, text, verse)
-    }
-  }
-
-  var if_available = Coverage {}, if_repaired = Coverage {}
-  for done, volume in volumes {
-    invariant every unit: Unit {
-      if unit.text < texts.size {
-        if_available.has(unit) == any earlier in volumes[..done] {
-          earlier.holding.holds(texts[unit.text], unit.position)
-        }
-      }
-    }
-
-    invariant every unit: Unit {
-      if unit.text < texts.size {
-        (if_available.has(unit) or if_repaired.has(unit)) == any earlier in volumes[..done] {
-          earlier.holding.lists_all_of(texts[unit.text], unit.position)
-        }
-      }
-    }
-
-    if_available.add_all(plan.coverage_of(volume.holding, texts))
-    if not volume.holding.missing_pages.is_empty() {
-      repaired = Holding { ..copy volume.holding, missing_pages: BitSet() }
-      if_repaired.add_all(plan.coverage_of(repaired, texts))
-    }
-  }
-
-  if_repaired.add_all(if_available)
-  Prospects { if_available, if_repaired }
+pub fn with_every_page(volume: Volume) -> Volume {
+  Volume { ..copy volume, holding: Holding { ..copy volume.holding, missing_pages: BitSet() } }
 }
 
-// This is for a verse that the available volumes don't cover.
-pub fn Prospects.why_missing(self, text: Size, verse: Verse) -> Reason {
-  if verse.positions is none { return :not_mapped }
-  if @if_available.has_verse(text, verse) { return :unavailable }
-  if @if_repaired.has_verse(text, verse) { :missing_pages } else { :not_held }
+// Returns the reason to give for each verse, if the available volumes don't cover it.
+pub fn for_each_verse(
+  passage: Passage,
+  volumes: [Volume],
+  repaired: [Volume],
+  text: Str,
+) -> List<Reason> {
+  proved require have_one_map_per_edition(volumes)
+    and identical(repaired, volumes.map(with_every_page))
+  claim result.size == passage.verses.size and every v, verse in passage.verses {
+    result[v] == reason_for(volumes, passage.edition, text, verse)
+  }
+
+  all = volumes.map(_ => true)
+  if_available = Stock.of(passage, volumes, all, text).covered(passage)
+  if_repaired = Stock.of(passage, repaired, all, text).covered(passage)
+  List.filled_by(passage.verses.size, v => {
+    if passage.verses[v].positions is none { return Reason.not_mapped }
+    if if_available[v] { :unavailable } else if if_repaired[v] { :missing_pages } else { :not_held }
+  })
 }

@@ -1,9 +1,10 @@
 // Short ways for tests to write the core's values.
 import bitset { BitSet }
+import json
 import ./citation { Citation, Span, VerseRange }
-import ./holdings { Holding, Stretch }
+import ./holdings { Holding, Stretch, Volume }
+import ./model { ModelEdition, ModelVolume }
 import ./numbering { Numbering, Run, Verse }
-import ./plan { Volume }
 
 pub fn span(text: Str) -> Span { Span.read(text) else panic("not a span") }
 pub fn range(text: Str) -> VerseRange { VerseRange.read(text) else panic("not a range of verses") }
@@ -39,4 +40,20 @@ pub fn holding_of(map: Str, stretches: Str, missing_pages: [Size] = []) -> Holdi
 pub fn volume_of(key: Str, map: Str, stretches: Str, missing_pages: [Size] = []) -> Volume {
   holding = holding_of(map, stretches, missing_pages)
   Volume { key, title: key, shelf_mark: key, edition: map, is_available: true, holding }
+}
+
+pub fn numbering_like(edition: ModelEdition) -> Numbering {
+  Numbering.of(json.decode<List<Run>>(json.encode(edition.runs)))
+}
+
+// Returns all that a model's volume has of a work, in the server's own types.
+pub fn volume_like(volume: ModelVolume) -> Volume {
+  holding = Holding {
+    numbering: Frozen.of(numbering_like(volume.edition)),
+    stretches: stretches_of(volume.contents()),
+    missing_pages: BitSet.of(volume.missing_pages.map(page => Size(page))),
+  }
+
+  ModelVolume { key, edition, is_available, .. } = volume
+  Volume { key, title: key, shelf_mark: key, edition: edition.key, is_available, holding }
 }

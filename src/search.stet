@@ -11,11 +11,12 @@ import ./access
 import ./answer { Answer }
 import ./catalog
 import ./citation { Citation, Span }
-import ./holdings { Holding, Stretch }
+import ./holdings { Holding, Stretch, Volume }
 import ./names { Slug }
 import ./numbering { Numbering, Verse }
 import ./numberings { RunRow }
-import ./plan { Volume }
+import ./passage { Passage }
+import ./supply
 import ./volumes { StretchColumns, VolumeRow }
 
 pub fn add_routes(edit router: http.Router<Text>) {
@@ -52,14 +53,15 @@ fn search(_: Anyone<Searches>, request: http.Request, question: Question) -> Ans
       and any numberings.load(_, edition, work, _) returned map {
         edition == question.edition
           and work == question.work
-          and map.cited(question.passage) == some(passage)
+          and passage.edition == edition
+          and map.cited(question.passage) == some(passage.verses)
       }
   }
 
   claim before answer.find(passage, texts, candidates) {
     any load_candidates(_, work, loaded_passage, loaded_texts) returned loaded {
       work == question.work
-        and loaded_passage == passage
+        and loaded_passage == passage.verses
         and loaded_texts == texts
         and identical(loaded, candidates)
     }
@@ -73,7 +75,7 @@ fn search(_: Anyone<Searches>, request: http.Request, question: Question) -> Ans
     map = numberings.load(edit tx, question.edition, question.work, field: "work")
     verses = map.cited(question.passage) else fail numberings.not_in_map("passage")
     if catalog.known_texts(edit tx, texts).size != texts.size { fail catalog.unknown_text("with") }
-    (copy verses, load_candidates(edit tx, question.work, verses, texts))
+    (Passage.of(question.edition, verses), load_candidates(edit tx, question.work, verses, texts))
   })
 
   request.compute(() => answer.find(passage, texts, candidates))
@@ -105,6 +107,8 @@ fn windows_on(work: Str, positions: Span) -> sql.Rows<Window> {
 // stretches and the part of its map that are in its edition's window. window.stet
 // proves that those are enough.
 pub fn load_candidates(edit tx: Tx, work: Str, passage: [Verse], texts: [Slug]) -> List<Volume> {
+  claim if succeeds { supply.have_one_map_per_edition(result) }
+
   windows = windows_on(work, numbering.extent_of(passage) else return [])
   var stretches = load_stretches(edit tx, work, windows, texts)
   keys = stretches.keys()

@@ -1,9 +1,9 @@
 // Which verses of a passage some volumes cover in one text, and what each of them gives toward
 // that. Each step goes through one volume's verses, and not through the passage or the others.
 import bitset { BitSet }
+import ./holdings { Volume }
 import ./numbering { Verse }
 import ./passage { Passage }
-import ./plan { Volume }
 import ./supply { Supply, can_read, completes, have_one_map_per_edition, is_supplied }
 import ./tally { Tally }
 
@@ -101,6 +101,18 @@ pub fn Stock.of(passage: Passage, volumes: [Volume], is_taken: [Bool], text: Str
   Stock { text, cited, supply: Supply.of(volumes, is_taken, passage.edition, text) }
 }
 
+pub spec fn is_row(
+  is_covered: [Bool],
+  passage: Passage,
+  volumes: [Volume],
+  is_taken: [Bool],
+  text: Str,
+) -> Bool {
+  is_covered.size == passage.verses.size and every v, verse in passage.verses {
+    is_covered[v] == covers(volumes, is_taken, passage.edition, text, verse)
+  }
+}
+
 // Returns whether each verse of the passage is covered.
 pub fn Stock.covered(self, passage: Passage) -> List<Bool> {
   List.filled_by(passage.verses.size, v => {
@@ -142,4 +154,14 @@ pub fn Stock.served_by(self, volume: Volume, own: Verse, passage: Passage) -> Li
   }
 
   served
+}
+
+// Returns the same for all of a volume's verses, with each index once.
+pub fn Stock.served_by_volume(self, volume: Volume, passage: Passage) -> List<Size> {
+  var served = BitSet()
+  for w in volume.holding.readable_verses(@text) {
+    for v in @served_by(volume, volume.holding.numbering.verses[w], passage) { served.add(v) }
+  }
+
+  served.list()
 }

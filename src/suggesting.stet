@@ -1,10 +1,13 @@
 // The volumes that an answer suggests, and what to read in each.
+import bitset { BitSet }
 import json { Json }
-import ./coverage { Coverage, Unit }
-import ./holdings { Holding, Stretch }
+import ./citation { Ref }
+import ./holdings { Stretch, Volume }
 import ./names { are_distinct }
 import ./numbering { Verse }
-import ./plan { Plan, Volume, covers }
+import ./passage { Passage }
+import ./plan { Plan }
+import ./stock { Stock, covers, gives }
 
 pub data Suggestion is Json {
   key: Text,
@@ -26,40 +29,94 @@ pub spec fn Suggestion.describes(self, volume: Volume) -> Bool {
     and @edition == volume.edition
 }
 
-// Whether each of a verse's positions is in a suggested volume whose references reach all of it.
-pub spec fn lead_to(suggestions: [Suggestion], volumes: [Volume], text: Str, verse: Verse) -> Bool {
-  every position: Int {
+// Whether a suggested volume of an edition has one of its verses, and references to all of that.
+spec fn reach(
+  suggestions: [Suggestion],
+  volumes: [Volume],
+  edition: Str,
+  text: Str,
+  at: Ref,
+) -> Bool {
+  any suggestion in suggestions {
+    any volume in volumes {
+      suggestion.key == volume.key
+        and volume.edition == edition
+        and volume.holding.has(text, at)
+        and volume.holding.is_reached(text, at, suggestion.references)
+    }
+  }
+}
+
+// Whether the references reach a cited verse itself, or else, for each of its positions, every
+// verse that some one edition puts there.
+pub spec fn lead_to(
+  suggestions: [Suggestion],
+  volumes: [Volume],
+  cited: Str,
+  text: Str,
+  verse: Verse,
+) -> Bool {
+  reach(suggestions, volumes, cited, text, verse.at) or every position: Size {
     if verse.touches(position) {
-      any suggestion in suggestions {
-        any volume in volumes {
-          suggestion.key == volume.key
-            and volume.holding.holds(text, position)
-            and volume.holding.is_reached(text, position, suggestion.references)
+      any like in volumes {
+        (any own in like.holding.numbering.verses { own.touches(position) })
+          and every own in like.holding.numbering.verses {
+            if own.touches(position) { reach(suggestions, volumes, like.edition, text, own.at) }
+          }
+      }
+    }
+  }
+}
+
+// Whether a volume's own verse counts toward a verse of the passage that's covered.
+spec fn is_wanted(
+  own: Verse,
+  volume: Volume,
+  text: Str,
+  passage: Passage,
+  volumes: [Volume],
+  is_taken: [Bool],
+) -> Bool {
+  any verse in passage.verses {
+    covers(volumes, is_taken, passage.edition, text, verse)
+      and gives(volumes, is_taken, passage.edition, text, volume, own, verse)
+  }
+}
+
+// Whether these references lead to all that's wanted of the volume, and to nothing else.
+pub spec fn are_references(
+  references: [Stretch],
+  volume: Volume,
+  passage: Passage,
+  texts: [Text],
+  volumes: [Volume],
+  is_taken: [Bool],
+) -> Bool {
+  (every reference in references {
+    texts.has(reference.text)
+      and volume.holding.bears_out(reference)
+      and every own in volume.holding.numbering.verses {
+        if reference.verses.has(own.at) {
+          is_wanted(own, volume, reference.text, passage, volumes, is_taken)
+        }
+      }
+  })
+    and every text in texts {
+      every own in volume.holding.numbering.verses {
+        if is_wanted(own, volume, text, passage, volumes, is_taken) {
+          volume.holding.is_reached(text, own.at, references)
         }
       }
     }
-  }
 }
 
-// Whether each verse of a reference shares a position with a verse of the passage that's covered.
-pub spec fn is_needed(
-  reference: Stretch,
-  holding: Holding,
-  passage: [Verse],
+pub fn suggest_chosen(
+  passage: Passage,
+  texts: [Text],
   volumes: [Volume],
-) -> Bool {
-  every own in holding.numbering.verses {
-    if reference.verses.has(own.at) {
-      any verse in passage {
-        covers(volumes, plan.availability(volumes), reference.text, verse)
-          and any position: Int { own.touches(position) and verse.touches(position) }
-      }
-    }
-  }
-}
-
-pub fn suggest_chosen(volumes: [Volume], texts: [Text], chosen: Plan) -> List<Suggestion> {
-  proved require chosen.is_chosen.size == volumes.size
+  chosen: Plan,
+) -> List<Suggestion> {
+  proved require chosen.is_for(passage, texts, volumes)
   proved require every i in 0..volumes.size {
     every j in i + 1..volumes.size { volumes[i].key != volumes[j].key }
   }
@@ -69,7 +126,7 @@ pub fn suggest_chosen(volumes: [Volume], texts: [Text], chosen: Plan) -> List<Su
     any i, volume in volumes {
       chosen.is_chosen[i]
         and suggestion.describes(volume)
-        and are_references(suggestion.references, volume.holding, texts, chosen.needed)
+        and are_references(suggestion.references, volume, passage, texts, volumes, chosen.is_chosen)
     }
   }
 
@@ -81,7 +138,14 @@ pub fn suggest_chosen(volumes: [Volume], texts: [Text], chosen: Plan) -> List<Su
       any j in 0..i {
         chosen.is_chosen[j]
           and suggestion.describes(volumes[j])
-          and are_references(suggestion.references, volumes[j].holding, texts, chosen.needed)
+          and are_references(
+            suggestion.references,
+            volumes[j],
+            passage,
+            texts,
+            volumes,
+            chosen.is_chosen,
+          )
       }
     }
 
@@ -91,94 +155,23 @@ pub fn suggest_chosen(volumes: [Volume], texts: [Text], chosen: Plan) -> List<Su
       }
     }
 
-    if chosen.is_chosen[i] { suggestions.push(suggest(volume, texts, chosen.needed)) }
+    if chosen.is_chosen[i] { suggestions.push(suggest(volume, passage, texts, chosen)) }
   }
 
   suggestions
 }
 
-// Whether these references lead to all that the volume has of what's needed, and to nothing else.
-pub spec fn are_references(
-  references: [Stretch],
-  holding: Holding,
-  texts: [Text],
-  needed: Coverage,
-) -> Bool {
-  (every reference in references {
-    holding.bears_out(reference) and any t in 0..min(texts.size, needed.by_text.size) {
-      reference.text == texts[t] and holding.has_only_wanted(reference, needed.by_text[t])
-    }
-  })
-    and every t, text in texts {
-      every position: Int {
-        if needed.has(Unit { text: t, position }) and holding.holds(text, position) {
-          holding.is_reached(text, position, references)
-        }
-      }
-    }
-}
-
-fn suggest(volume: Volume, texts: [Text], needed: Coverage) -> Suggestion {
-  claim result.describes(volume)
-    and are_references(result.references, volume.holding, texts, needed)
-
+fn suggest(volume: Volume, passage: Passage, texts: [Text], chosen: Plan) -> Suggestion {
   Volume { key, title, shelf_mark, edition, holding, .. } = volume
   var references = List<Stretch>()
   for t, text in texts {
-    invariant are_references(references, holding, texts[..t], needed)
+    wanted = holding.readable_verses(text).filter(w => {
+      served = chosen.stocks[t].served_by(volume, holding.numbering.verses[w], passage)
+      served.any(v => chosen.is_covered[t][v])
+    })
 
-    references.append(holding.references(text, needed.by_text[t]))
+    references.append(holding.references(text, BitSet.of(wanted)))
   }
 
   Suggestion { key, title, shelf_mark, edition, references }
-}
-
-pub proof fn references_lead_to(
-  suggestions: [Suggestion],
-  volumes: [Volume],
-  texts: [Text],
-  is_chosen: [Bool],
-  needed: Coverage,
-  t: Size,
-  verse: Verse,
-) {
-  require t < texts.size,
-    is_chosen.size == volumes.size,
-    covers(volumes, is_chosen, texts[t], verse)
-  require every position: Int {
-    if verse.touches(position) { needed.has(Unit { text: t, position }) }
-  }
-
-  require every i, volume in volumes {
-    if is_chosen[i] {
-      any suggestion in suggestions {
-        suggestion.key == volume.key
-          and are_references(suggestion.references, volume.holding, texts, needed)
-      }
-    }
-  }
-
-  claim lead_to(suggestions, volumes, texts[t], verse)
-}
-
-pub proof fn references_are_needed(
-  references: [Stretch],
-  holding: Holding,
-  texts: [Text],
-  needed: Coverage,
-  passage: [Verse],
-  volumes: [Volume],
-) {
-  require are_references(references, holding, texts, needed)
-  require every t, text in texts {
-    every position: Int {
-      if needed.has(Unit { text: t, position }) {
-        any verse in passage {
-          verse.touches(position) and covers(volumes, plan.availability(volumes), text, verse)
-        }
-      }
-    }
-  }
-
-  claim every reference in references { is_needed(reference, holding, passage, volumes) }
 }

@@ -2,9 +2,8 @@
 // that's cited is left out, since its volumes count by their verses.
 import bitset { BitSet }
 import ./citation { Ref }
-import ./holdings
+import ./holdings { Volume }
 import ./numbering { Verse }
-import ./plan { Volume }
 import ./tally { Tally }
 
 // Whether a verse of an edition can be read in one of that edition's volumes that are taken.

@@ -86,7 +86,8 @@ pub fn Tally.remove_all(edit self, numbers: [Size], owner: Owner) {
   for done, number in numbers {
     invariant every n: Size {
       every other: Owner {
-        @has(n, other) == ((old self).has(n, other) and not (numbers[..done].has(n) and other == owner))
+        @has(n, other)
+          == ((old self).has(n, other) and not (numbers[..done].has(n) and other == owner))
       }
     }
 

@@ -85,7 +85,9 @@ pub proof fn nothing_is_overlooked(
   position: Int,
 ) {
   require Window.on(whole, passage, texts) is none, texts.has(text), is_in(passage, position)
-  claim not whole.holds(text, position) and not whole.lists_all_of(text, position)
+  claim every verse in whole.numbering.verses {
+    if verse.touches(position) { not whole.lists(text, verse.at) }
+  }
 }
 
 // What's proved of a volume as it's loaded is true of the whole volume.
@@ -100,21 +102,21 @@ pub proof fn is_enough(
     and loaded.numbering.verses == window.verses
     and loaded.stretches == window.stretches
   require identical(loaded.missing_pages, whole.missing_pages)
-  claim every text in texts {
+
+  // The two have the same verses at each of the passage's positions, and agree about those.
+  claim every verse in loaded.numbering.verses { whole.numbering.verses.has(verse) }
+  claim every verse in whole.numbering.verses {
     every position: Int {
-      if is_in(passage, position) {
-        loaded.holds(text, position) == whole.holds(text, position)
-          and loaded.is_reached(text, position, references)
-            == whole.is_reached(text, position, references)
-      }
+      if is_in(passage, position) and verse.touches(position) { loaded.numbering.verses.has(verse) }
     }
   }
 
   claim every text in texts {
-    every position: Int {
-      if is_in(passage, position) {
-        loaded.lists_all_of(text, position) == whole.lists_all_of(text, position)
-      }
+    every verse in loaded.numbering.verses {
+      loaded.lists(text, verse.at) == whole.lists(text, verse.at)
+        and loaded.can_read(text, verse.at) == whole.can_read(text, verse.at)
+        and loaded.is_reached(text, verse.at, references)
+          == whole.is_reached(text, verse.at, references)
     }
   }
 
