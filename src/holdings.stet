@@ -63,9 +63,13 @@ pub fn add_between(edit set: BitSet, from: Size, to: Size) {
   for number in from..to { set.add(number) }
 }
 
-// Returns the indexes, in the numbering, of the verses that can be read.
+// Whether these are the indexes, in the numbering, of just the verses that can be read.
+pub spec fn Holding.are_readable(self, text: Str, indexes: [Size]) -> Bool {
+  tally.are_rising(indexes) and every w: Size { indexes.has(w) == @has_verse(text, w) }
+}
+
 pub fn Holding.readable_verses(self, text: Str) -> List<Size> {
-  claim tally.are_rising(result) and every w: Size { result.has(w) == @has_verse(text, w) }
+  claim @are_readable(text, result)
 
   var listed = BitSet(), damaged = BitSet()
   for done, stretch in @stretches {

@@ -124,7 +124,7 @@ fn sources_of(
   var sources = List.filled(passage.verses.size, List<Text>())
   for i, volume in volumes {
     if not is_chosen[i] { continue }
-    for v in chosen.served_by_volume(volume, passage) { sources[v].push(volume.key) }
+    for v in chosen.served_by_volume(i, volume, passage) { sources[v].push(volume.key) }
   }
 
   sources

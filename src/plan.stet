@@ -65,7 +65,7 @@ pub fn make(passage: Passage, texts: [Text], volumes: [Volume]) -> Plan {
   var is_chosen = volumes.map(volume => volume.is_available)
   var stocks = texts.map(text => Stock.of(passage, volumes, is_chosen, text))
   is_covered = stocks.map(of_text => of_text.covered(passage))
-  for i in ranking.least_useful_first(passage, texts, volumes, is_covered) {
+  for i in ranking.least_useful_first(passage, volumes, stocks, is_covered) {
     // One pass is enough, since a volume that's essential stays so as others go.
     if is_chosen[i] and not is_needed(i, volumes[i], passage, stocks, is_covered) {
       for edit of_text in stocks { of_text.remove(i, volumes[i], passage) }

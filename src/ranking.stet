@@ -5,7 +5,7 @@ import bitset { BitSet }
 import ./holdings { Volume }
 import ./numbering { Verse }
 import ./passage { Passage }
-import ./stock
+import ./stock { Stock }
 
 // What a volume has by itself. A piece is one position of one cited verse, in one text.
 data Offer { pieces: List<Size> = [], shares: List<Share> = [] }
@@ -17,13 +17,13 @@ data Share { piece: Size, fraction: F64 }
 // row for each text.
 pub fn least_useful_first(
   passage: Passage,
-  texts: [Text],
   volumes: [Volume],
+  stocks: [Stock],
   is_covered: [List<Bool>],
 ) -> List<Int> {
   claim every i: Int { result.has(i) == (0 <= i < volumes.size) }
 
-  ranks = ranks_of(passage, texts, volumes, is_covered)
+  ranks = ranks_of(passage, volumes, stocks, is_covered)
   List.filled_by(volumes.size, i => i).sorted_by(i => ranks[i])
 }
 
@@ -31,8 +31,8 @@ pub fn least_useful_first(
 // left, so of those, the ones with the least go first, and then the ones whose keys sort last.
 fn ranks_of(
   passage: Passage,
-  texts: [Text],
   volumes: [Volume],
+  stocks: [Stock],
   is_covered: [List<Bool>],
 ) -> List<(Bool, F64, Int)> {
   pieces = Pieces.of(passage.verses)
@@ -45,7 +45,7 @@ fn ranks_of(
     }
   }
 
-  offers = offers_of(passage, texts, volumes, pieces)
+  offers = offers_of(passage, volumes, stocks, pieces)
   is_picked = pick_greedily(edit left, offers)
   List.filled_by(volumes.size, i => {
     if is_picked[i] { return (true, 0.0, i) }
@@ -69,15 +69,17 @@ fn Pieces.of(verses: [Verse]) -> Pieces {
 fn Pieces.first(self, text: Size, v: Size) -> Size { text * @before[@before.size - 1] + @before[v] }
 
 // An unavailable volume offers nothing.
-fn offers_of(passage: Passage, texts: [Text], volumes: [Volume], pieces: Pieces) -> List<Offer> {
+fn offers_of(passage: Passage, volumes: [Volume], stocks: [Stock], pieces: Pieces) -> List<Offer> {
   var divisions = Map<Text, Map<Int, Int>>()
-  volumes.map(volume => {
+  List.filled_by(volumes.size, i => {
+    volume = volumes[i]
     var offer = Offer {}
     if not volume.is_available { return offer }
     verses = volume.holding.numbering.verses
-    for t, text in texts {
+    for t, of_text in stocks {
+      readable = of_text.readable[i]
       if volume.edition == passage.edition {
-        for v in stock.cited_in(volume, passage, text) {
+        for v in readable {
           for piece in pieces.first(t, v)..pieces.first(t, v + 1) { offer.pieces.push(piece) }
         }
 
@@ -85,9 +87,7 @@ fn offers_of(passage: Passage, texts: [Text], volumes: [Volume], pieces: Pieces)
       }
 
       edit in_edition = divisions.get_or_insert_by(volume.edition, () => count_by_position(verses))
-      for position, count in count_by_position(
-        volume.holding.readable_verses(text).map(w => verses[w])
-      ) {
+      for position, count in count_by_position(readable.map(w => verses[w])) {
         fraction = F64(count) / F64(in_edition[position])
         for v in passage.verses_at(position) {
           span = passage.verses[v].positions else panic("a verse at a position has one")

@@ -6,7 +6,8 @@ const divided: Str = "5:1=1 5:2-5=2 5:6=3"
 // Returns the keys in order, for a search whose verses can all be had.
 fn ranked(volumes: [Volume]) -> Text {
   passage = Passage.of(hers, numbering_of(hers).verses)
-  order = least_useful_first(passage, ["rashi"], volumes, [[true, true, true]])
+  stocks = [Stock.of(passage, volumes, volumes.map(_ => true), "rashi")]
+  order = least_useful_first(passage, volumes, stocks, [[true, true, true]])
   order.map(i => volumes[i].key).join("")
 }
 

@@ -46,9 +46,17 @@ pub spec fn gives(
 }
 
 pub type Stock {
-  text: Text,
+  // The indexes of the verses that can be read in each volume. They're in the passage if it's of
+  // the cited edition, and otherwise in its own numbering.
+  pub readonly readable: List<List<Size>>,
+
   cited: Tally<Int>,  // The volumes of the cited edition that can read each verse of the passage.
   supply: Supply,     // What the other editions have.
+}
+
+spec fn are_cited_in(indexes: [Size], volume: Volume, passage: Passage, text: Str) -> Bool {
+  tally.are_rising(indexes)
+    and every v: Size { indexes.has(v) == is_cited_reader(passage, volume, text, v) }
 }
 
 spec fn is_cited_reader(passage: Passage, volume: Volume, text: Str, v: Size) -> Bool {
@@ -64,7 +72,10 @@ pub spec fn Stock.is_of(
   is_taken: [Bool],
   text: Str,
 ) -> Bool {
-  @text == text
+  supply.are_all_readable(@readable, volumes, passage.edition, text)
+    and (every i, volume in volumes {
+      volume.edition != passage.edition or are_cited_in(@readable[i], volume, passage, text)
+    })
     and is_taken.size == volumes.size
     and have_one_map_per_edition(volumes)
     and @supply.is_of(volumes, is_taken, passage.edition, text)
@@ -78,27 +89,30 @@ pub spec fn Stock.is_of(
     }
 }
 
-// Returns the indexes of the cited verses that can be read in a volume of their own edition.
-pub fn cited_in(volume: Volume, passage: Passage, text: Str) -> List<Size> {
-  claim tally.are_rising(result)
-    and every v: Size { result.has(v) == is_cited_reader(passage, volume, text, v) }
+fn readable_in(volume: Volume, passage: Passage, text: Str) -> List<Size> {
+  claim if volume.edition == passage.edition {
+    are_cited_in(result, volume, passage, text)
+  } else {
+    volume.holding.are_readable(text, result)
+  }
 
-  if volume.edition != passage.edition { return [] }
-  readable = volume.holding.readable_verses(text)
-  BitSet.of(readable.filter_map(w => passage.index_of(volume.holding.numbering.verses[w].at)))
-    .list()
+  own = volume.holding.readable_verses(text)
+  if volume.edition != passage.edition { return own }
+  BitSet.of(own.filter_map(w => passage.index_of(volume.holding.numbering.verses[w].at))).list()
 }
 
 pub fn Stock.of(passage: Passage, volumes: [Volume], is_taken: [Bool], text: Str) -> Stock {
   proved require is_taken.size == volumes.size and have_one_map_per_edition(volumes)
   claim result.is_of(passage, volumes, is_taken, text)
 
+  readable = volumes.map(volume => readable_in(volume, passage, text))
   var cited = Tally<Int>()
   for i, volume in volumes {
-    if is_taken[i] { cited.add_all(cited_in(volume, passage, text), i) }
+    if is_taken[i] and volume.edition == passage.edition { cited.add_all(readable[i], i) }
   }
 
-  Stock { text, cited, supply: Supply.of(volumes, is_taken, passage.edition, text) }
+  others = Supply.of(volumes, is_taken, passage.edition, text, readable)
+  Stock { readable, cited, supply: others }
 }
 
 pub spec fn is_row(
@@ -124,21 +138,21 @@ pub fn Stock.covered(self, passage: Passage) -> List<Bool> {
 // Whether a covered verse would be lost without this volume.
 pub fn Stock.needs(self, i: Int, volume: Volume, passage: Passage, is_covered: [Bool]) -> Bool {
   if volume.edition == passage.edition {
-    return cited_in(volume, passage, @text).any(v => {
+    return @readable[i].any(v => {
       is_covered[v] and @cited.alone_has(v, i) and not @supply.has_all_of(passage.verses[v])
     })
   }
 
-  @supply.lost_without(i, volume, @text).any(position => {
+  @supply.lost_without(i, volume, @readable[i]).any(position => {
     passage.verses_at(position).any(v => is_covered[v] and not @cited.anyone_has(v))
   })
 }
 
 pub fn Stock.remove(edit self, i: Int, volume: Volume, passage: Passage) {
   if volume.edition == passage.edition {
-    @cited.remove_all(cited_in(volume, passage, @text), i)
+    @cited.remove_all(@readable[i], i)
   } else {
-    @supply.remove(i, volume, @text)
+    @supply.remove(i, volume, @readable[i])
   }
 }
 
@@ -157,9 +171,10 @@ pub fn Stock.served_by(self, volume: Volume, own: Verse, passage: Passage) -> Li
 }
 
 // Returns the same for all of a volume's verses, with each index once.
-pub fn Stock.served_by_volume(self, volume: Volume, passage: Passage) -> List<Size> {
+pub fn Stock.served_by_volume(self, i: Int, volume: Volume, passage: Passage) -> List<Size> {
+  if volume.edition == passage.edition { return @readable[i] }
   var served = BitSet()
-  for w in volume.holding.readable_verses(@text) {
+  for w in @readable[i] {
     for v in @served_by(volume, volume.holding.numbering.verses[w], passage) { served.add(v) }
   }
 

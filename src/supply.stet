@@ -113,12 +113,30 @@ pub spec fn Supply.is_of(self, volumes: [Volume], is_taken: [Bool], cited: Str, 
     }
 }
 
-pub fn Supply.of(volumes: [Volume], is_taken: [Bool], cited: Str, text: Str) -> Supply {
+pub spec fn are_all_readable(
+  readable: [List<Size>],
+  volumes: [Volume],
+  cited: Str,
+  text: Str,
+) -> Bool {
+  readable.size == volumes.size and every i, volume in volumes {
+    volume.edition == cited or volume.holding.are_readable(text, readable[i])
+  }
+}
+
+pub fn Supply.of(
+  volumes: [Volume],
+  is_taken: [Bool],
+  cited: Str,
+  text: Str,
+  readable: [List<Size>],
+) -> Supply {
   proved require is_taken.size == volumes.size and have_one_map_per_edition(volumes)
+  proved require are_all_readable(readable, volumes, cited, text)
   claim result.is_of(volumes, is_taken, cited, text)
 
   var supply = Supply {
-    readers: readers_of(volumes, is_taken, cited, text),
+    readers: readers_of(volumes, is_taken, cited, text, readable),
     whole: Map(),
     suppliers: Tally(),
   }
@@ -134,16 +152,21 @@ pub fn Supply.of(volumes: [Volume], is_taken: [Bool], cited: Str, text: Str) -> 
   supply
 }
 
-fn readers_of(volumes: [Volume], is_taken: [Bool], cited: Str, text: Str) -> Readers {
+fn readers_of(
+  volumes: [Volume],
+  is_taken: [Bool],
+  cited: Str,
+  text: Str,
+  readable: [List<Size>],
+) -> Readers {
   proved require is_taken.size == volumes.size
+  proved require are_all_readable(readable, volumes, cited, text)
   claim are_readers(result, volumes, is_taken, cited, text)
 
   var readers = Readers()
   for i, volume in volumes {
-    if not is_taken[i] or volume.edition == cited { continue }
-    readable = volume.holding.readable_verses(text)
-    if not readable.is_empty() {
-      readers.get_or_insert(volume.edition, Tally()).add_all(readable, i)
+    if is_taken[i] and volume.edition != cited and not readable[i].is_empty() {
+      readers.get_or_insert(volume.edition, Tally()).add_all(readable[i], i)
     }
   }
 
@@ -207,13 +230,12 @@ fn Supply.resting_on(self, i: Int, volume: Volume, readable: [Size]) -> List<Siz
 }
 
 // Returns the positions that no edition would supply without this volume.
-pub fn Supply.lost_without(self, i: Int, volume: Volume, text: Str) -> List<Size> {
-  resting = @resting_on(i, volume, volume.holding.readable_verses(text))
+pub fn Supply.lost_without(self, i: Int, volume: Volume, readable: [Size]) -> List<Size> {
+  resting = @resting_on(i, volume, readable)
   resting.filter(position => @suppliers.alone_has(position, volume.edition))
 }
 
-pub fn Supply.remove(edit self, i: Int, volume: Volume, text: Str) {
-  readable = volume.holding.readable_verses(text)
+pub fn Supply.remove(edit self, i: Int, volume: Volume, readable: [Size]) {
   resting = @resting_on(i, volume, readable)
   if edit @readers.get(volume.edition) is some(readers) { readers.remove_all(readable, i) }
   if edit @whole.get(volume.edition) is some(whole) {
