@@ -14,7 +14,7 @@ TOKEN = secrets.token_hex(16)
 opener = urllib.request.build_opener(urllib.request.ProxyHandler({}))
 
 
-def call(method, path, body=None, status=None):
+def call(method, path, body=None, *statuses):
     data = None if body is None else json.dumps(body, separators=(",", ":")).encode()
     headers = {"authorization": f"Bearer {TOKEN}", "content-type": "application/json"}
     request = urllib.request.Request(os.environ["URL"] + path, data, headers, method=method)
@@ -23,7 +23,7 @@ def call(method, path, body=None, status=None):
     except urllib.error.HTTPError as refusal:
         reply = refusal
     text = reply.read()
-    assert reply.status == status if status else reply.status < 300, (path, reply.status, text)
+    assert reply.status in statuses if statuses else reply.status < 300, (path, reply.status, text)
     return json.loads(text) if text.startswith(b"{") else None
 
 
@@ -47,6 +47,16 @@ def volume(edition, work, stretches):
 def search(work, edition, passage, texts):
     companions = "".join(f"&with={text}" for text in texts)
     return f"/search?work={work}&edition={edition}&passage={passage}{companions}"
+
+
+def ends_in_time(label, path):
+    """Returns the search's answer, or None if it's refused as too large."""
+    began = time.monotonic()
+    found = timed(label, "GET", path, None, 200, 400)
+    assert time.monotonic() - began < 10, label
+    if "error" not in found:
+        return found
+    assert found["code"] == "too_large" and "shorter passage or fewer texts" in found["error"], found
 
 
 def real_library():
@@ -152,11 +162,8 @@ def many_works():
 def many_volumes():
     """Several teachers at once can search all of a work, however it's divided among many volumes."""
     texts = [f"m{i}" for i in range(30)]
-    add("works", ["series"])
     add("texts", texts)
-    add("editions", ["parts"])
-    runs = [{"verses": f"{c + 1}:1-100", "positions": f"{c * 100 + 1}-{c * 100 + 100}"} for c in range(500)]
-    call("PUT", "/editions/parts/numberings/series", {"runs": runs})
+    add_long_map("series", "parts")
 
     # Each layout gives the stretches of one of 500 volumes, which have the whole original between them.
     everything = search("series", "parts", "1-500", texts)
@@ -174,20 +181,49 @@ def many_volumes():
             assert all(again == found for again in pool.map(lambda _: call("GET", everything), range(12)))
 
 
-server = subprocess.Popen([os.environ["PROGRAM"]], env={**os.environ, "ADMIN_TOKEN": TOKEN})
-try:
-    for attempt in range(600):
-        try:
-            call("GET", "/healthz")
-            break
-        except OSError:
-            assert server.poll() is None, "the server stopped"
-            time.sleep(0.1)
+def add_long_map(work, edition):
+    """500 chapters of 100 verses."""
+    runs = [{"verses": f"{c + 1}:1-100", "positions": f"{c * 100 + 1}-{c * 100 + 100}"} for c in range(500)]
+    add_map(work, edition, runs)
 
-    real_library()
-    largest_inputs()
-    many_works()
-    many_volumes()
-finally:
-    server.terminate()
-    server.wait(30)
+
+def add_map(work, edition, runs):
+    add("works", [work])
+    add("editions", [edition])
+    call("PUT", f"/editions/{edition}/numberings/{work}", {"runs": runs})
+
+
+def many_volumes_of_many_texts():
+    texts = [f"m{i}" for i in range(30)]
+    add("texts", texts)
+    add_long_map("annotated", "parts")
+    for c in range(1, 501):
+        stretches = [(text, str(c), 1) for text in ["original"] + texts]
+        call("PUT", f"/volumes/annotated-{c}", volume("parts", "annotated", stretches))
+
+    found = ends_in_time("500 volumes of 31 texts", search("annotated", "parts", "1-500", texts))
+    assert found is None or (found["is_complete"] and len(found["volumes"]) == 500)
+    found = ends_in_time("25 of them", search("annotated", "parts", "1-25", texts))
+    assert found["is_complete"] and len(found["volumes"]) == 25
+
+
+def on_server(*checks):
+    server = subprocess.Popen([os.environ["PROGRAM"]], env={**os.environ, "ADMIN_TOKEN": TOKEN})
+    try:
+        for attempt in range(600):
+            try:
+                call("GET", "/healthz")
+                break
+            except OSError:
+                assert server.poll() is None, "the server stopped"
+                time.sleep(0.1)
+
+        for check in checks:
+            check()
+    finally:
+        server.terminate()
+        server.wait(30)
+
+
+if __name__ == "__main__":
+    on_server(real_library, largest_inputs, many_works, many_volumes, many_volumes_of_many_texts)
