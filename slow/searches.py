@@ -5,21 +5,107 @@
 """
 import os
 import sys
+from itertools import cycle, repeat
 
 sys.path.insert(0, os.path.join(os.path.dirname(__file__), "..", "test"))
-from large import add_long_map, call, ends_in_time, on_server, search, volume
+from large import add, add_long_map, add_map, call, ends_in_time, on_server, search, volume
+
+# The keys are as long as they may be, since an answer repeats them.
+TEXTS = [f"t{i}-".ljust(64, "x") for i in range(30)]
+
+
+def add_volumes(work, editions, layouts):
+    for i, (edition, stretches) in enumerate(zip(editions, layouts)):
+        call("PUT", f"/volumes/{work}-{i:05}-".ljust(73, "x"), volume(edition, work, stretches))
+
+
+def try_up_to(chapters, work, texts, is_right):
+    """Closes in on the longest passage that's answered, which costs the most, whatever the limit."""
+    answered, refused, length = 0, chapters + 1, chapters
+    while length > answered:
+        found = ends_in_time(f"{work}, 1-{length}", search(work, "plain", f"1-{length}", texts))
+        if found is None:
+            refused = length
+        else:
+            assert is_right(found, length), (work, length)
+            answered = length
+        length = (answered + refused) // 2
+    return answered
+
+
+def is_complete_with(count):
+    return lambda found, length: found["is_complete"] and len(found["volumes"]) == count(length)
 
 
 def many_stretches():
     add_long_map("copied", "plain")
     fives = [("original", f"{c}:{v}-{v + 4}", c) for c in range(1, 501) for v in range(1, 101, 5)]
+    add_volumes("copied", repeat("plain"), [fives] * 100)
+    assert try_up_to(500, "copied", [], is_complete_with(lambda _: 1)) >= 25
+
+
+def long_stretches():
+    add_long_map("long", "plain")
+    add_long_map("long", "other")
+    whole = [(text, "1-500", 1) for text in ["original"] + TEXTS[:9]]
+    add_volumes("long", cycle(["plain", "other"]), [whole] * 400)
+    assert try_up_to(500, "long", TEXTS[:9], is_complete_with(lambda _: 1))
+
+
+def thin_volumes():
+    add_long_map("thin", "plain")
+    add_long_map("thin", "other")
+    tens = [f"{c}:{v}-{v + 9}" for c in range(1, 501) for v in range(1, 101, 10)]
+    add_volumes("thin", repeat("other"), ([(t, ten, 1) for t in ["original"] + TEXTS] for ten in tens))
+    assert try_up_to(500, "thin", TEXTS, is_complete_with(lambda length: length * 10))
+
+
+def many_editions():
+    """Each volume has little of the passage, but all of its edition's long map is near that."""
+    editions = [f"e{i}" for i in range(120)]
+    add_long_map("edited", "plain")
+    runs = [{"verses": f"{c + 1}:1-200", "positions": f"{c // 2 * 200 + 1}-{c // 2 * 200 + 200}"} for c in range(500)]
+    for edition in editions:
+        add_map("edited", edition, runs)
+    ends = [(t, verses, 1) for t in ["original"] + TEXTS for verses in ["1-2", "500:200"]]
+    add_volumes("edited", editions, repeat(ends))
+    assert try_up_to(500, "edited", TEXTS, lambda found, _: len(found["covered"]) == 31)
+
+
+def missing_pages():
+    add_long_map("torn", "plain")
+    add_volumes("torn", repeat("plain"), ([("original", str(c), 1)] for c in range(1, 101)))
     for i in range(100):
-        call("PUT", f"/volumes/copied-{i}", volume("plain", "copied", fives))
-
-    found = ends_in_time("100 volumes of 10,000 stretches", search("copied", "plain", "1-500", []))
-    assert found is None or (found["is_complete"] and len(found["volumes"]) == 1)
-    found = ends_in_time("25 chapters of them", search("copied", "plain", "1-25", []))
-    assert found["is_complete"] and len(found["volumes"]) == 1
+        call("PUT", f"/volumes/torn-{i:05}-".ljust(73, "x") + "/missing-pages/2-50000")
+    assert try_up_to(100, "torn", [], is_complete_with(lambda length: length))
 
 
-on_server(many_stretches)
+def shared_positions():
+    """Both editions divide each position among 5,000 verses, and each volume has a share of each."""
+    runs = [{"verses": f"{c}:1-5000", "positions": str(c)} for c in range(1, 21)]
+    add_map("shared", "plain", [{"verses": f"{c}:1-100", "positions": str(c // 50 + 1)} for c in range(1, 1000)])
+    add_map("shared", "other", runs)
+    shares = ([("original", f"{c}:{v}-{v + 9}", 1) for c in range(1, 21)] for v in range(1, 5001, 10))
+    add_volumes("shared", repeat("other"), shares)
+    assert try_up_to(999, "shared", [], is_complete_with(lambda _: 500))
+
+
+def long_answer():
+    """Every other verse is missing, so none of the lines or the references can be joined."""
+    runs = [{"verses": f"{i // 40 + 1}:{i % 40 + 1}", "positions": str(1 + i // 2 + i % 2 * 10_000)} for i in range(20_000)]
+    add_map("broken", "plain", runs)
+    add_map("broken", "other", [{"verses": f"{c + 1}:1-20", "positions": f"{c * 20 + 1}-{c * 20 + 20}"} for c in range(500)])
+    add_volumes("broken", ["other"], [[(t, "1-500", 1) for t in ["original"] + TEXTS]])
+    assert try_up_to(500, "broken", TEXTS, lambda found, length: len(found["missing"]) == 31 * 20 * length)
+
+    # Each of these volumes is needed for one text, and refers to every other verse of the original.
+    add_map("referred", "plain", [{"verses": f"{c + 1}:1-20", "positions": f"{c * 20 + 1}-{c * 20 + 20}"} for c in range(500)])
+    add_map("referred", "other", runs)
+    add_volumes("referred", repeat("other"), ([(TEXTS[0], "1-500", 1)] * 24 + [(t, "1:1", 1)] for t in TEXTS[1:]))
+    assert try_up_to(500, "referred", TEXTS, lambda found, _: len(found["volumes"]) == 29)
+
+
+on_server(
+    lambda: add("texts", TEXTS),
+    many_stretches, long_stretches, thin_volumes, many_editions, missing_pages, shared_positions, long_answer,
+)
