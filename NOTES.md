@@ -14,6 +14,8 @@
 6. Anyone may read the catalog, and only catalogers change it.
 7. If I follow the references that I'm given, I read all of every verse that's listed as covered.
 8. A saved map never skips or repeats a verse, and each saved stretch begins and ends in its map.
+9. A search is answered whole or refused, and never cut down to fit. Whether it's refused as too
+   large depends only on the search and the catalog, and never on the clock or the load.
 
 ## Other rules
 - Of volumes that are equally useful, the one whose key sorts first is suggested.
@@ -50,4 +52,5 @@
 - A map has up to 20,000 runs and 100,000 verses, where a verse counts once for each of its
   positions. A volume has up to 10,000 stretches, with 500,000 verses in those of any one work.
   Either has to fit in a body of 2 MB.
+- On an idle server, each search ends within 10 seconds, with its whole answer or as `too_large`.
 - A search names up to 30 texts besides the original, and one address may search 600 times a minute.

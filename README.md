@@ -12,7 +12,8 @@ of whatever they leave uncovered.
     DATABASE_URL=postgres://user:password@localhost/library out/main
 
 It needs Postgres 14 or later, and makes its own tables. It listens on 127.0.0.1:8080, unless `HOST`
-and `PORT` say otherwise. If it's reached by a domain name, list that in `HOSTS`.
+and `PORT` say otherwise. If it's reached by a domain name, list that in `HOSTS`. The very
+longest answers are over 400 MB, and take 1.5 GB of memory to make.
 
 ## An example
 
@@ -67,6 +68,21 @@ verse that it puts there. Volumes of different editions never share one position
 | `missing_pages` | It would take some missing pages as well |
 | `not_held` | Even those wouldn't cover it |
 | `not_mapped` | The teacher's edition gives it no place in the common sequence |
+
+**A search's size** may be up to 4,000,000. A larger one gets 400 with the code `too_large`, and
+needs a shorter passage or fewer texts. The size counts what has to be read in the passage's
+chapters. In each edition, those run from the first to the last that has any position from the
+passage's lowest to its highest.
+
+| Each | Counts for |
+|-|-|
+| Stretch of a requested text that's in or overlaps those chapters | 20, and its verses in them |
+| Volume that has such a stretch, even if it's unavailable | 200, and 5 for each of its missing pages |
+| Run in those chapters, in the editions of those volumes | 20, and its verses |
+
+A verse usually counts for 1. One with several positions counts for each, and in an edition other
+than the cited one, a position that several cited verses share counts once for each of them. So all
+of a work of 50,000 verses with 30 commentaries, in 500 volumes, comes to about 2,000,000.
 
 ## Cataloging
 
@@ -157,8 +173,8 @@ with two works whose maps, volumes, missing pages and loans change between searc
 runs the built program on a library of 300 volumes, on the largest maps and volumes that it accepts,
 on a volume of 125 long works, and on a long work in 500 volumes.
 
-A search's time grows with the verses of its passage, times the volumes that have some of it, times
-the texts that each of those has. With 31 texts in every volume, all of a work of 40,000 verses in
-40 volumes takes under a second, but one of 50,000 verses in 500 takes nearly half a minute.
+A search's time grows with its size. That the largest end within 10 seconds on an idle server is only
+tested, by slow/searches.py, and the slowest found took about 4. Finding what to count goes through
+an index of the whole work, which adds about 0.05 s for each million of its stretches.
 
 The suggested set is small and has nothing to spare, but isn't always the smallest possible.

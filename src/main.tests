@@ -1,4 +1,5 @@
 // These tests run the real server beside an empty database, on a simulated network and clock.
+import error
 import json
 import keys { FakeKeys }
 import random { Rng }
@@ -14,6 +15,7 @@ import ./answer { Answer }
 import ./holdings { Holding }
 import ./library { Change, Library }
 import ./model { ModelQuestion, ModelVolume }
+import ./passage { Passage }
 import ./samples
 import ./window { Window }
 import ./names { Slug }
@@ -615,6 +617,32 @@ test "each missing verse has its reason" {
   })
 }
 
+test "a search is answered up to a size of 4,000,000, and a larger one is refused" {
+  set_time_limit(120s)
+  with_server(() => {
+    add_entries("works/exodus texts/rashi editions/kjv")
+    _ = put_map("kjv", "exodus", "1:1-4978=1-4978 2:1=4979")
+
+    // The map's first run and each of these 799 stretches count for 20 and their 4,978 verses. The
+    // volumes make up the last 1,600.
+    for i in 0..8 {
+      stretches = "original/1/1 ".repeat(if i == 0 { 99 } else { 100 })
+      expect put_volume("v{i}", "kjv", stretches + "rashi/2/2").status() == 204
+    }
+
+    _ = put_volume("commentary", "kjv", "rashi/1:1/1")
+    expect answer_to("kjv", "1").keys() == ["v0"]
+    for refusal in [ask("kjv", "1-2"), ask("kjv", "1", "rashi")] {
+      expect refusal.status() == 400 and refusal.text_at("code") == "too_large"
+      expect refusal.contains("ask for a shorter passage or fewer texts")
+    }
+
+    _ = lose_pages("v7", "9")
+    expect ask("kjv", "1").text_at("code") == "too_large"
+    expect answer_to("kjv", "2", "rashi").keys() == ["v0"]
+  })
+}
+
 // ## Verses that share a position
 
 // Two editions put 20:13-16 at one position, and volumes `a` and `b` each have half of it.
@@ -873,13 +901,49 @@ test "a search that overlaps a change sees the catalog as it was before or after
   })
 }
 
-fn check_windows(edit tx: db.Tx, modeled: Library, work: Text, passage: [Verse], texts: [Slug]) {
-  loaded = search.load_candidates(edit tx, work, passage, texts)
+// The size of a search, in README.md's words.
+fn plain_size(shelf: [ModelVolume], passage: Passage, texts: [Slug]) -> Size {
+  var size = 0, editions = Set<Text>()
+  for volume in shelf {
+    whole = samples.volume_like(volume).holding
+    window = Window.on(whole, passage.verses, texts) else continue
+    size += 200 + 20 * window.stretches.size + 5 * whole.missing_pages.count()
+    is_new = editions.add(volume.edition.key)
+    runs = json.decode<List<Run>>(json.encode(volume.edition.runs))
+    if is_new {
+      size += 20 * runs.count(run => window.verses.any(it => run.verses.has(it.at)))
+    }
+
+    for verse in window.verses {
+      times = window.stretches.count(stretch => stretch.verses.has(verse.at)) + Int(is_new)
+      each = List.filled_by(100, p => p).filter(p => verse.touches(p)).sum(p => {
+        cited = passage.verses.count(it => it.touches(p))
+        if volume.edition.key == passage.edition { 1 } else { max(cited, 1) }
+      })
+
+      size += times * max(each, 1)
+    }
+  }
+
+  size
+}
+
+fn check_windows(edit tx: db.Tx, modeled: Library, work: Text, passage: Passage, texts: [Slug]) {
   expected = modeled.shelf(work).filter_map(volume => {
     whole = samples.volume_like(volume).holding
-    window = try Window.on(whole, passage, texts)
+    window = try Window.on(whole, passage.verses, texts)
     (volume.key, volume.is_available, window, whole.missing_pages.list())
   })
+
+  // It's all loaded if the limit is just its size, and is refused under any lower one.
+  size = plain_size(modeled.shelf(work), passage, texts)
+  loaded = search.load_candidates(edit tx, work, passage, texts, size)
+  for limit in [size - 1, size * 3 / 4, size / 4, 0].filter(limit => 0 <= limit < size) {
+    expect search.load_candidates(edit tx, work, passage, texts, limit) fails error.Error {
+      status: 400,
+      ..,
+    }
+  }
 
   expect expected == loaded.map(volume => {
     Holding { numbering, stretches, missing_pages } = volume.holding
@@ -888,7 +952,7 @@ fn check_windows(edit tx: db.Tx, modeled: Library, work: Text, passage: [Verse],
   })
 }
 
-test "a search loads exactly the window on each volume that's proved to be enough" {
+test "a search loads exactly the window on each volume that's proved to be enough, or is refused" {
   set_time_limit(120s)
   var rng = random.new(each(0..6))
   with_server(() => {
@@ -897,7 +961,8 @@ test "a search loads exactly the window on each volume that's proved to be enoug
     with db.Pool = db.new_pool(), db.Db = test_db.of_scene() {
       for first in 1..=20 {
         for last in [first, first + 1, first + 5] {
-          passage = samples.numbering_of("1:1={last} 1:2 1:3={first}").verses
+          verses = samples.numbering_of("1:1={last} 1:2 1:3={first}").verses
+          passage = Passage.of(library.one_of(edit rng, library.editions), verses)
           texts: List<Slug> = if rng.chance(0.5) { ["original", "rashi"] } else { ["ramban"] }
           db.snapshot(
             tx => for work in library.works {

@@ -6,8 +6,10 @@ import url
 import server/db { Tx }
 import server/http { Anyone }
 import server/rate
+import server/row { required }
 import server/verbs { Verbs }
 import ./access
+import ./allowance { Allowance, max_search_size, page_size, row_size, volume_size }
 import ./answer { Answer }
 import ./catalog
 import ./citation { Citation, Span }
@@ -20,7 +22,11 @@ import ./supply
 import ./volumes { StretchColumns, VolumeRow }
 
 pub fn add_routes(edit router: http.Router<Text>) {
-  router.with(http.Options { cpu: 2s }, group => group.read("GET /search", search))
+  // It's the limit on a search's size that has to stop it, and never one of these.
+  router.with(
+    http.Options { cpu: 10s, memory: 4 << 30 },
+    group => group.read("GET /search", search),
+  )
 }
 
 // For each address. A whole reading room may share one.
@@ -59,9 +65,9 @@ fn search(_: Anyone<Searches>, request: http.Request, question: Question) -> Ans
   }
 
   claim before answer.find(passage, texts, candidates) {
-    any load_candidates(_, work, loaded_passage, loaded_texts) returned loaded {
+    any load_candidates(_, work, loaded_passage, loaded_texts, _) returned loaded {
       work == question.work
-        and loaded_passage == passage.verses
+        and identical(loaded_passage, passage)
         and loaded_texts == texts
         and identical(loaded, candidates)
     }
@@ -75,7 +81,9 @@ fn search(_: Anyone<Searches>, request: http.Request, question: Question) -> Ans
     map = numberings.load(edit tx, question.edition, question.work, field: "work")
     verses = map.cited(question.passage) else fail numberings.not_in_map("passage")
     if catalog.known_texts(edit tx, texts).size != texts.size { fail catalog.unknown_text("with") }
-    (Passage.of(question.edition, verses), load_candidates(edit tx, question.work, verses, texts))
+    cited = Passage.of(question.edition, verses)
+    loaded = load_candidates(edit tx, question.work, cited, texts, max_search_size)
+    (cited, loaded)
   })
 
   request.compute(() => answer.find(passage, texts, candidates))
@@ -95,29 +103,58 @@ fn texts_to_find(companions: [Slug]) -> List<Slug> {
 // An edition's chapters, from the first to the last that has any of some positions.
 data Window is Row { edition: Text, first_chapter: Int, last_chapter: Int }
 
-fn windows_on(work: Str, positions: Span) -> sql.Rows<Window> {
-  """
+fn load_windows(edit tx: Tx, work: Str, positions: Span) -> List<Window> {
+  tx.all<Window>("""
     select edition, min(chapter) as first_chapter, max(chapter) as last_chapter from {access.runs()}
     where work = {work} and first_position <= {positions.last} and last_position >= {positions.first}
     group by edition
+    """)
+}
+
+// Statements look up each window's rows by a lateral join, whose own limit keeps Postgres from
+// turning it around. Its estimates are far off just after a large work has been recorded.
+fn rows_of(windows: [Window]) -> sql.Rows<Window> {
+  """
+    select * from unnest({windows.map(it => it.edition)}::text[],
+      {windows.map(it => it.first_chapter)}::int[], {windows.map(it => it.last_chapter)}::int[])
+      as given (edition, first_chapter, last_chapter)
     """
 }
 
 // Returns the volumes that may have some of the passage, in order of their keys. Each has just the
-// stretches and the part of its map that are in its edition's window. window.stet
-// proves that those are enough.
-pub fn load_candidates(edit tx: Tx, work: Str, passage: [Verse], texts: [Slug]) -> List<Volume> {
+// stretches and the part of its map that are in its edition's window. window.stet proves that those
+// are enough. It refuses a search whose size is over the limit, without loading much more than
+// that.
+pub fn load_candidates(
+  edit tx: Tx,
+  work: Str,
+  passage: Passage,
+  texts: [Slug],
+  limit: Size,
+) -> List<Volume> {
   claim if succeeds { supply.have_one_map_per_edition(result) }
 
-  windows = windows_on(work, numbering.extent_of(passage) else return [])
-  var stretches = load_stretches(edit tx, work, windows, texts)
+  windows = load_windows(edit tx, work, numbering.extent_of(passage.verses) else return [])
+  var allowed = Allowance(limit)
+  var stretches = load_stretches(edit tx, work, windows, texts, edit allowed)
   keys = stretches.keys()
-  maps = load_maps(edit tx, work, windows)
-  missing_pages = load_missing_pages(edit tx, keys)
+  allowed.spend(keys.size * volume_size)
   rows = tx.all<VolumeRow>("""
     select * from {access.volumes()} where key = any({keys}) order by key collate "C"
     """)
 
+  by_edition = rows.group_by(row => copy row.edition)
+  in_use = windows.filter(window => by_edition.has(window.edition))
+  var maps = Map<Text, Frozen<Numbering>>()
+  for runs in load_runs(edit tx, work, in_use, edit allowed).chunks_by(run => run.edition) {
+    edition = runs[0].edition
+    map = Numbering.of(runs.map(row => row.run()))
+    ranges = by_edition[edition].flat_map(row => stretches[row.key].map(stretch => stretch.verses))
+    allowed.spend(allowance.size_of_verses(map, ranges, edition, passage))
+    maps[edition] = Frozen.of(map)
+  }
+
+  missing_pages = load_missing_pages(edit tx, keys, edit allowed)
   rows.map(row => {
     VolumeRow { key, title, shelf_mark, edition, is_available } = row
     holding = Holding {
@@ -135,17 +172,23 @@ data VolumeStretch is Row { volume: Text, columns: StretchColumns }
 fn load_stretches(
   edit tx: Tx,
   work: Str,
-  windows: sql.Rows<Window>,
+  windows: [Window],
   texts: [Slug],
+  edit allowed: Allowance,
 ) -> Map<Text, List<Stretch>> {
+  most = allowed.row_limit(row_size)
   rows = tx.all<VolumeStretch>("""
-    select volume, text, stretch.first_chapter, first_verse, stretch.last_chapter, last_verse,
-      first_page, last_page
-    from {windows} near join {access.stretches()} on stretch.edition = near.edition
-    where stretch.work = {work} and stretch.text = any({texts})
-      and stretch.first_chapter <= near.last_chapter and stretch.last_chapter >= near.first_chapter
-    order by stretch.line
+    select volume, text, first_chapter, first_verse, last_chapter, last_verse, first_page, last_page
+    from (
+      select in_window.* from {rows_of(windows)} near cross join lateral (
+        select * from {access.stretches()}
+        where work = {work} and edition = near.edition and text = any({texts})
+          and first_chapter <= near.last_chapter and last_chapter >= near.first_chapter
+        limit {most}) in_window
+      limit {most}) found
+    order by line
     """)
+  allowed.spend(rows.size * row_size)
 
   var by_volume = Map<Text, List<Stretch>>()
   for row in rows {
@@ -155,21 +198,32 @@ fn load_stretches(
   by_volume
 }
 
-fn load_maps(edit tx: Tx, work: Str, windows: sql.Rows<Window>) -> Map<Text, Frozen<Numbering>> {
+fn load_runs(edit tx: Tx, work: Str, windows: [Window], edit allowed: Allowance) -> List<RunRow> {
+  most = allowed.row_limit(row_size)
   rows = tx.all<RunRow>("""
-    select run.* from {windows} near join {access.runs()} on run.edition = near.edition
-    where run.work = {work} and run.chapter between near.first_chapter and near.last_chapter
-    order by run.edition, run.chapter, run.first_verse
+    select * from (
+      select in_window.* from {rows_of(windows)} near cross join lateral (
+        select * from {access.runs()}
+        where work = {work} and edition = near.edition
+          and chapter between near.first_chapter and near.last_chapter
+        limit {most}) in_window
+      limit {most}) found
+    order by edition, chapter, first_verse
     """)
-
-  Map.of(rows.chunks_by(row => row.edition), runs => {
-    (runs[0].edition, Frozen.of(Numbering.of(runs.map(row => row.run()))))
-  })
+  allowed.spend(rows.size * row_size)
+  rows
 }
 
 data MissingPages is Row { volume: Text, pages: List<Size> }
 
-fn load_missing_pages(edit tx: Tx, keys: [Text]) -> Map<Text, BitSet> {
+fn load_missing_pages(edit tx: Tx, keys: [Text], edit allowed: Allowance) -> Map<Text, BitSet> {
+  count = tx.one<Size>("""
+    select count(*) from (
+      select from {access.missing_pages()} where volume = any({keys})
+      limit {allowed.row_limit(page_size)}) found
+    """)
+  allowed.spend(required(count) * page_size)
+
   rows = tx.all<MissingPages>("""
     select volume, array_agg(page) as pages from {access.missing_pages()}
     where volume = any({keys}) group by volume

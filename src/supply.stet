@@ -187,7 +187,9 @@ fn whole_positions(verses: [Verse], readers: Tally<Int>) -> BitSet {
   var found = BitSet(), incomplete = BitSet()
   for w, verse in verses {
     invariant every position: Int {
-      found.has(position) == any earlier in 0..w { verses[earlier].touches(position) }
+      found.has(position) == any earlier in 0..w {
+        verses[earlier].touches(position) and any i: Int { readers.has(earlier, i) }
+      }
     }
 
     invariant every position: Int {
@@ -197,10 +199,8 @@ fn whole_positions(verses: [Verse], readers: Tally<Int>) -> BitSet {
     }
 
     span = verse.positions else continue
-    holdings.add_between(edit found, span.first, span.last + 1)
-    if not readers.anyone_has(w) {
-      holdings.add_between(edit incomplete, span.first, span.last + 1)
-    }
+    edit set = if readers.anyone_has(w) { found } else { incomplete }
+    holdings.add_between(edit set, span.first, span.last + 1)
   }
 
   found.remove_all(incomplete)
