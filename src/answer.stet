@@ -106,6 +106,24 @@ pub fn find(passage: Passage, texts: [Text], volumes: [Volume]) -> Answer {
   (covered, missing) = listing.list_verses(passage, texts, volumes, chosen)
   prove shown(volumes, suggestions) == chosen.is_chosen
 
+  prove every suggestion in suggestions {
+    every volume in volumes {
+      if suggestion.key == volume.key {
+        are_references(suggestion.references, volume, passage, texts, volumes, chosen.is_chosen)
+      }
+    }
+  }
+
+  prove every text in texts {
+    every v, verse in passage.verses {
+      if covers(volumes, chosen.is_chosen, passage.edition, text, verse) {
+        lead_to(suggestions, volumes, passage.edition, text, verse)
+      }
+    }
+  } by {
+    suggesting.references_lead_to(suggestions, passage, texts, volumes, chosen.is_chosen, text, v)
+  }
+
   Answer {
     passage: numbering.range_of(passage.verses),
     is_complete: missing.is_empty(),

@@ -83,6 +83,10 @@ pub fn Holding.readable_verses(self, text: Str) -> List<Size> {
       }
     }
 
+    invariant every w: Size {
+      if listed.has(w) { w < @numbering.verses.size }
+    }
+
     if stretch.text != text { continue }
     (from, to) = @numbering.locate(stretch.verses)
     add_between(edit listed, from, to)

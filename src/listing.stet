@@ -123,9 +123,40 @@ fn sources_of(
 
   var sources = List.filled(passage.verses.size, List<Text>())
   for i, volume in volumes {
-    if not is_chosen[i] { continue }
-    for v in chosen.served_by_volume(i, volume, passage) { sources[v].push(volume.key) }
+    invariant sources.size == passage.verses.size and every v, verse in passage.verses {
+      every key: Text {
+        sources[v].has(key) == any j in 0..i {
+          is_chosen[j]
+            and volumes[j].key == key
+            and any own in volumes[j].holding.numbering.verses {
+              chosen.gives(volumes[j], own, verse)
+            }
+        }
+      }
+    }
+
+    if is_chosen[i] {
+      add_source(edit sources, chosen.served_by_volume(i), volume.key)
+    }
   }
 
   sources
+}
+
+fn add_source(edit sources: List<List<Text>>, verses: [Size], source: Text) {
+  claim sources.size == (old sources).size and every v, before in old sources {
+    every key: Text {
+      sources[v].has(key) == (before.has(key) or (key == source and verses.has(v)))
+    }
+  }
+
+  for done, served in verses {
+    invariant sources.size == (old sources).size and every v, before in old sources {
+      every key: Text {
+        sources[v].has(key) == (before.has(key) or (key == source and verses[..done].has(v)))
+      }
+    }
+
+    sources[served].push(source)
+  }
 }

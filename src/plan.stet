@@ -22,15 +22,27 @@ pub spec fn is_coverage(
   is_taken: [Bool],
 ) -> Bool {
   is_covered.size == texts.size and every t, text in texts {
-    stock.is_row(is_covered[t], passage, volumes, is_taken, text)
+    is_covered[t].size == passage.verses.size and every v, verse in passage.verses {
+      is_covered[t][v] == covers(volumes, is_taken, passage.edition, text, verse)
+    }
   }
 }
 
 pub spec fn Plan.is_for(self, passage: Passage, texts: [Text], volumes: [Volume]) -> Bool {
   @is_chosen.size == volumes.size
     and is_coverage(@is_covered, passage, texts, volumes, @is_chosen)
-    and @stocks.size == texts.size
-    and every t, text in texts { @stocks[t].is_of(passage, volumes, @is_chosen, text) }
+    and are_stocks(@stocks, passage, texts, volumes, @is_chosen)
+}
+
+spec fn are_stocks(
+  stocks: [Stock],
+  passage: Passage,
+  texts: [Text],
+  volumes: [Volume],
+  is_taken: [Bool],
+) -> Bool {
+  stocks.size == texts.size
+    and every t, text in texts { stocks[t].is_of(passage, volumes, is_taken, text) }
 }
 
 // Whether leaving out one of the taken volumes loses a verse.
@@ -64,11 +76,24 @@ pub fn make(passage: Passage, texts: [Text], volumes: [Volume]) -> Plan {
 
   var is_chosen = volumes.map(volume => volume.is_available)
   var stocks = texts.map(text => Stock.of(passage, volumes, is_chosen, text))
-  is_covered = stocks.map(of_text => of_text.covered(passage))
-  for i in ranking.least_useful_first(passage, volumes, stocks, is_covered) {
+  is_covered = stocks.map(of_text => of_text.covered())
+  order = ranking.least_useful_first(passage, volumes, stocks, is_covered)
+  for done, i in order {
+    invariant is_chosen.size == volumes.size
+      and are_stocks(stocks, passage, texts, volumes, is_chosen)
+    invariant is_coverage(is_covered, passage, texts, volumes, is_chosen)
+    invariant every j, volume in volumes {
+      if is_chosen[j] { volume.is_available }
+    }
+
     // One pass is enough, since a volume that's essential stays so as others go.
-    if is_chosen[i] and not is_needed(i, volumes[i], passage, stocks, is_covered) {
-      for edit of_text in stocks { of_text.remove(i, volumes[i], passage) }
+    invariant every j in order[..done] {
+      if is_chosen[j] { is_essential(j, passage, texts, volumes, is_chosen) }
+    }
+
+    if is_chosen[i] and not is_needed(i, stocks, is_covered) {
+      proof can_go(i, passage, texts, volumes, is_chosen, is_covered)
+      put_back(i, edit stocks)
       is_chosen[i] = false
     }
   }
@@ -76,16 +101,86 @@ pub fn make(passage: Passage, texts: [Text], volumes: [Volume]) -> Plan {
   Plan { is_chosen, is_covered, stocks }
 }
 
-fn is_needed(
-  i: Int,
-  volume: Volume,
-  passage: Passage,
-  stocks: [Stock],
-  is_covered: [List<Bool>],
-) -> Bool {
+fn is_needed(i: Size, stocks: [Stock], is_covered: [List<Bool>]) -> Bool {
+  proved require is_covered.size == stocks.size and every t, of_text in stocks {
+    i < of_text.supply.volumes.size
+      and of_text.supply.is_taken[i]
+      and of_text.is_coverage(is_covered[t])
+  }
+
+  claim result == any of_text in stocks {
+    any verse in of_text.passage.verses { of_text.loses(i, verse) }
+  }
+
   for t, of_text in stocks {
-    if of_text.needs(i, volume, passage, is_covered[t]) { return true }
+    if of_text.needs(i, is_covered[t]) { return true }
   }
 
   false
+}
+
+fn put_back(i: Size, edit stocks: List<Stock>) {
+  proved require every of_text in stocks {
+    i < of_text.supply.volumes.size and of_text.supply.is_taken[i]
+  }
+
+  claim stocks.size == (old stocks).size
+    and every t, before in old stocks { stocks[t].is_without(i, before) }
+
+  for t in 0..stocks.size {
+    invariant stocks.size == (old stocks).size and every u, before in old stocks {
+      if u < t { stocks[u].is_without(i, before) } else { identical(stocks[u], before) }
+    }
+
+    stocks[t].remove(i)
+  }
+}
+
+// Leaving out a volume that isn't essential keeps what's covered, and the others stay essential.
+proof fn can_go(
+  i: Size,
+  passage: Passage,
+  texts: [Text],
+  volumes: [Volume],
+  is_taken: [Bool],
+  is_covered: [List<Bool>],
+) {
+  require i < volumes.size, is_taken.size == volumes.size
+  require is_coverage(is_covered, passage, texts, volumes, is_taken)
+  require not is_essential(i, passage, texts, volumes, is_taken)
+  claim is_coverage(is_covered, passage, texts, volumes, is_taken.with_item_at(i, false))
+  claim every j in 0..volumes.size {
+    if is_essential(j, passage, texts, volumes, is_taken) {
+      is_essential(j, passage, texts, volumes, is_taken.with_item_at(i, false))
+    }
+  }
+
+  spec rest = is_taken.with_item_at(i, false)
+  prove every text in texts {
+    every verse in passage.verses {
+      covers(volumes, rest, passage.edition, text, verse)
+        == covers(volumes, is_taken, passage.edition, text, verse)
+    }
+  } by {
+    stock.more_volumes_lose_nothing(volumes, rest, is_taken, passage.edition, text, verse)
+  }
+
+  prove every j in 0..volumes.size {
+    every text in texts {
+      every verse in passage.verses {
+        if covers(volumes, rest.with_item_at(j, false), passage.edition, text, verse) {
+          covers(volumes, is_taken.with_item_at(j, false), passage.edition, text, verse)
+        }
+      }
+    }
+  } by {
+    stock.more_volumes_lose_nothing(
+      volumes,
+      rest.with_item_at(j, false),
+      is_taken.with_item_at(j, false),
+      passage.edition,
+      text,
+      verse,
+    )
+  }
 }

@@ -1,8 +1,13 @@
 import ./samples { numbering_of, volume_of }
 
+data Choice { is_chosen: List<Bool>, is_covered: List<List<Bool>> }
+
 // The teacher's second verse is two verses in the volumes' edition, and her last isn't mapped.
-fn plan_for(volumes: [Volume]) -> Plan {
-  make(Passage.of("hers", numbering_of("1:1=1 1:2=2-3 1:3").verses), ["original", "rashi"], volumes)
+fn plan_for(volumes: [Volume]) -> Choice {
+  passage = Passage.of("hers", numbering_of("1:1=1 1:2=2-3 1:3").verses)
+  texts: List<Text> = ["original", "rashi"]
+  Plan { is_chosen, is_covered, .. } = make(passage, texts, volumes)
+  Choice { is_chosen, is_covered }
 }
 
 const map: Str = "5:1-3=1-3"

@@ -77,9 +77,8 @@ fn offers_of(passage: Passage, volumes: [Volume], stocks: [Stock], pieces: Piece
     if not volume.is_available { return offer }
     verses = volume.holding.numbering.verses
     for t, of_text in stocks {
-      readable = of_text.readable[i]
       if volume.edition == passage.edition {
-        for v in readable {
+        for v in of_text.cited_in[i] {
           for piece in pieces.first(t, v)..pieces.first(t, v + 1) { offer.pieces.push(piece) }
         }
 
@@ -87,7 +86,7 @@ fn offers_of(passage: Passage, volumes: [Volume], stocks: [Stock], pieces: Piece
       }
 
       edit in_edition = divisions.get_or_insert_by(volume.edition, () => count_by_position(verses))
-      for position, count in count_by_position(readable.map(w => verses[w])) {
+      for position, count in count_by_position(of_text.supply.readable[i].map(w => verses[w])) {
         fraction = F64(count) / F64(in_edition[position])
         for v in passage.verses_at(position) {
           span = passage.verses[v].positions else panic("a verse at a position has one")

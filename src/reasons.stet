@@ -40,8 +40,8 @@ pub fn for_each_verse(
   }
 
   all = volumes.map(_ => true)
-  if_available = Stock.of(passage, volumes, all, text).covered(passage)
-  if_repaired = Stock.of(passage, repaired, all, text).covered(passage)
+  if_available = Stock.of(passage, volumes, all, text).covered()
+  if_repaired = Stock.of(passage, repaired, all, text).covered()
   List.filled_by(passage.verses.size, v => {
     if passage.verses[v].positions is none { return Reason.not_mapped }
     if if_available[v] { :unavailable } else if if_repaired[v] { :missing_pages } else { :not_held }

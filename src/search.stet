@@ -155,7 +155,12 @@ pub fn load_candidates(
   }
 
   missing_pages = load_missing_pages(edit tx, keys, edit allowed)
-  rows.map(row => {
+  var loaded = List<Volume>()
+  for row in rows {
+    invariant every volume in loaded {
+      maps.get(volume.edition) is some(map) and volume.holding.numbering.verses == map.verses
+    }
+
     VolumeRow { key, title, shelf_mark, edition, is_available } = row
     holding = Holding {
       numbering: maps.get(edition) else panic("an edition with a window has runs in it"),
@@ -163,8 +168,10 @@ pub fn load_candidates(
       missing_pages: missing_pages.get(key) else BitSet(),
     }
 
-    Volume { key, title, shelf_mark, edition, is_available, holding }
-  })
+    loaded.push(Volume { key, title, shelf_mark, edition, is_available, holding })
+  }
+
+  loaded
 }
 
 data VolumeStretch is Row { volume: Text, columns: StretchColumns }

@@ -21,6 +21,45 @@ pub spec fn covers(
     })
 }
 
+// Leaving the cited edition out of the supply loses nothing. A verse is covered if each of its
+// positions is complete in any edition at all.
+pub proof fn every_edition_counts(
+  volumes: [Volume],
+  is_taken: [Bool],
+  cited: Str,
+  text: Str,
+  verse: Verse,
+) {
+  require every volume in volumes {
+    volume.edition != cited or volume.holding.numbering.verses.has(verse)
+  }
+
+  require verse.positions is not none,
+    every position: Size {
+      if verse.touches(position) {
+        any like in volumes { completes(volumes, is_taken, like, text, position) }
+      }
+    }
+
+  claim covers(volumes, is_taken, cited, text, verse)
+}
+
+pub proof fn more_volumes_lose_nothing(
+  volumes: [Volume],
+  fewer: [Bool],
+  more: [Bool],
+  cited: Str,
+  text: Str,
+  verse: Verse,
+) {
+  require fewer.size == more.size,
+    every i, is_taken in fewer {
+      if is_taken { more[i] }
+    }
+
+  claim if covers(volumes, fewer, cited, text, verse) { covers(volumes, more, cited, text, verse) }
+}
+
 // Whether a volume's verse `own` counts toward a cited verse. In the cited edition it has to be
 // that very verse. In any other, it has to share a position with it that the taken volumes
 // complete.
@@ -46,23 +85,36 @@ pub spec fn gives(
 }
 
 pub type Stock {
-  // The indexes of the verses that can be read in each volume. They're in the passage if it's of
-  // the cited edition, and otherwise in its own numbering.
-  pub readonly readable: List<List<Size>>,
+  pub readonly passage: read Passage,
+  pub readonly supply: Supply,  // The volumes, and what those of the other editions have.
 
-  cited: Tally<Int>,  // The volumes of the cited edition that can read each verse of the passage.
-  supply: Supply,     // What the other editions have.
+  // The indexes of the cited verses that can be read in each volume, if it's of the cited edition.
+  pub readonly cited_in: List<List<Size>>,
+
+  readers: Tally<Int>,  // The taken volumes that have each of those.
 }
+  claim @supply.cited == @passage.edition and @cited_in.size == @supply.volumes.size
+  claim every i, volume in @supply.volumes {
+    are_cited_in(@cited_in[i], volume, @passage, @supply.text)
+  }
+  claim are_readers(@readers, @cited_in, @supply.is_taken)
 
 spec fn are_cited_in(indexes: [Size], volume: Volume, passage: Passage, text: Str) -> Bool {
-  tally.are_rising(indexes)
-    and every v: Size { indexes.has(v) == is_cited_reader(passage, volume, text, v) }
+  tally.are_rising(indexes) and every v: Size {
+    indexes.has(v)
+      == (volume.edition == passage.edition
+        and v < passage.verses.size
+        and volume.holding.has(text, passage.verses[v].at))
+  }
 }
 
-spec fn is_cited_reader(passage: Passage, volume: Volume, text: Str, v: Size) -> Bool {
-  volume.edition == passage.edition
-    and v < passage.verses.size
-    and volume.holding.has(text, passage.verses[v].at)
+spec fn are_readers(readers: Tally<Int>, cited_in: [List<Size>], is_taken: [Bool]) -> Bool {
+  every v: Size {
+    every i: Int {
+      readers.has(v, i)
+        == (0 <= i < min(cited_in.size, is_taken.size) and is_taken[i] and cited_in[i].has(v))
+    }
+  }
 }
 
 pub spec fn Stock.is_of(
@@ -72,98 +124,221 @@ pub spec fn Stock.is_of(
   is_taken: [Bool],
   text: Str,
 ) -> Bool {
-  supply.are_all_readable(@readable, volumes, passage.edition, text)
-    and (every i, volume in volumes {
-      volume.edition != passage.edition or are_cited_in(@readable[i], volume, passage, text)
-    })
-    and is_taken.size == volumes.size
-    and have_one_map_per_edition(volumes)
-    and @supply.is_of(volumes, is_taken, passage.edition, text)
-    and every v: Size {
-      every i: Int {
-        @cited.has(v, i)
-          == (0 <= i < volumes.size
-            and is_taken[i]
-            and is_cited_reader(passage, volumes[i], text, v))
-      }
-    }
+  identical(@passage, passage)
+    and identical(@supply.volumes, volumes)
+    and @supply.is_taken == is_taken
+    and @supply.text == text
 }
 
-fn readable_in(volume: Volume, passage: Passage, text: Str) -> List<Size> {
-  claim if volume.edition == passage.edition {
-    are_cited_in(result, volume, passage, text)
-  } else {
-    volume.holding.are_readable(text, result)
-  }
+pub spec fn Stock.covers(self, verse: Verse) -> Bool {
+  covers(@supply.volumes, @supply.is_taken, @passage.edition, @supply.text, verse)
+}
 
-  own = volume.holding.readable_verses(text)
-  if volume.edition != passage.edition { return own }
-  BitSet.of(own.filter_map(w => passage.index_of(volume.holding.numbering.verses[w].at))).list()
+pub spec fn Stock.is_coverage(self, is_covered: [Bool]) -> Bool {
+  is_covered.size == @passage.verses.size
+    and every v, verse in @passage.verses { is_covered[v] == @covers(verse) }
+}
+
+pub spec fn Stock.gives(self, volume: Volume, own: Verse, verse: Verse) -> Bool {
+  gives(@supply.volumes, @supply.is_taken, @passage.edition, @supply.text, volume, own, verse)
 }
 
 pub fn Stock.of(passage: Passage, volumes: [Volume], is_taken: [Bool], text: Str) -> Stock {
   proved require is_taken.size == volumes.size and have_one_map_per_edition(volumes)
   claim result.is_of(passage, volumes, is_taken, text)
 
-  readable = volumes.map(volume => readable_in(volume, passage, text))
-  var cited = Tally<Int>()
-  for i, volume in volumes {
-    if is_taken[i] and volume.edition == passage.edition { cited.add_all(readable[i], i) }
+  others = Supply.of(volumes, is_taken, passage.edition, text)
+  cited_in = List.filled_by(volumes.size, i => cited_verses(others, i, passage))
+  var readers = Tally<Int>()
+  for i, verses in cited_in {
+    invariant are_readers(readers, cited_in[..i], is_taken)
+
+    if is_taken[i] { readers.add_all(verses, i) }
   }
 
-  others = Supply.of(volumes, is_taken, passage.edition, text, readable)
-  Stock { readable, cited, supply: others }
+  Stock { passage, supply: others, cited_in, readers }
 }
 
-pub spec fn is_row(
-  is_covered: [Bool],
-  passage: Passage,
-  volumes: [Volume],
-  is_taken: [Bool],
-  text: Str,
-) -> Bool {
-  is_covered.size == passage.verses.size and every v, verse in passage.verses {
-    is_covered[v] == covers(volumes, is_taken, passage.edition, text, verse)
+fn cited_verses(others: Supply, i: Size, passage: Passage) -> List<Size> {
+  proved require i < others.volumes.size
+  claim are_cited_in(result, others.volumes[i], passage, others.text)
+
+  if others.volumes[i].edition != passage.edition { return [] }
+  verses = others.volumes[i].holding.numbering.verses
+  var cited = BitSet()
+  for done, w in others.readable[i] {
+    invariant every v: Size {
+      cited.has(v)
+        == (v < passage.verses.size and any earlier in others.readable[i][..done] {
+          verses[earlier].at == passage.verses[v].at
+        })
+    }
+
+    if passage.index_of(verses[w].at) is some(v) { cited.add(v) }
   }
+
+  cited.list()
+}
+
+fn Stock.has_in_cited_edition(self, v: Size) -> Bool {
+  proved require v < @passage.verses.size
+  claim result == can_read(
+    @supply.volumes,
+    @supply.is_taken,
+    @passage.edition,
+    @supply.text,
+    @passage.verses[v].at,
+  )
+
+  @readers.anyone_has(v)
 }
 
 // Returns whether each verse of the passage is covered.
-pub fn Stock.covered(self, passage: Passage) -> List<Bool> {
-  List.filled_by(passage.verses.size, v => {
-    verse = passage.verses[v]
-    verse.positions is not none and (@cited.anyone_has(v) or @supply.has_all_of(verse))
+pub fn Stock.covered(self) -> List<Bool> {
+  claim @is_coverage(result)
+
+  List.filled_by(@passage.verses.size, v => {
+    verse = @passage.verses[v]
+    verse.positions is not none and (@has_in_cited_edition(v) or @supply.has_all_of(verse))
   })
 }
 
-// Whether a covered verse would be lost without this volume.
-pub fn Stock.needs(self, i: Int, volume: Volume, passage: Passage, is_covered: [Bool]) -> Bool {
-  if volume.edition == passage.edition {
-    return @readable[i].any(v => {
-      is_covered[v] and @cited.alone_has(v, i) and not @supply.has_all_of(passage.verses[v])
-    })
-  }
-
-  @supply.lost_without(i, volume, @readable[i]).any(position => {
-    passage.verses_at(position).any(v => is_covered[v] and not @cited.anyone_has(v))
-  })
+// Whether a verse is covered, and wouldn't be without the volume at an index.
+pub spec fn Stock.loses(self, i: Size, verse: Verse) -> Bool {
+  i < @supply.is_taken.size
+    and @covers(verse)
+    and not covers(
+      @supply.volumes,
+      @supply.is_taken.with_item_at(i, false),
+      @passage.edition,
+      @supply.text,
+      verse,
+    )
 }
 
-pub fn Stock.remove(edit self, i: Int, volume: Volume, passage: Passage) {
-  if volume.edition == passage.edition {
-    @cited.remove_all(@readable[i], i)
-  } else {
-    @supply.remove(i, volume, @readable[i])
+pub fn Stock.needs(self, i: Size, is_covered: [Bool]) -> Bool {
+  proved require i < @supply.volumes.size and @supply.is_taken[i] and @is_coverage(is_covered)
+  claim result == any verse in @passage.verses { @loses(i, verse) }
+
+  spec rest = @supply.is_taken.with_item_at(i, false)
+  spec volumes = @supply.volumes
+  proof supply.only_its_edition_loses(volumes, @supply.is_taken, @supply.text, i)
+  if @supply.volumes[i].edition == @passage.edition {
+    prove every position: Size {
+      is_supplied(volumes, rest, @passage.edition, @supply.text, position)
+        == is_supplied(volumes, @supply.is_taken, @passage.edition, @supply.text, position)
+    }
+
+    for v in @cited_in[i] {
+      if is_covered[v] and @alone_reads(i, v) and not @supply.has_all_of(@passage.verses[v]) {
+        prove @loses(i, @passage.verses[v])
+        return true
+      }
+    }
+
+    prove every v, verse in @passage.verses {
+      if not @cited_in[i].has(v) {
+        can_read(volumes, rest, @passage.edition, @supply.text, verse.at)
+          == can_read(volumes, @supply.is_taken, @passage.edition, @supply.text, verse.at)
+      }
+    }
+
+    prove every v, verse in @passage.verses { not @loses(i, verse) } by {
+      cases @cited_in[i].has(v)
+    }
+
+    return false
   }
+
+  prove every verse in @passage.verses {
+    can_read(volumes, rest, @passage.edition, @supply.text, verse.at)
+      == can_read(volumes, @supply.is_taken, @passage.edition, @supply.text, verse.at)
+  }
+
+  lost = @supply.lost_without(i)
+  prove every verse in @passage.verses {
+    @loses(i, verse)
+      == (@covers(verse)
+        and not can_read(volumes, @supply.is_taken, @passage.edition, @supply.text, verse.at)
+        and any position in lost { verse.touches(position) })
+  }
+
+  lost.any(position => @rests_on(position, is_covered))
 }
 
-// Returns the indexes of the cited verses that a volume's readable verse counts toward.
-pub fn Stock.served_by(self, volume: Volume, own: Verse, passage: Passage) -> List<Size> {
+fn Stock.alone_reads(self, i: Size, v: Size) -> Bool {
+  proved require i < @supply.volumes.size and @supply.is_taken[i] and @cited_in[i].has(v)
+  claim v < @passage.verses.size
+    and result == not can_read(
+      @supply.volumes,
+      @supply.is_taken.with_item_at(i, false),
+      @passage.edition,
+      @supply.text,
+      @passage.verses[v].at,
+    )
+
+  @readers.alone_has(v, i)
+}
+
+// Whether a position has a covered verse that can't be read in the cited edition.
+fn Stock.rests_on(self, position: Size, is_covered: [Bool]) -> Bool {
+  proved require @is_coverage(is_covered)
+  claim result == any verse in @passage.verses {
+    verse.touches(position)
+      and @covers(verse)
+      and not can_read(@supply.volumes, @supply.is_taken, @passage.edition, @supply.text, verse.at)
+  }
+
+  @passage.verses_at(position).any(v => is_covered[v] and not @has_in_cited_edition(v))
+}
+
+pub spec fn Stock.is_without(self, i: Size, before: Stock) -> Bool {
+  i < before.supply.is_taken.size
+    and @is_of(
+      before.passage,
+      before.supply.volumes,
+      before.supply.is_taken.with_item_at(i, false),
+      before.supply.text,
+    )
+}
+
+pub fn Stock.remove(edit self, i: Size) {
+  proved require i < @supply.volumes.size and @supply.is_taken[i]
+  claim @is_without(i, old self)
+
+  @readers.remove_all(@cited_in[i], i)
+  @supply.remove(i)
+}
+
+// Returns the indexes of the cited verses that one of a volume's readable verses counts toward.
+pub fn Stock.served_by(self, i: Size, w: Size) -> List<Size> {
+  proved require i < @supply.volumes.size and @supply.volumes[i].holding.has_verse(@supply.text, w)
+  claim every v: Size {
+    result.has(v)
+      == (v < @passage.verses.size
+        and @gives(
+          @supply.volumes[i],
+          @supply.volumes[i].holding.numbering.verses[w],
+          @passage.verses[v],
+        ))
+  }
+
+  volume = @supply.volumes[i]
+  own = volume.holding.numbering.verses[w]
   var served = List<Size>()
-  if volume.edition == passage.edition {
-    if passage.index_of(own.at) is some(v) { served.push(v) }
+  if volume.edition == @passage.edition {
+    if @passage.index_of(own.at) is some(v) { served.push(v) }
   } else if own.positions is some(span) {
     for position in span.first..span.last + 1 {
-      if @supply.has_from(volume.edition, position) { served.extend(passage.verses_at(position)) }
+      invariant every v: Size {
+        served.has(v)
+          == (v < @passage.verses.size and any earlier in span.first..position {
+            @passage.verses[v].touches(earlier)
+              and completes(@supply.volumes, @supply.is_taken, volume, @supply.text, earlier)
+          })
+      }
+
+      if @supply.completes(i, position) { served.extend(@passage.verses_at(position)) }
     }
   }
 
@@ -171,12 +346,39 @@ pub fn Stock.served_by(self, volume: Volume, own: Verse, passage: Passage) -> Li
 }
 
 // Returns the same for all of a volume's verses, with each index once.
-pub fn Stock.served_by_volume(self, i: Int, volume: Volume, passage: Passage) -> List<Size> {
-  if volume.edition == passage.edition { return @readable[i] }
+pub fn Stock.served_by_volume(self, i: Size) -> List<Size> {
+  proved require i < @supply.volumes.size
+  claim tally.are_rising(result)
+  claim every v: Size {
+    result.has(v)
+      == (v < @passage.verses.size and any own in @supply.volumes[i].holding.numbering.verses {
+        @gives(@supply.volumes[i], own, @passage.verses[v])
+      })
+  }
+
+  if @supply.volumes[i].edition == @passage.edition { return @cited_in[i] }
+  spec volume = @supply.volumes[i]
   var served = BitSet()
-  for w in @readable[i] {
-    for v in @served_by(volume, volume.holding.numbering.verses[w], passage) { served.add(v) }
+  for done, w in @supply.readable[i] {
+    invariant every v: Size {
+      served.has(v)
+        == (v < @passage.verses.size and any earlier in @supply.readable[i][..done] {
+          @gives(volume, volume.holding.numbering.verses[earlier], @passage.verses[v])
+        })
+    }
+
+    add_each(edit served, @served_by(i, w))
+  }
+
+  prove every w, own in volume.holding.numbering.verses {
+    if volume.holding.can_read(@supply.text, own.at) { @supply.readable[i].has(w) }
   }
 
   served.list()
+}
+
+fn add_each(edit set: BitSet, numbers: [Size]) {
+  claim every n: Size { set.has(n) == ((old set).has(n) or numbers.has(n)) }
+
+  for number in numbers { set.add(number) }
 }

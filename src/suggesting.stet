@@ -8,6 +8,7 @@ import ./numbering { Verse }
 import ./passage { Passage }
 import ./plan { Plan }
 import ./stock { Stock, covers, gives }
+import ./supply { can_read, completes, have_one_map_per_edition }
 
 pub data Suggestion is Json {
   key: Text,
@@ -155,23 +156,122 @@ pub fn suggest_chosen(
       }
     }
 
-    if chosen.is_chosen[i] { suggestions.push(suggest(volume, passage, texts, chosen)) }
+    if chosen.is_chosen[i] {
+      suggestions.push(suggest(i, passage, texts, volumes, chosen))
+    }
   }
 
   suggestions
 }
 
-fn suggest(volume: Volume, passage: Passage, texts: [Text], chosen: Plan) -> Suggestion {
-  Volume { key, title, shelf_mark, edition, holding, .. } = volume
+fn suggest(
+  i: Size,
+  passage: Passage,
+  texts: [Text],
+  volumes: [Volume],
+  chosen: Plan,
+) -> Suggestion {
+  proved require i < volumes.size and chosen.is_for(passage, texts, volumes)
+  claim result.describes(volumes[i])
+    and are_references(result.references, volumes[i], passage, texts, volumes, chosen.is_chosen)
+
+  Volume { key, title, shelf_mark, edition, holding, .. } = volumes[i]
   var references = List<Stretch>()
   for t, text in texts {
-    wanted = holding.readable_verses(text).filter(w => {
-      served = chosen.stocks[t].served_by(volume, holding.numbering.verses[w], passage)
-      served.any(v => chosen.is_covered[t][v])
-    })
+    invariant are_references(references, volumes[i], passage, texts[..t], volumes, chosen.is_chosen)
 
-    references.append(holding.references(text, BitSet.of(wanted)))
+    references.append(
+      holding.references(text, wanted_verses(i, chosen.stocks[t], chosen.is_covered[t]))
+    )
   }
 
   Suggestion { key, title, shelf_mark, edition, references }
+}
+
+// Returns the indexes of a volume's verses that count toward covered ones.
+fn wanted_verses(i: Size, chosen: Stock, is_covered: [Bool]) -> BitSet {
+  proved require i < chosen.supply.volumes.size and chosen.is_coverage(is_covered)
+  claim every w: Size {
+    volume = chosen.supply.volumes[i]
+    result.has(w)
+      == (w < volume.holding.numbering.verses.size and any verse in chosen.passage.verses {
+        chosen.covers(verse) and chosen.gives(volume, volume.holding.numbering.verses[w], verse)
+      })
+  }
+
+  spec volume = chosen.supply.volumes[i]
+  readable = chosen.supply.readable[i]
+  var wanted = BitSet()
+  for done, w in readable {
+    invariant every u: Size {
+      wanted.has(u)
+        == (readable[..done].has(u) and any verse in chosen.passage.verses {
+          chosen.covers(verse) and chosen.gives(volume, volume.holding.numbering.verses[u], verse)
+        })
+    }
+
+    if chosen.served_by(i, w).any(v => is_covered[v]) { wanted.add(w) }
+  }
+
+  wanted
+}
+
+pub proof fn references_lead_to(
+  suggestions: [Suggestion],
+  passage: Passage,
+  texts: [Text],
+  volumes: [Volume],
+  is_chosen: [Bool],
+  text: Text,
+  v: Size,
+) {
+  require texts.has(text),
+    v < passage.verses.size,
+    is_chosen.size == volumes.size,
+    have_one_map_per_edition(volumes)
+  require covers(volumes, is_chosen, passage.edition, text, passage.verses[v])
+  require every i, volume in volumes {
+    if is_chosen[i] {
+      any suggestion in suggestions {
+        suggestion.key == volume.key
+          and are_references(suggestion.references, volume, passage, texts, volumes, is_chosen)
+      }
+    }
+  }
+
+  claim lead_to(suggestions, volumes, passage.edition, text, passage.verses[v])
+
+  spec verse = passage.verses[v]
+  prove every i, volume in volumes {
+    every own in volume.holding.numbering.verses {
+      if is_chosen[i] and gives(volumes, is_chosen, passage.edition, text, volume, own, verse) {
+        reach(suggestions, volumes, volume.edition, text, own.at)
+      }
+    }
+  } by {
+    prove is_wanted(own, volume, text, passage, volumes, is_chosen)
+  }
+
+  prove if can_read(volumes, is_chosen, passage.edition, text, verse.at) {
+    reach(suggestions, volumes, passage.edition, text, verse.at)
+  }
+
+  prove every like in volumes {
+    every position: Size {
+      every own in like.holding.numbering.verses {
+        if like.edition != passage.edition
+            and verse.touches(position)
+            and own.touches(position)
+            and completes(volumes, is_chosen, like, text, position) {
+          reach(suggestions, volumes, like.edition, text, own.at)
+        }
+      }
+    }
+  } by {
+    prove every volume in volumes {
+      if volume.edition == like.edition and volume.holding.can_read(text, own.at) {
+        gives(volumes, is_chosen, passage.edition, text, volume, own, verse)
+      }
+    }
+  }
 }

@@ -2,10 +2,8 @@ import ./samples { volume_of }
 
 const divided: Str = "1:1=1 1:2-4=2"
 
-fn readable_in(volume: Volume) -> List<Size> { volume.holding.readable_verses("rashi") }
-
 fn supply_of(volumes: [Volume], cited: Str = "another") -> Supply {
-  Supply.of(volumes, volumes.map(_ => true), cited, "rashi", volumes.map(readable_in))
+  Supply.of(volumes, volumes.map(_ => true), cited, "rashi")
 }
 
 fn Supply.positions(self) -> List<Size> {
@@ -28,13 +26,12 @@ test "a position is lost with a share of it, unless a copy or another edition ma
     volume_of("d", "5:1-2=1-2", "rashi/5:1/1"),
   ]
 
-  readable = volumes.map(readable_in)
   var supply = supply_of(volumes)
-  expect supply.lost_without(0, volumes[0], readable[0]) == [2]
-  expect supply.lost_without(1, volumes[1], readable[1]).is_empty()
-  supply.remove(1, volumes[1], readable[1])
-  expect supply.lost_without(2, volumes[2], readable[2]) == [2]
-  supply.remove(0, volumes[0], readable[0])
-  expect supply.positions() == [1] and supply.lost_without(2, volumes[2], readable[2]).is_empty()
-  expect supply.lost_without(3, volumes[3], readable[3]) == [1]
+  expect supply.lost_without(0) == [2]
+  expect supply.lost_without(1).is_empty()
+  supply.remove(1)
+  expect supply.lost_without(2) == [2]
+  supply.remove(0)
+  expect supply.positions() == [1] and supply.lost_without(2).is_empty()
+  expect supply.lost_without(3) == [1]
 }
