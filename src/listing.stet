@@ -5,9 +5,8 @@ import ./names { are_distinct }
 import ./numbering { Verse, has_ends_in }
 import ./passage { Passage }
 import ./plan { Plan }
-import ./reasons { Reason }
+import ./reasons
 import ./stock { Stock, covers, gives }
-import ./supply { have_one_map_per_edition }
 
 // The volumes that are taken cover each of the line's verses, and it names those that give some of
 // it.
@@ -58,7 +57,7 @@ pub fn list_verses(
   volumes: [Volume],
   chosen: Plan,
 ) -> (List<Covered>, List<Missing>) {
-  proved require are_distinct(texts) and have_one_map_per_edition(volumes)
+  proved require are_distinct(texts)
   proved require chosen.is_for(passage, texts, volumes)
   proved require plan.is_coverage(
     chosen.is_covered,
@@ -88,24 +87,51 @@ pub fn list_verses(
       }
     }
 
-    is_covered = chosen.is_covered[t]
-    sources = sources_of(passage, volumes, chosen.is_chosen, text, chosen.stocks[t])
-    why: List<Reason> = if is_covered.has(false) {
-      reasons.for_each_verse(passage, volumes, repaired, text)
-    } else {
-      []
+    outcomes = outcomes_of(t, passage, texts, volumes, repaired, chosen)
+    (covered_lines, missing_lines) = lines.join(text, passage.verses, outcomes)
+    prove every other in texts {
+      every verse in passage.verses {
+        times_listed(covered_lines, missing_lines, other, verse.at)
+          == if other == text { 1 } else { 0 }
+      }
     }
 
-    outcomes = List.filled_by(passage.verses.size, v => {
-      if is_covered[v] { Outcome.covered(sources[v]) } else { :missing(why[v]) }
-    })
-
-    (covered_lines, missing_lines) = lines.join(text, passage.verses, outcomes)
     covered.append(covered_lines)
     missing.append(missing_lines)
   }
 
   (covered, missing)
+}
+
+// Returns what became of each verse, in the text at an index.
+fn outcomes_of(
+  t: Size,
+  passage: Passage,
+  texts: [Text],
+  volumes: [Volume],
+  repaired: [Volume],
+  chosen: Plan,
+) -> List<Outcome> {
+  proved require t < texts.size and chosen.is_for(passage, texts, volumes)
+  proved require identical(repaired, volumes.map(reasons.with_every_page))
+  claim result.size == passage.verses.size and every v, verse in passage.verses {
+    match result[v] {
+      :covered(keys) => chosen.is_covered[t][v]
+        and are_sources(keys, volumes, chosen.is_chosen, passage.edition, texts[t], verse)
+      :missing(reason) => not chosen.is_covered[t][v]
+        and reason == reasons.reason_for(volumes, passage.edition, texts[t], verse)
+    }
+  }
+
+  is_covered = chosen.is_covered[t]
+  sources = sources_of(passage, volumes, chosen.is_chosen, texts[t], chosen.stocks[t])
+  if not is_covered.has(false) { return sources.map(keys => Outcome.covered(keys)) }
+  why = reasons.for_each_verse(passage, volumes, repaired, texts[t])
+  List.filled_by(passage.verses.size, v => if is_covered[v] {
+    Outcome.covered(sources[v])
+  } else {
+    :missing(why[v])
+  })
 }
 
 // Returns, for each verse, the keys of the chosen volumes that give some of it.
