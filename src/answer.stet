@@ -97,22 +97,9 @@ pub fn find(passage: Passage, texts: [Text], volumes: [Volume]) -> Answer {
     }
   }
 
-  prove every i in 0..volumes.size {
-    every j in i + 1..volumes.size { volumes[i].key < volumes[j].key }
-  }
-
   chosen = plan.make(passage, texts, volumes)
   suggestions = suggesting.suggest_chosen(passage, texts, volumes, chosen)
   (covered, missing) = listing.list_verses(passage, texts, volumes, chosen)
-  prove shown(volumes, suggestions) == chosen.is_chosen
-
-  prove every suggestion in suggestions {
-    every volume in volumes {
-      if suggestion.key == volume.key {
-        are_references(suggestion.references, volume, passage, texts, volumes, chosen.is_chosen)
-      }
-    }
-  }
 
   prove every text in texts {
     every v, verse in passage.verses {

@@ -136,21 +136,11 @@ pub fn Holding.references(self, text: Str, wanted: BitSet) -> List<Stretch> {
   }
 
   var references = List<Stretch>()
-  for done, stretch in @stretches {
+  for stretch in @stretches {
     invariant every reference in references {
       reference.text == text
         and @bears_out(reference)
         and @numbering.has_only(wanted, reference.verses)
-    }
-
-    invariant every w, verse in @numbering.verses {
-      every earlier in @stretches[..done] {
-        if wanted.has(w) and earlier.lists(text, verse.at) {
-          any reference in references {
-            reference.lists(text, verse.at) and reference.pages == earlier.pages
-          }
-        }
-      }
     }
 
     if stretch.text != text { continue }

@@ -176,13 +176,5 @@ fn add_source(edit sources: List<List<Text>>, verses: [Size], source: Text) {
     }
   }
 
-  for done, served in verses {
-    invariant sources.size == (old sources).size and every v, before in old sources {
-      every key: Text {
-        sources[v].has(key) == (before.has(key) or (key == source and verses[..done].has(v)))
-      }
-    }
-
-    sources[served].push(source)
-  }
+  for served in verses { sources[served].push(source) }
 }

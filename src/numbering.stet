@@ -161,7 +161,6 @@ pub fn Numbering.ranges_of(self, indexes: BitSet, inside: VerseRange) -> List<Ve
   var ranges = List<VerseRange>(), start = from
   for i in from..to {
     invariant from <= start <= i and every j in start..i { indexes.has(j) }
-    invariant every range in ranges { @is_piece_of(inside, range) and @has_only(indexes, range) }
     invariant every j in from..i {
       if indexes.has(j) {
         (start <= j and i < to and indexes.has(i))

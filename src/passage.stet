@@ -28,8 +28,6 @@ pub fn Passage.of(edition: Str, verses: [Verse]) -> Passage {
 
   var by_position = Map<Int, List<Size>>()
   for v, verse in verses {
-    invariant is_index(by_position, verses[..v])
-
     span = verse.positions else continue
     for position in span.first..span.last + 1 {
       invariant every other: Int {

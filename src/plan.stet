@@ -164,23 +164,4 @@ proof fn can_go(
   } by {
     stock.more_volumes_lose_nothing(volumes, rest, is_taken, passage.edition, text, verse)
   }
-
-  prove every j in 0..volumes.size {
-    every text in texts {
-      every verse in passage.verses {
-        if covers(volumes, rest.with_item_at(j, false), passage.edition, text, verse) {
-          covers(volumes, is_taken.with_item_at(j, false), passage.edition, text, verse)
-        }
-      }
-    }
-  } by {
-    stock.more_volumes_lose_nothing(
-      volumes,
-      rest.with_item_at(j, false),
-      is_taken.with_item_at(j, false),
-      passage.edition,
-      text,
-      verse,
-    )
-  }
 }

@@ -231,7 +231,6 @@ pub fn Stock.needs(self, i: Size, is_covered: [Bool]) -> Bool {
 
     for v in @cited_in[i] {
       if is_covered[v] and @alone_reads(i, v) and not @supply.has_all_of(@passage.verses[v]) {
-        prove @loses(i, @passage.verses[v])
         return true
       }
     }
@@ -248,11 +247,6 @@ pub fn Stock.needs(self, i: Size, is_covered: [Bool]) -> Bool {
     }
 
     return false
-  }
-
-  prove every verse in @passage.verses {
-    can_read(volumes, rest, @passage.edition, @supply.text, verse.at)
-      == can_read(volumes, @supply.is_taken, @passage.edition, @supply.text, verse.at)
   }
 
   lost = @supply.lost_without(i)

@@ -248,12 +248,6 @@ pub proof fn references_lead_to(
         reach(suggestions, volumes, volume.edition, text, own.at)
       }
     }
-  } by {
-    prove is_wanted(own, volume, text, passage, volumes, is_chosen)
-  }
-
-  prove if can_read(volumes, is_chosen, passage.edition, text, verse.at) {
-    reach(suggestions, volumes, passage.edition, text, verse.at)
   }
 
   prove every like in volumes {

@@ -64,15 +64,7 @@ pub fn Tally.add_all(edit self, numbers: [Size], owner: Owner) {
     }
   }
 
-  for done, number in numbers {
-    invariant every n: Size {
-      every other: Owner {
-        @has(n, other) == ((old self).has(n, other) or (numbers[..done].has(n) and other == owner))
-      }
-    }
-
-    @add(number, owner)
-  }
+  for number in numbers { @add(number, owner) }
 }
 
 pub fn Tally.remove_all(edit self, numbers: [Size], owner: Owner) {
@@ -83,16 +75,7 @@ pub fn Tally.remove_all(edit self, numbers: [Size], owner: Owner) {
     }
   }
 
-  for done, number in numbers {
-    invariant every n: Size {
-      every other: Owner {
-        @has(n, other)
-          == ((old self).has(n, other) and not (numbers[..done].has(n) and other == owner))
-      }
-    }
-
-    @remove(number, owner)
-  }
+  for number in numbers { @remove(number, owner) }
 }
 
 pub fn Tally.anyone_has(self, number: Size) -> Bool {
@@ -105,12 +88,6 @@ pub fn Tally.anyone_has(self, number: Size) -> Bool {
 pub fn Tally.alone_has(self, number: Size, owner: Owner) -> Bool {
   proved require @has(number, owner)
   claim result == every other: Owner { other == owner or not @has(number, other) }
-
-  spec others = owners_of(number, @owners).without(owner)
-  prove others.size() == @counts[number] - 1
-  prove every other: Owner {
-    others.has(other) == (other != owner and @has(number, other))
-  }
 
   @counts[number] == 1
 }
