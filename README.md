@@ -120,15 +120,17 @@ that's in use, or for a map that doesn't suit the volumes that are cataloged by 
 
 - Each verse of the passage, in each text that was asked for, is in exactly one line of `covered` or
   `missing`, and no line goes beyond what was asked.
-- The volumes shown have all of each covered verse, and its line names just those that have some of
-  it. `is_complete` is true exactly if they cover everything.
-- A missing verse has no position, or has one that no available volume has whole. Its reason is the
-  one in the table above.
+- The volumes shown cover each covered verse, as that's defined above. Its line names just those
+  that have that verse in the cited edition, or a share of one of its positions that the volumes
+  shown of another edition complete. `is_complete` is true exactly if they cover everything.
+- A missing verse isn't covered by all of the available volumes together. Its reason is the one in
+  the table above.
 - Each volume shown is available, and is shown once. Taking any of them out loses a covered verse.
-- Following the references reaches all of each covered verse. Each verse of a reference is cataloged
-  on the pages that it gives, is in no damaged stretch, and has some of a covered verse.
-- A volume counts as having a position only if its own map puts verses there, and each of them is
-  in one of its stretches and in none that has a missing page.
+- Following the references reaches all of each covered verse. A volume's references give just the
+  verses for which a line names it, on every stretch that has them, so in the cited edition they give
+  only cited verses.
+- A verse counts as readable in a volume only if it's in one of its stretches, and in none that has
+  a missing page. Each verse of a reference is readable, and is cataloged on the pages that it gives.
 
 **Proved of maps and citations:**
 
@@ -149,9 +151,9 @@ that's in use, or for a map that doesn't suit the volumes that are cataloged by 
 
 **Where the proofs stop.** They cover calls that return, and don't rule out a panic or a search that
 runs out of time or memory. They can't see what SQL does. A search loads only a window of each map
-and of each volume's stretches, and src/window.stet proves that a plainly written window has just as
-much of the passage as the whole volume does, and leaves out no volume that has any of it. That the
-statements load exactly that window is only tested.
+and of each volume's stretches, and src/window.stet proves that a plainly written window has every
+verse at the passage's positions, agrees with the whole volume about which can be read, and leaves
+out no volume that lists one. That the statements load exactly that window is only tested.
 
 **Checked at run time.** At each commit, the database refuses a map that has a gap or an overlap,
 and a stretch that begins or ends outside its map, whether it's the stretch or the map that changed.
@@ -163,9 +165,10 @@ are in order of their keys, and fails with 500 if not.
 - Saving and loading the right rows, and that a search sees the catalog at one moment.
 - Reading requests, refusing malformed ones, and the JSON of replies.
 - The limit on a volume's verses, whether it's the volume or its map that changes.
+- That a search is refused just if its size is over the limit, and is otherwise loaded whole.
 - That a database outage gives 503, and never a missing verse.
-- The order of an answer's lists, that neighboring verses are joined, and which of two equally useful
-  volumes is suggested.
+- The order of an answer's lists, that neighboring verses are joined, which of two equally useful
+  volumes is suggested, and that one volume is suggested if one would do.
 - Telling whose a token is and what role it has, and that no reply tells others who has one.
 
 Searches on the whole server are compared with a plain model in random libraries, including ones
@@ -173,8 +176,9 @@ with two works whose maps, volumes, missing pages and loans change between searc
 runs the built program on a library of 300 volumes, on the largest maps and volumes that it accepts,
 on a volume of 125 long works, and on a long work in 500 volumes.
 
-A search's time grows with its size. That the largest end within 10 seconds on an idle server is only
-tested, by slow/searches.py, and the slowest found took about 4. Finding what to count goes through
-an index of the whole work, which adds about 0.05 s for each million of its stretches.
+A search's time grows with its size. That it ends within 10 seconds on an idle server is only tested,
+by slow/searches.py, which takes too long for the gate. The slowest that we've found within the limit
+takes about 4 seconds. Finding what to count goes through an index of the whole work, which the limit
+doesn't bound, but takes under 0.1 seconds with two million stretches.
 
 The suggested set is small and has nothing to spare, but isn't always the smallest possible.

@@ -100,7 +100,6 @@ pub fn find(passage: Passage, texts: [Text], volumes: [Volume]) -> Answer {
   chosen = plan.make(passage, texts, volumes)
   suggestions = suggesting.suggest_chosen(passage, texts, volumes, chosen)
   (covered, missing) = listing.list_verses(passage, texts, volumes, chosen)
-
   prove every text in texts {
     every v, verse in passage.verses {
       if covers(volumes, chosen.is_chosen, passage.edition, text, verse) {

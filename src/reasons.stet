@@ -1,6 +1,7 @@
 // Says why a verse is missing, so that a teacher knows whether it's worth waiting for.
 import bitset { BitSet }
 import json { Json }
+import ./citation { Ref }
 import ./holdings { Holding, Volume }
 import ./numbering { Verse }
 import ./passage { Passage }
@@ -23,6 +24,14 @@ pub spec fn reason_for(volumes: [Volume], cited: Str, text: Str, verse: Verse) -
 }
 
 pub fn with_every_page(volume: Volume) -> Volume {
+  claim result.edition == volume.edition
+    and result.holding.numbering.verses == volume.holding.numbering.verses
+  claim every text: Text {
+    every at: Ref {
+      result.holding.can_read(text, at) == volume.holding.lists(text, at)
+    }
+  }
+
   Volume { ..copy volume, holding: Holding { ..copy volume.holding, missing_pages: BitSet() } }
 }
 
