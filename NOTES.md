@@ -6,7 +6,7 @@
 2. My citation is only compared with a volume's through the recorded numbering maps. Equal numbers
    mean nothing, and a verse with no map is never guessed at.
 3. I never carry a volume for nothing: none can be taken out of the suggested set without losing a
-   verse.
+   verse in the original, a named text or a language.
 4. I'm never sent to a volume that's unavailable, or to a verse that it doesn't contain or that's
    on a missing page.
 5. I'm never told that a mapped verse is missing if the maps show that the available volumes have
@@ -16,6 +16,9 @@
 8. A saved map never skips or repeats a verse, and each saved stretch begins and ends in its map.
 9. A search is answered whole or refused, and never cut down to fit. Whether it's refused as too
    large depends only on the search and the catalog, and never on the clock or the load.
+10. No verse is ever pieced together from two translations.
+11. For each language that I ask for, every verse is either given in exactly one translation or
+    listed as missing. It's never missing if the available volumes cover it in one candidate.
 
 ## Other rules
 - Of volumes that are equally useful, the one whose key sorts first is suggested.
@@ -34,7 +37,19 @@
   the edition skips.
 - A missing page takes its whole stretch out of use, along with those verses where another stretch
   of that text in the volume lists them, since a verse may run from one into the other.
-- The teacher names her translation, as she does her commentaries, and cites in digits.
+- The teacher names her commentaries, and cites in digits. She may name a translation too, or ask
+  for any translation into a language.
+- A language's candidates are its translations, apart from those that she names. It's a known
+  language even if she names them all, or none of them is of this work.
+- Each verse is given in the candidate of which the suggested volumes cover the most cited verses,
+  of those in which they cover it, and then in the one whose key sorts first. References and
+  `covered` lines are only for the verses that are given in a candidate.
+- A volume is no more useful for having a verse in several candidates than in one.
+- Within a volume, the candidates' references come last: by language in the order asked, then by
+  the candidate's key.
+- A text translates into one language at most, and the original into none. Describing a text afresh
+  without a language, or with null, removes it. Languages match only if they're spelled alike, so
+  `en` doesn't find `en-us`.
 - A reference gives the pages of its whole stretch.
 - A citation with either end outside the map is refused, and never cut down to fit. A whole chapter
   means the verses that the map has for it.
@@ -52,5 +67,7 @@
 - A map has up to 20,000 runs and 100,000 verses, where a verse counts once for each of its
   positions. A volume has up to 10,000 stretches, with 500,000 verses in those of any one work.
   Either has to fit in a body of 2 MB.
-- On an idle server, each search ends within 10 seconds, with its whole answer or as `too_large`.
-- A search names up to 30 texts besides the original, and one address may search 600 times a minute.
+- On an idle server, each search ends within 10 seconds, with its whole answer or as `too_large`,
+  however many candidates there are.
+- A search names up to 30 texts besides the original, and up to three different languages. One
+  address may search 600 times a minute.
