@@ -92,12 +92,16 @@ lower-case letters, digits and hyphens. A list takes `limit`, and `after` from t
 | Route | Body or purpose |
 |-|-|
 | `GET /works`, `/texts`, `/editions`, `/volumes` | Lists them |
-| `PUT`, `DELETE /works/:key`, `/texts/:key`, `/editions/:key` | `{title}`. A text is a commentary, a translation, or the built-in `original` |
+| `PUT`, `DELETE /works/:key`, `/editions/:key` | `{title}` |
+| `PUT`, `DELETE /texts/:key` | `{title, translation_into}`. A text is a commentary, a translation, or the built-in `original` |
 | `GET`, `PUT`, `DELETE /editions/:edition/numberings/:work` | `{runs: [{verses, positions}]}` |
 | `GET`, `PUT`, `DELETE /volumes/:key` | `{title, shelf_mark, edition, contents: [{work, text, verses, pages}]}` |
 | `PUT /volumes/:key/availability` | `{is_available}` |
 | `PUT`, `DELETE /volumes/:key/missing-pages/:pages` | Marks pages such as `41-42` missing, or restored |
 | `POST /catalogers/:key/token`, `DELETE /catalogers/:key` | For the admin alone: issues a token, or withdraws it |
+
+**`translation_into`** is optional, and says that a text translates the original into a language
+such as `en`, which is written like a key. Describing the text afresh without it removes it.
 
 **A numbering map** ties an edition's verses to *positions* in the work's common sequence, which
 the catalogers number from 1 as they see fit. Each run stays within a chapter, and begins where the

@@ -1,5 +1,5 @@
 // The routes for the things that volumes and searches name: works such as Exodus, texts such as
-// Rashi's commentary, and editions. Each is just a key and a title.
+// Rashi's commentary, and editions. Each is a key and a title, and a text may have a language.
 import error
 import json { Json }
 import sql { Row }
@@ -30,6 +30,9 @@ pub type Paging = owned.Wanted<200>
 
 data Titled is Json { title: Title }
 data Entry is Json, Row { key: Text, title: Text }
+
+data TextDescription is Json { title: Title, translation_into: Slug? = none }
+data TextEntry is Json, Row { key: Text, title: Text, translation_into: Text? }
 
 // Returns the error for an input that's well formed, but names something that the catalog lacks.
 pub fn unknown(field: Str, take reason: error.Sentence, code: error.Sentence) -> error.Error {
@@ -65,16 +68,23 @@ pub fn known_texts(edit tx: Tx, keys: [Slug]) -> Set<Text> {
   Set.of(tx.all<Text>("select key from {access.texts()} where key = any({keys})"))
 }
 
-fn list_texts(_: Anyone, paging: Paging) -> Page<Entry> {
-  db.page<Entry>(access.texts(), "key", paging.page())
+fn list_texts(_: Anyone, paging: Paging) -> Page<TextEntry> {
+  db.page<TextEntry>(access.texts(), "key", paging.page())
 }
 
-fn put_text(cataloger: Cataloger, edit tx: Tx, key: Slug, given: Titled) -> Entry {
+fn put_text(cataloger: Cataloger, edit tx: Tx, key: Slug, given: TextDescription) -> TextEntry {
+  TextDescription { title, translation_into } = given
+  if key == original and translation_into is not none {
+    fail error.with_field(error.bad_request("the original isn't a translation"), "translation_into")
+  }
+
   tx.execute("""
-    insert into {access.texts_to_edit(cataloger)} (key, title) values ({key}, {given.title})
-    on conflict (key) do update set title = excluded.title
+    insert into {access.texts_to_edit(cataloger)} (key, title, translation_into)
+    values ({key}, {title}, {translation_into})
+    on conflict (key) do update
+    set title = excluded.title, translation_into = excluded.translation_into
     """)
-  Entry { key, title: given.title }
+  TextEntry { key, title, translation_into }
 }
 
 fn delete_text(cataloger: Cataloger, edit tx: Tx, key: Slug) {

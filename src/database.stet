@@ -135,6 +135,13 @@ pub Migrations is db.Schema {
           where stretch.work = new.work and stretch.edition = new.edition) ends) is not false
         """,
     ),
+    db.step(
+      "add_translation_into",
+      """
+        alter table work_text
+          add column translation_into text check (translation_into is null or key <> 'original')
+        """,
+    ),
   ]
 }
 

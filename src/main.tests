@@ -91,6 +91,41 @@ test "the original is always among the texts" {
   })
 }
 
+fn put_translation(key: Str, language: Str) -> Reply {
+  body = json.object().put("title", "A title").put("translation_into", language).finish()
+  admin().put("/texts/{key}", body)
+}
+
+test "a text shows the language that it translates into, until it's described without one" {
+  with_server(() => {
+    translated = `{"key":"jps","title":"A title","translation_into":"en"}`
+    expect put_translation("jps", "ru").status() == 200
+    expect put_translation("jps", "en").body == translated
+    for malformed in ["", "EN", "en us", "e".repeat(65)] {
+      expect put_translation("jps", malformed).status() == 400
+    }
+
+    expect anonymous().get("/texts").json_at("items.0") == translated
+    plain = `{"key":"jps","title":"JPS"}`
+    body = each(`{"title":"JPS"}`, `{"title":"JPS","translation_into":null}`)
+    expect admin().put("/texts/jps", body).body == plain
+    expect anonymous().get("/texts").json_at("items.0") == plain
+  })
+}
+
+test "the original, a work or an edition can't be given a language" {
+  with_server(() => {
+    refusal = put_translation("original", "en")
+    expect refusal.status() == 400 and refusal.text_at("field") == "translation_into"
+    expect anonymous().get("/texts").json_at("items.0")
+      == `{"key":"original","title":"Original text"}`
+    expect admin().put("/texts/original", `{"title":"מקור"}`).status() == 200
+    for path in ["/works/a", "/editions/a"] {
+      expect admin().put(path, `{"title":"A title","translation_into":"en"}`).status() == 400
+    }
+  })
+}
+
 // ## Numbering maps
 
 // Adds works, texts or editions, each by a path such as "works/exodus".
