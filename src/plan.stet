@@ -113,7 +113,7 @@ fn is_needed(i: Size, stocks: [Stock], is_covered: [List<Bool>]) -> Bool {
   }
 
   for t, of_text in stocks {
-    if of_text.needs(i, is_covered[t]) { return true }
+    if not of_text.lost_without(i, is_covered[t]).is_empty() { return true }
   }
 
   false

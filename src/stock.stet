@@ -216,22 +216,31 @@ pub spec fn Stock.loses(self, i: Size, verse: Verse) -> Bool {
     )
 }
 
-pub fn Stock.needs(self, i: Size, is_covered: [Bool]) -> Bool {
+// Returns the indexes of the verses that would be lost without the volume at an index.
+pub fn Stock.lost_without(self, i: Size, is_covered: [Bool]) -> List<Size> {
   proved require i < @supply.volumes.size and @supply.is_taken[i] and @is_coverage(is_covered)
-  claim result == any verse in @passage.verses { @loses(i, verse) }
+  claim tally.are_rising(result)
+  claim every v: Size {
+    result.has(v) == (v < @passage.verses.size and @loses(i, @passage.verses[v]))
+  }
 
   spec rest = @supply.is_taken.with_item_at(i, false)
   spec volumes = @supply.volumes
   proof supply.only_its_edition_loses(volumes, @supply.is_taken, @supply.text, i)
+  var lost = BitSet()
   if @supply.volumes[i].edition == @passage.edition {
     prove every position: Size {
       is_supplied(volumes, rest, @passage.edition, @supply.text, position)
         == is_supplied(volumes, @supply.is_taken, @passage.edition, @supply.text, position)
     }
 
-    for v in @cited_in[i] {
+    for done, v in @cited_in[i] {
+      invariant every u: Size {
+        lost.has(u) == (@cited_in[i][..done].has(u) and @loses(i, @passage.verses[u]))
+      }
+
       if is_covered[v] and @alone_reads(i, v) and not @supply.has_all_of(@passage.verses[v]) {
-        return true
+        lost.add(v)
       }
     }
 
@@ -242,22 +251,24 @@ pub fn Stock.needs(self, i: Size, is_covered: [Bool]) -> Bool {
       }
     }
 
-    prove every v, verse in @passage.verses { not @loses(i, verse) } by {
-      cases @cited_in[i].has(v)
-    }
-
-    return false
+    return lost.list()
   }
 
-  lost = @supply.lost_without(i)
+  positions = @supply.lost_without(i)
   prove every verse in @passage.verses {
     @loses(i, verse)
       == (@covers(verse)
         and not can_read(volumes, @supply.is_taken, @passage.edition, @supply.text, verse.at)
-        and any position in lost { verse.touches(position) })
+        and any position in positions { verse.touches(position) })
   }
 
-  lost.any(position => @rests_on(position, is_covered))
+  for position in positions {
+    for v in @passage.verses_at(position) {
+      if is_covered[v] and not @has_in_cited_edition(v) { lost.add(v) }
+    }
+  }
+
+  lost.list()
 }
 
 fn Stock.alone_reads(self, i: Size, v: Size) -> Bool {
@@ -272,18 +283,6 @@ fn Stock.alone_reads(self, i: Size, v: Size) -> Bool {
     )
 
   @readers.alone_has(v, i)
-}
-
-// Whether a position has a covered verse that can't be read in the cited edition.
-fn Stock.rests_on(self, position: Size, is_covered: [Bool]) -> Bool {
-  proved require @is_coverage(is_covered)
-  claim result == any verse in @passage.verses {
-    verse.touches(position)
-      and @covers(verse)
-      and not can_read(@supply.volumes, @supply.is_taken, @passage.edition, @supply.text, verse.at)
-  }
-
-  @passage.verses_at(position).any(v => is_covered[v] and not @has_in_cited_edition(v))
 }
 
 pub spec fn Stock.is_without(self, i: Size, before: Stock) -> Bool {

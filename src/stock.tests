@@ -26,15 +26,15 @@ test "shares are needed only while a verse rests on them, and count only while t
 
   var stock = Stock.of(passage, volumes, [true, true, true], "rashi")
   is_covered = stock.covered()
-  for i in 0..3 { expect not stock.needs(i, is_covered) }
+  for i in 0..3 { expect stock.lost_without(i, is_covered).is_empty() }
   expect stock.served_by(0, 2) == [2] and stock.served_by(1, 1) == [2, 3]
 
   if each(false, true) {
     stock.remove(0)
-    expect stock.needs(1, is_covered)
+    expect stock.lost_without(1, is_covered) == [2, 3]
   } else {
     stock.remove(2)
-    expect stock.needs(0, is_covered) and stock.served_by(1, 1).is_empty()
+    expect stock.lost_without(0, is_covered) == [2, 3] and stock.served_by(1, 1).is_empty()
   }
 
   expect stock.covered() == is_covered
