@@ -1,0 +1,100 @@
+// Which verses of a passage some volumes cover for one wish. Each candidate has a stock of its own,
+// so parts of a verse in different candidates never add up.
+import ./holdings { Volume }
+import ./passage { Passage }
+import ./stock { Stock, covers }
+import ./supply { have_one_map_per_edition }
+import ./wishes { Wish, meets }
+
+pub type Pool {
+  pub readonly passage: read Passage,
+  pub readonly volumes: [Volume],
+  pub readonly is_taken: List<Bool>,
+  pub readonly wish: read Wish,
+  pub readonly stocks: List<Stock>,  // For each candidate.
+  pub readonly is_covered: List<List<Bool>>,  // For each candidate, and each verse.
+  counts: List<Int>,  // For each verse, how many candidates it's covered in.
+}
+  claim @is_taken.size == @volumes.size
+  claim @stocks.size == @wish.candidates.size and @is_covered.size == @stocks.size
+  claim every c, text in @wish.candidates {
+    @stocks[c].is_of(@passage, @volumes, @is_taken, text) and @stocks[c].is_coverage(@is_covered[c])
+  }
+  claim @counts.size == @passage.verses.size and are_counts(@counts, @is_covered)
+
+spec fn rows_with(v: Int, rows: [List<Bool>]) -> Int { rows.count(row => row.get(v) == true) }
+
+spec fn are_counts(counts: [Int], rows: [List<Bool>]) -> Bool {
+  every v, count in counts { count == rows_with(v, rows) }
+}
+
+pub spec fn Pool.is_of(
+  self,
+  passage: Passage,
+  volumes: [Volume],
+  is_taken: [Bool],
+  wish: Wish,
+) -> Bool {
+  identical(@passage, passage)
+    and identical(@volumes, volumes)
+    and @is_taken == is_taken
+    and @wish == wish
+}
+
+pub fn Pool.of(passage: Passage, volumes: [Volume], is_taken: [Bool], wish: Wish) -> Pool {
+  proved require is_taken.size == volumes.size and have_one_map_per_edition(volumes)
+  claim result.is_of(passage, volumes, is_taken, wish)
+
+  stocks = wish.candidates.map(text => Stock.of(passage, volumes, is_taken, text))
+  is_covered = stocks.map(of_text => of_text.covered())
+  counts = List.filled_by(passage.verses.size, v => is_covered.count(row => row[v]))
+  Pool { passage, volumes, is_taken, wish, stocks, is_covered, counts }
+}
+
+// Whether the verse at an index is covered in any candidate.
+pub fn Pool.has(self, v: Size) -> Bool {
+  proved require v < @passage.verses.size
+  claim result == meets(@volumes, @is_taken, @passage.edition, @wish, @passage.verses[v])
+
+  @counts[v] > 0
+}
+
+// Whether some verse wouldn't be covered in any candidate without the volume at an index.
+pub fn Pool.needs(self, i: Size) -> Bool {
+  proved require i < @volumes.size and @is_taken[i]
+  claim result == any verse in @passage.verses {
+    meets(@volumes, @is_taken, @passage.edition, @wish, verse)
+      and not meets(@volumes, @is_taken.with_item_at(i, false), @passage.edition, @wish, verse)
+  }
+
+  var losses = Map<Size, Int>()  // For each verse, how many candidates would lose it.
+  for c, of_text in @stocks {
+    for v in of_text.lost_without(i, @is_covered[c]) {
+      losses.increment(v)
+      if losses[v] == @counts[v] { return true }
+    }
+  }
+
+  false
+}
+
+pub spec fn Pool.is_without(self, i: Size, before: Pool) -> Bool {
+  i < before.is_taken.size
+    and @is_of(before.passage, before.volumes, before.is_taken.with_item_at(i, false), before.wish)
+}
+
+pub fn Pool.remove(edit self, i: Size) {
+  proved require i < @volumes.size and @is_taken[i]
+  claim @is_without(i, old self)
+
+  for c in 0..@stocks.size {
+    for v in @stocks[c].lost_without(i, @is_covered[c]) {
+      @is_covered[c][v] = false
+      @counts[v] -= 1
+    }
+
+    @stocks[c].remove(i)
+  }
+
+  @is_taken[i] = false
+}

@@ -1,0 +1,43 @@
+import ./samples { numbering_of, volume_of }
+
+// The teacher's second verse is two verses in the volumes' edition.
+const map: Str = "5:1-3=1-3"
+
+fn both_verses() -> Passage { Passage.of("hers", numbering_of("1:1=1 1:2=2-3").verses) }
+fn english() -> Wish { Wish { language: "en", candidates: ["jps", "kjv"] } }
+
+test "a verse is covered in one candidate or another, but never in parts of two" {
+  (passage, wish) = (both_verses(), english())
+  volumes = [
+    volume_of("a", map, "jps/5:1-2/1"),
+    volume_of("b", map, "kjv/5:3/1"),
+    volume_of("c", map, "kjv/5:2/1"),
+  ]
+
+  var pool = Pool.of(passage, volumes, [true, true, true], wish)
+  expect pool.has(0) and pool.has(1)
+  pool.remove(2)
+  expect pool.has(0) and not pool.has(1)
+}
+
+test "a volume is needed only if every candidate that covers some verse rests on it" {
+  (passage, wish) = (both_verses(), english())
+  volumes = [
+    volume_of("a", map, "jps/5:1-2/1 kjv/5:2/1"),
+    volume_of("b", map, "jps/5:3/1"),
+    volume_of("c", map, "kjv/5:1/1 kjv/5:3/1"),
+  ]
+
+  var pool = Pool.of(passage, volumes, [true, true, true], wish)
+  expect pool.needs(0) and not pool.needs(1) and not pool.needs(2)
+  (gone, kept) = each((1, 2), (2, 1))
+  pool.remove(gone)
+  expect pool.needs(kept) and pool.has(0) and pool.has(1)
+}
+
+test "a language with no candidates covers nothing, and needs no volume" {
+  (passage, wish) = (both_verses(), Wish { language: "ru", candidates: [] })
+  volumes = [volume_of("a", map, "jps/5:1-3/1")]
+  pool = Pool.of(passage, volumes, [true], wish)
+  expect not pool.has(0) and not pool.needs(0)
+}
