@@ -4,7 +4,7 @@ import ./holdings { Volume }
 import ./passage { Passage }
 import ./stock { Stock, covers }
 import ./supply { have_one_map_per_edition }
-import ./wishes { Wish, meets }
+import ./wishes { Wish, is_given, meets }
 
 pub type Pool {
   pub readonly passage: read Passage,
@@ -97,4 +97,44 @@ pub fn Pool.remove(edit self, i: Size) {
   }
 
   @is_taken[i] = false
+}
+
+// Whether this has, for each verse, the index of the candidate that it's given in, if any.
+pub spec fn Pool.are_given(self, given: [Size?]) -> Bool {
+  given.size == @passage.verses.size and every v, verse in @passage.verses {
+    (given[v] is not none) == meets(@volumes, @is_taken, @passage.edition, @wish, verse)
+      and (if given[v] is some(c) { c < @wish.candidates.size })
+      and every c, text in @wish.candidates {
+        (given[v] == c) == is_given(@volumes, @is_taken, @passage, @wish, text, verse)
+      }
+  }
+}
+
+pub fn Pool.given(self) -> List<Size?> {
+  claim @are_given(result)
+
+  totals = @is_covered.map(row => row.count(is_covered => is_covered))
+  List.filled_by(@passage.verses.size, v => best_with(v, @is_covered, totals))
+}
+
+// Of the rows that have a verse, returns the index of the first with the highest total.
+fn best_with(v: Size, rows: [List<Bool>], totals: [Int]) -> Size? {
+  proved require totals.size == rows.size and every row in rows { v < row.size }
+  claim if result is some(best) {
+    best < rows.size and rows[best][v] and every c, row in rows {
+      if row[v] {
+        totals[c] < totals[best] or (totals[c] == totals[best] and best <= c)
+      }
+    }
+  } else {
+    every row in rows { not row[v] }
+  }
+
+  var best: Size? = none
+  for c, row in rows {
+    if not row[v] or (best is some(earlier) and totals[earlier] >= totals[c]) { continue }
+    best = c
+  }
+
+  best
 }

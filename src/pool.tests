@@ -41,3 +41,13 @@ test "a language with no candidates covers nothing, and needs no volume" {
   pool = Pool.of(passage, volumes, [true], wish)
   expect not pool.has(0) and not pool.needs(0)
 }
+
+fn given_by(stretches: Str) -> List<Size?> {
+  passage = Passage.of("hers", numbering_of("1:1-5=1-5").verses)
+  Pool.of(passage, [volume_of("a", "5:1-5=1-5", stretches)], [true], english()).given()
+}
+
+test "a verse is given in the candidate that has most of the passage, and then in the first" {
+  expect given_by("jps/5:1-2/1 kjv/5:2-4/1") == [0, 1, 1, 1, none]
+  expect given_by("jps/5:2-4/1 kjv/5:1-3/1") == [1, 0, 0, 0, none]
+}

@@ -1,6 +1,7 @@
 // What a teacher asks for: a text by its name, or any translation into a language.
 import ./holdings { Volume }
 import ./numbering { Verse }
+import ./passage { Passage }
 import ./stock { covers }
 
 // The candidates are the texts that would do, in order of their keys. A text that she names has no
@@ -14,4 +15,29 @@ pub fn Wish.named(text: Str) -> Wish { Wish { language: none, candidates: [text]
 // Whether the volumes that are taken have all of a verse in some one candidate.
 pub spec fn meets(volumes: [Volume], is_taken: [Bool], cited: Str, wish: Wish, verse: Verse) -> Bool {
   any text in wish.candidates { covers(volumes, is_taken, cited, text, verse) }
+}
+
+pub spec fn count_covered(volumes: [Volume], is_taken: [Bool], passage: Passage, text: Str) -> Int {
+  passage.verses.count(verse => covers(volumes, is_taken, passage.edition, text, verse))
+}
+
+// Whether a text is the first of the candidates in which the taken volumes cover a verse. Those in
+// which they cover the most of the passage come first, and then they go by key.
+pub spec fn is_given(
+  volumes: [Volume],
+  is_taken: [Bool],
+  passage: Passage,
+  wish: Wish,
+  text: Text,
+  verse: Verse,
+) -> Bool {
+  wish.candidates.has(text)
+    and covers(volumes, is_taken, passage.edition, text, verse)
+    and every other in wish.candidates {
+      if covers(volumes, is_taken, passage.edition, other, verse) {
+        lead = count_covered(volumes, is_taken, passage, text)
+          - count_covered(volumes, is_taken, passage, other)
+        lead > 0 or (lead == 0 and text <= other)
+      }
+    }
 }
