@@ -8,9 +8,9 @@ import ./names { are_distinct }
 import ./numbering
 import ./passage { Passage }
 import ./plan
-import ./stock { covers }
 import ./suggesting { Suggestion, are_references, lead_to, shown }
 import ./supply { have_one_map_per_edition }
+import ./wishes { Wish, are_all_different, is_given, meets }
 
 // `passage`, `covered` and `missing` are in the teacher's own numbering.
 pub data Answer is Json {
@@ -22,7 +22,7 @@ pub data Answer is Json {
 }
 
 // The claims speak only of the answer, and not of the plan that it was made from.
-pub fn find(passage: Passage, texts: [Text], volumes: [Volume]) -> Answer {
+pub fn find(passage: Passage, wishes: [Wish], volumes: [Volume]) -> Answer {
   require not passage.verses.is_empty()
 
   // The answer tells volumes apart by their keys, and their order settles a tie.
@@ -30,30 +30,34 @@ pub fn find(passage: Passage, texts: [Text], volumes: [Volume]) -> Answer {
 
   // Keep these apart, since `search` isn't proved to meet them if they're joined by `and`.
   proved require have_one_map_per_edition(volumes)
-  proved require are_distinct(texts)
+  proved require are_all_different(wishes)
 
   claim result.passage.first == passage.verses[0].at
     and result.passage.last == passage.verses[passage.verses.size - 1].at
 
-  // Each verse of each text is in exactly one line, and each line is true.
-  claim every text in texts {
+  // Each verse is in exactly one line for each text and language, and each line is true.
+  claim every wish in wishes {
     every verse in passage.verses {
-      times_listed(result.covered, result.missing, text, verse.at) == 1
+      times_listed(result.covered, result.missing, wish, verse.at) == 1
     }
   }
 
   claim every line in result.covered {
-    texts.has(line.text)
-      and is_covered_truly(line, passage, volumes, shown(volumes, result.volumes))
+    any wish in wishes {
+      line.is_for(wish)
+        and is_covered_truly(line, wish, passage, volumes, shown(volumes, result.volumes))
+    }
   }
 
   claim every line in result.missing {
-    texts.has(line.text) and is_missing_truly(line, passage, volumes)
+    any wish in wishes {
+      line.is_for(wish) and is_missing_truly(line, wish, passage, volumes)
+    }
   }
 
-  claim result.is_complete == every text in texts {
+  claim result.is_complete == every wish in wishes {
     every verse in passage.verses {
-      covers(volumes, shown(volumes, result.volumes), passage.edition, text, verse)
+      meets(volumes, shown(volumes, result.volumes), passage.edition, wish, verse)
     }
   }
 
@@ -67,11 +71,12 @@ pub fn find(passage: Passage, texts: [Text], volumes: [Volume]) -> Answer {
   // Leaving any of them on the shelf loses a verse.
   claim every i, is_shown in shown(volumes, result.volumes) {
     if is_shown {
-      plan.is_essential(i, passage, texts, volumes, shown(volumes, result.volumes))
+      plan.is_essential(i, passage, wishes, volumes, shown(volumes, result.volumes))
     }
   }
 
-  // Following the references, the teacher reads all of each covered verse.
+  // Following the references, the teacher reads all of each covered verse in its line's one
+  // text, so none is pieced together from two translations.
   claim every line in result.covered {
     every verse in passage.verses {
       if line.verses.has(verse.at) {
@@ -89,7 +94,7 @@ pub fn find(passage: Passage, texts: [Text], volumes: [Volume]) -> Answer {
           suggestion.references,
           volume,
           passage,
-          texts,
+          wishes,
           volumes,
           shown(volumes, result.volumes),
         )
@@ -97,17 +102,21 @@ pub fn find(passage: Passage, texts: [Text], volumes: [Volume]) -> Answer {
     }
   }
 
-  chosen = plan.make(passage, texts, volumes)
-  suggestions = suggesting.suggest_chosen(passage, texts, volumes, chosen)
-  (covered, missing) = listing.list_verses(passage, texts, volumes, chosen)
-  prove every text in texts {
-    every v, verse in passage.verses {
-      if covers(volumes, chosen.is_chosen, passage.edition, text, verse) {
-        lead_to(suggestions, volumes, passage.edition, text, verse)
+  chosen = plan.make(passage, wishes, volumes)
+  suggestions = suggesting.suggest_chosen(passage, wishes, volumes, chosen)
+  (covered, missing) = listing.list_verses(passage, wishes, volumes, chosen)
+  prove every wish in wishes {
+    every text in wish.candidates {
+      every v, verse in passage.verses {
+        if is_given(volumes, chosen.is_chosen, passage, wish, text, verse) {
+          lead_to(suggestions, volumes, passage.edition, text, verse)
+        }
       }
     }
   } by {
-    suggesting.references_lead_to(suggestions, passage, texts, volumes, chosen.is_chosen, text, v)
+    suggesting.references_lead_to(
+      suggestions, passage, wishes, volumes, chosen.is_chosen, wish, text, v,
+    )
   }
 
   Answer {

@@ -1,24 +1,26 @@
-// Says of each verse, in each text, which volumes cover it or why it is missing.
+// Says of each verse, for each wish, which volumes cover it or why it is missing.
 import ./holdings { Volume }
 import ./lines { Covered, Missing, Outcome, times_listed }
-import ./names { are_distinct }
 import ./numbering { Verse, has_ends_in }
 import ./passage { Passage }
 import ./plan { Plan }
-import ./reasons
-import ./stock { Stock, covers, gives }
+import ./pool { Pool }
+import ./reasons { Reason }
+import ./stock { gives }
+import ./wishes { Wish, are_all_different, differ, is_given, meets }
 
-// The volumes that are taken cover each of the line's verses, and it names those that give some of
-// it.
+// Each of the line's verses is given in its text, so the volumes that are taken cover it there. The
+// line names those that give some of it.
 pub spec fn is_covered_truly(
   line: Covered,
+  wish: Wish,
   passage: Passage,
   volumes: [Volume],
   is_taken: [Bool],
 ) -> Bool {
   has_ends_in(line.verses, passage.verses) and every verse in passage.verses {
     if line.verses.has(verse.at) {
-      covers(volumes, is_taken, passage.edition, line.text, verse)
+      is_given(volumes, is_taken, passage, wish, line.text, verse)
         and are_sources(line.volumes, volumes, is_taken, passage.edition, line.text, verse)
     }
   }
@@ -42,57 +44,59 @@ spec fn are_sources(
 }
 
 // All the available volumes together don't cover any of the line's verses, and it rightly says why.
-pub spec fn is_missing_truly(line: Missing, passage: Passage, volumes: [Volume]) -> Bool {
+pub spec fn is_missing_truly(
+  line: Missing,
+  wish: Wish,
+  passage: Passage,
+  volumes: [Volume],
+) -> Bool {
   has_ends_in(line.verses, passage.verses) and every verse in passage.verses {
     if line.verses.has(verse.at) {
-      not covers(volumes, plan.availability(volumes), passage.edition, line.text, verse)
-        and line.reason == reasons.reason_for(volumes, passage.edition, line.text, verse)
+      not meets(volumes, plan.availability(volumes), passage.edition, wish, verse)
+        and line.reason == reasons.reason_for(volumes, passage.edition, wish, verse)
     }
   }
 }
 
 pub fn list_verses(
   passage: Passage,
-  texts: [Text],
+  wishes: [Wish],
   volumes: [Volume],
   chosen: Plan,
 ) -> (List<Covered>, List<Missing>) {
-  proved require are_distinct(texts)
-  proved require chosen.is_for(passage, texts, volumes)
-  proved require plan.is_coverage(
-    chosen.is_covered,
-    passage,
-    texts,
-    volumes,
-    plan.availability(volumes),
-  )
-  claim every text in texts {
-    every verse in passage.verses { times_listed(result.0, result.1, text, verse.at) == 1 }
+  proved require are_all_different(wishes)
+  proved require chosen.is_for(passage, wishes, volumes)
+  proved require plan.is_enough(passage, wishes, volumes, chosen.is_chosen)
+  claim every wish in wishes {
+    every verse in passage.verses { times_listed(result.0, result.1, wish, verse.at) == 1 }
   }
 
   claim every line in result.0 {
-    texts.has(line.text) and is_covered_truly(line, passage, volumes, chosen.is_chosen)
+    any wish in wishes {
+      line.is_for(wish) and is_covered_truly(line, wish, passage, volumes, chosen.is_chosen)
+    }
   }
 
   claim every line in result.1 {
-    texts.has(line.text) and is_missing_truly(line, passage, volumes)
+    any wish in wishes {
+      line.is_for(wish) and is_missing_truly(line, wish, passage, volumes)
+    }
   }
 
   repaired = volumes.map(reasons.with_every_page)
   var covered = List<Covered>(), missing = List<Missing>()
-  for t, text in texts {
-    invariant every u, other in texts {
+  for t, wish in wishes {
+    invariant every u, other in wishes {
       every verse in passage.verses {
         times_listed(covered, missing, other, verse.at) == if u < t { 1 } else { 0 }
       }
     }
 
-    outcomes = outcomes_of(t, passage, texts, volumes, repaired, chosen)
-    (covered_lines, missing_lines) = lines.join(text, passage.verses, outcomes)
-    prove every other in texts {
+    outcomes = outcomes_of(chosen.pools[t], chosen.given[t], repaired)
+    (covered_lines, missing_lines) = lines.join(wish, passage.verses, outcomes)
+    prove every u, other in wishes {
       every verse in passage.verses {
-        times_listed(covered_lines, missing_lines, other, verse.at)
-          == if other == text { 1 } else { 0 }
+        times_listed(covered_lines, missing_lines, other, verse.at) == if u == t { 1 } else { 0 }
       }
     }
 
@@ -103,70 +107,83 @@ pub fn list_verses(
   (covered, missing)
 }
 
-// Returns what became of each verse, in the text at an index.
-fn outcomes_of(
-  t: Size,
-  passage: Passage,
-  texts: [Text],
-  volumes: [Volume],
-  repaired: [Volume],
-  chosen: Plan,
-) -> List<Outcome> {
-  proved require t < texts.size and chosen.is_for(passage, texts, volumes)
-  proved require identical(repaired, volumes.map(reasons.with_every_page))
-  claim result.size == passage.verses.size and every v, verse in passage.verses {
+// Returns what became of each verse, for one wish.
+fn outcomes_of(chosen: Pool, given: [Size?], repaired: [Volume]) -> List<Outcome> {
+  proved require chosen.are_given(given)
+  proved require identical(repaired, chosen.volumes.map(reasons.with_every_page))
+  claim result.size == chosen.passage.verses.size and every v, verse in chosen.passage.verses {
+    Pool { passage, volumes, is_taken, wish, .. } = chosen
     match result[v] {
-      :covered(keys) => chosen.is_covered[t][v]
-        and are_sources(keys, volumes, chosen.is_chosen, passage.edition, texts[t], verse)
-      :missing(reason) => not chosen.is_covered[t][v]
-        and reason == reasons.reason_for(volumes, passage.edition, texts[t], verse)
+      :covered(text, keys) => is_given(volumes, is_taken, passage, wish, text, verse)
+        and are_sources(keys, volumes, is_taken, passage.edition, text, verse)
+      :missing(reason) => not meets(volumes, is_taken, passage.edition, wish, verse)
+        and reason == reasons.reason_for(volumes, passage.edition, wish, verse)
     }
   }
 
-  is_covered = chosen.is_covered[t]
-  sources = sources_of(passage, volumes, chosen.is_chosen, texts[t], chosen.stocks[t])
-  if not is_covered.has(false) { return sources.map(keys => Outcome.covered(keys)) }
-  why = reasons.for_each_verse(passage, volumes, repaired, texts[t])
-  List.filled_by(passage.verses.size, v => if is_covered[v] {
-    Outcome.covered(sources[v])
+  sources = sources_of(chosen, given)
+  why: List<Reason> = if given.has(none) {
+    reasons.for_each_verse(chosen.passage, chosen.volumes, repaired, chosen.wish)
+  } else {
+    []
+  }
+
+  List.filled_by(given.size, v => if given[v] is some(c) {
+    Outcome.covered(chosen.wish.candidates[c], sources[v])
   } else {
     :missing(why[v])
   })
 }
 
-// Returns, for each verse, the keys of the chosen volumes that give some of it.
-fn sources_of(
-  passage: Passage,
-  volumes: [Volume],
-  is_chosen: [Bool],
-  text: Str,
-  chosen: Stock,
-) -> List<List<Text>> {
-  proved require chosen.is_of(passage, volumes, is_chosen, text)
-  claim result.size == passage.verses.size and every v, verse in passage.verses {
-    are_sources(result[v], volumes, is_chosen, passage.edition, text, verse)
+// Returns, for each verse, the keys of the chosen volumes that give some of it in its candidate.
+fn sources_of(chosen: Pool, given: [Size?]) -> List<List<Text>> {
+  proved require given.size == chosen.passage.verses.size
+  claim result.size == given.size and every v, verse in chosen.passage.verses {
+    every c, text in chosen.wish.candidates {
+      if given[v] == c {
+        are_sources(result[v], chosen.volumes, chosen.is_taken, chosen.passage.edition, text, verse)
+      }
+    }
   }
 
-  var sources = List.filled(passage.verses.size, List<Text>())
-  for i, volume in volumes {
-    invariant sources.size == passage.verses.size and every v, verse in passage.verses {
+  var sources = List.filled(given.size, List<Text>())
+  for i, volume in chosen.volumes {
+    invariant sources.size == given.size and every v in 0..given.size {
       every key: Text {
         sources[v].has(key) == any j in 0..i {
-          is_chosen[j]
-            and volumes[j].key == key
-            and any own in volumes[j].holding.numbering.verses {
-              chosen.gives(volumes[j], own, verse)
-            }
+          chosen.is_taken[j] and chosen.volumes[j].key == key and serves(j, v, chosen, given)
         }
       }
     }
 
-    if is_chosen[i] {
-      add_source(edit sources, chosen.served_by_volume(i), volume.key)
+    if chosen.is_taken[i] {
+      add_source(edit sources, served_by(i, chosen, given), volume.key)
     }
   }
 
   sources
+}
+
+// Whether the volume at an index gives some of a verse, in the candidate that it's given in.
+spec fn serves(i: Int, v: Int, chosen: Pool, given: [Size?]) -> Bool {
+  volume = chosen.volumes.get(i) else return false
+  verse = chosen.passage.verses.get(v) else return false
+  any c, of_text in chosen.stocks {
+    given.get(v) == some(some(c))
+      and any own in volume.holding.numbering.verses { of_text.gives(volume, own, verse) }
+  }
+}
+
+fn served_by(i: Size, chosen: Pool, given: [Size?]) -> List<Size> {
+  proved require i < chosen.volumes.size and given.size == chosen.passage.verses.size
+  claim every v: Size { result.has(v) == serves(i, v, chosen, given) }
+
+  var served = List<Size>()
+  for c, of_text in chosen.stocks {
+    served.append(of_text.served_by_volume(i).filter(v => given[v] == c))
+  }
+
+  served
 }
 
 fn add_source(edit sources: List<List<Text>>, verses: [Size], source: Text) {

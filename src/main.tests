@@ -498,7 +498,7 @@ fn Answer.covered_lines(self) -> List<Text> {
 }
 
 fn Answer.missing_lines(self) -> List<Text> {
-  @missing.map(line => "{line.text} {line.verses} {line.reason.name}")
+  @missing.map(line => "{line.text else ""} {line.verses} {line.reason.name}")
 }
 
 test "a teacher gets a passage with two commentaries and a translation from several editions" {
@@ -608,7 +608,7 @@ test "a search accounts for every text in its query, under whatever name, or els
       for query in ["{given}&{usual}&with=ramban", "{usual}&with=ramban&{given}"] {
         reply = anonymous().get("/search?{query}")
         if name == "with" {
-          texts = json.decode<Answer>(reply.body).missing.map(line => line.text)
+          texts = json.decode<Answer>(reply.body).missing.map(line => line.text else "")
           expect texts.sorted() == ["original", "ramban", "rashi"]
         } else {
           expect reply.status() == 400

@@ -1,167 +1,146 @@
-// Decides which volumes to suggest for a passage, and which of its verses they cover.
+// Decides which volumes to suggest for a passage, and which text each of its verses is given in.
 import ./holdings { Volume }
 import ./passage { Passage }
+import ./pool { Pool }
 import ./ranking
-import ./stock { Stock, covers }
+import ./stock
 import ./supply { have_one_map_per_edition }
+import ./wishes { Wish, meets }
 
 pub data Plan {
-  is_chosen: List<Bool>,         // For each volume.
-  is_covered: List<List<Bool>>,  // For each text, and each verse of the passage.
-  stocks: List<Stock>,           // What the chosen volumes have of each text.
+  is_chosen: List<Bool>,     // For each volume.
+  pools: List<Pool>,         // What the chosen volumes have for each wish.
+  given: List<List<Size?>>,  // For each wish and each verse, the index of a candidate.
 }
 
 pub spec fn availability(volumes: [Volume]) -> [Bool] { volumes.map(volume => volume.is_available) }
 
-// Whether each verse is said to be covered if the taken volumes have all of it, and only then.
-pub spec fn is_coverage(
-  is_covered: [List<Bool>],
+// Whether the taken volumes cover just what all of the available ones do.
+pub spec fn is_enough(
   passage: Passage,
-  texts: [Text],
+  wishes: [Wish],
   volumes: [Volume],
   is_taken: [Bool],
 ) -> Bool {
-  is_covered.size == texts.size and every t, text in texts {
-    is_covered[t].size == passage.verses.size and every v, verse in passage.verses {
-      is_covered[t][v] == covers(volumes, is_taken, passage.edition, text, verse)
+  every wish in wishes {
+    every verse in passage.verses {
+      meets(volumes, is_taken, passage.edition, wish, verse)
+        == meets(volumes, availability(volumes), passage.edition, wish, verse)
     }
   }
 }
 
-pub spec fn Plan.is_for(self, passage: Passage, texts: [Text], volumes: [Volume]) -> Bool {
+pub spec fn Plan.is_for(self, passage: Passage, wishes: [Wish], volumes: [Volume]) -> Bool {
   @is_chosen.size == volumes.size
-    and is_coverage(@is_covered, passage, texts, volumes, @is_chosen)
-    and are_stocks(@stocks, passage, texts, volumes, @is_chosen)
+    and are_pools(@pools, passage, wishes, volumes, @is_chosen)
+    and @given.size == @pools.size
+    and every t, of_wish in @pools { of_wish.are_given(@given[t]) }
 }
 
-spec fn are_stocks(
-  stocks: [Stock],
+spec fn are_pools(
+  pools: [Pool],
   passage: Passage,
-  texts: [Text],
+  wishes: [Wish],
   volumes: [Volume],
   is_taken: [Bool],
 ) -> Bool {
-  stocks.size == texts.size
-    and every t, text in texts { stocks[t].is_of(passage, volumes, is_taken, text) }
+  pools.size == wishes.size
+    and every t, wish in wishes { pools[t].is_of(passage, volumes, is_taken, wish) }
 }
 
-// Whether leaving out one of the taken volumes loses a verse.
+// Whether leaving out one of the taken volumes loses a verse, in a named text or in a language.
 pub spec fn is_essential(
   i: Int,
   passage: Passage,
-  texts: [Text],
+  wishes: [Wish],
   volumes: [Volume],
   is_taken: [Bool],
 ) -> Bool {
-  0 <= i < is_taken.size and any text in texts {
+  0 <= i < is_taken.size and any wish in wishes {
     any verse in passage.verses {
-      covers(volumes, is_taken, passage.edition, text, verse)
-        and not covers(volumes, is_taken.with_item_at(i, false), passage.edition, text, verse)
+      meets(volumes, is_taken, passage.edition, wish, verse)
+        and not meets(volumes, is_taken.with_item_at(i, false), passage.edition, wish, verse)
     }
   }
 }
 
 // Begins with all of the available volumes, and puts back each that the others can do without.
-pub fn make(passage: Passage, texts: [Text], volumes: [Volume]) -> Plan {
+pub fn make(passage: Passage, wishes: [Wish], volumes: [Volume]) -> Plan {
   proved require have_one_map_per_edition(volumes)
-  claim result.is_for(passage, texts, volumes)
-
-  // Taking all of the available volumes wouldn't cover any more.
-  claim is_coverage(result.is_covered, passage, texts, volumes, availability(volumes))
+  claim result.is_for(passage, wishes, volumes)
+  claim is_enough(passage, wishes, volumes, result.is_chosen)
   claim every i, volume in volumes {
     if result.is_chosen[i] {
-      volume.is_available and is_essential(i, passage, texts, volumes, result.is_chosen)
+      volume.is_available and is_essential(i, passage, wishes, volumes, result.is_chosen)
     }
   }
 
   var is_chosen = volumes.map(volume => volume.is_available)
-  var stocks = texts.map(text => Stock.of(passage, volumes, is_chosen, text))
-  is_covered = stocks.map(of_text => of_text.covered())
-  order = ranking.least_useful_first(passage, volumes, stocks, is_covered)
+  var pools = wishes.map(wish => Pool.of(passage, volumes, is_chosen, wish))
+  order = ranking.least_useful_first(passage, volumes, pools)
   for done, i in order {
     invariant is_chosen.size == volumes.size
-      and are_stocks(stocks, passage, texts, volumes, is_chosen)
-    invariant is_coverage(is_covered, passage, texts, volumes, is_chosen)
+      and are_pools(pools, passage, wishes, volumes, is_chosen)
+    invariant is_enough(passage, wishes, volumes, is_chosen)
     invariant every j, volume in volumes {
       if is_chosen[j] { volume.is_available }
     }
 
     // One pass is enough, since a volume that's essential stays so as others go.
     invariant every j in order[..done] {
-      if is_chosen[j] { is_essential(j, passage, texts, volumes, is_chosen) }
+      if is_chosen[j] { is_essential(j, passage, wishes, volumes, is_chosen) }
     }
 
-    if is_chosen[i] and not is_needed(i, stocks, is_covered) {
-      proof can_go(i, passage, texts, volumes, is_chosen, is_covered)
-      put_back(i, edit stocks)
+    if is_chosen[i] and not pools.any(of_wish => of_wish.needs(i)) {
+      proof can_go(i, passage, wishes, volumes, is_chosen)
+      put_back(i, edit pools)
       is_chosen[i] = false
     }
   }
 
-  Plan { is_chosen, is_covered, stocks }
+  given = pools.map(of_wish => of_wish.given())
+  Plan { is_chosen, pools, given }
 }
 
-fn is_needed(i: Size, stocks: [Stock], is_covered: [List<Bool>]) -> Bool {
-  proved require is_covered.size == stocks.size and every t, of_text in stocks {
-    i < of_text.supply.volumes.size
-      and of_text.supply.is_taken[i]
-      and of_text.is_coverage(is_covered[t])
-  }
+fn put_back(i: Size, edit pools: List<Pool>) {
+  proved require every of_wish in pools { i < of_wish.volumes.size and of_wish.is_taken[i] }
+  claim pools.size == (old pools).size
+    and every t, before in old pools { pools[t].is_without(i, before) }
 
-  claim result == any of_text in stocks {
-    any verse in of_text.passage.verses { of_text.loses(i, verse) }
-  }
-
-  for t, of_text in stocks {
-    if not of_text.lost_without(i, is_covered[t]).is_empty() { return true }
-  }
-
-  false
-}
-
-fn put_back(i: Size, edit stocks: List<Stock>) {
-  proved require every of_text in stocks {
-    i < of_text.supply.volumes.size and of_text.supply.is_taken[i]
-  }
-
-  claim stocks.size == (old stocks).size
-    and every t, before in old stocks { stocks[t].is_without(i, before) }
-
-  for t in 0..stocks.size {
-    invariant stocks.size == (old stocks).size and every u, before in old stocks {
-      if u < t { stocks[u].is_without(i, before) } else { identical(stocks[u], before) }
+  for t in 0..pools.size {
+    invariant pools.size == (old pools).size and every u, before in old pools {
+      if u < t { pools[u].is_without(i, before) } else { identical(pools[u], before) }
     }
 
-    stocks[t].remove(i)
+    pools[t].remove(i)
   }
 }
 
 // Leaving out a volume that isn't essential keeps what's covered, and the others stay essential.
-proof fn can_go(
-  i: Size,
-  passage: Passage,
-  texts: [Text],
-  volumes: [Volume],
-  is_taken: [Bool],
-  is_covered: [List<Bool>],
-) {
+proof fn can_go(i: Size, passage: Passage, wishes: [Wish], volumes: [Volume], is_taken: [Bool]) {
   require i < volumes.size, is_taken.size == volumes.size
-  require is_coverage(is_covered, passage, texts, volumes, is_taken)
-  require not is_essential(i, passage, texts, volumes, is_taken)
-  claim is_coverage(is_covered, passage, texts, volumes, is_taken.with_item_at(i, false))
+  require is_enough(passage, wishes, volumes, is_taken)
+  require not is_essential(i, passage, wishes, volumes, is_taken)
+  claim is_enough(passage, wishes, volumes, is_taken.with_item_at(i, false))
   claim every j in 0..volumes.size {
-    if is_essential(j, passage, texts, volumes, is_taken) {
-      is_essential(j, passage, texts, volumes, is_taken.with_item_at(i, false))
+    if is_essential(j, passage, wishes, volumes, is_taken) {
+      is_essential(j, passage, wishes, volumes, is_taken.with_item_at(i, false))
     }
   }
 
   spec rest = is_taken.with_item_at(i, false)
-  prove every text in texts {
+  prove every wish in wishes {
     every verse in passage.verses {
-      covers(volumes, rest, passage.edition, text, verse)
-        == covers(volumes, is_taken, passage.edition, text, verse)
+      meets(volumes, rest, passage.edition, wish, verse)
+        == meets(volumes, is_taken, passage.edition, wish, verse)
     }
   } by {
-    stock.more_volumes_lose_nothing(volumes, rest, is_taken, passage.edition, text, verse)
+    prove every text in wish.candidates {
+      if stock.covers(volumes, rest, passage.edition, text, verse) {
+        stock.covers(volumes, is_taken, passage.edition, text, verse)
+      }
+    } by {
+      stock.more_volumes_lose_nothing(volumes, rest, is_taken, passage.edition, text, verse)
+    }
   }
 }

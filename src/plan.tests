@@ -1,13 +1,13 @@
-import ./samples { numbering_of, volume_of }
+import ./samples { named, numbering_of, volume_of }
 
 data Choice { is_chosen: List<Bool>, is_covered: List<List<Bool>> }
 
 // The teacher's second verse is two verses in the volumes' edition, and her last isn't mapped.
 fn plan_for(volumes: [Volume]) -> Choice {
   passage = Passage.of("hers", numbering_of("1:1=1 1:2=2-3 1:3").verses)
-  texts: List<Text> = ["original", "rashi"]
-  Plan { is_chosen, is_covered, .. } = make(passage, texts, volumes)
-  Choice { is_chosen, is_covered }
+  wishes = named("original rashi")
+  Plan { is_chosen, given, .. } = make(passage, wishes, volumes)
+  Choice { is_chosen, is_covered: given.map(row => row.map(candidate => candidate is not none)) }
 }
 
 const map: Str = "5:1-3=1-3"
@@ -42,7 +42,7 @@ fn chosen(passage: Str, offers: Str) -> List<Bool> {
   })
 
   cited = Passage.of(each("hers", "1:1-9=1-9"), numbering_of("1:{passage}={passage}").verses)
-  make(cited, ["original", "rashi"], volumes).is_chosen
+  make(cited, named("original rashi"), volumes).is_chosen
 }
 
 test "one volume that has everything is preferred to several that share it" {

@@ -51,12 +51,13 @@ pub fn Pool.of(passage: Passage, volumes: [Volume], is_taken: [Bool], wish: Wish
   Pool { passage, volumes, is_taken, wish, stocks, is_covered, counts }
 }
 
-// Whether the verse at an index is covered in any candidate.
-pub fn Pool.has(self, v: Size) -> Bool {
-  proved require v < @passage.verses.size
-  claim result == meets(@volumes, @is_taken, @passage.edition, @wish, @passage.verses[v])
+// Returns whether each verse of the passage is covered in any candidate.
+pub fn Pool.covered(self) -> List<Bool> {
+  claim result.size == @passage.verses.size and every v, verse in @passage.verses {
+    result[v] == meets(@volumes, @is_taken, @passage.edition, @wish, verse)
+  }
 
-  @counts[v] > 0
+  @counts.map(count => count > 0)
 }
 
 // Whether some verse wouldn't be covered in any candidate without the volume at an index.

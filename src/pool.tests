@@ -15,9 +15,9 @@ test "a verse is covered in one candidate or another, but never in parts of two"
   ]
 
   var pool = Pool.of(passage, volumes, [true, true, true], wish)
-  expect pool.has(0) and pool.has(1)
+  expect pool.covered() == [true, true]
   pool.remove(2)
-  expect pool.has(0) and not pool.has(1)
+  expect pool.covered() == [true, false]
 }
 
 test "a volume is needed only if every candidate that covers some verse rests on it" {
@@ -32,14 +32,14 @@ test "a volume is needed only if every candidate that covers some verse rests on
   expect pool.needs(0) and not pool.needs(1) and not pool.needs(2)
   (gone, kept) = each((1, 2), (2, 1))
   pool.remove(gone)
-  expect pool.needs(kept) and pool.has(0) and pool.has(1)
+  expect pool.needs(kept) and pool.covered() == [true, true]
 }
 
 test "a language with no candidates covers nothing, and needs no volume" {
   (passage, wish) = (both_verses(), Wish { language: "ru", candidates: [] })
   volumes = [volume_of("a", map, "jps/5:1-3/1")]
   pool = Pool.of(passage, volumes, [true], wish)
-  expect not pool.has(0) and not pool.needs(0)
+  expect pool.covered() == [false, false] and not pool.needs(0)
 }
 
 fn given_by(stretches: Str) -> List<Size?> {

@@ -5,47 +5,37 @@ import bitset { BitSet }
 import ./holdings { Volume }
 import ./numbering { Verse }
 import ./passage { Passage }
+import ./pool { Pool }
 import ./stock { Stock }
 
-// What a volume has by itself. A piece is one position of one cited verse, in one text.
+// What a volume has by itself. A piece is one position of one cited verse, for one wish.
 data Offer { pieces: List<Size> = [], shares: List<Share> = [] }
 
 // Some of the verses among which another edition divides a piece.
 data Share { piece: Size, fraction: F64 }
 
-// Returns the indexes of the volumes, in the order to try doing without them. `is_covered` has a
-// row for each text.
-pub fn least_useful_first(
-  passage: Passage,
-  volumes: [Volume],
-  stocks: [Stock],
-  is_covered: [List<Bool>],
-) -> List<Int> {
+// Returns the indexes of the volumes, in the order to try doing without them.
+pub fn least_useful_first(passage: Passage, volumes: [Volume], pools: [Pool]) -> List<Int> {
   claim every i: Int { result.has(i) == (0 <= i < volumes.size) }
 
-  ranks = ranks_of(passage, volumes, stocks, is_covered)
+  ranks = ranks_of(passage, volumes, pools)
   List.filled_by(volumes.size, i => i).sorted_by(i => ranks[i])
 }
 
 // The volumes that weren't picked go first. They can only be needed for their shares of what's
 // left, so of those, the ones with the least go first, and then the ones whose keys sort last.
-fn ranks_of(
-  passage: Passage,
-  volumes: [Volume],
-  stocks: [Stock],
-  is_covered: [List<Bool>],
-) -> List<(Bool, F64, Int)> {
+fn ranks_of(passage: Passage, volumes: [Volume], pools: [Pool]) -> List<(Bool, F64, Int)> {
   pieces = Pieces.of(passage.verses)
   var left = BitSet()
-  for t, row in is_covered {
-    for v, is_needed in row {
+  for t, of_wish in pools {
+    for v, is_needed in of_wish.covered() {
       if is_needed {
         _ = left.add_range(pieces.first(t, v), pieces.first(t, v + 1))
       }
     }
   }
 
-  offers = offers_of(passage, volumes, stocks, pieces)
+  offers = offers_of(passage, volumes, pools, pieces)
   is_picked = pick_greedily(edit left, offers)
   List.filled_by(volumes.size, i => {
     if is_picked[i] { return (true, 0.0, i) }
@@ -57,7 +47,7 @@ fn ranks_of(
   })
 }
 
-// Numbers the pieces, text by text and verse by verse.
+// Numbers the pieces, wish by wish and verse by verse.
 type Pieces { before: List<Size> }  // For each verse, and for the end of the passage.
 
 fn Pieces.of(verses: [Verse]) -> Pieces {
@@ -66,17 +56,18 @@ fn Pieces.of(verses: [Verse]) -> Pieces {
   Pieces { before }
 }
 
-fn Pieces.first(self, text: Size, v: Size) -> Size { text * @before[@before.size - 1] + @before[v] }
+fn Pieces.first(self, wish: Size, v: Size) -> Size { wish * @before[@before.size - 1] + @before[v] }
 
 // An unavailable volume offers nothing.
-fn offers_of(passage: Passage, volumes: [Volume], stocks: [Stock], pieces: Pieces) -> List<Offer> {
+fn offers_of(passage: Passage, volumes: [Volume], pools: [Pool], pieces: Pieces) -> List<Offer> {
   var divisions = Map<Text, Map<Int, Int>>()
   List.filled_by(volumes.size, i => {
     volume = volumes[i]
     var offer = Offer {}
     if not volume.is_available { return offer }
     verses = volume.holding.numbering.verses
-    for t, of_text in stocks {
+    for t, of_wish in pools {
+      of_text = of_wish.stocks[0]
       if volume.edition == passage.edition {
         for v in of_text.cited_in[i] {
           for piece in pieces.first(t, v)..pieces.first(t, v + 1) { offer.pieces.push(piece) }

@@ -1,4 +1,5 @@
 import ./samples { numbering_of, volume_of }
+import ./wishes { Wish }
 
 const hers: Str = "1:1-3=1-3"
 const divided: Str = "5:1=1 5:2-5=2 5:6=3"
@@ -6,8 +7,9 @@ const divided: Str = "5:1=1 5:2-5=2 5:6=3"
 // Returns the keys in order, for a search whose verses can all be had.
 fn ranked(volumes: [Volume]) -> Text {
   passage = Passage.of(hers, numbering_of(hers).verses)
-  stocks = [Stock.of(passage, volumes, volumes.map(_ => true), "rashi")]
-  order = least_useful_first(passage, volumes, stocks, [[true, true, true]])
+  wish = Wish.named("rashi")
+  pools = [Pool.of(passage, volumes, volumes.map(_ => true), wish)]
+  order = least_useful_first(passage, volumes, pools)
   order.map(i => volumes[i].key).join("")
 }
 

@@ -5,18 +5,19 @@ import ./citation { Ref }
 import ./holdings { Holding, Volume }
 import ./numbering { Verse }
 import ./passage { Passage }
-import ./stock { Stock, covers }
+import ./pool { Pool }
 import ./supply { have_one_map_per_edition }
+import ./wishes { Wish, meets }
 
 pub type Reason = not_mapped | unavailable | missing_pages | not_held
 pub Reason is Json
 
 // The reason to give for a verse that the available volumes don't cover.
-pub spec fn reason_for(volumes: [Volume], cited: Str, text: Str, verse: Verse) -> Reason {
+pub spec fn reason_for(volumes: [Volume], cited: Str, wish: Wish, verse: Verse) -> Reason {
   if verse.positions is none { return :not_mapped }
   all = volumes.map(_ => true)
-  if covers(volumes, all, cited, text, verse) { return :unavailable }
-  if covers(volumes.map(with_every_page), all, cited, text, verse) {
+  if meets(volumes, all, cited, wish, verse) { return :unavailable }
+  if meets(volumes.map(with_every_page), all, cited, wish, verse) {
     :missing_pages
   } else {
     :not_held
@@ -40,17 +41,17 @@ pub fn for_each_verse(
   passage: Passage,
   volumes: [Volume],
   repaired: [Volume],
-  text: Str,
+  wish: Wish,
 ) -> List<Reason> {
   proved require have_one_map_per_edition(volumes)
     and identical(repaired, volumes.map(with_every_page))
   claim result.size == passage.verses.size and every v, verse in passage.verses {
-    result[v] == reason_for(volumes, passage.edition, text, verse)
+    result[v] == reason_for(volumes, passage.edition, wish, verse)
   }
 
   all = volumes.map(_ => true)
-  if_available = Stock.of(passage, volumes, all, text).covered()
-  if_repaired = Stock.of(passage, repaired, all, text).covered()
+  if_available = Pool.of(passage, volumes, all, wish).covered()
+  if_repaired = Pool.of(passage, repaired, all, wish).covered()
   List.filled_by(passage.verses.size, v => {
     if passage.verses[v].positions is none { return Reason.not_mapped }
     if if_available[v] { :unavailable } else if if_repaired[v] { :missing_pages } else { :not_held }

@@ -5,6 +5,7 @@ import ./citation { Citation, Span, VerseRange }
 import ./holdings { Holding, Stretch, Volume }
 import ./model { ModelEdition, ModelVolume }
 import ./numbering { Numbering, Run, Verse }
+import ./wishes { Wish }
 
 pub fn span(text: Str) -> Span { Span.read(text) else panic("not a span") }
 pub fn range(text: Str) -> VerseRange { VerseRange.read(text) else panic("not a range of verses") }
@@ -41,6 +42,9 @@ pub fn volume_of(key: Str, map: Str, stretches: Str, missing_pages: [Size] = [])
   holding = holding_of(map, stretches, missing_pages)
   Volume { key, title: key, shelf_mark: key, edition: map, is_available: true, holding }
 }
+
+// Reads texts such as "original rashi".
+pub fn named(texts: Str) -> List<Wish> { texts.words().map(text => Wish.named(text)) }
 
 pub fn numbering_like(edition: ModelEdition) -> Numbering {
   Numbering.of(json.decode<List<Run>>(json.encode(edition.runs)))

@@ -20,6 +20,7 @@ import ./numberings { RunRow }
 import ./passage { Passage }
 import ./supply
 import ./volumes { StretchColumns, VolumeRow }
+import ./wishes { Wish }
 
 pub fn add_routes(edit router: http.Router<Text>) {
   // It's the limit on a search's size that has to stop it, and never one of these.
@@ -54,8 +55,8 @@ fn check_names(request: http.Request) {
 fn search(_: Anyone<Searches>, request: http.Request, question: Question) -> Answer {
   // The answer is for the passage and the texts that were asked for, is made from all the volumes
   // that were loaded for those, and is sent as it was found.
-  claim before answer.find(passage, texts, _) {
-    texts == texts_to_find(question.companions)
+  claim before answer.find(passage, wishes, _) {
+    wishes == texts_to_find(question.companions).map(Wish.named)
       and any numberings.load(_, edition, work, _) returned map {
         edition == question.edition
           and work == question.work
@@ -64,11 +65,11 @@ fn search(_: Anyone<Searches>, request: http.Request, question: Question) -> Ans
       }
   }
 
-  claim before answer.find(passage, texts, candidates) {
+  claim before answer.find(passage, wishes, candidates) {
     any load_candidates(_, work, loaded_passage, loaded_texts, _) returned loaded {
       work == question.work
         and identical(loaded_passage, passage)
-        and loaded_texts == texts
+        and loaded_texts.map(Wish.named) == wishes
         and identical(loaded, candidates)
     }
   }
@@ -86,7 +87,8 @@ fn search(_: Anyone<Searches>, request: http.Request, question: Question) -> Ans
     (cited, loaded)
   })
 
-  request.compute(() => answer.find(passage, texts, candidates))
+  wishes = texts.map(Wish.named)
+  request.compute(() => answer.find(passage, wishes, candidates))
 }
 
 fn texts_to_find(companions: [Slug]) -> List<Slug> {

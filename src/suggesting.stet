@@ -7,8 +7,10 @@ import ./names { are_distinct }
 import ./numbering { Verse }
 import ./passage { Passage }
 import ./plan { Plan }
+import ./pool { Pool }
 import ./stock { Stock, covers, gives }
 import ./supply { can_read, completes, have_one_map_per_edition }
+import ./wishes { Wish, is_given }
 
 pub data Suggestion is Json {
   key: Text,
@@ -69,19 +71,38 @@ pub spec fn lead_to(
   }
 }
 
-// Whether a volume's own verse counts toward a verse of the passage that's covered.
+// Whether a volume's own verse counts toward a verse of the passage that's given in that text.
 spec fn is_wanted(
   own: Verse,
   volume: Volume,
-  text: Str,
+  wish: Wish,
+  text: Text,
   passage: Passage,
   volumes: [Volume],
   is_taken: [Bool],
 ) -> Bool {
   any verse in passage.verses {
-    covers(volumes, is_taken, passage.edition, text, verse)
+    is_given(volumes, is_taken, passage, wish, text, verse)
       and gives(volumes, is_taken, passage.edition, text, volume, own, verse)
   }
+}
+
+// Whether a reference is true, and leads only to what's wanted of the volume for a wish.
+spec fn is_called_for(
+  reference: Stretch,
+  volume: Volume,
+  wish: Wish,
+  passage: Passage,
+  volumes: [Volume],
+  is_taken: [Bool],
+) -> Bool {
+  wish.candidates.has(reference.text)
+    and volume.holding.bears_out(reference)
+    and every own in volume.holding.numbering.verses {
+      if reference.verses.has(own.at) {
+        is_wanted(own, volume, wish, reference.text, passage, volumes, is_taken)
+      }
+    }
 }
 
 // Whether these references lead to all that's wanted of the volume, and to nothing else.
@@ -89,23 +110,21 @@ pub spec fn are_references(
   references: [Stretch],
   volume: Volume,
   passage: Passage,
-  texts: [Text],
+  wishes: [Wish],
   volumes: [Volume],
   is_taken: [Bool],
 ) -> Bool {
   (every reference in references {
-    texts.has(reference.text)
-      and volume.holding.bears_out(reference)
-      and every own in volume.holding.numbering.verses {
-        if reference.verses.has(own.at) {
-          is_wanted(own, volume, reference.text, passage, volumes, is_taken)
-        }
-      }
+    any wish in wishes {
+      is_called_for(reference, volume, wish, passage, volumes, is_taken)
+    }
   })
-    and every text in texts {
-      every own in volume.holding.numbering.verses {
-        if is_wanted(own, volume, text, passage, volumes, is_taken) {
-          volume.holding.is_reached(text, own.at, references)
+    and every wish in wishes {
+      every text in wish.candidates {
+        every own in volume.holding.numbering.verses {
+          if is_wanted(own, volume, wish, text, passage, volumes, is_taken) {
+            volume.holding.is_reached(text, own.at, references)
+          }
         }
       }
     }
@@ -113,11 +132,11 @@ pub spec fn are_references(
 
 pub fn suggest_chosen(
   passage: Passage,
-  texts: [Text],
+  wishes: [Wish],
   volumes: [Volume],
   chosen: Plan,
 ) -> List<Suggestion> {
-  proved require chosen.is_for(passage, texts, volumes)
+  proved require chosen.is_for(passage, wishes, volumes)
   proved require every i in 0..volumes.size {
     every j in i + 1..volumes.size { volumes[i].key != volumes[j].key }
   }
@@ -127,7 +146,9 @@ pub fn suggest_chosen(
     any i, volume in volumes {
       chosen.is_chosen[i]
         and suggestion.describes(volume)
-        and are_references(suggestion.references, volume, passage, texts, volumes, chosen.is_chosen)
+        and are_references(
+          suggestion.references, volume, passage, wishes, volumes, chosen.is_chosen,
+        )
     }
   }
 
@@ -143,7 +164,7 @@ pub fn suggest_chosen(
             suggestion.references,
             volumes[j],
             passage,
-            texts,
+            wishes,
             volumes,
             chosen.is_chosen,
           )
@@ -157,7 +178,7 @@ pub fn suggest_chosen(
     }
 
     if chosen.is_chosen[i] {
-      suggestions.push(suggest(i, passage, texts, volumes, chosen))
+      suggestions.push(suggest(i, passage, wishes, volumes, chosen))
     }
   }
 
@@ -167,35 +188,61 @@ pub fn suggest_chosen(
 fn suggest(
   i: Size,
   passage: Passage,
-  texts: [Text],
+  wishes: [Wish],
   volumes: [Volume],
   chosen: Plan,
 ) -> Suggestion {
-  proved require i < volumes.size and chosen.is_for(passage, texts, volumes)
+  proved require i < volumes.size and chosen.is_for(passage, wishes, volumes)
   claim result.describes(volumes[i])
-    and are_references(result.references, volumes[i], passage, texts, volumes, chosen.is_chosen)
+    and are_references(result.references, volumes[i], passage, wishes, volumes, chosen.is_chosen)
 
-  Volume { key, title, shelf_mark, edition, holding, .. } = volumes[i]
+  Volume { key, title, shelf_mark, edition, .. } = volumes[i]
   var references = List<Stretch>()
-  for t, text in texts {
-    invariant are_references(references, volumes[i], passage, texts[..t], volumes, chosen.is_chosen)
-
-    references.append(
-      holding.references(text, wanted_verses(i, chosen.stocks[t], chosen.is_covered[t]))
+  for t in 0..wishes.size {
+    invariant are_references(
+      references,
+      volumes[i],
+      passage,
+      wishes[..t],
+      volumes,
+      chosen.is_chosen,
     )
+
+    references.append(references_for(i, chosen.pools[t], chosen.given[t]))
   }
 
   Suggestion { key, title, shelf_mark, edition, references }
 }
 
-// Returns the indexes of a volume's verses that count toward covered ones.
-fn wanted_verses(i: Size, chosen: Stock, is_covered: [Bool]) -> BitSet {
-  proved require i < chosen.supply.volumes.size and chosen.is_coverage(is_covered)
+// Returns what to read for one wish, in the volume at an index.
+fn references_for(i: Size, chosen: Pool, given: [Size?]) -> List<Stretch> {
+  proved require i < chosen.volumes.size and chosen.are_given(given)
+  claim are_references(
+    result,
+    chosen.volumes[i],
+    chosen.passage,
+    [chosen.wish],
+    chosen.volumes,
+    chosen.is_taken,
+  )
+
+  var references = List<Stretch>()
+  for c, text in chosen.wish.candidates {
+    wanted = wanted_verses(i, chosen.stocks[c], c, given)
+    references.append(chosen.volumes[i].holding.references(text, wanted))
+  }
+
+  references
+}
+
+// Returns the indexes of a volume's verses that count toward those that are given in a candidate.
+fn wanted_verses(i: Size, chosen: Stock, candidate: Size, given: [Size?]) -> BitSet {
+  proved require i < chosen.supply.volumes.size and given.size == chosen.passage.verses.size
   claim every w: Size {
     volume = chosen.supply.volumes[i]
     result.has(w)
-      == (w < volume.holding.numbering.verses.size and any verse in chosen.passage.verses {
-        chosen.covers(verse) and chosen.gives(volume, volume.holding.numbering.verses[w], verse)
+      == (w < volume.holding.numbering.verses.size and any v, verse in chosen.passage.verses {
+        given[v] == candidate and chosen.gives(volume, volume.holding.numbering.verses[w], verse)
       })
   }
 
@@ -205,12 +252,12 @@ fn wanted_verses(i: Size, chosen: Stock, is_covered: [Bool]) -> BitSet {
   for done, w in readable {
     invariant every u: Size {
       wanted.has(u)
-        == (readable[..done].has(u) and any verse in chosen.passage.verses {
-          chosen.covers(verse) and chosen.gives(volume, volume.holding.numbering.verses[u], verse)
+        == (readable[..done].has(u) and any v, verse in chosen.passage.verses {
+          given[v] == candidate and chosen.gives(volume, volume.holding.numbering.verses[u], verse)
         })
     }
 
-    if chosen.served_by(i, w).any(v => is_covered[v]) { wanted.add(w) }
+    if chosen.served_by(i, w).any(v => given[v] == candidate) { wanted.add(w) }
   }
 
   wanted
@@ -219,22 +266,23 @@ fn wanted_verses(i: Size, chosen: Stock, is_covered: [Bool]) -> BitSet {
 pub proof fn references_lead_to(
   suggestions: [Suggestion],
   passage: Passage,
-  texts: [Text],
+  wishes: [Wish],
   volumes: [Volume],
   is_chosen: [Bool],
+  wish: Wish,
   text: Text,
   v: Size,
 ) {
-  require texts.has(text),
+  require wishes.has(wish),
     v < passage.verses.size,
     is_chosen.size == volumes.size,
     have_one_map_per_edition(volumes)
-  require covers(volumes, is_chosen, passage.edition, text, passage.verses[v])
+  require is_given(volumes, is_chosen, passage, wish, text, passage.verses[v])
   require every i, volume in volumes {
     if is_chosen[i] {
       any suggestion in suggestions {
         suggestion.key == volume.key
-          and are_references(suggestion.references, volume, passage, texts, volumes, is_chosen)
+          and are_references(suggestion.references, volume, passage, wishes, volumes, is_chosen)
       }
     }
   }

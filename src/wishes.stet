@@ -12,8 +12,30 @@ pub data Wish { language: Text?, candidates: List<Text> }
 
 pub fn Wish.named(text: Str) -> Wish { Wish { language: none, candidates: [text] } }
 
+// Returns the text that she named, or none if she asked by language.
+pub fn Wish.named_text(self) -> Text? {
+  if @language is none { @candidates[0] } else { none }
+}
+
+// Whether no text is named twice, and no language is asked for twice.
+pub spec fn are_all_different(wishes: [Wish]) -> Bool {
+  every i in 0..wishes.size {
+    every j in i + 1..wishes.size { differ(wishes[i], wishes[j]) }
+  }
+}
+
+pub spec fn differ(a: Wish, b: Wish) -> Bool {
+  a.language != b.language or a.named_text() != b.named_text()
+}
+
 // Whether the volumes that are taken have all of a verse in some one candidate.
-pub spec fn meets(volumes: [Volume], is_taken: [Bool], cited: Str, wish: Wish, verse: Verse) -> Bool {
+pub spec fn meets(
+  volumes: [Volume],
+  is_taken: [Bool],
+  cited: Str,
+  wish: Wish,
+  verse: Verse,
+) -> Bool {
   any text in wish.candidates { covers(volumes, is_taken, cited, text, verse) }
 }
 
