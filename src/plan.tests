@@ -61,3 +61,31 @@ test "what no volume has doesn't stop the rest from being covered" {
   expect chosen("1-2", "1 9") == [true, false]
   expect chosen("1-2", "").is_empty()
 }
+
+// Returns the keys of the volumes that are chosen for the original and English. Each volume is
+// given by its stretches, and they're called a, b, c and so on.
+fn chosen_in_english(stretches: [Str]) -> Text {
+  volumes = List.filled_by(stretches.size, i => volume_of("{Char(u8('a' + i))}", map, stretches[i]))
+  passage = Passage.of("hers", numbering_of("1:1=1 1:2=2-3").verses)
+  wishes = named("original") + [Wish { language: "en", candidates: ["jps", "kjv"] }]
+  is_chosen = make(passage, wishes, volumes).is_chosen
+  List.filled_by(volumes.size, i => if is_chosen[i] { volumes[i].key } else { "" }).join("")
+}
+
+test "a volume is no more useful for having a verse in two translations" {
+  expect chosen_in_english(["kjv/5:1-3/1", "jps/5:1-3/1 kjv/5:1-3/1"]) == "a"
+}
+
+test "a volume that has halves of a verse in two translations doesn't pass for one that would do" {
+  halves = "original/5:1-3/1 jps/5:1-2/1 kjv/5:3/1"
+  expect chosen_in_english([halves, "original/5:1-3/1 kjv/5:1-3/1", "jps/5:3/1"]) == "b"
+}
+
+test "a verse that's begun in a volume that she needs anyway is finished in that translation" {
+  expect chosen_in_english(["original/5:1-3/1 kjv/5:1-2/1", "jps/5:2/1", "jps/5:3/1", "kjv/5:3/1"])
+    == "ad"
+}
+
+test "part of a verse that its translation can't complete makes a volume no more useful" {
+  expect chosen_in_english(["kjv/5:1/1", "jps/5:1-2/1", "kjv/5:2/1", "kjv/5:3/1"]) == "acd"
+}

@@ -9,7 +9,11 @@ import ./pool { Pool }
 import ./stock { Stock }
 
 // What a volume has by itself. A piece is one position of one cited verse, for one wish.
-data Offer { pieces: List<Size> = [], shares: List<Share> = [] }
+data Offer { pieces: List<Size> = [], parts: List<Part> = [], shares: List<Share> = [] }
+
+// A piece of a verse that a volume has only some of, in one of a language's candidates. It's no use
+// with pieces from another. The verse goes by the number of its first piece.
+data Part { piece: Size, verse: Size, candidate: Size }
 
 // Some of the verses among which another edition divides a piece.
 data Share { piece: Size, fraction: F64 }
@@ -58,41 +62,107 @@ fn Pieces.of(verses: [Verse]) -> Pieces {
 
 fn Pieces.first(self, wish: Size, v: Size) -> Size { wish * @before[@before.size - 1] + @before[v] }
 
+// For each edition, how many verses it puts at each position.
+type Divisions = Map<Text, Map<Int, Int>>
+
 // An unavailable volume offers nothing.
 fn offers_of(passage: Passage, volumes: [Volume], pools: [Pool], pieces: Pieces) -> List<Offer> {
-  var divisions = Map<Text, Map<Int, Int>>()
-  List.filled_by(volumes.size, i => {
-    volume = volumes[i]
-    var offer = Offer {}
-    if not volume.is_available { return offer }
+  var divisions = Divisions()
+  for volume in volumes {
+    if not volume.is_available or volume.edition == passage.edition { continue }
     verses = volume.holding.numbering.verses
-    for t, of_wish in pools {
-      of_text = of_wish.stocks[0]
-      if volume.edition == passage.edition {
-        for v in of_text.cited_in[i] {
-          for piece in pieces.first(t, v)..pieces.first(t, v + 1) { offer.pieces.push(piece) }
-        }
+    _ = divisions.get_or_insert_by(volume.edition, () => count_by_position(verses))
+  }
 
-        continue
-      }
-
-      edit in_edition = divisions.get_or_insert_by(volume.edition, () => count_by_position(verses))
-      for position, count in count_by_position(of_text.supply.readable[i].map(w => verses[w])) {
-        fraction = F64(count) / F64(in_edition[position])
-        for v in passage.verses_at(position) {
-          span = passage.verses[v].positions else panic("a verse at a position has one")
-          piece = pieces.first(t, v) + (position - span.first)
-          if fraction == 1.0 {
-            offer.pieces.push(piece)
-          } else {
-            offer.shares.push(Share { piece, fraction })
-          }
-        }
-      }
-    }
-
+  List.filled_by(volumes.size, i => {
+    var offer = Offer {}
+    if not volumes[i].is_available { return offer }
+    for t, of_wish in pools { offer.add_wish(i, t, of_wish, pieces, divisions) }
     offer
   })
+}
+
+// Adds what the volume at `i` has for the wish at `t`.
+fn Offer.add_wish(
+  edit self,
+  i: Size,
+  t: Size,
+  of_wish: Pool,
+  pieces: Pieces,
+  divisions: Divisions,
+) {
+  // A named text is the usual case, and has no choice to make.
+  if of_wish.stocks is [only] {
+    for_each_piece(i, only, divisions, (v, offset, fraction) => {
+      @add(pieces.first(t, v) + offset, fraction)
+    })
+
+    return
+  }
+
+  best = best_candidates(i, of_wish, divisions)
+  for c, of_text in of_wish.stocks {
+    for_each_piece(i, of_text, divisions, (v, offset, fraction) => {
+      Best { candidate, amount } = best.get(v) else return
+      if candidate != c { return }
+      verse = pieces.first(t, v)
+      if fraction == 1.0 and amount < F64(pieces.first(t, v + 1) - verse) {
+        @parts.push(Part { piece: verse + offset, verse, candidate })
+      } else {
+        @add(verse + offset, fraction)
+      }
+    })
+  }
+}
+
+fn Offer.add(edit self, piece: Size, fraction: F64) {
+  if fraction == 1.0 { @pieces.push(piece) } else { @shares.push(Share { piece, fraction }) }
+}
+
+// The amount is in pieces.
+data Best { candidate: Size, amount: F64 }
+
+// Returns, for each verse, the candidate in which a volume has most of it. One in which the verse
+// can't be completed doesn't count.
+fn best_candidates(i: Size, of_wish: Pool, divisions: Divisions) -> Map<Size, Best> {
+  var best = Map<Size, Best>()
+  for candidate, of_text in of_wish.stocks {
+    var amounts = Map<Size, F64>()
+    for_each_piece(i, of_text, divisions, (v, _, fraction) => {
+      if of_wish.is_covered[candidate][v] { amounts.get_or_insert(v, 0.0) += fraction }
+    })
+
+    for v, amount in amounts {
+      if amount > (best.get(v)?.amount else 0.0) { best[v] = Best { candidate, amount } }
+    }
+  }
+
+  best
+}
+
+// Visits what a volume has of one text: a cited verse's index, which of its positions, and how much
+// of that.
+fn for_each_piece(i: Size, of_text: Stock, divisions: Divisions, visit: fn(Size, Size, F64)) {
+  if of_text.supply.readable[i].is_empty() { return }
+  passage = of_text.passage
+  volume = of_text.supply.volumes[i]
+  if volume.edition == passage.edition {
+    for v in of_text.cited_in[i] {
+      for offset in 0..(passage.verses[v].positions?.size() else 0) { visit(v, offset, 1.0) }
+    }
+
+    return
+  }
+
+  verses = volume.holding.numbering.verses
+  in_edition = divisions[volume.edition]
+  for position, count in count_by_position(of_text.supply.readable[i].map(w => verses[w])) {
+    fraction = F64(count) / F64(in_edition[position])
+    for v in passage.verses_at(position) {
+      span = passage.verses[v].positions else panic("a verse at a position has one")
+      visit(v, position - span.first, fraction)
+    }
+  }
 }
 
 fn count_by_position(verses: [Verse]) -> Map<Int, Int> {
@@ -108,18 +178,27 @@ fn count_by_position(verses: [Verse]) -> Map<Int, Int> {
 // Picks the offer with the most pieces that are left, or the first of those, until none has any.
 fn pick_greedily(edit left: BitSet, offers: [Offer]) -> List<Bool> {
   var is_picked = List.filled(offers.size, false)
+  var begun_in = Map<Size, Size>()  // The candidate of each verse that some parts were picked for.
 
   // An offer's count only falls, so it needn't be counted again until it comes to the front.
-  counts = List.filled_by(offers.size, i => (offers[i].pieces.size, i))
+  counts = List.filled_by(offers.size, i => (offers[i].pieces.size + offers[i].parts.size, i))
   var queue = Heap.of(counts, is_ahead)
   while queue.pop(is_ahead) is some((count_before, i)) {
-    count = offers[i].pieces.count(piece => left.has(piece))
+    parts = offers[i].parts.filter(part => {
+      left.has(part.piece) and (begun_in.get(part.verse) else part.candidate) == part.candidate
+    })
+
+    count = offers[i].pieces.count(piece => left.has(piece)) + parts.size
     if count == 0 { continue }
     if count < count_before {
       queue.push((count, i), is_ahead)
     } else {
       is_picked[i] = true
       for piece in offers[i].pieces { left.remove(piece) }
+      for part in parts {
+        left.remove(part.piece)
+        begun_in[part.verse] = part.candidate
+      }
     }
   }
 
