@@ -29,3 +29,30 @@ test "answers agree with the plain model, for works that are divided among many 
     )
   }
 }
+
+test "answers for languages agree with the plain model" {
+  set_time_limit(120s)
+  var rng = random.new(each(0..200))
+  editions = ["a", "b", "c"].map(key => model.random_edition(edit rng, key))
+  series = List.filled_by(4, _ => editions[rng.below(3)])
+  printed = [model.texts[0]] + model.translations
+  shelf = if each(true, false) {
+    model.random_series(edit rng, series, printed, chance: 0.2 + rng.float() / 2.0)
+  } else {
+    List.filled_by(9, i => model.random_volume(edit rng, "v{i}", series[i % 4], printed))
+  }
+
+  volumes = shelf.map(volume => samples.volume_like(volume))
+  for edition in editions {
+    (from, to) = edition.random_range(edit rng)
+    passage = Passage.of(edition.key, samples.numbering_like(edition).verses[from..to + 1])
+    texts = [model.texts[0]] + model.translations.filter(_ => rng.chance(0.15))
+    languages: List<(Text, List<Text>)> = [("ru", ["synodal"]), ("en", ["jps", "kjv", "web"])]
+    wishes = texts.map(Wish.named) + languages.map(((language, all)) => {
+      Wish { language, candidates: all.filter(text => not texts.has(text)) }
+    })
+
+    question = ModelQuestion { edition, from, to, texts, languages }
+    model.check_answer(shelf, question, json.encode(find(passage, wishes, volumes)))
+  }
+}

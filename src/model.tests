@@ -4,6 +4,7 @@ import json { Json }
 import random { Rng }
 
 pub const texts: List<Text> = ["original", "rashi", "ramban"]
+pub const translations: List<Text> = ["jps", "kjv", "synodal", "web"]
 
 pub data ModelVerse { name: Text, positions: List<Int> }
 pub data ModelEdition { key: Text, verses: List<ModelVerse>, runs: List<Map<Text, Text>> }
@@ -68,12 +69,17 @@ fn ModelEdition.indexes(self, range: Str) -> List<Int> {
   numbers(from, to - from + 1)
 }
 
-pub fn random_volume(edit rng: Rng, key: Str, edition: ModelEdition) -> ModelVolume {
+pub fn random_volume(
+  edit rng: Rng,
+  key: Str,
+  edition: ModelEdition,
+  printed: [Text] = texts,
+) -> ModelVolume {
   var stretches = List<ModelStretch>()
   for _ in 0..1 + rng.below(5) {
     (from, to) = edition.random_range(edit rng)
     first_page = 1 + rng.below(8)
-    text = texts[rng.below(texts.size)]
+    text = printed[rng.below(printed.size)]
     stretches.push(ModelStretch {
       text,
       from,
@@ -89,13 +95,18 @@ pub fn random_volume(edit rng: Rng, key: Str, edition: ModelEdition) -> ModelVol
 
 // Each edition is printed in volumes of a few verses, which may overlap, or end within a position.
 // Some are lent, damaged or not in the library. They're returned in order of their keys.
-pub fn random_series(edit rng: Rng, editions: [ModelEdition]) -> List<ModelVolume> {
+pub fn random_series(
+  edit rng: Rng,
+  editions: [ModelEdition],
+  printed: [Text] = texts,
+  chance: F64 = 0.8,
+) -> List<ModelVolume> {
   var shelf = List<ModelVolume>()
   for edition in editions {
     var from = 0
     while from < edition.verses.size {
       to = min(from + rng.below(4), edition.verses.size - 1)
-      stretches = texts.filter(_ => rng.chance(0.8)).map(text => {
+      stretches = printed.filter(_ => rng.chance(chance)).map(text => {
         page = 1 + rng.below(3)
         ModelStretch { text, from, to, first_page: page, last_page: page }
       })
@@ -172,7 +183,14 @@ fn ModelVolume.share(
 // The parts of the server's JSON.
 data Reference is Json { text: Text, verses: Text, pages: Text }
 data Suggested is Json { key: Text, references: List<Reference> }
-data Line is Json { text: Text, verses: Text, volumes: List<Text> = [], reason: Text = "" }
+
+data Line is Json {
+  text: Text = "",
+  language: Text = "",
+  verses: Text,
+  volumes: List<Text> = [],
+  reason: Text = "",
+}
 
 data Found is Json {
   is_complete: Bool,
@@ -181,32 +199,59 @@ data Found is Json {
   missing: List<Line>,
 }
 
-pub data ModelQuestion { edition: ModelEdition, from: Int, to: Int, texts: List<Text> }
+// `languages` has all of the catalog's translations into each language that's asked for.
+pub data ModelQuestion {
+  edition: ModelEdition,
+  from: Int,
+  to: Int,
+  texts: List<Text>,
+  languages: List<(Text, List<Text>)> = [],
+}
 
-fn ModelQuestion.coverage(self, volumes: [ModelVolume]) -> List<(Text, Int)> {
-  @texts.flat_map(text => {
-    numbers(@from, @to - @from + 1)
-      .filter(i => have(volumes, @edition, text, i))
-      .map(i => (copy text, i))
+// A named text or a language. The other of the two is blank.
+data Sought { text: Text = "", language: Text = "", candidates: List<Text> }
+
+fn ModelQuestion.sought(self) -> List<Sought> {
+  @texts.map(text => Sought { text, candidates: [text] }) + @languages.map(((language, all)) => {
+    Sought { language, candidates: all.filter(text => not @texts.has(text)) }
   })
 }
 
-fn expected_outcome(
-  shelf: [ModelVolume],
-  chosen: [ModelVolume],
-  cited: ModelEdition,
-  text: Str,
-  index: Int,
-) -> Text {
-  if have(shelf.filter(volume => volume.is_available), cited, text, index) {
-    sources = chosen.filter(volume => not volume.share(chosen, cited, text, index).is_empty())
-    return sources.map(volume => volume.key).join("+")
+fn ModelQuestion.cited(self) -> List<Int> { numbers(@from, @to - @from + 1) }
+
+fn ModelQuestion.is_covered(self, volumes: [ModelVolume], sought: Sought, index: Int) -> Bool {
+  sought.candidates.any(text => have(volumes, @edition, text, index))
+}
+
+fn ModelQuestion.coverage(self, volumes: [ModelVolume]) -> List<(Text, Text, Int)> {
+  @sought().flat_map(sought => {
+    @cited()
+      .filter(i => @is_covered(volumes, sought, i))
+      .map(i => (copy sought.text, copy sought.language, i))
+  })
+}
+
+fn ModelQuestion.ranked(self, chosen: [ModelVolume], candidates: [Text]) -> List<Text> {
+  candidates.sorted_by(text => (-@cited().count(i => have(chosen, @edition, text, i)), text[..]))
+}
+
+fn ModelQuestion.reason(self, shelf: [ModelVolume], sought: Sought, index: Int) -> Text {
+  if @edition.verses[index].positions.is_empty() { return "not_mapped" }
+  if @is_covered(shelf, sought, index) { return "unavailable" }
+  repaired = shelf.map(volume => ModelVolume { ..copy volume, missing_pages: [] })
+  if @is_covered(repaired, sought, index) { "missing_pages" } else { "not_held" }
+}
+
+// Returns a line for each verse, with its index. Neighbors have to be joined if they're alike.
+fn ModelEdition.by_verse(self, lines: [Line]) -> List<(Int, Line)> {
+  var listed = List<(Int, Line)>()
+  for line in lines {
+    (indexes, rest) = (@indexes(line.verses), Line { ..copy line, verses: "" })
+    if listed.last() is some(before) { expect before != (indexes[0] - 1, rest) }
+    for i in indexes { listed.push((i, copy rest)) }
   }
 
-  if cited.verses[index].positions.is_empty() { return "not_mapped" }
-  if have(shelf, cited, text, index) { return "unavailable" }
-  repaired = shelf.map(volume => ModelVolume { ..copy volume, missing_pages: [] })
-  if have(repaired, cited, text, index) { "missing_pages" } else { "not_held" }
+  listed
 }
 
 pub fn check_answer(shelf: [ModelVolume], question: ModelQuestion, body: Str) {
@@ -215,21 +260,24 @@ pub fn check_answer(shelf: [ModelVolume], question: ModelQuestion, body: Str) {
   expect chosen.size == found.volumes.size and chosen.all(volume => volume.is_available)
   expect found.is_complete == found.missing.is_empty()
 
-  // Each verse is listed exactly once for each text, with the right volumes or reason.
-  var listed = List<(Text, Int, Text)>(), expected = List<(Text, Int, Text)>()
-  for line in found.covered + found.missing {
-    for i in question.edition.indexes(line.verses) {
-      listed.push((copy line.text, i, line.volumes.join("+") + line.reason))
+  // Each verse is listed exactly once for each text and language, in order, with the right text and
+  // volumes or the right reason.
+  cited = question.edition
+  var covered = List<(Int, Line)>(), missing = List<(Int, Line)>()
+  for sought in question.sought() {
+    ranked = question.ranked(chosen, sought.candidates)
+    line = Line { text: sought.text, language: sought.language, verses: "" }
+    for i in question.cited() {
+      if ranked.first_where(text => have(chosen, cited, text, i)) is some(text) {
+        sources = chosen.filter(volume => not volume.share(chosen, cited, text, i).is_empty())
+        covered.push((i, Line { ..copy line, text, volumes: sources.map(volume => volume.key) }))
+      } else {
+        missing.push((i, Line { ..copy line, reason: question.reason(shelf, sought, i) }))
+      }
     }
   }
 
-  for text in question.texts {
-    for i in question.from..=question.to {
-      expected.push((copy text, i, expected_outcome(shelf, chosen, question.edition, text, i)))
-    }
-  }
-
-  expect listed.sorted() == expected.sorted()
+  expect cited.by_verse(found.covered) == covered and cited.by_verse(found.missing) == missing
 
   // The chosen volumes cover all that can be covered, and none of them is spare.
   coverage = question.coverage(chosen)
@@ -245,11 +293,14 @@ pub fn check_answer(shelf: [ModelVolume], question: ModelQuestion, body: Str) {
   }
 
   for i, volume in chosen {
-    wanted = coverage.flat_map(((text, index)) => {
-      volume.share(chosen, question.edition, text, index).map(own => (copy text, own))
+    wanted = covered.flat_map(((index, line)) => {
+      volume.share(chosen, cited, line.text, index).map(own => (copy line.text, own))
     })
 
-    check_references(volume, wanted, found.volumes[i].references)
+    references = found.volumes[i].references
+    check_references(volume, wanted, references)
+    order = question.sought().flat_map(sought => sought.candidates.sorted())
+    expect references.filter_map(reference => order.find(reference.text)).is_sorted()
   }
 }
 
