@@ -972,9 +972,9 @@ fn check_windows(edit tx: db.Tx, modeled: Library, work: Text, passage: Passage,
 
   // It's all loaded if the limit is just its size, and is refused under any lower one.
   size = plain_size(modeled.shelf(work), passage, texts)
-  loaded = search.load_candidates(edit tx, work, passage, texts, size)
+  loaded = search.load_volumes(edit tx, work, passage, texts, size)
   for limit in [size - 1, size * 3 / 4, size / 4, 0].filter(limit => 0 <= limit < size) {
-    expect search.load_candidates(edit tx, work, passage, texts, limit) fails error.Error {
+    expect search.load_volumes(edit tx, work, passage, texts, limit) fails error.Error {
       status: 400,
       ..,
     }

@@ -65,12 +65,12 @@ fn search(_: Anyone<Searches>, request: http.Request, question: Question) -> Ans
       }
   }
 
-  claim before answer.find(passage, wishes, candidates) {
-    any load_candidates(_, work, loaded_passage, loaded_texts, _) returned loaded {
+  claim before answer.find(passage, wishes, found) {
+    any load_volumes(_, work, loaded_passage, loaded_texts, _) returned loaded {
       work == question.work
         and identical(loaded_passage, passage)
         and loaded_texts.map(Wish.named) == wishes
-        and identical(loaded, candidates)
+        and identical(loaded, found)
     }
   }
 
@@ -78,17 +78,17 @@ fn search(_: Anyone<Searches>, request: http.Request, question: Question) -> Ans
 
   check_names(request)
   texts = texts_to_find(question.companions)
-  (passage, candidates) = db.snapshot(tx => {
+  (passage, found) = db.snapshot(tx => {
     map = numberings.load(edit tx, question.edition, question.work, field: "work")
     verses = map.cited(question.passage) else fail numberings.not_in_map("passage")
     if catalog.known_texts(edit tx, texts).size != texts.size { fail catalog.unknown_text("with") }
     cited = Passage.of(question.edition, verses)
-    loaded = load_candidates(edit tx, question.work, cited, texts, max_search_size)
+    loaded = load_volumes(edit tx, question.work, cited, texts, max_search_size)
     (cited, loaded)
   })
 
   wishes = texts.map(Wish.named)
-  request.compute(() => answer.find(passage, wishes, candidates))
+  request.compute(() => answer.find(passage, wishes, found))
 }
 
 fn texts_to_find(companions: [Slug]) -> List<Slug> {
@@ -127,7 +127,7 @@ fn rows_of(windows: [Window]) -> sql.Rows<Window> {
 // stretches and the part of its map that are in its edition's window. window.stet proves that those
 // are enough. It refuses a search whose size is over the limit, without loading much more than
 // that.
-pub fn load_candidates(
+pub fn load_volumes(
   edit tx: Tx,
   work: Str,
   passage: Passage,
