@@ -68,6 +68,14 @@ pub fn known_texts(edit tx: Tx, keys: [Slug]) -> Set<Text> {
   Set.of(tx.all<Text>("select key from {access.texts()} where key = any({keys})"))
 }
 
+// Returns those of these languages that some text translates into.
+pub fn known_languages(edit tx: Tx, languages: [Slug]) -> List<Text> {
+  if languages.is_empty() { return [] }
+  tx.all<Text>("""
+    select distinct translation_into from {access.texts()} where translation_into = any({languages})
+    """)
+}
+
 fn list_texts(_: Anyone, paging: Paging) -> Page<TextEntry> {
   db.page<TextEntry>(access.texts(), "key", paging.page())
 }

@@ -482,8 +482,10 @@ test "the database refuses a map that no longer has both ends of each stretch" {
 
 // ## Searches
 
+// Each word of `companions` names a text, unless it's a whole parameter, such as "translation=en".
 fn ask(edition: Str, passage: Str, companions: Str = "", work: Str = "exodus") -> Reply {
-  more = companions.words().map(text => "&with={text}").join("")
+  more =
+    companions.words().map(word => if word.has('=') { "&{word}" } else { "&with={word}" }).join("")
   anonymous().get("/search?work={work}&edition={edition}&passage={passage}{more}")
 }
 
@@ -493,12 +495,17 @@ fn answer_to(edition: Str, passage: Str, companions: Str = "") -> Answer {
 
 fn Answer.keys(self) -> List<Text> { @volumes.map(volume => volume.key) }
 
+// Returns a line's text and language, as in "rashi", "jps:en" or ":en".
+fn label(text: Text?, language: Text?) -> Text {
+  (text else "") + (language.map(name => ":{name}") else "")
+}
+
 fn Answer.covered_lines(self) -> List<Text> {
-  @covered.map(line => "{line.text} {line.verses} {line.volumes.join("+")}")
+  @covered.map(line => "{label(line.text, line.language)} {line.verses} {line.volumes.join("+")}")
 }
 
 fn Answer.missing_lines(self) -> List<Text> {
-  @missing.map(line => "{line.text else ""} {line.verses} {line.reason.name}")
+  @missing.map(line => "{label(line.text, line.language)} {line.verses} {line.reason.name}")
 }
 
 test "a teacher gets a passage with two commentaries and a translation from several editions" {
@@ -753,6 +760,161 @@ test "a volume that has all of a position is preferred to those that share it" {
   })
 }
 
+// ## Asking by language
+
+fn add_translations() {
+  add_entries("works/exodus texts/rashi texts/ramban editions/english editions/hebrew")
+  for (key, language) in [("jps", "en"), ("kjv", "en"), ("synodal", "ru")] {
+    expect put_translation(key, language).status() == 200
+  }
+
+  expect put_map("english", "exodus", "20:1-26=1-26").status() == 204
+  expect put_map("hebrew", "exodus", "20:1-12=1-12 20:13=13-16 20:14-23=17-26").status() == 204
+  shelve("mg", "hebrew", "original/20 rashi/20 ramban/20")
+  shelve("j", "hebrew", "jps/20")
+  shelve("k", "english", "kjv/20")
+}
+
+// Puts every stretch on pages 1-9.
+fn shelve(key: Str, edition: Str, stretches: Str) {
+  on_pages = stretches.words().map(stretch => "{stretch}/1-9").join(" ")
+  expect put_volume(key, edition, on_pages).status() == 204
+}
+
+fn Answer.references(self) -> List<Text> {
+  @volumes.map(volume => {
+    "{volume.key} {volume.references.map(it => "{it.text}/{it.verses}").join(" ")}"
+  })
+}
+
+const with_english: Str = "rashi ramban translation=en"
+
+test "a teacher who asks by language gets whichever translation is on the shelf" {
+  with_server(() => {
+    add_translations()
+    found = answer_to("english", "20:13-17", with_english)
+    expect found.is_complete and found.keys() == ["j", "mg"]
+    expect found.references()[0] == "j jps/20:13-14"
+    expect ask("english", "20:13-17", with_english).json_at("covered.3")
+      == `{"text":"jps","language":"en","verses":"20:13-17","volumes":["j"]}`
+
+    _ = set_available("j", false)
+    other = answer_to("english", "20:13-17", with_english)
+    expect other.is_complete and other.keys() == ["k", "mg"]
+    expect other.covered_lines()[3..] == ["kjv:en 20:13-17 k"]
+
+    _ = set_available("k", false)
+    expect answer_to("english", "20:13-17", with_english).keys() == ["mg"]
+    expect ask("english", "20:13-17", with_english).json_at("missing")
+      == `[{"language":"en","verses":"20:13-17","reason":"unavailable"}]`
+  })
+}
+
+test "a translation in a volume that she needs anyway saves her another" {
+  (more, given) = each(("kjv/20", "kjv"), ("kjv/20 jps/20", "jps"))
+  with_server(() => {
+    add_translations()
+    shelve("mg", "hebrew", "{more} original/20 rashi/20 ramban/20")
+    found = answer_to("english", "20:13-17", with_english)
+    expect found.is_complete and found.covered_lines()[3..] == ["{given}:en 20:13-17 mg"]
+    expect found.references()
+      == ["mg original/20:13-14 rashi/20:13-14 ramban/20:13-14 {given}/20:13-14"]
+  })
+}
+
+test "each verse is given in the translation that has most of the passage, and then by key" {
+  with_server(() => {
+    add_translations()
+    shelve("j", "hebrew", "jps/20:1-13")
+    shelve("k", "english", "kjv/20:10-26")
+    found = answer_to("english", "20", "translation=en")
+    expect found.is_complete
+    expect found.covered_lines()[1..] == ["jps:en 20:1-9 j", "kjv:en 20:10-26 k"]
+    expect found.references() == ["j jps/20:1-9", "k kjv/20:10-26", "mg original/20:1-23"]
+
+    shelve("k", "english", "kjv/20:11-26")
+    tied = answer_to("english", "20", "translation=en")
+    expect tied.covered_lines()[1..] == ["jps:en 20:1-16 j", "kjv:en 20:17-26 k"]
+    expect tied.references() == ["j jps/20:1-13", "k kjv/20:17-26", "mg original/20:1-23"]
+  })
+}
+
+test "no verse is pieced together from two translations" {
+  with_server(() => {
+    add_translations()
+    shelve("j", "english", "jps/20:1-14")
+    shelve("k", "english", "kjv/20:15-26")
+    found = answer_to("hebrew", "20:12-14", "translation=en")
+    expect found.covered_lines()[1..] == ["jps:en 20:12 j", "kjv:en 20:14 k"]
+    expect found.missing_lines() == [":en 20:13 not_held"]
+    expect found.references()[..2] == ["j jps/20:12", "k kjv/20:17"]
+
+    divided = answer_to("english", "20:13-16", "translation=en")
+    expect divided.is_complete
+    expect divided.covered_lines()[1..] == ["jps:en 20:13-14 j", "kjv:en 20:15-16 k"]
+
+    shelve("k", "english", "jps/20:15-26")
+    whole = answer_to("hebrew", "20:12-14", "translation=en")
+    expect whole.is_complete
+    expect whole.covered_lines()[1..] == ["jps:en 20:12 j", "jps:en 20:13 j+k", "jps:en 20:14 k"]
+  })
+}
+
+test "a verse that's missing in a language has the most hopeful of its candidates' reasons" {
+  with_server(() => {
+    add_translations()
+    _ = set_available("j", false)
+    for (damaged, reason) in [("k", "unavailable"), ("j", "missing_pages")] {
+      _ = lose_pages(damaged, "1")
+      found = answer_to("english", "20:1", "translation=en")
+      expect found.keys() == ["mg"] and found.missing_lines() == [":en 20:1 {reason}"]
+    }
+  })
+}
+
+test "a translation that she names is no candidate for its language" {
+  with_server(() => {
+    add_translations()
+    found = answer_to("english", "20:1", "jps translation=ru translation=en")
+    expect found.keys() == ["j", "k", "mg"] and not found.is_complete
+    expect found.covered_lines() == ["original 20:1 mg", "jps 20:1 j", "kjv:en 20:1 k"]
+    expect found.missing_lines() == [":ru 20:1 not_held"]
+    expect answer_to("english", "20:1", "jps kjv translation=ru translation=en").missing_lines()
+      == [":ru 20:1 not_held", ":en 20:1 not_held"]
+  })
+}
+
+test "a search follows the languages that the texts have now" {
+  with_server(() => {
+    add_translations()
+    refusal = ask("english", "20:1", "translation=en translation=fr")
+    expect refusal.status() == 422 and refusal.text_at("code") == "unknown_language"
+    expect refusal.text_at("field") == "translation"
+
+    add_entries("texts/jps")
+    found = answer_to("english", "20:13-17", with_english)
+    expect found.is_complete and found.keys() == ["k", "mg"]
+  })
+}
+
+test "a search may have three well-formed languages, however often each, besides its 30 texts" {
+  with_server(() => {
+    add_translations()
+    for language in ["de", "fr"] { _ = put_translation(language, language) }
+    texts = List.filled_by(30, i => "t{i}")
+    for text in texts { add_entries("texts/{text}") }
+    three = "translation=ru translation=de translation=ru translation=en translation=de"
+    found = answer_to("english", "20:1", "{three} {texts.join(" ")}")
+    expect found.missing_lines()[30..] == [":ru 20:1 not_held", ":de 20:1 not_held"]
+    expect found.covered_lines() == ["original 20:1 mg", "jps:en 20:1 j"]
+
+    for more in ["{three} translation=fr", "translation=EN", "translation=", "translation=en,ru"] {
+      refusal = ask("english", "20:1", more)
+      expect refusal.status() == 400 and refusal.text_at("field").starts_with("translation")
+    }
+  })
+}
+
 // ## Random libraries
 
 test "searches agree with a plain model, in libraries that are made up at random" {
@@ -972,9 +1134,9 @@ fn check_windows(edit tx: db.Tx, modeled: Library, work: Text, passage: Passage,
 
   // It's all loaded if the limit is just its size, and is refused under any lower one.
   size = plain_size(modeled.shelf(work), passage, texts)
-  loaded = search.load_volumes(edit tx, work, passage, texts, size)
+  loaded = search.load_volumes(edit tx, work, passage, texts, [], size).volumes
   for limit in [size - 1, size * 3 / 4, size / 4, 0].filter(limit => 0 <= limit < size) {
-    expect search.load_volumes(edit tx, work, passage, texts, limit) fails error.Error {
+    expect search.load_volumes(edit tx, work, passage, texts, [], limit) fails error.Error {
       status: 400,
       ..,
     }

@@ -20,7 +20,7 @@ import ./numberings { RunRow }
 import ./passage { Passage }
 import ./supply
 import ./volumes { StretchColumns, VolumeRow }
-import ./wishes { Wish }
+import ./wishes
 
 pub fn add_routes(edit router: http.Router<Text>) {
   // It's the limit on a search's size that has to stop it, and never one of these.
@@ -35,42 +35,56 @@ type Searches {}
 Searches is http.Limit { rate = rate.Rate { name: "searches", n: 600, per: 1m } }
 
 type Companions = List<Slug> where it.size <= 30, "may name up to 30 texts"
+type Languages = List<Slug> where Set.of(it).size <= 3, "may name up to 3 languages"
 
 // `edition` is the one whose numbering the citation follows.
-data Question { work: Slug, edition: Slug, passage: Citation, companions: Companions = [] }
-Question is http.Query { companions as "with" }
+data Question {
+  work: Slug,
+  edition: Slug,
+  passage: Citation,
+  companions: Companions = [],
+  languages: Languages = [],
+}
+
+Question is http.Query {
+  companions as "with"
+  languages as "translation"
+}
 
 // The library skips a name that a Question lacks. If that were meant as `with`, the answer would
 // leave out a text, and could still say that it's complete.
 fn check_names(request: http.Request) {
   params = url.parse_query(request.target().cut('?').1 else "")
-  if params.any(param => param.name is not "work" | "edition" | "passage" | "with") {
+  if params.any(
+    param => param.name is not "work" | "edition" | "passage" | "with" | "translation"
+  ) {
     fail error.bad_request(
-      "a search takes only work, edition, passage and with",
+      "a search takes only work, edition, passage, with and translation",
       code: "unknown_name",
     )
   }
 }
 
 fn search(_: Anyone<Searches>, request: http.Request, question: Question) -> Answer {
-  // The answer is for the passage and the texts that were asked for, is made from all the volumes
-  // that were loaded for those, and is sent as it was found.
-  claim before answer.find(passage, wishes, _) {
-    wishes == texts_to_find(question.companions).map(Wish.named)
-      and any numberings.load(_, edition, work, _) returned map {
-        edition == question.edition
-          and work == question.work
-          and passage.edition == edition
-          and map.cited(question.passage) == some(passage.verses)
-      }
+  // The answer is for the passage, the texts and the languages that were asked for, is made from
+  // all the volumes and translations that were loaded for those, and is sent as it was found.
+  claim before answer.find(passage, _, _) {
+    any numberings.load(_, edition, work, _) returned map {
+      edition == question.edition
+        and work == question.work
+        and passage.edition == edition
+        and map.cited(question.passage) == some(passage.verses)
+    }
   }
 
-  claim before answer.find(passage, wishes, found) {
-    any load_volumes(_, work, loaded_passage, loaded_texts, _) returned loaded {
+  claim before answer.find(passage, sought, found) {
+    any load_volumes(_, work, loaded_passage, texts, languages, _) returned loaded {
       work == question.work
         and identical(loaded_passage, passage)
-        and loaded_texts.map(Wish.named) == wishes
-        and identical(loaded, found)
+        and texts == texts_to_find(question.companions)
+        and languages == languages_to_find(question.languages)
+        and identical(loaded.volumes, found)
+        and sought == wishes.for_search(texts, languages, loaded.translations)
     }
   }
 
@@ -78,17 +92,22 @@ fn search(_: Anyone<Searches>, request: http.Request, question: Question) -> Ans
 
   check_names(request)
   texts = texts_to_find(question.companions)
-  (passage, found) = db.snapshot(tx => {
+  languages = languages_to_find(question.languages)
+  (passage, loaded) = db.snapshot(tx => {
     map = numberings.load(edit tx, question.edition, question.work, field: "work")
     verses = map.cited(question.passage) else fail numberings.not_in_map("passage")
     if catalog.known_texts(edit tx, texts).size != texts.size { fail catalog.unknown_text("with") }
+    if catalog.known_languages(edit tx, languages).size != languages.size {
+      fail catalog.unknown("translation", "isn't the language of any text", "unknown_language")
+    }
+
     cited = Passage.of(question.edition, verses)
-    loaded = load_volumes(edit tx, question.work, cited, texts, max_search_size)
-    (cited, loaded)
+    found = load_volumes(edit tx, question.work, cited, texts, languages, max_search_size)
+    (cited, found)
   })
 
-  wishes = texts.map(Wish.named)
-  request.compute(() => answer.find(passage, wishes, found))
+  sought = wishes.for_search(texts, languages, loaded.translations)
+  request.compute(() => answer.find(passage, sought, loaded.volumes))
 }
 
 fn texts_to_find(companions: [Slug]) -> List<Slug> {
@@ -100,6 +119,15 @@ fn texts_to_find(companions: [Slug]) -> List<Slug> {
   var texts: List<Slug> = [catalog.original]
   for text in companions { texts.push_unique(text) }
   texts
+}
+
+fn languages_to_find(given: [Slug]) -> List<Slug> {
+  claim names.are_distinct(result)
+  claim every language: Slug { result.has(language) == given.has(language) }
+
+  var languages = List<Slug>()
+  for language in given { languages.push_unique(language) }
+  languages
 }
 
 // An edition's chapters, from the first to the last that has any of some positions.
@@ -123,6 +151,9 @@ fn rows_of(windows: [Window]) -> sql.Rows<Window> {
     """
 }
 
+// `translations` has the language of each candidate that the volumes have a stretch of.
+pub data Loaded { volumes: List<Volume> = [], translations: Map<Text, Text> = Map() }
+
 // Returns the volumes that may have some of the passage, in order of their keys. Each has just the
 // stretches and the part of its map that are in its edition's window. window.stet proves that those
 // are enough. It refuses a search whose size is over the limit, without loading much more than
@@ -132,13 +163,17 @@ pub fn load_volumes(
   work: Str,
   passage: Passage,
   texts: [Slug],
+  languages: [Slug],
   limit: Size,
-) -> List<Volume> {
-  claim if succeeds { supply.have_one_map_per_edition(result) }
+) -> Loaded {
+  claim if succeeds { supply.have_one_map_per_edition(result.volumes) }
 
-  windows = load_windows(edit tx, work, numbering.extent_of(passage.verses) else return [])
+  windows = load_windows(edit tx, work, numbering.extent_of(passage.verses) else return Loaded {})
   var allowed = Allowance(limit)
-  var stretches = load_stretches(edit tx, work, windows, texts, edit allowed)
+  named = load_stretches(edit tx, work, windows, texts, edit allowed)
+  translated = load_translated(edit tx, work, windows, texts, languages, edit allowed)
+  translations = Map.of(translated, row => (Text(row.stretch.columns.text), row.language))
+  var stretches = by_volume(named + translated.map(row => row.stretch))
   keys = stretches.keys()
   allowed.spend(keys.size * volume_size)
   rows = tx.all<VolumeRow>("""
@@ -173,10 +208,10 @@ pub fn load_volumes(
     loaded.push(Volume { key, title, shelf_mark, edition, is_available, holding })
   }
 
-  loaded
+  Loaded { volumes: loaded, translations }
 }
 
-data VolumeStretch is Row { volume: Text, columns: StretchColumns }
+data VolumeStretch is Row { volume: Text, line: Int, columns: StretchColumns }
 
 fn load_stretches(
   edit tx: Tx,
@@ -184,10 +219,10 @@ fn load_stretches(
   windows: [Window],
   texts: [Slug],
   edit allowed: Allowance,
-) -> Map<Text, List<Stretch>> {
+) -> List<VolumeStretch> {
   most = allowed.row_limit(row_size)
   rows = tx.all<VolumeStretch>("""
-    select volume, text, first_chapter, first_verse, last_chapter, last_verse, first_page, last_page
+    select volume, line, text, first_chapter, first_verse, last_chapter, last_verse, first_page, last_page
     from (
       select in_window.* from {rows_of(windows)} near cross join lateral (
         select * from {access.stretches()}
@@ -195,16 +230,58 @@ fn load_stretches(
           and first_chapter <= near.last_chapter and last_chapter >= near.first_chapter
         limit {most}) in_window
       limit {most}) found
-    order by line
     """)
   allowed.spend(rows.size * row_size)
+  rows
+}
 
-  var by_volume = Map<Text, List<Stretch>>()
+data TranslatedStretch is Row { language: Text, stretch: VolumeStretch }
+
+// Loads the stretches of the translations into some languages, apart from the named texts. It
+// starts from the texts that each window has, since a language may have any number of others.
+fn load_translated(
+  edit tx: Tx,
+  work: Str,
+  windows: [Window],
+  named: [Slug],
+  languages: [Slug],
+  edit allowed: Allowance,
+) -> List<TranslatedStretch> {
+  if languages.is_empty() { return [] }
+  most = allowed.row_limit(row_size)
+  rows = tx.all<TranslatedStretch>("""
+    select candidate.language, in_window.*
+    from {rows_of(windows)} near
+    cross join lateral (
+      select distinct text from {access.stretches()}
+      where work = {work} and edition = near.edition and text <> all({named})
+        and first_chapter <= near.last_chapter and last_chapter >= near.first_chapter) held
+    cross join lateral (
+      select translation_into as language from {access.texts()}
+      where key = held.text and translation_into = any({languages})
+      limit 1) candidate
+    cross join lateral (
+      select volume, line, text, first_chapter, first_verse, last_chapter, last_verse,
+        first_page, last_page
+      from {access.stretches()}
+      where work = {work} and edition = near.edition and text = held.text
+        and first_chapter <= near.last_chapter and last_chapter >= near.first_chapter
+      limit {most}) in_window
+    limit {most}
+    """)
+  allowed.spend(rows.size * row_size)
+  rows
+}
+
+// Returns each volume's stretches, in the order of its contents.
+fn by_volume(take rows: List<VolumeStretch>) -> Map<Text, List<Stretch>> {
+  rows.sort_by_int(row => row.line)
+  var stretches = Map<Text, List<Stretch>>()
   for row in rows {
-    by_volume.get_or_insert(row.volume, []).push(row.columns.stretch())
+    stretches.get_or_insert(row.volume, []).push(row.columns.stretch())
   }
 
-  by_volume
+  stretches
 }
 
 fn load_runs(edit tx: Tx, work: Str, windows: [Window], edit allowed: Allowance) -> List<RunRow> {

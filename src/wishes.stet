@@ -1,5 +1,6 @@
 // What a teacher asks for: a text by its name, or any translation into a language.
 import ./holdings { Volume }
+import ./names { are_distinct }
 import ./numbering { Verse }
 import ./passage { Passage }
 import ./stock { covers }
@@ -26,6 +27,24 @@ pub spec fn are_all_different(wishes: [Wish]) -> Bool {
 
 pub spec fn differ(a: Wish, b: Wish) -> Bool {
   a.language != b.language or a.named_text() != b.named_text()
+}
+
+// Returns the named texts, and then the languages. `translations` has each candidate's language.
+pub fn for_search(texts: [Text], languages: [Text], translations: Map<Text, Text>) -> List<Wish> {
+  proved require are_distinct(texts) and are_distinct(languages)
+  claim result.size == texts.size + languages.size and are_all_different(result)
+  claim every t, text in texts { result[t].named_text() == text }
+  claim every i, language in languages {
+    wish = result[texts.size + i]
+    wish.language == language and every text: Text {
+      wish.candidates.has(text) == (translations.get(text) == language)
+    }
+  }
+
+  texts.map(Wish.named) + languages.map(language => {
+    candidates = translations.keys().filter(text => translations[text] == language)
+    Wish { language, candidates: candidates.sorted() }
+  })
 }
 
 // Whether the volumes that are taken have all of a verse in some one candidate.
