@@ -53,8 +53,9 @@ The search answers:
 
 `GET /search` takes a `work`, a `passage` such as `20`, `20-21`, `20:13`, `20:13-17` or
 `20:13-21:4`, and the `edition` whose numbering that follows. It always looks for the original, and
-also for each commentary or translation that's named by a `with`. A query with any other name in
-it, such as `with[]`, is refused.
+also for each commentary or translation that's named by a `with`, and for any translation into each
+language that's named by a `translation`. A query with any other name in it, such as `with[]`, is
+refused.
 
 `covered` and `missing` are in the teacher's numbering, and `references` in the volume's own.
 
@@ -69,6 +70,24 @@ verse that it puts there. Volumes of different editions never share one position
 | `not_held` | Even those wouldn't cover it |
 | `not_mapped` | The teacher's edition gives it no place in the common sequence |
 
+**Asking by language,** as with `translation=en`, is for up to three languages, besides the 30 named
+texts. One that no text in the catalog has gets 422 and `unknown_language`. A language's *candidates*
+are its translations, apart from any that `with` names, so asking both ways gets a further one to
+compare.
+
+- A verse is covered in a language if it's covered in any one candidate. Different verses may come
+  from different candidates, but one verse never does. A missing verse gets the first reason in the
+  table that holds for some one candidate.
+- The volumes are suggested for everything together, so a translation in a volume that's needed
+  anyway saves another.
+- The candidates are ranked by how many of the cited verses the suggested volumes cover in each, and
+  then by key. Each verse is given in the first in which they cover it, and only has references there.
+- A language's lines come after the named texts', and so do its references. A `covered` line has
+  `language` and the `text` that's given, and a `missing` line has `language` and no `text`.
+
+      {"text": "jps", "language": "en", "verses": "20:13-16", "volumes": ["j"]}
+      {"language": "en", "verses": "20:17", "reason": "unavailable"}
+
 **A search's size** may be up to 4,000,000. A larger one gets 400 with the code `too_large`, and
 needs a shorter passage or fewer texts. The size counts what has to be read in the passage's
 chapters. In each edition, those run from the first to the last that has any position from the
@@ -76,13 +95,18 @@ passage's lowest to its highest.
 
 | Each | Counts for |
 |-|-|
-| Stretch of a requested text that's in or overlaps those chapters | 20, and its verses in them |
+| Stretch of the original, a named text or a candidate that's in or overlaps those chapters | 20, and its verses in them |
 | Volume that has such a stretch, even if it's unavailable | 200, and 5 for each of its missing pages |
 | Run in those chapters, in the editions of those volumes | 20, and its verses |
+| Candidate, for each edition in which it has such a stretch | 1,000, and 1 for each of those volumes. Also 1 for every 20 of all those stretches, the cited verses and that edition's verses in those chapters |
 
 A verse usually counts for 1. One with several positions counts for each, and in an edition other
 than the cited one, a position that several cited verses share counts once for each of them. So all
 of a work of 50,000 verses with 30 commentaries, in 500 volumes, comes to about 2,000,000.
+
+A candidate with no stretch in those chapters counts for nothing, however many there are. In the
+twentieths that a candidate counts for, each cited verse is just 1, and the total is rounded down.
+That work in 500 translations of a chapter each comes to about 3,600,000.
 
 ## Cataloging
 

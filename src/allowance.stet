@@ -11,6 +11,7 @@ pub const max_search_size = 4_000_000
 pub const volume_size = 200
 pub const row_size = 20  // A stretch or a run, apart from its verses.
 pub const page_size = 5  // A missing page.
+const candidate_size = 1_000
 
 pub type Allowance { left: Size }
 
@@ -53,6 +54,20 @@ pub fn size_of_verses(
     (from, to) = map.locate(range)
     before[to] - before[from]
   })
+}
+
+// What a language's candidate counts for in one edition, besides its stretches. Each candidate
+// takes a quick pass of its own over the search's volumes, stretches and verses. Named texts do
+// too, but there are at most 31 of those.
+pub fn size_of_candidate(
+  map: Numbering,
+  edition: Str,
+  passage: Passage,
+  volumes: Size,
+  stretches: Size,
+) -> Size {
+  verses = passage.verses.size + size_of_verses(map, [], edition, passage)
+  candidate_size + volumes + (stretches + verses) / 20
 }
 
 fn size_of(verse: Verse, edition: Str, passage: Passage) -> Size {

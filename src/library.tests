@@ -6,6 +6,7 @@ import ./model { ModelEdition, ModelStretch, ModelVolume }
 
 pub const works: List<Text> = ["exodus", "psalms"]
 pub const editions: List<Text> = ["a", "b", "c"]
+pub const languages: List<Text> = ["en", "ru"]
 pub const keys: List<Text> = ["v1", "v10", "v2", "v3", "v4", "v5"]
 
 // A stretch, as a cataloger writes it.
@@ -19,6 +20,7 @@ pub type Change =
   | lose_pages(key: Text, pages: Text)
   | restore_pages(key: Text, pages: Text)
   | set_available(key: Text, is_available: Bool)
+  | set_language(text: Text, language: Text?)
 
 // Each of the `contents` names its first and last verse, even if it was given as whole chapters.
 data Book {
@@ -31,11 +33,16 @@ data Book {
 pub type Library {
   maps: Map<(Text, Text), ModelEdition> = Map(),  // By work and edition.
   books: Map<Text, Book> = Map(),
+  languages: Map<Text, Text?> = Map(),  // By text.
 }
 
 pub fn Library.new() -> Library { Library {} }
 
 pub fn Library.map(self, work: Text, edition: Text) -> ModelEdition? { @maps.get((work, edition)) }
+
+pub fn Library.translations(self, into: [Text]) -> List<Text> {
+  @languages.keys().filter(text => @languages[text] is some(language) and into.has(language))
+}
 
 // Returns the indexes of the first and last verse of a citation such as 1:2-3:1 or 1-3, or none if
 // the map lacks either end.
@@ -98,6 +105,10 @@ pub fn Library.apply(edit self, change: Change) -> Int {
     :set_available(key, is_available) => {
       edit book = @books.get(key) else return 404
       book.is_available = is_available
+    }
+    :set_language(text, language) => {
+      @languages[text] = language
+      return 200
     }
   }
 
@@ -162,6 +173,11 @@ fn Library.random_correction(self, edit rng: Rng, work: Text, edition: Text) -> 
   }
 
   :put_map(work, map)
+}
+
+// The model's commentaries stand in for translations too.
+pub fn random_language(edit rng: Rng) -> Change {
+  :set_language(one_of(edit rng, model.texts[1..]), languages.get(rng.below(3)))
 }
 
 pub fn Library.random_change(self, edit rng: Rng) -> Change {

@@ -969,6 +969,8 @@ fn send(change: Change) -> Reply {
     :lose_pages(key, pages) => lose_pages(key, pages)
     :restore_pages(key, pages) => admin().delete("/volumes/{key}/missing-pages/{pages}")
     :set_available(key, is_available) => set_available(key, is_available)
+    :set_language(text, some(language)) => put_translation(text, language)
+    :set_language(text, none) => admin().put("/texts/{text}", `{"title":"A title"}`)
   }
 }
 
@@ -986,6 +988,10 @@ fn random_library(edit rng: Rng) -> Library {
     }
   }
 
+  for text in model.texts[1..] {
+    change_both(edit modeled, :set_language(text, library.one_of(edit rng, library.languages)))
+  }
+
   for key in library.keys {
     change_both(edit modeled, modeled.random_description(edit rng, key))
   }
@@ -993,11 +999,13 @@ fn random_library(edit rng: Rng) -> Library {
   modeled
 }
 
-fn check_random_search(modeled: Library, edit rng: Rng, work: Text) {
+fn check_random_search(modeled: Library, edit rng: Rng, work: Text, languages: [Text]) {
   key = library.one_of(edit rng, library.editions)
   citation = modeled.random_citation(edit rng, work, key)
-  companions = model.texts[1..].filter(_ => rng.chance(0.7))
-  reply = ask(key, citation, companions.join(" "), work)
+  companions =
+    model.texts[1..].filter(_ => rng.chance(if languages.is_empty() { 0.7 } else { 0.2 }))
+  reply =
+    ask(key, citation, (companions + languages.map(name => "translation={name}")).join(" "), work)
   edition = modeled.map(work, key) else {
     expect reply.text_at("code") == "no_numbering"
     return
@@ -1008,7 +1016,20 @@ fn check_random_search(modeled: Library, edit rng: Rng, work: Text) {
     return
   }
 
-  question = ModelQuestion { edition, from, to, texts: [model.texts[0]] + companions }
+  translations = languages.map(name => (copy name, modeled.translations([copy name])))
+  if translations.any(((_, texts)) => texts.is_empty()) {
+    expect reply.text_at("code") == "unknown_language"
+    return
+  }
+
+  question = ModelQuestion {
+    edition,
+    from,
+    to,
+    texts: [model.texts[0]] + companions,
+    languages: translations,
+  }
+
   model.check_answer(modeled.shelf(work), question, reply.body)
 }
 
@@ -1019,7 +1040,13 @@ test "searches in two works agree with a plain model after every change to the c
     var modeled = random_library(edit rng)
     for _ in 0..30 {
       change_both(edit modeled, modeled.random_change(edit rng))
-      for work in library.works { check_random_search(modeled, edit rng, work) }
+      for work in library.works { check_random_search(modeled, edit rng, work, []) }
+
+      if rng.chance(0.2) { change_both(edit modeled, library.random_language(edit rng)) }
+      var languages = library.languages
+      rng.shuffle(edit languages)
+      work = library.one_of(edit rng, library.works)
+      check_random_search(modeled, edit rng, work, languages[..1 + rng.below(2)])
     }
   })
 }
@@ -1099,13 +1126,21 @@ test "a search that overlaps a change sees the catalog as it was before or after
 }
 
 // The size of a search, in README.md's words.
-fn plain_size(shelf: [ModelVolume], passage: Passage, texts: [Slug]) -> Size {
-  var size = 0, editions = Set<Text>()
+fn plain_size(shelf: [ModelVolume], passage: Passage, named: [Slug], candidates: [Text]) -> Size {
+  texts = named.map(text => Text(text)) + candidates
+  var size = 0, volumes = 0, stretches = 0
+  var verses_of = Map<Text, Int>(), held = Set<(Text, Text)>()  // Both go by edition.
   for volume in shelf {
     whole = samples.volume_like(volume).holding
     window = Window.on(whole, passage.verses, texts) else continue
     size += 200 + 20 * window.stretches.size + 5 * whole.missing_pages.count()
-    is_new = editions.add(volume.edition.key)
+    volumes += 1
+    stretches += window.stretches.size
+    for stretch in window.stretches {
+      if candidates.has(stretch.text) { held.add((volume.edition.key, stretch.text)) }
+    }
+
+    is_new = not verses_of.has(volume.edition.key)
     runs = json.decode<List<Run>>(json.encode(volume.edition.runs))
     if is_new {
       size += 20 * runs.count(run => window.verses.any(it => run.verses.has(it.at)))
@@ -1119,24 +1154,39 @@ fn plain_size(shelf: [ModelVolume], passage: Passage, texts: [Slug]) -> Size {
       })
 
       size += times * max(each, 1)
+      if is_new {
+        verses_of.get_or_insert(volume.edition.key, 0) += max(each, 1)
+      }
     }
+  }
+
+  for (edition, _) in held {
+    size += 1_000 + volumes + (stretches + passage.verses.size + verses_of[edition]) / 20
   }
 
   size
 }
 
-fn check_windows(edit tx: db.Tx, modeled: Library, work: Text, passage: Passage, texts: [Slug]) {
+fn check_windows(
+  edit tx: db.Tx,
+  modeled: Library,
+  work: Text,
+  passage: Passage,
+  texts: [Slug],
+  languages: [Slug],
+) {
+  candidates = modeled.translations(languages).filter(text => not texts.any(named => named == text))
   expected = modeled.shelf(work).filter_map(volume => {
     whole = samples.volume_like(volume).holding
-    window = try Window.on(whole, passage.verses, texts)
+    window = try Window.on(whole, passage.verses, texts.map(text => Text(text)) + candidates)
     (volume.key, volume.is_available, window, whole.missing_pages.list())
   })
 
   // It's all loaded if the limit is just its size, and is refused under any lower one.
-  size = plain_size(modeled.shelf(work), passage, texts)
-  loaded = search.load_volumes(edit tx, work, passage, texts, [], size).volumes
+  size = plain_size(modeled.shelf(work), passage, texts, candidates)
+  loaded = search.load_volumes(edit tx, work, passage, texts, languages, size).volumes
   for limit in [size - 1, size * 3 / 4, size / 4, 0].filter(limit => 0 <= limit < size) {
-    expect search.load_volumes(edit tx, work, passage, texts, [], limit) fails error.Error {
+    expect search.load_volumes(edit tx, work, passage, texts, languages, limit) fails error.Error {
       status: 400,
       ..,
     }
@@ -1161,9 +1211,11 @@ test "a search loads exactly the window on each volume that's proved to be enoug
           verses = samples.numbering_of("1:1={last} 1:2 1:3={first}").verses
           passage = Passage.of(library.one_of(edit rng, library.editions), verses)
           texts: List<Slug> = if rng.chance(0.5) { ["original", "rashi"] } else { ["ramban"] }
+          languages = library.languages.filter(_ => rng.chance(0.5)).map(name => Slug(name))
           db.snapshot(
             tx => for work in library.works {
-              check_windows(edit tx, modeled, work, passage, texts)
+              check_windows(edit tx, modeled, work, passage, texts, [])
+              check_windows(edit tx, modeled, work, passage, texts, languages)
             }
           )
         }
@@ -1221,6 +1273,8 @@ fn set_up_cataloger(name: Str) -> Customer {
   _ = put_volume("a", "hebrew", "original/20/1-4 rashi/20:13/5")
   _ = lose_pages("a", "5")
   _ = ask("hebrew", "20:12-14", "rashi")
+  _ = put_translation("rashi", "en")
+  _ = ask("hebrew", "20:12-14", "translation=en")
   Customer { people: [admin(), cataloger] }
 }
 

@@ -173,6 +173,10 @@ pub fn load_volumes(
   named = load_stretches(edit tx, work, windows, texts, edit allowed)
   translated = load_translated(edit tx, work, windows, texts, languages, edit allowed)
   translations = Map.of(translated, row => (Text(row.stretch.columns.text), row.language))
+  candidates = Set.of(translated.map(row => (row.edition, row.stretch.columns.text)))
+  var candidates_in = Map<Text, Int>()
+  for (edition, _) in candidates { candidates_in.increment(edition) }
+  stretch_count = named.size + translated.size
   var stretches = by_volume(named + translated.map(row => row.stretch))
   keys = stretches.keys()
   allowed.spend(keys.size * volume_size)
@@ -188,6 +192,12 @@ pub fn load_volumes(
     map = Numbering.of(runs.map(row => row.run()))
     ranges = by_edition[edition].flat_map(row => stretches[row.key].map(stretch => stretch.verses))
     allowed.spend(allowance.size_of_verses(map, ranges, edition, passage))
+    if candidates_in.get(edition) is some(count) {
+      allowed.spend(
+        count * allowance.size_of_candidate(map, edition, passage, keys.size, stretch_count)
+      )
+    }
+
     maps[edition] = Frozen.of(map)
   }
 
@@ -235,7 +245,7 @@ fn load_stretches(
   rows
 }
 
-data TranslatedStretch is Row { language: Text, stretch: VolumeStretch }
+data TranslatedStretch is Row { edition: Text, language: Text, stretch: VolumeStretch }
 
 // Loads the stretches of the translations into some languages, apart from the named texts. It
 // starts from the texts that each window has, since a language may have any number of others.
@@ -250,7 +260,7 @@ fn load_translated(
   if languages.is_empty() { return [] }
   most = allowed.row_limit(row_size)
   rows = tx.all<TranslatedStretch>("""
-    select candidate.language, in_window.*
+    select near.edition, candidate.language, in_window.*
     from {rows_of(windows)} near
     cross join lateral (
       select distinct text from {access.stretches()}

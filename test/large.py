@@ -44,8 +44,14 @@ def volume(edition, work, stretches):
     return {"title": "כרך", "shelf_mark": "1", "edition": edition, "contents": contents}
 
 
-def search(work, edition, passage, texts):
+def add_translations(language, keys):
+    for key in keys:
+        call("PUT", f"/texts/{key}", {"title": key, "translation_into": language})
+
+
+def search(work, edition, passage, texts, languages=()):
     companions = "".join(f"&with={text}" for text in texts)
+    companions += "".join(f"&translation={language}" for language in languages)
     return f"/search?work={work}&edition={edition}&passage={passage}{companions}"
 
 
@@ -207,6 +213,20 @@ def many_volumes_of_many_texts():
     assert found["is_complete"] and len(found["volumes"]) == 25
 
 
+def many_translations():
+    """Each chapter is in a volume of its own, in a different translation."""
+    add_long_map("translated", "parts")
+    add_translations("en", [f"en-{c}" for c in range(1, 501)])
+    call("PUT", "/volumes/untranslated", volume("parts", "translated", [("original", "1-500", 1)]))
+    for c in range(1, 501):
+        call("PUT", f"/volumes/translated-{c}", volume("parts", "translated", [(f"en-{c}", str(c), 1)]))
+
+    for length in [500, 25]:
+        found = ends_in_time(f"{length} translations", search("translated", "parts", f"1-{length}", [], ["en"]))
+        assert found["is_complete"] and len(found["volumes"]) == length + 1
+        assert [line["text"] for line in found["covered"][1:]] == [f"en-{c + 1}" for c in range(length)]
+
+
 def on_server(*checks):
     server = subprocess.Popen([os.environ["PROGRAM"]], env={**os.environ, "ADMIN_TOKEN": TOKEN})
     try:
@@ -226,4 +246,4 @@ def on_server(*checks):
 
 
 if __name__ == "__main__":
-    on_server(real_library, largest_inputs, many_works, many_volumes, many_volumes_of_many_texts)
+    on_server(real_library, largest_inputs, many_works, many_volumes, many_volumes_of_many_texts, many_translations)

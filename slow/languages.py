@@ -1,0 +1,101 @@
+#!/usr/bin/env python3
+"""Searches by language in catalogs that take minutes to record. It's run as searches.py is."""
+import os
+import sys
+
+sys.path.insert(0, os.path.join(os.path.dirname(__file__), "..", "test"))
+from large import add, add_long_map, add_map, add_translations, call, ends_in_time, on_server, search, volume
+
+# The keys are as long as they may be, and differ only at their ends.
+TEXTS = [f"t{i:04}".rjust(64, "x") for i in range(10_000)]
+
+
+def put(work, key, edition, stretches):
+    call("PUT", f"/volumes/{work}-{key}", volume(edition, work, stretches))
+
+
+def longest_answered(work, chapters):
+    """Closes in on the longest passage that's answered, which costs the most, and returns its answer."""
+    answered, refused, length, longest = 0, chapters + 1, chapters, None
+    while length > answered:
+        found = ends_in_time(f"{work}, 1-{length}", search(work, "plain", f"1-{length}", [], ["en"]))
+        if found is None:
+            refused = length
+        else:
+            answered, longest = length, found
+        length = (answered + refused) // 2
+    return answered, longest
+
+
+def missing_in_english(found):
+    return [line for line in found["missing"] if line.get("language") == "en"]
+
+
+def one_verse_chapters(first_position):
+    return [{"verses": f"{c + 1}:1", "positions": str(first_position + c)} for c in range(9999)]
+
+
+def long_passage():
+    """Each candidate has little, at the far end of a long passage. Most verses need a reason."""
+    for work, edition in [("long", "plain"), ("foreign", "other")]:
+        add_long_map(work, "plain")
+        add_long_map(work, "other")
+        put(work, "all", edition, [(TEXTS[i], f"{i // 4 + 1}:{100 - i % 4}", 1) for i in range(2000)])
+        length, found = longest_answered(work, 500)
+        assert length >= 25 and len(found["covered"]) == 4 * length
+
+
+def one_volume():
+    """There are thousands of candidates for little text, which is at the last positions."""
+    for edition in ["plain", "other"]:
+        add_map("single", edition, one_verse_chapters(40_002))
+    put("single", "all", "other", [(TEXTS[c], str(c + 1), 1) for c in range(1, 9999)])
+    length, found = longest_answered("single", 9999)
+    assert len(found["covered"]) == length - 1
+
+
+def many_volumes():
+    """Each candidate is in ten volumes of its own, and all but one of them are spare."""
+    for edition in ["plain", "other"]:
+        add_map("shelved", edition, one_verse_chapters(1))
+    for i in range(7000):
+        put("shelved", i, "other", [(TEXTS[i // 10], str(i // 10 + 2), 1)])
+    length, found = longest_answered("shelved", 701)
+    assert len(found["volumes"]) == length - 1
+
+
+def many_stretches():
+    add_long_map("chopped", "plain")
+    for i in range(20):
+        put("chopped", i, "plain", [(TEXTS[(i * 500 + n) % 300], f"{n // 20 + 1}:{n % 20 + 1}", 1) for n in range(10_000)])
+    length, found = longest_answered("chopped", 500)
+    assert len(found["volumes"]) == 1 and len(missing_in_english(found)) == length
+
+
+def whole_translations():
+    """Every candidate has every verse, so each volume loses all of its own as it's put back."""
+    add_long_map("whole", "plain")
+    add_long_map("whole", "other")
+    for i in range(200):
+        put("whole", i, "other", [(TEXTS[i], "1-500", 1)])
+    length, found = longest_answered("whole", 500)
+    assert length >= 25 and len(found["volumes"]) == 1 and not missing_in_english(found)
+
+
+def many_editions():
+    """Each candidate has an edition of its own, beside a million stretches that aren't asked for."""
+    add("texts", ["notes"])
+    add_long_map("edited", "plain")
+    for i in range(100):
+        put("edited", f"notes-{i}", "plain", [("notes", f"{n // 100 + 1}:{n % 100 + 1}", 1) for n in range(10_000)])
+    for i in range(2000):
+        add_map("edited", f"e{i}", [{"verses": "1:1", "positions": str(i * 5 + 1)}])
+        put("edited", i, f"e{i}", [(TEXTS[i], "1", 1)])
+    length, found = longest_answered("edited", 100)
+    assert length >= 25 and len(found["volumes"]) == 20 * length
+
+
+on_server(
+    lambda: add_translations("en", TEXTS),
+    long_passage, one_volume, many_volumes, many_stretches, whole_translations, many_editions,
+)
