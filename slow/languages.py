@@ -1,6 +1,7 @@
 #!/usr/bin/env python3
-"""Searches by language in catalogs that take minutes to record. It's run as searches.py is."""
+"""Searches by language in catalogs that take minutes to record. It's run as searches.py is, and needs psql."""
 import os
+import subprocess
 import sys
 
 sys.path.insert(0, os.path.join(os.path.dirname(__file__), "..", "test"))
@@ -12,6 +13,10 @@ TEXTS = [f"t{i:04}".rjust(64, "x") for i in range(10_000)]
 
 def put(work, key, edition, stretches):
     call("PUT", f"/volumes/{work}-{key}", volume(edition, work, stretches))
+
+
+def sql(statement):
+    subprocess.run(["psql", "-qc", statement, os.environ["DATABASE_URL"]], check=True)
 
 
 def longest_answered(work, chapters):
@@ -33,6 +38,21 @@ def missing_in_english(found):
 
 def one_verse_chapters(first_position):
     return [{"verses": f"{c + 1}:1", "positions": str(first_position + c)} for c in range(9999)]
+
+
+def new_editions():
+    """Postgres has sampled the stretches while all were alike, so this has to come first."""
+    sql("alter table stretch set (autovacuum_enabled = false)")
+    add_long_map("sampled", "plain")
+    for i in range(30):
+        put("sampled", f"old-{i}", "plain", [("original", f"{n // 100 + 1}:{n % 100 + 1}", 1) for n in range(10_000)])
+    sql("analyze stretch")
+    for i in range(1000):
+        add_map("sampled", f"e{i}", [{"verses": "1:1", "positions": "1"}])
+        put("sampled", i, f"e{i}", [(TEXTS[i], "1", 1)])
+    _, found = longest_answered("sampled", 1)
+    assert len(found["volumes"]) == 2
+    sql("alter table stretch reset (autovacuum_enabled)")
 
 
 def long_passage():
@@ -97,5 +117,5 @@ def many_editions():
 
 on_server(
     lambda: add_translations("en", TEXTS),
-    long_passage, one_volume, many_volumes, many_stretches, whole_translations, many_editions,
+    new_editions, long_passage, one_volume, many_volumes, many_stretches, whole_translations, many_editions,
 )

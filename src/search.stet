@@ -258,6 +258,10 @@ fn load_translated(
   edit allowed: Allowance,
 ) -> List<TranslatedStretch> {
   if languages.is_empty() { return [] }
+
+  // With stale estimates, Postgres may otherwise go through the whole table for each edition. This
+  // lasts until the search's transaction ends.
+  _ = tx.one<Text>("select set_config('enable_seqscan', 'off', true)")
   most = allowed.row_limit(row_size)
   rows = tx.all<TranslatedStretch>("""
     select near.edition, candidate.language, in_window.*
