@@ -5,7 +5,7 @@ import ./citation { Ref }
 import ./holdings { Holding, Volume }
 import ./numbering { Verse }
 import ./passage { Passage }
-import ./pool { Pool }
+import ./stock { Stock }
 import ./supply { have_one_map_per_edition }
 import ./wishes { Wish, meets }
 
@@ -49,11 +49,22 @@ pub fn for_each_verse(
     result[v] == reason_for(volumes, passage.edition, wish, verse)
   }
 
-  all = volumes.map(_ => true)
-  if_available = Pool.of(passage, volumes, all, wish).covered()
-  if_repaired = Pool.of(passage, repaired, all, wish).covered()
+  if_available = covered_by_all(passage, volumes, wish)
+  if_repaired = covered_by_all(passage, repaired, wish)
   List.filled_by(passage.verses.size, v => {
     if passage.verses[v].positions is none { return Reason.not_mapped }
     if if_available[v] { :unavailable } else if if_repaired[v] { :missing_pages } else { :not_held }
   })
+}
+
+// A Pool would hold every candidate's stock at once, on top of the plan's.
+fn covered_by_all(passage: Passage, volumes: [Volume], wish: Wish) -> List<Bool> {
+  proved require have_one_map_per_edition(volumes)
+  claim result.size == passage.verses.size and every v, verse in passage.verses {
+    result[v] == meets(volumes, volumes.map(_ => true), passage.edition, wish, verse)
+  }
+
+  all = volumes.map(_ => true)
+  rows = wish.candidates.map(text => Stock.of(passage, volumes, all, text).covered())
+  List.filled_by(passage.verses.size, v => rows.any(row => row[v]))
 }
