@@ -121,13 +121,14 @@ fn outcomes_of(chosen: Pool, given: [Size?], repaired: [Volume]) -> List<Outcome
     }
   }
 
-  sources = sources_of(chosen, given)
   why: List<Reason> = if given.has(none) {
     reasons.for_each_verse(chosen.passage, chosen.volumes, repaired, chosen.wish)
   } else {
     []
   }
 
+  if given.all(candidate => candidate is none) { return why.map(reason => Outcome.missing(reason)) }
+  sources = sources_of(chosen, given)
   List.filled_by(given.size, v => if given[v] is some(c) {
     Outcome.covered(chosen.wish.candidates[c], sources[v])
   } else {

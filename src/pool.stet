@@ -13,7 +13,7 @@ pub type Pool {
   pub readonly wish: read Wish,
   pub readonly stocks: List<Stock>,  // For each candidate.
   pub readonly is_covered: List<List<Bool>>,  // For each candidate, and each verse.
-  counts: List<Int>,  // For each verse, how many candidates it's covered in.
+  counts: List<u32>,  // For each verse, how many candidates it's covered in.
 }
   claim @is_taken.size == @volumes.size
   claim @stocks.size == @wish.candidates.size and @is_covered.size == @stocks.size
@@ -24,7 +24,7 @@ pub type Pool {
 
 spec fn rows_with(v: Int, rows: [List<Bool>]) -> Int { rows.count(row => row.get(v) == true) }
 
-spec fn are_counts(counts: [Int], rows: [List<Bool>]) -> Bool {
+spec fn are_counts(counts: [u32], rows: [List<Bool>]) -> Bool {
   every v, count in counts { count == rows_with(v, rows) }
 }
 
@@ -47,8 +47,22 @@ pub fn Pool.of(passage: Passage, volumes: [Volume], is_taken: [Bool], wish: Wish
 
   stocks = wish.candidates.map(text => Stock.of(passage, volumes, is_taken, text))
   is_covered = stocks.map(of_text => of_text.covered())
-  counts = List.filled_by(passage.verses.size, v => is_covered.count(row => row[v]))
+  counts = count_rows(passage.verses.size, is_covered)
   Pool { passage, volumes, is_taken, wish, stocks, is_covered, counts }
+}
+
+fn count_rows(size: Size, rows: [List<Bool>]) -> List<u32> {
+  proved require every row in rows { row.size == size }
+  claim result.size == size and are_counts(result, rows)
+
+  var counts = List.filled(size, u32(0))
+  for row in rows {
+    for v, is_covered in row {
+      if is_covered { counts[v] += 1 }
+    }
+  }
+
+  counts
 }
 
 // Returns whether each verse of the passage is covered in any candidate.
@@ -115,7 +129,11 @@ pub fn Pool.given(self) -> List<Size?> {
   claim @are_given(result)
 
   totals = @is_covered.map(row => row.count(is_covered => is_covered))
-  List.filled_by(@passage.verses.size, v => best_with(v, @is_covered, totals))
+  List.filled_by(@passage.verses.size, v => if @counts[v] == 0 {
+    none
+  } else {
+    best_with(v, @is_covered, totals)
+  })
 }
 
 // Of the rows that have a verse, returns the index of the first with the highest total.

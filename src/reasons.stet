@@ -65,6 +65,11 @@ fn covered_by_all(passage: Passage, volumes: [Volume], wish: Wish) -> List<Bool>
   }
 
   all = volumes.map(_ => true)
-  rows = wish.candidates.map(text => Stock.of(passage, volumes, all, text).covered())
-  List.filled_by(passage.verses.size, v => rows.any(row => row[v]))
+  var is_covered = List.filled(passage.verses.size, false)
+  for text in wish.candidates {
+    row = Stock.of(passage, volumes, all, text).covered()
+    is_covered = List.filled_by(row.size, v => is_covered[v] or row[v])
+  }
+
+  is_covered
 }
