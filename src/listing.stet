@@ -181,6 +181,10 @@ fn served_by(i: Size, chosen: Pool, given: [Size?]) -> List<Size> {
 
   var served = List<Size>()
   for c, of_text in chosen.stocks {
+    invariant every v: Size {
+      served.has(v) == (serves(i, v, chosen, given) and given[v] is some(earlier) and earlier < c)
+    }
+
     served.append(of_text.served_by_volume(i).filter(v => given[v] == c))
   }
 

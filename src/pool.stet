@@ -1,10 +1,12 @@
 // Which verses of a passage some volumes cover for one wish. Each candidate has a stock of its own,
 // so parts of a verse in different candidates never add up.
 import ./holdings { Volume }
+import ./numbering { Verse }
 import ./passage { Passage }
 import ./stock { Stock, covers }
 import ./supply { have_one_map_per_edition }
-import ./wishes { Wish, is_given, meets }
+import ./tally { are_rising }
+import ./wishes { Wish, count_covered, is_given, meets }
 
 pub type Pool {
   pub readonly passage: read Passage,
@@ -15,7 +17,7 @@ pub type Pool {
   pub readonly is_covered: List<List<Bool>>,  // For each candidate, and each verse.
   counts: List<u32>,  // For each verse, how many candidates it's covered in.
 }
-  claim @is_taken.size == @volumes.size
+  claim @is_taken.size == @volumes.size and have_one_map_per_edition(@volumes)
   claim @stocks.size == @wish.candidates.size and @is_covered.size == @stocks.size
   claim every c, text in @wish.candidates {
     @stocks[c].is_of(@passage, @volumes, @is_taken, text) and @stocks[c].is_coverage(@is_covered[c])
@@ -82,15 +84,80 @@ pub fn Pool.needs(self, i: Size) -> Bool {
       and not meets(@volumes, @is_taken.with_item_at(i, false), @passage.edition, @wish, verse)
   }
 
-  var losses = Map<Size, Int>()  // For each verse, how many candidates would lose it.
-  for c, of_text in @stocks {
-    for v in of_text.lost_without(i, @is_covered[c]) {
-      losses.increment(v)
-      if losses[v] == @counts[v] { return true }
+  lost = List.filled_by(@stocks.size, c => @stocks[c].lost_without(i, @is_covered[c]))
+  losses = count_lists(lost)
+  spec rest = @is_taken.with_item_at(i, false)
+  prove every v, verse in @passage.verses {
+    (losses.get(v) is some(count) and count == @counts[v])
+      == (meets(@volumes, @is_taken, @passage.edition, @wish, verse)
+        and not meets(@volumes, rest, @passage.edition, @wish, verse))
+  } by {
+    prove every text in @wish.candidates {
+      if covers(@volumes, rest, @passage.edition, text, verse) {
+        covers(@volumes, @is_taken, @passage.edition, text, verse)
+      }
+    } by {
+      stock.more_volumes_lose_nothing(@volumes, rest, @is_taken, @passage.edition, text, verse)
+    }
+
+    prove every c, text in @wish.candidates {
+      @is_covered[c][v] == covers(@volumes, @is_taken, @passage.edition, text, verse)
+        and lost[c].has(v)
+          == (@is_covered[c][v] and not covers(@volumes, rest, @passage.edition, text, verse))
+    }
+
+    all_lose(v, lost, @is_covered)
+    prove (lists_with(v, lost) > 0) == any c in 0..lost.size { lost[c].has(v) }
+  }
+
+  losses.any((v, count) => count == @counts[v])
+}
+
+spec fn lists_with(v: Size, lists: [List<Size>]) -> Int { lists.count(list => list.has(v)) }
+
+// Returns how many of the lists have each verse that any of them has.
+fn count_lists(lists: [List<Size>]) -> Map<Size, Int> {
+  proved require every list in lists { are_rising(list) }
+  claim every v: Size {
+    result.has(v) == (lists_with(v, lists) > 0) and (result.get(v) else 0) == lists_with(v, lists)
+  }
+
+  var counts = Map<Size, Int>()
+  for done, list in lists {
+    invariant every v: Size {
+      counts.has(v) == (lists_with(v, lists[..done]) > 0)
+        and (counts.get(v) else 0) == lists_with(v, lists[..done])
+    }
+
+    spec before = counts
+    for at, listed in list {
+      invariant every v: Size {
+        counts.has(v) == (before.has(v) or list[..at].has(v))
+          and (counts.get(v) else 0) == (before.get(v) else 0) + Int(list[..at].has(v))
+      }
+
+      counts.increment(listed)
     }
   }
 
-  false
+  counts
+}
+
+// As many candidates lose a verse as have it just if each that has it loses it.
+proof fn all_lose(v: Size, lost: [List<Size>], rows: [List<Bool>]) {
+  require lost.size == rows.size,
+    every c, list in lost {
+      if list.has(v) { rows[c].get(v) == true }
+    }
+
+  claim lists_with(v, lost) <= rows_with(v, rows)
+  claim (lists_with(v, lost) == rows_with(v, rows)) == every c, row in rows {
+    if row.get(v) == true { lost[c].has(v) }
+  }
+
+  decreases lost.size
+
+  if lost.size > 0 { all_lose(v, lost[..lost.size - 1], rows[..rows.size - 1]) }
 }
 
 pub spec fn Pool.is_without(self, i: Size, before: Pool) -> Bool {
@@ -103,37 +170,144 @@ pub fn Pool.remove(edit self, i: Size) {
   claim @is_without(i, old self)
 
   for c in 0..@stocks.size {
-    for v in @stocks[c].lost_without(i, @is_covered[c]) {
-      @is_covered[c][v] = false
-      @counts[v] -= 1
+    invariant identical(@passage, old @passage)
+      and identical(@volumes, old @volumes)
+      and @is_taken == old @is_taken
+      and @wish == old @wish
+    invariant @stocks.size == (old @stocks).size and @is_covered.size == @stocks.size
+    invariant every d, before in old @stocks {
+      @stocks[d].is_coverage(@is_covered[d])
+        and if d < c { @stocks[d].is_without(i, before) } else { identical(@stocks[d], before) }
     }
 
-    @stocks[c].remove(i)
+    invariant @counts.size == @passage.verses.size and are_counts(@counts, @is_covered)
+
+    lost = remove_from(i, edit @stocks[c], @is_covered[c])
+    uncover(lost, c, edit @is_covered, edit @counts)
   }
 
   @is_taken[i] = false
 }
 
+// Returns the verses that the candidate loses.
+fn remove_from(i: Size, edit of_text: Stock, is_covered: [Bool]) -> List<Size> {
+  proved require i < of_text.supply.volumes.size and of_text.supply.is_taken[i]
+  proved require of_text.is_coverage(is_covered)
+  claim of_text.is_without(i, old of_text) and are_rising(result)
+  claim every v in result { is_covered.get(v) == true }
+  claim every v, verse in of_text.passage.verses {
+    of_text.covers(verse) == (is_covered[v] and not result.has(v))
+  }
+
+  spec before = of_text
+  lost = of_text.lost_without(i, is_covered)
+  of_text.remove(i)
+  prove every verse in of_text.passage.verses {
+    if of_text.covers(verse) { before.covers(verse) }
+  } by {
+    stock.more_volumes_lose_nothing(
+      before.supply.volumes, of_text.supply.is_taken, before.supply.is_taken,
+      before.passage.edition, before.supply.text, verse,
+    )
+  }
+
+  lost
+}
+
+fn uncover(lost: [Size], c: Size, edit rows: List<List<Bool>>, edit counts: List<u32>) {
+  proved require c < rows.size and are_counts(counts, rows)
+  proved require are_rising(lost) and every v in lost { rows[c].get(v) == true }
+  claim counts.size == (old counts).size and are_counts(counts, rows)
+  claim is_uncovered(lost, c, rows, old rows)
+
+  for done, v in lost {
+    invariant counts.size == (old counts).size and are_counts(counts, rows)
+    invariant is_uncovered(lost[..done], c, rows, old rows)
+
+    spec before = rows
+    rows[c][v] = false
+    counts[v] -= 1
+    prove every w in 0..counts.size {
+      rows_with(w, rows) == rows_with(w, before) - Int(w == v)
+    } by {
+      count_with(before, c, rows[c], row => row.get(w) == true)
+    }
+  }
+}
+
+spec fn is_uncovered(lost: [Size], c: Size, rows: [List<Bool>], before: [List<Bool>]) -> Bool {
+  rows.size == before.size and every d, row in before {
+    rows[d].size == row.size and every v, was_covered in row {
+      rows[d][v] == (was_covered and not (d == c and lost.has(v)))
+    }
+  }
+}
+
 // Whether this has, for each verse, the index of the candidate that it's given in, if any.
 pub spec fn Pool.are_given(self, given: [Size?]) -> Bool {
-  given.size == @passage.verses.size and every v, verse in @passage.verses {
-    (given[v] is not none) == meets(@volumes, @is_taken, @passage.edition, @wish, verse)
-      and (if given[v] is some(c) { c < @wish.candidates.size })
-      and every c, text in @wish.candidates {
-        (given[v] == c) == is_given(@volumes, @is_taken, @passage, @wish, text, verse)
-      }
-  }
+  given.size == @passage.verses.size
+    and every v, verse in @passage.verses { @is_given_in(given[v], verse) }
+}
+
+spec fn Pool.is_given_in(self, candidate: Size?, verse: Verse) -> Bool {
+  (candidate is not none) == meets(@volumes, @is_taken, @passage.edition, @wish, verse)
+    and (if candidate is some(c) { c < @wish.candidates.size })
+    and every c, text in @wish.candidates {
+      (candidate == c) == is_given(@volumes, @is_taken, @passage, @wish, text, verse)
+    }
 }
 
 pub fn Pool.given(self) -> List<Size?> {
   claim @are_given(result)
 
   totals = @is_covered.map(row => row.count(is_covered => is_covered))
-  List.filled_by(@passage.verses.size, v => if @counts[v] == 0 {
-    none
-  } else {
-    best_with(v, @is_covered, totals)
-  })
+  prove every c, text in @wish.candidates {
+    totals[c] == count_covered(@volumes, @is_taken, @passage, text)
+  } by {
+    total_is_count(@is_covered[c], @passage.verses, @volumes, @is_taken, @passage.edition, text)
+  }
+
+  List.filled_by(@passage.verses.size, v => @given_in(v, totals))
+}
+
+fn Pool.given_in(self, v: Size, totals: [Int]) -> Size? {
+  proved require v < @passage.verses.size and totals.size == @wish.candidates.size
+  proved require every c, text in @wish.candidates {
+    totals[c] == count_covered(@volumes, @is_taken, @passage, text)
+  }
+
+  claim @is_given_in(result, @passage.verses[v])
+
+  prove every c, text in @wish.candidates {
+    @is_covered[c][v] == covers(@volumes, @is_taken, @passage.edition, text, @passage.verses[v])
+  }
+
+  prove every c, text in @wish.candidates {
+    every d, other in @wish.candidates { (c <= d) == (text <= other) }
+  } by {
+    wishes.go_by_key(@wish)
+  }
+
+  if @counts[v] == 0 { none } else { best_with(v, @is_covered, totals) }
+}
+
+proof fn total_is_count(
+  row: [Bool],
+  verses: [Verse],
+  volumes: [Volume],
+  is_taken: [Bool],
+  cited: Str,
+  text: Str,
+) {
+  require row.size == verses.size,
+    every v, verse in verses { row[v] == covers(volumes, is_taken, cited, text, verse) }
+  claim row.count(is_covered => is_covered)
+    == verses.count(verse => covers(volumes, is_taken, cited, text, verse))
+  decreases row.size
+
+  if row.size > 0 {
+    total_is_count(row[..row.size - 1], verses[..row.size - 1], volumes, is_taken, cited, text)
+  }
 }
 
 // Of the rows that have a verse, returns the index of the first with the highest total.

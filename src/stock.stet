@@ -257,18 +257,49 @@ pub fn Stock.lost_without(self, i: Size, is_covered: [Bool]) -> List<Size> {
   positions = @supply.lost_without(i)
   prove every verse in @passage.verses {
     @loses(i, verse)
-      == (@covers(verse)
-        and not can_read(volumes, @supply.is_taken, @passage.edition, @supply.text, verse.at)
-        and any position in positions { verse.touches(position) })
+      == (@rests_on_others(verse) and any position in positions { verse.touches(position) })
   }
 
-  for position in positions {
-    for v in @passage.verses_at(position) {
-      if is_covered[v] and not @has_in_cited_edition(v) { lost.add(v) }
+  for done, position in positions {
+    invariant every v: Size {
+      lost.has(v)
+        == (v < @passage.verses.size
+          and @rests_on_others(@passage.verses[v])
+          and any earlier in positions[..done] { @passage.verses[v].touches(earlier) })
     }
+
+    @add_resting_on(position, is_covered, edit lost)
   }
 
   lost.list()
+}
+
+// Whether a verse is covered, but can't be read in the cited edition.
+spec fn Stock.rests_on_others(self, verse: Verse) -> Bool {
+  @covers(verse)
+    and not can_read(@supply.volumes, @supply.is_taken, @passage.edition, @supply.text, verse.at)
+}
+
+fn Stock.add_resting_on(self, position: Size, is_covered: [Bool], edit verses: BitSet) {
+  proved require @is_coverage(is_covered)
+  claim every v: Size {
+    verses.has(v)
+      == ((old verses).has(v)
+        or (v < @passage.verses.size
+          and @passage.verses[v].touches(position)
+          and @rests_on_others(@passage.verses[v])))
+  }
+
+  at_position = @passage.verses_at(position)
+  for done, v in at_position {
+    invariant every u: Size {
+      verses.has(u)
+        == ((old verses).has(u)
+          or (at_position[..done].has(u) and @rests_on_others(@passage.verses[u])))
+    }
+
+    if is_covered[v] and not @has_in_cited_edition(v) { verses.add(v) }
+  }
 }
 
 fn Stock.alone_reads(self, i: Size, v: Size) -> Bool {

@@ -227,8 +227,29 @@ fn references_for(i: Size, chosen: Pool, given: [Size?]) -> List<Stretch> {
   )
 
   var references = List<Stretch>()
+  spec volume = chosen.volumes[i]
   for c, text in chosen.wish.candidates {
+    invariant every reference in references {
+      is_called_for(reference, volume, chosen.wish, chosen.passage, chosen.volumes, chosen.is_taken)
+    }
+
+    invariant every earlier in chosen.wish.candidates[..c] {
+      every own in volume.holding.numbering.verses {
+        if is_wanted(
+          own, volume, chosen.wish, earlier, chosen.passage, chosen.volumes, chosen.is_taken,
+        ) {
+          volume.holding.is_reached(earlier, own.at, references)
+        }
+      }
+    }
+
     wanted = wanted_verses(i, chosen.stocks[c], c, given)
+    prove every w, own in volume.holding.numbering.verses {
+      wanted.has(w) == is_wanted(
+        own, volume, chosen.wish, text, chosen.passage, chosen.volumes, chosen.is_taken,
+      )
+    }
+
     references.append(chosen.volumes[i].holding.references(text, wanted))
   }
 

@@ -11,6 +11,12 @@ pub data Wish { language: Text?, candidates: List<Text> }
   where language is not none or candidates.size == 1,
     every c in 1..candidates.size { candidates[c - 1] < candidates[c] }
 
+pub proof fn go_by_key(wish: Wish) {
+  claim every c, text in wish.candidates {
+    every d in c + 1..wish.candidates.size { text < wish.candidates[d] }
+  }
+}
+
 pub fn Wish.named(text: Str) -> Wish { Wish { language: none, candidates: [text] } }
 
 // Returns the text that she named, or none if she asked by language.
