@@ -76,8 +76,8 @@ are its translations, apart from any that `with` names, so asking both ways gets
 compare.
 
 - A verse is covered in a language if it's covered in any one candidate. Different verses may come
-  from different candidates, but one verse never does. A missing verse gets the first reason in the
-  table that holds for some one candidate.
+  from different candidates, but one verse never does. A missing verse is `unavailable`, or else
+  `missing_pages`, if it would be in some one candidate.
 - The volumes are suggested for everything together, so a translation in a volume that's needed
   anyway saves another.
 - The candidates are ranked by how many of the cited verses the suggested volumes cover in each, and
@@ -104,8 +104,8 @@ A verse usually counts for 1. One with several positions counts for each, and in
 than the cited one, a position that several cited verses share counts once for each of them. So all
 of a work of 50,000 verses with 30 commentaries, in 500 volumes, comes to about 2,000,000.
 
-A candidate with no stretch in those chapters counts for nothing, however many there are. In the
-twentieths that a candidate counts for, each cited verse is just 1, and the total is rounded down.
+A candidate with no stretch in those chapters counts for nothing, however many there are. Where a
+candidate counts 1 for every 20, each cited verse is counted once, and the result is rounded down.
 That work in 500 translations of a chapter each comes to about 3,600,000.
 
 ## Cataloging
@@ -144,19 +144,22 @@ that's in use, or for a map that doesn't suit the volumes that are cataloged by 
 
 ## What's proved, and what's only tested
 
-**Proved of each answer** (`answer.find`), for any maps and volumes that were loaded:
+**Proved of each answer** (`answer.find`), for any maps, volumes and candidates that were loaded:
 
-- Each verse of the passage, in each text that was asked for, is in exactly one line of `covered` or
-  `missing`, and no line goes beyond what was asked.
-- The volumes shown cover each covered verse, as that's defined above. Its line names just those
-  that have that verse in the cited edition, or a share of one of its positions that the volumes
-  shown of another edition complete. `is_complete` is true exactly if they cover everything.
-- A missing verse isn't covered by all of the available volumes together. Its reason is the one in
-  the table above.
-- Each volume shown is available, and is shown once. Taking any of them out loses a covered verse.
+- Each verse of the passage, in each text and language that was asked for, is in exactly one line of
+  `covered` or `missing`, and no line goes beyond what was asked.
+- The volumes shown cover each covered verse in its line's one text, as that's defined above, so none
+  is pieced together from two translations. Its line names just those that have that verse in the
+  cited edition, or a share of one of its positions that the volumes shown of another edition
+  complete. `is_complete` is true exactly if they cover everything.
+- For a language, that text is the first candidate in which they cover the verse, ranked as above.
+- A missing verse isn't covered by all of the available volumes together, in its text or in any one
+  of its language's candidates. Its reason is the one in the table above.
+- Each volume shown is available, and is shown once. Taking any of them out loses a covered verse in
+  the original, a named text or a language, even if any candidate may stand in.
 - Following the references reaches all of each covered verse. A volume's references give just the
-  verses for which a line names it, on every stretch that has them, so in the cited edition they give
-  only cited verses.
+  verses for which a line names it, in that line's text and on every stretch that has them, so in the
+  cited edition they give only cited verses.
 - A verse counts as readable in a volume only if it's in one of its stretches, and in none that has
   a missing page. Each verse of a reference is readable, and is cataloged on the pages that it gives.
 
@@ -171,9 +174,10 @@ that's in use, or for a map that doesn't suit the volumes that are cataloged by 
 
 **Proved of the routes:**
 
-- A search returns the answer for the passage and texts that were read from its query, translated by
-  the map of the edition and work that it names, and made from all the volumes that were loaded for
-  those. That none of the query's texts is skipped in reading it is only tested.
+- A search returns the answer for the passage, texts and languages that were read from its query,
+  translated by the map of the edition and work that it names, and made from all the volumes and
+  candidates that were loaded for those. That none of the query's texts or languages is skipped in
+  reading it is only tested, and so is finding a language's candidates and leaving out the named ones.
 - Every route that can save anything needs a token, and the two that issue and withdraw tokens are
   for staff. That only the admin counts as staff is only tested.
 
@@ -185,8 +189,9 @@ out no volume that lists one. That the statements load exactly that window is on
 
 **Checked at run time.** At each commit, the database refuses a map that has a gap or an overlap,
 and a stretch that begins or ends outside its map, whether it's the stretch or the map that changed.
-Each search also checks that the runs that it loaded have no gap between them, and that its volumes
-are in order of their keys, and fails with 500 if not.
+It also refuses a language for the original. Each search checks that the runs that it loaded have no
+gap between them, and that its volumes and candidates are in order of their keys, and fails with 500
+if not.
 
 **Only tested:**
 
@@ -200,13 +205,15 @@ are in order of their keys, and fails with 500 if not.
 - Telling whose a token is and what role it has, and that no reply tells others who has one.
 
 Searches on the whole server are compared with a plain model in random libraries, including ones
-with two works whose maps, volumes, missing pages and loans change between searches. test/large.py
-runs the built program on a library of 300 volumes, on the largest maps and volumes that it accepts,
-on a volume of 125 long works, and on a long work in 500 volumes.
+with two works whose maps, volumes, missing pages, loans and languages change between searches.
+test/large.py runs the built program on a library of 300 volumes, on the largest maps and volumes
+that it accepts, on a volume of 125 long works, and on a long work in 500 volumes or translations.
 
 A search's time grows with its size. That it ends within 10 seconds on an idle server is only tested,
-by slow/searches.py, which takes too long for the gate. The slowest that we've found within the limit
-takes about 4 seconds. Finding what to count goes through an index of the whole work, which the limit
-doesn't bound, but takes under 0.1 seconds with two million stretches.
+by slow/searches.py and slow/languages.py, which take too long for the gate. The slowest that we've
+found within the limit takes about 4 seconds. Finding what to count goes through an index of the whole
+work, which the limit doesn't bound, but takes under 0.1 seconds with two million stretches. Asking
+by language also goes through the list of texts, and the other texts' stretches in the passage's
+chapters. That takes under a second with a million of either.
 
 The suggested set is small and has nothing to spare, but isn't always the smallest possible.

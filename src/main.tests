@@ -433,6 +433,18 @@ test "the database takes just the maps that have no gap or overlap, whoever writ
   })
 }
 
+test "the database refuses a language for the original" {
+  with_server(() => {
+    with db.Pool = db.new_pool(), db.Db = test_db.of_scene() {
+      expect db.transaction(
+        tx => tx.execute("update work_text set translation_into = 'en'")
+      ) fails _
+    }
+
+    expect test_db.rows("select key from work_text where translation_into is null").size == 1
+  })
+}
+
 fn is_stretch_saved(work: Str, verses: Str) -> Bool {
   range = samples.range(verses)
   is_saved("""

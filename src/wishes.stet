@@ -21,6 +21,9 @@ pub fn Wish.named(text: Str) -> Wish { Wish { language: none, candidates: [text]
 
 // Returns the text that she named, or none if she asked by language.
 pub fn Wish.named_text(self) -> Text? {
+  claim (result is none) == (@language is not none)
+  claim if result is some(text) { @candidates == [text] }
+
   if @language is none { @candidates[0] } else { none }
 }
 
@@ -87,4 +90,22 @@ pub spec fn is_given(
         lead > 0 or (lead == 0 and text <= other)
       }
     }
+}
+
+// For a text that she names, a verse is met and given just if it's covered in that text.
+pub proof fn a_named_text_stands_alone(
+  volumes: [Volume],
+  is_taken: [Bool],
+  passage: Passage,
+  wish: Wish,
+  text: Text,
+  verse: Verse,
+) {
+  require wish.named_text() == text
+  claim meets(volumes, is_taken, passage.edition, wish, verse)
+    == covers(volumes, is_taken, passage.edition, text, verse)
+  claim every other: Text {
+    is_given(volumes, is_taken, passage, wish, other, verse)
+      == (other == text and covers(volumes, is_taken, passage.edition, text, verse))
+  }
 }
