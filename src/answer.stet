@@ -8,6 +8,7 @@ import ./names { are_distinct }
 import ./numbering
 import ./passage { Passage }
 import ./plan
+import ./stock
 import ./suggesting { Suggestion, are_references, lead_to, shown }
 import ./supply { have_one_map_per_edition }
 import ./wishes { Wish, are_all_different, is_given, meets }
@@ -117,6 +118,22 @@ pub fn find(passage: Passage, wishes: [Wish], volumes: [Volume]) -> Answer {
     suggesting.references_lead_to(
       suggestions, passage, wishes, volumes, chosen.is_chosen, wish, text, v,
     )
+  }
+
+  // A verse that isn't missing is in a covered line, whose text is one of the candidates.
+  prove every wish in wishes {
+    every verse in passage.verses {
+      if missing.is_empty() {
+        meets(volumes, chosen.is_chosen, passage.edition, wish, verse)
+      }
+    }
+  } by {
+    prove any line in covered { line.is_for(wish) and line.verses.has(verse.at) }
+    prove every line in covered {
+      if line.is_for(wish) and line.verses.has(verse.at) {
+        stock.covers(volumes, chosen.is_chosen, passage.edition, line.text, verse)
+      }
+    }
   }
 
   Answer {

@@ -107,13 +107,7 @@ fn put_back(i: Size, edit pools: List<Pool>) {
   claim pools.size == (old pools).size
     and every t, before in old pools { pools[t].is_without(i, before) }
 
-  for t in 0..pools.size {
-    invariant pools.size == (old pools).size and every u, before in old pools {
-      if u < t { pools[u].is_without(i, before) } else { identical(pools[u], before) }
-    }
-
-    pools[t].remove(i)
-  }
+  for t in 0..pools.size { pools[t].remove(i) }
 }
 
 // Leaving out a volume that isn't essential keeps what's covered, and the others stay essential.
@@ -140,6 +134,7 @@ proof fn can_go(i: Size, passage: Passage, wishes: [Wish], volumes: [Volume], is
         stock.covers(volumes, is_taken, passage.edition, text, verse)
       }
     } by {
+      // No candidate gains a verse when a volume goes.
       stock.more_volumes_lose_nothing(volumes, rest, is_taken, passage.edition, text, verse)
     }
   }

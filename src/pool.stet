@@ -170,10 +170,6 @@ pub fn Pool.remove(edit self, i: Size) {
   claim @is_without(i, old self)
 
   for c in 0..@stocks.size {
-    invariant identical(@passage, old @passage)
-      and identical(@volumes, old @volumes)
-      and @is_taken == old @is_taken
-      and @wish == old @wish
     invariant @stocks.size == (old @stocks).size and @is_covered.size == @stocks.size
     invariant every d, before in old @stocks {
       @stocks[d].is_coverage(@is_covered[d])
@@ -221,17 +217,10 @@ fn uncover(lost: [Size], c: Size, edit rows: List<List<Bool>>, edit counts: List
   claim is_uncovered(lost, c, rows, old rows)
 
   for done, v in lost {
-    invariant counts.size == (old counts).size and are_counts(counts, rows)
     invariant is_uncovered(lost[..done], c, rows, old rows)
 
-    spec before = rows
     rows[c][v] = false
     counts[v] -= 1
-    prove every w in 0..counts.size {
-      rows_with(w, rows) == rows_with(w, before) - Int(w == v)
-    } by {
-      count_with(before, c, rows[c], row => row.get(w) == true)
-    }
   }
 }
 
@@ -263,8 +252,6 @@ pub fn Pool.given(self) -> List<Size?> {
   totals = @is_covered.map(row => row.count(is_covered => is_covered))
   prove every c, text in @wish.candidates {
     totals[c] == count_covered(@volumes, @is_taken, @passage, text)
-  } by {
-    total_is_count(@is_covered[c], @passage.verses, @volumes, @is_taken, @passage.edition, text)
   }
 
   List.filled_by(@passage.verses.size, v => @given_in(v, totals))
@@ -289,25 +276,6 @@ fn Pool.given_in(self, v: Size, totals: [Int]) -> Size? {
   }
 
   if @counts[v] == 0 { none } else { best_with(v, @is_covered, totals) }
-}
-
-proof fn total_is_count(
-  row: [Bool],
-  verses: [Verse],
-  volumes: [Volume],
-  is_taken: [Bool],
-  cited: Str,
-  text: Str,
-) {
-  require row.size == verses.size,
-    every v, verse in verses { row[v] == covers(volumes, is_taken, cited, text, verse) }
-  claim row.count(is_covered => is_covered)
-    == verses.count(verse => covers(volumes, is_taken, cited, text, verse))
-  decreases row.size
-
-  if row.size > 0 {
-    total_is_count(row[..row.size - 1], verses[..row.size - 1], volumes, is_taken, cited, text)
-  }
 }
 
 // Of the rows that have a verse, returns the index of the first with the highest total.

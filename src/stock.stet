@@ -244,13 +244,6 @@ pub fn Stock.lost_without(self, i: Size, is_covered: [Bool]) -> List<Size> {
       }
     }
 
-    prove every v, verse in @passage.verses {
-      if not @cited_in[i].has(v) {
-        can_read(volumes, rest, @passage.edition, @supply.text, verse.at)
-          == can_read(volumes, @supply.is_taken, @passage.edition, @supply.text, verse.at)
-      }
-    }
-
     return lost.list()
   }
 
