@@ -232,7 +232,8 @@ fn load_stretches(
 ) -> List<VolumeStretch> {
   most = allowed.row_limit(row_size)
   rows = tx.all<VolumeStretch>("""
-    select volume, line, text, first_chapter, first_verse, last_chapter, last_verse, first_page, last_page
+    select volume, line, text, first_chapter, first_verse, last_chapter, last_verse,
+      first_page, last_page
     from (
       select in_window.* from {rows_of(windows)} near cross join lateral (
         select * from {access.stretches()}
