@@ -1,5 +1,12 @@
 # Notes
 
+## Open question
+What should a teacher get when only a volume that she avoids has a verse? The ticket that added
+`avoid` doesn't say. Calling the verse missing would break rules 5 and 11, so for now she's sent to
+that volume, and nothing in the answer marks it. By rule 3 she then gets no other volume for what
+that one has too. If she should never be sent to it, rules 5 and 11 have to change, and the verse
+needs a new reason.
+
 ## Rules that must always hold
 1. Every verse that I ask for is either covered or listed as missing, in the original and in each
    commentary and translation that I ask for. It's never both, and never left out.
@@ -19,9 +26,20 @@
 10. No verse is ever pieced together from two translations.
 11. For each language that I ask for, every verse is either given in exactly one translation or
     listed as missing. It's never missing if the available volumes cover it in one candidate.
+12. I'm sent to other volumes in place of the ones that I avoid, even if it takes more of them. I'm
+    only sent to one that I avoid if I'd lose a verse without it, even with every available volume
+    that I don't avoid.
+13. What I avoid changes nothing in the catalog, or in any other search.
 
 ## Other rules
 - Of volumes that are equally useful, the one whose key sorts first is suggested.
+- Avoiding a volume that's unavailable, or that has nothing that she asks for, changes nothing in
+  the answer. Avoiding one copy of a book doesn't avoid its others.
+- What she avoids never changes which verses are missing, their reasons, or a search's size.
+- If avoided volumes are needed, they're chosen first, by how much they have of what the others
+  lack. The others are then chosen by how much they have of the rest.
+- An avoided volume that's suggested gets its lines and references like any other, even for verses
+  that another suggested volume has.
 - A volume of the cited edition covers each cited verse that can be read in it, whatever else shares
   that verse's position. Its references give only cited verses.
 - Volumes of one edition may supply a position between them, if each verse that the edition puts
@@ -69,5 +87,6 @@
   Either has to fit in a body of 2 MB.
 - On an idle server, each search ends within 10 seconds, with its whole answer or as `too_large`,
   however many candidates there are.
-- A search names up to 30 texts besides the original, and up to three different languages. One
+- A search names up to 30 texts besides the original, and up to three different languages. It
+  avoids up to 20 different volumes, each of which has to be in the catalog, in any work. One
   address may search 600 times a minute.
