@@ -23,7 +23,7 @@ pub data Answer is Json {
 }
 
 // The claims speak only of the answer, and not of the plan that it was made from.
-pub fn find(passage: Passage, wishes: [Wish], volumes: [Volume]) -> Answer {
+pub fn find(passage: Passage, wishes: [Wish], volumes: [Volume], avoided: [Text]) -> Answer {
   require not passage.verses.is_empty()
 
   // The answer tells volumes apart by their keys, and their order settles a tie.
@@ -103,7 +103,7 @@ pub fn find(passage: Passage, wishes: [Wish], volumes: [Volume]) -> Answer {
     }
   }
 
-  chosen = plan.make(passage, wishes, volumes)
+  chosen = plan.make(passage, wishes, volumes, avoided)
   suggestions = suggesting.suggest_chosen(passage, wishes, volumes, chosen)
   (covered, missing) = listing.list_verses(passage, wishes, volumes, chosen)
   prove every wish in wishes {

@@ -1,12 +1,16 @@
 import json
-import random
-import ./model { ModelQuestion }
+import random { Rng }
+import ./model { ModelQuestion, ModelVolume }
 import ./samples { named, numbering_of, stretches_of, volume_of }
 
 test "no reference leads to a verse that runs on to a missing page" {
   passage = Passage.of("hers", numbering_of("1:1-3=2-4").verses)
-  found =
-    find(passage, named("rashi"), [volume_of("a", "1:1-5=1-5", "rashi/1:1-3/1 rashi/1:3-5/2", [2])])
+  found = find(
+    passage,
+    named("rashi"),
+    [volume_of("a", "1:1-5=1-5", "rashi/1:1-3/1 rashi/1:3-5/2", [2])],
+    [],
+  )
   expect found.volumes[0].references == stretches_of("rashi/1:2/1")
 }
 
@@ -25,7 +29,7 @@ test "answers agree with the plain model, for works that are divided among many 
     model.check_answer(
       shelf,
       question,
-      json.encode(find(passage, model.texts.map(Wish.named), volumes)),
+      json.encode(find(passage, model.texts.map(Wish.named), volumes, [])),
     )
   }
 }
@@ -53,6 +57,72 @@ test "answers for languages agree with the plain model" {
     })
 
     question = ModelQuestion { edition, from, to, texts, languages }
-    model.check_answer(shelf, question, json.encode(find(passage, wishes, volumes)))
+    model.check_answer(shelf, question, json.encode(find(passage, wishes, volumes, [])))
+  }
+}
+
+// ## Avoiding volumes
+
+// Returns a library, and a question that avoids anything from none to all of its volumes.
+fn random_search(edit rng: Rng) -> (List<ModelVolume>, ModelQuestion) {
+  editions = ["a", "b", "c"].map(key => model.random_edition(edit rng, key))
+  series = List.filled_by(4, _ => editions[rng.below(3)])
+  printed: List<Text> = ["original", "rashi", "jps", "kjv"]
+  shelf = if rng.chance(0.5) {
+    model.random_series(edit rng, series, printed, chance: 0.4 + rng.float() / 2.0)
+  } else {
+    List.filled_by(10, i => model.random_volume(edit rng, "v{i}", series[i % 4], printed))
+  }
+
+  edition = editions[rng.below(3)]
+  (from, to) = edition.random_range(edit rng)
+  english: List<(Text, List<Text>)> = [("en", ["jps", "kjv"])]
+  chance = rng.float()
+  question = ModelQuestion {
+    edition,
+    from,
+    to,
+    texts: printed[..1 + rng.below(2)],
+    languages: english[..rng.below(2)],
+    avoided: shelf.filter(_ => rng.chance(chance)).map(volume => volume.key),
+  }
+
+  (shelf, question)
+}
+
+fn answer_to(question: ModelQuestion, shelf: [ModelVolume], avoided: [Text]) -> Answer {
+  ModelQuestion { edition, from, to, texts, languages, .. } = question
+  passage = Passage.of(edition.key, samples.numbering_like(edition).verses[from..to + 1])
+  wishes =
+    texts.map(Wish.named) + languages.map(((language, candidates)) => Wish { language, candidates })
+  find(passage, wishes, shelf.map(volume => samples.volume_like(volume)), avoided)
+}
+
+test "answers that avoid volumes agree with the plain model" {
+  set_time_limit(120s)
+  var rng = random.new(each(0..1000))
+  (shelf, question) = random_search(edit rng)
+  model.check_answer(shelf, question, json.encode(answer_to(question, shelf, question.avoided)))
+}
+
+test "if the others have everything, she gets the volumes that she would if the avoided were lent" {
+  var rng = random.new(each(0..500))
+  (shelf, question) = random_search(edit rng)
+  lent = shelf.map(it => {
+    ModelVolume { ..copy it, is_available: it.is_available and not question.avoided.has(it.key) }
+  })
+
+  (found, if_lent) = (answer_to(question, shelf, question.avoided), answer_to(question, lent, []))
+  expect found.missing == answer_to(question, shelf, []).missing
+  expect found.missing != if_lent.missing or found == if_lent
+}
+
+test "avoiding a volume that's unavailable, or that has nothing that she asks for, changes nothing" {
+  var rng = random.new(each(0..500))
+  (shelf, question) = random_search(edit rng)
+  idle =
+    shelf.filter(it => not it.is_available or not question.asks_for_any_of(it)).map(it => it.key)
+  for avoided in [List<Text>(), question.avoided.filter(key => not idle.has(key))] {
+    expect answer_to(question, shelf, avoided + idle) == answer_to(question, shelf, avoided)
   }
 }

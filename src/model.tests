@@ -206,6 +206,7 @@ pub data ModelQuestion {
   to: Int,
   texts: List<Text>,
   languages: List<(Text, List<Text>)> = [],
+  avoided: List<Text> = [],
 }
 
 // A named text or a language. The other of the two is blank.
@@ -229,6 +230,18 @@ fn ModelQuestion.coverage(self, volumes: [ModelVolume]) -> List<(Text, Text, Int
       .filter(i => @is_covered(volumes, sought, i))
       .map(i => (copy sought.text, copy sought.language, i))
   })
+}
+
+// Whether any of a cited verse can be read in a volume, in a text that would do.
+pub fn ModelQuestion.asks_for_any_of(self, volume: ModelVolume) -> Bool {
+  positions = @cited().flat_map(i => @edition.verses[i].positions)
+  own = if volume.edition.key == @edition.key {
+    @cited()
+  } else {
+    positions.flat_map(position => volume.edition.verses_at(position))
+  }
+
+  @sought().any(sought => sought.candidates.any(text => own.any(i => volume.can_read(text, i))))
 }
 
 fn ModelQuestion.ranked(self, chosen: [ModelVolume], candidates: [Text]) -> List<Text> {
@@ -286,8 +299,16 @@ pub fn check_answer(shelf: [ModelVolume], question: ModelQuestion, body: Str) {
     expect question.coverage(chosen.filter(volume => volume.key != spare.key)).size < coverage.size
   }
 
-  // If one volume would do, it's the first of those.
-  enough = shelf.first_where(it => it.is_available and question.coverage([copy it]) == coverage)
+  // She's only sent to a volume that she avoids if all of the others couldn't take its place.
+  others = shelf.filter(volume => volume.is_available and not question.avoided.has(volume.key))
+  unavoidable = chosen.filter(volume => question.avoided.has(volume.key))
+  for spare in unavoidable {
+    rest = others + unavoidable.filter(volume => volume.key != spare.key)
+    expect question.coverage(rest).size < coverage.size
+  }
+
+  // If one of the others would do, it's the first of those.
+  enough = others.first_where(it => question.coverage([copy it]) == coverage)
   if enough is some(volume) and not coverage.is_empty() {
     expect chosen.map(it => it.key) == [volume.key]
   }

@@ -64,8 +64,9 @@ pub spec fn is_essential(
   }
 }
 
-// Begins with all of the available volumes, and puts back each that the others can do without.
-pub fn make(passage: Passage, wishes: [Wish], volumes: [Volume]) -> Plan {
+// Begins with all of the available volumes, and puts back each that the rest can do without. The
+// avoided ones go first, while all of the others are still there to take their place.
+pub fn make(passage: Passage, wishes: [Wish], volumes: [Volume], avoided: [Text]) -> Plan {
   proved require have_one_map_per_edition(volumes)
   claim result.is_for(passage, wishes, volumes)
   claim is_enough(passage, wishes, volumes, result.is_chosen)
@@ -77,29 +78,65 @@ pub fn make(passage: Passage, wishes: [Wish], volumes: [Volume]) -> Plan {
 
   var is_chosen = volumes.map(volume => volume.is_available)
   var pools = wishes.map(wish => Pool.of(passage, volumes, is_chosen, wish))
-  order = ranking.least_useful_first(passage, volumes, pools)
+  is_other = volumes.map(volume => volume.is_available and not avoided.has(volume.key))
+  put_back_spares(passage, wishes, volumes, edit is_chosen, edit pools, is_kept: is_other)
+
+  is_unavoidable = List.filled_by(volumes.size, i => is_chosen[i] and not is_other[i])
+  put_back_spares(passage, wishes, volumes, edit is_chosen, edit pools, is_kept: is_unavoidable)
+
+  given = pools.map(of_wish => of_wish.given())
+  Plan { is_chosen, pools, given }
+}
+
+// Puts back each chosen volume that the rest can do without, apart from those that are to be kept.
+fn put_back_spares(
+  passage: Passage,
+  wishes: [Wish],
+  volumes: [Volume],
+  edit is_chosen: List<Bool>,
+  edit pools: List<Pool>,
+  is_kept: [Bool],
+) {
+  proved require is_chosen.size == volumes.size and is_kept.size == volumes.size
+  proved require are_pools(pools, passage, wishes, volumes, is_chosen)
+  proved require is_enough(passage, wishes, volumes, is_chosen)
+  claim is_chosen.size == volumes.size and are_pools(pools, passage, wishes, volumes, is_chosen)
+  claim is_enough(passage, wishes, volumes, is_chosen)
+  claim every j, was_chosen in old is_chosen {
+    if is_kept[j] or is_chosen[j] { is_chosen[j] == was_chosen }
+  }
+
+  claim every j in 0..volumes.size {
+    if (is_chosen[j] and not is_kept[j])
+        or is_essential(j, passage, wishes, volumes, old is_chosen) {
+      is_essential(j, passage, wishes, volumes, is_chosen)
+    }
+  }
+
+  if is_chosen == is_kept { return }
+  order = ranking.least_useful_first(passage, volumes, pools, is_chosen)
   for done, i in order {
     invariant is_chosen.size == volumes.size
       and are_pools(pools, passage, wishes, volumes, is_chosen)
     invariant is_enough(passage, wishes, volumes, is_chosen)
-    invariant every j, volume in volumes {
-      if is_chosen[j] { volume.is_available }
+    invariant every j, was_chosen in old is_chosen {
+      if is_kept[j] or is_chosen[j] { is_chosen[j] == was_chosen }
     }
 
     // One pass is enough, since a volume that's essential stays so as others go.
-    invariant every j in order[..done] {
-      if is_chosen[j] { is_essential(j, passage, wishes, volumes, is_chosen) }
+    invariant every j in 0..volumes.size {
+      if (order[..done].has(j) and is_chosen[j] and not is_kept[j])
+          or is_essential(j, passage, wishes, volumes, old is_chosen) {
+        is_essential(j, passage, wishes, volumes, is_chosen)
+      }
     }
 
-    if is_chosen[i] and not pools.any(of_wish => of_wish.needs(i)) {
+    if is_chosen[i] and not is_kept[i] and not pools.any(of_wish => of_wish.needs(i)) {
       proof can_go(i, passage, wishes, volumes, is_chosen)
       put_back(i, edit pools)
       is_chosen[i] = false
     }
   }
-
-  given = pools.map(of_wish => of_wish.given())
-  Plan { is_chosen, pools, given }
 }
 
 fn put_back(i: Size, edit pools: List<Pool>) {

@@ -6,7 +6,7 @@ data Choice { is_chosen: List<Bool>, is_covered: List<List<Bool>> }
 fn plan_for(volumes: [Volume]) -> Choice {
   passage = Passage.of("hers", numbering_of("1:1=1 1:2=2-3 1:3").verses)
   wishes = named("original rashi")
-  Plan { is_chosen, given, .. } = make(passage, wishes, volumes)
+  Plan { is_chosen, given, .. } = make(passage, wishes, volumes, [])
   Choice { is_chosen, is_covered: given.map(row => row.map(candidate => candidate is not none)) }
 }
 
@@ -32,17 +32,19 @@ test "an unavailable volume is passed over, however much it has" {
   expect plan.is_covered == [[false, false, false], [true, true, false]]
 }
 
-// Reads volumes such as "123/45", which has those verses of the original and of Rashi.
+// Reads volumes such as "123/45", which has those verses of the original and of Rashi. She avoids
+// those that begin with a "!".
 fn chosen(passage: Str, offers: Str) -> List<Bool> {
   volumes = offers.words().map(offer => {
-    (original, rashi) = offer.cut('/')
+    (original, rashi) = offer.trim_prefix("!").cut('/')
     stretches = original.bytes.map(c => "original/1:{Char(c)}/1")
       + (rashi else "").bytes.map(c => "rashi/1:{Char(c)}/1")
     volume_of(offer, "1:1-9=1-9", stretches.join(" "))
   })
 
   cited = Passage.of(each("hers", "1:1-9=1-9"), numbering_of("1:{passage}={passage}").verses)
-  make(cited, named("original rashi"), volumes).is_chosen
+  avoided = volumes.map(volume => volume.key).filter(key => key.starts_with("!"))
+  make(cited, named("original rashi"), volumes, avoided).is_chosen
 }
 
 test "one volume that has everything is preferred to several that share it" {
@@ -62,13 +64,26 @@ test "what no volume has doesn't stop the rest from being covered" {
   expect chosen("1-2", "").is_empty()
 }
 
+test "other volumes take the place of an avoided one, even if it takes more of them" {
+  expect chosen("1-2", "!12/12 1 2 /12") == [false, true, true, true]
+}
+
+test "of the volumes that she doesn't avoid, the first that has everything is chosen" {
+  expect chosen("1-2", "!12/12 12 12/12 12/12 /12") == [false, false, true, false, false]
+}
+
+test "an avoided volume is chosen for a verse that only it has, and then no other is for nothing" {
+  expect chosen("1-2", "!12/1 12") == [true, false]
+  expect chosen("1-2", "!12/1 12 !/2 /2") == [true, false, false, true]
+}
+
 // Returns the keys of the volumes that are chosen for the original and English. Each volume is
 // given by its stretches, and they're called a, b, c and so on.
 fn chosen_in_english(stretches: [Str]) -> Text {
   volumes = List.filled_by(stretches.size, i => volume_of("{Char(u8('a' + i))}", map, stretches[i]))
   passage = Passage.of("hers", numbering_of("1:1=1 1:2=2-3").verses)
   wishes = named("original") + [Wish { language: "en", candidates: ["jps", "kjv"] }]
-  is_chosen = make(passage, wishes, volumes).is_chosen
+  is_chosen = make(passage, wishes, volumes, []).is_chosen
   List.filled_by(volumes.size, i => if is_chosen[i] { volumes[i].key } else { "" }).join("")
 }
 

@@ -19,16 +19,26 @@ data Part { piece: Size, verse: Size, candidate: Size }
 data Share { piece: Size, fraction: F64 }
 
 // Returns the indexes of the volumes, in the order to try doing without them.
-pub fn least_useful_first(passage: Passage, volumes: [Volume], pools: [Pool]) -> List<Int> {
+pub fn least_useful_first(
+  passage: Passage,
+  volumes: [Volume],
+  pools: [Pool],
+  is_taken: [Bool],
+) -> List<Int> {
   claim every i: Int { result.has(i) == (0 <= i < volumes.size) }
 
-  ranks = ranks_of(passage, volumes, pools)
+  ranks = ranks_of(passage, volumes, pools, is_taken)
   List.filled_by(volumes.size, i => i).sorted_by(i => ranks[i])
 }
 
 // The volumes that weren't picked go first. They can only be needed for their shares of what's
 // left, so of those, the ones with the least go first, and then the ones whose keys sort last.
-fn ranks_of(passage: Passage, volumes: [Volume], pools: [Pool]) -> List<(Bool, F64, Int)> {
+fn ranks_of(
+  passage: Passage,
+  volumes: [Volume],
+  pools: [Pool],
+  is_taken: [Bool],
+) -> List<(Bool, F64, Int)> {
   pieces = Pieces.of(passage.verses)
   var left = BitSet()
   for t, of_wish in pools {
@@ -39,7 +49,7 @@ fn ranks_of(passage: Passage, volumes: [Volume], pools: [Pool]) -> List<(Bool, F
     }
   }
 
-  offers = offers_of(passage, volumes, pools, pieces)
+  offers = offers_of(passage, volumes, pools, is_taken, pieces)
   is_picked = pick_greedily(edit left, offers)
   List.filled_by(volumes.size, i => {
     if is_picked[i] { return (true, 0.0, i) }
@@ -65,18 +75,24 @@ fn Pieces.first(self, wish: Size, v: Size) -> Size { wish * @before[@before.size
 // For each edition, how many verses it puts at each position.
 type Divisions = Map<Text, Map<Int, Int>>
 
-// An unavailable volume offers nothing.
-fn offers_of(passage: Passage, volumes: [Volume], pools: [Pool], pieces: Pieces) -> List<Offer> {
+// A volume that isn't taken offers nothing.
+fn offers_of(
+  passage: Passage,
+  volumes: [Volume],
+  pools: [Pool],
+  is_taken: [Bool],
+  pieces: Pieces,
+) -> List<Offer> {
   var divisions = Divisions()
-  for volume in volumes {
-    if not volume.is_available or volume.edition == passage.edition { continue }
+  for i, volume in volumes {
+    if not is_taken[i] or volume.edition == passage.edition { continue }
     verses = volume.holding.numbering.verses
     _ = divisions.get_or_insert_by(volume.edition, () => count_by_position(verses))
   }
 
   List.filled_by(volumes.size, i => {
     var offer = Offer {}
-    if not volumes[i].is_available { return offer }
+    if not is_taken[i] { return offer }
     for t, of_wish in pools { offer.add_wish(i, t, of_wish, pieces, divisions) }
     offer
   })

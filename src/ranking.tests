@@ -8,8 +8,8 @@ const divided: Str = "5:1=1 5:2-5=2 5:6=3"
 fn ranked(volumes: [Volume]) -> Text {
   passage = Passage.of(hers, numbering_of(hers).verses)
   wish = Wish.named("rashi")
-  pools = [Pool.of(passage, volumes, volumes.map(_ => true), wish)]
-  order = least_useful_first(passage, volumes, pools)
+  all = volumes.map(_ => true)
+  order = least_useful_first(passage, volumes, [Pool.of(passage, volumes, all, wish)], all)
   order.map(i => volumes[i].key).join("")
 }
 

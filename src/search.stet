@@ -68,7 +68,7 @@ fn check_names(request: http.Request) {
 fn search(_: Anyone<Searches>, request: http.Request, question: Question) -> Answer {
   // The answer is for the passage, the texts and the languages that were asked for, is made from
   // all the volumes and translations that were loaded for those, and is sent as it was found.
-  claim before answer.find(passage, _, _) {
+  claim before answer.find(passage, _, _, _) {
     any numberings.load(_, edition, work, _) returned map {
       edition == question.edition
         and work == question.work
@@ -77,7 +77,7 @@ fn search(_: Anyone<Searches>, request: http.Request, question: Question) -> Ans
     }
   }
 
-  claim before answer.find(passage, sought, found) {
+  claim before answer.find(passage, sought, found, _) {
     any load_volumes(_, work, loaded_passage, texts, languages, _) returned loaded {
       work == question.work
         and identical(loaded_passage, passage)
@@ -88,7 +88,7 @@ fn search(_: Anyone<Searches>, request: http.Request, question: Question) -> Ans
     }
   }
 
-  claim if succeeds { answer.find(_, _, _) returned result }
+  claim if succeeds { answer.find(_, _, _, _) returned result }
 
   check_names(request)
   texts = texts_to_find(question.companions)
@@ -107,7 +107,7 @@ fn search(_: Anyone<Searches>, request: http.Request, question: Question) -> Ans
   })
 
   sought = wishes.for_search(texts, languages, loaded.translations)
-  request.compute(() => answer.find(passage, sought, loaded.volumes))
+  request.compute(() => answer.find(passage, sought, loaded.volumes, avoided: []))
 }
 
 fn texts_to_find(companions: [Slug]) -> List<Slug> {
