@@ -2,6 +2,7 @@
 // this takes the most useful volume each time. It only affects which volumes are suggested:
 // plan.stet is right for any order.
 import bitset { BitSet }
+import ./divisions { Divisions, count_by_position, divisions_of }
 import ./holdings { Volume }
 import ./numbering { Verse }
 import ./passage { Passage }
@@ -49,7 +50,7 @@ fn ranks_of(
     }
   }
 
-  offers = offers_of(passage, volumes, pools, is_taken, pieces)
+  offers = offers_of(pools, is_taken, pieces, divisions_of(volumes, is_taken, passage.edition))
   is_picked = pick_greedily(edit left, offers)
   List.filled_by(volumes.size, i => {
     if is_picked[i] { return (true, 0.0, i) }
@@ -72,25 +73,9 @@ fn Pieces.of(verses: [Verse]) -> Pieces {
 
 fn Pieces.first(self, wish: Size, v: Size) -> Size { wish * @before[@before.size - 1] + @before[v] }
 
-// For each edition, how many verses it puts at each position.
-type Divisions = Map<Text, Map<Int, Int>>
-
 // A volume that isn't taken offers nothing.
-fn offers_of(
-  passage: Passage,
-  volumes: [Volume],
-  pools: [Pool],
-  is_taken: [Bool],
-  pieces: Pieces,
-) -> List<Offer> {
-  var divisions = Divisions()
-  for i, volume in volumes {
-    if not is_taken[i] or volume.edition == passage.edition { continue }
-    verses = volume.holding.numbering.verses
-    _ = divisions.get_or_insert_by(volume.edition, () => count_by_position(verses))
-  }
-
-  List.filled_by(volumes.size, i => {
+fn offers_of(pools: [Pool], is_taken: [Bool], pieces: Pieces, divisions: Divisions) -> List<Offer> {
+  List.filled_by(is_taken.size, i => {
     var offer = Offer {}
     if not is_taken[i] { return offer }
     for t, of_wish in pools { offer.add_wish(i, t, of_wish, pieces, divisions) }
@@ -179,16 +164,6 @@ fn for_each_piece(i: Size, of_text: Stock, divisions: Divisions, visit: fn(Size,
       visit(v, position - span.first, fraction)
     }
   }
-}
-
-fn count_by_position(verses: [Verse]) -> Map<Int, Int> {
-  var counts = Map<Int, Int>()
-  for verse in verses {
-    span = verse.positions else continue
-    for position in span.first..=span.last { counts.increment(position) }
-  }
-
-  counts
 }
 
 // Picks the offer with the most pieces that are left, or the first of those, until none has any.
