@@ -307,11 +307,9 @@ pub fn check_answer(shelf: [ModelVolume], question: ModelQuestion, body: Str) {
     expect question.coverage(rest).size < coverage.size
   }
 
-  // If one of the others would do, it's the first of those.
-  enough = others.first_where(it => question.coverage([copy it]) == coverage)
-  if enough is some(volume) and not coverage.is_empty() {
-    expect chosen.map(it => it.key) == [volume.key]
-  }
+  avoided = shelf.filter(volume => volume.is_available and question.avoided.has(volume.key))
+  question.check_one_would_do(chosen, among: avoided, beside: others)
+  question.check_one_would_do(chosen, among: others, beside: unavoidable)
 
   for i, volume in chosen {
     wanted = covered.flat_map(((index, line)) => {
@@ -323,6 +321,19 @@ pub fn check_answer(shelf: [ModelVolume], question: ModelQuestion, body: Str) {
     order = question.sought().flat_map(sought => sought.candidates.sorted())
     expect references.filter_map(reference => order.find(reference.text)).is_sorted()
   }
+}
+
+// If one among some volumes would do beside the rest, only the first of those is chosen.
+fn ModelQuestion.check_one_would_do(
+  self,
+  chosen: [ModelVolume],
+  among: [ModelVolume],
+  beside: [ModelVolume],
+) {
+  coverage = @coverage(chosen)
+  if @coverage(beside) == coverage { return }
+  first = among.first_where(it => @coverage(beside + [copy it]) == coverage) else return
+  expect chosen.map(it => it.key).filter(key => among.any(it => it.key == key)) == [first.key]
 }
 
 // The references lead to just the wanted verses, on all of the pages that have them.

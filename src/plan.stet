@@ -114,7 +114,7 @@ fn put_back_spares(
   }
 
   if is_chosen == is_kept { return }
-  order = ranking.least_useful_first(passage, volumes, pools, is_chosen)
+  order = ranking.least_useful_first(passage, volumes, pools, is_chosen, is_kept)
   for done, i in order {
     invariant is_chosen.size == volumes.size
       and are_pools(pools, passage, wishes, volumes, is_chosen)

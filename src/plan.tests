@@ -77,13 +77,24 @@ test "an avoided volume is chosen for a verse that only it has, and then no othe
   expect chosen("1-2", "!12/1 12 !/2 /2") == [true, false, false, true]
 }
 
+test "avoided volumes are chosen for what the others lack, and not for all that they have" {
+  expect chosen("1-3", "!123/1 !123/2 !/12 123") == [false, false, true, true]
+  expect chosen("1-4", "!1234/1 !1234/2 !/12 !/3 !/4 1234")
+    == [false, false, true, true, true, true]
+}
+
+test "the others are chosen for what an unavoidable volume lacks" {
+  expect chosen("1-5", "!12345/1 2345/2 2345/3 /23") == [true, false, false, true]
+  expect chosen("1-5", "!12345/1 2345/2 2345/3 /23 /4") == [true, false, false, true, true]
+}
+
 // Returns the keys of the volumes that are chosen for the original and English. Each volume is
 // given by its stretches, and they're called a, b, c and so on.
-fn chosen_in_english(stretches: [Str]) -> Text {
+fn chosen_in_english(stretches: [Str], avoided: [Text] = []) -> Text {
   volumes = List.filled_by(stretches.size, i => volume_of("{Char(u8('a' + i))}", map, stretches[i]))
   passage = Passage.of("hers", numbering_of("1:1=1 1:2=2-3").verses)
   wishes = named("original") + [Wish { language: "en", candidates: ["jps", "kjv"] }]
-  is_chosen = make(passage, wishes, volumes, []).is_chosen
+  is_chosen = make(passage, wishes, volumes, avoided).is_chosen
   List.filled_by(volumes.size, i => if is_chosen[i] { volumes[i].key } else { "" }).join("")
 }
 
@@ -103,4 +114,23 @@ test "a verse that's begun in a volume that she needs anyway is finished in that
 
 test "part of a verse that its translation can't complete makes a volume no more useful" {
   expect chosen_in_english(["kjv/5:1/1", "jps/5:1-2/1", "kjv/5:2/1", "kjv/5:3/1"]) == "acd"
+}
+
+test "one volume is enough if it finishes a verse that an unavoidable one begins" {
+  begun = "original/5:1-3/1 jps/5:2/1 kjv/5:2/1"
+  others = ["jps/5:1/1 jps/5:2/1", "jps/5:3/1", "jps/5:1-2/1 kjv/5:3/1"]
+  expect chosen_in_english([begun] + others, avoided: ["a"]) == "ad"
+}
+
+test "one volume is enough if it completes a position that an unavoidable one has a share of" {
+  divided = "5:1=1 5:2-3=2 5:4=3"
+  volumes = [
+    volume_of("a", divided, "original/5:1-2/1"),
+    volume_of("b", map, "original/5:2/1"),
+    volume_of("c", map, "original/5:3/1"),
+    volume_of("d", divided, "original/5:3-4/1"),
+  ]
+
+  passage = Passage.of("hers", numbering_of("1:1-3=1-3").verses)
+  expect make(passage, named("original"), volumes, ["a"]).is_chosen == [true, false, false, true]
 }

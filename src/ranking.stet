@@ -7,6 +7,7 @@ import ./holdings { Volume }
 import ./numbering { Verse }
 import ./passage { Passage }
 import ./pool { Pool }
+import ./remainder { Remainder }
 import ./stock { Stock }
 
 // What a volume has by itself. A piece is one position of one cited verse, for one wish.
@@ -19,40 +20,48 @@ data Part { piece: Size, verse: Size, candidate: Size }
 // Some of the verses among which another edition divides a piece.
 data Share { piece: Size, fraction: F64 }
 
-// Returns the indexes of the volumes, in the order to try doing without them.
+// Returns the indexes of the volumes, in the order to try doing without them. Some of those that
+// are taken may be kept in any case, and then the rest are ranked by what they add to those.
 pub fn least_useful_first(
   passage: Passage,
   volumes: [Volume],
   pools: [Pool],
   is_taken: [Bool],
+  is_kept: [Bool],
 ) -> List<Int> {
   claim every i: Int { result.has(i) == (0 <= i < volumes.size) }
 
-  ranks = ranks_of(passage, volumes, pools, is_taken)
+  ranks = ranks_of(passage, volumes, pools, is_taken, is_kept)
   List.filled_by(volumes.size, i => i).sorted_by(i => ranks[i])
 }
 
 // The volumes that weren't picked go first. They can only be needed for their shares of what's
 // left, so of those, the ones with the least go first, and then the ones whose keys sort last.
+// One that's enough beside the kept ones goes last of all.
 fn ranks_of(
   passage: Passage,
   volumes: [Volume],
   pools: [Pool],
   is_taken: [Bool],
+  is_kept: [Bool],
 ) -> List<(Bool, F64, Int)> {
+  divisions = divisions_of(volumes, is_taken, passage.edition)
+  is_open = List.filled_by(volumes.size, i => is_taken[i] and not is_kept[i])
+  remainder = Remainder.of(pools, is_kept, is_open, divisions)
   pieces = Pieces.of(passage.verses)
   var left = BitSet()
-  for t, of_wish in pools {
-    for v, is_needed in of_wish.covered() {
+  for t, of_wish in remainder.is_left {
+    for v, is_needed in of_wish {
       if is_needed {
         _ = left.add_range(pieces.first(t, v), pieces.first(t, v + 1))
       }
     }
   }
 
-  offers = offers_of(pools, is_taken, pieces, divisions_of(volumes, is_taken, passage.edition))
+  offers = offers_of(pools, is_open, pieces, divisions)
   is_picked = pick_greedily(edit left, offers)
   List.filled_by(volumes.size, i => {
+    if remainder.enough == i { return (true, 1.0, i) }
     if is_picked[i] { return (true, 0.0, i) }
     (
       false,
@@ -73,11 +82,11 @@ fn Pieces.of(verses: [Verse]) -> Pieces {
 
 fn Pieces.first(self, wish: Size, v: Size) -> Size { wish * @before[@before.size - 1] + @before[v] }
 
-// A volume that isn't taken offers nothing.
-fn offers_of(pools: [Pool], is_taken: [Bool], pieces: Pieces, divisions: Divisions) -> List<Offer> {
-  List.filled_by(is_taken.size, i => {
+// Only the volumes that are open to choose from offer anything.
+fn offers_of(pools: [Pool], is_open: [Bool], pieces: Pieces, divisions: Divisions) -> List<Offer> {
+  List.filled_by(is_open.size, i => {
     var offer = Offer {}
-    if not is_taken[i] { return offer }
+    if not is_open[i] { return offer }
     for t, of_wish in pools { offer.add_wish(i, t, of_wish, pieces, divisions) }
     offer
   })

@@ -9,7 +9,8 @@ fn ranked(volumes: [Volume]) -> Text {
   passage = Passage.of(hers, numbering_of(hers).verses)
   wish = Wish.named("rashi")
   all = volumes.map(_ => true)
-  order = least_useful_first(passage, volumes, [Pool.of(passage, volumes, all, wish)], all)
+  pools = [Pool.of(passage, volumes, all, wish)]
+  order = least_useful_first(passage, volumes, pools, all, is_kept: volumes.map(_ => false))
   order.map(i => volumes[i].key).join("")
 }
 
