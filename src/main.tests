@@ -686,6 +686,7 @@ test "a search is answered up to a size of 4,000,000, and a larger one is refuse
 
     _ = put_volume("commentary", "kjv", "rashi/1:1/1")
     expect answer_to("kjv", "1").keys() == ["v0"]
+    expect answer_to("kjv", "1", "avoid=v0 avoid=commentary").keys() == ["v1"]
     for refusal in [ask("kjv", "1-2"), ask("kjv", "1", "rashi")] {
       expect refusal.status() == 400 and refusal.text_at("code") == "too_large"
       expect refusal.contains("ask for a shorter passage or fewer texts")
@@ -693,6 +694,7 @@ test "a search is answered up to a size of 4,000,000, and a larger one is refuse
 
     _ = lose_pages("v7", "9")
     expect ask("kjv", "1").text_at("code") == "too_large"
+    expect ask("kjv", "1", "avoid=v7").text_at("code") == "too_large"
     expect answer_to("kjv", "2", "rashi").keys() == ["v0"]
   })
 }
@@ -924,6 +926,129 @@ test "a search may have three well-formed languages, however often each, besides
       refusal = ask("english", "20:1", more)
       expect refusal.status() == 400 and refusal.text_at("field").starts_with("translation")
     }
+  })
+}
+
+// ## Avoiding volumes
+
+fn add_alternatives() {
+  add_translations()
+  shelve("r", "hebrew", "original/20 rashi/20")
+  shelve("n", "english", "ramban/20")
+}
+
+// Returns the keys of the volumes in a complete answer for English 20:13-17.
+fn complete_with(query: Str) -> List<Text> {
+  found = answer_to("english", "20:13-17", query)
+  expect found.is_complete
+  found.keys()
+}
+
+test "a teacher is sent to other volumes in place of one that she avoids, and nobody else is" {
+  with_server(() => {
+    add_alternatives()
+    before = anonymous().get("/volumes/mg")
+    found = answer_to("english", "20:13-17", "rashi ramban avoid=mg")
+    expect found.is_complete
+    expect found.references() == ["n ramban/20:13-17", "r original/20:13-14 rashi/20:13-14"]
+    expect before.json_at("is_available") == "true"
+    expect anonymous().get("/volumes/mg").body == before.body
+    expect complete_with("rashi ramban") == ["mg"]
+  })
+}
+
+test "avoiding one copy of a book doesn't avoid its others" {
+  with_server(() => {
+    add_alternatives()
+    shelve("mg-2", "hebrew", "original/20 rashi/20 ramban/20")
+    expect complete_with("rashi ramban avoid=mg") == ["mg-2"]
+    expect complete_with("rashi ramban avoid=mg avoid=mg-2") == ["n", "r"]
+  })
+}
+
+test "another translation into her language takes the place of one in an avoided volume" {
+  with_server(() => {
+    add_alternatives()
+    expect complete_with("translation=en avoid=j") == ["k", "mg"]
+    reply = ask("english", "20:13-17", "translation=en avoid=j")
+    expect reply.int_at("covered.size") == 2
+    expect reply.json_at("covered.1")
+      == `{"text":"kjv","language":"en","verses":"20:13-17","volumes":["k"]}`
+    expect complete_with("translation=en avoid=j avoid=mg") == ["k", "r"]
+  })
+}
+
+test "several volumes may divide the passage in place of an avoided one" {
+  with_server(() => {
+    add_alternatives()
+    shelve("r", "hebrew", "original/20:1-13 rashi/20:1-13")
+    shelve("s", "hebrew", "original/20:14-23 rashi/20:14-23")
+    found = answer_to("english", "20:13-17", "rashi avoid=mg")
+    expect found.is_complete
+    expect found.covered_lines()
+      == ["original 20:13-16 r", "original 20:17 s", "rashi 20:13-16 r", "rashi 20:17 s"]
+    expect found.references() == ["r original/20:13 rashi/20:13", "s original/20:14 rashi/20:14"]
+  })
+}
+
+test "avoiding volumes that are lent, or are of no use to her, leaves the answer as it was" {
+  with_server(() => {
+    add_alternatives()
+    _ = set_available("j", false)
+    add_entries("works/job")
+    _ = put_map("hebrew", "job", "20:1=1")
+    expect put_volume("job", "hebrew", "original/20/1-9 jps/20/1-9", "job").status() == 204
+    usual = ask("english", "20:1", "jps")
+    expect answer_to("english", "20:1", "jps").keys() == ["mg"]
+    expect usual.json_at("missing") == `[{"text":"jps","verses":"20:1","reason":"unavailable"}]`
+    for avoided in ["avoid=j avoid=k", "avoid=j avoid=k avoid=job"] {
+      expect ask("english", "20:1", "jps {avoided}").body == usual.body
+    }
+  })
+}
+
+test "a verse that only an avoided volume has isn't called missing" {
+  with_server(() => {
+    add_alternatives()
+    expect complete_with("jps avoid=j avoid=mg") == ["j", "r"]
+    expect complete_with("translation=en avoid=k avoid=j") == ["j", "mg"]
+
+    // She needs `mg` for Ramban, so `r` would be carried for nothing.
+    _ = set_available("n", false)
+    expect ask("english", "20:13-17", "rashi ramban avoid=mg").body
+      == ask("english", "20:13-17", "rashi ramban").body
+    expect complete_with("rashi ramban avoid=mg") == ["mg"]
+  })
+}
+
+test "a search may avoid 20 of the catalog's volumes, however often it names each" {
+  with_server(() => {
+    add_alternatives()
+    for query in ["avoid=nothing", "avoid=mg avoid=nothing avoid=mg"] {
+      refusal = ask("english", "20:1", query)
+      expect refusal.status() == 422 and refusal.text_at("code") == "unknown_volume"
+      expect refusal.text_at("field") == "avoid"
+    }
+
+    for i in 0..20 { shelve("v{i}", "hebrew", "original/20") }
+    twenty = List.filled_by(20, i => "avoid=v{i}").join(" ")
+    expect complete_with("{twenty} {twenty}") == ["mg"]
+    for query in ["avoid=MG", "avoid=", "avoid=mg avoid=", "avoid=mg,r", "{twenty} avoid=mg"] {
+      refusal = ask("english", "20:1", query)
+      expect refusal.status() == 400 and refusal.text_at("field").starts_with("avoid")
+    }
+
+    expect ask("english", "20:13-17", "rashi ramban {"avoid=mg ".repeat(25)}").body
+      == ask("english", "20:13-17", "rashi ramban avoid=mg").body
+  })
+}
+
+test "teachers who search at once each avoid only their own volumes" {
+  with_server(() => {
+    add_alternatives()
+    queries = ["rashi avoid=mg", "rashi", "rashi avoid=r", "rashi ramban avoid=mg"]
+    found = simulate(only: [], () => tasks.map_index(4, i => complete_with(queries[i]).join("+")))
+    expect found == ["r", "mg", "mg", "n+r"]
   })
 }
 
@@ -1281,12 +1406,15 @@ test "nobody but the admin can tell that a cataloger has been given a token" {
 fn set_up_cataloger(name: Str) -> Customer {
   cataloger = add_cataloger(name.lower_ascii())
   add_entries("works/exodus texts/rashi editions/hebrew")
+  _ = put_map("hebrew", "exodus", "20:1=1")
+  _ = admin().delete("/editions/hebrew/numberings/exodus")
   _ = put_map("hebrew", "exodus", "20:1-12=1-12 20:13=13-16 20:14")
   _ = put_volume("a", "hebrew", "original/20/1-4 rashi/20:13/5")
   _ = lose_pages("a", "5")
   _ = ask("hebrew", "20:12-14", "rashi")
   _ = put_translation("rashi", "en")
   _ = ask("hebrew", "20:12-14", "translation=en")
+  _ = ask("hebrew", "20:12-14", "avoid=a")
   Customer { people: [admin(), cataloger] }
 }
 

@@ -36,6 +36,7 @@ Searches is http.Limit { rate = rate.Rate { name: "searches", n: 600, per: 1m } 
 
 type Companions = List<Slug> where it.size <= 30, "may name up to 30 texts"
 type Languages = List<Slug> where Set.of(it).size <= 3, "may name up to 3 languages"
+type Avoided = List<Slug> where Set.of(it).size <= 20, "may name up to 20 volumes"
 
 // `edition` is the one whose numbering the citation follows.
 data Question {
@@ -44,11 +45,13 @@ data Question {
   passage: Citation,
   companions: Companions = [],
   languages: Languages = [],
+  avoided: Avoided = [],
 }
 
 Question is http.Query {
   companions as "with"
   languages as "translation"
+  avoided as "avoid"
 }
 
 // The library skips a name that a Question lacks. If that were meant as `with`, the answer would
@@ -56,10 +59,10 @@ Question is http.Query {
 fn check_names(request: http.Request) {
   params = url.parse_query(request.target().cut('?').1 else "")
   if params.any(
-    param => param.name is not "work" | "edition" | "passage" | "with" | "translation"
+    param => param.name is not "work" | "edition" | "passage" | "with" | "translation" | "avoid"
   ) {
     fail error.bad_request(
-      "a search takes only work, edition, passage, with and translation",
+      "a search takes only work, edition, passage, with, translation and avoid",
       code: "unknown_name",
     )
   }
@@ -82,17 +85,20 @@ fn search(_: Anyone<Searches>, request: http.Request, question: Question) -> Ans
       work == question.work
         and identical(loaded_passage, passage)
         and texts == texts_to_find(question.companions)
-        and languages == languages_to_find(question.languages)
+        and languages == without_repeats(question.languages)
         and identical(loaded.volumes, found)
         and sought == wishes.for_search(texts, languages, loaded.translations)
     }
   }
 
+  // It avoids just the volumes that this search names.
+  claim before answer.find(_, _, _, keys) { keys == without_repeats(question.avoided) }
   claim if succeeds { answer.find(_, _, _, _) returned result }
 
   check_names(request)
   texts = texts_to_find(question.companions)
-  languages = languages_to_find(question.languages)
+  languages = without_repeats(question.languages)
+  avoided = without_repeats(question.avoided)
   (passage, loaded) = db.snapshot(tx => {
     map = numberings.load(edit tx, question.edition, question.work, field: "work")
     verses = map.cited(question.passage) else fail numberings.not_in_map("passage")
@@ -101,13 +107,17 @@ fn search(_: Anyone<Searches>, request: http.Request, question: Question) -> Ans
       fail catalog.unknown("translation", "isn't the language of any text", "unknown_language")
     }
 
+    if volumes.known_keys(edit tx, avoided).size != avoided.size {
+      fail catalog.unknown("avoid", "isn't a volume in the catalog", "unknown_volume")
+    }
+
     cited = Passage.of(question.edition, verses)
     found = load_volumes(edit tx, question.work, cited, texts, languages, max_search_size)
     (cited, found)
   })
 
   sought = wishes.for_search(texts, languages, loaded.translations)
-  request.compute(() => answer.find(passage, sought, loaded.volumes, avoided: []))
+  request.compute(() => answer.find(passage, sought, loaded.volumes, avoided))
 }
 
 fn texts_to_find(companions: [Slug]) -> List<Slug> {
@@ -121,13 +131,13 @@ fn texts_to_find(companions: [Slug]) -> List<Slug> {
   texts
 }
 
-fn languages_to_find(given: [Slug]) -> List<Slug> {
+fn without_repeats(given: [Slug]) -> List<Slug> {
   claim names.are_distinct(result)
-  claim every language: Slug { result.has(language) == given.has(language) }
+  claim every key: Slug { result.has(key) == given.has(key) }
 
-  var languages = List<Slug>()
-  for language in given { languages.push_unique(language) }
-  languages
+  var keys = List<Slug>()
+  for key in given { keys.push_unique(key) }
+  keys
 }
 
 // An edition's chapters, from the first to the last that has any of some positions.

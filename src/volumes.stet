@@ -92,6 +92,12 @@ pub fn StretchColumns.stretch(self) -> Stretch {
   }
 }
 
+// Returns those of these keys that are in the catalog.
+pub fn known_keys(edit tx: Tx, keys: [Slug]) -> List<Text> {
+  if keys.is_empty() { return [] }
+  tx.all<Text>("select key from {access.volumes()} where key = any({keys})")
+}
+
 fn list_volumes(_: Anyone, paging: Paging) -> Page<VolumeRow> {
   db.page<VolumeRow>(access.volumes(), "key", paging.page())
 }
