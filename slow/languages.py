@@ -5,7 +5,7 @@ import subprocess
 import sys
 
 sys.path.insert(0, os.path.join(os.path.dirname(__file__), "..", "test"))
-from large import add, add_long_map, add_map, add_translations, call, ends_in_time, on_server, search, volume
+from large import add, add_long_map, add_map, add_translations, call, ends_in_time, ends_in_time_avoiding, on_server, search, volume
 
 # The keys are as long as they may be, and differ only at their ends.
 TEXTS = [f"t{i:04}".rjust(64, "x") for i in range(10_000)]
@@ -23,10 +23,12 @@ def longest_answered(work, chapters):
     """Closes in on the longest passage that's answered, which costs the most, and returns its answer."""
     answered, refused, length, longest = 0, chapters + 1, chapters, None
     while length > answered:
-        found = ends_in_time(f"{work}, 1-{length}", search(work, "plain", f"1-{length}", [], ["en"]))
+        label, path = f"{work}, 1-{length}", search(work, "plain", f"1-{length}", [], ["en"])
+        found = ends_in_time(label, path)
         if found is None:
             refused = length
         else:
+            ends_in_time_avoiding(label, path, found)
             answered, longest = length, found
         length = (answered + refused) // 2
     return answered, longest

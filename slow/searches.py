@@ -8,7 +8,7 @@ import sys
 from itertools import cycle, repeat
 
 sys.path.insert(0, os.path.join(os.path.dirname(__file__), "..", "test"))
-from large import add, add_long_map, add_map, call, ends_in_time, on_server, search, volume
+from large import add, add_long_map, add_map, call, ends_in_time, ends_in_time_avoiding, on_server, search, volume
 
 # The keys are as long as they may be, since an answer repeats them.
 TEXTS = [f"t{i}-".ljust(64, "x") for i in range(30)]
@@ -23,11 +23,13 @@ def try_up_to(chapters, work, texts, is_right):
     """Closes in on the longest passage that's answered, which costs the most, whatever the limit."""
     answered, refused, length = 0, chapters + 1, chapters
     while length > answered:
-        found = ends_in_time(f"{work}, 1-{length}", search(work, "plain", f"1-{length}", texts))
+        label, path = f"{work}, 1-{length}", search(work, "plain", f"1-{length}", texts)
+        found = ends_in_time(label, path)
         if found is None:
             refused = length
         else:
             assert is_right(found, length), (work, length)
+            ends_in_time_avoiding(label, path, found)
             answered = length
         length = (answered + refused) // 2
     return answered

@@ -40,6 +40,8 @@ pub fn Library.new() -> Library { Library {} }
 
 pub fn Library.map(self, work: Text, edition: Text) -> ModelEdition? { @maps.get((work, edition)) }
 
+pub fn Library.has_volume(self, key: Text) -> Bool { @books.has(key) }
+
 pub fn Library.translations(self, into: [Text]) -> List<Text> {
   @languages.keys().filter(text => @languages[text] is some(language) and into.has(language))
 }

@@ -1136,13 +1136,19 @@ fn random_library(edit rng: Rng) -> Library {
   modeled
 }
 
-fn check_random_search(modeled: Library, edit rng: Rng, work: Text, languages: [Text]) {
+fn check_random_search(
+  modeled: Library,
+  edit rng: Rng,
+  work: Text,
+  languages: [Text],
+  avoided: [Text] = [],
+) {
   key = library.one_of(edit rng, library.editions)
   citation = modeled.random_citation(edit rng, work, key)
   companions =
     model.texts[1..].filter(_ => rng.chance(if languages.is_empty() { 0.7 } else { 0.2 }))
-  reply =
-    ask(key, citation, (companions + languages.map(name => "translation={name}")).join(" "), work)
+  more = languages.map(name => "translation={name}") + avoided.map(volume => "avoid={volume}")
+  reply = ask(key, citation, (companions + more).join(" "), work)
   edition = modeled.map(work, key) else {
     expect reply.text_at("code") == "no_numbering"
     return
@@ -1159,12 +1165,18 @@ fn check_random_search(modeled: Library, edit rng: Rng, work: Text, languages: [
     return
   }
 
+  if not avoided.all(volume => modeled.has_volume(volume)) {
+    expect reply.text_at("code") == "unknown_volume"
+    return
+  }
+
   question = ModelQuestion {
     edition,
     from,
     to,
     texts: [model.texts[0]] + companions,
     languages: translations,
+    avoided,
   }
 
   model.check_answer(modeled.shelf(work), question, reply.body)
@@ -1184,6 +1196,8 @@ test "searches in two works agree with a plain model after every change to the c
       rng.shuffle(edit languages)
       work = library.one_of(edit rng, library.works)
       check_random_search(modeled, edit rng, work, languages[..1 + rng.below(2)])
+      avoided = library.keys.filter(_ => rng.chance(0.4))
+      check_random_search(modeled, edit rng, work, languages[..rng.below(2)], avoided)
     }
   })
 }

@@ -65,6 +65,14 @@ def ends_in_time(label, path):
     assert found["code"] == "too_large" and "shorter passage or fewer texts" in found["error"], found
 
 
+def ends_in_time_avoiding(label, path, found):
+    """Repeats a search that was answered, avoiding up to 20 of the volumes that it suggested."""
+    keys = [suggested["key"] for suggested in found["volumes"][:20]]
+    other = ends_in_time(f"{label}, avoiding {len(keys)}", path + "".join(f"&avoid={key}" for key in keys))
+    assert other["missing"] == found["missing"], label
+    return [suggested["key"] for suggested in other["volumes"] if suggested["key"] in keys]
+
+
 def real_library():
     """300 volumes of 2,400 verses, in 10 editions whose chapters have different lengths."""
     texts = [f"c{i}" for i in range(8)]
@@ -91,6 +99,7 @@ def real_library():
     assert found["is_complete"] and len(found["volumes"]) == 3, found
     whole = timed("a whole book, with 8 commentaries", "GET", search("psalms", "e16", "1-150", texts))
     assert whole["is_complete"] and len(whole["volumes"]) == 16
+    assert not ends_in_time_avoiding("that book", search("psalms", "e16", "1-150", texts), whole)
 
     with ThreadPoolExecutor(16) as pool:
         assert all(again == found for again in pool.map(lambda _: call("GET", short), range(64)))
@@ -131,6 +140,7 @@ def largest_inputs():
     found = timed("the largest search", "GET", everything)
     assert len(found["volumes"][0]["references"]) == 10_000
     assert (len(found["covered"]), len(found["missing"])) == (5, 26)
+    assert ends_in_time_avoiding("the largest search", everything, found) == ["largest"]
     assert timed("the longest verse", "GET", search("long", "coarse", "1:1", texts))["volumes"] == []
 
     timed("losing every page", "PUT", "/volumes/largest/missing-pages/1-50000")
@@ -183,6 +193,7 @@ def many_volumes():
 
         found = timed(f"a work in 500 volumes, {name}", "GET", everything)
         assert (len(found["volumes"]), len(found["missing"])) == (500, missing_lines)
+        assert len(ends_in_time_avoiding(name, everything, found)) == 20
         with ThreadPoolExecutor(12) as pool:
             assert all(again == found for again in pool.map(lambda _: call("GET", everything), range(12)))
 
@@ -222,9 +233,11 @@ def many_translations():
         call("PUT", f"/volumes/translated-{c}", volume("parts", "translated", [(f"en-{c}", str(c), 1)]))
 
     for length in [500, 25]:
-        found = ends_in_time(f"{length} translations", search("translated", "parts", f"1-{length}", [], ["en"]))
+        path = search("translated", "parts", f"1-{length}", [], ["en"])
+        found = ends_in_time(f"{length} translations", path)
         assert found["is_complete"] and len(found["volumes"]) == length + 1
         assert [line["text"] for line in found["covered"][1:]] == [f"en-{c + 1}" for c in range(length)]
+        assert len(ends_in_time_avoiding(f"{length} translations", path, found)) == 20
 
 
 def on_server(*checks):
