@@ -76,6 +76,19 @@ pub fn find(passage: Passage, wishes: [Wish], volumes: [Volume], avoided: [Text]
     }
   }
 
+  // One that she avoids would be missed even if she had every available volume that she doesn't.
+  claim every i, is_shown in shown(volumes, result.volumes) {
+    if is_shown and avoided.has(volumes[i].key) {
+      beside = plan.with_others(volumes, avoided, shown(volumes, result.volumes))
+      plan.is_essential(i, passage, wishes, volumes, beside)
+    }
+  }
+
+  // So if the others have all that can be had, she's never sent to one that she avoids.
+  claim if plan.is_enough(passage, wishes, volumes, plan.others(volumes, avoided)) {
+    every suggestion in result.volumes { not avoided.has(suggestion.key) }
+  }
+
   // Following the references, the teacher reads all of each covered verse in its line's one
   // text, so none is pieced together from two translations.
   claim every line in result.covered {

@@ -64,6 +64,16 @@ pub spec fn is_essential(
   }
 }
 
+// The available volumes that she doesn't avoid.
+pub spec fn others(volumes: [Volume], avoided: [Text]) -> [Bool] {
+  volumes.map(volume => volume.is_available and not avoided.has(volume.key))
+}
+
+// Those, along with any avoided ones that are taken.
+pub spec fn with_others(volumes: [Volume], avoided: [Text], is_taken: [Bool]) -> [Bool] {
+  range_list(0, volumes.size).map(i => others(volumes, avoided)[i] or is_taken.get(i) == true)
+}
+
 // Begins with all of the available volumes, and puts back each that the rest can do without. The
 // avoided ones go first, while all of the others are still there to take their place.
 pub fn make(passage: Passage, wishes: [Wish], volumes: [Volume], avoided: [Text]) -> Plan {
@@ -76,13 +86,32 @@ pub fn make(passage: Passage, wishes: [Wish], volumes: [Volume], avoided: [Text]
     }
   }
 
+  claim every i, volume in volumes {
+    if result.is_chosen[i] and avoided.has(volume.key) {
+      is_essential(i, passage, wishes, volumes, with_others(volumes, avoided, result.is_chosen))
+    }
+  }
+
+  claim if is_enough(passage, wishes, volumes, others(volumes, avoided)) {
+    every i, volume in volumes { not (result.is_chosen[i] and avoided.has(volume.key)) }
+  }
+
   var is_chosen = volumes.map(volume => volume.is_available)
   var pools = wishes.map(wish => Pool.of(passage, volumes, is_chosen, wish))
   is_other = volumes.map(volume => volume.is_available and not avoided.has(volume.key))
   put_back_spares(passage, wishes, volumes, edit is_chosen, edit pools, is_kept: is_other)
 
+  spec with_all_others = is_chosen
   is_unavoidable = List.filled_by(volumes.size, i => is_chosen[i] and not is_other[i])
   put_back_spares(passage, wishes, volumes, edit is_chosen, edit pools, is_kept: is_unavoidable)
+  prove with_others(volumes, avoided, is_chosen) == with_all_others
+  prove every i, volume in volumes {
+    if is_chosen[i] and avoided.has(volume.key) {
+      not is_enough(passage, wishes, volumes, others(volumes, avoided))
+    }
+  } by {
+    cannot_do_without(i, passage, wishes, volumes, with_all_others, others(volumes, avoided))
+  }
 
   given = pools.map(of_wish => of_wish.given())
   Plan { is_chosen, pools, given }
@@ -174,5 +203,37 @@ proof fn can_go(i: Size, passage: Passage, wishes: [Wish], volumes: [Volume], is
       // No candidate gains a verse when a volume goes.
       stock.more_volumes_lose_nothing(volumes, rest, is_taken, passage.edition, text, verse)
     }
+  }
+}
+
+// If a volume is essential among some that are enough, then no part of the rest of them is enough.
+proof fn cannot_do_without(
+  i: Size,
+  passage: Passage,
+  wishes: [Wish],
+  volumes: [Volume],
+  is_taken: [Bool],
+  fewer: [Bool],
+) {
+  require is_taken.size == volumes.size, fewer.size == volumes.size
+  require is_enough(passage, wishes, volumes, is_taken)
+  require is_essential(i, passage, wishes, volumes, is_taken)
+  require every j, is_in in fewer {
+    if is_in { is_taken[j] and j != i }
+  }
+
+  claim not is_enough(passage, wishes, volumes, fewer)
+
+  spec rest = is_taken.with_item_at(i, false)
+  prove every wish in wishes {
+    every verse in passage.verses {
+      every text in wish.candidates {
+        if stock.covers(volumes, fewer, passage.edition, text, verse) {
+          stock.covers(volumes, rest, passage.edition, text, verse)
+        }
+      }
+    }
+  } by {
+    stock.more_volumes_lose_nothing(volumes, fewer, rest, passage.edition, text, verse)
   }
 }
