@@ -142,6 +142,8 @@ pub fn find(passage: Passage, wishes: [Wish], volumes: [Volume], avoided: [Text]
     }
   } by {
     prove any line in covered { line.is_for(wish) and line.verses.has(verse.at) }
+
+    // This can be proved without saying so, but not steadily.
     prove every line in covered {
       if line.is_for(wish) and line.verses.has(verse.at) {
         stock.covers(volumes, chosen.is_chosen, passage.edition, line.text, verse)

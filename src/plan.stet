@@ -148,9 +148,6 @@ fn put_back_spares(
     invariant is_chosen.size == volumes.size
       and are_pools(pools, passage, wishes, volumes, is_chosen)
     invariant is_enough(passage, wishes, volumes, is_chosen)
-    invariant every j, was_chosen in old is_chosen {
-      if is_kept[j] or is_chosen[j] { is_chosen[j] == was_chosen }
-    }
 
     // One pass is enough, since a volume that's essential stays so as others go.
     invariant every j in 0..volumes.size {
@@ -234,6 +231,7 @@ proof fn cannot_do_without(
       }
     }
   } by {
+    // The verse that the rest lose is lost to any part of them.
     stock.more_volumes_lose_nothing(volumes, fewer, rest, passage.edition, text, verse)
   }
 }
