@@ -33,11 +33,9 @@ needs a new reason.
 
 ## Other rules
 - Of volumes that are equally useful, the one whose key sorts first is suggested.
-- Avoiding a volume that's unavailable, or that has nothing that she asks for, changes nothing in
-  the answer. Avoiding one copy of a book doesn't avoid its others.
-- What she avoids never changes which verses are missing, their reasons, or a search's size.
 - If avoided volumes are needed, they're chosen first, by how much they have of what the others
-  lack. The others are then chosen by how much they have of the rest.
+  lack. The others are then chosen by how much they have of the rest. Each time, if one would do,
+  only the first such by key is suggested.
 - An avoided volume that's suggested gets its lines and references like any other, even for verses
   that another suggested volume has.
 - A volume of the cited edition covers each cited verse that can be read in it, whatever else shares

@@ -54,8 +54,8 @@ The search answers:
 `GET /search` takes a `work`, a `passage` such as `20`, `20-21`, `20:13`, `20:13-17` or
 `20:13-21:4`, and the `edition` whose numbering that follows. It always looks for the original, and
 also for each commentary or translation that's named by a `with`, and for any translation into each
-language that's named by a `translation`. A query with any other name in it, such as `with[]`, is
-refused.
+language that's named by a `translation`. It may name volumes to `avoid`. A query with any other name
+in it, such as `with[]`, is refused.
 
 `covered` and `missing` are in the teacher's numbering, and `references` in the volume's own.
 
@@ -87,6 +87,16 @@ compare.
 
       {"text": "jps", "language": "en", "verses": "20:13-16", "volumes": ["j"]}
       {"language": "en", "verses": "20:17", "reason": "unavailable"}
+
+**Avoiding a volume,** as with `avoid=mg`, is for up to 20 volumes, and only for that search. A key
+that no volume in the catalog has gets 422 and `unknown_volume`.
+
+- Other volumes are suggested in its place, even if it takes more of them. They may be other copies
+  of it, of another edition, or of another translation into a language that's asked for.
+- **It's still suggested if the others can't cover some verse without it,** since that verse isn't
+  missing. It's then shown like any other volume, and none is added for what it already has.
+- It changes neither the `missing` lines nor the search's size. If it's unavailable, or has nothing
+  that's asked for, it changes nothing at all, so one list can be sent with every search.
 
 **A search's size** may be up to 4,000,000. A larger one gets 400 with the code `too_large`, and
 needs a shorter passage or fewer texts. The size counts what has to be read in the passage's
@@ -144,7 +154,8 @@ that's in use, or for a map that doesn't suit the volumes that are cataloged by 
 
 ## What's proved, and what's only tested
 
-**Proved of each answer** (`answer.find`), for any maps, volumes and candidates that were loaded:
+**Proved of each answer** (`answer.find`), for any maps, volumes and candidates that were loaded, and
+whatever is avoided:
 
 - Each verse of the passage, in each text and language that was asked for, is in exactly one line of
   `covered` or `missing`, and no line goes beyond what was asked.
@@ -157,6 +168,8 @@ that's in use, or for a map that doesn't suit the volumes that are cataloged by 
   of its language's candidates. Its reason is the one in the table above.
 - Each volume shown is available, and is shown once. Taking any of them out loses a covered verse in
   the original, a named text or a language, even if any candidate may stand in.
+- An avoided volume is only shown if taking it out loses a verse even with every available volume
+  that isn't avoided added. So none is shown if those cover all that can be covered.
 - Following the references reaches all of each covered verse. A volume's references give just the
   verses for which a line names it, in that line's text and on every stretch that has them, so in the
   cited edition they give only cited verses.
@@ -176,8 +189,9 @@ that's in use, or for a map that doesn't suit the volumes that are cataloged by 
 
 - A search returns the answer for the passage, texts and languages that were read from its query,
   translated by the map of the edition and work that it names, and made from all the volumes and
-  candidates that were loaded for those. That none of the query's texts or languages is skipped in
-  reading it is only tested, and so is finding a language's candidates and leaving out the named ones.
+  candidates that were loaded for those. It avoids just the volumes that were read from that query.
+  That none of the query's texts, languages or volumes is skipped in reading it is only tested, and
+  so is finding a language's candidates and leaving out the named ones.
 - Every route that can save anything needs a token, and the two that issue and withdraw tokens are
   for staff. That only the admin counts as staff is only tested.
 
@@ -201,7 +215,10 @@ if not.
 - That a search is refused just if its size is over the limit, and is otherwise loaded whole.
 - That a database outage gives 503, and never a missing verse.
 - The order of an answer's lists, that neighboring verses are joined, which of two equally useful
-  volumes is suggested, and that one volume is suggested if one would do.
+  volumes is suggested, and that one volume is suggested if one would do. If avoided volumes are
+  needed, that goes for them and for the others in turn.
+- That avoiding a volume that's of no use changes nothing, and that avoiding one leaves the catalog,
+  other searches and the search's size as they were.
 - Telling whose a token is and what role it has, and that no reply tells others who has one.
 
 Searches on the whole server are compared with a plain model in random libraries, including ones
