@@ -1420,8 +1420,6 @@ test "nobody but the admin can tell that a cataloger has been given a token" {
 fn set_up_cataloger(name: Str) -> Customer {
   cataloger = add_cataloger(name.lower_ascii())
   add_entries("works/exodus texts/rashi editions/hebrew")
-  _ = put_map("hebrew", "exodus", "20:1=1")
-  _ = admin().delete("/editions/hebrew/numberings/exodus")
   _ = put_map("hebrew", "exodus", "20:1-12=1-12 20:13=13-16 20:14")
   _ = put_volume("a", "hebrew", "original/20/1-4 rashi/20:13/5")
   _ = lose_pages("a", "5")
