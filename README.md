@@ -154,52 +154,50 @@ that's in use, or for a map that doesn't suit the volumes that are cataloged by 
 
 ## What's proved, and what's only tested
 
-**Proved of each answer** (`answer.find`), for any maps, volumes and candidates that were loaded, and
-whatever is avoided:
+What's proved of a search starts from the query as read, and the catalog as loaded. **Reading and
+loading are only tested.** That includes finding the right maps, volumes and candidates, and knowing
+which volumes are available and which pages are missing.
+
+**Proved of each answer** (`answer.find`), whatever was loaded and whatever is avoided:
 
 - Each verse of the passage, in each text and language that was asked for, is in exactly one line of
   `covered` or `missing`, and no line goes beyond what was asked.
-- The volumes shown cover each covered verse in its line's one text, as that's defined above, so none
-  is pieced together from two translations. Its line names just those that have that verse in the
-  cited edition, or a share of one of its positions that the volumes shown of another edition
-  complete. `is_complete` is true exactly if they cover everything.
-- For a language, that text is the first candidate in which they cover the verse, ranked as above.
-- A missing verse isn't covered by all of the available volumes together, in its text or in any one
-  of its language's candidates. Its reason is the one in the table above.
-- Each volume shown is available, and is shown once. Taking any of them out loses a covered verse in
-  the original, a named text or a language, even if any candidate may stand in.
-- An avoided volume is only shown if taking it out loses a verse even with every available volume
-  that isn't avoided added. So none is shown if those cover all that can be covered.
-- Following the references reaches all of each covered verse. A volume's references give just the
-  verses for which a line names it, in that line's text and on every stretch that has them, so in the
-  cited edition they give only cited verses.
-- A verse counts as readable in a volume only if it's in one of its stretches, and in none that has
-  a missing page. Each verse of a reference is readable, and is cataloged on the pages that it gives.
+- The suggested volumes have all of each covered verse in the text that its line gives, so no verse
+  is pieced together from two translations. For a language, that's the first candidate in which they
+  cover it, ranked as above.
+- A `covered` line names just the suggested volumes that help: those that have the verse in the cited
+  edition, and those of another edition that supply one of its positions, alone or together.
+- `is_complete` is true exactly if the suggested volumes cover everything.
+- A verse is only missing if all of the available volumes together don't cover it, in its text or in
+  any one of its language's candidates. Its reason is the one in the table above.
+- Each suggested volume is available, and is listed once. Without any one of them, a verse would be
+  lost in the original, a named text or a language.
+- An avoided volume is only suggested if a verse would be lost without it, even with every available
+  volume that isn't avoided. Once it's suggested, it may be used for other verses too.
+- Following the references reaches all of each covered verse. A volume's references give only its
+  part of the lines that name it, on every stretch that has that part.
+- Each verse of a reference is cataloged on the pages that it gives, and isn't in any of that volume's
+  stretches of that text that has a missing page.
 
 **Proved of maps and citations:**
 
 - The check for gaps passes just the maps whose verses and chapters follow one another, with none
-  skipped or repeated.
+  skipped or repeated. It can't tell if a map stops short of a chapter's real end.
 - A citation that's well formed fits a map exactly if the map has both of its ends. It then stands
-  for just the map's verses that it spans, at the positions that the runs give them, and passes over
-  no verse up to the last that the map gives each chapter.
-- A range of verses, pages or chapters reads back from the text that's sent for it.
+  for all of the map's verses from one end to the other, at the positions that the map gives them.
+- A range of verses, pages or chapters that's written out reads back as the same range.
 
 **Proved of the routes:**
 
-- A search returns the answer for the passage, texts and languages that were read from its query,
-  translated by the map of the edition and work that it names, and made from all the volumes and
-  candidates that were loaded for those. It avoids just the volumes that were read from that query.
-  That none of the query's texts, languages or volumes is skipped in reading it is only tested, and
-  so is finding a language's candidates and leaving out the named ones.
-- Every route that can save anything needs a token, and the two that issue and withdraw tokens are
-  for staff. That only the admin counts as staff is only tested.
+- A search that's answered uses just the work, edition, passage, texts, languages and avoided volumes
+  that were read from its query, and all of the volumes and candidates that were loaded for those.
+- Every route that can save anything needs a token, and the two that issue and withdraw tokens need
+  a higher role. That only the admin has that role is only tested.
 
-**Where the proofs stop.** They cover calls that return, and don't rule out a panic or a search that
-runs out of time or memory. They can't see what SQL does. A search loads only a window of each map
-and of each volume's stretches, and src/window.stet proves that a plainly written window has every
-verse at the passage's positions, agrees with the whole volume about which can be read, and leaves
-out no volume that lists one. That the statements load exactly that window is only tested.
+**Where the proofs stop.** They don't rule out a search that's wrongly refused, crashes, or runs out
+of time or memory, and they can't see what SQL does. A search loads only the chapters around its
+passage. src/window.stet proves that those have every verse at the passage's positions and every
+stretch that lists one, but that the SQL loads just those is only tested.
 
 **Checked at run time.** At each commit, the database refuses a map that has a gap or an overlap,
 and a stretch that begins or ends outside its map, whether it's the stretch or the map that changed.
@@ -227,10 +225,10 @@ test/large.py runs the built program on a library of 300 volumes, on the largest
 that it accepts, on a volume of 125 long works, and on a long work in 500 volumes or translations.
 
 A search's time grows with its size. That it ends within 10 seconds on an idle server is only tested,
-by slow/searches.py and slow/languages.py, which take too long for the gate. The slowest that we've
-found within the limit takes about 4 seconds. Finding what to count goes through an index of the whole
-work, which the limit doesn't bound, but takes under 0.1 seconds with two million stretches. Asking
-by language also goes through the list of texts, and the other texts' stretches in the passage's
-chapters. That takes under a second with a million of either.
+by slow/searches.py and slow/languages.py, which take too long for the gate. Theirs take up to about
+4 seconds, but REVIEWS.md has a search within the limit that takes 21. Finding what to count goes
+through an index of the whole work, which the limit doesn't bound, but takes under 0.1 seconds with
+two million stretches. Asking by language also goes through the list of texts, and the other texts'
+stretches in the passage's chapters. That takes under a second with a million of either.
 
 The suggested set is small and has nothing to spare, but isn't always the smallest possible.
