@@ -77,3 +77,60 @@ These follow README.md or NOTES.md, but could hurt a user. Each was seen.
 - **A malformed key or page range in a path gets 404,** as in `PUT /works/Exodus` or
   `PUT /volumes/mg/missing-pages/42-41`. A test expects that of the key, but README.md gives 400 for
   malformed input, and "it wasn't found" doesn't tell a cataloger what to mend.
+
+## 2027-01-08, at e457d4d
+
+The code is the same as in the last review, so its bugs are still open. This one looked elsewhere.
+
+**Tried,** on the program as `stet run` starts it:
+
+- Long writes beside short ones, 1,700 maps and volumes saved up to 16 at a time, and a volume that
+  quotes 400 works of 20,000 runs each.
+- 20,000 searches in 500 random libraries, each with and without `avoid`, against a brute-force model.
+  If one avoided volume would do, or one other beside the avoided ones, it was always the first such
+  by key. No copy was preferred to one with an earlier key. Without `avoid`, 63 sets had one volume
+  more than the smallest, and none had two more.
+- Cutting the database's connections 40 times, during searches and while a volume moved back and forth
+  between editions. Callers got a whole answer or 503, and never a mix of two descriptions.
+- Upgrading a database from d11c371 with the old server still running, and a token issued on one
+  server and withdrawn on the other.
+- Large writes just after Postgres had sampled tiny tables, one search of 10,000 volumes repeated 88
+  times, odd citations, repeated names and fields, and README.md's example. None went wrong.
+
+A database that sorts by a language wasn't tried, since the development account may not create one.
+
+### Bugs
+
+**1. A map can't be corrected while another cataloger is adding small volumes.** It takes only those two
+callers, and a map that's long or has much cataloged by it. Nothing is lost, and it's saved once the
+other stops.
+
+- Start from an empty catalog, with edition `e` and work `w`. Record a map of 20,000 runs, of one verse
+  each: 500 chapters of 40 verses, at positions 1-20000.
+- One cataloger keeps adding volumes of `e` under new keys, with half a second between them. Each has
+  one stretch, which is chapter 3 of `w` in the original.
+- The other sends the map again, with 500:40 moved to position 20001.
+
+It should be saved, since it's within the limits and suits every volume, and NOTES.md gives no other
+ground for refusing it. Alone it takes about 2 seconds. Beside the other cataloger, 6 of 10 tries got
+503, "it can't be done now", after about 10 seconds each. All 145 volumes were saved. With the map sent
+unchanged and 2 seconds between volumes, 1 of 3 tries got 503. A map of 10,000 runs was always saved.
+
+Longer writes never got through:
+
+| Write | Alone | Beside new volumes of one stretch, of its edition and one of its works |
+|-|-|-|
+| A map of 500 runs of 100 verses, under 200 volumes of 10,000 stretches of five verses | 4 s | One a second: 3 of 3 got 503, after 25 to 27 s |
+| A volume with 1:1 of each of 200 works, whose maps have 20,000 runs each | 7 s | Two a second: 2 of 2 got 503, after 30 s |
+
+Also, of 16 new volumes of 10,000 stretches that were sent at once, 5 got 503. Eight at once were all
+saved.
+
+### For the owner to decide
+
+- **A stretch that's cataloged twice gives the same reference twice.** A volume lists chapter 20 twice
+  and 20:3-5 once, all in the original on page 1. A search for 20:2-4 refers her to 20:2-4, 20:2-4 and
+  20:3-4. The cataloger isn't told of the repeat.
+- **Removing a work, text, edition or map that's in use doesn't say what uses it.** The 409 is "a link to
+  another record doesn't allow this change", without the code `in_use` that the other 409s have. To find
+  a text's volumes, a cataloger has to open each volume in turn.
