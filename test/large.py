@@ -204,6 +204,11 @@ def add_long_map(work, edition):
     add_map(work, edition, runs)
 
 
+def fine_runs():
+    """500 chapters of 40 verses, with a run for each verse."""
+    return [{"verses": f"{i // 40 + 1}:{i % 40 + 1}", "positions": str(i + 1)} for i in range(20_000)]
+
+
 def add_map(work, edition, runs):
     add("works", [work])
     add("editions", [edition])
