@@ -7,13 +7,19 @@ from concurrent.futures import ThreadPoolExecutor
 from itertools import count
 
 sys.path.insert(0, os.path.join(os.path.dirname(__file__), "..", "test"))
-from large import add_long_map, add_map, call, ends_in_time, fine_runs, on_server, search, timed, volume
+from large import PORT, add_long_map, add_map, call, ends_in_time, fine_runs, on_server, search, server_at, timed, volume
 
 numbers = count()
 
 
-def beside_small_volumes(edition, work, pause, label, path, body):
+def beside_small_volumes(*arguments):
     """Sends a long write while another cataloger keeps adding volumes, and a teacher keeps searching."""
+    beside_small_volumes_at(os.environ["URL"], *arguments)
+    with server_at(PORT + 1) as other:
+        beside_small_volumes_at(other, *arguments)
+
+
+def beside_small_volumes_at(url, edition, work, pause, label, path, body):
     with ThreadPoolExecutor() as pool:
         long_write = pool.submit(timed, label, "PUT", path, body, 204)
 
@@ -24,7 +30,7 @@ def beside_small_volumes(edition, work, pause, label, path, body):
 
         searches = pool.submit(keep_searching)
         while not long_write.done():
-            call("PUT", f"/volumes/small-{next(numbers)}", volume(edition, work, [("original", "3", 1)]), 204)
+            call("PUT", f"/volumes/small-{next(numbers)}", volume(edition, work, [("original", "3", 1)]), 204, url=url)
             time.sleep(pause)
         long_write.result()
         searches.result()

@@ -133,6 +133,26 @@ pub fn Library.shelf(self, work: Text) -> List<ModelVolume> {
   })
 }
 
+// Returns a line for each run, volume, stretch and missing page, in order.
+pub fn Library.records(self) -> List<Text> {
+  var records = List<Text>()
+  for (work, edition), map in @maps {
+    for run in map.runs {
+      records.push("run {work} {edition} {run["verses"]} {run.get("positions") else ""}")
+    }
+  }
+
+  for key, book in @books {
+    records.push("volume {key} {book.edition} {book.is_available}")
+    for page in Set.of(book.missing_pages) { records.push("page {key} {page}") }
+    for line, it in book.contents {
+      records.push("stretch {key} {line} {it.work} {it.text} {it.verses} {it.pages}")
+    }
+  }
+
+  records.sorted()
+}
+
 // ## Random changes
 
 pub fn one_of(edit rng: Rng, names: [Text]) -> Text { names[rng.below(names.size)] }
@@ -194,4 +214,20 @@ pub fn Library.random_change(self, edit rng: Rng) -> Change {
     14 => :remove_volume(key)
     else => :remove_map(work, edition)
   }
+}
+
+// Returns two changes to the same volume, or to a volume and its map.
+pub fn Library.random_rivals(self, edit rng: Rng) -> List<Change> {
+  (work, key) = (one_of(edit rng, works), one_of(edit rng, keys))
+  description = @random_description(edit rng, key)
+  :describe(_, edition, _) = description else panic("not a description")
+  List.filled_by(2, _ => match rng.below(10) {
+    0..=2 => description
+    3..=4 => @random_correction(edit rng, work, edition)
+    5 => @random_description(edit rng, key)
+    6 => :lose_pages(key, random_pages(edit rng, 3))
+    7 => :restore_pages(key, random_pages(edit rng, 6))
+    8 => :remove_volume(key)
+    else => :remove_map(work, edition)
+  })
 }

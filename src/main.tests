@@ -1375,6 +1375,104 @@ test "a search loads exactly the window on each volume that's proved to be enoug
   })
 }
 
+// ## Catalogers at work together
+
+// Returns what the database has, in the form of the model's records.
+fn saved_records() -> List<Text> {
+  rows = test_db.rows("""
+    select concat('run ', work, ' ', edition, ' ', chapter, ':', first_verse, '-', last_verse, ' ',
+      first_position || '-' || last_position) from run
+    union all select concat_ws(' ', 'volume', key, edition, is_available::text) from volume
+    union all select concat_ws(' ', 'page', volume, page) from missing_page
+    union all select concat(concat_ws(' ', 'stretch', volume, line, work, text, first_chapter), ':',
+      first_verse, '-', last_chapter, ':', last_verse, ' ', first_page, '-', last_page) from stretch
+    """)
+  rows.filter_map(row => row[0]).sorted()
+}
+
+test "two changes at once have the replies and the outcome that they would if one had gone first" {
+  set_time_limit(120s)
+  var rng = random.new(each(0..8))
+  with_server(() => {
+    var modeled = random_library(edit rng)
+    set_peer("sql", :slow(10ms))  // So that their statements alternate.
+    for _ in 0..30 {
+      changes = modeled.random_rivals(edit rng)
+      statuses = tasks.map_index(2, i => send(changes[i]).status())
+      saved = saved_records()
+      outcomes = [[0, 1], [1, 0]].filter_map(order => {
+        var after = copy modeled
+        is_alike = order.all(i => after.apply(changes[i]) == statuses[i])
+        if is_alike and after.records() == saved { after } else { none }
+      })
+
+      expect not outcomes.is_empty()
+      modeled = outcomes[0]
+    }
+  })
+}
+
+// Returns the description of a volume that quotes 40 works. Each of those takes a statement, and
+// each statement then takes half a second.
+fn prepare_slow_volume() -> Text {
+  add_exodus()
+  expect put_volume("a", "english", "original/20/1").status() == 204
+  contents = List.filled_by(40, i => {
+    add_entries("works/w{i}")
+    expect put_map("english", "w{i}", "1:1=1").status() == 204
+    Map.of_pairs([("work", "w{i}"), ("text", "original"), ("verses", "1:1"), ("pages", "1")])
+  })
+
+  set_peer("sql", :slow(500ms))
+  labels = json.object().put("title", "A title").put("shelf_mark", "1").put("edition", "english")
+  labels.put("contents", contents).finish()
+}
+
+// Makes one of each kind of change, which leaves the slow volume as good as it was.
+fn make_small_change(kind: Int, round: Int) -> Reply {
+  match kind {
+    0 => put_volume("small-{round}", "english", "original/1:1/1", "w0")
+    1 => put_map("english", "w0", "1:1={round + 2}")
+    2 => put_volume("slow", "english", "original/1:1/{round + 1}", "w0")
+    3 => lose_pages("slow", "{round + 1}")
+    4 => set_available("slow", round % 2 == 0)
+    5 => admin().put("/works/w0", `{"title":"A title"}`)
+    6 => admin().put("/texts/original", `{"title":"A title"}`)
+    else => admin().put("/editions/english", `{"title":"A title"}`)
+  }
+}
+
+test "a slow write is saved whatever another cataloger keeps changing, and so is each of those" {
+  set_time_limit(120s)
+  kind = each(0..8)
+  with_server(() => {
+    slow = prepare_slow_volume()
+    expect admin().put("/volumes/slow", slow).status() == 204
+    _ = tasks.all(
+      () => expect admin().put("/volumes/slow", slow).status() == 204,
+      () => for round in 0..12 { expect make_small_change(kind, round).status() is 200 | 204 },
+    )
+  })
+}
+
+test "many slow writes at once are all saved, and searches are answered meanwhile" {
+  set_time_limit(120s)
+  with_server(() => {
+    slow = prepare_slow_volume()
+    (statuses, _) = tasks.all(
+      () => tasks.map_index(20, i => admin().put("/volumes/slow-{i}", slow).status()),
+      () => for _ in 0..3 {
+        wait(3s)
+        began = Clock.monotonic()
+        expect answer_to("english", "20:1").is_complete
+        expect Clock.monotonic() - began < 10s
+      },
+    )
+
+    expect statuses == List.filled(20, 204)
+  })
+}
+
 // ## Every route
 
 test "someone who isn't a cataloger can't change the catalog" {

@@ -9,15 +9,17 @@ import time
 import urllib.error
 import urllib.request
 from concurrent.futures import ThreadPoolExecutor
+from contextlib import contextmanager
 
+PORT = int(os.environ["URL"].rsplit(":", 1)[1])
 TOKEN = secrets.token_hex(16)
 opener = urllib.request.build_opener(urllib.request.ProxyHandler({}))
 
 
-def call(method, path, body=None, *statuses):
+def call(method, path, body=None, *statuses, url=None):
     data = None if body is None else json.dumps(body, separators=(",", ":")).encode()
     headers = {"authorization": f"Bearer {TOKEN}", "content-type": "application/json"}
-    request = urllib.request.Request(os.environ["URL"] + path, data, headers, method=method)
+    request = urllib.request.Request((url or os.environ["URL"]) + path, data, headers, method=method)
     try:
         reply = opener.open(request, timeout=60)
     except urllib.error.HTTPError as refusal:
@@ -245,22 +247,30 @@ def many_translations():
         assert len(ends_in_time_avoiding(f"{length} translations", path, found)) == 20
 
 
-def on_server(*checks):
-    server = subprocess.Popen([os.environ["PROGRAM"]], env={**os.environ, "ADMIN_TOKEN": TOKEN})
+@contextmanager
+def server_at(port):
+    """Runs a copy of the server, and gives its address."""
+    url = f"http://127.0.0.1:{port}"
+    server = subprocess.Popen([os.environ["PROGRAM"]], env={**os.environ, "ADMIN_TOKEN": TOKEN, "PORT": str(port)})
     try:
         for attempt in range(600):
             try:
-                call("GET", "/healthz")
+                call("GET", "/healthz", url=url)
                 break
             except OSError:
                 assert server.poll() is None, "the server stopped"
                 time.sleep(0.1)
 
-        for check in checks:
-            check()
+        yield url
     finally:
         server.terminate()
         server.wait(30)
+
+
+def on_server(*checks):
+    with server_at(PORT):
+        for check in checks:
+            check()
 
 
 if __name__ == "__main__":
