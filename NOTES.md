@@ -30,6 +30,8 @@ needs a new reason.
     only sent to one that I avoid if I'd lose a verse without it, even with every available volume
     that I don't avoid.
 13. What I avoid changes nothing in the catalog, or in any other search.
+14. My write isn't refused just because another cataloger is working. The outcome is as if one of us
+    had gone first, and searches are answered meanwhile.
 
 ## Other rules
 - Of volumes that are equally useful, the one whose key sorts first is suggested.
@@ -75,6 +77,9 @@ needs a new reason.
   given as whole chapters keeps the first and last verse that those had then.
 - A corrected map applies at once to the volumes that are already cataloged. It's refused if a
   stretch would begin or end outside it, or if a volume would have too many verses.
+- Changes to the catalog are saved one at a time, so a short one waits for the long ones ahead of
+  it. One gets 503 if it takes 30 seconds once it's its turn, or has waited for 30 minutes. Issuing
+  or withdrawing a token doesn't wait for them.
 - A volume follows one edition's numbering throughout, and each physical copy is its own volume.
 - A new volume is available. Describing it afresh keeps its availability and missing pages, and
   otherwise the last description wins.

@@ -1,11 +1,13 @@
 // Who is calling, and which rows they may reach. A statement takes each table from one of these
-// functions. Anyone may read the catalog, but it takes a cataloger to get rows that can be changed.
+// functions. Anyone may read the catalog, but it takes a cataloger's turn to get rows that can be
+// changed.
 
 import keys
 import sql { Row }
 import server/auth
 import server/http { SignedIn, Staff }
 import server/tables
+import ./turns { Turn }
 
 // ## Callers
 
@@ -49,45 +51,45 @@ pub type Works {}
 Works is tables.Shared { name = "work" }
 
 pub fn works() -> sql.Rows<Works> { Works.rows().read_only() }
-pub fn works_to_edit(_: Cataloger) -> Editable<Works> { Works.rows() }
+pub fn works_to_edit(_: Turn) -> Editable<Works> { Works.rows() }
 
 pub type Texts {}
 Texts is tables.Shared { name = "work_text" }
 
 pub fn texts() -> sql.Rows<Texts> { Texts.rows().read_only() }
-pub fn texts_to_edit(_: Cataloger) -> Editable<Texts> { Texts.rows() }
+pub fn texts_to_edit(_: Turn) -> Editable<Texts> { Texts.rows() }
 
 pub type Editions {}
 Editions is tables.Shared { name = "edition" }
 
 pub fn editions() -> sql.Rows<Editions> { Editions.rows().read_only() }
-pub fn editions_to_edit(_: Cataloger) -> Editable<Editions> { Editions.rows() }
+pub fn editions_to_edit(_: Turn) -> Editable<Editions> { Editions.rows() }
 
 pub type Numberings {}
 Numberings is tables.Shared { name = "numbering" }
 
-pub fn numberings_to_edit(_: Cataloger) -> Editable<Numberings> { Numberings.rows() }
+pub fn numberings_to_edit(_: Turn) -> Editable<Numberings> { Numberings.rows() }
 
 pub type Runs {}
 Runs is tables.Shared { name = "run" }
 
 pub fn runs() -> sql.Rows<Runs> { Runs.rows().read_only() }
-pub fn runs_to_edit(_: Cataloger) -> Editable<Runs> { Runs.rows() }
+pub fn runs_to_edit(_: Turn) -> Editable<Runs> { Runs.rows() }
 
 pub type Volumes {}
 Volumes is tables.Shared { name = "volume" }
 
 pub fn volumes() -> sql.Rows<Volumes> { Volumes.rows().read_only() }
-pub fn volumes_to_edit(_: Cataloger) -> Editable<Volumes> { Volumes.rows() }
+pub fn volumes_to_edit(_: Turn) -> Editable<Volumes> { Volumes.rows() }
 
 pub type Stretches {}
 Stretches is tables.Shared { name = "stretch" }
 
 pub fn stretches() -> sql.Rows<Stretches> { Stretches.rows().read_only() }
-pub fn stretches_to_edit(_: Cataloger) -> Editable<Stretches> { Stretches.rows() }
+pub fn stretches_to_edit(_: Turn) -> Editable<Stretches> { Stretches.rows() }
 
 pub type MissingPages {}
 MissingPages is tables.Shared { name = "missing_page" }
 
 pub fn missing_pages() -> sql.Rows<MissingPages> { MissingPages.rows().read_only() }
-pub fn missing_pages_to_edit(_: Cataloger) -> Editable<MissingPages> { MissingPages.rows() }
+pub fn missing_pages_to_edit(_: Turn) -> Editable<MissingPages> { MissingPages.rows() }

@@ -7,19 +7,20 @@ import server/db { Page, Tx }
 import server/http { Anyone }
 import server/owned
 import server/verbs { Verbs }
-import ./access { Cataloger }
+import ./access
 import ./names { Slug, Title }
+import ./turns { Turn }
 
 pub fn add_routes(edit router: http.Router<Text>) {
   router.read("GET /works", list_works)
-  router.change("PUT /works/:key", put_work)
-  router.change("DELETE /works/:key", delete_work)
+  turns.change(edit router, "PUT /works/:key", put_work)
+  turns.change(edit router, "DELETE /works/:key", delete_work)
   router.read("GET /texts", list_texts)
-  router.change("PUT /texts/:key", put_text)
-  router.change("DELETE /texts/:key", delete_text)
+  turns.change(edit router, "PUT /texts/:key", put_text)
+  turns.change(edit router, "DELETE /texts/:key", delete_text)
   router.read("GET /editions", list_editions)
-  router.change("PUT /editions/:key", put_edition)
-  router.change("DELETE /editions/:key", delete_edition)
+  turns.change(edit router, "PUT /editions/:key", put_edition)
+  turns.change(edit router, "DELETE /editions/:key", delete_edition)
 }
 
 // The key of the text that is a work itself. A migration adds it.
@@ -51,16 +52,16 @@ fn list_works(_: Anyone, paging: Paging) -> Page<Entry> {
   db.page<Entry>(access.works(), "key", paging.page())
 }
 
-fn put_work(cataloger: Cataloger, edit tx: Tx, key: Slug, given: Titled) -> Entry {
+fn put_work(turn: Turn, edit tx: Tx, key: Slug, given: Titled) -> Entry {
   tx.execute("""
-    insert into {access.works_to_edit(cataloger)} (key, title) values ({key}, {given.title})
+    insert into {access.works_to_edit(turn)} (key, title) values ({key}, {given.title})
     on conflict (key) do update set title = excluded.title
     """)
   Entry { key, title: given.title }
 }
 
-fn delete_work(cataloger: Cataloger, edit tx: Tx, key: Slug) {
-  tx.must_change("delete from {access.works_to_edit(cataloger)} where key = {key}")
+fn delete_work(turn: Turn, edit tx: Tx, key: Slug) {
+  tx.must_change("delete from {access.works_to_edit(turn)} where key = {key}")
 }
 
 // Returns those of these keys that are in the catalog.
@@ -80,14 +81,14 @@ fn list_texts(_: Anyone, paging: Paging) -> Page<TextEntry> {
   db.page<TextEntry>(access.texts(), "key", paging.page())
 }
 
-fn put_text(cataloger: Cataloger, edit tx: Tx, key: Slug, given: TextDescription) -> TextEntry {
+fn put_text(turn: Turn, edit tx: Tx, key: Slug, given: TextDescription) -> TextEntry {
   TextDescription { title, translation_into } = given
   if key == original and translation_into is not none {
     fail error.with_field(error.bad_request("the original isn't a translation"), "translation_into")
   }
 
   tx.execute("""
-    insert into {access.texts_to_edit(cataloger)} (key, title, translation_into)
+    insert into {access.texts_to_edit(turn)} (key, title, translation_into)
     values ({key}, {title}, {translation_into})
     on conflict (key) do update
     set title = excluded.title, translation_into = excluded.translation_into
@@ -95,12 +96,12 @@ fn put_text(cataloger: Cataloger, edit tx: Tx, key: Slug, given: TextDescription
   TextEntry { key, title, translation_into }
 }
 
-fn delete_text(cataloger: Cataloger, edit tx: Tx, key: Slug) {
+fn delete_text(turn: Turn, edit tx: Tx, key: Slug) {
   if key == original {
     fail error.conflict("every search needs the original", code: "in_use")
   }
 
-  tx.must_change("delete from {access.texts_to_edit(cataloger)} where key = {key}")
+  tx.must_change("delete from {access.texts_to_edit(turn)} where key = {key}")
 }
 
 pub fn has_edition(edit tx: Tx, key: Str) -> Bool {
@@ -111,14 +112,14 @@ fn list_editions(_: Anyone, paging: Paging) -> Page<Entry> {
   db.page<Entry>(access.editions(), "key", paging.page())
 }
 
-fn put_edition(cataloger: Cataloger, edit tx: Tx, key: Slug, given: Titled) -> Entry {
+fn put_edition(turn: Turn, edit tx: Tx, key: Slug, given: Titled) -> Entry {
   tx.execute("""
-    insert into {access.editions_to_edit(cataloger)} (key, title) values ({key}, {given.title})
+    insert into {access.editions_to_edit(turn)} (key, title) values ({key}, {given.title})
     on conflict (key) do update set title = excluded.title
     """)
   Entry { key, title: given.title }
 }
 
-fn delete_edition(cataloger: Cataloger, edit tx: Tx, key: Slug) {
-  tx.must_change("delete from {access.editions_to_edit(cataloger)} where key = {key}")
+fn delete_edition(turn: Turn, edit tx: Tx, key: Slug) {
+  tx.must_change("delete from {access.editions_to_edit(turn)} where key = {key}")
 }

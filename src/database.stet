@@ -142,6 +142,19 @@ pub Migrations is db.Schema {
           add column translation_into text check (translation_into is null or key <> 'original')
         """,
     ),
+    // Takes the catalog's lock until the transaction ends, or returns false after a second.
+    db.step(
+      "create_wait_for_turn",
+      """
+        create function wait_for_turn() returns boolean language plpgsql set lock_timeout = '1s'
+        as $$ begin
+          perform pg_advisory_xact_lock(hashtext(current_schema() || ' catalog'));
+          return true;
+        exception when lock_not_available then
+          return false;
+        end $$
+        """,
+    ).ignorable(),
   ]
 }
 

@@ -586,6 +586,19 @@ test "while the database is down, no verse is called missing and no token is cal
   })
 }
 
+test "a change that the database never answers gets 503, and doesn't hold up the next" {
+  with_server(() => {
+    add_exodus()
+    set_peer("sql", :stall)
+    began = Clock.monotonic()
+    expect put_volume("a", "hebrew", "original/20/1-4").status() == 503
+    expect Clock.monotonic() - began < 35s
+
+    set_peer("sql", :ok)
+    expect put_volume("a", "hebrew", "original/20/1-4").status() == 204
+  })
+}
+
 test "a verse that the map can't place is listed as missing" {
   with_server(() => {
     add_exodus()
@@ -1412,18 +1425,18 @@ test "two changes at once have the replies and the outcome that they would if on
   })
 }
 
-// Returns the description of a volume that quotes 40 works. Each of those takes a statement, and
-// each statement then takes half a second.
+// Returns the description of a volume that quotes 80 works. Each of those takes a statement, and
+// each statement then takes a quarter of a second.
 fn prepare_slow_volume() -> Text {
   add_exodus()
   expect put_volume("a", "english", "original/20/1").status() == 204
-  contents = List.filled_by(40, i => {
+  contents = List.filled_by(80, i => {
     add_entries("works/w{i}")
     expect put_map("english", "w{i}", "1:1=1").status() == 204
     Map.of_pairs([("work", "w{i}"), ("text", "original"), ("verses", "1:1"), ("pages", "1")])
   })
 
-  set_peer("sql", :slow(500ms))
+  set_peer("sql", :slow(250ms))
   labels = json.object().put("title", "A title").put("shelf_mark", "1").put("edition", "english")
   labels.put("contents", contents).finish()
 }
@@ -1450,7 +1463,7 @@ test "a slow write is saved whatever another cataloger keeps changing, and so is
     expect admin().put("/volumes/slow", slow).status() == 204
     _ = tasks.all(
       () => expect admin().put("/volumes/slow", slow).status() == 204,
-      () => for round in 0..12 { expect make_small_change(kind, round).status() is 200 | 204 },
+      () => for round in 0..24 { expect make_small_change(kind, round).status() is 200 | 204 },
     )
   })
 }
@@ -1459,8 +1472,9 @@ test "many slow writes at once are all saved, and searches are answered meanwhil
   set_time_limit(120s)
   with_server(() => {
     slow = prepare_slow_volume()
+    patient = admin().with_timeout(10m)
     (statuses, _) = tasks.all(
-      () => tasks.map_index(20, i => admin().put("/volumes/slow-{i}", slow).status()),
+      () => tasks.map_index(20, i => patient.put("/volumes/slow-{i}", slow).status()),
       () => for _ in 0..3 {
         wait(3s)
         began = Clock.monotonic()

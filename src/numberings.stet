@@ -5,18 +5,19 @@ import sql { Row }
 import server/db { Tx }
 import server/http { Anyone }
 import server/verbs { Verbs }
-import ./access { Cataloger }
+import ./access
 import ./catalog
 import ./citation { Chapter, Ref, Span, VerseNumber, VerseRange }
 import ./names { Slug }
 import ./numbering { Numbering, Run }
+import ./turns { Turn }
 import ./volumes { StretchRow }
 
 pub fn add_routes(edit router: http.Router<Text>) {
   router.query("GET /editions/:edition/numberings/:work", show_numbering)
-  router.change("DELETE /editions/:edition/numberings/:work", delete_numbering)
+  turns.change(edit router, "DELETE /editions/:edition/numberings/:work", delete_numbering)
   router.with(http.Options { max_body: 2_000_000, cpu: 2s }, group => {
-    group.change("PUT /editions/:edition/numberings/:work", put_numbering)
+    turns.change(edit group, "PUT /editions/:edition/numberings/:work", put_numbering)
   })
 }
 
@@ -84,7 +85,7 @@ fn show_numbering(_: Anyone, edit tx: Tx, edition: Slug, work: Slug) -> Numberin
 }
 
 // Records the map, or replaces all of it.
-fn put_numbering(cataloger: Cataloger, edit tx: Tx, edition: Slug, work: Slug, map: NumberingMap) {
+fn put_numbering(turn: Turn, edit tx: Tx, edition: Slug, work: Slug, map: NumberingMap) {
   if not catalog.has_edition(edit tx, edition) { fail error.not_found("there's no such edition") }
   if not catalog.has_work(edit tx, work) { fail error.not_found("there's no such work") }
   check_runs(map.runs)
@@ -93,10 +94,10 @@ fn put_numbering(cataloger: Cataloger, edit tx: Tx, edition: Slug, work: Slug, m
   check_volume_sizes(edit tx, edition, work, proposed)
 
   tx.execute("""
-    insert into {access.numberings_to_edit(cataloger)} (work, edition) values ({work}, {edition})
+    insert into {access.numberings_to_edit(turn)} (work, edition) values ({work}, {edition})
     on conflict do nothing
     """)
-  runs = access.runs_to_edit(cataloger)
+  runs = access.runs_to_edit(turn)
   tx.execute("delete from {runs} where work = {work} and edition = {edition}")
   _ = tx.insert_all(runs, map.runs.map(run => RunRow.of(edition, work, run)))
 }
@@ -150,8 +151,8 @@ fn check_runs(runs: [Run]) {
   }
 }
 
-fn delete_numbering(cataloger: Cataloger, edit tx: Tx, edition: Slug, work: Slug) {
+fn delete_numbering(turn: Turn, edit tx: Tx, edition: Slug, work: Slug) {
   tx.must_change(
-    "delete from {access.numberings_to_edit(cataloger)} where work = {work} and edition = {edition}"
+    "delete from {access.numberings_to_edit(turn)} where work = {work} and edition = {edition}"
   )
 }

@@ -6,23 +6,24 @@ import sql { Row }
 import server/db { Page, Tx }
 import server/http { Anyone }
 import server/verbs { Verbs }
-import ./access { Cataloger }
+import ./access
 import ./catalog { Paging }
 import ./citation { Chapter, Citation, Ref, Span, VerseNumber, VerseRange }
 import ./holdings { Stretch }
 import ./names { Slug, Title }
 import ./numbering
 import ./numberings
+import ./turns { Turn }
 
 pub fn add_routes(edit router: http.Router<Text>) {
   router.read("GET /volumes", list_volumes)
   router.query("GET /volumes/:key", show_volume)
-  router.change("DELETE /volumes/:key", delete_volume)
-  router.change("PUT /volumes/:key/availability", put_availability)
-  router.change("PUT /volumes/:key/missing-pages/:pages", mark_pages_missing)
-  router.change("DELETE /volumes/:key/missing-pages/:pages", mark_pages_restored)
+  turns.change(edit router, "DELETE /volumes/:key", delete_volume)
+  turns.change(edit router, "PUT /volumes/:key/availability", put_availability)
+  turns.change(edit router, "PUT /volumes/:key/missing-pages/:pages", mark_pages_missing)
+  turns.change(edit router, "DELETE /volumes/:key/missing-pages/:pages", mark_pages_restored)
   router.with(http.Options { max_body: 2_000_000, cpu: 2s }, group => {
-    group.change("PUT /volumes/:key", put_volume)
+    turns.change(edit group, "PUT /volumes/:key", put_volume)
   })
 }
 
@@ -136,16 +137,16 @@ fn spans_of(pages: [Int]) -> List<Span> {
 
 // Adds the volume, or replaces its description. Its availability and missing pages stay as they
 // are.
-fn put_volume(cataloger: Cataloger, edit tx: Tx, key: Slug, given: Description) {
+fn put_volume(turn: Turn, edit tx: Tx, key: Slug, given: Description) {
   if not catalog.has_edition(edit tx, given.edition) {
     fail catalog.unknown("edition", "isn't an edition in the catalog", "unknown_edition")
   }
 
   rows = checked_rows(edit tx, key, given)
-  stretches = access.stretches_to_edit(cataloger)
+  stretches = access.stretches_to_edit(turn)
   tx.execute("delete from {stretches} where volume = {key}")
   tx.execute("""
-    insert into {access.volumes_to_edit(cataloger)} (key, title, shelf_mark, edition)
+    insert into {access.volumes_to_edit(turn)} (key, title, shelf_mark, edition)
     values ({key}, {given.title}, {given.shelf_mark}, {given.edition})
     on conflict (key) do update
     set title = excluded.title, shelf_mark = excluded.shelf_mark, edition = excluded.edition
@@ -186,15 +187,15 @@ fn checked_rows(edit tx: Tx, volume: Slug, given: Description) -> List<StretchRo
   rows
 }
 
-fn delete_volume(cataloger: Cataloger, edit tx: Tx, key: Slug) {
-  tx.must_change("delete from {access.volumes_to_edit(cataloger)} where key = {key}")
+fn delete_volume(turn: Turn, edit tx: Tx, key: Slug) {
+  tx.must_change("delete from {access.volumes_to_edit(turn)} where key = {key}")
 }
 
 data Availability is Json { is_available: Bool }
 
-fn put_availability(cataloger: Cataloger, edit tx: Tx, key: Slug, given: Availability) {
+fn put_availability(turn: Turn, edit tx: Tx, key: Slug, given: Availability) {
   tx.must_change("""
-    update {access.volumes_to_edit(cataloger)} set is_available = {given.is_available}
+    update {access.volumes_to_edit(turn)} set is_available = {given.is_available}
     where key = {key}
     """)
 }
@@ -204,19 +205,19 @@ fn check_exists(edit tx: Tx, key: Str) {
 }
 
 // This adds to the missing pages and doesn't replace them, so two catalogers can't undo each other.
-fn mark_pages_missing(cataloger: Cataloger, edit tx: Tx, key: Slug, pages: Span) {
+fn mark_pages_missing(turn: Turn, edit tx: Tx, key: Slug, pages: Span) {
   check_exists(edit tx, key)
   tx.execute("""
-    insert into {access.missing_pages_to_edit(cataloger)} (volume, page)
+    insert into {access.missing_pages_to_edit(turn)} (volume, page)
     select {key}, generate_series({pages.first}, {pages.last})
     on conflict do nothing
     """)
 }
 
-fn mark_pages_restored(cataloger: Cataloger, edit tx: Tx, key: Slug, pages: Span) {
+fn mark_pages_restored(turn: Turn, edit tx: Tx, key: Slug, pages: Span) {
   check_exists(edit tx, key)
   tx.execute("""
-    delete from {access.missing_pages_to_edit(cataloger)}
+    delete from {access.missing_pages_to_edit(turn)}
     where volume = {key} and page between {pages.first} and {pages.last}
     """)
 }
