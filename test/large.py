@@ -247,6 +247,37 @@ def many_translations():
         assert len(ends_in_time_avoiding(f"{length} translations", path, found)) == 20
 
 
+def copies_of_part_of_a_verse():
+    """Each volume that's needed for its commentary has one more position of a verse that 1,500 copies have much of."""
+    def cite(first, last):
+        return "-".join(f"{(position - 1) // 100 + 1}:{(position - 1) % 100 + 1}" for position in (first, last))
+
+    def put(key, stretches):
+        call("PUT", f"/volumes/{key}", volume("plain", "wide", [(text, cite(first, last), 1) for text, first, last in stretches]))
+
+    texts = [f"t{i}" for i in range(21)]
+    add("texts", texts)
+    add_translations("en", ["jps", "kjv"])
+    add_long_map("wide", "plain")
+    rest = [{"verses": f"{c + 2}:1-100", "positions": f"{c * 100 + 2001}-{c * 100 + 2100}"} for c in range(480)]
+    add_map("wide", "coarse", [{"verses": "1:1", "positions": "1-2000"}] + rest)
+    text, first = 0, 2001
+    for j in range(1, 1401):
+        size = 1400 - j
+        if first + size > 50_001:
+            text, first = text + 1, 2001
+        put(f"a{j:04}", [("jps", j, j)] + ([(texts[text], first, first + size - 1)] if size else []))
+        first += size
+    for i in range(1500):
+        put(f"b{i:04}", [("jps", 1, 1400)])
+    put("c", [("jps", 1401, 2000), ("kjv", 50_000, 50_000)])
+
+    found = ends_in_time("1,500 copies of part of a verse", search("wide", "coarse", "1-481", texts, ["en"]))
+    keys = {suggested["key"] for suggested in found["volumes"]}
+    assert len(keys) == 1401 and keys >= {f"a{j:04}" for j in range(1, 1400)} | {"c"}
+    assert [line["text"] for line in found["covered"] if line["verses"] == "1:1"] == ["jps"]
+
+
 @contextmanager
 def server_at(port):
     """Runs a copy of the server, and gives its address."""
@@ -274,4 +305,7 @@ def on_server(*checks):
 
 
 if __name__ == "__main__":
-    on_server(real_library, largest_inputs, many_works, many_volumes, many_volumes_of_many_texts, many_translations)
+    on_server(
+        real_library, largest_inputs, many_works, many_volumes, many_volumes_of_many_texts, many_translations,
+        copies_of_part_of_a_verse,
+    )
