@@ -3,6 +3,7 @@
 // plan.stet is right for any order.
 import bitset { BitSet }
 import ./divisions { Divisions, count_by_position, divisions_of }
+import ./holders { Holders }
 import ./holdings { Volume }
 import ./numbering { Verse }
 import ./passage { Passage }
@@ -177,32 +178,77 @@ fn for_each_piece(i: Size, of_text: Stock, divisions: Divisions, visit: fn(Size,
 
 // Picks the offer with the most pieces that are left, or the first of those, until none has any.
 fn pick_greedily(edit left: BitSet, offers: [Offer]) -> List<Bool> {
-  var is_picked = List.filled(offers.size, false)
-  var begun_in = Map<Size, Size>()  // The candidate of each verse that some parts were picked for.
+  var is_picked = List.filled(offers.size, false), worth = Worth.of(offers, left)
 
-  // An offer's count only falls, so it needn't be counted again until it comes to the front.
-  counts = List.filled_by(offers.size, i => (offers[i].pieces.size + offers[i].parts.size, i))
-  var queue = Heap.of(counts, is_ahead)
+  // An offer's count only falls, so it needn't be moved back until it comes to the front.
+  var queue = Heap.of(List.filled_by(offers.size, i => (worth.counts[i], i)), is_ahead)
   while queue.pop(is_ahead) is some((count_before, i)) {
-    parts = offers[i].parts.filter(part => {
-      left.has(part.piece) and (begun_in.get(part.verse) else part.candidate) == part.candidate
-    })
-
-    count = offers[i].pieces.count(piece => left.has(piece)) + parts.size
+    count = worth.counts[i]
     if count == 0 { continue }
     if count < count_before {
       queue.push((count, i), is_ahead)
     } else {
       is_picked[i] = true
-      for piece in offers[i].pieces { left.remove(piece) }
-      for part in parts {
-        left.remove(part.piece)
-        begun_in[part.verse] = part.candidate
+      for piece in offers[i].pieces { worth.remove(piece, edit left) }
+      for part in offers[i].parts {
+        if not left.has(part.piece) or not worth.fits(part) { continue }
+        worth.begin(part, left)
+        worth.remove(part.piece, edit left)
       }
     }
   }
 
   is_picked
+}
+
+// How many of each offer's pieces are still of use. Each is only taken off once, where counting
+// afresh could go through all of an offer for each other one that's picked.
+type Worth {
+  counts: List<Int>,
+  offers: Holders,            // By piece.
+  parts: List<(Size, Part)>,  // Every offer's, each with that offer's index.
+  parts_at: Holders,          // By piece.
+  parts_in: Holders,          // By verse.
+  // The candidate of each verse that some parts were picked for.
+  begun_in: Map<Size, Size> = Map(),
+}
+
+fn Worth.of(offers: [Offer], left: BitSet) -> Worth {
+  var parts = List<(Size, Part)>()
+  for i, offer in offers { parts.append(offer.parts.map(part => (Size(i), part))) }
+  (pieces, verses) = (parts.map(it => it.1.piece), parts.map(it => it.1.verse))
+  Worth {
+    counts: offers.map(offer => {
+      offer.pieces.count(piece => left.has(piece)) + offer.parts.count(part => left.has(part.piece))
+    }),
+    offers: Holders.of(offers.size, i => offers[i].pieces),
+    parts_at: Holders.of(parts.size, p => pieces[p..p + 1]),
+    parts_in: Holders.of(parts.size, p => verses[p..p + 1]),
+    parts,
+  }
+}
+
+fn Worth.fits(self, part: Part) -> Bool {
+  (@begun_in.get(part.verse) else part.candidate) == part.candidate
+}
+
+// From now on, the verse's parts in the other candidates are of no use.
+fn Worth.begin(edit self, first: Part, left: BitSet) {
+  if @begun_in.has(first.verse) { return }
+  @begun_in[first.verse] = first.candidate
+  for p in @parts_in.with_number(first.verse) {
+    (i, part) = @parts[p]
+    if left.has(part.piece) and not @fits(part) { @counts[i] -= 1 }
+  }
+}
+
+fn Worth.remove(edit self, piece: Size, edit left: BitSet) {
+  if not left.remove(piece) { return }
+  for i in @offers.with_number(piece) { @counts[i] -= 1 }
+  for p in @parts_at.with_number(piece) {
+    (i, part) = @parts[p]
+    if @fits(part) { @counts[i] -= 1 }
+  }
 }
 
 fn is_ahead(a: (Int, Int), b: (Int, Int)) -> Bool { a.0 > b.0 or (a.0 == b.0 and a.1 < b.1) }
