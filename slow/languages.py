@@ -1,11 +1,10 @@
 #!/usr/bin/env python3
 """Searches by language in catalogs that take minutes to record. It's run as searches.py is, and needs psql."""
 import os
-import subprocess
 import sys
 
 sys.path.insert(0, os.path.join(os.path.dirname(__file__), "..", "test"))
-from large import add, add_long_map, add_map, add_translations, call, ends_in_time, ends_in_time_avoiding, on_server, search, volume
+from large import add, add_long_map, add_map, add_translations, call, ends_in_time, ends_in_time_avoiding, on_server, search, sql, volume
 
 # The keys are as long as they may be, and differ only at their ends.
 TEXTS = [f"t{i:04}".rjust(64, "x") for i in range(10_000)]
@@ -13,10 +12,6 @@ TEXTS = [f"t{i:04}".rjust(64, "x") for i in range(10_000)]
 
 def put(work, key, edition, stretches):
     call("PUT", f"/volumes/{work}-{key}", volume(edition, work, stretches))
-
-
-def sql(statement):
-    subprocess.run(["psql", "-qc", statement, os.environ["DATABASE_URL"]], check=True)
 
 
 def longest_answered(work, chapters):

@@ -29,6 +29,10 @@ def call(method, path, body=None, *statuses, url=None):
     return json.loads(text) if text.startswith(b"{") else None
 
 
+def sql(statement):
+    subprocess.run(["psql", "-qc", statement, os.environ["DATABASE_URL"]], check=True)
+
+
 def timed(label, *arguments):
     began = time.monotonic()
     result = call(*arguments)
