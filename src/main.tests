@@ -8,6 +8,7 @@ import tasks
 import server/access_test { Customer }
 import server/db { Schema }
 import server/request_search
+import server/row
 import server/scenarios { Reply, TestClient, anonymous, as_user, kill, set_peer, start, wait }
 import server/test_db
 import server/two_worlds
@@ -1384,6 +1385,85 @@ test "a search loads exactly the window on each volume that's proved to be enoug
           )
         }
       }
+    }
+  })
+}
+
+// ## Whatever Postgres expects
+
+// Records volumes of another work, each with a run, a stretch and ten missing pages.
+fn add_other_work(first: Int, last: Int) {
+  db.transaction(tx => {
+    tx.execute("insert into numbering values ('other', 'english') on conflict do nothing")
+    tx.execute("""
+      insert into run select 'other', 'english', n, 1, 1, n, n
+      from generate_series({first}::int, {last}::int) n
+      """)
+    tx.execute("""
+      insert into volume select lpad(n::text, 64, 'x'), 'A volume', '1', 'english'
+      from generate_series({first}::int, {last}::int) n
+      """)
+    tx.execute("""
+      insert into stretch
+      select lpad(n::text, 64, 'x'), 0, 'english', 'other', 'jps', n, 1, n, 1, 1, 1
+      from generate_series({first}::int, {last}::int) n
+      """)
+    tx.execute("""
+      insert into missing_page select lpad(n::text, 64, 'x'), page
+      from generate_series({first}::int, {last}::int) n, generate_series(2, 11) page
+      """)
+  })
+}
+
+// Returns how many rows and blocks of the catalog's tables and indexes this connection has read.
+fn count_reads(edit tx: db.Tx) -> Int {
+  row.required(tx.one<Int>("""
+    select sum(pg_stat_get_xact_tuples_returned(oid) + pg_stat_get_xact_blocks_fetched(oid))::bigint
+    from pg_class where relnamespace = 'public'::regnamespace
+    """))
+}
+
+// When Postgres last sampled the tables, which is all that it knows of them.
+type Sampled = not_yet | when_empty | early | when_emptied | before_her_work | just_now
+
+fn sample_if(is_time: Bool) {
+  if is_time { _ = db.execute("analyze") }
+}
+
+test "a search reads next to nothing of another work, whatever Postgres expects to find" {
+  set_time_limit(120s)
+  sampled = each(Sampled.all)
+  with_server(() => with db.Pool = db.new_pool(), db.Db = test_db.of_scene() {
+    add_entries("works/other editions/english")
+    _ = put_translation("jps", "en")
+    sample_if(sampled == :when_empty)
+    add_other_work(1, 2)
+    sample_if(sampled == :early)
+    _ = db.execute("delete from volume")
+    _ = db.execute("delete from numbering")
+    sample_if(sampled == :when_emptied)
+    add_other_work(1, 5_000)
+    sample_if(sampled == :before_her_work)
+    add_translations()
+    for i in 0..20 { shelve("v{i}", "english", "original/20 jps/20") }
+    sample_if(sampled == :just_now)
+
+    question = search.Question {
+      work: "exodus",
+      edition: "hebrew",
+      passage: samples.cite("20"),
+      languages: ["en"],
+      avoided: ["mg", "v1"],
+    }
+
+    // After some searches on one connection, Postgres may keep one plan for all of them.
+    for mode in ["force_generic_plan", "auto"] {
+      db.snapshot(tx => {
+        _ = tx.one<Text>("select set_config('plan_cache_mode', {mode}, true)")
+        before = count_reads(edit tx)
+        expect search.load(edit tx, question).1.volumes.size == 23
+        expect count_reads(edit tx) - before < 1_000  // Its own work takes about 400.
+      })
     }
   })
 }

@@ -39,7 +39,7 @@ type Languages = List<Slug> where Set.of(it).size <= 3, "may name up to 3 langua
 type Avoided = List<Slug> where Set.of(it).size <= 20, "may name up to 20 volumes"
 
 // `edition` is the one whose numbering the citation follows.
-data Question {
+pub data Question {
   work: Slug,
   edition: Slug,
   passage: Citation,
@@ -99,25 +99,30 @@ fn search(_: Anyone<Searches>, request: http.Request, question: Question) -> Ans
   texts = texts_to_find(question.companions)
   languages = without_repeats(question.languages)
   avoided = without_repeats(question.avoided)
-  (passage, loaded) = db.snapshot(tx => {
-    map = numberings.load(edit tx, question.edition, question.work, field: "work")
-    verses = map.cited(question.passage) else fail numberings.not_in_map("passage")
-    if catalog.known_texts(edit tx, texts).size != texts.size { fail catalog.unknown_text("with") }
-    if catalog.known_languages(edit tx, languages).size != languages.size {
-      fail catalog.unknown("translation", "isn't the language of any text", "unknown_language")
-    }
-
-    if volumes.known_keys(edit tx, avoided).size != avoided.size {
-      fail catalog.unknown("avoid", "isn't a volume in the catalog", "unknown_volume")
-    }
-
-    cited = Passage.of(question.edition, verses)
-    found = load_volumes(edit tx, question.work, cited, texts, languages, max_search_size)
-    (cited, found)
-  })
-
+  (passage, loaded) = db.snapshot(tx => load(edit tx, question))
   sought = wishes.for_search(texts, languages, loaded.translations)
   request.compute(() => answer.find(passage, sought, loaded.volumes, avoided))
+}
+
+// Returns the cited verses and the volumes that may have them, or refuses the question.
+pub fn load(edit tx: Tx, question: Question) -> (Passage, Loaded) {
+  texts = texts_to_find(question.companions)
+  languages = without_repeats(question.languages)
+  avoided = without_repeats(question.avoided)
+  map = numberings.load(edit tx, question.edition, question.work, field: "work")
+  verses = map.cited(question.passage) else fail numberings.not_in_map("passage")
+  if catalog.known_texts(edit tx, texts).size != texts.size { fail catalog.unknown_text("with") }
+  if catalog.known_languages(edit tx, languages).size != languages.size {
+    fail catalog.unknown("translation", "isn't the language of any text", "unknown_language")
+  }
+
+  if volumes.known_keys(edit tx, avoided).size != avoided.size {
+    fail catalog.unknown("avoid", "isn't a volume in the catalog", "unknown_volume")
+  }
+
+  cited = Passage.of(question.edition, verses)
+  found = load_volumes(edit tx, question.work, cited, texts, languages, max_search_size)
+  (cited, found)
 }
 
 fn texts_to_find(companions: [Slug]) -> List<Slug> {
