@@ -106,6 +106,7 @@ fn search(_: Anyone<Searches>, request: http.Request, question: Question) -> Ans
 
 // Returns the cited verses and the volumes that may have them, or refuses the question.
 pub fn load(edit tx: Tx, question: Question) -> (Passage, Loaded) {
+  use_indexes(edit tx)
   texts = texts_to_find(question.companions)
   languages = without_repeats(question.languages)
   avoided = without_repeats(question.avoided)
@@ -116,13 +117,25 @@ pub fn load(edit tx: Tx, question: Question) -> (Passage, Loaded) {
     fail catalog.unknown("translation", "isn't the language of any text", "unknown_language")
   }
 
-  if volumes.known_keys(edit tx, avoided).size != avoided.size {
+  if volumes.with_keys(edit tx, avoided).size != avoided.size {
     fail catalog.unknown("avoid", "isn't a volume in the catalog", "unknown_volume")
   }
 
   cited = Passage.of(question.edition, verses)
   found = load_volumes(edit tx, question.work, cited, texts, languages, max_search_size)
   (cited, found)
+}
+
+// Postgres's estimates are far off just after much has been cataloged, and a plan that it has kept
+// from other searches may not suit this one. Either could have it go through a whole table, which
+// a search's size doesn't count. These settings last until the transaction ends.
+fn use_indexes(edit tx: Tx) {
+  // A bitmap scan doesn't stop at a limit. And a scan of a table that can't be avoided now looks
+  // costly enough to compile, which takes longer than running it.
+  _ = tx.one<Text>("""
+    select set_config('enable_seqscan', 'off', true) || set_config('enable_bitmapscan', 'off', true)
+      || set_config('jit', 'off', true) || set_config('plan_cache_mode', 'force_custom_plan', true)
+    """)
 }
 
 fn texts_to_find(companions: [Slug]) -> List<Slug> {
@@ -195,10 +208,7 @@ pub fn load_volumes(
   var stretches = by_volume(named + translated.map(row => row.stretch))
   keys = stretches.keys()
   allowed.spend(keys.size * volume_size)
-  rows = tx.all<VolumeRow>("""
-    select * from {access.volumes()} where key = any({keys}) order by key collate "C"
-    """)
-
+  rows = volumes.with_keys(edit tx, keys)
   by_edition = rows.group_by(row => copy row.edition)
   in_use = windows.filter(window => by_edition.has(window.edition))
   var maps = Map<Text, Frozen<Numbering>>()
@@ -275,9 +285,6 @@ fn load_translated(
 ) -> List<TranslatedStretch> {
   if languages.is_empty() { return [] }
 
-  // With stale estimates, Postgres may otherwise go through the whole table for each edition. This
-  // lasts until the search's transaction ends.
-  _ = tx.one<Text>("select set_config('enable_seqscan', 'off', true)")
   most = allowed.row_limit(row_size)
   rows = tx.all<TranslatedStretch>("""
     select near.edition, candidate.language, in_window.*

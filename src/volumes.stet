@@ -93,10 +93,14 @@ pub fn StretchColumns.stretch(self) -> Stretch {
   }
 }
 
-// Returns those of these keys that are in the catalog.
-pub fn known_keys(edit tx: Tx, keys: [Slug]) -> List<Text> {
+// Returns the volumes that have any of these keys, in order of their keys.
+pub fn with_keys(edit tx: Tx, keys: [Text]) -> List<VolumeRow> {
   if keys.is_empty() { return [] }
-  tx.all<Text>("select key from {access.volumes()} where key = any({keys})")
+
+  // Asking for the primary key's order has Postgres use that index. If it took the table to be
+  // empty, it could otherwise go through all of the one by edition, once for each key.
+  rows = tx.all<VolumeRow>("select * from {access.volumes()} where key = any({keys}) order by key")
+  rows.sorted_by(row => row.key[..])  // The database may sort by a language.
 }
 
 fn list_volumes(_: Anyone, paging: Paging) -> Page<VolumeRow> {
