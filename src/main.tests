@@ -1066,6 +1066,25 @@ test "teachers who search at once each avoid only their own volumes" {
   })
 }
 
+// ## Ties
+
+test "of two volumes that would each complete the set, she's sent to the first by key" {
+  (with_rashi, with_sforno) = each(("a", "b"), ("b", "a"))
+  with_server(() => {
+    texts = "rashi ramban sforno onkelos jps kjv"
+    add_entries("works/exodus editions/e")
+    for text in texts.words() { add_entries("texts/{text}") }
+    expect put_map("e", "exodus", "1:1=1").status() == 204
+    shelve(with_rashi, "e", "original/1 rashi/1 ramban/1")
+    shelve(with_sforno, "e", "original/1 sforno/1 onkelos/1")
+    shelve("c", "e", "rashi/1 sforno/1 jps/1")
+    shelve("d", "e", "ramban/1 onkelos/1 kjv/1")
+    (found, other) = (answer_to("e", "1:1", texts), answer_to("e", "1:1", "{texts} avoid=a"))
+    expect found.is_complete and found.keys() == ["a", "c", "d"]
+    expect other.is_complete and other.keys() == ["b", "c", "d"]
+  })
+}
+
 // ## Random libraries
 
 test "searches agree with a plain model, in libraries that are made up at random" {
