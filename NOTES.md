@@ -32,9 +32,11 @@ needs a new reason.
 13. What I avoid changes nothing in the catalog, or in any other search.
 14. My write isn't refused just because another cataloger is working. The outcome is as if one of us
     had gone first, and searches are answered meanwhile.
+15. Of volumes that are equally useful, I'm sent to the one whose key sorts first. Two are equally
+    useful if either would complete the set that I'm given, with the rest of it unchanged, whatever
+    else they have. Rule 12 comes first, if I avoid just one of them.
 
 ## Other rules
-- Of volumes that are equally useful, the one whose key sorts first is suggested.
 - If avoided volumes are needed, they're chosen first, by how much they have of what the others
   lack. The others are then chosen by how much they have of the rest. Each time, if one would do,
   only the first such by key is suggested.

@@ -1,6 +1,6 @@
 import json
 import random { Rng }
-import ./model { ModelQuestion, ModelVolume }
+import ./model { ModelQuestion, ModelStretch, ModelVolume }
 import ./samples { named, numbering_of, stretches_of, volume_of }
 
 test "no reference leads to a verse that runs on to a missing page" {
@@ -59,6 +59,35 @@ test "answers for languages agree with the plain model" {
     question = ModelQuestion { edition, from, to, texts, languages }
     model.check_answer(shelf, question, json.encode(find(passage, wishes, volumes, [])))
   }
+}
+
+// Each volume has a few scattered verses, so many are about as useful as each other.
+test "answers agree with the plain model, in libraries that are full of ties" {
+  set_time_limit(120s)
+  var rng = random.new(each(0..500))
+  avoiding = each(0.0, 0.5)
+  editions = ["a", "b"].map(key => model.random_edition(edit rng, key))
+  printed: List<Text> = ["original", "rashi", "jps", "kjv"]
+  shelf = List.filled_by(16, i => {
+    edition = editions[rng.below(2)]
+    stretches = List.filled_by(2 + rng.below(4), _ => {
+      (text, from) = (printed[rng.below(4)], rng.below(5))
+      ModelStretch { text, from, to: from + rng.below(2), first_page: 1, last_page: 1 }
+    })
+
+    ModelVolume { key: "v{i + 10}", edition, stretches, missing_pages: [], is_available: true }
+  })
+
+  question = ModelQuestion {
+    edition: editions[0],
+    from: 0,
+    to: 4,
+    texts: printed[..2],
+    languages: [("en", ["jps", "kjv"])],
+    avoided: shelf.filter(_ => rng.chance(avoiding)).map(volume => volume.key),
+  }
+
+  model.check_answer(shelf, question, json.encode(answer_to(question, shelf, question.avoided)))
 }
 
 // ## Avoiding volumes

@@ -310,6 +310,8 @@ pub fn check_answer(shelf: [ModelVolume], question: ModelQuestion, body: Str) {
   avoided = shelf.filter(volume => volume.is_available and question.avoided.has(volume.key))
   question.check_one_would_do(chosen, among: avoided, beside: others)
   question.check_one_would_do(chosen, among: others, beside: unavoidable)
+  question.check_ties(chosen, among: avoided)
+  question.check_ties(chosen, among: others)
 
   for i, volume in chosen {
     wanted = covered.flat_map(((index, line)) => {
@@ -334,6 +336,17 @@ fn ModelQuestion.check_one_would_do(
   if @coverage(beside) == coverage { return }
   first = among.first_where(it => @coverage(beside + [copy it]) == coverage) else return
   expect chosen.map(it => it.key).filter(key => among.any(it => it.key == key)) == [first.key]
+}
+
+// No chosen volume among these could give its place to another whose key sorts before its own.
+fn ModelQuestion.check_ties(self, chosen: [ModelVolume], among: [ModelVolume]) {
+  coverage = @coverage(chosen)
+  for later in among.filter(it => chosen.any(volume => volume.key == it.key)) {
+    rest = chosen.filter(volume => volume.key != later.key)
+    for earlier in among.filter(it => it.key < later.key) {
+      expect @coverage(rest + [copy earlier]) != coverage
+    }
+  }
 }
 
 // The references lead to just the wanted verses, on all of the pages that have them.
