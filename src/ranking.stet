@@ -2,13 +2,13 @@
 // this takes the most useful volume each time. It only affects which volumes are suggested:
 // plan.stet is right for any order.
 import bitset { BitSet }
+import ./coverage { Coverage }
 import ./divisions { Divisions, count_by_position, divisions_of }
 import ./holders { Holders }
 import ./holdings { Volume }
 import ./numbering { Verse }
 import ./passage { Passage }
 import ./pool { Pool }
-import ./remainder { Remainder }
 import ./stock { Stock }
 
 // What a volume has by itself. A piece is one position of one cited verse, for one wish.
@@ -48,21 +48,22 @@ fn ranks_of(
 ) -> List<(Bool, F64, Int)> {
   divisions = divisions_of(volumes, is_taken, passage.edition)
   is_open = List.filled_by(volumes.size, i => is_taken[i] and not is_kept[i])
-  remainder = Remainder.of(pools, is_kept, is_open, divisions)
+  var coverage = Coverage.of(pools, divisions, is_kept)
   pieces = Pieces.of(passage.verses)
   var left = BitSet()
-  for t, of_wish in remainder.is_left {
-    for v, is_needed in of_wish {
-      if is_needed {
+  for t in 0..pools.size {
+    for v in 0..passage.verses.size {
+      if coverage.lacks(t, v) {
         _ = left.add_range(pieces.first(t, v), pieces.first(t, v + 1))
       }
     }
   }
 
+  enough = first_that_would_do(edit coverage, is_open)
   offers = offers_of(pools, is_open, pieces, divisions)
   is_picked = pick_greedily(edit left, offers)
   List.filled_by(volumes.size, i => {
-    if remainder.enough == i { return (true, 1.0, i) }
+    if enough == i { return (true, 1.0, i) }
     if is_picked[i] { return (true, 0.0, i) }
     (
       false,
@@ -70,6 +71,16 @@ fn ranks_of(
       -i,
     )
   })
+}
+
+fn first_that_would_do(edit kept: Coverage, is_open: [Bool]) -> Size? {
+  // With none kept, one that would do has the largest offer, so it's picked anyway.
+  if not kept.is_taken.has(true) { return none }
+  for i in 0..is_open.size {
+    if is_open[i] and kept.is_completed_by(i) { return i }
+  }
+
+  none
 }
 
 // Numbers the pieces, wish by wish and verse by verse.
