@@ -37,6 +37,9 @@ needs a new reason.
     else they have. Rule 12 comes first, if I avoid just one of them.
 
 ## Other rules
+- Settling a tie never makes the set larger, unless thousands of ties hang on each other and would
+  take too long to settle one by one. The volumes are then chosen by key alone, with none to spare.
+  That depends only on the search and the catalog.
 - If avoided volumes are needed, they're chosen first, by how much they have of what the others
   lack. The others are then chosen by how much they have of the rest. Each time, if one would do,
   only the first such by key is suggested.

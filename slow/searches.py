@@ -107,7 +107,25 @@ def long_answer():
     assert try_up_to(500, "referred", TEXTS, lambda found, _: len(found["volumes"]) == 29)
 
 
+def many_ties():
+    """Each chapter's volume could give its place to an earlier one, which lacks only what another has."""
+    for edition in ["plain", "other"]:
+        add_long_map("tied", edition)
+    chapters = [[(t, str(c), 1) for t in ["original"] + TEXTS[:count]] for count in (28, 29) for c in range(1, 501)]
+    notes = [[(TEXTS[28], str(c), 1), (TEXTS[29], str(c), 1)] for c in range(1, 501)]
+    add_volumes("tied", repeat("other"), chapters + notes)
+    first_keys = lambda found, length: all(int(it["key"][5:10]) // 500 != 1 for it in found["volumes"])
+    assert try_up_to(500, "tied", TEXTS, first_keys) >= 25
+
+    # Each of 4,000 parts of one verse is in four volumes, so there are too many swaps to try them all.
+    add_map("twins", "plain", [{"verses": "1:1", "positions": "1-4000"}])
+    add_map("twins", "other", [{"verses": "1:1-4000", "positions": "1-4000"}])
+    add_volumes("twins", repeat("other"), ([("original", f"1:{i // 4 + 1}", 1)] for i in range(16_000)))
+    assert try_up_to(1, "twins", [], lambda found, _: [int(it["key"][6:11]) for it in found["volumes"]] == list(range(0, 16_000, 4)))
+
+
 on_server(
     lambda: add("texts", TEXTS),
     many_stretches, long_stretches, thin_volumes, many_editions, missing_pages, shared_positions, long_answer,
+    many_ties,
 )

@@ -28,7 +28,7 @@ fn Fresh.next(edit self, count: Int) -> Held {
   Held { text: commentaries[@text], from: @from - count, count }
 }
 
-type Layout = stairs | twins | chain | windows | scraps
+type Layout = stairs | twins | chain | windows | overlaps | scraps
 
 // Returns what each volume has. Between them they have all of the contested verses.
 fn contents_of(layout: Layout, edit rng: Rng) -> List<List<Held>> {
@@ -42,21 +42,35 @@ fn contents_of(layout: Layout, edit rng: Rng) -> List<List<Held>> {
     }
     // Each verse is in eight volumes, which have nothing else.
     :twins => for j in 0..8 * contested { shelf.push([in_jps(j / 8, 1)]) }
-    // Each small volume can replace a larger one, once the one before it has.
+    // The first of each three can take the second's place, but only once the one before it has.
     :chain => {
-      var link = fresh.next(1)
-      for j in 0..6_000 {
-        (own, next) = (fresh.next(1), fresh.next(1))
+      var link = in_jps(0, 1)
+      for _ in 0..4_000 {
+        (own, spare, next) = (fresh.next(1), fresh.next(1), fresh.next(1))
         shelf.push([copy own, copy next])
-        shelf.push([own, link, in_jps(0, 1)])
+        shelf.push([own, link, copy spare])
+        shelf.push([spare, fresh.next(1)])
         link = next
       }
 
+      _ = shelf[shelf.size - 3].pop()
       shelf.push([in_jps(0, contested)])
     }
     :windows => for j in 0..4_000 {
       (from, length) = (j / 2, 1 + rng.below(1_000))
       shelf.push([in_jps(from, min(length, contested - from)), fresh.next(1 + rng.below(3) * 100)])
+    }
+    :overlaps => {
+      shelf.push([in_jps(0, contested)])
+      for _ in 0..1_500 {
+        shelf.push(List.filled_by(4, _ => {
+          Held {
+            text: commentaries[rng.below(8)],
+            from: contested + rng.below(47_000),
+            count: 1 + rng.below(1_000),
+          }
+        }))
+      }
     }
     :scraps => for j in 0..4_000 {
       shelf.push(
@@ -110,4 +124,18 @@ test "a search near the size limit is answered within 10 seconds, however its vo
 
   expect found.missing.all(line => line.verses.last.chapter > 1 or line.language is none)
   expect found.covered.any(line => line.language is not none)
+
+  // However long the ties would take to settle, they go to the first keys.
+  chosen = found.volumes.map(volume => volume.key[1..].to_int() else panic("not a key"))
+  if layout == :twins {
+    expect chosen
+      == List
+        .filled_by(shelf.size, i => i)
+        .sorted_by(i => shelf[i][0].from)
+        .chunks(8)
+        .map(twins => twins[0])
+        .sorted()
+  } else if layout == :chain and not is_shuffled {
+    expect chosen == List.filled_by(shelf.size, i => i).filter(i => i % 3 != 1)
+  }
 }

@@ -73,6 +73,18 @@ fn Coverage.number(self, wish: Size, v: Size) -> Size {
   wish * @pools[wish].passage.verses.size + v
 }
 
+// Returns the verses that the volume at an index could ever count toward, each once.
+pub fn Coverage.served_by(self, i: Size) -> List<Size> {
+  var verses = List<Size>()
+  for (t, c) in @texts_in[i] {
+    for v in @pools[t].stocks[c].served_by_volume(i) { verses.push(@number(t, v)) }
+  }
+
+  if not verses.is_sorted() { verses.sort() }
+  verses.dedup()
+  verses
+}
+
 // Whether the volume at an index has all that's lacking. It may have only the rest of a verse or a
 // position, so what it has by itself doesn't tell.
 pub fn Coverage.is_completed_by(edit self, i: Size) -> Bool {

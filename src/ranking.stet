@@ -1,6 +1,6 @@
 // Ranks volumes by how useful they are. Finding the very smallest set is the set cover problem, so
-// this takes the most useful volume each time. It only affects which volumes are suggested:
-// plan.stet is right for any order.
+// this takes the most useful volume each time, and then settles any ties. It only affects which
+// volumes are suggested: plan.stet is right for any order.
 import bitset { BitSet }
 import ./coverage { Coverage }
 import ./divisions { Divisions, count_by_position, divisions_of }
@@ -10,6 +10,7 @@ import ./numbering { Verse }
 import ./passage { Passage }
 import ./pool { Pool }
 import ./stock { Stock }
+import ./ties
 
 // What a volume has by itself. A piece is one position of one cited verse, for one wish.
 data Offer { pieces: List<Size> = [], parts: List<Part> = [], shares: List<Share> = [] }
@@ -29,11 +30,20 @@ pub fn least_useful_first(
   pools: [Pool],
   is_taken: [Bool],
   is_kept: [Bool],
+  most_steps: Int = ties.max_steps,
 ) -> List<Int> {
   claim every i: Int { result.has(i) == (0 <= i < volumes.size) }
 
-  ranks = ranks_of(passage, volumes, pools, is_taken, is_kept)
-  List.filled_by(volumes.size, i => i).sorted_by(i => ranks[i])
+  divisions = divisions_of(volumes, is_taken, passage.edition)
+  is_open = List.filled_by(volumes.size, i => is_taken[i] and not is_kept[i])
+  var kept = Coverage.of(pools, divisions, is_kept)
+  ranks = ranks_of(passage, pools, is_open, divisions, edit kept)
+  order = List.filled_by(volumes.size, i => i).sorted_by(i => ranks[i])
+
+  // Putting the later keys back first leaves no tie either, but may keep more volumes.
+  is_chosen = ties.settle(kept, order.filter(i => is_open[i]), most_steps)
+    else return order.sorted_by(i => -i)
+  order.sorted_by(i => is_chosen[i])
 }
 
 // The volumes that weren't picked go first. They can only be needed for their shares of what's
@@ -41,28 +51,25 @@ pub fn least_useful_first(
 // One that's enough beside the kept ones goes last of all.
 fn ranks_of(
   passage: Passage,
-  volumes: [Volume],
   pools: [Pool],
-  is_taken: [Bool],
-  is_kept: [Bool],
+  is_open: [Bool],
+  divisions: Divisions,
+  edit kept: Coverage,
 ) -> List<(Bool, F64, Int)> {
-  divisions = divisions_of(volumes, is_taken, passage.edition)
-  is_open = List.filled_by(volumes.size, i => is_taken[i] and not is_kept[i])
-  var coverage = Coverage.of(pools, divisions, is_kept)
   pieces = Pieces.of(passage.verses)
   var left = BitSet()
   for t in 0..pools.size {
     for v in 0..passage.verses.size {
-      if coverage.lacks(t, v) {
+      if kept.lacks(t, v) {
         _ = left.add_range(pieces.first(t, v), pieces.first(t, v + 1))
       }
     }
   }
 
-  enough = first_that_would_do(edit coverage, is_open)
+  enough = first_that_would_do(edit kept, is_open)
   offers = offers_of(pools, is_open, pieces, divisions)
   is_picked = pick_greedily(edit left, offers)
-  List.filled_by(volumes.size, i => {
+  List.filled_by(is_open.size, i => {
     if enough == i { return (true, 1.0, i) }
     if is_picked[i] { return (true, 0.0, i) }
     (

@@ -1,5 +1,7 @@
+import random
 import ./samples { numbering_of, volume_of }
 import ./wishes { Wish }
+import ./model
 
 const hers: Str = "1:1-3=1-3"
 const divided: Str = "5:1=1 5:2-5=2 5:6=3"
@@ -29,6 +31,43 @@ test "of volumes that only have shares, the smallest go first, and then the late
     volume_of("c", divided, "rashi/5:2-3/1"),
     volume_of("d", divided, "rashi/5:4-6/1"),
   ]) == "acbd"
+}
+
+fn covered_by(passage: Passage, volumes: [Volume], is_taken: [Bool], wish: Wish) -> List<Bool> {
+  Pool.of(passage, volumes, is_taken, wish).covered()
+}
+
+test "the order leaves no tie, whether or not there are steps enough to settle them" {
+  set_time_limit(120s)
+  var rng = random.new(each(0..200))
+  editions = ["a", "b", "c"].map(key => model.random_edition(edit rng, key))
+  volumes = model.random_series(edit rng, editions).map(volume => samples.volume_like(volume))
+  passage = Passage.of("a", samples.numbering_like(editions[0]).verses)
+  wish = Wish { language: "en", candidates: ["ramban", "rashi"] }
+  var is_taken = volumes.map(_ => true)
+  pools = [Pool.of(passage, volumes, is_taken, wish)]
+  wanted = pools[0].covered()
+  is_kept = volumes.map(_ => false)
+  for i in least_useful_first(
+    passage,
+    volumes,
+    pools,
+    is_taken,
+    is_kept,
+    most_steps: each(ties.max_steps, -ties.max_steps),
+  ) {
+    is_taken[i] = false
+    is_taken[i] = covered_by(passage, volumes, is_taken, wish) != wanted
+  }
+
+  for later in 0..volumes.size {
+    if not is_taken[later] { continue }
+    for earlier in 0..later {
+      var swapped = copy is_taken
+      (swapped[earlier], swapped[later]) = (true, false)
+      expect covered_by(passage, volumes, swapped, wish) != wanted
+    }
+  }
 }
 
 // The pieces below 16 are whole. The rest are parts of four verses, in one of three candidates.
