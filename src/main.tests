@@ -713,6 +713,29 @@ test "a search is answered up to a size of 4,000,000, and a larger one is refuse
   })
 }
 
+// One volume has 1:1 in the original and in `t1` to `t31`.
+fn add_many_texts() -> List<Text> {
+  texts = List.filled_by(31, i => "t{i + 1}")
+  add_entries("works/exodus editions/e {texts.map(text => "texts/{text}").join(" ")}")
+  expect put_map("e", "exodus", "1:1=1").status() == 204
+  shelve("a", "e", "original/1 {texts.map(text => "{text}/1").join(" ")}")
+  texts
+}
+
+test "neither the original nor a repeat counts toward a search's 30 texts" {
+  with_server(() => {
+    thirty = add_many_texts()[..30].join(" ")
+    expect answer_to("e", "1:1", thirty).covered.size == 31
+    for texts in ["original {thirty}", "{thirty} {thirty}"] {
+      expect ask("e", "1:1", texts).body == ask("e", "1:1", thirty).body
+    }
+
+    expect ask("e", "1:1", "t1 ".repeat(31)).body == ask("e", "1:1", "t1").body
+    refusal = ask("e", "1:1", "{thirty} t31")
+    expect refusal.status() == 400 and refusal.text_at("field") == "with"
+  })
+}
+
 // ## Verses that share a position
 
 // Two editions put 20:13-16 at one position, and volumes `a` and `b` each have half of it.
