@@ -736,6 +736,36 @@ test "neither the original nor a repeat counts toward a search's 30 texts" {
   })
 }
 
+test "each of a search's lists is limited only by how many different things it adds" {
+  var rng = random.new(each(0..4))
+  with_server(() => {
+    texts = add_many_texts()
+    for i in 0..4 { _ = put_translation("in-{i}", "l{i}") }
+    for i in 0..21 { shelve("v{i}", "e", "original/1") }
+    lists: List<(Text, Int, List<Text>, List<Text>)> = [
+      ("with", 30, texts, ["original"]),
+      ("translation", 3, List.filled_by(4, i => "l{i}"), []),
+      ("avoid", 20, List.filled_by(21, i => "v{i}"), []),
+    ]
+
+    for (name, limit, values, implied) in lists {
+      for count in [1 + rng.below(limit), limit, limit + 1] {
+        var padded = List<Text>()
+        for i in 0..count {
+          padded.push(values[i])
+          idle = values[..i + 1] + implied
+          for _ in 0..rng.below(6) { padded.push(library.one_of(edit rng, idle)) }
+        }
+
+        plain = ask("e", "1:1", values[..count].map(value => "{name}={value}").join(" "))
+        reply = ask("e", "1:1", (padded + implied).map(value => "{name}={value}").join(" "))
+        expect reply.status() == if count <= limit { 200 } else { 400 }
+        expect reply.body == plain.body
+      }
+    }
+  })
+}
+
 // ## Verses that share a position
 
 // Two editions put 20:13-16 at one position, and volumes `a` and `b` each have half of it.
