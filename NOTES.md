@@ -95,6 +95,6 @@ needs a new reason.
   Either has to fit in a body of 2 MB.
 - On an idle server, each search ends within 10 seconds, with its whole answer or as `too_large`,
   however many candidates there are.
-- A search names up to 30 texts besides the original, and up to three different languages. It
-  avoids up to 20 different volumes, each of which has to be in the catalog, in any work. One
-  address may search 600 times a minute.
+- A search names up to 30 different texts besides the original, and up to three different
+  languages. It avoids up to 20 different volumes, each of which has to be in the catalog, in any
+  work. Repeats and `with=original` change nothing. One address may search 600 times a minute.

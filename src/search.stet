@@ -34,7 +34,10 @@ pub fn add_routes(edit router: http.Router<Text>) {
 type Searches {}
 Searches is http.Limit { rate = rate.Rate { name: "searches", n: 600, per: 1m } }
 
-type Companions = List<Slug> where it.size <= 30, "may name up to 30 texts"
+type Companions = List<Slug>
+  where Set.of(it).count(text => text != catalog.original) <= 30,
+    "may name up to 30 texts besides the original"
+
 type Languages = List<Slug> where Set.of(it).size <= 3, "may name up to 3 languages"
 type Avoided = List<Slug> where Set.of(it).size <= 20, "may name up to 20 volumes"
 
