@@ -65,7 +65,7 @@ test "a work is recorded under its key, and can be given another title" {
     expect admin().put("/works/exodus", `{"title":"Exodus"}`).status() == 200
     expect admin().put("/works/exodus", `{"title":"שמות"}`).text_at("title") == "שמות"
     expect admin().put("/works/exodus", `{"title":" "}`).status() == 400
-    expect admin().put("/works/Exodus", `{"title":"Exodus"}`).status() == 404
+    expect admin().put("/works/Exodus", `{"title":"Exodus"}`).status() == 400
     expect test_db.rows("select title from work").size == 1
   })
 }
@@ -378,6 +378,34 @@ test "catalogers who report missing pages at once don't undo each other" {
     statuses = simulate(only: [], () => tasks.map_index(3, i => lose_pages("a", pages[i]).status()))
     expect statuses == [204, 204, 204]
     expect anonymous().get("/volumes/a").json_at("missing_pages") == `["1-3","7"]`
+  })
+}
+
+test "a malformed key or page range in a path gets 400, and one that the catalog lacks gets 404" {
+  with_server(() => {
+    add_exodus()
+    _ = put_volume("mg", "hebrew", "original/20/1-9")
+    _ = lose_pages("mg", "41-42")
+    before = saved_records()
+    var refusals: List<(Text, Reply)> = [
+      ("key", admin().put("/works/Exodus", `{"title":"Exodus"}`)),
+      ("key", admin().get("/volumes/MG")),
+      ("work", put_map("hebrew", "Exodus", "1:1=1")),
+    ]
+
+    for pages in ["42-41", "0", "50001"] {
+      refusals.push(("pages", lose_pages("mg", pages)))
+      refusals.push(("pages", admin().delete("/volumes/mg/missing-pages/{pages}")))
+    }
+
+    for (field, reply) in refusals {
+      expect reply.status() == 400 and reply.text_at("field") == field
+    }
+
+    expect saved_records() == before and test_db.rows("select key from work").size == 1
+    expect admin().get("/volumes/nothing").status() == 404
+    expect lose_pages("nothing", "41").status() == 404
+    expect admin().get("/shelves/MG").status() == 404
   })
 }
 
