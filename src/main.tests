@@ -1689,6 +1689,41 @@ test "someone who isn't a cataloger can't change the catalog" {
   })
 }
 
+test "on every route, a malformed value in the path is told what it would be in a body" {
+  with_server(() => {
+    bad_key = put_volume("a", "Hebrew", "").text_at("error").replace("edition: ", "")
+    bad_pages =
+      put_volume("a", "hebrew", "rashi/20/0").text_at("error").replace("contents[0].pages: ", "")
+    var tried = 0
+    for (method, pattern) in scenarios.served_routes() {
+      segments = pattern.split('/').list()
+      for parameter in segments.filter(segment => segment.starts_with(":")) {
+        field = parameter[1..]
+        (form, values): (Text, List<Text>) = if field == "pages" {
+          (bad_pages, ["0", "50001", "1-50001", "2-1", "1-", "-1", "1,2", "a", "9".repeat(30)])
+        } else {
+          (bad_key, ["A", "a_b", "a b", "שמות", "a".repeat(65)])
+        }
+
+        for value in values {
+          // "1" is well formed, both as a key and as pages.
+          path = segments.map(segment => {
+            if segment == parameter { return value.percent_encode() }
+            if segment.starts_with(":") { "1" } else { segment }
+          })
+
+          reply = admin().call(method, path.join("/"), "")
+          expect reply.status() == 400 and reply.text_at("field") == field
+          expect reply.text_at("error") == "{field}: {form}"
+          tried += 1
+        }
+      }
+    }
+
+    expect tried > 100
+  })
+}
+
 test "nobody but the admin can tell that a cataloger has been given a token" {
   set_time_limit(120s)
   two_worlds.run(with_server, worlds => {
