@@ -150,7 +150,9 @@ stretch into the next in both.
 
 An error is `{error, code, field}`, with the last two where they apply. It's 400 for malformed
 input, 422 if it names something that the catalog or the map lacks, and 409 for removing something
-that's in use, or for a map that doesn't suit the volumes that are cataloged by it.
+that's in use, or for a map that doesn't suit the volumes that are cataloged by it. A malformed key
+or page range in a path gets 400 too, which says what form is wanted, and a well-formed key there
+that the catalog lacks gets 404.
 
 ## What's proved, and what's only tested
 

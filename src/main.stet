@@ -6,6 +6,7 @@
 // and window.stet proves that that's enough.
 
 import cores
+import error
 import keys
 import settings
 import system
@@ -38,6 +39,19 @@ fn add_routes(edit router: http.Router<Text>) {
   router.health("/healthz", () => true)
 }
 
+// The library gives 404 for a malformed value in a path. Each of those is pages or a key.
+fn error_response(request: http.Request, failure: error.Error) -> http.Response {
+  if http.refusal_of(failure) is not some(:bad_param) { return http.json_errors(request, failure) }
+  field = error.field_of(failure)
+  form: error.Sentence = if field == "pages" {
+    "must be a number or a range in order, such as 41 or 41-42, from 1 to 50000"
+  } else {
+    "must be 1 to 64 lower-case letters, digits and hyphens"
+  }
+
+  http.json_errors(request, error.with_field(error.bad_request(form), field))
+}
+
 // HOSTS lists the names that the server answers to, and DATABASE_URL names the database.
 fn main() {
   system.private_file_modes()  // so that this machine's other users can't read what it saves
@@ -67,7 +81,7 @@ fn main() {
           port,
           http_config,
           request => access.sign_in(request, admin_token),
-          http.json_errors,
+          error_response,
           add_routes,
         )
       }
