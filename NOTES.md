@@ -1,12 +1,5 @@
 # Notes
 
-## Open question
-What should a teacher get when only a volume that she avoids has a verse? The ticket that added
-`avoid` doesn't say. Calling the verse missing would break rules 5 and 11, so for now she's sent to
-that volume, and nothing in the answer marks it. By rule 3 she then gets no other volume for what
-that one has too. If she should never be sent to it, rules 5 and 11 have to change, and the verse
-needs a new reason.
-
 ## Rules that must always hold
 1. Every verse that I ask for is either covered or listed as missing, in the original and in each
    commentary and translation that I ask for. It's never both, and never left out.
@@ -35,16 +28,18 @@ needs a new reason.
 15. Of volumes that are equally useful, I'm sent to the one whose key sorts first. Two are equally
     useful if either would complete the set that I'm given, with the rest of it unchanged, whatever
     else they have. Rule 12 comes first, if I avoid just one of them.
+16. On an idle server, each search ends within 10 seconds, with its whole answer or as `too_large`,
+    however many candidates there are, and whatever was cataloged or searched for just before.
 
 ## Other rules
 - Settling a tie never makes the set larger, unless thousands of ties hang on each other and would
   take too long to settle one by one. The volumes are then chosen by key alone, with none to spare.
   That depends only on the search and the catalog.
 - If avoided volumes are needed, they're chosen first, by how much they have of what the others
-  lack. The others are then chosen by how much they have of the rest. Each time, if one would do,
-  only the first such by key is suggested.
-- An avoided volume that's suggested gets its lines and references like any other, even for verses
-  that another suggested volume has.
+  lack. The others are then chosen by how much they have of the rest. Each time, ties are then
+  settled by rule 15, and if one would do, only the first such by key is suggested.
+- An avoided volume is suggested, with no mark, where a verse would be lost without it. It gets its
+  lines and references like any other, even for verses that another suggested volume has.
 - A volume of the cited edition covers each cited verse that can be read in it, whatever else shares
   that verse's position. Its references give only cited verses.
 - Volumes of one edition may supply a position between them, if each verse that the edition puts
@@ -93,8 +88,6 @@ needs a new reason.
 - A map has up to 20,000 runs and 100,000 verses, where a verse counts once for each of its
   positions. A volume has up to 10,000 stretches, with 500,000 verses in those of any one work.
   Either has to fit in a body of 2 MB.
-- On an idle server, each search ends within 10 seconds, with its whole answer or as `too_large`,
-  however many candidates there are.
 - A search names up to 30 different texts besides the original, and up to three different
   languages. It avoids up to 20 different volumes, each of which has to be in the catalog, in any
   work. Repeats and `with=original` change nothing. One address may search 600 times a minute.
