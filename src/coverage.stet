@@ -77,7 +77,9 @@ fn Coverage.number(self, wish: Size, v: Size) -> Size {
 pub fn Coverage.served_by(self, i: Size) -> List<Size> {
   var verses = List<Size>()
   for (t, c) in @texts_in[i] {
-    for v in @pools[t].stocks[c].served_by_volume(i) { verses.push(@number(t, v)) }
+    of_text = @pools[t].stocks[c]
+    if i >= of_text.supply.volumes.size { panic("every stock is of the same volumes") }
+    for v in of_text.served_by_volume(i) { verses.push(@number(t, v)) }
   }
 
   if not verses.is_sorted() { verses.sort() }
