@@ -70,6 +70,9 @@ verse that it puts there. Volumes of different editions never share one position
 | `not_held` | Even those wouldn't cover it |
 | `not_mapped` | The teacher's edition gives it no place in the common sequence |
 
+A search may name up to 30 different texts besides the original. If either of two volumes would
+complete the suggested set, it has the one whose key sorts first, unless just that one is avoided.
+
 **Asking by language,** as with `translation=en`, is for up to three languages, besides the 30 named
 texts. One that no text in the catalog has gets 422 and `unknown_language`. A language's *candidates*
 are its translations, apart from any that `with` names, so asking both ways gets a further one to
@@ -133,6 +136,9 @@ lower-case letters, digits and hyphens. A list takes `limit`, and `after` from t
 | `PUT /volumes/:key/availability` | `{is_available}` |
 | `PUT`, `DELETE /volumes/:key/missing-pages/:pages` | Marks pages such as `41-42` missing, or restored |
 | `POST /catalogers/:key/token`, `DELETE /catalogers/:key` | For the admin alone: issues a token, or withdraws it |
+
+**Changes take turns,** even across several copies of the server. So one may wait for another
+cataloger's, and is then judged by the catalog as that left it. Searches and other reads don't wait.
 
 **`translation_into`** is optional, and says that a text translates the original into a language
 such as `en`, which is written like a key. Describing the text afresh without it removes it.
@@ -210,13 +216,15 @@ if not.
 **Only tested:**
 
 - Saving and loading the right rows, and that a search sees the catalog at one moment.
+- That catalogers who work at once don't get each other's changes refused, and that the outcome is
+  as if one had gone first. The compiler checks that a route can only change the catalog in its turn.
 - Reading requests, refusing malformed ones, and the JSON of replies.
 - The limit on a volume's verses, whether it's the volume or its map that changes.
 - That a search is refused just if its size is over the limit, and is otherwise loaded whole.
 - That a database outage gives 503, and never a missing verse.
-- The order of an answer's lists, that neighboring verses are joined, which of two equally useful
-  volumes is suggested, and that one volume is suggested if one would do. If avoided volumes are
-  needed, that goes for them and for the others in turn.
+- The order of an answer's lists, that neighboring verses are joined, that no suggested volume could
+  give its place to one with an earlier key, and that one volume is suggested if one would do. If
+  avoided volumes are needed, that goes for them and for the others in turn.
 - That avoiding a volume that's of no use changes nothing, and that avoiding one leaves the catalog,
   other searches and the search's size as they were.
 - Telling whose a token is and what role it has, and that no reply tells others who has one.
@@ -225,12 +233,16 @@ Searches on the whole server are compared with a plain model in random libraries
 with two works whose maps, volumes, missing pages, loans and languages change between searches.
 test/large.py runs the built program on a library of 300 volumes, on the largest maps and volumes
 that it accepts, on a volume of 125 long works, and on a long work in 500 volumes or translations.
+test/two_servers.py and slow/catalogers.py have two catalogers at work, on one server and on two.
 
-A search's time grows with its size. That it ends within 10 seconds on an idle server is only tested,
-by slow/searches.py and slow/languages.py, which take too long for the gate. Theirs take up to about
-4 seconds, but REVIEWS.md has a search within the limit that takes 21. Finding what to count goes
-through an index of the whole work, which the limit doesn't bound, but takes under 0.1 seconds with
-two million stretches. Asking by language also goes through the list of texts, and the other texts'
-stretches in the passage's chapters. That takes under a second with a million of either.
+A search's time grows with its size. That it ends within 10 seconds on an idle server is only tested.
+src/contrived.tests tries volumes that are hard to choose among, and a test in src/main.tests counts
+what Postgres reads when its estimates are stale. slow/searches.py, slow/languages.py and
+slow/estimates.py take too long for the gate, and their searches take up to about 3 seconds.
+
+The limit doesn't bound the work of finding what to count. That goes through every edition's runs of
+the work, which takes a second for each six million, and an index of its stretches, which takes under
+0.1 seconds with two million. Asking by language also goes through the list of texts, and the other
+texts' stretches in the passage's chapters. That takes under a second with a million of either.
 
 The suggested set is small and has nothing to spare, but isn't always the smallest possible.
