@@ -36,8 +36,8 @@
   take too long to settle one by one. The volumes are then chosen by key alone, with none to spare.
   That depends only on the search and the catalog.
 - If avoided volumes are needed, they're chosen first, by how much they have of what the others
-  lack. The others are then chosen by how much they have of the rest. Each time, ties are then
-  settled by rule 15, and if one would do, only the first such by key is suggested.
+  lack. The others are then chosen by how much they have of the rest. Each time, ties go by
+  rule 15, and if one would do, only the first such by key is suggested.
 - An avoided volume is suggested, with no mark, where a verse would be lost without it. It gets its
   lines and references like any other, even for verses that another suggested volume has.
 - A volume of the cited edition covers each cited verse that can be read in it, whatever else shares
