@@ -664,13 +664,15 @@ test "a search accounts for every text in its query, under whatever name, or els
   with_server(() => {
     add_exodus()
     names = ["with", "With", "with ", "with[0]", "wiht", "companions", "work", "", other_name]
-    for name in names {
+    for name in names[..] + ["avoid", "translation"] {
       (given, usual) = ("{name.percent_encode()}=rashi", "work=exodus&edition=hebrew&passage=20:1")
       for query in ["{given}&{usual}&with=ramban", "{usual}&with=ramban&{given}"] {
         reply = anonymous().get("/search?{query}")
         if name == "with" {
           texts = json.decode<Answer>(reply.body).missing.map(line => line.text else "")
           expect texts.sorted() == ["original", "ramban", "rashi"]
+        } else if name is "avoid" | "translation" {
+          expect reply.status() == 422 and reply.text_at("field") == name
         } else {
           expect reply.status() == 400
         }
