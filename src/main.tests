@@ -1741,7 +1741,13 @@ test "nobody but the admin can tell that a cataloger has been given a token" {
     // These are the routes that the test can't make up arguments for.
     for outsider in outsiders {
       _ = outsider.put("/editions/miriam/numberings/miriam", map_body("1:1=1"))
-      _ = outsider.delete("/texts/miriam")
+      _ = outsider.put("/volumes/miriam/missing-pages/1", "")
+      for path in [
+        "texts/miriam", "editions/miriam/numberings/miriam", "volumes/miriam",
+        "volumes/miriam/missing-pages/1",
+      ] {
+        _ = outsider.delete("/{path}")
+      }
     }
   })
 }
