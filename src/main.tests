@@ -1,7 +1,6 @@
 // These tests run the real server beside an empty database, on a simulated network and clock.
 import error
 import json
-import keys { FakeKeys }
 import random { Rng }
 import sql
 import tasks
@@ -18,29 +17,16 @@ import ./library { Change, Library }
 import ./model { ModelQuestion, ModelVolume }
 import ./passage { Passage }
 import ./samples
+import ./scenes/helpers/cataloger {
+  add_cataloger, add_entries, admin, contents_of, lose_pages, map_body, put_contents, put_entry,
+  put_map, put_runs, put_translation, put_volume, restore_pages, saved_records, set_available,
+  shelve, volume_body, with_token,
+}
 import ./window { Window }
 import ./names { Slug }
 import ./numbering { Numbering, Run, Verse }
 
-with scenarios
-
-const admin_token: Str = "the admin's token for tests"
-
-// The test database accepts any client, so its password is empty.
-with Keys, KeyChecks =
-  FakeKeys.with_keys([("DATABASE_URL", "".bytes), ("ADMIN_TOKEN", admin_token.bytes)])
-
-fn with_server(scene: fn()) { test_db.run(main, database.Migrations.steps, scene) }
-
-fn with_token(name: Str, token: Str) -> TestClient {
-  as_user(name).with_header("authorization", "Bearer {token}")
-}
-
-fn admin() -> TestClient { with_token("admin", admin_token) }
-
-fn add_cataloger(name: Str) -> TestClient {
-  with_token(name, admin().post("/catalogers/{name}/token", "").text_at("token"))
-}
+with main
 
 test "only the admin hands out tokens, and a replaced or withdrawn one stops working" {
   with_server(() => {
@@ -62,10 +48,10 @@ test "only the admin hands out tokens, and a replaced or withdrawn one stops wor
 test "a work is recorded under its key, and can be given another title" {
   with_server(() => {
     expect anonymous().put("/works/exodus", `{"title":"Exodus"}`).status() == 401
-    expect admin().put("/works/exodus", `{"title":"Exodus"}`).status() == 200
-    expect admin().put("/works/exodus", `{"title":"שמות"}`).text_at("title") == "שמות"
-    expect admin().put("/works/exodus", `{"title":" "}`).status() == 400
-    expect admin().put("/works/Exodus", `{"title":"Exodus"}`).status() == 400
+    expect put_entry("works/exodus", "Exodus").status() == 200
+    expect put_entry("works/exodus", "שמות").text_at("title") == "שמות"
+    expect put_entry("works/exodus", " ").status() == 400
+    expect put_entry("works/Exodus", "Exodus").status() == 400
     expect test_db.rows("select title from work").size == 1
   })
 }
@@ -73,7 +59,7 @@ test "a work is recorded under its key, and can be given another title" {
 test "anyone can list the works, texts and editions, but only a cataloger can remove one" {
   with_server(() => {
     for kind in ["works", "texts", "editions"] {
-      for key in ["b", "a"] { _ = admin().put("/{kind}/{key}", `{"title":"Some title"}`) }
+      for key in ["b", "a"] { _ = put_entry("{kind}/{key}", "Some title") }
       first = anonymous().get("/{kind}?limit=1")
       expect first.text_at("items.0.key") == "a"
       expect anonymous().get("/{kind}?after={first.text_at("next")}").text_at("items.0.key") == "b"
@@ -90,11 +76,6 @@ test "the original is always among the texts" {
     expect admin().delete("/texts/original").status() == 409
     expect anonymous().get("/texts").text_at("items.0.key") == "original"
   })
-}
-
-fn put_translation(key: Str, language: Str) -> Reply {
-  body = json.object().put("title", "A title").put("translation_into", language).finish()
-  admin().put("/texts/{key}", body)
 }
 
 test "a text shows the language that it translates into, until it's described without one" {
@@ -120,7 +101,7 @@ test "the original, a work or an edition can't be given a language" {
     expect refusal.status() == 400 and refusal.text_at("field") == "translation_into"
     expect anonymous().get("/texts").json_at("items.0")
       == `{"key":"original","title":"Original text"}`
-    expect admin().put("/texts/original", `{"title":"מקור"}`).status() == 200
+    expect put_entry("texts/original", "מקור").status() == 200
     for path in ["/works/a", "/editions/a"] {
       expect admin().put(path, `{"title":"A title","translation_into":"en"}`).status() == 400
     }
@@ -129,19 +110,6 @@ test "the original, a work or an edition can't be given a language" {
 
 // ## Numbering maps
 
-// Adds works, texts or editions, each by a path such as "works/exodus".
-fn add_entries(paths: Str) {
-  for path in paths.words() {
-    expect admin().put("/{path}", `{"title":"A title"}`).status() == 200
-  }
-}
-
-fn map_body(runs: Str) -> Text { json.object().put("runs", samples.runs_of(runs)).finish() }
-
-fn put_map(edition: Str, work: Str, runs: Str) -> Reply {
-  admin().put("/editions/{edition}/numberings/{work}", map_body(runs))
-}
-
 test "a map reads back as it was recorded, and a new one replaces all of it" {
   with_server(() => {
     add_entries("works/psalms editions/kjv")
@@ -149,7 +117,7 @@ test "a map reads back as it was recorded, and a new one replaces all of it" {
     expect anonymous().get(path).status() == 404
     for runs in ["1:1-6=1-6 2:0=7-8 2:1-2=9 2:3", "1:1-5=2-6"] {
       expect put_map("kjv", "psalms", runs).status() == 204
-      expect anonymous().get(path).body == map_body(runs)
+      expect anonymous().get(path).body == map_body(samples.runs_of(runs))
     }
 
     expect admin().delete("/works/psalms").status() == 409
@@ -170,30 +138,11 @@ test "a faulty map is refused, and the recorded one stays" {
     expect admin().put(path, `{"runs":[{"verses":"1:1-3","positions":"1-4"}]}`).status() == 400
     expect put_map("kjv", "job", "1:1=1").status() == 404
     expect put_map("jps", "psalms", "1:1=1").status() == 404
-    expect anonymous().get(path).body == map_body("1:1-6=1-6")
+    expect anonymous().get(path).body == map_body(samples.runs_of("1:1-6=1-6"))
   })
 }
 
 // ## Volumes
-
-// Reads stretches such as "rashi/1:1-5/10-11", each of which is a text, its verses and its pages.
-fn volume_body(edition: Str, work: Str, stretches: Str) -> Text {
-  contents = stretches.words().map(word => {
-    [text, verses, pages] = word.split('/').list() else panic("not a stretch")
-    Map.of_pairs([("work", work), ("text", text), ("verses", verses), ("pages", pages)])
-  })
-
-  json.object()
-    .put("title", "A volume")
-    .put("shelf_mark", "222.12")
-    .put("edition", edition)
-    .put("contents", contents)
-    .finish()
-}
-
-fn put_volume(key: Str, edition: Str, stretches: Str, work: Str = "exodus") -> Reply {
-  admin().put("/volumes/{key}", volume_body(edition, work, stretches))
-}
 
 // Three editions of the Ten Commandments. Positions 13 to 16 are one verse in the first edition and
 // four in the second. The third starts a new chapter before them, and has a verse of its own.
@@ -263,11 +212,10 @@ test "a volume may quote from a hundred long works" {
     contents = List.filled_by(100, i => {
       add_entries("works/w{i}")
       expect put_map("kjv", "w{i}", runs).status() == 204
-      Map.of_pairs([("work", "w{i}"), ("text", "original"), ("verses", "1:1"), ("pages", "1")])
+      contents_of("w{i}", "original/1:1/1")[0]
     })
 
-    labels = json.object().put("title", "An anthology").put("shelf_mark", "1").put("edition", "kjv")
-    expect admin().put("/volumes/a", labels.put("contents", contents).finish()).status() == 204
+    expect put_contents("a", "kjv", contents).status() == 204
     expect anonymous().get("/volumes/a").int_at("contents.size") == 100
   })
 }
@@ -297,7 +245,8 @@ test "a corrected map can't take a volume past its limit on verses" {
 
     refusal = put_map("kjv", "exodus", "1:1-4999=1 2:0-1=2")
     expect refusal.status() == 409 and refusal.text_at("error").starts_with("volume a ")
-    expect anonymous().get("/editions/kjv/numberings/exodus").body == map_body("1:1-4999=1 2:1=2")
+    expect anonymous().get("/editions/kjv/numberings/exodus").body
+      == map_body(samples.runs_of("1:1-4999=1 2:1=2"))
   })
 }
 
@@ -306,13 +255,10 @@ test "each of a volume's works has its own limit on verses" {
     add_entries("works/exodus works/job editions/kjv")
     contents = ["exodus", "job"].flat_map(work => {
       _ = put_map("kjv", work, "1:1-5000")
-      stretch =
-        Map.of_pairs([("work", work), ("text", "original"), ("verses", "1"), ("pages", "1")])
-      List.filled(100, stretch)
+      contents_of(work, "original/1/1 ".repeat(100))
     })
 
-    labels = json.object().put("title", "A volume").put("shelf_mark", "1").put("edition", "kjv")
-    expect admin().put("/volumes/a", labels.put("contents", contents).finish()).status() == 204
+    expect put_contents("a", "kjv", contents).status() == 204
     expect put_map("kjv", "job", "1:1-5001").status() == 204
   })
 }
@@ -342,22 +288,13 @@ test "if a map is shortened while a volume is added at its end, only one of them
   })
 }
 
-fn lose_pages(key: Str, pages: Str) -> Reply {
-  admin().put("/volumes/{key}/missing-pages/{pages}", "")
-}
-
-fn set_available(key: Str, is_available: Bool) -> Reply {
-  admin()
-    .put("/volumes/{key}/availability", json.object().put("is_available", is_available).finish())
-}
-
 test "missing pages and availability outlast a new description, and a restart" {
   with_server(() => {
     add_exodus()
     _ = put_volume("a", "hebrew", "original/20/1-9")
     expect anonymous().get("/volumes/a").json_at("is_available") == "true"
     expect set_available("a", false).status() == 204 and lose_pages("a", "2-6").status() == 204
-    expect admin().delete("/volumes/a/missing-pages/4-5").status() == 204
+    expect restore_pages("a", "4-5").status() == 204
     _ = put_volume("a", "hebrew", "original/20-21/1-20")
     kill()
     start([])
@@ -366,7 +303,7 @@ test "missing pages and availability outlast a new description, and a restart" {
     expect shown.json_at("missing_pages") == `["2-3","6"]`
       and shown.json_at("is_available") == "false"
     expect set_available("b", false).status() == 404 and lose_pages("b", "1").status() == 404
-    expect admin().delete("/volumes/b/missing-pages/1").status() == 404
+    expect restore_pages("b", "1").status() == 404
   })
 }
 
@@ -388,14 +325,14 @@ test "a malformed key or page range in a path gets 400, and one that the catalog
     _ = lose_pages("mg", "41-42")
     before = saved_records()
     var refusals: List<(Text, Reply)> = [
-      ("key", admin().put("/works/Exodus", `{"title":"Exodus"}`)),
+      ("key", put_entry("works/Exodus", "Exodus")),
       ("key", admin().get("/volumes/MG")),
       ("work", put_map("hebrew", "Exodus", "1:1=1")),
     ]
 
     for pages in ["42-41", "0", "50001"] {
       refusals.push(("pages", lose_pages("mg", pages)))
-      refusals.push(("pages", admin().delete("/volumes/mg/missing-pages/{pages}")))
+      refusals.push(("pages", restore_pages("mg", pages)))
     }
 
     for (field, reply) in refusals {
@@ -886,12 +823,6 @@ fn add_translations() {
   shelve("k", "english", "kjv/20")
 }
 
-// Puts every stretch on pages 1-9.
-fn shelve(key: Str, edition: Str, stretches: Str) {
-  on_pages = stretches.words().map(stretch => "{stretch}/1-9").join(" ")
-  expect put_volume(key, edition, on_pages).status() == 204
-}
-
 fn Answer.references(self) -> List<Text> {
   @volumes.map(volume => {
     "{volume.key} {volume.references.map(it => "{it.text}/{it.verses}").join(" ")}"
@@ -1178,8 +1109,7 @@ test "searches agree with a plain model, in libraries that are made up at random
     add_entries("works/exodus texts/rashi texts/ramban editions/a editions/b editions/c")
     editions = ["a", "b", "c"].map(key => model.random_edition(edit rng, key))
     for edition in editions {
-      body = json.object().put("runs", edition.runs).finish()
-      expect admin().put("/editions/{edition.key}/numberings/exodus", body).status() == 204
+      expect put_runs(edition.key, "exodus", edition.runs).status() == 204
     }
 
     shelf = if is_in_series {
@@ -1208,22 +1138,15 @@ test "searches agree with a plain model, in libraries that are made up at random
 
 fn send(change: Change) -> Reply {
   match change {
-    :put_map(work, map) => {
-      body = json.object().put("runs", map.runs).finish()
-      admin().put("/editions/{map.key}/numberings/{work}", body)
-    }
+    :put_map(work, map) => put_runs(map.key, work, map.runs)
     :remove_map(work, edition) => admin().delete("/editions/{edition}/numberings/{work}")
-    :describe(key, edition, contents) => {
-      labels = json.object().put("title", "A volume").put("shelf_mark", "222.12")
-      admin()
-        .put("/volumes/{key}", labels.put("edition", edition).put("contents", contents).finish())
-    }
+    :describe(key, edition, contents) => put_contents(key, edition, contents)
     :remove_volume(key) => admin().delete("/volumes/{key}")
     :lose_pages(key, pages) => lose_pages(key, pages)
-    :restore_pages(key, pages) => admin().delete("/volumes/{key}/missing-pages/{pages}")
+    :restore_pages(key, pages) => restore_pages(key, pages)
     :set_available(key, is_available) => set_available(key, is_available)
     :set_language(text, some(language)) => put_translation(text, language)
-    :set_language(text, none) => admin().put("/texts/{text}", `{"title":"A title"}`)
+    :set_language(text, none) => put_entry("texts/{text}")
   }
 }
 
@@ -1360,9 +1283,7 @@ test "a change is refused just if it would leave a volume with over 500,000 vers
           (volume.edition, volume.work) != pair or count_verses(volume.stretches, runs) <= 500_000
         })
 
-        body = json.object().put("runs", runs).finish()
-        reply = admin().put("/editions/{edition}/numberings/{work}", body)
-        expect reply.status() == if fits { 204 } else { 409 }
+        expect put_runs(edition, work, runs).status() == if fits { 204 } else { 409 }
         if fits { maps[pair] = runs }
       }
     }
@@ -1572,19 +1493,6 @@ test "a search reads next to nothing of another work, whatever Postgres expects 
 
 // ## Catalogers at work together
 
-// Returns what the database has, in the form of the model's records.
-fn saved_records() -> List<Text> {
-  rows = test_db.rows("""
-    select concat('run ', work, ' ', edition, ' ', chapter, ':', first_verse, '-', last_verse, ' ',
-      first_position || '-' || last_position) from run
-    union all select concat_ws(' ', 'volume', key, edition, is_available::text) from volume
-    union all select concat_ws(' ', 'page', volume, page) from missing_page
-    union all select concat(concat_ws(' ', 'stretch', volume, line, work, text, first_chapter), ':',
-      first_verse, '-', last_chapter, ':', last_verse, ' ', first_page, '-', last_page) from stretch
-    """)
-  rows.filter_map(row => row[0]).sorted()
-}
-
 test "two changes at once have the replies and the outcome that they would if one had gone first" {
   set_time_limit(120s)
   var rng = random.new(each(0..8))
@@ -1615,12 +1523,11 @@ fn prepare_slow_volume() -> Text {
   contents = List.filled_by(80, i => {
     add_entries("works/w{i}")
     expect put_map("english", "w{i}", "1:1=1").status() == 204
-    Map.of_pairs([("work", "w{i}"), ("text", "original"), ("verses", "1:1"), ("pages", "1")])
+    contents_of("w{i}", "original/1:1/1")[0]
   })
 
   set_peer("sql", :slow(250ms))
-  labels = json.object().put("title", "A title").put("shelf_mark", "1").put("edition", "english")
-  labels.put("contents", contents).finish()
+  volume_body("english", contents)
 }
 
 // Makes one of each kind of change, which leaves the slow volume as good as it was.
@@ -1631,9 +1538,9 @@ fn make_small_change(kind: Int, round: Int) -> Reply {
     2 => put_volume("slow", "english", "original/1:1/{round + 1}", "w0")
     3 => lose_pages("slow", "{round + 1}")
     4 => set_available("slow", round % 2 == 0)
-    5 => admin().put("/works/w0", `{"title":"A title"}`)
-    6 => admin().put("/texts/original", `{"title":"A title"}`)
-    else => admin().put("/editions/english", `{"title":"A title"}`)
+    5 => put_entry("works/w0")
+    6 => put_entry("texts/original")
+    else => put_entry("editions/english")
   }
 }
 
@@ -1740,7 +1647,7 @@ test "nobody but the admin can tell that a cataloger has been given a token" {
 
     // These are the routes that the test can't make up arguments for.
     for outsider in outsiders {
-      _ = outsider.put("/editions/miriam/numberings/miriam", map_body("1:1=1"))
+      _ = outsider.put("/editions/miriam/numberings/miriam", map_body(samples.runs_of("1:1=1")))
       _ = outsider.put("/volumes/miriam/missing-pages/1", "")
       for path in [
         "texts/miriam", "editions/miriam/numberings/miriam", "volumes/miriam",
