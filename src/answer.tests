@@ -14,23 +14,32 @@ test "no reference leads to a verse that runs on to a missing page" {
   expect found.volumes[0].references == stretches_of("rashi/1:2/1")
 }
 
-// This needs no server, so it can try far more libraries than main.tests does.
+// ## Against the plain model
+
+// This needs no server, so these tests can try far more libraries than those in scenes/ do.
+fn answer_to(question: ModelQuestion, shelf: [ModelVolume], avoided: [Text]) -> Answer {
+  ModelQuestion { edition, from, to, texts, languages, .. } = question
+  passage = Passage.of(edition.key, samples.numbering_like(edition).verses[from..to + 1])
+  wishes = texts.map(Wish.named) + languages.map(((language, all)) => {
+    Wish { language, candidates: all.filter(text => not texts.has(text)) }
+  })
+
+  find(passage, wishes, shelf.map(volume => samples.volume_like(volume)), avoided)
+}
+
+fn check_against_model(question: ModelQuestion, shelf: [ModelVolume]) {
+  model.check_answer(shelf, question, json.encode(answer_to(question, shelf, question.avoided)))
+}
+
 test "answers agree with the plain model, for works that are divided among many volumes" {
   set_time_limit(120s)
   var rng = random.new(each(0..200))
   editions = ["a", "b", "c"].map(key => model.random_edition(edit rng, key))
   shelf =
     model.random_series(edit rng, [copy editions[0], copy editions[1], copy editions[rng.below(3)]])
-  volumes = shelf.map(volume => samples.volume_like(volume))
   for edition in editions {
     (from, to) = edition.random_range(edit rng)
-    passage = Passage.of(edition.key, samples.numbering_like(edition).verses[from..to + 1])
-    question = ModelQuestion { edition, from, to, texts: model.texts }
-    model.check_answer(
-      shelf,
-      question,
-      json.encode(find(passage, model.texts.map(Wish.named), volumes, [])),
-    )
+    check_against_model(ModelQuestion { edition, from, to, texts: model.texts }, shelf)
   }
 }
 
@@ -46,18 +55,11 @@ test "answers for languages agree with the plain model" {
     List.filled_by(9, i => model.random_volume(edit rng, "v{i}", series[i % 4], printed))
   }
 
-  volumes = shelf.map(volume => samples.volume_like(volume))
   for edition in editions {
     (from, to) = edition.random_range(edit rng)
-    passage = Passage.of(edition.key, samples.numbering_like(edition).verses[from..to + 1])
     texts = [model.texts[0]] + model.translations.filter(_ => rng.chance(0.15))
     languages: List<(Text, List<Text>)> = [("ru", ["synodal"]), ("en", ["jps", "kjv", "web"])]
-    wishes = texts.map(Wish.named) + languages.map(((language, all)) => {
-      Wish { language, candidates: all.filter(text => not texts.has(text)) }
-    })
-
-    question = ModelQuestion { edition, from, to, texts, languages }
-    model.check_answer(shelf, question, json.encode(find(passage, wishes, volumes, [])))
+    check_against_model(ModelQuestion { edition, from, to, texts, languages }, shelf)
   }
 }
 
@@ -87,7 +89,7 @@ test "answers agree with the plain model, in libraries that are full of ties" {
     avoided: shelf.filter(_ => rng.chance(avoiding)).map(volume => volume.key),
   }
 
-  model.check_answer(shelf, question, json.encode(answer_to(question, shelf, question.avoided)))
+  check_against_model(question, shelf)
 }
 
 // ## Avoiding volumes
@@ -119,19 +121,11 @@ fn random_search(edit rng: Rng) -> (List<ModelVolume>, ModelQuestion) {
   (shelf, question)
 }
 
-fn answer_to(question: ModelQuestion, shelf: [ModelVolume], avoided: [Text]) -> Answer {
-  ModelQuestion { edition, from, to, texts, languages, .. } = question
-  passage = Passage.of(edition.key, samples.numbering_like(edition).verses[from..to + 1])
-  wishes =
-    texts.map(Wish.named) + languages.map(((language, candidates)) => Wish { language, candidates })
-  find(passage, wishes, shelf.map(volume => samples.volume_like(volume)), avoided)
-}
-
 test "answers that avoid volumes agree with the plain model" {
   set_time_limit(120s)
   var rng = random.new(each(0..1000))
   (shelf, question) = random_search(edit rng)
-  model.check_answer(shelf, question, json.encode(answer_to(question, shelf, question.avoided)))
+  check_against_model(question, shelf)
 }
 
 test "if the others have everything, she gets the volumes that she would if the avoided were lent" {

@@ -11,7 +11,6 @@ import server/row
 import server/scenarios { Reply, TestClient, anonymous, as_user, kill, set_peer, start, wait }
 import server/test_db
 import server/two_worlds
-import ./answer { Answer }
 import ./holdings { Holding }
 import ./library { Change, Library }
 import ./model { ModelQuestion, ModelVolume }
@@ -22,6 +21,7 @@ import ./scenes/helpers/cataloger {
   put_map, put_runs, put_translation, put_volume, restore_pages, saved_records, set_available,
   shelve, volume_body, with_token,
 }
+import ./scenes/helpers/teacher { answer_to, ask }
 import ./window { Window }
 import ./names { Slug }
 import ./numbering { Numbering, Run, Verse }
@@ -460,32 +460,6 @@ test "the database refuses a map that no longer has both ends of each stretch" {
 
 // ## Searches
 
-// Each word of `companions` names a text, unless it's a whole parameter, such as "translation=en".
-fn ask(edition: Str, passage: Str, companions: Str = "", work: Str = "exodus") -> Reply {
-  more =
-    companions.words().map(word => if word.has('=') { "&{word}" } else { "&with={word}" }).join("")
-  anonymous().get("/search?work={work}&edition={edition}&passage={passage}{more}")
-}
-
-fn answer_to(edition: Str, passage: Str, companions: Str = "") -> Answer {
-  json.decode<Answer>(ask(edition, passage, companions).body)
-}
-
-fn Answer.keys(self) -> List<Text> { @volumes.map(volume => volume.key) }
-
-// Returns a line's text and language, as in "rashi", "jps:en" or ":en".
-fn label(text: Text?, language: Text?) -> Text {
-  (text else "") + (language.map(name => ":{name}") else "")
-}
-
-fn Answer.covered_lines(self) -> List<Text> {
-  @covered.map(line => "{label(line.text, line.language)} {line.verses} {line.volumes.join("+")}")
-}
-
-fn Answer.missing_lines(self) -> List<Text> {
-  @missing.map(line => "{label(line.text, line.language)} {line.verses} {line.reason.name}")
-}
-
 test "a teacher gets a passage with two commentaries and a translation from several editions" {
   with_server(() => {
     add_exodus()
@@ -495,14 +469,14 @@ test "a teacher gets a passage with two commentaries and a translation from seve
     _ = put_volume("targum", "english", "onkelos/20/1-4")
 
     found = answer_to("english", "20:12-17", "rashi ramban onkelos")
-    expect found.keys() == ["ramban", "rashi", "targum"] and not found.is_complete
-    expect found.covered_lines() == [
+    expect found.keys == ["ramban", "rashi", "targum"] and not found.is_complete
+    expect found.covered == [
       "original 20:12-17 rashi",
       "rashi 20:12-17 rashi",
       "ramban 20:12-15 ramban",
       "onkelos 20:12-17 targum",
     ]
-    expect found.missing_lines() == ["ramban 20:16-17 not_held"]
+    expect found.missing == ["ramban 20:16-17 not_held"]
     expect answer_to("english", "20:12-15", "ramban ramban original").is_complete
   })
 }
@@ -511,13 +485,13 @@ test "equal numbers in two editions don't make a match" {
   with_server(() => {
     add_exodus()
     _ = put_volume("a", "odd", "original/21:1-4/1")
-    expect answer_to("english", "21:1-4").missing_lines() == ["original 21:1-4 not_held"]
-    expect answer_to("hebrew", "20:13").covered_lines() == ["original 20:13 a"]
+    expect answer_to("english", "21:1-4").missing == ["original 21:1-4 not_held"]
+    expect answer_to("hebrew", "20:13").covered == ["original 20:13 a"]
 
     // A corrected map applies to the volumes that are already cataloged.
     _ = put_map("odd", "exodus", "21:1-4=27-30")
-    expect answer_to("english", "21:1-4").keys() == ["a"]
-    expect answer_to("hebrew", "20:13").keys().is_empty()
+    expect answer_to("english", "21:1-4").keys == ["a"]
+    expect answer_to("hebrew", "20:13").keys.is_empty()
   })
 }
 
@@ -526,12 +500,12 @@ test "a search follows loans and missing pages" {
     add_exodus()
     _ = put_volume("a", "english", "original/20:1-10/1 original/20:11-26/2")
     _ = put_volume("b", "hebrew", "original/20:8-23/5-6")
-    expect answer_to("english", "20").keys() == ["a"]
+    expect answer_to("english", "20").keys == ["a"]
     _ = lose_pages("a", "2")
-    expect answer_to("english", "20").covered_lines()
+    expect answer_to("english", "20").covered
       == ["original 20:1-7 a", "original 20:8-10 a+b", "original 20:11-26 b"]
     _ = set_available("b", false)
-    expect answer_to("english", "20").missing_lines() == ["original 20:11-26 unavailable"]
+    expect answer_to("english", "20").missing == ["original 20:11-26 unavailable"]
   })
 }
 
@@ -569,8 +543,8 @@ test "a verse that the map can't place is listed as missing" {
   with_server(() => {
     add_exodus()
     _ = put_volume("a", "odd", "original/20-21/1-9")
-    expect answer_to("odd", "21:4-6").missing_lines() == ["original 21:5 not_mapped"]
-    expect answer_to("odd", "21:5").keys().is_empty()
+    expect answer_to("odd", "21:4-6").missing == ["original 21:5 not_mapped"]
+    expect answer_to("odd", "21:5").keys.is_empty()
   })
 }
 
@@ -606,7 +580,8 @@ test "a search accounts for every text in its query, under whatever name, or els
       for query in ["{given}&{usual}&with=ramban", "{usual}&with=ramban&{given}"] {
         reply = anonymous().get("/search?{query}")
         if name == "with" {
-          texts = json.decode<Answer>(reply.body).missing.map(line => line.text else "")
+          texts =
+            List.filled_by(reply.int_at("missing.size"), i => reply.text_at("missing.{i}.text"))
           expect texts.sorted() == ["original", "ramban", "rashi"]
         } else if name is "avoid" | "translation" {
           expect reply.status() == 422 and reply.text_at("field") == name
@@ -626,9 +601,9 @@ test "each volume comes with its own references" {
     _ = put_volume("a", "hebrew", "original/20/1-9 original/21/10-12")
     _ = put_volume("b", "odd", "rashi/20-21/31-50")
     found = answer_to("english", "20:12-21:2", "rashi")
-    expect found.volumes.map(volume => volume.references) == [
-      samples.stretches_of("original/20:12-23/1-9 original/21:1-2/10-12"),
-      samples.stretches_of("rashi/20:12-21:4/31-50 rashi/21:6-17/31-50"),
+    expect found.references == [
+      "a original/20:12-23/1-9 original/21:1-2/10-12",
+      "b rashi/20:12-21:4/31-50 rashi/21:6-17/31-50",
     ]
 
     // A volume that has the teacher's verse inside a longer one refers her to that.
@@ -644,7 +619,7 @@ test "each missing verse has its reason" {
     _ = put_volume("lent", "hebrew", "original/20:1-4/1")
     _ = lose_pages("damaged", "2")
     _ = set_available("lent", false)
-    expect answer_to("odd", "20:1-10").missing_lines() == [
+    expect answer_to("odd", "20:1-10").missing == [
       "original 20:3-4 unavailable",
       "original 20:5-8 missing_pages",
       "original 20:9-10 not_held",
@@ -666,8 +641,8 @@ test "a search is answered up to a size of 4,000,000, and a larger one is refuse
     }
 
     _ = put_volume("commentary", "kjv", "rashi/1:1/1")
-    expect answer_to("kjv", "1").keys() == ["v0"]
-    expect answer_to("kjv", "1", "avoid=v0 avoid=commentary").keys() == ["v1"]
+    expect answer_to("kjv", "1").keys == ["v0"]
+    expect answer_to("kjv", "1", "avoid=v0 avoid=commentary").keys == ["v1"]
     for refusal in [ask("kjv", "1-2"), ask("kjv", "1", "rashi")] {
       expect refusal.status() == 400 and refusal.text_at("code") == "too_large"
       expect refusal.contains("ask for a shorter passage or fewer texts")
@@ -676,7 +651,7 @@ test "a search is answered up to a size of 4,000,000, and a larger one is refuse
     _ = lose_pages("v7", "9")
     expect ask("kjv", "1").text_at("code") == "too_large"
     expect ask("kjv", "1", "avoid=v7").text_at("code") == "too_large"
-    expect answer_to("kjv", "2", "rashi").keys() == ["v0"]
+    expect answer_to("kjv", "2", "rashi").keys == ["v0"]
   })
 }
 
@@ -747,34 +722,25 @@ fn add_divided_exodus() {
   expect put_volume("b", "english", "original/20:15-26/3-4").status() == 204
 }
 
-// Returns the references, the covered lines and the missing lines of a search for the original.
-fn outline(edition: Str, passage: Str) -> (Text, Text, Text) {
-  found = answer_to(edition, passage)
-  expect found.is_complete == found.missing.is_empty()
-  references = found.volumes.map(volume => {
-    "{volume.key} {volume.references.map(it => "{it.verses}/{it.pages}").join(" ")}"
-  })
-
-  (
-    references.join(", "),
-    found.covered.map(line => "{line.verses} {line.volumes.join("+")}").join(", "),
-    found.missing.map(line => "{line.verses} {line.reason.name}").join(", "),
-  )
-}
-
 test "a volume of the cited edition covers its verses, whatever shares their position" {
   with_server(() => {
     add_divided_exodus()
-    expect outline("english", "20:13") == ("a 20:13/1-2", "20:13 a", "")
-    expect outline("english", "20:13-16")
-      == ("a 20:13-14/1-2, b 20:15-16/3-4", "20:13-14 a, 20:15-16 b", "")
+    one = answer_to("english", "20:13")
+    expect one.references == ["a original/20:13/1-2"]
+    expect one.is_complete and one.covered == ["original 20:13 a"]
+
+    all = answer_to("english", "20:13-16")
+    expect all.references == ["a original/20:13-14/1-2", "b original/20:15-16/3-4"]
+    expect all.is_complete and all.covered == ["original 20:13-14 a", "original 20:15-16 b"]
   })
 }
 
 test "volumes of one edition supply a position between them" {
   with_server(() => {
     add_divided_exodus()
-    expect outline("hebrew", "20:13") == ("a 20:13-14/1-2, b 20:15-16/3-4", "20:13 a+b", "")
+    found = answer_to("hebrew", "20:13")
+    expect found.references == ["a original/20:13-14/1-2", "b original/20:15-16/3-4"]
+    expect found.is_complete and found.covered == ["original 20:13 a+b"]
   })
 }
 
@@ -783,9 +749,19 @@ test "a share whose other half is lent or damaged is of use only in the cited ed
   with_server(() => {
     add_divided_exodus()
     _ = if reason == "unavailable" { set_available("b", false) } else { lose_pages("b", "3") }
-    expect outline("english", "20:13-16") == ("a 20:13-14/1-2", "20:13-14 a", "20:15-16 {reason}")
-    expect outline("hebrew", "20:13") == ("", "", "20:13 {reason}")
-    expect outline("hebrew", "20:12-13") == ("a 20:12/1-2", "20:12 a", "20:13 {reason}")
+    cited = answer_to("english", "20:13-16")
+    expect cited.references == ["a original/20:13-14/1-2"]
+    expect cited.covered == ["original 20:13-14 a"]
+    expect cited.missing == ["original 20:15-16 {reason}"]
+
+    other = answer_to("hebrew", "20:13")
+    expect other.references.is_empty() and other.covered.is_empty()
+    expect other.missing == ["original 20:13 {reason}"]
+
+    longer = answer_to("hebrew", "20:12-13")
+    expect longer.references == ["a original/20:12/1-2"]
+    expect longer.covered == ["original 20:12 a"]
+    expect longer.missing == ["original 20:13 {reason}"]
   })
 }
 
@@ -793,8 +769,14 @@ test "volumes of different editions never share a position" {
   with_server(() => {
     add_divided_exodus()
     _ = put_volume("b", "other", "original/20:15-26/3-4")
-    expect outline("hebrew", "20:13") == ("", "", "20:13 not_held")
-    expect outline("english", "20:13-16") == ("a 20:13-14/1-2", "20:13-14 a", "20:15-16 not_held")
+    other = answer_to("hebrew", "20:13")
+    expect other.references.is_empty() and other.covered.is_empty()
+    expect other.missing == ["original 20:13 not_held"]
+
+    cited = answer_to("english", "20:13-16")
+    expect cited.references == ["a original/20:13-14/1-2"]
+    expect cited.covered == ["original 20:13-14 a"]
+    expect cited.missing == ["original 20:15-16 not_held"]
   })
 }
 
@@ -802,9 +784,14 @@ test "a volume that has all of a position is preferred to those that share it" {
   with_server(() => {
     add_divided_exodus()
     _ = put_volume("c", "hebrew", "original/20:1-23/5-6")
-    expect outline("hebrew", "20:13") == ("c 20:13/5-6", "20:13 c", "")
+    whole = answer_to("hebrew", "20:13")
+    expect whole.references == ["c original/20:13/5-6"]
+    expect whole.is_complete and whole.covered == ["original 20:13 c"]
+
     _ = set_available("b", false)
-    expect outline("english", "20:13-16") == ("c 20:13/5-6", "20:13-16 c", "")
+    divided = answer_to("english", "20:13-16")
+    expect divided.references == ["c original/20:13/5-6"]
+    expect divided.is_complete and divided.covered == ["original 20:13-16 c"]
   })
 }
 
@@ -823,30 +810,24 @@ fn add_translations() {
   shelve("k", "english", "kjv/20")
 }
 
-fn Answer.references(self) -> List<Text> {
-  @volumes.map(volume => {
-    "{volume.key} {volume.references.map(it => "{it.text}/{it.verses}").join(" ")}"
-  })
-}
-
 const with_english: Str = "rashi ramban translation=en"
 
 test "a teacher who asks by language gets whichever translation is on the shelf" {
   with_server(() => {
     add_translations()
     found = answer_to("english", "20:13-17", with_english)
-    expect found.is_complete and found.keys() == ["j", "mg"]
-    expect found.references()[0] == "j jps/20:13-14"
+    expect found.is_complete and found.keys == ["j", "mg"]
+    expect found.references[0] == "j jps/20:13-14/1-9"
     expect ask("english", "20:13-17", with_english).json_at("covered.3")
       == `{"text":"jps","language":"en","verses":"20:13-17","volumes":["j"]}`
 
     _ = set_available("j", false)
     other = answer_to("english", "20:13-17", with_english)
-    expect other.is_complete and other.keys() == ["k", "mg"]
-    expect other.covered_lines()[3..] == ["kjv:en 20:13-17 k"]
+    expect other.is_complete and other.keys == ["k", "mg"]
+    expect other.covered[3..] == ["kjv:en 20:13-17 k"]
 
     _ = set_available("k", false)
-    expect answer_to("english", "20:13-17", with_english).keys() == ["mg"]
+    expect answer_to("english", "20:13-17", with_english).keys == ["mg"]
     expect ask("english", "20:13-17", with_english).json_at("missing")
       == `[{"language":"en","verses":"20:13-17","reason":"unavailable"}]`
   })
@@ -858,9 +839,9 @@ test "a translation in a volume that she needs anyway saves her another" {
     add_translations()
     shelve("mg", "hebrew", "{more} original/20 rashi/20 ramban/20")
     found = answer_to("english", "20:13-17", with_english)
-    expect found.is_complete and found.covered_lines()[3..] == ["{given}:en 20:13-17 mg"]
-    expect found.references()
-      == ["mg original/20:13-14 rashi/20:13-14 ramban/20:13-14 {given}/20:13-14"]
+    expect found.is_complete and found.covered[3..] == ["{given}:en 20:13-17 mg"]
+    expect found.references
+      == ["mg original/20:13-14/1-9 rashi/20:13-14/1-9 ramban/20:13-14/1-9 {given}/20:13-14/1-9"]
   })
 }
 
@@ -871,13 +852,13 @@ test "each verse is given in the translation that has most of the passage, and t
     shelve("k", "english", "kjv/20:10-26")
     found = answer_to("english", "20", "translation=en")
     expect found.is_complete
-    expect found.covered_lines()[1..] == ["jps:en 20:1-9 j", "kjv:en 20:10-26 k"]
-    expect found.references() == ["j jps/20:1-9", "k kjv/20:10-26", "mg original/20:1-23"]
+    expect found.covered[1..] == ["jps:en 20:1-9 j", "kjv:en 20:10-26 k"]
+    expect found.references == ["j jps/20:1-9/1-9", "k kjv/20:10-26/1-9", "mg original/20:1-23/1-9"]
 
     shelve("k", "english", "kjv/20:11-26")
     tied = answer_to("english", "20", "translation=en")
-    expect tied.covered_lines()[1..] == ["jps:en 20:1-16 j", "kjv:en 20:17-26 k"]
-    expect tied.references() == ["j jps/20:1-13", "k kjv/20:17-26", "mg original/20:1-23"]
+    expect tied.covered[1..] == ["jps:en 20:1-16 j", "kjv:en 20:17-26 k"]
+    expect tied.references == ["j jps/20:1-13/1-9", "k kjv/20:17-26/1-9", "mg original/20:1-23/1-9"]
   })
 }
 
@@ -887,18 +868,18 @@ test "no verse is pieced together from two translations" {
     shelve("j", "english", "jps/20:1-14")
     shelve("k", "english", "kjv/20:15-26")
     found = answer_to("hebrew", "20:12-14", "translation=en")
-    expect found.covered_lines()[1..] == ["jps:en 20:12 j", "kjv:en 20:14 k"]
-    expect found.missing_lines() == [":en 20:13 not_held"]
-    expect found.references()[..2] == ["j jps/20:12", "k kjv/20:17"]
+    expect found.covered[1..] == ["jps:en 20:12 j", "kjv:en 20:14 k"]
+    expect found.missing == [":en 20:13 not_held"]
+    expect found.references[..2] == ["j jps/20:12/1-9", "k kjv/20:17/1-9"]
 
     divided = answer_to("english", "20:13-16", "translation=en")
     expect divided.is_complete
-    expect divided.covered_lines()[1..] == ["jps:en 20:13-14 j", "kjv:en 20:15-16 k"]
+    expect divided.covered[1..] == ["jps:en 20:13-14 j", "kjv:en 20:15-16 k"]
 
     shelve("k", "english", "jps/20:15-26")
     whole = answer_to("hebrew", "20:12-14", "translation=en")
     expect whole.is_complete
-    expect whole.covered_lines()[1..] == ["jps:en 20:12 j", "jps:en 20:13 j+k", "jps:en 20:14 k"]
+    expect whole.covered[1..] == ["jps:en 20:12 j", "jps:en 20:13 j+k", "jps:en 20:14 k"]
   })
 }
 
@@ -909,7 +890,7 @@ test "a verse that's missing in a language has the most hopeful of its candidate
     for (damaged, reason) in [("k", "unavailable"), ("j", "missing_pages")] {
       _ = lose_pages(damaged, "1")
       found = answer_to("english", "20:1", "translation=en")
-      expect found.keys() == ["mg"] and found.missing_lines() == [":en 20:1 {reason}"]
+      expect found.keys == ["mg"] and found.missing == [":en 20:1 {reason}"]
     }
   })
 }
@@ -918,10 +899,10 @@ test "a translation that she names is no candidate for its language" {
   with_server(() => {
     add_translations()
     found = answer_to("english", "20:1", "jps translation=ru translation=en")
-    expect found.keys() == ["j", "k", "mg"] and not found.is_complete
-    expect found.covered_lines() == ["original 20:1 mg", "jps 20:1 j", "kjv:en 20:1 k"]
-    expect found.missing_lines() == [":ru 20:1 not_held"]
-    expect answer_to("english", "20:1", "jps kjv translation=ru translation=en").missing_lines()
+    expect found.keys == ["j", "k", "mg"] and not found.is_complete
+    expect found.covered == ["original 20:1 mg", "jps 20:1 j", "kjv:en 20:1 k"]
+    expect found.missing == [":ru 20:1 not_held"]
+    expect answer_to("english", "20:1", "jps kjv translation=ru translation=en").missing
       == [":ru 20:1 not_held", ":en 20:1 not_held"]
   })
 }
@@ -935,7 +916,7 @@ test "a search follows the languages that the texts have now" {
 
     add_entries("texts/jps")
     found = answer_to("english", "20:13-17", with_english)
-    expect found.is_complete and found.keys() == ["k", "mg"]
+    expect found.is_complete and found.keys == ["k", "mg"]
   })
 }
 
@@ -947,8 +928,8 @@ test "a search may have three well-formed languages, however often each, besides
     for text in texts { add_entries("texts/{text}") }
     three = "translation=ru translation=de translation=ru translation=en translation=de"
     found = answer_to("english", "20:1", "{three} {texts.join(" ")}")
-    expect found.missing_lines()[30..] == [":ru 20:1 not_held", ":de 20:1 not_held"]
-    expect found.covered_lines() == ["original 20:1 mg", "jps:en 20:1 j"]
+    expect found.missing[30..] == [":ru 20:1 not_held", ":de 20:1 not_held"]
+    expect found.covered == ["original 20:1 mg", "jps:en 20:1 j"]
 
     for more in ["{three} translation=fr", "translation=EN", "translation=", "translation=en,ru"] {
       refusal = ask("english", "20:1", more)
@@ -969,7 +950,7 @@ fn add_alternatives() {
 fn complete_with(query: Str) -> List<Text> {
   found = answer_to("english", "20:13-17", query)
   expect found.is_complete
-  found.keys()
+  found.keys
 }
 
 test "a teacher is sent to other volumes in place of one that she avoids, and nobody else is" {
@@ -978,7 +959,8 @@ test "a teacher is sent to other volumes in place of one that she avoids, and no
     before = anonymous().get("/volumes/mg")
     found = answer_to("english", "20:13-17", "rashi ramban avoid=mg")
     expect found.is_complete
-    expect found.references() == ["n ramban/20:13-17", "r original/20:13-14 rashi/20:13-14"]
+    expect found.references
+      == ["n ramban/20:13-17/1-9", "r original/20:13-14/1-9 rashi/20:13-14/1-9"]
     expect before.json_at("is_available") == "true"
     expect anonymous().get("/volumes/mg").body == before.body
     expect complete_with("rashi ramban") == ["mg"]
@@ -1013,9 +995,10 @@ test "several volumes may divide the passage in place of an avoided one" {
     shelve("s", "hebrew", "original/20:14-23 rashi/20:14-23")
     found = answer_to("english", "20:13-17", "rashi avoid=mg")
     expect found.is_complete
-    expect found.covered_lines()
+    expect found.covered
       == ["original 20:13-16 r", "original 20:17 s", "rashi 20:13-16 r", "rashi 20:17 s"]
-    expect found.references() == ["r original/20:13 rashi/20:13", "s original/20:14 rashi/20:14"]
+    expect found.references
+      == ["r original/20:13/1-9 rashi/20:13/1-9", "s original/20:14/1-9 rashi/20:14/1-9"]
   })
 }
 
@@ -1027,7 +1010,7 @@ test "avoiding volumes that are lent, or are of no use to her, leaves the answer
     _ = put_map("hebrew", "job", "20:1=1")
     expect put_volume("job", "hebrew", "original/20/1-9 jps/20/1-9", "job").status() == 204
     usual = ask("english", "20:1", "jps")
-    expect answer_to("english", "20:1", "jps").keys() == ["mg"]
+    expect answer_to("english", "20:1", "jps").keys == ["mg"]
     expect usual.json_at("missing") == `[{"text":"jps","verses":"20:1","reason":"unavailable"}]`
     for avoided in ["avoid=j avoid=k", "avoid=j avoid=k avoid=job"] {
       expect ask("english", "20:1", "jps {avoided}").body == usual.body
@@ -1094,8 +1077,8 @@ test "of two volumes that would each complete the set, she's sent to the first b
     shelve("c", "e", "rashi/1 sforno/1 jps/1")
     shelve("d", "e", "ramban/1 onkelos/1 kjv/1")
     (found, other) = (answer_to("e", "1:1", texts), answer_to("e", "1:1", "{texts} avoid=a"))
-    expect found.is_complete and found.keys() == ["a", "c", "d"]
-    expect other.is_complete and other.keys() == ["b", "c", "d"]
+    expect found.is_complete and found.keys == ["a", "c", "d"]
+    expect other.is_complete and other.keys == ["b", "c", "d"]
   })
 }
 
