@@ -5,204 +5,31 @@ import random { Rng }
 import sql
 import tasks
 import server/access_test { Customer }
-import server/db { Schema }
+import server/db
 import server/request_search
 import server/row
-import server/scenarios { Reply, TestClient, anonymous, as_user, kill, set_peer, start, wait }
+import server/scenarios { Reply, anonymous, set_peer, wait }
 import server/test_db
-import server/two_worlds
-import ./holdings { Holding }
-import ./library { Change, Library }
-import ./model { ModelQuestion, ModelVolume }
-import ./passage { Passage }
-import ./samples
+import /src/holdings { Holding }
+import /src/library { Change, Library }
+import /src/model { ModelQuestion, ModelVolume }
+import /src/names { Slug }
+import /src/numbering { Run }
+import /src/passage { Passage }
+import /src/samples
+import /src/search
+import /src/window { Window }
 import ./scenes/helpers/cataloger {
   add_cataloger, add_entries, admin, contents_of, lose_pages, map_body, put_contents, put_entry,
   put_map, put_runs, put_translation, put_volume, restore_pages, saved_records, set_available,
-  shelve, volume_body, with_token,
+  shelve, volume_body,
 }
+import ./scenes/helpers/catalogs { add_exodus, add_translations }
 import ./scenes/helpers/teacher { answer_to, ask }
-import ./window { Window }
-import ./names { Slug }
-import ./numbering { Numbering, Run, Verse }
 
 with main
 
-test "only the admin hands out tokens, and a replaced or withdrawn one stops working" {
-  with_server(() => {
-    body = `{"title":"Exodus"}`
-    first = add_cataloger("miriam")
-    expect first.put("/works/exodus", body).status() == 200
-    expect first.post("/catalogers/dan/token", "").status() == 403
-    expect first.delete("/catalogers/miriam").status() == 403
-    expect add_cataloger("admin").post("/catalogers/dan/token", "").status() == 403
-
-    second = add_cataloger("miriam")
-    expect first.put("/works/exodus", body).status() == 401
-    expect second.put("/works/exodus", body).status() == 200
-    expect admin().delete("/catalogers/miriam").status() == 204
-    expect second.put("/works/exodus", body).status() == 401
-  })
-}
-
-test "a work is recorded under its key, and can be given another title" {
-  with_server(() => {
-    expect anonymous().put("/works/exodus", `{"title":"Exodus"}`).status() == 401
-    expect put_entry("works/exodus", "Exodus").status() == 200
-    expect put_entry("works/exodus", "שמות").text_at("title") == "שמות"
-    expect put_entry("works/exodus", " ").status() == 400
-    expect put_entry("works/Exodus", "Exodus").status() == 400
-    expect test_db.rows("select title from work").size == 1
-  })
-}
-
-test "anyone can list the works, texts and editions, but only a cataloger can remove one" {
-  with_server(() => {
-    for kind in ["works", "texts", "editions"] {
-      for key in ["b", "a"] { _ = put_entry("{kind}/{key}", "Some title") }
-      first = anonymous().get("/{kind}?limit=1")
-      expect first.text_at("items.0.key") == "a"
-      expect anonymous().get("/{kind}?after={first.text_at("next")}").text_at("items.0.key") == "b"
-      expect anonymous().delete("/{kind}/a").status() == 401
-      expect admin().delete("/{kind}/a").status() == 204
-      expect admin().delete("/{kind}/a").status() == 404
-      expect anonymous().get("/{kind}").text_at("items.0.key") == "b"
-    }
-  })
-}
-
-test "the original is always among the texts" {
-  with_server(() => {
-    expect admin().delete("/texts/original").status() == 409
-    expect anonymous().get("/texts").text_at("items.0.key") == "original"
-  })
-}
-
-test "a text shows the language that it translates into, until it's described without one" {
-  with_server(() => {
-    translated = `{"key":"jps","title":"A title","translation_into":"en"}`
-    expect put_translation("jps", "ru").status() == 200
-    expect put_translation("jps", "en").body == translated
-    for malformed in ["", "EN", "en us", "e".repeat(65)] {
-      expect put_translation("jps", malformed).status() == 400
-    }
-
-    expect anonymous().get("/texts").json_at("items.0") == translated
-    plain = `{"key":"jps","title":"JPS"}`
-    body = each(`{"title":"JPS"}`, `{"title":"JPS","translation_into":null}`)
-    expect admin().put("/texts/jps", body).body == plain
-    expect anonymous().get("/texts").json_at("items.0") == plain
-  })
-}
-
-test "the original, a work or an edition can't be given a language" {
-  with_server(() => {
-    refusal = put_translation("original", "en")
-    expect refusal.status() == 400 and refusal.text_at("field") == "translation_into"
-    expect anonymous().get("/texts").json_at("items.0")
-      == `{"key":"original","title":"Original text"}`
-    expect put_entry("texts/original", "מקור").status() == 200
-    for path in ["/works/a", "/editions/a"] {
-      expect admin().put(path, `{"title":"A title","translation_into":"en"}`).status() == 400
-    }
-  })
-}
-
-// ## Numbering maps
-
-test "a map reads back as it was recorded, and a new one replaces all of it" {
-  with_server(() => {
-    add_entries("works/psalms editions/kjv")
-    path = "/editions/kjv/numberings/psalms"
-    expect anonymous().get(path).status() == 404
-    for runs in ["1:1-6=1-6 2:0=7-8 2:1-2=9 2:3", "1:1-5=2-6"] {
-      expect put_map("kjv", "psalms", runs).status() == 204
-      expect anonymous().get(path).body == map_body(samples.runs_of(runs))
-    }
-
-    expect admin().delete("/works/psalms").status() == 409
-    expect admin().delete("/editions/kjv").status() == 409
-    expect admin().delete(path).status() == 204
-    expect anonymous().get(path).status() == 404
-  })
-}
-
-test "a faulty map is refused, and the recorded one stays" {
-  with_server(() => {
-    add_entries("works/psalms editions/kjv")
-    path = "/editions/kjv/numberings/psalms"
-    _ = put_map("kjv", "psalms", "1:1-6=1-6")
-    expect put_map("kjv", "psalms", "1:1-2=1-2 1:4=4").text_at("field") == "runs[1].verses"
-    expect put_map("kjv", "psalms", "1:1=1-50000 1:2=1-50000 1:3").text_at("code") == "too_large"
-    expect put_map("kjv", "psalms", "").status() == 400
-    expect admin().put(path, `{"runs":[{"verses":"1:1-3","positions":"1-4"}]}`).status() == 400
-    expect put_map("kjv", "job", "1:1=1").status() == 404
-    expect put_map("jps", "psalms", "1:1=1").status() == 404
-    expect anonymous().get(path).body == map_body(samples.runs_of("1:1-6=1-6"))
-  })
-}
-
 // ## Volumes
-
-// Three editions of the Ten Commandments. Positions 13 to 16 are one verse in the first edition and
-// four in the second. The third starts a new chapter before them, and has a verse of its own.
-fn add_exodus() {
-  add_entries("works/exodus texts/rashi texts/ramban texts/onkelos")
-  add_entries("editions/hebrew editions/english editions/odd")
-  for (edition, runs) in [
-    ("hebrew", "20:1-12=1-12 20:13=13-16 20:14-23=17-26 21:1-10=27-36"),
-    ("english", "20:1-26=1-26 21:1-10=27-36"),
-    ("odd", "20:1-12=1-12 21:1-4=13-16 21:5 21:6-25=17-36"),
-  ] {
-    expect put_map(edition, "exodus", runs).status() == 204
-  }
-}
-
-test "a volume is recorded, described afresh and removed" {
-  with_server(() => {
-    add_exodus()
-    expect put_volume("a", "hebrew", "original/20-21/1-9 rashi/20:13/5").status() == 204
-    shown = anonymous().get("/volumes/a")
-    expect shown.text_at("shelf_mark") == "222.12" and shown.int_at("contents.size") == 2
-    expect shown.json_at("contents.0")
-      == `{"work":"exodus","text":"original","verses":"20:1-21:10","pages":"1-9"}`
-
-    expect put_volume("a", "english", "onkelos/20:26/3").status() == 204
-    expect anonymous().get("/volumes/a").int_at("contents.size") == 1
-    expect anonymous().get("/volumes").text_at("items.0.edition") == "english"
-    expect admin().delete("/texts/onkelos").status() == 409
-    expect admin().delete("/editions/english/numberings/exodus").status() == 409
-
-    expect admin().delete("/volumes/a").status() == 204
-    expect anonymous().get("/volumes/a").status() == 404
-    expect admin().delete("/texts/onkelos").status() == 204
-  })
-}
-
-test "a stretch has to be in its own edition's map, and a refusal changes nothing" {
-  with_server(() => {
-    add_exodus()
-    add_entries("works/job")
-    _ = put_volume("a", "hebrew", "original/20/1-9")
-    before = anonymous().get("/volumes/a").body
-    for (reply, code, field) in [
-      (
-        put_volume("a", "hebrew", "rashi/20/1 rashi/20:24-26/2"),
-        "not_in_map",
-        "contents[1].verses",
-      ),
-      (put_volume("a", "hebrew", "sforno/20/1"), "unknown_text", "contents[0].text"),
-      (put_volume("a", "hebrew", "rashi/20/1", "job"), "no_numbering", "contents[0].work"),
-      (put_volume("a", "vilna", "rashi/20/1"), "unknown_edition", "edition"),
-    ] {
-      expect reply.status() == 422 and reply.text_at("code") == code
-      expect reply.text_at("field") == field
-    }
-
-    expect put_volume("a", "hebrew", "rashi/20/9-1").status() == 400
-    expect anonymous().get("/volumes/a").body == before
-  })
-}
 
 test "a volume may quote from a hundred long works" {
   set_time_limit(120s)
@@ -217,22 +44,6 @@ test "a volume may quote from a hundred long works" {
 
     expect put_contents("a", "kjv", contents).status() == 204
     expect anonymous().get("/volumes/a").int_at("contents.size") == 100
-  })
-}
-
-test "a new map has to keep the verses that volumes are cataloged by" {
-  with_server(() => {
-    add_exodus()
-    _ = put_volume("a", "english", "rashi/20:26-21:10/1-9")
-    before = anonymous().get("/editions/english/numberings/exodus").body
-    for runs in ["20:1-25=1-25 21:1-10=27-36", "20:1-26=1-26 21:1-9=27-35"] {
-      refusal = put_map("english", "exodus", runs)
-      expect refusal.status() == 409 and refusal.text_at("error").starts_with("volume a ")
-      expect anonymous().get("/editions/english/numberings/exodus").body == before
-    }
-
-    expect put_map("english", "exodus", "20:1-26=2-27 21:1-10=28-37").status() == 204
-    expect put_map("hebrew", "exodus", "1:1=1").status() == 204
   })
 }
 
@@ -285,25 +96,6 @@ test "if a map is shortened while a volume is added at its end, only one of them
     }))
 
     expect statuses == [204, 422] or statuses == [409, 204]
-  })
-}
-
-test "missing pages and availability outlast a new description, and a restart" {
-  with_server(() => {
-    add_exodus()
-    _ = put_volume("a", "hebrew", "original/20/1-9")
-    expect anonymous().get("/volumes/a").json_at("is_available") == "true"
-    expect set_available("a", false).status() == 204 and lose_pages("a", "2-6").status() == 204
-    expect restore_pages("a", "4-5").status() == 204
-    _ = put_volume("a", "hebrew", "original/20-21/1-20")
-    kill()
-    start([])
-
-    shown = anonymous().get("/volumes/a")
-    expect shown.json_at("missing_pages") == `["2-3","6"]`
-      and shown.json_at("is_available") == "false"
-    expect set_available("b", false).status() == 404 and lose_pages("b", "1").status() == 404
-    expect restore_pages("b", "1").status() == 404
   })
 }
 
@@ -796,19 +588,6 @@ test "a volume that has all of a position is preferred to those that share it" {
 }
 
 // ## Asking by language
-
-fn add_translations() {
-  add_entries("works/exodus texts/rashi texts/ramban editions/english editions/hebrew")
-  for (key, language) in [("jps", "en"), ("kjv", "en"), ("synodal", "ru")] {
-    expect put_translation(key, language).status() == 200
-  }
-
-  expect put_map("english", "exodus", "20:1-26=1-26").status() == 204
-  expect put_map("hebrew", "exodus", "20:1-12=1-12 20:13=13-16 20:14-23=17-26").status() == 204
-  shelve("mg", "hebrew", "original/20 rashi/20 ramban/20")
-  shelve("j", "hebrew", "jps/20")
-  shelve("k", "english", "kjv/20")
-}
 
 const with_english: Str = "rashi ramban translation=en"
 
@@ -1561,26 +1340,6 @@ test "many slow writes at once are all saved, and searches are answered meanwhil
 
 // ## Every route
 
-test "someone who isn't a cataloger can't change the catalog" {
-  with_server(() => {
-    add_exodus()
-    _ = put_volume("a", "hebrew", "original/20/1-9")
-    records = [
-      "/works/exodus", "/texts/rashi", "/editions/odd", "/editions/odd/numberings/exodus",
-      "/volumes/a", "/volumes/a/missing-pages/1",
-    ]
-
-    for stranger in [anonymous(), with_token("guesser", "not a token that was issued")] {
-      for path in records {
-        expect stranger.put(path, "\{}").status() == 401 and stranger.delete(path).status() == 401
-      }
-
-      expect stranger.put("/volumes/a/availability", `{"is_available":false}`).status() == 401
-      expect stranger.post("/catalogers/me/token", "").status() == 401
-    }
-  })
-}
-
 test "on every route, a malformed value in the path is told what it would be in a body" {
   with_server(() => {
     bad_key = put_volume("a", "Hebrew", "").text_at("error").replace("edition: ", "")
@@ -1613,32 +1372,6 @@ test "on every route, a malformed value in the path is told what it would be in 
     }
 
     expect tried > 100
-  })
-}
-
-test "nobody but the admin can tell that a cataloger has been given a token" {
-  set_time_limit(120s)
-  two_worlds.run(with_server, worlds => {
-    outsiders = [add_cataloger("dan"), anonymous()]
-    _ = worlds.secretly(owner: admin(), outsiders, () => {
-      _ = admin().post("/catalogers/ruth/token", "")
-      admin().post("/catalogers/miriam/token", "")
-    })
-
-    // No route lists the catalogers, so withdrawing one is the admin's only way to tell.
-    _ = admin().delete("/catalogers/ruth")
-
-    // These are the routes that the test can't make up arguments for.
-    for outsider in outsiders {
-      _ = outsider.put("/editions/miriam/numberings/miriam", map_body(samples.runs_of("1:1=1")))
-      _ = outsider.put("/volumes/miriam/missing-pages/1", "")
-      for path in [
-        "texts/miriam", "editions/miriam/numberings/miriam", "volumes/miriam",
-        "volumes/miriam/missing-pages/1",
-      ] {
-        _ = outsider.delete("/{path}")
-      }
-    }
   })
 }
 
