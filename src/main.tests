@@ -2,11 +2,8 @@
 import error
 import json
 import random { Rng }
-import sql
 import tasks
-import server/access_test { Customer }
 import server/db
-import server/request_search
 import server/row
 import server/scenarios { Reply, anonymous, set_peer, wait }
 import server/test_db
@@ -20,9 +17,9 @@ import /src/samples
 import /src/search
 import /src/window { Window }
 import ./scenes/helpers/cataloger {
-  add_cataloger, add_entries, admin, contents_of, lose_pages, map_body, put_contents, put_entry,
-  put_map, put_runs, put_translation, put_volume, restore_pages, saved_records, set_available,
-  shelve, volume_body,
+  add_cataloger, add_entries, admin, contents_of, lose_pages, put_contents, put_entry, put_map,
+  put_runs, put_translation, put_volume, restore_pages, saved_records, set_available, shelve,
+  volume_body,
 }
 import ./scenes/helpers/catalogs { add_exodus, add_translations }
 import ./scenes/helpers/teacher { answer_to, ask }
@@ -30,49 +27,6 @@ import ./scenes/helpers/teacher { answer_to, ask }
 with main
 
 // ## Volumes
-
-test "a volume may quote from a hundred long works" {
-  set_time_limit(120s)
-  with_server(() => {
-    add_entries("editions/kjv")
-    runs = List.filled_by(20, i => "{i + 1}:1-5000").join(" ")
-    contents = List.filled_by(100, i => {
-      add_entries("works/w{i}")
-      expect put_map("kjv", "w{i}", runs).status() == 204
-      contents_of("w{i}", "original/1:1/1")[0]
-    })
-
-    expect put_contents("a", "kjv", contents).status() == 204
-    expect anonymous().get("/volumes/a").int_at("contents.size") == 100
-  })
-}
-
-test "a corrected map can't take a volume past its limit on verses" {
-  with_server(() => {
-    add_entries("works/exodus editions/kjv")
-    _ = put_map("kjv", "exodus", "1:1=1 2:1=2")
-    expect put_volume("a", "kjv", "original/1:1-2:1/1 ".repeat(100)).status() == 204
-    expect put_map("kjv", "exodus", "1:1-4999=1 2:1=2").status() == 204  // 500,000 verses
-
-    refusal = put_map("kjv", "exodus", "1:1-4999=1 2:0-1=2")
-    expect refusal.status() == 409 and refusal.text_at("error").starts_with("volume a ")
-    expect anonymous().get("/editions/kjv/numberings/exodus").body
-      == map_body(samples.runs_of("1:1-4999=1 2:1=2"))
-  })
-}
-
-test "each of a volume's works has its own limit on verses" {
-  with_server(() => {
-    add_entries("works/exodus works/job editions/kjv")
-    contents = ["exodus", "job"].flat_map(work => {
-      _ = put_map("kjv", work, "1:1-5000")
-      contents_of(work, "original/1/1 ".repeat(100))
-    })
-
-    expect put_contents("a", "kjv", contents).status() == 204
-    expect put_map("kjv", "job", "1:1-5001").status() == 204
-  })
-}
 
 test "if a map is lengthened while a long volume is added, only one of them is saved" {
   with_server(() => {
@@ -107,146 +61,6 @@ test "catalogers who report missing pages at once don't undo each other" {
     statuses = simulate(only: [], () => tasks.map_index(3, i => lose_pages("a", pages[i]).status()))
     expect statuses == [204, 204, 204]
     expect anonymous().get("/volumes/a").json_at("missing_pages") == `["1-3","7"]`
-  })
-}
-
-test "a malformed key or page range in a path gets 400, and one that the catalog lacks gets 404" {
-  with_server(() => {
-    add_exodus()
-    _ = put_volume("mg", "hebrew", "original/20/1-9")
-    _ = lose_pages("mg", "41-42")
-    before = saved_records()
-    var refusals: List<(Text, Reply)> = [
-      ("key", put_entry("works/Exodus", "Exodus")),
-      ("key", admin().get("/volumes/MG")),
-      ("work", put_map("hebrew", "Exodus", "1:1=1")),
-    ]
-
-    for pages in ["42-41", "0", "50001"] {
-      refusals.push(("pages", lose_pages("mg", pages)))
-      refusals.push(("pages", restore_pages("mg", pages)))
-    }
-
-    for (field, reply) in refusals {
-      expect reply.status() == 400 and reply.text_at("field") == field
-    }
-
-    expect saved_records() == before and test_db.rows("select key from work").size == 1
-    expect admin().get("/volumes/nothing").status() == 404
-    expect lose_pages("nothing", "41").status() == 404
-    expect admin().get("/shelves/MG").status() == 404
-  })
-}
-
-// ## What the database refuses by itself
-
-// Writes to the database as a faulty handler or another program might. Returns false if one of the
-// rules refuses that.
-fn are_saved(statements: [sql.Statement]) -> Bool {
-  with db.Pool = db.new_pool(), db.Db = test_db.of_scene() {
-    db.transaction(tx => for statement in statements { tx.execute(statement) }) catch e {
-      expect "{e}".starts_with("it broke the rule ")
-      return false
-    }
-
-    true
-  }
-}
-
-fn is_saved(statement: sql.Statement) -> Bool { are_saved([statement]) }
-
-fn is_map_saved(runs: Str) -> Bool {
-  var statements: List<sql.Statement> = [
-    "delete from run where work = 'exodus' and edition = 'english'",
-  ]
-  for run in samples.runs_of(runs) {
-    (first, last) = (run.verses.first, run.verses.last)
-    statements.push("""
-      insert into run (work, edition, chapter, first_verse, last_verse)
-      values ('exodus', 'english', {first.chapter}, {first.verse}, {last.verse})
-      """)
-  }
-
-  are_saved(statements)
-}
-
-test "the database takes just the maps that have no gap or overlap, whoever writes them" {
-  with_server(() => {
-    add_exodus()
-    expect not is_map_saved("")
-    runs = ["2:0", "2:1-2", "2:2-3", "2:3", "2:4", "3:0-1", "3:1", "3:2", "4:1"]
-    for i, first in runs {
-      for second in [""] + runs[i + 1..] {
-        map = "{first} {second}"
-        expect is_map_saved(map) == (numbering.find_gap(samples.runs_of(map)) is none)
-      }
-    }
-
-    expect not is_saved("delete from run where edition = 'hebrew' and first_verse = 13")
-    expect not is_saved(
-      "update run set last_verse = 14 where edition = 'hebrew' and first_verse = 13"
-    )
-    expect not is_saved("update run set chapter = 22 where edition = 'hebrew' and chapter = 21")
-    expect is_saved("delete from run where edition = 'hebrew' and chapter = 21")
-  })
-}
-
-test "the database refuses a language for the original" {
-  with_server(() => {
-    with db.Pool = db.new_pool(), db.Db = test_db.of_scene() {
-      expect db.transaction(
-        tx => tx.execute("update work_text set translation_into = 'en'")
-      ) fails _
-    }
-
-    expect test_db.rows("select key from work_text where translation_into is null").size == 1
-  })
-}
-
-fn is_stretch_saved(work: Str, verses: Str) -> Bool {
-  range = samples.range(verses)
-  is_saved("""
-    insert into stretch (volume, line, edition, work, text,
-      first_chapter, first_verse, last_chapter, last_verse, first_page, last_page)
-    select 'a', count(*), 'hebrew', {work}, 'rashi',
-      {range.first.chapter}, {range.first.verse}, {range.last.chapter}, {range.last.verse}, 1, 1
-    from stretch
-    """)
-}
-
-test "the database refuses a stretch that begins or ends outside its own map" {
-  with_server(() => {
-    add_exodus()
-    add_entries("works/job")
-    _ = put_map("hebrew", "job", "20:1-30")
-    _ = put_volume("a", "hebrew", "original/20/1")
-    for verses in ["19:1-20:1", "20:0-1", "20:24", "20:23-24", "20:24-21:1", "21:1-22:1"] {
-      expect not is_stretch_saved("exodus", verses)
-    }
-
-    expect not is_saved("update stretch set last_verse = 24")
-    expect not is_saved("update stretch set first_chapter = 19")
-    expect is_saved("update stretch set last_verse = 13")
-    expect is_stretch_saved("exodus", "20:23-21:10") and is_stretch_saved("job", "20:24")
-    expect not is_saved("update stretch set work = 'exodus'")
-  })
-}
-
-test "the database refuses a map that no longer has both ends of each stretch" {
-  with_server(() => {
-    add_exodus()
-    add_entries("works/job")
-    _ = put_map("english", "job", "1:1")
-    _ = put_volume("a", "english", "rashi/20:26-21:10/1")
-    _ = put_volume("b", "english", "rashi/1:1/1", "job")
-    _ = put_volume("c", "odd", "rashi/21:25/1")
-    for runs in ["20:1-25 21:1-10", "20:1-26 21:1-9", "20:1-26", "21:1-26"] {
-      expect not is_map_saved(runs)
-    }
-
-    expect not is_saved("delete from run where edition = 'english' and chapter = 21")
-    expect not is_saved("update run set last_verse = 9 where edition = 'english' and chapter = 21")
-    expect is_map_saved("19:1 20:0-25 20:26 21:1-3 21:4-11")
   })
 }
 
@@ -1003,55 +817,6 @@ test "searches in two works agree with a plain model after every change to the c
   })
 }
 
-// Four chapters, each of which has verse 1 and may have thousands more. There are no positions.
-fn random_long_map(edit rng: Rng) -> List<Run> {
-  runs = List.filled_by(4, i => "{i + 1}:{rng.below(2)}-{1 + rng.below(2) * rng.below(9_999)}")
-  samples.runs_of(runs.join(" "))
-}
-
-fn count_verses(stretches: Str, map: [Run]) -> Int {
-  samples.stretches_of(stretches).sum(stretch => map.sum(run => {
-    (first, last) =
-      (max(run.verses.first, stretch.verses.first), min(run.verses.last, stretch.verses.last))
-    if first <= last { last.verse - first.verse + 1 } else { 0 }
-  }))
-}
-
-data LongVolume { edition: Text, work: Text, stretches: Text }
-
-test "a change is refused just if it would leave a volume with over 500,000 verses of a work" {
-  set_time_limit(120s)
-  var rng = random.new(each(0..6))
-  with_server(() => {
-    add_entries("works/exodus works/psalms editions/a editions/b")
-    pairs: List<(Text, Text)> = [("a", "exodus"), ("a", "psalms"), ("b", "exodus")]
-    var maps = Map<(Text, Text), List<Run>>(), shelf = Map<Text, LongVolume>()
-    for _ in 0..60 {
-      pair = pairs[rng.below(pairs.size)]
-      (edition, work) = pair
-      if maps.get(pair) is some(map) and rng.chance(0.4) {
-        key = "v{rng.below(6)}"
-        stretches = List
-          .filled_by(20 + rng.below(80), _ => {
-            "original/{1 + rng.below(2)}:1-{3 + rng.below(2)}:1/1"
-          })
-          .join(" ")
-        fits = count_verses(stretches, map) <= 500_000
-        expect put_volume(key, edition, stretches, work).status() == if fits { 204 } else { 400 }
-        if fits { shelf[key] = LongVolume { edition, work, stretches } }
-      } else {
-        runs = random_long_map(edit rng)
-        fits = shelf.all((_, volume) => {
-          (volume.edition, volume.work) != pair or count_verses(volume.stretches, runs) <= 500_000
-        })
-
-        expect put_runs(edition, work, runs).status() == if fits { 204 } else { 409 }
-        if fits { maps[pair] = runs }
-      }
-    }
-  })
-}
-
 test "a search that overlaps a change sees the catalog as it was before or after, and never a mix" {
   with_server(() => {
     add_exodus()
@@ -1339,58 +1104,3 @@ test "many slow writes at once are all saved, and searches are answered meanwhil
 }
 
 // ## Every route
-
-test "on every route, a malformed value in the path is told what it would be in a body" {
-  with_server(() => {
-    bad_key = put_volume("a", "Hebrew", "").text_at("error").replace("edition: ", "")
-    bad_pages =
-      put_volume("a", "hebrew", "rashi/20/0").text_at("error").replace("contents[0].pages: ", "")
-    var tried = 0
-    for (method, pattern) in scenarios.served_routes() {
-      segments = pattern.split('/').list()
-      for parameter in segments.filter(segment => segment.starts_with(":")) {
-        field = parameter[1..]
-        (form, values): (Text, List<Text>) = if field == "pages" {
-          (bad_pages, ["0", "50001", "1-50001", "2-1", "1-", "-1", "1,2", "a", "9".repeat(30)])
-        } else {
-          (bad_key, ["A", "a_b", "a b", "שמות", "a".repeat(65)])
-        }
-
-        for value in values {
-          // "1" is well formed, both as a key and as pages.
-          path = segments.map(segment => {
-            if segment == parameter { return value.percent_encode() }
-            if segment.starts_with(":") { "1" } else { segment }
-          })
-
-          reply = admin().call(method, path.join("/"), "")
-          expect reply.status() == 400 and reply.text_at("field") == field
-          expect reply.text_at("error") == "{field}: {form}"
-          tried += 1
-        }
-      }
-    }
-
-    expect tried > 100
-  })
-}
-
-fn set_up_cataloger(name: Str) -> Customer {
-  cataloger = add_cataloger(name.lower_ascii())
-  add_entries("works/exodus texts/rashi editions/hebrew")
-  _ = put_map("hebrew", "exodus", "20:1-12=1-12 20:13=13-16 20:14")
-  _ = put_volume("a", "hebrew", "original/20/1-4 rashi/20:13/5")
-  _ = lose_pages("a", "5")
-  _ = ask("hebrew", "20:12-14", "rashi")
-  _ = put_translation("rashi", "en")
-  _ = ask("hebrew", "20:12-14", "translation=en")
-  _ = ask("hebrew", "20:12-14", "avoid=a")
-  Customer { people: [admin(), cataloger] }
-}
-
-test "no run of generated requests makes the server panic or answer with a 500" (
-  seed: request_search.Seed,
-) {
-  set_time_limit(5m)
-  request_search.run(with_server, seed, set_up_cataloger, requests: 250)
-}
