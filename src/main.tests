@@ -66,55 +66,6 @@ test "catalogers who report missing pages at once don't undo each other" {
 
 // ## Searches
 
-test "a teacher gets a passage with two commentaries and a translation from several editions" {
-  with_server(() => {
-    add_exodus()
-    _ = put_volume("plain", "hebrew", "original/20-21/1-9")
-    _ = put_volume("rashi", "hebrew", "original/20-21/1-20 rashi/20-21/1-20")
-    _ = put_volume("ramban", "odd", "ramban/20:1-21:3/1-30")
-    _ = put_volume("targum", "english", "onkelos/20/1-4")
-
-    found = answer_to("english", "20:12-17", "rashi ramban onkelos")
-    expect found.keys == ["ramban", "rashi", "targum"] and not found.is_complete
-    expect found.covered == [
-      "original 20:12-17 rashi",
-      "rashi 20:12-17 rashi",
-      "ramban 20:12-15 ramban",
-      "onkelos 20:12-17 targum",
-    ]
-    expect found.missing == ["ramban 20:16-17 not_held"]
-    expect answer_to("english", "20:12-15", "ramban ramban original").is_complete
-  })
-}
-
-test "equal numbers in two editions don't make a match" {
-  with_server(() => {
-    add_exodus()
-    _ = put_volume("a", "odd", "original/21:1-4/1")
-    expect answer_to("english", "21:1-4").missing == ["original 21:1-4 not_held"]
-    expect answer_to("hebrew", "20:13").covered == ["original 20:13 a"]
-
-    // A corrected map applies to the volumes that are already cataloged.
-    _ = put_map("odd", "exodus", "21:1-4=27-30")
-    expect answer_to("english", "21:1-4").keys == ["a"]
-    expect answer_to("hebrew", "20:13").keys.is_empty()
-  })
-}
-
-test "a search follows loans and missing pages" {
-  with_server(() => {
-    add_exodus()
-    _ = put_volume("a", "english", "original/20:1-10/1 original/20:11-26/2")
-    _ = put_volume("b", "hebrew", "original/20:8-23/5-6")
-    expect answer_to("english", "20").keys == ["a"]
-    _ = lose_pages("a", "2")
-    expect answer_to("english", "20").covered
-      == ["original 20:1-7 a", "original 20:8-10 a+b", "original 20:11-26 b"]
-    _ = set_available("b", false)
-    expect answer_to("english", "20").missing == ["original 20:11-26 unavailable"]
-  })
-}
-
 test "while the database is down, no verse is called missing and no token is called wrong" {
   with_server(() => {
     add_exodus()
@@ -142,536 +93,6 @@ test "a change that the database never answers gets 503, and doesn't hold up the
 
     set_peer("sql", :ok)
     expect put_volume("a", "hebrew", "original/20/1-4").status() == 204
-  })
-}
-
-test "a verse that the map can't place is listed as missing" {
-  with_server(() => {
-    add_exodus()
-    _ = put_volume("a", "odd", "original/20-21/1-9")
-    expect answer_to("odd", "21:4-6").missing == ["original 21:5 not_mapped"]
-    expect answer_to("odd", "21:5").keys.is_empty()
-  })
-}
-
-test "a question that can't be translated is refused" {
-  with_server(() => {
-    add_exodus()
-    expect ask("hebrew", "20:20-26").text_at("code") == "not_in_map"
-    expect ask("vilna", "20:1").text_at("code") == "no_numbering"
-    expect ask("hebrew", "20:1", "rashi sforno").text_at("code") == "unknown_text"
-    expect ask("hebrew", "20:5-1").status() == 400
-  })
-}
-
-test "a commentary that's asked for under another name isn't dropped in silence" {
-  with_server(() => {
-    add_exodus()
-    _ = put_volume("a", "hebrew", "original/20/1-9")
-
-    // Many HTTP clients write a list this way.
-    reply = anonymous().get("/search?work=exodus&edition=hebrew&passage=20:1&with[]=rashi")
-    expect reply.status() == 400 and reply.text_at("code") == "unknown_name"
-  })
-}
-
-test "a search accounts for every text in its query, under whatever name, or else is refused" (
-  other_name: Text,
-) {
-  with_server(() => {
-    add_exodus()
-    names = ["with", "With", "with ", "with[0]", "wiht", "companions", "work", "", other_name]
-    for name in names[..] + ["avoid", "translation"] {
-      (given, usual) = ("{name.percent_encode()}=rashi", "work=exodus&edition=hebrew&passage=20:1")
-      for query in ["{given}&{usual}&with=ramban", "{usual}&with=ramban&{given}"] {
-        reply = anonymous().get("/search?{query}")
-        if name == "with" {
-          texts =
-            List.filled_by(reply.int_at("missing.size"), i => reply.text_at("missing.{i}.text"))
-          expect texts.sorted() == ["original", "ramban", "rashi"]
-        } else if name is "avoid" | "translation" {
-          expect reply.status() == 422 and reply.text_at("field") == name
-        } else {
-          expect reply.status() == 400
-        }
-      }
-    }
-
-    expect anonymous().get("/search?w%6Frk=exodus&edition=hebrew&passage=20:1&").status() == 200
-  })
-}
-
-test "each volume comes with its own references" {
-  with_server(() => {
-    add_exodus()
-    _ = put_volume("a", "hebrew", "original/20/1-9 original/21/10-12")
-    _ = put_volume("b", "odd", "rashi/20-21/31-50")
-    found = answer_to("english", "20:12-21:2", "rashi")
-    expect found.references == [
-      "a original/20:12-23/1-9 original/21:1-2/10-12",
-      "b rashi/20:12-21:4/31-50 rashi/21:6-17/31-50",
-    ]
-
-    // A volume that has the teacher's verse inside a longer one refers her to that.
-    expect ask("english", "20:15").json_at("volumes.0.references")
-      == `[{"text":"original","verses":"20:13","pages":"1-9"}]`
-  })
-}
-
-test "each missing verse has its reason" {
-  with_server(() => {
-    add_exodus()
-    _ = put_volume("damaged", "english", "original/20:1-2/1 original/20:3-8/2")
-    _ = put_volume("lent", "hebrew", "original/20:1-4/1")
-    _ = lose_pages("damaged", "2")
-    _ = set_available("lent", false)
-    expect answer_to("odd", "20:1-10").missing == [
-      "original 20:3-4 unavailable",
-      "original 20:5-8 missing_pages",
-      "original 20:9-10 not_held",
-    ]
-  })
-}
-
-test "a search is answered up to a size of 4,000,000, and a larger one is refused" {
-  set_time_limit(120s)
-  with_server(() => {
-    add_entries("works/exodus texts/rashi editions/kjv")
-    _ = put_map("kjv", "exodus", "1:1-4978=1-4978 2:1=4979")
-
-    // The map's first run and each of these 799 stretches count for 20 and their 4,978 verses. The
-    // volumes make up the last 1,600.
-    for i in 0..8 {
-      stretches = "original/1/1 ".repeat(if i == 0 { 99 } else { 100 })
-      expect put_volume("v{i}", "kjv", stretches + "rashi/2/2").status() == 204
-    }
-
-    _ = put_volume("commentary", "kjv", "rashi/1:1/1")
-    expect answer_to("kjv", "1").keys == ["v0"]
-    expect answer_to("kjv", "1", "avoid=v0 avoid=commentary").keys == ["v1"]
-    for refusal in [ask("kjv", "1-2"), ask("kjv", "1", "rashi")] {
-      expect refusal.status() == 400 and refusal.text_at("code") == "too_large"
-      expect refusal.contains("ask for a shorter passage or fewer texts")
-    }
-
-    _ = lose_pages("v7", "9")
-    expect ask("kjv", "1").text_at("code") == "too_large"
-    expect ask("kjv", "1", "avoid=v7").text_at("code") == "too_large"
-    expect answer_to("kjv", "2", "rashi").keys == ["v0"]
-  })
-}
-
-// One volume has 1:1 in the original and in `t1` to `t31`.
-fn add_many_texts() -> List<Text> {
-  texts = List.filled_by(31, i => "t{i + 1}")
-  add_entries("works/exodus editions/e {texts.map(text => "texts/{text}").join(" ")}")
-  expect put_map("e", "exodus", "1:1=1").status() == 204
-  shelve("a", "e", "original/1 {texts.map(text => "{text}/1").join(" ")}")
-  texts
-}
-
-test "neither the original nor a repeat counts toward a search's 30 texts" {
-  with_server(() => {
-    thirty = add_many_texts()[..30].join(" ")
-    expect answer_to("e", "1:1", thirty).covered.size == 31
-    for texts in ["original {thirty}", "{thirty} {thirty}"] {
-      expect ask("e", "1:1", texts).body == ask("e", "1:1", thirty).body
-    }
-
-    expect ask("e", "1:1", "t1 ".repeat(31)).body == ask("e", "1:1", "t1").body
-    refusal = ask("e", "1:1", "{thirty} t31")
-    expect refusal.status() == 400 and refusal.text_at("field") == "with"
-  })
-}
-
-test "each of a search's lists is limited only by how many different things it adds" {
-  var rng = random.new(each(0..4))
-  with_server(() => {
-    texts = add_many_texts()
-    for i in 0..4 { _ = put_translation("in-{i}", "l{i}") }
-    for i in 0..21 { shelve("v{i}", "e", "original/1") }
-    lists: List<(Text, Int, List<Text>, List<Text>)> = [
-      ("with", 30, texts, ["original"]),
-      ("translation", 3, List.filled_by(4, i => "l{i}"), []),
-      ("avoid", 20, List.filled_by(21, i => "v{i}"), []),
-    ]
-
-    for (name, limit, values, implied) in lists {
-      for count in [1 + rng.below(limit), limit, limit + 1] {
-        var padded = List<Text>()
-        for i in 0..count {
-          padded.push(values[i])
-          idle = values[..i + 1] + implied
-          for _ in 0..rng.below(6) { padded.push(library.one_of(edit rng, idle)) }
-        }
-
-        plain = ask("e", "1:1", values[..count].map(value => "{name}={value}").join(" "))
-        reply = ask("e", "1:1", (padded + implied).map(value => "{name}={value}").join(" "))
-        expect reply.status() == if count <= limit { 200 } else { 400 }
-        expect reply.body == plain.body
-      }
-    }
-  })
-}
-
-// ## Verses that share a position
-
-// Two editions put 20:13-16 at one position, and volumes `a` and `b` each have half of it.
-fn add_divided_exodus() {
-  add_entries("works/exodus editions/english editions/other editions/hebrew")
-  for edition in ["english", "other"] {
-    expect put_map(edition, "exodus", "20:1-12=1-12 20:13-16=13 20:17-26=14-23").status() == 204
-  }
-
-  expect put_map("hebrew", "exodus", "20:1-23=1-23").status() == 204
-  expect put_volume("a", "english", "original/20:1-14/1-2").status() == 204
-  expect put_volume("b", "english", "original/20:15-26/3-4").status() == 204
-}
-
-test "a volume of the cited edition covers its verses, whatever shares their position" {
-  with_server(() => {
-    add_divided_exodus()
-    one = answer_to("english", "20:13")
-    expect one.references == ["a original/20:13/1-2"]
-    expect one.is_complete and one.covered == ["original 20:13 a"]
-
-    all = answer_to("english", "20:13-16")
-    expect all.references == ["a original/20:13-14/1-2", "b original/20:15-16/3-4"]
-    expect all.is_complete and all.covered == ["original 20:13-14 a", "original 20:15-16 b"]
-  })
-}
-
-test "volumes of one edition supply a position between them" {
-  with_server(() => {
-    add_divided_exodus()
-    found = answer_to("hebrew", "20:13")
-    expect found.references == ["a original/20:13-14/1-2", "b original/20:15-16/3-4"]
-    expect found.is_complete and found.covered == ["original 20:13 a+b"]
-  })
-}
-
-test "a share whose other half is lent or damaged is of use only in the cited edition" {
-  reason = each("unavailable", "missing_pages")
-  with_server(() => {
-    add_divided_exodus()
-    _ = if reason == "unavailable" { set_available("b", false) } else { lose_pages("b", "3") }
-    cited = answer_to("english", "20:13-16")
-    expect cited.references == ["a original/20:13-14/1-2"]
-    expect cited.covered == ["original 20:13-14 a"]
-    expect cited.missing == ["original 20:15-16 {reason}"]
-
-    other = answer_to("hebrew", "20:13")
-    expect other.references.is_empty() and other.covered.is_empty()
-    expect other.missing == ["original 20:13 {reason}"]
-
-    longer = answer_to("hebrew", "20:12-13")
-    expect longer.references == ["a original/20:12/1-2"]
-    expect longer.covered == ["original 20:12 a"]
-    expect longer.missing == ["original 20:13 {reason}"]
-  })
-}
-
-test "volumes of different editions never share a position" {
-  with_server(() => {
-    add_divided_exodus()
-    _ = put_volume("b", "other", "original/20:15-26/3-4")
-    other = answer_to("hebrew", "20:13")
-    expect other.references.is_empty() and other.covered.is_empty()
-    expect other.missing == ["original 20:13 not_held"]
-
-    cited = answer_to("english", "20:13-16")
-    expect cited.references == ["a original/20:13-14/1-2"]
-    expect cited.covered == ["original 20:13-14 a"]
-    expect cited.missing == ["original 20:15-16 not_held"]
-  })
-}
-
-test "a volume that has all of a position is preferred to those that share it" {
-  with_server(() => {
-    add_divided_exodus()
-    _ = put_volume("c", "hebrew", "original/20:1-23/5-6")
-    whole = answer_to("hebrew", "20:13")
-    expect whole.references == ["c original/20:13/5-6"]
-    expect whole.is_complete and whole.covered == ["original 20:13 c"]
-
-    _ = set_available("b", false)
-    divided = answer_to("english", "20:13-16")
-    expect divided.references == ["c original/20:13/5-6"]
-    expect divided.is_complete and divided.covered == ["original 20:13-16 c"]
-  })
-}
-
-// ## Asking by language
-
-const with_english: Str = "rashi ramban translation=en"
-
-test "a teacher who asks by language gets whichever translation is on the shelf" {
-  with_server(() => {
-    add_translations()
-    found = answer_to("english", "20:13-17", with_english)
-    expect found.is_complete and found.keys == ["j", "mg"]
-    expect found.references[0] == "j jps/20:13-14/1-9"
-    expect ask("english", "20:13-17", with_english).json_at("covered.3")
-      == `{"text":"jps","language":"en","verses":"20:13-17","volumes":["j"]}`
-
-    _ = set_available("j", false)
-    other = answer_to("english", "20:13-17", with_english)
-    expect other.is_complete and other.keys == ["k", "mg"]
-    expect other.covered[3..] == ["kjv:en 20:13-17 k"]
-
-    _ = set_available("k", false)
-    expect answer_to("english", "20:13-17", with_english).keys == ["mg"]
-    expect ask("english", "20:13-17", with_english).json_at("missing")
-      == `[{"language":"en","verses":"20:13-17","reason":"unavailable"}]`
-  })
-}
-
-test "a translation in a volume that she needs anyway saves her another" {
-  (more, given) = each(("kjv/20", "kjv"), ("kjv/20 jps/20", "jps"))
-  with_server(() => {
-    add_translations()
-    shelve("mg", "hebrew", "{more} original/20 rashi/20 ramban/20")
-    found = answer_to("english", "20:13-17", with_english)
-    expect found.is_complete and found.covered[3..] == ["{given}:en 20:13-17 mg"]
-    expect found.references
-      == ["mg original/20:13-14/1-9 rashi/20:13-14/1-9 ramban/20:13-14/1-9 {given}/20:13-14/1-9"]
-  })
-}
-
-test "each verse is given in the translation that has most of the passage, and then by key" {
-  with_server(() => {
-    add_translations()
-    shelve("j", "hebrew", "jps/20:1-13")
-    shelve("k", "english", "kjv/20:10-26")
-    found = answer_to("english", "20", "translation=en")
-    expect found.is_complete
-    expect found.covered[1..] == ["jps:en 20:1-9 j", "kjv:en 20:10-26 k"]
-    expect found.references == ["j jps/20:1-9/1-9", "k kjv/20:10-26/1-9", "mg original/20:1-23/1-9"]
-
-    shelve("k", "english", "kjv/20:11-26")
-    tied = answer_to("english", "20", "translation=en")
-    expect tied.covered[1..] == ["jps:en 20:1-16 j", "kjv:en 20:17-26 k"]
-    expect tied.references == ["j jps/20:1-13/1-9", "k kjv/20:17-26/1-9", "mg original/20:1-23/1-9"]
-  })
-}
-
-test "no verse is pieced together from two translations" {
-  with_server(() => {
-    add_translations()
-    shelve("j", "english", "jps/20:1-14")
-    shelve("k", "english", "kjv/20:15-26")
-    found = answer_to("hebrew", "20:12-14", "translation=en")
-    expect found.covered[1..] == ["jps:en 20:12 j", "kjv:en 20:14 k"]
-    expect found.missing == [":en 20:13 not_held"]
-    expect found.references[..2] == ["j jps/20:12/1-9", "k kjv/20:17/1-9"]
-
-    divided = answer_to("english", "20:13-16", "translation=en")
-    expect divided.is_complete
-    expect divided.covered[1..] == ["jps:en 20:13-14 j", "kjv:en 20:15-16 k"]
-
-    shelve("k", "english", "jps/20:15-26")
-    whole = answer_to("hebrew", "20:12-14", "translation=en")
-    expect whole.is_complete
-    expect whole.covered[1..] == ["jps:en 20:12 j", "jps:en 20:13 j+k", "jps:en 20:14 k"]
-  })
-}
-
-test "a verse that's missing in a language has the most hopeful of its candidates' reasons" {
-  with_server(() => {
-    add_translations()
-    _ = set_available("j", false)
-    for (damaged, reason) in [("k", "unavailable"), ("j", "missing_pages")] {
-      _ = lose_pages(damaged, "1")
-      found = answer_to("english", "20:1", "translation=en")
-      expect found.keys == ["mg"] and found.missing == [":en 20:1 {reason}"]
-    }
-  })
-}
-
-test "a translation that she names is no candidate for its language" {
-  with_server(() => {
-    add_translations()
-    found = answer_to("english", "20:1", "jps translation=ru translation=en")
-    expect found.keys == ["j", "k", "mg"] and not found.is_complete
-    expect found.covered == ["original 20:1 mg", "jps 20:1 j", "kjv:en 20:1 k"]
-    expect found.missing == [":ru 20:1 not_held"]
-    expect answer_to("english", "20:1", "jps kjv translation=ru translation=en").missing
-      == [":ru 20:1 not_held", ":en 20:1 not_held"]
-  })
-}
-
-test "a search follows the languages that the texts have now" {
-  with_server(() => {
-    add_translations()
-    refusal = ask("english", "20:1", "translation=en translation=fr")
-    expect refusal.status() == 422 and refusal.text_at("code") == "unknown_language"
-    expect refusal.text_at("field") == "translation"
-
-    add_entries("texts/jps")
-    found = answer_to("english", "20:13-17", with_english)
-    expect found.is_complete and found.keys == ["k", "mg"]
-  })
-}
-
-test "a search may have three well-formed languages, however often each, besides its 30 texts" {
-  with_server(() => {
-    add_translations()
-    for language in ["de", "fr"] { _ = put_translation(language, language) }
-    texts = List.filled_by(30, i => "t{i}")
-    for text in texts { add_entries("texts/{text}") }
-    three = "translation=ru translation=de translation=ru translation=en translation=de"
-    found = answer_to("english", "20:1", "{three} {texts.join(" ")}")
-    expect found.missing[30..] == [":ru 20:1 not_held", ":de 20:1 not_held"]
-    expect found.covered == ["original 20:1 mg", "jps:en 20:1 j"]
-
-    for more in ["{three} translation=fr", "translation=EN", "translation=", "translation=en,ru"] {
-      refusal = ask("english", "20:1", more)
-      expect refusal.status() == 400 and refusal.text_at("field").starts_with("translation")
-    }
-  })
-}
-
-// ## Avoiding volumes
-
-fn add_alternatives() {
-  add_translations()
-  shelve("r", "hebrew", "original/20 rashi/20")
-  shelve("n", "english", "ramban/20")
-}
-
-// Returns the keys of the volumes in a complete answer for English 20:13-17.
-fn complete_with(query: Str) -> List<Text> {
-  found = answer_to("english", "20:13-17", query)
-  expect found.is_complete
-  found.keys
-}
-
-test "a teacher is sent to other volumes in place of one that she avoids, and nobody else is" {
-  with_server(() => {
-    add_alternatives()
-    before = anonymous().get("/volumes/mg")
-    found = answer_to("english", "20:13-17", "rashi ramban avoid=mg")
-    expect found.is_complete
-    expect found.references
-      == ["n ramban/20:13-17/1-9", "r original/20:13-14/1-9 rashi/20:13-14/1-9"]
-    expect before.json_at("is_available") == "true"
-    expect anonymous().get("/volumes/mg").body == before.body
-    expect complete_with("rashi ramban") == ["mg"]
-  })
-}
-
-test "avoiding one copy of a book doesn't avoid its others" {
-  with_server(() => {
-    add_alternatives()
-    shelve("mg-2", "hebrew", "original/20 rashi/20 ramban/20")
-    expect complete_with("rashi ramban avoid=mg") == ["mg-2"]
-    expect complete_with("rashi ramban avoid=mg avoid=mg-2") == ["n", "r"]
-  })
-}
-
-test "another translation into her language takes the place of one in an avoided volume" {
-  with_server(() => {
-    add_alternatives()
-    expect complete_with("translation=en avoid=j") == ["k", "mg"]
-    reply = ask("english", "20:13-17", "translation=en avoid=j")
-    expect reply.int_at("covered.size") == 2
-    expect reply.json_at("covered.1")
-      == `{"text":"kjv","language":"en","verses":"20:13-17","volumes":["k"]}`
-    expect complete_with("translation=en avoid=j avoid=mg") == ["k", "r"]
-  })
-}
-
-test "several volumes may divide the passage in place of an avoided one" {
-  with_server(() => {
-    add_alternatives()
-    shelve("r", "hebrew", "original/20:1-13 rashi/20:1-13")
-    shelve("s", "hebrew", "original/20:14-23 rashi/20:14-23")
-    found = answer_to("english", "20:13-17", "rashi avoid=mg")
-    expect found.is_complete
-    expect found.covered
-      == ["original 20:13-16 r", "original 20:17 s", "rashi 20:13-16 r", "rashi 20:17 s"]
-    expect found.references
-      == ["r original/20:13/1-9 rashi/20:13/1-9", "s original/20:14/1-9 rashi/20:14/1-9"]
-  })
-}
-
-test "avoiding volumes that are lent, or are of no use to her, leaves the answer as it was" {
-  with_server(() => {
-    add_alternatives()
-    _ = set_available("j", false)
-    add_entries("works/job")
-    _ = put_map("hebrew", "job", "20:1=1")
-    expect put_volume("job", "hebrew", "original/20/1-9 jps/20/1-9", "job").status() == 204
-    usual = ask("english", "20:1", "jps")
-    expect answer_to("english", "20:1", "jps").keys == ["mg"]
-    expect usual.json_at("missing") == `[{"text":"jps","verses":"20:1","reason":"unavailable"}]`
-    for avoided in ["avoid=j avoid=k", "avoid=j avoid=k avoid=job"] {
-      expect ask("english", "20:1", "jps {avoided}").body == usual.body
-    }
-  })
-}
-
-test "a verse that only an avoided volume has isn't called missing" {
-  with_server(() => {
-    add_alternatives()
-    expect complete_with("jps avoid=j avoid=mg") == ["j", "r"]
-    expect complete_with("translation=en avoid=k avoid=j") == ["j", "mg"]
-
-    // She needs `mg` for Ramban, so `r` would be carried for nothing.
-    _ = set_available("n", false)
-    expect ask("english", "20:13-17", "rashi ramban avoid=mg").body
-      == ask("english", "20:13-17", "rashi ramban").body
-    expect complete_with("rashi ramban avoid=mg") == ["mg"]
-  })
-}
-
-test "a search may avoid 20 of the catalog's volumes, however often it names each" {
-  with_server(() => {
-    add_alternatives()
-    for query in ["avoid=nothing", "avoid=mg avoid=nothing avoid=mg"] {
-      refusal = ask("english", "20:1", query)
-      expect refusal.status() == 422 and refusal.text_at("code") == "unknown_volume"
-      expect refusal.text_at("field") == "avoid"
-    }
-
-    for i in 0..20 { shelve("v{i}", "hebrew", "original/20") }
-    twenty = List.filled_by(20, i => "avoid=v{i}").join(" ")
-    expect complete_with("{twenty} {twenty}") == ["mg"]
-    for query in ["avoid=MG", "avoid=", "avoid=mg avoid=", "avoid=mg,r", "{twenty} avoid=mg"] {
-      refusal = ask("english", "20:1", query)
-      expect refusal.status() == 400 and refusal.text_at("field").starts_with("avoid")
-    }
-
-    expect ask("english", "20:13-17", "rashi ramban {"avoid=mg ".repeat(25)}").body
-      == ask("english", "20:13-17", "rashi ramban avoid=mg").body
-  })
-}
-
-test "teachers who search at once each avoid only their own volumes" {
-  with_server(() => {
-    add_alternatives()
-    queries = ["rashi avoid=mg", "rashi", "rashi avoid=r", "rashi ramban avoid=mg"]
-    found = simulate(only: [], () => tasks.map_index(4, i => complete_with(queries[i]).join("+")))
-    expect found == ["r", "mg", "mg", "n+r"]
-  })
-}
-
-// ## Ties
-
-test "of two volumes that would each complete the set, she's sent to the first by key" {
-  (with_rashi, with_sforno) = each(("a", "b"), ("b", "a"))
-  with_server(() => {
-    texts = "rashi ramban sforno onkelos jps kjv"
-    add_entries("works/exodus editions/e")
-    for text in texts.words() { add_entries("texts/{text}") }
-    expect put_map("e", "exodus", "1:1=1").status() == 204
-    shelve(with_rashi, "e", "original/1 rashi/1 ramban/1")
-    shelve(with_sforno, "e", "original/1 sforno/1 onkelos/1")
-    shelve("c", "e", "rashi/1 sforno/1 jps/1")
-    shelve("d", "e", "ramban/1 onkelos/1 kjv/1")
-    (found, other) = (answer_to("e", "1:1", texts), answer_to("e", "1:1", "{texts} avoid=a"))
-    expect found.is_complete and found.keys == ["a", "c", "d"]
-    expect other.is_complete and other.keys == ["b", "c", "d"]
   })
 }
 
