@@ -236,7 +236,7 @@ that it accepts, on a volume of 125 long works, and on a long work in 500 volume
 test/two_servers.py and slow/catalogers.py have two catalogers at work, on one server and on two.
 
 A search's time grows with its size. That it ends within 10 seconds on an idle server is only tested.
-src/contrived.tests tries volumes that are hard to choose among, and a test in src/main.tests counts
+src/contrived.tests tries volumes that are hard to choose among, and src/scenes/loading.tests counts
 what Postgres reads when its estimates are stale. slow/searches.py, slow/languages.py and
 slow/estimates.py take too long for the gate, and their searches take up to about 3 seconds.
 
