@@ -5,10 +5,53 @@ import /src/main { with_server }
 import /src/numbering { Run }
 import /src/samples
 import ./helpers/cataloger {
-  add_entries, contents_of, map_body, put_contents, put_map, put_runs, put_volume,
+  add_entries, admin, contents_of, map_body, put_contents, put_entry, put_map, put_runs, put_volume,
+  volume_body,
 }
+import ./helpers/catalogs { add_psalm }
+import ./helpers/teacher { answer_to, ask }
 
 with main
+
+test "a title or a shelf mark may have 300 characters, however many bytes those take" {
+  with_server(() => {
+    add_psalm()
+    (longest, too_long) = ("א".repeat(300), "א".repeat(301))
+    expect put_entry("works/ps", longest).status() == 200
+    of_title = put_entry("works/ps", too_long)
+    expect of_title.status() == 400 and of_title.text_at("field") == "title"
+
+    contents = contents_of("ps", "original/3/1")
+    expect admin().put("/volumes/k", volume_body("eng", contents, longest)).status() == 204
+    of_mark = admin().put("/volumes/k", volume_body("eng", contents, too_long))
+    expect of_mark.status() == 400 and of_mark.text_at("field") == "shelf_mark"
+  })
+}
+
+test "chapters and verses go up to 9,999, and pages and positions to 50,000" {
+  with_server(() => {
+    add_psalm()
+    add_entries("works/edge")
+    expect put_map("eng", "edge", "9999:1-9999=50000").status() == 204
+    expect put_volume("last", "eng", "original/9999/50000", "edge").status() == 204
+    found = answer_to("eng", "9999:9999", work: "edge")
+    expect found.is_complete and found.references == ["last original/9999:9999/50000"]
+    for passage in ["9999:10000", "10000:1"] {
+      refusal = ask("eng", passage, work: "edge")
+      expect refusal.status() == 400 and refusal.text_at("field") == "passage"
+    }
+  })
+}
+
+test "a volume can't have over 10,000 stretches, and stays as it was" {
+  with_server(() => {
+    add_psalm()
+    before = anonymous().get("/volumes/k").body
+    refusal = put_volume("k", "eng", "original/3:1/1 ".repeat(10_001), "ps")
+    expect refusal.status() == 400 and refusal.text_at("field") == "contents"
+    expect anonymous().get("/volumes/k").body == before
+  })
+}
 
 test "a volume may quote from a hundred long works" {
   set_time_limit(120s)

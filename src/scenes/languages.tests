@@ -1,7 +1,9 @@
 // Asking for any translation into a language.
 import /src/main { with_server }
-import ./helpers/cataloger { add_entries, lose_pages, put_translation, set_available, shelve }
-import ./helpers/catalogs { add_translations }
+import ./helpers/cataloger {
+  add_entries, lose_pages, put_translation, put_volume, set_available, shelve,
+}
+import ./helpers/catalogs { add_psalm, add_translations }
 import ./helpers/teacher { answer_to, ask }
 
 with main
@@ -131,5 +133,21 @@ test "a search may have three well-formed languages, however often each, besides
       refusal = ask("english", "20:1", more)
       expect refusal.status() == 400 and refusal.text_at("field").starts_with("translation")
     }
+  })
+}
+
+test "languages match only if they're spelled alike" {
+  with_server(() => {
+    add_psalm()
+    expect put_translation("nab", "en-us").status() == 200
+    expect put_volume("n", "eng", "nab/3/1", "ps").status() == 204
+    refusal = ask("eng", "3", "translation=en", "ps")
+    expect refusal.status() == 422 and refusal.text_at("code") == "unknown_language"
+
+    expect put_translation("neb", "en").status() == 200
+    general = answer_to("eng", "3", "translation=en", "ps")
+    expect general.keys == ["k"] and general.missing == [":en 3:0-8 not_held"]
+    american = answer_to("eng", "3", "translation=en-us", "ps")
+    expect american.is_complete and american.keys == ["k", "n"]
   })
 }

@@ -3,7 +3,8 @@ import server/scenarios { anonymous }
 import /src/main { with_server }
 import /src/samples
 import ./helpers/cataloger { add_entries, admin, map_body, put_map, put_volume }
-import ./helpers/catalogs { add_exodus }
+import ./helpers/catalogs { add_exodus, add_psalm }
+import ./helpers/teacher { answer_to }
 
 with main
 
@@ -52,5 +53,20 @@ test "a new map has to keep the verses that volumes are cataloged by" {
 
     expect put_map("english", "exodus", "20:1-26=2-27 21:1-10=28-37").status() == 204
     expect put_map("hebrew", "exodus", "1:1=1").status() == 204
+  })
+}
+
+test "a stretch that was given as a whole chapter doesn't grow with its map" {
+  with_server(() => {
+    add_psalm()
+    expect put_map("eng", "ps", "3:0-9=1-10").status() == 204
+    expect anonymous().get("/volumes/k").text_at("contents.0.verses") == "3:0-8"
+    found = answer_to("eng", "3", work: "ps")
+    expect found.keys == ["k"] and found.covered == ["original 3:0-8 k"]
+    expect found.missing == ["original 3:9 not_held"]
+
+    expect put_volume("k", "eng", "original/3/1", "ps").status() == 204
+    afresh = answer_to("eng", "3", work: "ps")
+    expect afresh.is_complete and afresh.references == ["k original/3:0-9/1"]
   })
 }

@@ -1,8 +1,10 @@
 // The limits on a search. loading.tests checks how its size is counted.
 import random
+import server/scenarios { anonymous, wait }
 import /src/library
 import /src/main { with_server }
 import ./helpers/cataloger { add_entries, lose_pages, put_map, put_translation, put_volume, shelve }
+import ./helpers/catalogs { add_psalm }
 import ./helpers/teacher { answer_to, ask }
 
 with main
@@ -85,5 +87,17 @@ test "each of a search's lists is limited only by how many different things it a
         expect reply.body == plain.body
       }
     }
+  })
+}
+
+test "one address may search 600 times a minute, and can still read the catalog after that" {
+  set_time_limit(120s)
+  with_server(() => {
+    add_psalm()
+    for _ in 0..600 { expect ask("eng", "3", work: "ps").status() == 200 }
+    expect ask("eng", "3", work: "ps").status() == 429
+    expect anonymous().get("/volumes/k").status() == 200
+    wait(61s)
+    expect answer_to("eng", "3", work: "ps").is_complete
   })
 }

@@ -2,7 +2,7 @@
 import server/scenarios { anonymous }
 import /src/main { with_server }
 import ./helpers/cataloger { add_entries, lose_pages, put_map, put_volume, set_available, shelve }
-import ./helpers/catalogs { add_exodus }
+import ./helpers/catalogs { add_exodus, add_psalm }
 import ./helpers/teacher { answer_to, ask }
 
 with main
@@ -41,6 +41,19 @@ test "equal numbers in two editions don't make a match" {
     _ = put_map("odd", "exodus", "21:1-4=27-30")
     expect answer_to("english", "21:1-4").keys == ["a"]
     expect answer_to("hebrew", "20:13").keys.is_empty()
+  })
+}
+
+test "a heading is verse 0 only in an edition that doesn't number it" {
+  with_server(() => {
+    add_psalm()
+    found = answer_to("heb", "3:1-2", work: "ps")
+    expect found.is_complete and found.references == ["k original/3:0-1/1"]
+    expect ask("eng", "3", work: "ps").text_at("passage") == "3:0-8"
+
+    refusal = ask("heb", "3:0", work: "ps")
+    expect refusal.status() == 422 and refusal.text_at("code") == "not_in_map"
+    expect refusal.text_at("field") == "passage"
   })
 }
 

@@ -1,5 +1,5 @@
 // The catalogs that several subjects' tests start from.
-import ./cataloger { add_entries, put_map, put_translation, shelve }
+import ./cataloger { add_entries, put_map, put_translation, put_volume, shelve }
 
 // Three editions of the Ten Commandments. Positions 13 to 16 are one verse in the first edition and
 // four in the second. The third starts a new chapter before them, and has a verse of its own.
@@ -28,4 +28,12 @@ pub fn add_translations() {
   shelve("mg", "hebrew", "original/20 rashi/20 ramban/20")
   shelve("j", "hebrew", "jps/20")
   shelve("k", "english", "kjv/20")
+}
+
+// Psalm 3, whose heading is verse 1 in one edition and verse 0 in the other. `k` has all of it.
+pub fn add_psalm() {
+  add_entries("works/ps editions/heb editions/eng")
+  expect put_map("heb", "ps", "3:1-9=1-9").status() == 204
+  expect put_map("eng", "ps", "3:0-8=1-9").status() == 204
+  expect put_volume("k", "eng", "original/3/1", "ps").status() == 204
 }
