@@ -7,6 +7,7 @@
 
 import cores
 import error
+import json { Json }
 import keys
 import settings
 import system
@@ -17,7 +18,9 @@ import server/slots { Slots }
 import ./access { Role }
 import ./catalog
 import ./catalogers
+import ./citation { Span }
 import ./database
+import ./names { Slug }
 import ./numberings
 import ./search
 import ./volumes
@@ -39,17 +42,25 @@ fn add_routes(edit router: http.Router<Text>) {
   router.health("/healthz", () => true)
 }
 
-// The library gives 404 for a malformed value in a path. Each of those is pages or a key.
+// The library gives 404 for a malformed value in a path, and tells its name but not its type. So a
+// route's new `:name` has to be listed here, and a test of every route fails until it is.
 fn error_response(request: http.Request, failure: error.Error) -> http.Response {
   if http.refusal_of(failure) is not some(:bad_param) { return http.json_errors(request, failure) }
   field = error.field_of(failure)
-  form: error.Sentence = if field == "pages" {
-    "must be a number or a range in order, such as 41 or 41-42, from 1 to 50000"
-  } else {
-    "must be 1 to 64 lower-case letters, digits and hyphens"
+  form = match field {
+    "key" | "edition" | "work" => form_of<Slug>()
+    "pages" => form_of<Span>()
+    else => return http.json_errors(request, failure)
   }
 
   http.json_errors(request, error.with_field(error.bad_request(form), field))
+}
+
+// Returns a type's own sentence about its form. Code can't name the message of a `where`, so this
+// reads an empty value, and takes the sentence from the refusal.
+fn form_of<T: Json + Owned>() -> error.Sentence {
+  _ = json.decode<T>(`""`) catch refusal { return refusal.reason_as_sentence() }
+  panic("no value in a path may be empty")
 }
 
 // HOSTS lists the names that the server answers to, and DATABASE_URL names the database.
