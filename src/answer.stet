@@ -8,9 +8,9 @@ import ./names { are_distinct }
 import ./numbering
 import ./passage { Passage }
 import ./plan
-import ./stock
+import ./text_cover
 import ./suggesting { Suggestion, are_references, lead_to, shown }
-import ./supply { have_one_map_per_edition }
+import ./position_supply { have_one_map_per_edition }
 import ./wishes { Wish, are_all_different, is_given, meets }
 
 // `passage`, `covered` and `missing` are in the teacher's own numbering.
@@ -146,7 +146,7 @@ pub fn find(passage: Passage, wishes: [Wish], volumes: [Volume], avoided: [Text]
     // This can be proved without saying so, but not steadily.
     prove every line in covered {
       if line.is_for(wish) and line.verses.has(verse.at) {
-        stock.covers(volumes, chosen.is_chosen, passage.edition, line.text, verse)
+        text_cover.covers(volumes, chosen.is_chosen, passage.edition, line.text, verse)
       }
     }
   }

@@ -4,9 +4,9 @@ import ./lines { Covered, Missing, Outcome, times_listed }
 import ./numbering { Verse, has_ends_in }
 import ./passage { Passage }
 import ./plan { Plan }
-import ./pool { Pool }
+import ./wish_cover { WishCover }
 import ./reasons { Reason }
-import ./stock { gives }
+import ./text_cover { gives }
 import ./wishes { Wish, are_all_different, differ, is_given, meets }
 
 // Each of the line's verses is given in its text, so the volumes that are taken cover it there. The
@@ -92,7 +92,7 @@ pub fn list_verses(
       }
     }
 
-    outcomes = outcomes_of(chosen.pools[t], chosen.given[t], repaired)
+    outcomes = outcomes_of(chosen.wish_covers[t], chosen.given[t], repaired)
     (covered_lines, missing_lines) = lines.join(wish, passage.verses, outcomes)
     prove every u, other in wishes {
       every verse in passage.verses {
@@ -108,11 +108,11 @@ pub fn list_verses(
 }
 
 // Returns what became of each verse, for one wish.
-fn outcomes_of(chosen: Pool, given: [Size?], repaired: [Volume]) -> List<Outcome> {
+fn outcomes_of(chosen: WishCover, given: [Size?], repaired: [Volume]) -> List<Outcome> {
   proved require chosen.are_given(given)
   proved require identical(repaired, chosen.volumes.map(reasons.with_every_page))
   claim result.size == chosen.passage.verses.size and every v, verse in chosen.passage.verses {
-    Pool { passage, volumes, is_taken, wish, .. } = chosen
+    WishCover { passage, volumes, is_taken, wish, .. } = chosen
     match result[v] {
       :covered(text, keys) => is_given(volumes, is_taken, passage, wish, text, verse)
         and are_sources(keys, volumes, is_taken, passage.edition, text, verse)
@@ -137,7 +137,7 @@ fn outcomes_of(chosen: Pool, given: [Size?], repaired: [Volume]) -> List<Outcome
 }
 
 // Returns, for each verse, the keys of the chosen volumes that give some of it in its candidate.
-fn sources_of(chosen: Pool, given: [Size?]) -> List<List<Text>> {
+fn sources_of(chosen: WishCover, given: [Size?]) -> List<List<Text>> {
   proved require given.size == chosen.passage.verses.size
   claim result.size == given.size and every v, verse in chosen.passage.verses {
     every c, text in chosen.wish.candidates {
@@ -166,21 +166,21 @@ fn sources_of(chosen: Pool, given: [Size?]) -> List<List<Text>> {
 }
 
 // Whether the volume at an index gives some of a verse, in the candidate that it's given in.
-spec fn serves(i: Int, v: Int, chosen: Pool, given: [Size?]) -> Bool {
+spec fn serves(i: Int, v: Int, chosen: WishCover, given: [Size?]) -> Bool {
   volume = chosen.volumes.get(i) else return false
   verse = chosen.passage.verses.get(v) else return false
-  any c, of_text in chosen.stocks {
+  any c, of_text in chosen.text_covers {
     given.get(v) == some(some(c))
       and any own in volume.holding.numbering.verses { of_text.gives(volume, own, verse) }
   }
 }
 
-fn served_by(i: Size, chosen: Pool, given: [Size?]) -> List<Size> {
+fn served_by(i: Size, chosen: WishCover, given: [Size?]) -> List<Size> {
   proved require i < chosen.volumes.size and given.size == chosen.passage.verses.size
   claim every v: Size { result.has(v) == serves(i, v, chosen, given) }
 
   var served = List<Size>()
-  for c, of_text in chosen.stocks {
+  for c, of_text in chosen.text_covers {
     invariant every v: Size {
       served.has(v) == (serves(i, v, chosen, given) and given[v] is some(earlier) and earlier < c)
     }

@@ -1,9 +1,9 @@
 // A library service that finds the volumes holding a passage and its commentaries, across editions
 // that number the text differently. NOTES.md lists the rules that must always hold.
 //
-// A search goes from citation.stet through numbering.stet, holdings.stet, stock.stet, pool.stet and
-// plan.stet to answer.stet, none of which touches the database. search.stet loads what they need,
-// and window.stet proves that that's enough.
+// A search goes from citation.stet through numbering.stet, holdings.stet, text_cover.stet,
+// wish_cover.stet and plan.stet to answer.stet, none of which touches the database. search.stet
+// loads what they need, and window.stet proves that that's enough.
 
 import cores
 import error

@@ -1,16 +1,16 @@
 // Decides which volumes to suggest for a passage, and which text each of its verses is given in.
 import ./holdings { Volume }
 import ./passage { Passage }
-import ./pool { Pool }
+import ./wish_cover { WishCover }
 import ./ranking
-import ./stock
-import ./supply { have_one_map_per_edition }
+import ./text_cover
+import ./position_supply { have_one_map_per_edition }
 import ./wishes { Wish, meets }
 
 pub data Plan {
-  is_chosen: List<Bool>,     // For each volume.
-  pools: List<Pool>,         // What the chosen volumes have for each wish.
-  given: List<List<Size?>>,  // For each wish and each verse, the index of a candidate.
+  is_chosen: List<Bool>,         // For each volume.
+  wish_covers: List<WishCover>,  // What the chosen volumes have for each wish.
+  given: List<List<Size?>>,      // For each wish and each verse, the index of a candidate.
 }
 
 pub spec fn availability(volumes: [Volume]) -> [Bool] { volumes.map(volume => volume.is_available) }
@@ -32,20 +32,20 @@ pub spec fn is_enough(
 
 pub spec fn Plan.is_for(self, passage: Passage, wishes: [Wish], volumes: [Volume]) -> Bool {
   @is_chosen.size == volumes.size
-    and are_pools(@pools, passage, wishes, volumes, @is_chosen)
-    and @given.size == @pools.size
-    and every t, of_wish in @pools { of_wish.are_given(@given[t]) }
+    and are_pools(@wish_covers, passage, wishes, volumes, @is_chosen)
+    and @given.size == @wish_covers.size
+    and every t, of_wish in @wish_covers { of_wish.are_given(@given[t]) }
 }
 
 spec fn are_pools(
-  pools: [Pool],
+  wish_covers: [WishCover],
   passage: Passage,
   wishes: [Wish],
   volumes: [Volume],
   is_taken: [Bool],
 ) -> Bool {
-  pools.size == wishes.size
-    and every t, wish in wishes { pools[t].is_of(passage, volumes, is_taken, wish) }
+  wish_covers.size == wishes.size
+    and every t, wish in wishes { wish_covers[t].is_of(passage, volumes, is_taken, wish) }
 }
 
 // Whether leaving out one of the taken volumes loses a verse, in a named text or in a language.
@@ -97,13 +97,20 @@ pub fn make(passage: Passage, wishes: [Wish], volumes: [Volume], avoided: [Text]
   }
 
   var is_chosen = volumes.map(volume => volume.is_available)
-  var pools = wishes.map(wish => Pool.of(passage, volumes, is_chosen, wish))
+  var wish_covers = wishes.map(wish => WishCover.of(passage, volumes, is_chosen, wish))
   is_other = volumes.map(volume => volume.is_available and not avoided.has(volume.key))
-  put_back_spares(passage, wishes, volumes, edit is_chosen, edit pools, is_kept: is_other)
+  put_back_spares(passage, wishes, volumes, edit is_chosen, edit wish_covers, is_kept: is_other)
 
   spec with_all_others = is_chosen
   is_unavoidable = List.filled_by(volumes.size, i => is_chosen[i] and not is_other[i])
-  put_back_spares(passage, wishes, volumes, edit is_chosen, edit pools, is_kept: is_unavoidable)
+  put_back_spares(
+    passage,
+    wishes,
+    volumes,
+    edit is_chosen,
+    edit wish_covers,
+    is_kept: is_unavoidable,
+  )
   prove with_others(volumes, avoided, is_chosen) == with_all_others
   prove every i, volume in volumes {
     if is_chosen[i] and avoided.has(volume.key) {
@@ -113,8 +120,8 @@ pub fn make(passage: Passage, wishes: [Wish], volumes: [Volume], avoided: [Text]
     cannot_do_without(i, passage, wishes, volumes, with_all_others, others(volumes, avoided))
   }
 
-  given = pools.map(of_wish => of_wish.given())
-  Plan { is_chosen, pools, given }
+  given = wish_covers.map(of_wish => of_wish.given())
+  Plan { is_chosen, wish_covers, given }
 }
 
 // Puts back each chosen volume that the rest can do without, apart from those that are to be kept.
@@ -123,13 +130,14 @@ fn put_back_spares(
   wishes: [Wish],
   volumes: [Volume],
   edit is_chosen: List<Bool>,
-  edit pools: List<Pool>,
+  edit wish_covers: List<WishCover>,
   is_kept: [Bool],
 ) {
   proved require is_chosen.size == volumes.size and is_kept.size == volumes.size
-  proved require are_pools(pools, passage, wishes, volumes, is_chosen)
+  proved require are_pools(wish_covers, passage, wishes, volumes, is_chosen)
   proved require is_enough(passage, wishes, volumes, is_chosen)
-  claim is_chosen.size == volumes.size and are_pools(pools, passage, wishes, volumes, is_chosen)
+  claim is_chosen.size == volumes.size
+    and are_pools(wish_covers, passage, wishes, volumes, is_chosen)
   claim is_enough(passage, wishes, volumes, is_chosen)
   claim every j, was_chosen in old is_chosen {
     if is_kept[j] or is_chosen[j] { is_chosen[j] == was_chosen }
@@ -143,10 +151,10 @@ fn put_back_spares(
   }
 
   if is_chosen == is_kept { return }
-  order = ranking.least_useful_first(passage, volumes, pools, is_chosen, is_kept)
+  order = ranking.least_useful_first(passage, volumes, wish_covers, is_chosen, is_kept)
   for done, i in order {
     invariant is_chosen.size == volumes.size
-      and are_pools(pools, passage, wishes, volumes, is_chosen)
+      and are_pools(wish_covers, passage, wishes, volumes, is_chosen)
     invariant is_enough(passage, wishes, volumes, is_chosen)
 
     // One pass is enough, since a volume that's essential stays so as others go.
@@ -157,20 +165,20 @@ fn put_back_spares(
       }
     }
 
-    if is_chosen[i] and not is_kept[i] and not pools.any(of_wish => of_wish.needs(i)) {
+    if is_chosen[i] and not is_kept[i] and not wish_covers.any(of_wish => of_wish.needs(i)) {
       proof can_go(i, passage, wishes, volumes, is_chosen)
-      put_back(i, edit pools)
+      put_back(i, edit wish_covers)
       is_chosen[i] = false
     }
   }
 }
 
-fn put_back(i: Size, edit pools: List<Pool>) {
-  proved require every of_wish in pools { i < of_wish.volumes.size and of_wish.is_taken[i] }
-  claim pools.size == (old pools).size
-    and every t, before in old pools { pools[t].is_without(i, before) }
+fn put_back(i: Size, edit wish_covers: List<WishCover>) {
+  proved require every of_wish in wish_covers { i < of_wish.volumes.size and of_wish.is_taken[i] }
+  claim wish_covers.size == (old wish_covers).size
+    and every t, before in old wish_covers { wish_covers[t].is_without(i, before) }
 
-  for t in 0..pools.size { pools[t].remove(i) }
+  for t in 0..wish_covers.size { wish_covers[t].remove(i) }
 }
 
 // Leaving out a volume that isn't essential keeps what's covered, and the others stay essential.
@@ -193,12 +201,12 @@ proof fn can_go(i: Size, passage: Passage, wishes: [Wish], volumes: [Volume], is
     }
   } by {
     prove every text in wish.candidates {
-      if stock.covers(volumes, rest, passage.edition, text, verse) {
-        stock.covers(volumes, is_taken, passage.edition, text, verse)
+      if text_cover.covers(volumes, rest, passage.edition, text, verse) {
+        text_cover.covers(volumes, is_taken, passage.edition, text, verse)
       }
     } by {
       // No candidate gains a verse when a volume goes.
-      stock.more_volumes_lose_nothing(volumes, rest, is_taken, passage.edition, text, verse)
+      text_cover.more_volumes_lose_nothing(volumes, rest, is_taken, passage.edition, text, verse)
     }
   }
 }
@@ -225,13 +233,13 @@ proof fn cannot_do_without(
   prove every wish in wishes {
     every verse in passage.verses {
       every text in wish.candidates {
-        if stock.covers(volumes, fewer, passage.edition, text, verse) {
-          stock.covers(volumes, rest, passage.edition, text, verse)
+        if text_cover.covers(volumes, fewer, passage.edition, text, verse) {
+          text_cover.covers(volumes, rest, passage.edition, text, verse)
         }
       }
     }
   } by {
     // The verse that the rest lose is lost to any part of them.
-    stock.more_volumes_lose_nothing(volumes, fewer, rest, passage.edition, text, verse)
+    text_cover.more_volumes_lose_nothing(volumes, fewer, rest, passage.edition, text, verse)
   }
 }

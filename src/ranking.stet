@@ -2,14 +2,14 @@
 // this takes the most useful volume each time, and then settles any ties. It only affects which
 // volumes are suggested: plan.stet is right for any order.
 import bitset { BitSet }
-import ./coverage { Coverage }
+import ./trial { Trial }
 import ./divisions { Divisions, count_by_position, divisions_of }
 import ./holders { Holders }
 import ./holdings { Volume }
 import ./numbering { Verse }
 import ./passage { Passage }
-import ./pool { Pool }
-import ./stock { Stock }
+import ./wish_cover { WishCover }
+import ./text_cover { TextCover }
 import ./ties
 
 // What a volume has by itself. A piece is one position of one cited verse, for one wish.
@@ -27,7 +27,7 @@ data Share { piece: Size, fraction: F64 }
 pub fn least_useful_first(
   passage: Passage,
   volumes: [Volume],
-  pools: [Pool],
+  wish_covers: [WishCover],
   is_taken: [Bool],
   is_kept: [Bool],
   most_steps: Int = ties.max_steps,
@@ -36,8 +36,8 @@ pub fn least_useful_first(
 
   divisions = divisions_of(volumes, is_taken, passage.edition)
   is_open = List.filled_by(volumes.size, i => is_taken[i] and not is_kept[i])
-  var kept = Coverage.of(pools, divisions, is_kept)
-  ranks = ranks_of(passage, pools, is_open, divisions, edit kept)
+  var kept = Trial.of(wish_covers, divisions, is_kept)
+  ranks = ranks_of(passage, wish_covers, is_open, divisions, edit kept)
   order = List.filled_by(volumes.size, i => i).sorted_by(i => ranks[i])
 
   // Putting the later keys back first leaves no tie either, but may keep more volumes.
@@ -51,14 +51,14 @@ pub fn least_useful_first(
 // One that's enough beside the kept ones goes last of all.
 fn ranks_of(
   passage: Passage,
-  pools: [Pool],
+  wish_covers: [WishCover],
   is_open: [Bool],
   divisions: Divisions,
-  edit kept: Coverage,
+  edit kept: Trial,
 ) -> List<(Bool, F64, Int)> {
   pieces = Pieces.of(passage.verses)
   var left = BitSet()
-  for t in 0..pools.size {
+  for t in 0..wish_covers.size {
     for v in 0..passage.verses.size {
       if kept.lacks(t, v) {
         _ = left.add_range(pieces.first(t, v), pieces.first(t, v + 1))
@@ -67,7 +67,7 @@ fn ranks_of(
   }
 
   enough = first_that_would_do(edit kept, is_open)
-  offers = offers_of(pools, is_open, pieces, divisions)
+  offers = offers_of(wish_covers, is_open, pieces, divisions)
   is_picked = pick_greedily(edit left, offers)
   List.filled_by(is_open.size, i => {
     if enough == i { return (true, 1.0, i) }
@@ -80,7 +80,7 @@ fn ranks_of(
   })
 }
 
-fn first_that_would_do(edit kept: Coverage, is_open: [Bool]) -> Size? {
+fn first_that_would_do(edit kept: Trial, is_open: [Bool]) -> Size? {
   // With none kept, one that would do has the largest offer, so it's picked anyway.
   if not kept.is_taken.has(true) { return none }
   for i in 0..is_open.size {
@@ -102,11 +102,16 @@ fn Pieces.of(verses: [Verse]) -> Pieces {
 fn Pieces.first(self, wish: Size, v: Size) -> Size { wish * @before[@before.size - 1] + @before[v] }
 
 // Only the volumes that are open to choose from offer anything.
-fn offers_of(pools: [Pool], is_open: [Bool], pieces: Pieces, divisions: Divisions) -> List<Offer> {
+fn offers_of(
+  wish_covers: [WishCover],
+  is_open: [Bool],
+  pieces: Pieces,
+  divisions: Divisions,
+) -> List<Offer> {
   List.filled_by(is_open.size, i => {
     var offer = Offer {}
     if not is_open[i] { return offer }
-    for t, of_wish in pools { offer.add_wish(i, t, of_wish, pieces, divisions) }
+    for t, of_wish in wish_covers { offer.add_wish(i, t, of_wish, pieces, divisions) }
     offer
   })
 }
@@ -116,12 +121,12 @@ fn Offer.add_wish(
   edit self,
   i: Size,
   t: Size,
-  of_wish: Pool,
+  of_wish: WishCover,
   pieces: Pieces,
   divisions: Divisions,
 ) {
   // A named text is the usual case, and has no choice to make.
-  if of_wish.stocks is [only] {
+  if of_wish.text_covers is [only] {
     for_each_piece(i, only, divisions, (v, offset, fraction) => {
       @add(pieces.first(t, v) + offset, fraction)
     })
@@ -130,7 +135,7 @@ fn Offer.add_wish(
   }
 
   best = best_candidates(i, of_wish, divisions)
-  for c, of_text in of_wish.stocks {
+  for c, of_text in of_wish.text_covers {
     for_each_piece(i, of_text, divisions, (v, offset, fraction) => {
       Best { candidate, amount } = best.get(v) else return
       if candidate != c { return }
@@ -153,9 +158,9 @@ data Best { candidate: Size, amount: F64 }
 
 // Returns, for each verse, the candidate in which a volume has most of it. One in which the verse
 // can't be completed doesn't count.
-fn best_candidates(i: Size, of_wish: Pool, divisions: Divisions) -> Map<Size, Best> {
+fn best_candidates(i: Size, of_wish: WishCover, divisions: Divisions) -> Map<Size, Best> {
   var best = Map<Size, Best>()
-  for candidate, of_text in of_wish.stocks {
+  for candidate, of_text in of_wish.text_covers {
     var amounts = Map<Size, F64>()
     for_each_piece(i, of_text, divisions, (v, _, fraction) => {
       if of_wish.is_covered[candidate][v] { amounts.get_or_insert(v, 0.0) += fraction }
@@ -171,7 +176,7 @@ fn best_candidates(i: Size, of_wish: Pool, divisions: Divisions) -> Map<Size, Be
 
 // Visits what a volume has of one text: a cited verse's index, which of its positions, and how much
 // of that.
-fn for_each_piece(i: Size, of_text: Stock, divisions: Divisions, visit: fn(Size, Size, F64)) {
+fn for_each_piece(i: Size, of_text: TextCover, divisions: Divisions, visit: fn(Size, Size, F64)) {
   if of_text.supply.readable[i].is_empty() { return }
   passage = of_text.passage
   volume = of_text.supply.volumes[i]

@@ -11,8 +11,8 @@ fn ranked(volumes: [Volume]) -> Text {
   passage = Passage.of(hers, numbering_of(hers).verses)
   wish = Wish.named("rashi")
   all = volumes.map(_ => true)
-  pools = [Pool.of(passage, volumes, all, wish)]
-  order = least_useful_first(passage, volumes, pools, all, is_kept: volumes.map(_ => false))
+  wish_covers = [WishCover.of(passage, volumes, all, wish)]
+  order = least_useful_first(passage, volumes, wish_covers, all, is_kept: volumes.map(_ => false))
   order.map(i => volumes[i].key).join("")
 }
 
@@ -34,7 +34,7 @@ test "of volumes that only have shares, the smallest go first, and then the late
 }
 
 fn covered_by(passage: Passage, volumes: [Volume], is_taken: [Bool], wish: Wish) -> List<Bool> {
-  Pool.of(passage, volumes, is_taken, wish).covered()
+  WishCover.of(passage, volumes, is_taken, wish).covered()
 }
 
 test "the order leaves no tie, whether or not there are steps enough to settle them" {
@@ -45,13 +45,13 @@ test "the order leaves no tie, whether or not there are steps enough to settle t
   passage = Passage.of("a", samples.numbering_like(editions[0]).verses)
   wish = Wish { language: "en", candidates: ["ramban", "rashi"] }
   var is_taken = volumes.map(_ => true)
-  pools = [Pool.of(passage, volumes, is_taken, wish)]
-  wanted = pools[0].covered()
+  wish_covers = [WishCover.of(passage, volumes, is_taken, wish)]
+  wanted = wish_covers[0].covered()
   is_kept = volumes.map(_ => false)
   for i in least_useful_first(
     passage,
     volumes,
-    pools,
+    wish_covers,
     is_taken,
     is_kept,
     most_steps: each(ties.max_steps, -ties.max_steps),

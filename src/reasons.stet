@@ -5,8 +5,8 @@ import ./citation { Ref }
 import ./holdings { Holding, Volume }
 import ./numbering { Verse }
 import ./passage { Passage }
-import ./stock { Stock }
-import ./supply { have_one_map_per_edition }
+import ./text_cover { TextCover }
+import ./position_supply { have_one_map_per_edition }
 import ./wishes { Wish, meets }
 
 pub type Reason = not_mapped | unavailable | missing_pages | not_held
@@ -57,7 +57,7 @@ pub fn for_each_verse(
   })
 }
 
-// A Pool would hold every candidate's stock at once, on top of the plan's.
+// A WishCover would hold every candidate's TextCover at once, on top of the plan's.
 fn covered_by_all(passage: Passage, volumes: [Volume], wish: Wish) -> List<Bool> {
   proved require have_one_map_per_edition(volumes)
   claim result.size == passage.verses.size and every v, verse in passage.verses {
@@ -67,7 +67,7 @@ fn covered_by_all(passage: Passage, volumes: [Volume], wish: Wish) -> List<Bool>
   all = volumes.map(_ => true)
   var is_covered = List.filled(passage.verses.size, false)
   for text in wish.candidates {
-    row = Stock.of(passage, volumes, all, text).covered()
+    row = TextCover.of(passage, volumes, all, text).covered()
     is_covered = List.filled_by(row.size, v => is_covered[v] or row[v])
   }
 

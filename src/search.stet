@@ -18,7 +18,7 @@ import ./names { Slug }
 import ./numbering { Numbering, Verse }
 import ./numberings { RunRow }
 import ./passage { Passage }
-import ./supply
+import ./position_supply
 import ./volumes { StretchColumns, VolumeRow }
 import ./wishes
 
@@ -197,7 +197,7 @@ pub fn load_volumes(
   languages: [Slug],
   limit: Size,
 ) -> Loaded {
-  claim if succeeds { supply.have_one_map_per_edition(result.volumes) }
+  claim if succeeds { position_supply.have_one_map_per_edition(result.volumes) }
 
   windows = load_windows(edit tx, work, numbering.extent_of(passage.verses) else return Loaded {})
   var allowed = Allowance(limit)

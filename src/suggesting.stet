@@ -7,9 +7,9 @@ import ./names { are_distinct }
 import ./numbering { Verse }
 import ./passage { Passage }
 import ./plan { Plan }
-import ./pool { Pool }
-import ./stock { Stock, covers, gives }
-import ./supply { can_read, completes, have_one_map_per_edition }
+import ./wish_cover { WishCover }
+import ./text_cover { TextCover, covers, gives }
+import ./position_supply { can_read, completes, have_one_map_per_edition }
 import ./wishes { Wish, is_given }
 
 pub data Suggestion is Json {
@@ -208,14 +208,14 @@ fn suggest(
       chosen.is_chosen,
     )
 
-    references.append(references_for(i, chosen.pools[t], chosen.given[t]))
+    references.append(references_for(i, chosen.wish_covers[t], chosen.given[t]))
   }
 
   Suggestion { key, title, shelf_mark, edition, references }
 }
 
 // Returns what to read for one wish, in the volume at an index.
-fn references_for(i: Size, chosen: Pool, given: [Size?]) -> List<Stretch> {
+fn references_for(i: Size, chosen: WishCover, given: [Size?]) -> List<Stretch> {
   proved require i < chosen.volumes.size and chosen.are_given(given)
   claim are_references(
     result,
@@ -243,7 +243,7 @@ fn references_for(i: Size, chosen: Pool, given: [Size?]) -> List<Stretch> {
       }
     }
 
-    wanted = wanted_verses(i, chosen.stocks[c], c, given)
+    wanted = wanted_verses(i, chosen.text_covers[c], c, given)
     prove every w, own in volume.holding.numbering.verses {
       wanted.has(w) == is_wanted(
         own, volume, chosen.wish, text, chosen.passage, chosen.volumes, chosen.is_taken,
@@ -257,7 +257,7 @@ fn references_for(i: Size, chosen: Pool, given: [Size?]) -> List<Stretch> {
 }
 
 // Returns the indexes of a volume's verses that count toward those that are given in a candidate.
-fn wanted_verses(i: Size, chosen: Stock, candidate: Size, given: [Size?]) -> BitSet {
+fn wanted_verses(i: Size, chosen: TextCover, candidate: Size, given: [Size?]) -> BitSet {
   proved require i < chosen.supply.volumes.size and given.size == chosen.passage.verses.size
   claim every w: Size {
     volume = chosen.supply.volumes[i]

@@ -1,6 +1,6 @@
 // Settles ties between volumes. Two are equally useful if either would complete the set, so this
 // gives each volume's place to the first by key that could take it, until none can.
-import ./coverage { Coverage }
+import ./trial { Trial }
 import ./holders { Holders }
 
 // One swap can make another possible, and a search's size doesn't bound how long that goes on. This
@@ -9,7 +9,7 @@ pub const max_steps = 30_000_000
 
 // Returns which volumes are taken in the end, or none if that takes too many steps. `order` has
 // those to choose from, least useful first. Settling a tie never adds to their number.
-pub fn settle(take chosen: Coverage, order: [Int], most_steps: Int) -> List<Bool>? {
+pub fn settle(take chosen: Trial, order: [Int], most_steps: Int) -> List<Bool>? {
   // Begin with the volumes that the order would leave, if each spare one were put back in turn.
   for i in reverse order {
     if not chosen.is_complete() { chosen.add(i) }

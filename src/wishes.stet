@@ -3,7 +3,7 @@ import ./holdings { Volume }
 import ./names { are_distinct }
 import ./numbering { Verse }
 import ./passage { Passage }
-import ./stock { covers }
+import ./text_cover { covers }
 
 // The candidates are the texts that would do, in order of their keys. A text that she names has no
 // language, and is its own one candidate.

@@ -1,18 +1,18 @@
-// What some volumes cover between them, as volumes are taken and put back. A Pool is proved, but
-// can only put them back. Like the ranking that it's for, this only affects which are suggested.
+// A set of volumes that's being tried out, and what it still lacks for all of the wishes. Volumes
+// can be added as well as put back, where a WishCover can only lose them.
 import ./divisions { Divisions }
-import ./pool { Pool }
-import ./stock { Stock }
+import ./wish_cover { WishCover }
+import ./text_cover { TextCover }
 
 // Here a verse is a cited verse for one wish. They're numbered wish by wish.
-pub type Coverage {
-  pools: [Pool],
+pub type Trial {
+  wish_covers: [WishCover],
   divisions: read Divisions,
   texts_in: List<List<(Size, Size)>>,  // For each volume, the wishes and candidates that it has.
   progress: List<List<Progress>>,      // For each wish, and each candidate.
   // For each verse, the volumes of the cited edition and the candidates that have it.
   ways: List<Int>,
-  is_wanted: List<Bool>,  // For each verse, whether the pools cover it.
+  is_wanted: List<Bool>,  // For each verse, whether its WishCover covers it.
   lacking: Int,           // How many of those have no way.
   pub readonly is_taken: List<Bool>,
   pub readonly steps: Int = 0,  // A measure of the work done so far.
@@ -31,23 +31,24 @@ data Held { readers: Counts = Map(), at_position: Counts = Map() }
 
 type Counts = Map<Int, Int>
 
-// `is_taken` has to be among the volumes that the pools have taken, and so do any that are added.
-pub fn Coverage.of(pools: [Pool], divisions: Divisions, is_taken: [Bool]) -> Coverage {
+// The aim is to cover all that `wish_covers` do, with only some of the volumes that they have
+// taken.
+pub fn Trial.of(wish_covers: [WishCover], divisions: Divisions, is_taken: [Bool]) -> Trial {
   var texts_in = List.filled(is_taken.size, List<(Size, Size)>())
-  for t, of_wish in pools {
-    for c, of_text in of_wish.stocks {
+  for t, of_wish in wish_covers {
+    for c, of_text in of_wish.text_covers {
       for i, verses in of_text.supply.readable {
         if not verses.is_empty() { texts_in[i].push((t, c)) }
       }
     }
   }
 
-  is_wanted = pools.flat_map(of_wish => of_wish.covered())
-  var coverage = Coverage {
-    pools,
+  is_wanted = wish_covers.flat_map(of_wish => of_wish.covered())
+  var trial = Trial {
+    wish_covers,
     divisions,
     texts_in,
-    progress: pools.map(of_wish => of_wish.stocks.map(_ => Progress {})),
+    progress: wish_covers.map(of_wish => of_wish.text_covers.map(_ => Progress {})),
     ways: List.filled(is_wanted.size, 0),
     lacking: is_wanted.count(it => it),
     is_wanted,
@@ -55,30 +56,30 @@ pub fn Coverage.of(pools: [Pool], divisions: Divisions, is_taken: [Bool]) -> Cov
   }
 
   for i, is_in in is_taken {
-    if is_in { coverage.add(i) }
+    if is_in { trial.add(i) }
   }
 
-  coverage
+  trial
 }
 
-// Whether the taken volumes cover all that the pools do.
-pub fn Coverage.is_complete(self) -> Bool { @lacking == 0 }
+// Whether the taken volumes cover all that's wanted.
+pub fn Trial.is_complete(self) -> Bool { @lacking == 0 }
 
-pub fn Coverage.lacks(self, wish: Size, v: Size) -> Bool {
+pub fn Trial.lacks(self, wish: Size, v: Size) -> Bool {
   verse = @number(wish, v)
   @is_wanted[verse] and @ways[verse] == 0
 }
 
-fn Coverage.number(self, wish: Size, v: Size) -> Size {
-  wish * @pools[wish].passage.verses.size + v
+fn Trial.number(self, wish: Size, v: Size) -> Size {
+  wish * @wish_covers[wish].passage.verses.size + v
 }
 
 // Returns the verses that the volume at an index could ever count toward, each once.
-pub fn Coverage.served_by(self, i: Size) -> List<Size> {
+pub fn Trial.served_by(self, i: Size) -> List<Size> {
   var verses = List<Size>()
   for (t, c) in @texts_in[i] {
-    of_text = @pools[t].stocks[c]
-    if i >= of_text.supply.volumes.size { panic("every stock is of the same volumes") }
+    of_text = @wish_covers[t].text_covers[c]
+    if i >= of_text.supply.volumes.size { panic("every cover is of the same volumes") }
     for v in of_text.served_by_volume(i) { verses.push(@number(t, v)) }
   }
 
@@ -89,14 +90,14 @@ pub fn Coverage.served_by(self, i: Size) -> List<Size> {
 
 // Whether the volume at an index has all that's lacking. It may have only the rest of a verse or a
 // position, so what it has by itself doesn't tell.
-pub fn Coverage.is_completed_by(edit self, i: Size) -> Bool {
+pub fn Trial.is_completed_by(edit self, i: Size) -> Bool {
   @add(i)
   is_complete = @is_complete()
   _ = @put_back(i)
   is_complete
 }
 
-pub fn Coverage.add(edit self, i: Size) {
+pub fn Trial.add(edit self, i: Size) {
   require not @is_taken[i]
 
   @is_taken[i] = true
@@ -104,7 +105,7 @@ pub fn Coverage.add(edit self, i: Size) {
 }
 
 // Returns the verses that are lost.
-pub fn Coverage.put_back(edit self, i: Size) -> List<Size> {
+pub fn Trial.put_back(edit self, i: Size) -> List<Size> {
   require @is_taken[i]
 
   @is_taken[i] = false
@@ -114,10 +115,16 @@ pub fn Coverage.put_back(edit self, i: Size) -> List<Size> {
 }
 
 // Counts a volume in or out, and returns the verses that this gains or loses.
-fn Coverage.change(edit self, i: Size, step: Int) -> List<Size> {
+fn Trial.change(edit self, i: Size, step: Int) -> List<Size> {
   var changed = List<Size>()
   for (t, c) in @texts_in[i] {
-    for v in @progress[t][c].change(i, step, @pools[t].stocks[c], @divisions, edit @steps) {
+    for v in @progress[t][c].change(
+      i,
+      step,
+      @wish_covers[t].text_covers[c],
+      @divisions,
+      edit @steps,
+    ) {
       verse = @number(t, v)
       if @is_wanted[verse] and crosses(edit @ways[verse], step, 1) { changed.push(verse) }
     }
@@ -131,11 +138,11 @@ fn Progress.change(
   edit self,
   i: Size,
   step: Int,
-  of_text: Stock,
+  of_text: TextCover,
   divisions: Divisions,
   edit steps: Int,
 ) -> List<Size> {
-  Stock { passage, supply, cited_in, .. } = of_text
+  TextCover { passage, supply, cited_in, .. } = of_text
   volume = supply.volumes[i]
   steps += supply.readable[i].size
   if volume.edition == passage.edition { return cited_in[i] }

@@ -14,10 +14,10 @@ test "a verse is covered in one candidate or another, but never in parts of two"
     volume_of("c", map, "kjv/5:2/1"),
   ]
 
-  var pool = Pool.of(passage, volumes, [true, true, true], wish)
-  expect pool.covered() == [true, true]
-  pool.remove(2)
-  expect pool.covered() == [true, false]
+  var of_wish = WishCover.of(passage, volumes, [true, true, true], wish)
+  expect of_wish.covered() == [true, true]
+  of_wish.remove(2)
+  expect of_wish.covered() == [true, false]
 }
 
 test "a volume is needed only if every candidate that covers some verse rests on it" {
@@ -28,23 +28,23 @@ test "a volume is needed only if every candidate that covers some verse rests on
     volume_of("c", map, "kjv/5:1/1 kjv/5:3/1"),
   ]
 
-  var pool = Pool.of(passage, volumes, [true, true, true], wish)
-  expect pool.needs(0) and not pool.needs(1) and not pool.needs(2)
+  var of_wish = WishCover.of(passage, volumes, [true, true, true], wish)
+  expect of_wish.needs(0) and not of_wish.needs(1) and not of_wish.needs(2)
   (gone, kept) = each((1, 2), (2, 1))
-  pool.remove(gone)
-  expect pool.needs(kept) and pool.covered() == [true, true]
+  of_wish.remove(gone)
+  expect of_wish.needs(kept) and of_wish.covered() == [true, true]
 }
 
 test "a language with no candidates covers nothing, and needs no volume" {
   (passage, wish) = (both_verses(), Wish { language: "ru", candidates: [] })
   volumes = [volume_of("a", map, "jps/5:1-3/1")]
-  pool = Pool.of(passage, volumes, [true], wish)
-  expect pool.covered() == [false, false] and not pool.needs(0)
+  of_wish = WishCover.of(passage, volumes, [true], wish)
+  expect of_wish.covered() == [false, false] and not of_wish.needs(0)
 }
 
 fn given_by(stretches: Str) -> List<Size?> {
   passage = Passage.of("hers", numbering_of("1:1-5=1-5").verses)
-  Pool.of(passage, [volume_of("a", "5:1-5=1-5", stretches)], [true], english()).given()
+  WishCover.of(passage, [volume_of("a", "5:1-5=1-5", stretches)], [true], english()).given()
 }
 
 test "a verse is given in the candidate that has most of the passage, and then in the first" {

@@ -4,7 +4,9 @@ import bitset { BitSet }
 import ./holdings { Volume }
 import ./numbering { Verse }
 import ./passage { Passage }
-import ./supply { Supply, can_read, completes, have_one_map_per_edition, is_supplied }
+import ./position_supply {
+  PositionSupply, can_read, completes, have_one_map_per_edition, is_supplied,
+}
 import ./tally { Tally }
 
 // Whether the volumes that are taken have, between them, all of a verse of the cited edition.
@@ -84,9 +86,9 @@ pub spec fn gives(
     }
 }
 
-pub type Stock {
+pub type TextCover {
   pub readonly passage: read Passage,
-  pub readonly supply: Supply,  // The volumes, and what those of the other editions have.
+  pub readonly supply: PositionSupply,  // The volumes, and what those of the other editions have.
 
   // The indexes of the cited verses that can be read in each volume, if it's of the cited edition.
   pub readonly cited_in: List<List<Size>>,
@@ -117,7 +119,7 @@ spec fn are_readers(readers: Tally<Int>, cited_in: [List<Size>], is_taken: [Bool
   }
 }
 
-pub spec fn Stock.is_of(
+pub spec fn TextCover.is_of(
   self,
   passage: Passage,
   volumes: [Volume],
@@ -130,24 +132,24 @@ pub spec fn Stock.is_of(
     and @supply.text == text
 }
 
-pub spec fn Stock.covers(self, verse: Verse) -> Bool {
+pub spec fn TextCover.covers(self, verse: Verse) -> Bool {
   covers(@supply.volumes, @supply.is_taken, @passage.edition, @supply.text, verse)
 }
 
-pub spec fn Stock.is_coverage(self, is_covered: [Bool]) -> Bool {
+pub spec fn TextCover.is_coverage(self, is_covered: [Bool]) -> Bool {
   is_covered.size == @passage.verses.size
     and every v, verse in @passage.verses { is_covered[v] == @covers(verse) }
 }
 
-pub spec fn Stock.gives(self, volume: Volume, own: Verse, verse: Verse) -> Bool {
+pub spec fn TextCover.gives(self, volume: Volume, own: Verse, verse: Verse) -> Bool {
   gives(@supply.volumes, @supply.is_taken, @passage.edition, @supply.text, volume, own, verse)
 }
 
-pub fn Stock.of(passage: Passage, volumes: [Volume], is_taken: [Bool], text: Str) -> Stock {
+pub fn TextCover.of(passage: Passage, volumes: [Volume], is_taken: [Bool], text: Str) -> TextCover {
   proved require is_taken.size == volumes.size and have_one_map_per_edition(volumes)
   claim result.is_of(passage, volumes, is_taken, text)
 
-  others = Supply.of(volumes, is_taken, passage.edition, text)
+  others = PositionSupply.of(volumes, is_taken, passage.edition, text)
   cited_in = List.filled_by(volumes.size, i => cited_verses(others, i, passage))
   var readers = Tally<Int>()
   for i, verses in cited_in {
@@ -156,10 +158,10 @@ pub fn Stock.of(passage: Passage, volumes: [Volume], is_taken: [Bool], text: Str
     if is_taken[i] { readers.add_all(verses, i) }
   }
 
-  Stock { passage, supply: others, cited_in, readers }
+  TextCover { passage, supply: others, cited_in, readers }
 }
 
-fn cited_verses(others: Supply, i: Size, passage: Passage) -> List<Size> {
+fn cited_verses(others: PositionSupply, i: Size, passage: Passage) -> List<Size> {
   proved require i < others.volumes.size
   claim are_cited_in(result, others.volumes[i], passage, others.text)
 
@@ -180,7 +182,7 @@ fn cited_verses(others: Supply, i: Size, passage: Passage) -> List<Size> {
   cited.list()
 }
 
-fn Stock.has_in_cited_edition(self, v: Size) -> Bool {
+fn TextCover.has_in_cited_edition(self, v: Size) -> Bool {
   proved require v < @passage.verses.size
   claim result == can_read(
     @supply.volumes,
@@ -194,7 +196,7 @@ fn Stock.has_in_cited_edition(self, v: Size) -> Bool {
 }
 
 // Returns whether each verse of the passage is covered.
-pub fn Stock.covered(self) -> List<Bool> {
+pub fn TextCover.covered(self) -> List<Bool> {
   claim @is_coverage(result)
 
   List.filled_by(@passage.verses.size, v => {
@@ -204,7 +206,7 @@ pub fn Stock.covered(self) -> List<Bool> {
 }
 
 // Whether a verse is covered, and wouldn't be without the volume at an index.
-pub spec fn Stock.loses(self, i: Size, verse: Verse) -> Bool {
+pub spec fn TextCover.loses(self, i: Size, verse: Verse) -> Bool {
   i < @supply.is_taken.size
     and @covers(verse)
     and not covers(
@@ -217,7 +219,7 @@ pub spec fn Stock.loses(self, i: Size, verse: Verse) -> Bool {
 }
 
 // Returns the indexes of the verses that would be lost without the volume at an index.
-pub fn Stock.lost_without(self, i: Size, is_covered: [Bool]) -> List<Size> {
+pub fn TextCover.lost_without(self, i: Size, is_covered: [Bool]) -> List<Size> {
   proved require i < @supply.volumes.size and @supply.is_taken[i] and @is_coverage(is_covered)
   claim tally.are_rising(result)
   claim every v: Size {
@@ -226,7 +228,7 @@ pub fn Stock.lost_without(self, i: Size, is_covered: [Bool]) -> List<Size> {
 
   spec rest = @supply.is_taken.with_item_at(i, false)
   spec volumes = @supply.volumes
-  proof supply.only_its_edition_loses(volumes, @supply.is_taken, @supply.text, i)
+  proof position_supply.only_its_edition_loses(volumes, @supply.is_taken, @supply.text, i)
   var lost = BitSet()
   if @supply.volumes[i].edition == @passage.edition {
     prove every position: Size {
@@ -268,12 +270,12 @@ pub fn Stock.lost_without(self, i: Size, is_covered: [Bool]) -> List<Size> {
 }
 
 // Whether a verse is covered, but can't be read in the cited edition.
-spec fn Stock.rests_on_others(self, verse: Verse) -> Bool {
+spec fn TextCover.rests_on_others(self, verse: Verse) -> Bool {
   @covers(verse)
     and not can_read(@supply.volumes, @supply.is_taken, @passage.edition, @supply.text, verse.at)
 }
 
-fn Stock.add_resting_on(self, position: Size, is_covered: [Bool], edit verses: BitSet) {
+fn TextCover.add_resting_on(self, position: Size, is_covered: [Bool], edit verses: BitSet) {
   proved require @is_coverage(is_covered)
   claim every v: Size {
     verses.has(v)
@@ -295,7 +297,7 @@ fn Stock.add_resting_on(self, position: Size, is_covered: [Bool], edit verses: B
   }
 }
 
-fn Stock.alone_reads(self, i: Size, v: Size) -> Bool {
+fn TextCover.alone_reads(self, i: Size, v: Size) -> Bool {
   proved require i < @supply.volumes.size and @supply.is_taken[i] and @cited_in[i].has(v)
   claim v < @passage.verses.size
     and result == not can_read(
@@ -309,7 +311,7 @@ fn Stock.alone_reads(self, i: Size, v: Size) -> Bool {
   @readers.alone_has(v, i)
 }
 
-pub spec fn Stock.is_without(self, i: Size, before: Stock) -> Bool {
+pub spec fn TextCover.is_without(self, i: Size, before: TextCover) -> Bool {
   i < before.supply.is_taken.size
     and @is_of(
       before.passage,
@@ -319,7 +321,7 @@ pub spec fn Stock.is_without(self, i: Size, before: Stock) -> Bool {
     )
 }
 
-pub fn Stock.remove(edit self, i: Size) {
+pub fn TextCover.remove(edit self, i: Size) {
   proved require i < @supply.volumes.size and @supply.is_taken[i]
   claim @is_without(i, old self)
 
@@ -328,7 +330,7 @@ pub fn Stock.remove(edit self, i: Size) {
 }
 
 // Returns the indexes of the cited verses that one of a volume's readable verses counts toward.
-pub fn Stock.served_by(self, i: Size, w: Size) -> List<Size> {
+pub fn TextCover.served_by(self, i: Size, w: Size) -> List<Size> {
   proved require i < @supply.volumes.size and @supply.volumes[i].holding.has_verse(@supply.text, w)
   claim every v: Size {
     result.has(v)
@@ -363,7 +365,7 @@ pub fn Stock.served_by(self, i: Size, w: Size) -> List<Size> {
 }
 
 // Returns the same for all of a volume's verses, with each index once.
-pub fn Stock.served_by_volume(self, i: Size) -> List<Size> {
+pub fn TextCover.served_by_volume(self, i: Size) -> List<Size> {
   proved require i < @supply.volumes.size
   claim tally.are_rising(result)
   claim every v: Size {

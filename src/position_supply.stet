@@ -60,7 +60,7 @@ type Readers = Map<Text, Tally<Int>>
 // For each edition, the positions that it completes.
 type Whole = Map<Text, Set<Size>>
 
-pub type Supply {
+pub type PositionSupply {
   pub readonly volumes: [Volume],
   pub readonly is_taken: List<Bool>,
   pub readonly cited: Str,
@@ -172,7 +172,12 @@ proof fn readers_complete(
   }
 }
 
-pub fn Supply.of(volumes: [Volume], is_taken: [Bool], cited: Str, text: Str) -> Supply {
+pub fn PositionSupply.of(
+  volumes: [Volume],
+  is_taken: [Bool],
+  cited: Str,
+  text: Str,
+) -> PositionSupply {
   proved require is_taken.size == volumes.size and have_one_map_per_edition(volumes)
   claim identical(result.volumes, volumes) and result.is_taken == is_taken
   claim result.cited == cited and result.text == text
@@ -189,7 +194,7 @@ pub fn Supply.of(volumes: [Volume], is_taken: [Bool], cited: Str, text: Str) -> 
     readers_complete(readers, volumes, is_taken, cited, text, like)
   }
 
-  Supply { volumes, is_taken, cited, text, readable, readers, whole, suppliers }
+  PositionSupply { volumes, is_taken, cited, text, readable, readers, whole, suppliers }
 }
 
 fn readers_of(
@@ -300,20 +305,20 @@ fn whole_positions(verses: [Verse], readers: Tally<Int>) -> BitSet {
 }
 
 // Whether the edition of the volume at an index completes a position.
-pub fn Supply.completes(self, i: Size, position: Size) -> Bool {
+pub fn PositionSupply.completes(self, i: Size, position: Size) -> Bool {
   proved require i < @volumes.size and @volumes[i].edition != @cited
   claim result == completes(@volumes, @is_taken, @volumes[i], @text, position)
 
   is_whole(@whole, @volumes[i].edition, position)
 }
 
-fn Supply.has(self, position: Size) -> Bool {
+fn PositionSupply.has(self, position: Size) -> Bool {
   claim result == is_supplied(@volumes, @is_taken, @cited, @text, position)
 
   @suppliers.anyone_has(position)
 }
 
-pub fn Supply.has_all_of(self, verse: Verse) -> Bool {
+pub fn PositionSupply.has_all_of(self, verse: Verse) -> Bool {
   claim result
     == (verse.positions is not none and every position: Size {
       if verse.touches(position) { is_supplied(@volumes, @is_taken, @cited, @text, position) }
@@ -328,7 +333,7 @@ pub fn Supply.has_all_of(self, verse: Verse) -> Bool {
 }
 
 // Returns the positions that a volume's edition completes only with its help.
-fn Supply.resting_on(self, i: Size) -> List<Size> {
+fn PositionSupply.resting_on(self, i: Size) -> List<Size> {
   proved require i < @volumes.size and @is_taken[i] and @volumes[i].edition != @cited
   claim tally.are_rising(result) and every position: Size {
     result.has(position)
@@ -378,7 +383,7 @@ fn Supply.resting_on(self, i: Size) -> List<Size> {
   resting.list()
 }
 
-fn Supply.alone_reads(self, i: Size, w: Size) -> Bool {
+fn PositionSupply.alone_reads(self, i: Size, w: Size) -> Bool {
   proved require i < @volumes.size and @is_taken[i] and @volumes[i].edition != @cited
   proved require @volumes[i].holding.has_verse(@text, w)
   claim result == not can_read(
@@ -394,7 +399,7 @@ fn Supply.alone_reads(self, i: Size, w: Size) -> Bool {
 }
 
 // Returns the positions that no edition would supply without this volume.
-pub fn Supply.lost_without(self, i: Size) -> List<Size> {
+pub fn PositionSupply.lost_without(self, i: Size) -> List<Size> {
   proved require i < @volumes.size and @is_taken[i] and @volumes[i].edition != @cited
   claim every position: Size {
     result.has(position)
@@ -431,7 +436,7 @@ pub proof fn only_its_edition_loses(volumes: [Volume], is_taken: [Bool], text: S
   }
 }
 
-pub fn Supply.remove(edit self, i: Size) {
+pub fn PositionSupply.remove(edit self, i: Size) {
   proved require i < @volumes.size and @is_taken[i]
   claim @is_taken == (old @is_taken).with_item_at(i, false)
   claim identical(@volumes, old @volumes) and @cited == old @cited and @text == old @text

@@ -1,26 +1,27 @@
-// Which verses of a passage some volumes cover for one wish. Each candidate has a stock of its own,
-// so parts of a verse in different candidates never add up.
+// Which verses of a passage some volumes cover for one wish. Each candidate has a TextCover of its
+// own, so parts of a verse in different candidates never add up.
 import ./holdings { Volume }
 import ./numbering { Verse }
 import ./passage { Passage }
-import ./stock { Stock, covers }
-import ./supply { have_one_map_per_edition }
+import ./text_cover { TextCover, covers }
+import ./position_supply { have_one_map_per_edition }
 import ./tally { are_rising }
 import ./wishes { Wish, count_covered, is_given, meets }
 
-pub type Pool {
+pub type WishCover {
   pub readonly passage: read Passage,
   pub readonly volumes: [Volume],
   pub readonly is_taken: List<Bool>,
   pub readonly wish: read Wish,
-  pub readonly stocks: List<Stock>,  // For each candidate.
+  pub readonly text_covers: List<TextCover>,  // For each candidate.
   pub readonly is_covered: List<List<Bool>>,  // For each candidate, and each verse.
   counts: List<u32>,  // For each verse, how many candidates it's covered in.
 }
   claim @is_taken.size == @volumes.size and have_one_map_per_edition(@volumes)
-  claim @stocks.size == @wish.candidates.size and @is_covered.size == @stocks.size
+  claim @text_covers.size == @wish.candidates.size and @is_covered.size == @text_covers.size
   claim every c, text in @wish.candidates {
-    @stocks[c].is_of(@passage, @volumes, @is_taken, text) and @stocks[c].is_coverage(@is_covered[c])
+    @text_covers[c].is_of(@passage, @volumes, @is_taken, text)
+      and @text_covers[c].is_coverage(@is_covered[c])
   }
   claim @counts.size == @passage.verses.size and are_counts(@counts, @is_covered)
 
@@ -30,7 +31,7 @@ spec fn are_counts(counts: [u32], rows: [List<Bool>]) -> Bool {
   every v, count in counts { count == rows_with(v, rows) }
 }
 
-pub spec fn Pool.is_of(
+pub spec fn WishCover.is_of(
   self,
   passage: Passage,
   volumes: [Volume],
@@ -43,14 +44,19 @@ pub spec fn Pool.is_of(
     and @wish == wish
 }
 
-pub fn Pool.of(passage: Passage, volumes: [Volume], is_taken: [Bool], wish: Wish) -> Pool {
+pub fn WishCover.of(
+  passage: Passage,
+  volumes: [Volume],
+  is_taken: [Bool],
+  wish: Wish,
+) -> WishCover {
   proved require is_taken.size == volumes.size and have_one_map_per_edition(volumes)
   claim result.is_of(passage, volumes, is_taken, wish)
 
-  stocks = wish.candidates.map(text => Stock.of(passage, volumes, is_taken, text))
-  is_covered = stocks.map(of_text => of_text.covered())
+  text_covers = wish.candidates.map(text => TextCover.of(passage, volumes, is_taken, text))
+  is_covered = text_covers.map(of_text => of_text.covered())
   counts = count_rows(passage.verses.size, is_covered)
-  Pool { passage, volumes, is_taken, wish, stocks, is_covered, counts }
+  WishCover { passage, volumes, is_taken, wish, text_covers, is_covered, counts }
 }
 
 fn count_rows(size: Size, rows: [List<Bool>]) -> List<u32> {
@@ -68,7 +74,7 @@ fn count_rows(size: Size, rows: [List<Bool>]) -> List<u32> {
 }
 
 // Returns whether each verse of the passage is covered in any candidate.
-pub fn Pool.covered(self) -> List<Bool> {
+pub fn WishCover.covered(self) -> List<Bool> {
   claim result.size == @passage.verses.size and every v, verse in @passage.verses {
     result[v] == meets(@volumes, @is_taken, @passage.edition, @wish, verse)
   }
@@ -77,14 +83,14 @@ pub fn Pool.covered(self) -> List<Bool> {
 }
 
 // Whether some verse wouldn't be covered in any candidate without the volume at an index.
-pub fn Pool.needs(self, i: Size) -> Bool {
+pub fn WishCover.needs(self, i: Size) -> Bool {
   proved require i < @volumes.size and @is_taken[i]
   claim result == any verse in @passage.verses {
     meets(@volumes, @is_taken, @passage.edition, @wish, verse)
       and not meets(@volumes, @is_taken.with_item_at(i, false), @passage.edition, @wish, verse)
   }
 
-  lost = List.filled_by(@stocks.size, c => @stocks[c].lost_without(i, @is_covered[c]))
+  lost = List.filled_by(@text_covers.size, c => @text_covers[c].lost_without(i, @is_covered[c]))
   losses = count_lists(lost)
   spec rest = @is_taken.with_item_at(i, false)
   prove every v, verse in @passage.verses {
@@ -97,7 +103,7 @@ pub fn Pool.needs(self, i: Size) -> Bool {
         covers(@volumes, @is_taken, @passage.edition, text, verse)
       }
     } by {
-      stock.more_volumes_lose_nothing(@volumes, rest, @is_taken, @passage.edition, text, verse)
+      text_cover.more_volumes_lose_nothing(@volumes, rest, @is_taken, @passage.edition, text, verse)
     }
 
     prove every c, text in @wish.candidates {
@@ -160,25 +166,29 @@ proof fn all_lose(v: Size, lost: [List<Size>], rows: [List<Bool>]) {
   if lost.size > 0 { all_lose(v, lost[..lost.size - 1], rows[..rows.size - 1]) }
 }
 
-pub spec fn Pool.is_without(self, i: Size, before: Pool) -> Bool {
+pub spec fn WishCover.is_without(self, i: Size, before: WishCover) -> Bool {
   i < before.is_taken.size
     and @is_of(before.passage, before.volumes, before.is_taken.with_item_at(i, false), before.wish)
 }
 
-pub fn Pool.remove(edit self, i: Size) {
+pub fn WishCover.remove(edit self, i: Size) {
   proved require i < @volumes.size and @is_taken[i]
   claim @is_without(i, old self)
 
-  for c in 0..@stocks.size {
-    invariant @stocks.size == (old @stocks).size and @is_covered.size == @stocks.size
-    invariant every d, before in old @stocks {
-      @stocks[d].is_coverage(@is_covered[d])
-        and if d < c { @stocks[d].is_without(i, before) } else { identical(@stocks[d], before) }
+  for c in 0..@text_covers.size {
+    invariant @text_covers.size == (old @text_covers).size and @is_covered.size == @text_covers.size
+    invariant every d, before in old @text_covers {
+      @text_covers[d].is_coverage(@is_covered[d])
+        and if d < c {
+          @text_covers[d].is_without(i, before)
+        } else {
+          identical(@text_covers[d], before)
+        }
     }
 
     invariant @counts.size == @passage.verses.size and are_counts(@counts, @is_covered)
 
-    lost = remove_from(i, edit @stocks[c], @is_covered[c])
+    lost = remove_from(i, edit @text_covers[c], @is_covered[c])
     uncover(lost, c, edit @is_covered, edit @counts)
   }
 
@@ -186,7 +196,7 @@ pub fn Pool.remove(edit self, i: Size) {
 }
 
 // Returns the verses that the candidate loses.
-fn remove_from(i: Size, edit of_text: Stock, is_covered: [Bool]) -> List<Size> {
+fn remove_from(i: Size, edit of_text: TextCover, is_covered: [Bool]) -> List<Size> {
   proved require i < of_text.supply.volumes.size and of_text.supply.is_taken[i]
   proved require of_text.is_coverage(is_covered)
   claim of_text.is_without(i, old of_text) and are_rising(result)
@@ -201,7 +211,7 @@ fn remove_from(i: Size, edit of_text: Stock, is_covered: [Bool]) -> List<Size> {
   prove every verse in of_text.passage.verses {
     if of_text.covers(verse) { before.covers(verse) }
   } by {
-    stock.more_volumes_lose_nothing(
+    text_cover.more_volumes_lose_nothing(
       before.supply.volumes, of_text.supply.is_taken, before.supply.is_taken,
       before.passage.edition, before.supply.text, verse,
     )
@@ -233,12 +243,12 @@ spec fn is_uncovered(lost: [Size], c: Size, rows: [List<Bool>], before: [List<Bo
 }
 
 // Whether this has, for each verse, the index of the candidate that it's given in, if any.
-pub spec fn Pool.are_given(self, given: [Size?]) -> Bool {
+pub spec fn WishCover.are_given(self, given: [Size?]) -> Bool {
   given.size == @passage.verses.size
     and every v, verse in @passage.verses { @is_given_in(given[v], verse) }
 }
 
-spec fn Pool.is_given_in(self, candidate: Size?, verse: Verse) -> Bool {
+spec fn WishCover.is_given_in(self, candidate: Size?, verse: Verse) -> Bool {
   (candidate is not none) == meets(@volumes, @is_taken, @passage.edition, @wish, verse)
     and (if candidate is some(c) { c < @wish.candidates.size })
     and every c, text in @wish.candidates {
@@ -246,7 +256,7 @@ spec fn Pool.is_given_in(self, candidate: Size?, verse: Verse) -> Bool {
     }
 }
 
-pub fn Pool.given(self) -> List<Size?> {
+pub fn WishCover.given(self) -> List<Size?> {
   claim @are_given(result)
 
   totals = @is_covered.map(row => row.count(is_covered => is_covered))
@@ -257,7 +267,7 @@ pub fn Pool.given(self) -> List<Size?> {
   List.filled_by(@passage.verses.size, v => @given_in(v, totals))
 }
 
-fn Pool.given_in(self, v: Size, totals: [Int]) -> Size? {
+fn WishCover.given_in(self, v: Size, totals: [Int]) -> Size? {
   proved require v < @passage.verses.size and totals.size == @wish.candidates.size
   proved require every c, text in @wish.candidates {
     totals[c] == count_covered(@volumes, @is_taken, @passage, text)

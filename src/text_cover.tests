@@ -7,7 +7,7 @@ const other: Str = "5:1=1 5:2-4=2"
 fn whole_chapter() -> Passage { Passage.of(hers, numbering_of(hers).verses) }
 
 fn covered_by(volumes: [Volume]) -> List<Bool> {
-  Stock.of(whole_chapter(), volumes, volumes.map(_ => true), "rashi").covered()
+  TextCover.of(whole_chapter(), volumes, volumes.map(_ => true), "rashi").covered()
 }
 
 test "a cited verse is covered by itself in its own edition, and by whole positions in any other" {
@@ -24,18 +24,18 @@ test "shares are needed only while a verse rests on them, and count only while t
     volume_of("c", other, "rashi/5:3-4/1"),
   ]
 
-  var stock = Stock.of(passage, volumes, [true, true, true], "rashi")
-  is_covered = stock.covered()
-  for i in 0..3 { expect stock.lost_without(i, is_covered).is_empty() }
-  expect stock.served_by(0, 2) == [2] and stock.served_by(1, 1) == [2, 3]
+  var of_text = TextCover.of(passage, volumes, [true, true, true], "rashi")
+  is_covered = of_text.covered()
+  for i in 0..3 { expect of_text.lost_without(i, is_covered).is_empty() }
+  expect of_text.served_by(0, 2) == [2] and of_text.served_by(1, 1) == [2, 3]
 
   if each(false, true) {
-    stock.remove(0)
-    expect stock.lost_without(1, is_covered) == [2, 3]
+    of_text.remove(0)
+    expect of_text.lost_without(1, is_covered) == [2, 3]
   } else {
-    stock.remove(2)
-    expect stock.lost_without(0, is_covered) == [2, 3] and stock.served_by(1, 1).is_empty()
+    of_text.remove(2)
+    expect of_text.lost_without(0, is_covered) == [2, 3] and of_text.served_by(1, 1).is_empty()
   }
 
-  expect stock.covered() == is_covered
+  expect of_text.covered() == is_covered
 }

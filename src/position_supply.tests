@@ -2,11 +2,11 @@ import ./samples { volume_of }
 
 const divided: Str = "1:1=1 1:2-4=2"
 
-fn supply_of(volumes: [Volume], cited: Str = "another") -> Supply {
-  Supply.of(volumes, volumes.map(_ => true), cited, "rashi")
+fn supply_of(volumes: [Volume], cited: Str = "another") -> PositionSupply {
+  PositionSupply.of(volumes, volumes.map(_ => true), cited, "rashi")
 }
 
-fn Supply.positions(self) -> List<Size> {
+fn PositionSupply.positions(self) -> List<Size> {
   List.filled_by(20, position => Size(position)).filter(position => @suppliers.anyone_has(position))
 }
 
