@@ -7,7 +7,7 @@ import ./listing { is_covered_truly, is_missing_truly }
 import ./names { are_distinct }
 import ./numbering
 import ./passage { Passage }
-import ./plan
+import ./plan { Plan, is_enough, is_essential, others, with_others }
 import ./text_cover
 import ./suggesting { Suggestion, are_references, lead_to, shown }
 import ./position_supply { have_one_map_per_edition }
@@ -72,20 +72,20 @@ pub fn find(passage: Passage, wishes: [Wish], volumes: [Volume], avoided: [Text]
   // Leaving any of them on the shelf loses a verse.
   claim every i, is_shown in shown(volumes, result.volumes) {
     if is_shown {
-      plan.is_essential(i, passage, wishes, volumes, shown(volumes, result.volumes))
+      is_essential(i, passage, wishes, volumes, shown(volumes, result.volumes))
     }
   }
 
   // One that she avoids would be missed even if she had every available volume that she doesn't.
   claim every i, is_shown in shown(volumes, result.volumes) {
     if is_shown and avoided.has(volumes[i].key) {
-      beside = plan.with_others(volumes, avoided, shown(volumes, result.volumes))
-      plan.is_essential(i, passage, wishes, volumes, beside)
+      beside = with_others(volumes, avoided, shown(volumes, result.volumes))
+      is_essential(i, passage, wishes, volumes, beside)
     }
   }
 
   // So if the others have all that can be had, she's never sent to one that she avoids.
-  claim if plan.is_enough(passage, wishes, volumes, plan.others(volumes, avoided)) {
+  claim if is_enough(passage, wishes, volumes, others(volumes, avoided)) {
     every suggestion in result.volumes { not avoided.has(suggestion.key) }
   }
 
@@ -116,29 +116,27 @@ pub fn find(passage: Passage, wishes: [Wish], volumes: [Volume], avoided: [Text]
     }
   }
 
-  chosen = plan.make(passage, wishes, volumes, avoided)
-  suggestions = suggesting.suggest_chosen(passage, wishes, volumes, chosen)
-  (covered, missing) = listing.list_verses(passage, wishes, volumes, chosen)
+  plan = Plan.of(passage, wishes, volumes, avoided)
+  suggestions = suggesting.suggest_chosen(passage, wishes, volumes, plan)
+  (covered, missing) = listing.list_verses(passage, wishes, volumes, plan)
   prove every wish in wishes {
     every text in wish.candidates {
       every v, verse in passage.verses {
-        if is_given(volumes, chosen.is_chosen, passage, wish, text, verse) {
+        if is_given(volumes, plan.is_chosen, passage, wish, text, verse) {
           lead_to(suggestions, volumes, passage.edition, text, verse)
         }
       }
     }
   } by {
     suggesting.references_lead_to(
-      suggestions, passage, wishes, volumes, chosen.is_chosen, wish, text, v,
+      suggestions, passage, wishes, volumes, plan.is_chosen, wish, text, v,
     )
   }
 
   // A verse that isn't missing is in a covered line, whose text is one of the candidates.
   prove every wish in wishes {
     every verse in passage.verses {
-      if missing.is_empty() {
-        meets(volumes, chosen.is_chosen, passage.edition, wish, verse)
-      }
+      if missing.is_empty() { meets(volumes, plan.is_chosen, passage.edition, wish, verse) }
     }
   } by {
     prove any line in covered { line.is_for(wish) and line.verses.has(verse.at) }
@@ -146,7 +144,7 @@ pub fn find(passage: Passage, wishes: [Wish], volumes: [Volume], avoided: [Text]
     // This can be proved without saying so, but not steadily.
     prove every line in covered {
       if line.is_for(wish) and line.verses.has(verse.at) {
-        text_cover.covers(volumes, chosen.is_chosen, passage.edition, line.text, verse)
+        text_cover.covers(volumes, plan.is_chosen, passage.edition, line.text, verse)
       }
     }
   }

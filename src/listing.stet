@@ -3,7 +3,7 @@ import ./holdings { Volume }
 import ./lines { Covered, Missing, Outcome, times_listed }
 import ./numbering { Verse, has_ends_in }
 import ./passage { Passage }
-import ./plan { Plan }
+import ./plan { Plan, availability, is_enough }
 import ./wish_cover { WishCover }
 import ./reasons { Reason }
 import ./text_cover { gives }
@@ -52,7 +52,7 @@ pub spec fn is_missing_truly(
 ) -> Bool {
   has_ends_in(line.verses, passage.verses) and every verse in passage.verses {
     if line.verses.has(verse.at) {
-      not meets(volumes, plan.availability(volumes), passage.edition, wish, verse)
+      not meets(volumes, availability(volumes), passage.edition, wish, verse)
         and line.reason == reasons.reason_for(volumes, passage.edition, wish, verse)
     }
   }
@@ -62,18 +62,18 @@ pub fn list_verses(
   passage: Passage,
   wishes: [Wish],
   volumes: [Volume],
-  chosen: Plan,
+  plan: Plan,
 ) -> (List<Covered>, List<Missing>) {
   proved require are_all_different(wishes)
-  proved require chosen.is_for(passage, wishes, volumes)
-  proved require plan.is_enough(passage, wishes, volumes, chosen.is_chosen)
+  proved require plan.is_for(passage, wishes, volumes)
+  proved require is_enough(passage, wishes, volumes, plan.is_chosen)
   claim every wish in wishes {
     every verse in passage.verses { times_listed(result.0, result.1, wish, verse.at) == 1 }
   }
 
   claim every line in result.0 {
     any wish in wishes {
-      line.is_for(wish) and is_covered_truly(line, wish, passage, volumes, chosen.is_chosen)
+      line.is_for(wish) and is_covered_truly(line, wish, passage, volumes, plan.is_chosen)
     }
   }
 
@@ -85,18 +85,20 @@ pub fn list_verses(
 
   repaired = volumes.map(reasons.with_every_page)
   var covered = List<Covered>(), missing = List<Missing>()
-  for t, wish in wishes {
-    invariant every u, other in wishes {
+  for wish_index, wish in wishes {
+    invariant every other_index, other in wishes {
       every verse in passage.verses {
-        times_listed(covered, missing, other, verse.at) == if u < t { 1 } else { 0 }
+        times_listed(covered, missing, other, verse.at)
+          == if other_index < wish_index { 1 } else { 0 }
       }
     }
 
-    outcomes = outcomes_of(chosen.wish_covers[t], chosen.given[t], repaired)
+    outcomes = outcomes_of(plan.wish_covers[wish_index], plan.given[wish_index], repaired)
     (covered_lines, missing_lines) = lines.join(wish, passage.verses, outcomes)
-    prove every u, other in wishes {
+    prove every other_index, other in wishes {
       every verse in passage.verses {
-        times_listed(covered_lines, missing_lines, other, verse.at) == if u == t { 1 } else { 0 }
+        times_listed(covered_lines, missing_lines, other, verse.at)
+          == if other_index == wish_index { 1 } else { 0 }
       }
     }
 
@@ -108,11 +110,11 @@ pub fn list_verses(
 }
 
 // Returns what became of each verse, for one wish.
-fn outcomes_of(chosen: WishCover, given: [Size?], repaired: [Volume]) -> List<Outcome> {
-  proved require chosen.are_given(given)
-  proved require identical(repaired, chosen.volumes.map(reasons.with_every_page))
-  claim result.size == chosen.passage.verses.size and every v, verse in chosen.passage.verses {
-    WishCover { passage, volumes, is_taken, wish, .. } = chosen
+fn outcomes_of(of_wish: WishCover, given: [Size?], repaired: [Volume]) -> List<Outcome> {
+  proved require of_wish.are_given(given)
+  proved require identical(repaired, of_wish.volumes.map(reasons.with_every_page))
+  claim result.size == of_wish.passage.verses.size and every v, verse in of_wish.passage.verses {
+    WishCover { passage, volumes, is_taken, wish, .. } = of_wish
     match result[v] {
       :covered(text, keys) => is_given(volumes, is_taken, passage, wish, text, verse)
         and are_sources(keys, volumes, is_taken, passage.edition, text, verse)
@@ -122,43 +124,50 @@ fn outcomes_of(chosen: WishCover, given: [Size?], repaired: [Volume]) -> List<Ou
   }
 
   why: List<Reason> = if given.has(none) {
-    reasons.for_each_verse(chosen.passage, chosen.volumes, repaired, chosen.wish)
+    reasons.for_each_verse(of_wish.passage, of_wish.volumes, repaired, of_wish.wish)
   } else {
     []
   }
 
   if given.all(candidate => candidate is none) { return why.map(reason => Outcome.missing(reason)) }
-  sources = sources_of(chosen, given)
+  sources = sources_of(of_wish, given)
   List.filled_by(given.size, v => if given[v] is some(c) {
-    Outcome.covered(chosen.wish.candidates[c], sources[v])
+    Outcome.covered(of_wish.wish.candidates[c], sources[v])
   } else {
     :missing(why[v])
   })
 }
 
 // Returns, for each verse, the keys of the chosen volumes that give some of it in its candidate.
-fn sources_of(chosen: WishCover, given: [Size?]) -> List<List<Text>> {
-  proved require given.size == chosen.passage.verses.size
-  claim result.size == given.size and every v, verse in chosen.passage.verses {
-    every c, text in chosen.wish.candidates {
+fn sources_of(of_wish: WishCover, given: [Size?]) -> List<List<Text>> {
+  proved require given.size == of_wish.passage.verses.size
+  claim result.size == given.size and every v, verse in of_wish.passage.verses {
+    every c, text in of_wish.wish.candidates {
       if given[v] == c {
-        are_sources(result[v], chosen.volumes, chosen.is_taken, chosen.passage.edition, text, verse)
+        are_sources(
+          result[v],
+          of_wish.volumes,
+          of_wish.is_taken,
+          of_wish.passage.edition,
+          text,
+          verse,
+        )
       }
     }
   }
 
   var sources = List.filled(given.size, List<Text>())
-  for i, volume in chosen.volumes {
+  for i, volume in of_wish.volumes {
     invariant sources.size == given.size and every v in 0..given.size {
       every key: Text {
         sources[v].has(key) == any j in 0..i {
-          chosen.is_taken[j] and chosen.volumes[j].key == key and serves(j, v, chosen, given)
+          of_wish.is_taken[j] and of_wish.volumes[j].key == key and is_source(j, v, of_wish, given)
         }
       }
     }
 
-    if chosen.is_taken[i] {
-      add_source(edit sources, served_by(i, chosen, given), volume.key)
+    if of_wish.is_taken[i] {
+      add_source(edit sources, verses_with_source(i, of_wish, given), volume.key)
     }
   }
 
@@ -166,29 +175,31 @@ fn sources_of(chosen: WishCover, given: [Size?]) -> List<List<Text>> {
 }
 
 // Whether the volume at an index gives some of a verse, in the candidate that it's given in.
-spec fn serves(i: Int, v: Int, chosen: WishCover, given: [Size?]) -> Bool {
-  volume = chosen.volumes.get(i) else return false
-  verse = chosen.passage.verses.get(v) else return false
-  any c, of_text in chosen.text_covers {
+spec fn is_source(i: Int, v: Int, of_wish: WishCover, given: [Size?]) -> Bool {
+  volume = of_wish.volumes.get(i) else return false
+  verse = of_wish.passage.verses.get(v) else return false
+  any c, of_text in of_wish.text_covers {
     given.get(v) == some(some(c))
       and any own in volume.holding.numbering.verses { of_text.gives(volume, own, verse) }
   }
 }
 
-fn served_by(i: Size, chosen: WishCover, given: [Size?]) -> List<Size> {
-  proved require i < chosen.volumes.size and given.size == chosen.passage.verses.size
-  claim every v: Size { result.has(v) == serves(i, v, chosen, given) }
+// Returns the indexes of the verses that the volume at an index is a source of.
+fn verses_with_source(i: Size, of_wish: WishCover, given: [Size?]) -> List<Size> {
+  proved require i < of_wish.volumes.size and given.size == of_wish.passage.verses.size
+  claim every v: Size { result.has(v) == is_source(i, v, of_wish, given) }
 
-  var served = List<Size>()
-  for c, of_text in chosen.text_covers {
+  var found = List<Size>()
+  for c, of_text in of_wish.text_covers {
     invariant every v: Size {
-      served.has(v) == (serves(i, v, chosen, given) and given[v] is some(earlier) and earlier < c)
+      found.has(v)
+        == (is_source(i, v, of_wish, given) and given[v] is some(earlier) and earlier < c)
     }
 
-    served.append(of_text.served_by_volume(i).filter(v => given[v] == c))
+    found.append(of_text.served_by_volume(i).filter(v => given[v] == c))
   }
 
-  served
+  found
 }
 
 fn add_source(edit sources: List<List<Text>>, verses: [Size], source: Text) {
@@ -198,5 +209,5 @@ fn add_source(edit sources: List<List<Text>>, verses: [Size], source: Text) {
     }
   }
 
-  for served in verses { sources[served].push(source) }
+  for index in verses { sources[index].push(source) }
 }

@@ -34,7 +34,7 @@ pub spec fn Plan.is_for(self, passage: Passage, wishes: [Wish], volumes: [Volume
   @is_chosen.size == volumes.size
     and are_pools(@wish_covers, passage, wishes, volumes, @is_chosen)
     and @given.size == @wish_covers.size
-    and every t, of_wish in @wish_covers { of_wish.are_given(@given[t]) }
+    and every wish_index, of_wish in @wish_covers { of_wish.are_given(@given[wish_index]) }
 }
 
 spec fn are_pools(
@@ -44,8 +44,9 @@ spec fn are_pools(
   volumes: [Volume],
   is_taken: [Bool],
 ) -> Bool {
-  wish_covers.size == wishes.size
-    and every t, wish in wishes { wish_covers[t].is_of(passage, volumes, is_taken, wish) }
+  wish_covers.size == wishes.size and every wish_index, wish in wishes {
+    wish_covers[wish_index].is_of(passage, volumes, is_taken, wish)
+  }
 }
 
 // Whether leaving out one of the taken volumes loses a verse, in a named text or in a language.
@@ -76,7 +77,7 @@ pub spec fn with_others(volumes: [Volume], avoided: [Text], is_taken: [Bool]) ->
 
 // Begins with all of the available volumes, and puts back each that the rest can do without. The
 // avoided ones go first, while all of the others are still there to take their place.
-pub fn make(passage: Passage, wishes: [Wish], volumes: [Volume], avoided: [Text]) -> Plan {
+pub fn Plan.of(passage: Passage, wishes: [Wish], volumes: [Volume], avoided: [Text]) -> Plan {
   proved require have_one_map_per_edition(volumes)
   claim result.is_for(passage, wishes, volumes)
   claim is_enough(passage, wishes, volumes, result.is_chosen)
@@ -175,10 +176,11 @@ fn put_back_spares(
 
 fn put_back(i: Size, edit wish_covers: List<WishCover>) {
   proved require every of_wish in wish_covers { i < of_wish.volumes.size and of_wish.is_taken[i] }
-  claim wish_covers.size == (old wish_covers).size
-    and every t, before in old wish_covers { wish_covers[t].is_without(i, before) }
+  claim wish_covers.size == (old wish_covers).size and every wish_index, before in old wish_covers {
+    wish_covers[wish_index].is_without(i, before)
+  }
 
-  for t in 0..wish_covers.size { wish_covers[t].remove(i) }
+  for wish_index in 0..wish_covers.size { wish_covers[wish_index].remove(i) }
 }
 
 // Leaving out a volume that isn't essential keeps what's covered, and the others stay essential.

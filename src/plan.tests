@@ -6,7 +6,7 @@ data Choice { is_chosen: List<Bool>, is_covered: List<List<Bool>> }
 fn plan_for(volumes: [Volume]) -> Choice {
   passage = Passage.of("hers", numbering_of("1:1=1 1:2=2-3 1:3").verses)
   wishes = named("original rashi")
-  Plan { is_chosen, given, .. } = make(passage, wishes, volumes, [])
+  Plan { is_chosen, given, .. } = Plan.of(passage, wishes, volumes, [])
   Choice { is_chosen, is_covered: given.map(row => row.map(candidate => candidate is not none)) }
 }
 
@@ -44,7 +44,7 @@ fn chosen(passage: Str, offers: Str) -> List<Bool> {
 
   cited = Passage.of(each("hers", "1:1-9=1-9"), numbering_of("1:{passage}={passage}").verses)
   avoided = volumes.map(volume => volume.key).filter(key => key.starts_with("!"))
-  make(cited, named("original rashi"), volumes, avoided).is_chosen
+  Plan.of(cited, named("original rashi"), volumes, avoided).is_chosen
 }
 
 test "one volume that has everything is preferred to several that share it" {
@@ -94,7 +94,7 @@ fn chosen_in_english(stretches: [Str], avoided: [Text] = []) -> Text {
   volumes = List.filled_by(stretches.size, i => volume_of("{Char(u8('a' + i))}", map, stretches[i]))
   passage = Passage.of("hers", numbering_of("1:1=1 1:2=2-3").verses)
   wishes = named("original") + [Wish { language: "en", candidates: ["jps", "kjv"] }]
-  is_chosen = make(passage, wishes, volumes, avoided).is_chosen
+  is_chosen = Plan.of(passage, wishes, volumes, avoided).is_chosen
   List.filled_by(volumes.size, i => if is_chosen[i] { volumes[i].key } else { "" }).join("")
 }
 
@@ -132,5 +132,5 @@ test "one volume is enough if it completes a position that an unavoidable one ha
   ]
 
   passage = Passage.of("hers", numbering_of("1:1-3=1-3").verses)
-  expect make(passage, named("original"), volumes, ["a"]).is_chosen == [true, false, false, true]
+  expect Plan.of(passage, named("original"), volumes, ["a"]).is_chosen == [true, false, false, true]
 }

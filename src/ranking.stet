@@ -58,10 +58,10 @@ fn ranks_of(
 ) -> List<(Bool, F64, Int)> {
   pieces = Pieces.of(passage.verses)
   var left = BitSet()
-  for t in 0..wish_covers.size {
+  for wish_index in 0..wish_covers.size {
     for v in 0..passage.verses.size {
-      if kept.lacks(t, v) {
-        _ = left.add_range(pieces.first(t, v), pieces.first(t, v + 1))
+      if kept.lacks(wish_index, v) {
+        _ = left.add_range(pieces.first(wish_index, v), pieces.first(wish_index, v + 1))
       }
     }
   }
@@ -99,7 +99,9 @@ fn Pieces.of(verses: [Verse]) -> Pieces {
   Pieces { before }
 }
 
-fn Pieces.first(self, wish: Size, v: Size) -> Size { wish * @before[@before.size - 1] + @before[v] }
+fn Pieces.first(self, wish_index: Size, v: Size) -> Size {
+  wish_index * @before[@before.size - 1] + @before[v]
+}
 
 // Only the volumes that are open to choose from offer anything.
 fn offers_of(
@@ -111,16 +113,19 @@ fn offers_of(
   List.filled_by(is_open.size, i => {
     var offer = Offer {}
     if not is_open[i] { return offer }
-    for t, of_wish in wish_covers { offer.add_wish(i, t, of_wish, pieces, divisions) }
+    for wish_index, of_wish in wish_covers {
+      offer.add_wish(i, wish_index, of_wish, pieces, divisions)
+    }
+
     offer
   })
 }
 
-// Adds what the volume at `i` has for the wish at `t`.
+// Adds what the volume at `i` has for one wish.
 fn Offer.add_wish(
   edit self,
   i: Size,
-  t: Size,
+  wish_index: Size,
   of_wish: WishCover,
   pieces: Pieces,
   divisions: Divisions,
@@ -128,7 +133,7 @@ fn Offer.add_wish(
   // A named text is the usual case, and has no choice to make.
   if of_wish.text_covers is [only] {
     for_each_piece(i, only, divisions, (v, offset, fraction) => {
-      @add(pieces.first(t, v) + offset, fraction)
+      @add(pieces.first(wish_index, v) + offset, fraction)
     })
 
     return
@@ -139,8 +144,8 @@ fn Offer.add_wish(
     for_each_piece(i, of_text, divisions, (v, offset, fraction) => {
       Best { candidate, amount } = best.get(v) else return
       if candidate != c { return }
-      verse = pieces.first(t, v)
-      if fraction == 1.0 and amount < F64(pieces.first(t, v + 1) - verse) {
+      verse = pieces.first(wish_index, v)
+      if fraction == 1.0 and amount < F64(pieces.first(wish_index, v + 1) - verse) {
         @parts.push(Part { piece: verse + offset, verse, candidate })
       } else {
         @add(verse + offset, fraction)

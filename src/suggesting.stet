@@ -134,21 +134,19 @@ pub fn suggest_chosen(
   passage: Passage,
   wishes: [Wish],
   volumes: [Volume],
-  chosen: Plan,
+  plan: Plan,
 ) -> List<Suggestion> {
-  proved require chosen.is_for(passage, wishes, volumes)
+  proved require plan.is_for(passage, wishes, volumes)
   proved require every i in 0..volumes.size {
     every j in i + 1..volumes.size { volumes[i].key != volumes[j].key }
   }
 
-  claim shown(volumes, result) == chosen.is_chosen
+  claim shown(volumes, result) == plan.is_chosen
   claim every suggestion in result {
     any i, volume in volumes {
-      chosen.is_chosen[i]
+      plan.is_chosen[i]
         and suggestion.describes(volume)
-        and are_references(
-          suggestion.references, volume, passage, wishes, volumes, chosen.is_chosen,
-        )
+        and are_references(suggestion.references, volume, passage, wishes, volumes, plan.is_chosen)
     }
   }
 
@@ -158,7 +156,7 @@ pub fn suggest_chosen(
   for i, volume in volumes {
     invariant every suggestion in suggestions {
       any j in 0..i {
-        chosen.is_chosen[j]
+        plan.is_chosen[j]
           and suggestion.describes(volumes[j])
           and are_references(
             suggestion.references,
@@ -166,119 +164,113 @@ pub fn suggest_chosen(
             passage,
             wishes,
             volumes,
-            chosen.is_chosen,
+            plan.is_chosen,
           )
       }
     }
 
     invariant every j in 0..i {
-      if chosen.is_chosen[j] {
+      if plan.is_chosen[j] {
         any suggestion in suggestions { suggestion.key == volumes[j].key }
       }
     }
 
-    if chosen.is_chosen[i] {
-      suggestions.push(suggest(i, passage, wishes, volumes, chosen))
-    }
+    if plan.is_chosen[i] { suggestions.push(suggest(i, passage, wishes, volumes, plan)) }
   }
 
   suggestions
 }
 
-fn suggest(
-  i: Size,
-  passage: Passage,
-  wishes: [Wish],
-  volumes: [Volume],
-  chosen: Plan,
-) -> Suggestion {
-  proved require i < volumes.size and chosen.is_for(passage, wishes, volumes)
+fn suggest(i: Size, passage: Passage, wishes: [Wish], volumes: [Volume], plan: Plan) -> Suggestion {
+  proved require i < volumes.size and plan.is_for(passage, wishes, volumes)
   claim result.describes(volumes[i])
-    and are_references(result.references, volumes[i], passage, wishes, volumes, chosen.is_chosen)
+    and are_references(result.references, volumes[i], passage, wishes, volumes, plan.is_chosen)
 
   Volume { key, title, shelf_mark, edition, .. } = volumes[i]
   var references = List<Stretch>()
-  for t in 0..wishes.size {
+  for wish_index in 0..wishes.size {
     invariant are_references(
       references,
       volumes[i],
       passage,
-      wishes[..t],
+      wishes[..wish_index],
       volumes,
-      chosen.is_chosen,
+      plan.is_chosen,
     )
 
-    references.append(references_for(i, chosen.wish_covers[t], chosen.given[t]))
+    references.append(references_for(i, plan.wish_covers[wish_index], plan.given[wish_index]))
   }
 
   Suggestion { key, title, shelf_mark, edition, references }
 }
 
 // Returns what to read for one wish, in the volume at an index.
-fn references_for(i: Size, chosen: WishCover, given: [Size?]) -> List<Stretch> {
-  proved require i < chosen.volumes.size and chosen.are_given(given)
+fn references_for(i: Size, of_wish: WishCover, given: [Size?]) -> List<Stretch> {
+  proved require i < of_wish.volumes.size and of_wish.are_given(given)
   claim are_references(
     result,
-    chosen.volumes[i],
-    chosen.passage,
-    [chosen.wish],
-    chosen.volumes,
-    chosen.is_taken,
+    of_wish.volumes[i],
+    of_wish.passage,
+    [of_wish.wish],
+    of_wish.volumes,
+    of_wish.is_taken,
   )
 
   var references = List<Stretch>()
-  spec volume = chosen.volumes[i]
-  for c, text in chosen.wish.candidates {
+  spec volume = of_wish.volumes[i]
+  for c, text in of_wish.wish.candidates {
     invariant every reference in references {
-      is_called_for(reference, volume, chosen.wish, chosen.passage, chosen.volumes, chosen.is_taken)
+      is_called_for(
+        reference, volume, of_wish.wish, of_wish.passage, of_wish.volumes, of_wish.is_taken,
+      )
     }
 
-    invariant every earlier in chosen.wish.candidates[..c] {
+    invariant every earlier in of_wish.wish.candidates[..c] {
       every own in volume.holding.numbering.verses {
         if is_wanted(
-          own, volume, chosen.wish, earlier, chosen.passage, chosen.volumes, chosen.is_taken,
+          own, volume, of_wish.wish, earlier, of_wish.passage, of_wish.volumes, of_wish.is_taken,
         ) {
           volume.holding.is_reached(earlier, own.at, references)
         }
       }
     }
 
-    wanted = wanted_verses(i, chosen.text_covers[c], c, given)
+    wanted = wanted_verses(i, of_wish.text_covers[c], c, given)
     prove every w, own in volume.holding.numbering.verses {
       wanted.has(w) == is_wanted(
-        own, volume, chosen.wish, text, chosen.passage, chosen.volumes, chosen.is_taken,
+        own, volume, of_wish.wish, text, of_wish.passage, of_wish.volumes, of_wish.is_taken,
       )
     }
 
-    references.append(chosen.volumes[i].holding.references(text, wanted))
+    references.append(of_wish.volumes[i].holding.references(text, wanted))
   }
 
   references
 }
 
 // Returns the indexes of a volume's verses that count toward those that are given in a candidate.
-fn wanted_verses(i: Size, chosen: TextCover, candidate: Size, given: [Size?]) -> BitSet {
-  proved require i < chosen.supply.volumes.size and given.size == chosen.passage.verses.size
+fn wanted_verses(i: Size, of_text: TextCover, candidate: Size, given: [Size?]) -> BitSet {
+  proved require i < of_text.supply.volumes.size and given.size == of_text.passage.verses.size
   claim every w: Size {
-    volume = chosen.supply.volumes[i]
+    volume = of_text.supply.volumes[i]
     result.has(w)
-      == (w < volume.holding.numbering.verses.size and any v, verse in chosen.passage.verses {
-        given[v] == candidate and chosen.gives(volume, volume.holding.numbering.verses[w], verse)
+      == (w < volume.holding.numbering.verses.size and any v, verse in of_text.passage.verses {
+        given[v] == candidate and of_text.gives(volume, volume.holding.numbering.verses[w], verse)
       })
   }
 
-  spec volume = chosen.supply.volumes[i]
-  readable = chosen.supply.readable[i]
+  spec volume = of_text.supply.volumes[i]
+  readable = of_text.supply.readable[i]
   var wanted = BitSet()
   for done, w in readable {
     invariant every u: Size {
       wanted.has(u)
-        == (readable[..done].has(u) and any v, verse in chosen.passage.verses {
-          given[v] == candidate and chosen.gives(volume, volume.holding.numbering.verses[u], verse)
+        == (readable[..done].has(u) and any v, verse in of_text.passage.verses {
+          given[v] == candidate and of_text.gives(volume, volume.holding.numbering.verses[u], verse)
         })
     }
 
-    if chosen.served_by(i, w).any(v => given[v] == candidate) { wanted.add(w) }
+    if of_text.served_by_verse(i, w).any(v => given[v] == candidate) { wanted.add(w) }
   }
 
   wanted

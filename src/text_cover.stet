@@ -330,7 +330,7 @@ pub fn TextCover.remove(edit self, i: Size) {
 }
 
 // Returns the indexes of the cited verses that one of a volume's readable verses counts toward.
-pub fn TextCover.served_by(self, i: Size, w: Size) -> List<Size> {
+pub fn TextCover.served_by_verse(self, i: Size, w: Size) -> List<Size> {
   proved require i < @supply.volumes.size and @supply.volumes[i].holding.has_verse(@supply.text, w)
   claim every v: Size {
     result.has(v)
@@ -386,7 +386,7 @@ pub fn TextCover.served_by_volume(self, i: Size) -> List<Size> {
         })
     }
 
-    add_each(edit served, @served_by(i, w))
+    add_each(edit served, @served_by_verse(i, w))
   }
 
   prove every w, own in volume.holding.numbering.verses {

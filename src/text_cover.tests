@@ -27,14 +27,15 @@ test "shares are needed only while a verse rests on them, and count only while t
   var of_text = TextCover.of(passage, volumes, [true, true, true], "rashi")
   is_covered = of_text.covered()
   for i in 0..3 { expect of_text.lost_without(i, is_covered).is_empty() }
-  expect of_text.served_by(0, 2) == [2] and of_text.served_by(1, 1) == [2, 3]
+  expect of_text.served_by_verse(0, 2) == [2] and of_text.served_by_verse(1, 1) == [2, 3]
 
   if each(false, true) {
     of_text.remove(0)
     expect of_text.lost_without(1, is_covered) == [2, 3]
   } else {
     of_text.remove(2)
-    expect of_text.lost_without(0, is_covered) == [2, 3] and of_text.served_by(1, 1).is_empty()
+    expect of_text.lost_without(0, is_covered) == [2, 3]
+      and of_text.served_by_verse(1, 1).is_empty()
   }
 
   expect of_text.covered() == is_covered

@@ -35,10 +35,10 @@ type Counts = Map<Int, Int>
 // taken.
 pub fn Trial.of(wish_covers: [WishCover], divisions: Divisions, is_taken: [Bool]) -> Trial {
   var texts_in = List.filled(is_taken.size, List<(Size, Size)>())
-  for t, of_wish in wish_covers {
+  for wish_index, of_wish in wish_covers {
     for c, of_text in of_wish.text_covers {
       for i, verses in of_text.supply.readable {
-        if not verses.is_empty() { texts_in[i].push((t, c)) }
+        if not verses.is_empty() { texts_in[i].push((wish_index, c)) }
       }
     }
   }
@@ -65,22 +65,22 @@ pub fn Trial.of(wish_covers: [WishCover], divisions: Divisions, is_taken: [Bool]
 // Whether the taken volumes cover all that's wanted.
 pub fn Trial.is_complete(self) -> Bool { @lacking == 0 }
 
-pub fn Trial.lacks(self, wish: Size, v: Size) -> Bool {
-  verse = @number(wish, v)
+pub fn Trial.lacks(self, wish_index: Size, v: Size) -> Bool {
+  verse = @number(wish_index, v)
   @is_wanted[verse] and @ways[verse] == 0
 }
 
-fn Trial.number(self, wish: Size, v: Size) -> Size {
-  wish * @wish_covers[wish].passage.verses.size + v
+fn Trial.number(self, wish_index: Size, v: Size) -> Size {
+  wish_index * @wish_covers[wish_index].passage.verses.size + v
 }
 
 // Returns the verses that the volume at an index could ever count toward, each once.
-pub fn Trial.served_by(self, i: Size) -> List<Size> {
+pub fn Trial.could_help_with(self, i: Size) -> List<Size> {
   var verses = List<Size>()
-  for (t, c) in @texts_in[i] {
-    of_text = @wish_covers[t].text_covers[c]
+  for (wish_index, c) in @texts_in[i] {
+    of_text = @wish_covers[wish_index].text_covers[c]
     if i >= of_text.supply.volumes.size { panic("every cover is of the same volumes") }
-    for v in of_text.served_by_volume(i) { verses.push(@number(t, v)) }
+    for v in of_text.served_by_volume(i) { verses.push(@number(wish_index, v)) }
   }
 
   if not verses.is_sorted() { verses.sort() }
@@ -117,15 +117,15 @@ pub fn Trial.put_back(edit self, i: Size) -> List<Size> {
 // Counts a volume in or out, and returns the verses that this gains or loses.
 fn Trial.change(edit self, i: Size, step: Int) -> List<Size> {
   var changed = List<Size>()
-  for (t, c) in @texts_in[i] {
-    for v in @progress[t][c].change(
+  for (wish_index, c) in @texts_in[i] {
+    for v in @progress[wish_index][c].change(
       i,
       step,
-      @wish_covers[t].text_covers[c],
+      @wish_covers[wish_index].text_covers[c],
       @divisions,
       edit @steps,
     ) {
-      verse = @number(t, v)
+      verse = @number(wish_index, v)
       if @is_wanted[verse] and crosses(edit @ways[verse], step, 1) { changed.push(verse) }
     }
   }

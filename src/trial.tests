@@ -19,11 +19,11 @@ test "it lacks just what a WishCover of the same volumes does, as they are added
     i = rng.below(volumes.size)
     if trial.is_taken[i] { _ = trial.put_back(i) } else { trial.add(i) }
     var is_complete = true
-    for t, wish in wishes {
+    for wish_index, wish in wishes {
       had = WishCover.of(passage, volumes, trial.is_taken, wish).covered()
-      for v, is_wanted in wish_covers[t].covered() {
-        expect trial.lacks(t, v) == (is_wanted and not had[v])
-        if trial.lacks(t, v) { is_complete = false }
+      for v, is_wanted in wish_covers[wish_index].covered() {
+        expect trial.lacks(wish_index, v) == (is_wanted and not had[v])
+        if trial.lacks(wish_index, v) { is_complete = false }
       }
     }
 

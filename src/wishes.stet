@@ -42,7 +42,7 @@ pub spec fn differ(a: Wish, b: Wish) -> Bool {
 pub fn for_search(texts: [Text], languages: [Text], translations: Map<Text, Text>) -> List<Wish> {
   proved require are_distinct(texts) and are_distinct(languages)
   claim result.size == texts.size + languages.size and are_all_different(result)
-  claim every t, text in texts { result[t].named_text() == text }
+  claim every wish_index, text in texts { result[wish_index].named_text() == text }
   claim every i, language in languages {
     wish = result[texts.size + i]
     wish.language == language and every text: Text {
