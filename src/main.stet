@@ -21,7 +21,7 @@ import ./catalogers
 import ./citation { Span }
 import ./database
 import ./names { Slug }
-import ./numberings
+import ./edition_maps
 import ./search
 import ./volumes
 
@@ -36,7 +36,7 @@ fn add_routes(edit router: http.Router<Text>) {
 
   catalogers.add_routes(edit router)
   catalog.add_routes(edit router)
-  numberings.add_routes(edit router)
+  edition_maps.add_routes(edit router)
   volumes.add_routes(edit router)
   search.add_routes(edit router)
   router.health("/healthz", () => true)

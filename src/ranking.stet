@@ -4,7 +4,7 @@
 import bitset { BitSet }
 import ./trial { Trial }
 import ./divisions { Divisions, count_by_position, divisions_of }
-import ./holders { Holders }
+import ./inverted_index { InvertedIndex }
 import ./holdings { Volume }
 import ./numbering { Verse }
 import ./passage { Passage }
@@ -233,10 +233,10 @@ fn pick_greedily(edit left: BitSet, offers: [Offer]) -> List<Bool> {
 // afresh could go through all of an offer for each other one that's picked.
 type Worth {
   counts: List<Int>,
-  offers: Holders,            // By piece.
+  offers: InvertedIndex,      // By piece.
   parts: List<(Size, Part)>,  // Every offer's, each with that offer's index.
-  parts_at: Holders,          // By piece.
-  parts_in: Holders,          // By verse.
+  parts_at: InvertedIndex,    // By piece.
+  parts_in: InvertedIndex,    // By verse.
   // The candidate of each verse that some parts were picked for.
   begun_in: Map<Size, Size> = Map(),
 }
@@ -249,9 +249,9 @@ fn Worth.of(offers: [Offer], left: BitSet) -> Worth {
     counts: offers.map(offer => {
       offer.pieces.count(piece => left.has(piece)) + offer.parts.count(part => left.has(part.piece))
     }),
-    offers: Holders.of(offers.size, i => offers[i].pieces),
-    parts_at: Holders.of(parts.size, p => pieces[p..p + 1]),
-    parts_in: Holders.of(parts.size, p => verses[p..p + 1]),
+    offers: InvertedIndex.of(offers.size, i => offers[i].pieces),
+    parts_at: InvertedIndex.of(parts.size, p => pieces[p..p + 1]),
+    parts_in: InvertedIndex.of(parts.size, p => verses[p..p + 1]),
     parts,
   }
 }

@@ -16,7 +16,7 @@ import ./citation { Citation, Span }
 import ./holdings { Holding, Stretch, Volume }
 import ./names { Slug }
 import ./numbering { Numbering, Verse }
-import ./numberings { RunRow }
+import ./edition_maps { RunRow }
 import ./passage { Passage }
 import ./position_supply
 import ./volumes { StretchColumns, VolumeRow }
@@ -75,7 +75,7 @@ fn search(_: Anyone<Searches>, request: http.Request, question: Question) -> Ans
   // The answer is for the passage, the texts and the languages that were asked for, is made from
   // all the volumes and translations that were loaded for those, and is sent as it was found.
   claim before answer.find(passage, _, _, _) {
-    any numberings.load(_, edition, work, _) returned map {
+    any edition_maps.load(_, edition, work, _) returned map {
       edition == question.edition
         and work == question.work
         and passage.edition == edition
@@ -113,8 +113,8 @@ pub fn load(edit tx: Tx, question: Question) -> (Passage, Loaded) {
   texts = texts_to_find(question.companions)
   languages = without_repeats(question.languages)
   avoided = without_repeats(question.avoided)
-  map = numberings.load(edit tx, question.edition, question.work, field: "work")
-  verses = map.cited(question.passage) else fail numberings.not_in_map("passage")
+  map = edition_maps.load(edit tx, question.edition, question.work, field: "work")
+  verses = map.cited(question.passage) else fail edition_maps.not_in_map("passage")
   if catalog.known_texts(edit tx, texts).size != texts.size { fail catalog.unknown_text("with") }
   if catalog.known_languages(edit tx, languages).size != languages.size {
     fail catalog.unknown("translation", "isn't the language of any text", "unknown_language")

@@ -1,7 +1,7 @@
 // Settles ties between volumes. Two are equally useful if either would complete the set, so this
 // gives each volume's place to the first by key that could take it, until none can.
 import ./trial { Trial }
-import ./holders { Holders }
+import ./inverted_index { InvertedIndex }
 
 // One swap can make another possible, and a search's size doesn't bound how long that goes on. This
 // takes under a second, and is some three times what the largest search of random stretches needs.
@@ -28,7 +28,7 @@ pub fn settle(take trial: Trial, order: [Int], most_steps: Int) -> List<Bool>? {
 
   var verses_in = List.filled(trial.is_taken.size, List<Size>())
   for i in order { verses_in[i] = trial.could_help_with(i) }
-  holders = Holders.of(verses_in.size, i => verses_in[i])
+  by_verse = InvertedIndex.of(verses_in.size, i => verses_in[i])
 
   // Going through the taken volumes once more takes no longer than finding them did, and is free.
   var allowed = 2 * trial.steps + most_steps
@@ -38,7 +38,7 @@ pub fn settle(take trial: Trial, order: [Int], most_steps: Int) -> List<Bool>? {
     lost = trial.put_back(i)
 
     // A swap may have left it spare. If not, whatever takes its place has some of each lost verse.
-    rivals = lost.map(verse => holders.with_number(verse)).min_by(it => it.size) else continue
+    rivals = lost.map(verse => by_verse.with_number(verse)).min_by(it => it.size) else continue
     first = Int(
       rivals.first_where(other => {
         other == i or (not trial.is_taken[other] and trial.is_completed_by(other))
@@ -50,7 +50,7 @@ pub fn settle(take trial: Trial, order: [Int], most_steps: Int) -> List<Bool>? {
     if first == i { continue }
 
     // Only those that share a verse with the new volume can be any less needed than they were.
-    for sharing in verses_in[first].map(verse => holders.with_number(verse)) {
+    for sharing in verses_in[first].map(verse => by_verse.with_number(verse)) {
       allowed -= sharing.size
       for other in sharing {
         if trial.is_taken[other] and not replace(edit is_queued[other], true) {

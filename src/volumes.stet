@@ -12,7 +12,7 @@ import ./citation { Chapter, Citation, Ref, Span, VerseNumber, VerseRange }
 import ./holdings { Stretch }
 import ./names { Slug, Title }
 import ./numbering
-import ./numberings
+import ./edition_maps
 import ./turns { Turn }
 
 pub fn add_routes(edit router: http.Router<Text>) {
@@ -27,8 +27,8 @@ pub fn add_routes(edit router: http.Router<Text>) {
   })
 }
 
-// The most that one volume's stretches of one work may add up to. A search goes through each
-// stretch's verses, so this bounds its work.
+// The most that one volume's stretches of one work may add up to. It only limits what can be
+// cataloged. A search's work is bounded by its size, in allowance.stet.
 pub const max_verses_of_work = 500_000
 
 // A stretch, as a cataloger writes it.
@@ -170,11 +170,12 @@ fn checked_rows(edit tx: Tx, volume: Slug, given: Description) -> List<StretchRo
   // A map may take megabytes, so only one is loaded at a time.
   var rows = List<StretchRow>()
   for work, lines in lines_by_work {
-    map = numberings.load(edit tx, given.edition, work, field: "contents[{lines[0]}].work")
+    map = edition_maps.load(edit tx, given.edition, work, field: "contents[{lines[0]}].work")
     var verse_count = 0
     for line in lines {
       content = given.contents[line]
-      verses = map.cited(content.verses) else fail numberings.not_in_map("contents[{line}].verses")
+      verses =
+        map.cited(content.verses) else fail edition_maps.not_in_map("contents[{line}].verses")
       verse_count += verses.size
       if verse_count > max_verses_of_work {
         fail error.bad_request(

@@ -21,8 +21,8 @@ pub fn add_routes(edit router: http.Router<Text>) {
   })
 }
 
-// A search expands each run, so this bounds its work. A verse counts once for each of its
-// positions.
+// A citation is looked up in its edition's whole map, and this bounds the work of expanding that. A
+// verse counts once for each of its positions.
 const max_map_size = 100_000
 
 type Runs = List<Run> where 1 <= it.size <= 20_000, "must have 1 to 20,000 runs"
