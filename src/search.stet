@@ -1,8 +1,6 @@
 // The route that finds a passage, and the statements that load the volumes that may have it.
 import bitset { BitSet }
-import error
 import sql { Row }
-import url
 import server/db { Tx }
 import server/http { Anyone }
 import server/rate
@@ -11,14 +9,15 @@ import server/verbs { Verbs }
 import ./access
 import ./allowance { Allowance, max_search_size, page_size, row_size, volume_size }
 import ./answer { Answer }
-import ./catalog
-import ./citation { Citation, Span }
+import ./citation { Span }
 import ./holdings { Holding, Stretch, Volume }
 import ./names { Slug }
 import ./numbering { Numbering, Verse }
 import ./edition_maps { RunRow }
 import ./passage { Passage }
 import ./position_supply
+import ./question { Question, Terms, check_names }
+import ./refusals
 import ./volumes { StretchColumns, VolumeRow }
 import ./wishes
 
@@ -33,43 +32,6 @@ pub fn add_routes(edit router: http.Router<Text>) {
 // For each address. A whole reading room may share one.
 type Searches {}
 Searches is http.Limit { rate = rate.Rate { name: "searches", n: 600, per: 1m } }
-
-type Companions = List<Slug>
-  where Set.of(it).count(text => text != catalog.original) <= 30,
-    "may name up to 30 texts besides the original"
-
-type Languages = List<Slug> where Set.of(it).size <= 3, "may name up to 3 languages"
-type Avoided = List<Slug> where Set.of(it).size <= 20, "may name up to 20 volumes"
-
-// `edition` is the one whose numbering the citation follows.
-pub data Question {
-  work: Slug,
-  edition: Slug,
-  passage: Citation,
-  companions: Companions = [],
-  languages: Languages = [],
-  avoided: Avoided = [],
-}
-
-Question is http.Query {
-  companions as "with"
-  languages as "translation"
-  avoided as "avoid"
-}
-
-// The library skips a name that a Question lacks. If that were meant as `with`, the answer would
-// leave out a text, and could still say that it's complete.
-fn check_names(request: http.Request) {
-  params = url.parse_query(request.target().cut('?').1 else "")
-  if params.any(
-    param => param.name is not "work" | "edition" | "passage" | "with" | "translation" | "avoid"
-  ) {
-    fail error.bad_request(
-      "a search takes only work, edition, passage, with, translation and avoid",
-      code: "unknown_name",
-    )
-  }
-}
 
 fn search(_: Anyone<Searches>, request: http.Request, question: Question) -> Answer {
   // The answer is for the passage, the texts and the languages that were asked for, is made from
@@ -87,45 +49,29 @@ fn search(_: Anyone<Searches>, request: http.Request, question: Question) -> Ans
     any load_volumes(_, work, loaded_passage, texts, languages, _) returned loaded {
       work == question.work
         and identical(loaded_passage, passage)
-        and texts == texts_to_find(question.companions)
-        and languages == without_repeats(question.languages)
+        and texts == question.terms().texts
+        and languages == question.terms().languages
         and identical(loaded.volumes, found)
         and sought == wishes.for_search(texts, languages, loaded.translations)
     }
   }
 
   // It avoids just the volumes that this search names.
-  claim before answer.find(_, _, _, keys) { keys == without_repeats(question.avoided) }
+  claim before answer.find(_, _, _, keys) { keys == question.terms().avoided }
   claim if succeeds { answer.find(_, _, _, _) returned result }
 
   check_names(request)
-  texts = texts_to_find(question.companions)
-  languages = without_repeats(question.languages)
-  avoided = without_repeats(question.avoided)
-  (passage, loaded) = db.snapshot(tx => load(edit tx, question))
-  sought = wishes.for_search(texts, languages, loaded.translations)
-  request.compute(() => answer.find(passage, sought, loaded.volumes, avoided))
+  terms = question.terms()
+  (passage, loaded) = db.snapshot(tx => load(edit tx, terms))
+  sought = wishes.for_search(terms.texts, terms.languages, loaded.translations)
+  request.compute(() => answer.find(passage, sought, loaded.volumes, terms.avoided))
 }
 
-// Returns the cited verses and the volumes that may have them, or refuses the question.
-pub fn load(edit tx: Tx, question: Question) -> (Passage, Loaded) {
+// Returns the cited verses and the volumes that may have them, or refuses the search.
+pub fn load(edit tx: Tx, terms: Terms) -> (Passage, Loaded) {
   use_indexes(edit tx)
-  texts = texts_to_find(question.companions)
-  languages = without_repeats(question.languages)
-  avoided = without_repeats(question.avoided)
-  map = edition_maps.load(edit tx, question.edition, question.work, field: "work")
-  verses = map.cited(question.passage) else fail edition_maps.not_in_map("passage")
-  if catalog.known_texts(edit tx, texts).size != texts.size { fail catalog.unknown_text("with") }
-  if catalog.known_languages(edit tx, languages).size != languages.size {
-    fail catalog.unknown("translation", "isn't the language of any text", "unknown_language")
-  }
-
-  if volumes.with_keys(edit tx, avoided).size != avoided.size {
-    fail catalog.unknown("avoid", "isn't a volume in the catalog", "unknown_volume")
-  }
-
-  cited = Passage.of(question.edition, verses)
-  found = load_volumes(edit tx, question.work, cited, texts, languages, max_search_size)
+  cited = refusals.checked_passage(edit tx, terms)
+  found = load_volumes(edit tx, terms.work, cited, terms.texts, terms.languages, max_search_size)
   (cited, found)
 }
 
@@ -139,26 +85,6 @@ fn use_indexes(edit tx: Tx) {
     select set_config('enable_seqscan', 'off', true) || set_config('enable_bitmapscan', 'off', true)
       || set_config('jit', 'off', true) || set_config('plan_cache_mode', 'force_custom_plan', true)
     """)
-}
-
-fn texts_to_find(companions: [Slug]) -> List<Slug> {
-  claim names.are_distinct(result)
-  claim every text: Slug {
-    result.has(text) == (text == catalog.original or companions.has(text))
-  }
-
-  var texts: List<Slug> = [catalog.original]
-  for text in companions { texts.push_unique(text) }
-  texts
-}
-
-fn without_repeats(given: [Slug]) -> List<Slug> {
-  claim names.are_distinct(result)
-  claim every key: Slug { result.has(key) == given.has(key) }
-
-  var keys = List<Slug>()
-  for key in given { keys.push_unique(key) }
-  keys
 }
 
 // An edition's chapters, from the first to the last that has any of some positions.

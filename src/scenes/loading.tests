@@ -12,6 +12,7 @@ import /src/model { ModelVolume }
 import /src/names { Slug }
 import /src/numbering { Run }
 import /src/passage { Passage }
+import /src/question { Question }
 import /src/samples
 import /src/search
 import /src/window { Window }
@@ -181,7 +182,7 @@ test "a search reads next to nothing of another work, whatever Postgres expects 
     for i in 0..20 { shelve("v{i}", "english", "original/20 jps/20") }
     sample_if(sampled == :just_now)
 
-    question = search.Question {
+    question = Question {
       work: "exodus",
       edition: "hebrew",
       passage: samples.cite("20"),
@@ -194,7 +195,7 @@ test "a search reads next to nothing of another work, whatever Postgres expects 
       db.snapshot(tx => {
         _ = tx.one<Text>("select set_config('plan_cache_mode', {mode}, true)")
         before = count_reads(edit tx)
-        expect search.load(edit tx, question).1.volumes.size == 23
+        expect search.load(edit tx, question.terms()).1.volumes.size == 23
         expect count_reads(edit tx) - before < 1_000  // Its own work takes about 400.
       })
     }
