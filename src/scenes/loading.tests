@@ -14,11 +14,11 @@ import /src/numbering { Run }
 import /src/passage { Passage }
 import /src/question { Question }
 import /src/samples
-import /src/search
 import /src/window { Window }
 import ./helpers/cataloger { add_entries, put_translation, shelve }
 import ./helpers/catalogs { add_translations }
 import ./helpers/with_model { change_both, random_library }
+import ../loading
 
 with main
 
@@ -83,9 +83,9 @@ fn check_windows(
 
   // It's all loaded if the limit is just its size, and is refused under any lower one.
   size = plain_size(modeled.shelf(work), passage, texts, candidates)
-  loaded = search.load_volumes(edit tx, work, passage, texts, languages, size).volumes
+  loaded = loading.load_volumes(edit tx, work, passage, texts, languages, size).volumes
   for limit in [size - 1, size * 3 / 4, size / 4, 0].filter(limit => 0 <= limit < size) {
-    expect search.load_volumes(edit tx, work, passage, texts, languages, limit) fails error.Error {
+    expect loading.load_volumes(edit tx, work, passage, texts, languages, limit) fails error.Error {
       status: 400,
       ..,
     }
@@ -195,7 +195,7 @@ test "a search reads next to nothing of another work, whatever Postgres expects 
       db.snapshot(tx => {
         _ = tx.one<Text>("select set_config('plan_cache_mode', {mode}, true)")
         before = count_reads(edit tx)
-        expect search.load(edit tx, question.terms()).1.volumes.size == 23
+        expect loading.load(edit tx, question.terms()).1.volumes.size == 23
         expect count_reads(edit tx) - before < 1_000  // Its own work takes about 400.
       })
     }
