@@ -8,9 +8,10 @@ import ./passage { Passage }
 pub const max_search_size = 4_000_000
 
 // What each of these counts for, where a verse counts for 1.
+pub const stretch_size = 20  // Apart from its verses.
 pub const volume_size = 200
-pub const row_size = 20  // A stretch or a run, apart from its verses.
 pub const page_size = 5  // A missing page.
+pub const run_size = 20  // Apart from its verses.
 const candidate_size = 1_000
 
 pub type Allowance { left: Size }
@@ -40,7 +41,18 @@ pub fn Allowance.row_limit(self, each: Size) -> Int {
   @left / each + 1
 }
 
-// Adds up the verses of an edition's window, and those of them that are in each of some stretches.
+// Reads and pays for all of a statement's rows, or refuses the search. `fetch` is given its limit.
+pub fn Allowance.spend_on_rows<T>(
+  edit self,
+  each: Size,
+  fetch: fn(Int) -> List<T> fails error.Error,
+) -> List<T> {
+  rows = fetch(@row_limit(each))
+  @spend(rows.size * each)
+  rows
+}
+
+// Adds up the verses of the part of a map that was loaded, and those in each of some stretches.
 pub fn size_of_verses(
   map: Numbering,
   stretches: [VerseRange],

@@ -1,10 +1,9 @@
-// The statements that read a search's rows.
+// The statements that read a search's rows. One that takes `most` stops at that many.
 import bitset { BitSet }
 import sql { Row }
 import server/db { Tx }
-import server/row
+import server/row { required }
 import ./access
-import ./allowance { Allowance }
 import ./citation { Span }
 import ./edition_maps { RunRow }
 import ./names { Slug }
@@ -25,7 +24,7 @@ pub fn use_indexes(edit tx: Tx) {
 // An edition's chapters, from the first to the last that has any of some positions.
 pub data ChapterRange is Row { edition: Text, first_chapter: Int, last_chapter: Int }
 
-pub fn load_chapters(edit tx: Tx, work: Str, positions: Span) -> List<ChapterRange> {
+pub fn chapters_around(edit tx: Tx, work: Str, positions: Span) -> List<ChapterRange> {
   tx.all<ChapterRange>("""
     select edition, min(chapter) as first_chapter, max(chapter) as last_chapter from {access.runs()}
     where work = {work} and first_position <= {positions.last} and last_position >= {positions.first}
@@ -45,15 +44,14 @@ fn rows_of(chapters: [ChapterRange]) -> sql.Rows<ChapterRange> {
 
 pub data VolumeStretch is Row { volume: Text, line: Int, columns: StretchColumns }
 
-pub fn load_stretches(
+pub fn named_stretches(
   edit tx: Tx,
   work: Str,
   chapters: [ChapterRange],
   texts: [Slug],
-  edit allowed: Allowance,
+  most: Int,
 ) -> List<VolumeStretch> {
-  most = allowed.row_limit(allowance.row_size)
-  rows = tx.all<VolumeStretch>("""
+  tx.all<VolumeStretch>("""
     select volume, line, text, first_chapter, first_verse, last_chapter, last_verse,
       first_page, last_page
     from (
@@ -64,26 +62,23 @@ pub fn load_stretches(
         limit {most}) in_chapters
       limit {most}) found
     """)
-  allowed.spend(rows.size * allowance.row_size)
-  rows
 }
 
 pub data TranslatedStretch is Row { edition: Text, language: Text, stretch: VolumeStretch }
 
-// Loads the stretches of the translations into some languages, apart from the named texts. It
+// Returns the stretches of the translations into some languages, apart from the named texts. It
 // starts from the texts that the chapters have, since a language may have any number of others.
-pub fn load_translated(
+pub fn translated_stretches(
   edit tx: Tx,
   work: Str,
   chapters: [ChapterRange],
   named: [Slug],
   languages: [Slug],
-  edit allowed: Allowance,
+  most: Int,
 ) -> List<TranslatedStretch> {
   if languages.is_empty() { return [] }
 
-  most = allowed.row_limit(allowance.row_size)
-  rows = tx.all<TranslatedStretch>("""
+  tx.all<TranslatedStretch>("""
     select near.edition, candidate.language, in_chapters.*
     from {rows_of(chapters)} near
     cross join lateral (
@@ -103,18 +98,10 @@ pub fn load_translated(
       limit {most}) in_chapters
     limit {most}
     """)
-  allowed.spend(rows.size * allowance.row_size)
-  rows
 }
 
-pub fn load_runs(
-  edit tx: Tx,
-  work: Str,
-  chapters: [ChapterRange],
-  edit allowed: Allowance,
-) -> List<RunRow> {
-  most = allowed.row_limit(allowance.row_size)
-  rows = tx.all<RunRow>("""
+pub fn runs(edit tx: Tx, work: Str, chapters: [ChapterRange], most: Int) -> List<RunRow> {
+  tx.all<RunRow>("""
     select * from (
       select in_chapters.* from {rows_of(chapters)} near cross join lateral (
         select * from {access.runs()}
@@ -124,20 +111,19 @@ pub fn load_runs(
       limit {most}) found
     order by edition, chapter, first_verse
     """)
-  allowed.spend(rows.size * allowance.row_size)
-  rows
+}
+
+pub fn count_missing_pages(edit tx: Tx, keys: [Text], most: Int) -> Size {
+  required(tx.one<Size>("""
+    select count(*) from (
+      select from {access.missing_pages()} where volume = any({keys})
+      limit {most}) found
+    """))
 }
 
 data MissingPages is Row { volume: Text, pages: List<Size> }
 
-pub fn load_missing_pages(edit tx: Tx, keys: [Text], edit allowed: Allowance) -> Map<Text, BitSet> {
-  count = tx.one<Size>("""
-    select count(*) from (
-      select from {access.missing_pages()} where volume = any({keys})
-      limit {allowed.row_limit(allowance.page_size)}) found
-    """)
-  allowed.spend(row.required(count) * allowance.page_size)
-
+pub fn missing_pages(edit tx: Tx, keys: [Text]) -> Map<Text, BitSet> {
   rows = tx.all<MissingPages>("""
     select volume, array_agg(page) as pages from {access.missing_pages()}
     where volume = any({keys}) group by volume
