@@ -2,7 +2,7 @@
 import ./holdings { Volume }
 import ./passage { Passage }
 import ./wish_cover { WishCover }
-import ./ranking
+import ./choosing/ranking
 import ./text_cover
 import ./position_supply { have_one_map_per_edition }
 import ./wishes { Wish, meets }

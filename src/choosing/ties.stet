@@ -1,7 +1,7 @@
 // Settles ties between volumes. Two are equally useful if either would complete the set, so this
 // gives each volume's place to the first by key that could take it, until none can.
-import ./trial { Trial }
 import ./inverted_index { InvertedIndex }
+import ./trial { Trial }
 
 // One swap can make another possible, and a search's size doesn't bound how long that goes on. This
 // takes under a second, and is some three times what the largest search of random stretches needs.

@@ -1,6 +1,6 @@
 // How finely the editions divide the common sequence.
-import ./holdings { Volume }
-import ./numbering { Verse }
+import /src/holdings { Volume }
+import /src/numbering { Verse }
 
 // For each edition, how many verses it puts at each position.
 pub type Divisions = Map<Text, Map<Int, Int>>

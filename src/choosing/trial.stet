@@ -1,8 +1,8 @@
 // A set of volumes that's being tried out, and what it still lacks for all of the wishes. Volumes
 // can be added as well as put back, where a WishCover can only lose them.
+import /src/text_cover { TextCover }
+import /src/wish_cover { WishCover }
 import ./divisions { Divisions }
-import ./wish_cover { WishCover }
-import ./text_cover { TextCover }
 
 // Here a verse is a cited verse for one wish. They're numbered wish by wish.
 pub type Trial {

@@ -1,8 +1,8 @@
 import random
-import ./passage { Passage }
-import ./wishes { Wish }
-import ./model
-import ./samples
+import /src/passage { Passage }
+import /src/wishes { Wish }
+import /src/model
+import /src/samples
 
 test "it lacks just what a WishCover of the same volumes does, as they are added and put back" {
   set_time_limit(120s)
