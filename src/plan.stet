@@ -75,8 +75,9 @@ pub spec fn with_others(volumes: [Volume], avoided: [Text], is_taken: [Bool]) ->
   range_list(0, volumes.size).map(i => others(volumes, avoided)[i] or is_taken.get(i) == true)
 }
 
-// Begins with all of the available volumes, and puts back each that the rest can do without. The
-// avoided ones go first, while all of the others are still there to take their place.
+// Begins with all of the available volumes, and puts back each that the rest can do without. It
+// takes two rounds, which keep the rules on avoided volumes. Ties are settled within each round, so
+// an avoided volume never ties with one that isn't.
 pub fn Plan.of(passage: Passage, wishes: [Wish], volumes: [Volume], avoided: [Text]) -> Plan {
   proved require have_one_map_per_edition(volumes)
   claim result.is_for(passage, wishes, volumes)
@@ -99,9 +100,12 @@ pub fn Plan.of(passage: Passage, wishes: [Wish], volumes: [Volume], avoided: [Te
 
   var is_chosen = volumes.map(volume => volume.is_available)
   var wish_covers = wishes.map(wish => WishCover.of(passage, volumes, is_chosen, wish))
+
+  // The avoided volumes go first, while all of the others are still there to take their place.
   is_other = volumes.map(volume => volume.is_available and not avoided.has(volume.key))
   put_back_spares(passage, wishes, volumes, edit is_chosen, edit wish_covers, is_kept: is_other)
 
+  // Any that remain are needed anyway, so the others are only chosen for what those lack.
   spec with_all_others = is_chosen
   is_unavoidable = List.filled_by(volumes.size, i => is_chosen[i] and not is_other[i])
   put_back_spares(

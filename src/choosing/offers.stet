@@ -1,8 +1,10 @@
 // What each volume offers by itself, counted in pieces so that volumes can be compared.
+import bitset { BitSet }
 import /src/numbering { Verse }
 import /src/text_cover { TextCover }
 import /src/wish_cover { WishCover }
 import ./divisions { Divisions, count_by_position }
+import ./trial { Trial }
 
 // What a volume has by itself. A piece is one position of one cited verse, for one wish.
 pub data Offer { pieces: List<Size> = [], parts: List<Part> = [], shares: List<Share> = [] }
@@ -23,26 +25,37 @@ pub fn Pieces.of(verses: [Verse]) -> Pieces {
   Pieces { before }
 }
 
-pub fn Pieces.first(self, wish_index: Size, v: Size) -> Size {
+fn Pieces.first(self, wish_index: Size, v: Size) -> Size {
   wish_index * @before[@before.size - 1] + @before[v]
 }
 
-// Only the volumes that are open to choose from offer anything.
-pub fn offers_of(
-  wish_covers: [WishCover],
-  is_open: [Bool],
-  pieces: Pieces,
-  divisions: Divisions,
-) -> List<Offer> {
-  List.filled_by(is_open.size, i => {
-    var offer = Offer {}
-    if not is_open[i] { return offer }
-    for wish_index, of_wish in wish_covers {
-      offer.add_wish(i, wish_index, of_wish, pieces, divisions)
+// Returns all the pieces of the verses that a trial lacks.
+pub fn Pieces.lacking_in(self, trial: Trial) -> BitSet {
+  var lacking = BitSet()
+  for wish_index, of_wish in trial.wish_covers {
+    for v in 0..of_wish.passage.verses.size {
+      if trial.lacks(wish_index, v) {
+        _ = lacking.add_range(@first(wish_index, v), @first(wish_index, v + 1))
+      }
     }
+  }
 
-    offer
-  })
+  lacking
+}
+
+// Returns what the volume at `i` has for all of a trial's wishes.
+pub fn Offer.of(i: Size, trial: Trial, pieces: Pieces) -> Offer {
+  var offer = Offer {}
+  for wish_index, of_wish in trial.wish_covers {
+    offer.add_wish(i, wish_index, of_wish, pieces, trial.divisions)
+  }
+
+  offer
+}
+
+// Adds up the offer's shares of some pieces.
+pub fn Offer.shares_of(self, pieces: BitSet) -> F64 {
+  @shares.sum(share => if pieces.has(share.piece) { share.fraction } else { 0.0 })
 }
 
 // Adds what the volume at `i` has for one wish.

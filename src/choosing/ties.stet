@@ -5,60 +5,79 @@ import ./trial { Trial }
 
 // One swap can make another possible, and a search's size doesn't bound how long that goes on. This
 // takes under a second, and is some three times what the largest search of random stretches needs.
-pub const max_steps = 30_000_000
+const max_steps = 30_000_000
 
-// Returns which volumes are taken in the end, or none if that takes too many steps. `order` has
-// those to choose from, least useful first. Settling a tie never adds to their number.
-pub fn settle(take trial: Trial, order: [Int], most_steps: Int) -> List<Bool>? {
-  // Begin with the volumes that the order would leave, if each spare one were put back in turn.
-  for i in reverse order {
-    if not trial.is_complete() { trial.add(i) }
-  }
+pub type Outcome = settled | given_up
 
-  for i in order {
-    if trial.is_taken[i] and not trial.put_back(i).is_empty() { trial.add(i) }
-  }
-
-  // There's no tie if the taken volumes all sort first. If one would do, the ranking found the
-  // first.
-  taken = order.filter(i => trial.is_taken[i]).sorted()
-  if taken.size <= 1 or order.all(i => trial.is_taken[i] or i > taken[taken.size - 1]) {
-    return trial.is_taken
-  }
-
-  var verses_in = List.filled(trial.is_taken.size, List<Size>())
-  for i in order { verses_in[i] = trial.could_help_with(i) }
-  by_verse = InvertedIndex.of(verses_in.size, i => verses_in[i])
+// Takes a complete trial with none to spare, and the open volumes in order of key. Only those are
+// swapped, and the trial never gets larger.
+pub fn settle(edit trial: Trial, open: [Size]) -> Outcome {
+  taken = open.filter(i => trial.is_taken[i])
+  if not may_have_tie(taken, open) { return :settled }
 
   // Going through the taken volumes once more takes no longer than finding them did, and is free.
-  var allowed = 2 * trial.steps + most_steps
+  step_limit = 2 * trial.steps + max_steps
+  var rivals = Rivals.of(trial, open)
   var queue = Deque.of(taken), is_queued = copy trial.is_taken
   while queue.pop_front() is some(i) {
     is_queued[i] = false
     lost = trial.put_back(i)
+    if lost.is_empty() { continue }  // An earlier swap left it spare.
 
-    // A swap may have left it spare. If not, whatever takes its place has some of each lost verse.
-    rivals = lost.map(verse => by_verse.with_number(verse)).min_by(it => it.size) else continue
-    first = Int(
-      rivals.first_where(other => {
-        other == i or (not trial.is_taken[other] and trial.is_completed_by(other))
-      }) else panic("a volume has some of each verse that's lost without it")
-    )
+    first = rivals.first_to_replace(i, lost, edit trial)
     trial.add(first)
-    allowed -= rivals.size
-    if trial.steps > allowed { return none }
+    if trial.steps + rivals.steps > step_limit { return :given_up }
     if first == i { continue }
 
-    // Only those that share a verse with the new volume can be any less needed than they were.
-    for sharing in verses_in[first].map(verse => by_verse.with_number(verse)) {
-      allowed -= sharing.size
-      for other in sharing {
-        if trial.is_taken[other] and not replace(edit is_queued[other], true) {
-          queue.push_back(other)
-        }
+    // Only the new volume's rivals can be any less needed than they were.
+    rivals.for_each_of(first, other => {
+      if trial.is_taken[other] and not is_queued[other] {
+        is_queued[other] = true
+        queue.push_back(other)
       }
-    }
+    })
   }
 
-  trial.is_taken
+  :settled
+}
+
+// There's no tie if the taken volumes all sort first. Nor is there if one would do, since the first
+// choice is then the first such.
+fn may_have_tie(taken: [Size], open: [Size]) -> Bool {
+  taken.size > 1 and taken != open[..taken.size]
+}
+
+// Open volumes are rivals if they could help with the same verse.
+type Rivals {
+  verses_in: List<List<Size>>,  // For each volume.
+  by_verse: InvertedIndex,
+  steps: Int = 0,  // A measure of the work done so far.
+}
+
+fn Rivals.of(trial: Trial, open: [Size]) -> Rivals {
+  var verses_in = List.filled(trial.is_taken.size, List<Size>())
+  for i in open { verses_in[i] = trial.could_help_with(i) }
+  by_verse = InvertedIndex.of(verses_in.size, i => verses_in[i])
+  Rivals { verses_in, by_verse }
+}
+
+// Returns the first volume by key that makes up for what the trial lost with the one at `i`. That
+// may be the same one again.
+fn Rivals.first_to_replace(edit self, i: Size, lost: [Size], edit trial: Trial) -> Size {
+  // It has to help with every lost verse, so try those of the verse that has the fewest.
+  rarest = lost.min_by(verse => @by_verse.with_number(verse).size) else panic("a verse was lost")
+  to_try = @by_verse.with_number(rarest)
+  @steps += to_try.size
+  to_try.first_where(other => {
+    other == i or (not trial.is_taken[other] and trial.is_completed_by(other))
+  }) else panic("a volume has some of each verse that's lost without it")
+}
+
+// Visits a volume and its rivals, once for each verse that they have in common with it.
+fn Rivals.for_each_of(edit self, i: Size, visit: fn(Size)) {
+  for verse in @verses_in[i] {
+    sharing = @by_verse.with_number(verse)
+    @steps += sharing.size
+    for other in sharing { visit(other) }
+  }
 }

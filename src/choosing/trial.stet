@@ -6,8 +6,8 @@ import ./divisions { Divisions }
 
 // Here a verse is a cited verse for one wish. They're numbered wish by wish.
 pub type Trial {
-  wish_covers: [WishCover],
-  divisions: read Divisions,
+  pub readonly wish_covers: [WishCover],
+  pub readonly divisions: read Divisions,
   texts_in: List<List<(Size, Size)>>,  // For each volume, the wishes and candidates that it has.
   progress: List<List<Progress>>,      // For each wish, and each candidate.
   // For each verse, the volumes of the cited edition and the candidates that have it.
@@ -118,13 +118,8 @@ pub fn Trial.put_back(edit self, i: Size) -> List<Size> {
 fn Trial.change(edit self, i: Size, step: Int) -> List<Size> {
   var changed = List<Size>()
   for (wish_index, c) in @texts_in[i] {
-    for v in @progress[wish_index][c].change(
-      i,
-      step,
-      @wish_covers[wish_index].text_covers[c],
-      @divisions,
-      edit @steps,
-    ) {
+    of_text = @wish_covers[wish_index].text_covers[c]
+    for v in @progress[wish_index][c].change(i, step, of_text, @divisions, edit @steps) {
       verse = @number(wish_index, v)
       if @is_wanted[verse] and crosses(edit @ways[verse], step, 1) { changed.push(verse) }
     }
