@@ -5,7 +5,7 @@ import sys
 import time
 
 sys.path.insert(0, os.path.join(os.path.dirname(__file__), "..", "test"))
-from large import add_long_map, add_map, call, ends_in_time, on_server, search, sql, volume
+from harness import add_long_map, add_map, contents_of, ends_in_time, lose_pages, on_server, put_volume, search, sql
 
 
 def key(work, i):
@@ -15,12 +15,12 @@ def key(work, i):
 def beside_missing_pages():
     add_long_map("torn", "plain")
     for c in range(1, 101):
-        call("PUT", f"/volumes/{key('torn', c)}", volume("plain", "torn", [("original", str(c), 1)]))
+        put_volume(key("torn", c), "plain", contents_of("torn", [("original", str(c), 1)]))
 
     # Postgres samples a table when it sees fit. Here it does so early on, and not again.
     sql("alter table missing_page set (autovacuum_enabled = false)")
     for c in range(1, 101):
-        call("PUT", f"/volumes/{key('torn', c)}/missing-pages/2-50000")
+        lose_pages(key("torn", c), "2-50000")
         if c == 5:
             sql("analyze missing_page")
 
@@ -28,7 +28,7 @@ def beside_missing_pages():
     add_map("shared", "other", [{"verses": f"{c}:1-5000", "positions": str(c)} for c in range(1, 21)])
     for v in range(1, 5001, 10):
         shares = [("original", f"{c}:{v}-{v + 9}", 1) for c in range(1, 21)]
-        call("PUT", f"/volumes/{key('shared', v)}", volume("other", "shared", shares))
+        put_volume(key("shared", v), "other", contents_of("shared", shares))
 
     # After a few runs of a statement on one connection, Postgres may keep one plan for them all.
     for length in [1, 2, 3, 4, 5] * 8:

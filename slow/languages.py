@@ -4,14 +4,13 @@ import os
 import sys
 
 sys.path.insert(0, os.path.join(os.path.dirname(__file__), "..", "test"))
-from large import add, add_long_map, add_map, add_translations, call, ends_in_time, ends_in_time_avoiding, on_server, search, sql, volume
+from harness import (
+    add, add_long_map, add_map, add_translations, contents_of, ends_in_time, ends_in_time_avoiding, even_runs,
+    on_server, put_volume, search, sql,
+)
 
 # The keys are as long as they may be, and differ only at their ends.
 TEXTS = [f"t{i:04}".rjust(64, "x") for i in range(10_000)]
-
-
-def put(work, key, edition, stretches):
-    call("PUT", f"/volumes/{work}-{key}", volume(edition, work, stretches))
 
 
 def longest_answered(work, chapters):
@@ -33,20 +32,17 @@ def missing_in_english(found):
     return [line for line in found["missing"] if line.get("language") == "en"]
 
 
-def one_verse_chapters(first_position):
-    return [{"verses": f"{c + 1}:1", "positions": str(first_position + c)} for c in range(9999)]
-
-
 def new_editions():
     """Postgres has sampled the stretches while all were alike, so this has to come first."""
     sql("alter table stretch set (autovacuum_enabled = false)")
     add_long_map("sampled", "plain")
     for i in range(30):
-        put("sampled", f"old-{i}", "plain", [("original", f"{n // 100 + 1}:{n % 100 + 1}", 1) for n in range(10_000)])
+        stretches = [("original", f"{n // 100 + 1}:{n % 100 + 1}", 1) for n in range(10_000)]
+        put_volume(f"sampled-old-{i}", "plain", contents_of("sampled", stretches))
     sql("analyze stretch")
     for i in range(1000):
         add_map("sampled", f"e{i}", [{"verses": "1:1", "positions": "1"}])
-        put("sampled", i, f"e{i}", [(TEXTS[i], "1", 1)])
+        put_volume(f"sampled-{i}", f"e{i}", contents_of("sampled", [(TEXTS[i], "1", 1)]))
     _, found = longest_answered("sampled", 1)
     assert len(found["volumes"]) == 2
     sql("alter table stretch reset (autovacuum_enabled)")
@@ -57,7 +53,8 @@ def long_passage():
     for work, edition in [("long", "plain"), ("foreign", "other")]:
         add_long_map(work, "plain")
         add_long_map(work, "other")
-        put(work, "all", edition, [(TEXTS[i], f"{i // 4 + 1}:{100 - i % 4}", 1) for i in range(2000)])
+        stretches = [(TEXTS[i], f"{i // 4 + 1}:{100 - i % 4}", 1) for i in range(2000)]
+        put_volume(f"{work}-all", edition, contents_of(work, stretches))
         length, found = longest_answered(work, 500)
         assert length >= 25 and len(found["covered"]) == 4 * length
 
@@ -65,8 +62,9 @@ def long_passage():
 def one_volume():
     """There are thousands of candidates for little text, which is at the last positions."""
     for edition in ["plain", "other"]:
-        add_map("single", edition, one_verse_chapters(40_002))
-    put("single", "all", "other", [(TEXTS[c], str(c + 1), 1) for c in range(1, 9999)])
+        add_map("single", edition, even_runs(9999, 1, first_position=40_002))
+    stretches = [(TEXTS[c], str(c + 1), 1) for c in range(1, 9999)]
+    put_volume("single-all", "other", contents_of("single", stretches))
     length, found = longest_answered("single", 9999)
     assert len(found["covered"]) == length - 1
 
@@ -74,9 +72,9 @@ def one_volume():
 def many_volumes():
     """Each candidate is in ten volumes of its own, and all but one of them are spare."""
     for edition in ["plain", "other"]:
-        add_map("shelved", edition, one_verse_chapters(1))
+        add_map("shelved", edition, even_runs(9999, 1))
     for i in range(7000):
-        put("shelved", i, "other", [(TEXTS[i // 10], str(i // 10 + 2), 1)])
+        put_volume(f"shelved-{i}", "other", contents_of("shelved", [(TEXTS[i // 10], str(i // 10 + 2), 1)]))
     length, found = longest_answered("shelved", 701)
     assert len(found["volumes"]) == length - 1
 
@@ -84,7 +82,8 @@ def many_volumes():
 def many_stretches():
     add_long_map("chopped", "plain")
     for i in range(20):
-        put("chopped", i, "plain", [(TEXTS[(i * 500 + n) % 300], f"{n // 20 + 1}:{n % 20 + 1}", 1) for n in range(10_000)])
+        stretches = [(TEXTS[(i * 500 + n) % 300], f"{n // 20 + 1}:{n % 20 + 1}", 1) for n in range(10_000)]
+        put_volume(f"chopped-{i}", "plain", contents_of("chopped", stretches))
     length, found = longest_answered("chopped", 500)
     assert len(found["volumes"]) == 1 and len(missing_in_english(found)) == length
 
@@ -94,7 +93,7 @@ def whole_translations():
     add_long_map("whole", "plain")
     add_long_map("whole", "other")
     for i in range(200):
-        put("whole", i, "other", [(TEXTS[i], "1-500", 1)])
+        put_volume(f"whole-{i}", "other", contents_of("whole", [(TEXTS[i], "1-500", 1)]))
     length, found = longest_answered("whole", 500)
     assert length >= 25 and len(found["volumes"]) == 1 and not missing_in_english(found)
 
@@ -104,10 +103,11 @@ def many_editions():
     add("texts", ["notes"])
     add_long_map("edited", "plain")
     for i in range(100):
-        put("edited", f"notes-{i}", "plain", [("notes", f"{n // 100 + 1}:{n % 100 + 1}", 1) for n in range(10_000)])
+        stretches = [("notes", f"{n // 100 + 1}:{n % 100 + 1}", 1) for n in range(10_000)]
+        put_volume(f"edited-notes-{i}", "plain", contents_of("edited", stretches))
     for i in range(2000):
         add_map("edited", f"e{i}", [{"verses": "1:1", "positions": str(i * 5 + 1)}])
-        put("edited", i, f"e{i}", [(TEXTS[i], "1", 1)])
+        put_volume(f"edited-{i}", f"e{i}", contents_of("edited", [(TEXTS[i], "1", 1)]))
     length, found = longest_answered("edited", 100)
     assert length >= 25 and len(found["volumes"]) == 20 * length
 

@@ -8,15 +8,22 @@ import sys
 from itertools import cycle, repeat
 
 sys.path.insert(0, os.path.join(os.path.dirname(__file__), "..", "test"))
-from large import add, add_long_map, add_map, call, ends_in_time, ends_in_time_avoiding, on_server, search, volume
+from harness import (
+    add, add_long_map, add_map, contents_of, ends_in_time, ends_in_time_avoiding, even_runs, lose_pages, on_server,
+    put_volume, search,
+)
 
 # The keys are as long as they may be, since an answer repeats them.
 TEXTS = [f"t{i}-".ljust(64, "x") for i in range(30)]
 
 
+def key(work, i):
+    return f"{work}-{i:05}-".ljust(64, "x")
+
+
 def add_volumes(work, editions, layouts):
     for i, (edition, stretches) in enumerate(zip(editions, layouts)):
-        call("PUT", f"/volumes/{work}-{i:05}-".ljust(73, "x"), volume(edition, work, stretches))
+        put_volume(key(work, i), edition, contents_of(work, stretches))
 
 
 def try_up_to(chapters, work, texts, is_right):
@@ -78,7 +85,7 @@ def missing_pages():
     add_long_map("torn", "plain")
     add_volumes("torn", repeat("plain"), ([("original", str(c), 1)] for c in range(1, 101)))
     for i in range(100):
-        call("PUT", f"/volumes/torn-{i:05}-".ljust(73, "x") + "/missing-pages/2-50000")
+        lose_pages(key("torn", i), "2-50000")
     assert try_up_to(100, "torn", [], is_complete_with(lambda length: length))
 
 
@@ -96,12 +103,12 @@ def long_answer():
     """Every other verse is missing, so none of the lines or the references can be joined."""
     runs = [{"verses": f"{i // 40 + 1}:{i % 40 + 1}", "positions": str(1 + i // 2 + i % 2 * 10_000)} for i in range(20_000)]
     add_map("broken", "plain", runs)
-    add_map("broken", "other", [{"verses": f"{c + 1}:1-20", "positions": f"{c * 20 + 1}-{c * 20 + 20}"} for c in range(500)])
+    add_map("broken", "other", even_runs(500, 20))
     add_volumes("broken", ["other"], [[(t, "1-500", 1) for t in ["original"] + TEXTS]])
     assert try_up_to(500, "broken", TEXTS, lambda found, length: len(found["missing"]) == 31 * 20 * length)
 
     # Each of these volumes is needed for one text, and refers to every other verse of the original.
-    add_map("referred", "plain", [{"verses": f"{c + 1}:1-20", "positions": f"{c * 20 + 1}-{c * 20 + 20}"} for c in range(500)])
+    add_map("referred", "plain", even_runs(500, 20))
     add_map("referred", "other", runs)
     add_volumes("referred", repeat("other"), ([(TEXTS[0], "1-500", 1)] * 24 + [(t, "1:1", 1)] for t in TEXTS[1:]))
     assert try_up_to(500, "referred", TEXTS, lambda found, _: len(found["volumes"]) == 29)
