@@ -5,27 +5,12 @@ import sys
 
 sys.path.insert(0, os.path.join(os.path.dirname(__file__), "..", "test"))
 from harness import (
-    add, add_long_map, add_map, add_translations, contents_of, ends_in_time, ends_in_time_avoiding, even_runs,
-    on_server, put_volume, search, sql,
+    add, add_long_map, add_map, add_translations, contents_of, even_runs, longest_answered, on_server, put_volume,
+    sql,
 )
 
 # The keys are as long as they may be, and differ only at their ends.
 TEXTS = [f"t{i:04}".rjust(64, "x") for i in range(10_000)]
-
-
-def longest_answered(work, chapters):
-    """Closes in on the longest passage that's answered, which costs the most, and returns its answer."""
-    answered, refused, length, longest = 0, chapters + 1, chapters, None
-    while length > answered:
-        label, path = f"{work}, 1-{length}", search(work, "plain", f"1-{length}", [], ["en"])
-        found = ends_in_time(label, path)
-        if found is None:
-            refused = length
-        else:
-            ends_in_time_avoiding(label, path, found)
-            answered, longest = length, found
-        length = (answered + refused) // 2
-    return answered, longest
 
 
 def missing_in_english(found):
@@ -43,7 +28,7 @@ def new_editions():
     for i in range(1000):
         add_map("sampled", f"e{i}", [{"verses": "1:1", "positions": "1"}])
         put_volume(f"sampled-{i}", f"e{i}", contents_of("sampled", [(TEXTS[i], "1", 1)]))
-    _, found = longest_answered("sampled", 1)
+    _, found = longest_answered("sampled", 1, languages=["en"])
     assert len(found["volumes"]) == 2
     sql("alter table stretch reset (autovacuum_enabled)")
 
@@ -55,7 +40,7 @@ def long_passage():
         add_long_map(work, "other")
         stretches = [(TEXTS[i], f"{i // 4 + 1}:{100 - i % 4}", 1) for i in range(2000)]
         put_volume(f"{work}-all", edition, contents_of(work, stretches))
-        length, found = longest_answered(work, 500)
+        length, found = longest_answered(work, 500, languages=["en"])
         assert length >= 25 and len(found["covered"]) == 4 * length
 
 
@@ -65,7 +50,7 @@ def one_volume():
         add_map("single", edition, even_runs(9999, 1, first_position=40_002))
     stretches = [(TEXTS[c], str(c + 1), 1) for c in range(1, 9999)]
     put_volume("single-all", "other", contents_of("single", stretches))
-    length, found = longest_answered("single", 9999)
+    length, found = longest_answered("single", 9999, languages=["en"])
     assert len(found["covered"]) == length - 1
 
 
@@ -75,7 +60,7 @@ def many_volumes():
         add_map("shelved", edition, even_runs(9999, 1))
     for i in range(7000):
         put_volume(f"shelved-{i}", "other", contents_of("shelved", [(TEXTS[i // 10], str(i // 10 + 2), 1)]))
-    length, found = longest_answered("shelved", 701)
+    length, found = longest_answered("shelved", 701, languages=["en"])
     assert len(found["volumes"]) == length - 1
 
 
@@ -84,7 +69,7 @@ def many_stretches():
     for i in range(20):
         stretches = [(TEXTS[(i * 500 + n) % 300], f"{n // 20 + 1}:{n % 20 + 1}", 1) for n in range(10_000)]
         put_volume(f"chopped-{i}", "plain", contents_of("chopped", stretches))
-    length, found = longest_answered("chopped", 500)
+    length, found = longest_answered("chopped", 500, languages=["en"])
     assert len(found["volumes"]) == 1 and len(missing_in_english(found)) == length
 
 
@@ -94,7 +79,7 @@ def whole_translations():
     add_long_map("whole", "other")
     for i in range(200):
         put_volume(f"whole-{i}", "other", contents_of("whole", [(TEXTS[i], "1-500", 1)]))
-    length, found = longest_answered("whole", 500)
+    length, found = longest_answered("whole", 500, languages=["en"])
     assert length >= 25 and len(found["volumes"]) == 1 and not missing_in_english(found)
 
 
@@ -108,7 +93,7 @@ def many_editions():
     for i in range(2000):
         add_map("edited", f"e{i}", [{"verses": "1:1", "positions": str(i * 5 + 1)}])
         put_volume(f"edited-{i}", f"e{i}", contents_of("edited", [(TEXTS[i], "1", 1)]))
-    length, found = longest_answered("edited", 100)
+    length, found = longest_answered("edited", 100, languages=["en"])
     assert length >= 25 and len(found["volumes"]) == 20 * length
 
 

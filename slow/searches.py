@@ -9,8 +9,7 @@ from itertools import cycle, repeat
 
 sys.path.insert(0, os.path.join(os.path.dirname(__file__), "..", "test"))
 from harness import (
-    add, add_long_map, add_map, contents_of, ends_in_time, ends_in_time_avoiding, even_runs, lose_pages, on_server,
-    put_volume, search,
+    add, add_long_map, add_map, contents_of, even_runs, longest_answered, lose_pages, on_server, put_volume,
 )
 
 # The keys are as long as they may be, since an answer repeats them.
@@ -26,22 +25,6 @@ def add_volumes(work, editions, layouts):
         put_volume(key(work, i), edition, contents_of(work, stretches))
 
 
-def try_up_to(chapters, work, texts, is_right):
-    """Closes in on the longest passage that's answered, which costs the most, whatever the limit."""
-    answered, refused, length = 0, chapters + 1, chapters
-    while length > answered:
-        label, path = f"{work}, 1-{length}", search(work, "plain", f"1-{length}", texts)
-        found = ends_in_time(label, path)
-        if found is None:
-            refused = length
-        else:
-            assert is_right(found, length), (work, length)
-            ends_in_time_avoiding(label, path, found)
-            answered = length
-        length = (answered + refused) // 2
-    return answered
-
-
 def is_complete_with(count):
     return lambda found, length: found["is_complete"] and len(found["volumes"]) == count(length)
 
@@ -50,7 +33,7 @@ def many_stretches():
     add_long_map("copied", "plain")
     fives = [("original", f"{c}:{v}-{v + 4}", c) for c in range(1, 501) for v in range(1, 101, 5)]
     add_volumes("copied", repeat("plain"), [fives] * 100)
-    assert try_up_to(500, "copied", [], is_complete_with(lambda _: 1)) >= 25
+    assert longest_answered("copied", 500, is_right=is_complete_with(lambda _: 1)).length >= 25
 
 
 def long_stretches():
@@ -58,7 +41,7 @@ def long_stretches():
     add_long_map("long", "other")
     whole = [(text, "1-500", 1) for text in ["original"] + TEXTS[:9]]
     add_volumes("long", cycle(["plain", "other"]), [whole] * 400)
-    assert try_up_to(500, "long", TEXTS[:9], is_complete_with(lambda _: 1))
+    longest_answered("long", 500, TEXTS[:9], is_right=is_complete_with(lambda _: 1))
 
 
 def thin_volumes():
@@ -66,7 +49,7 @@ def thin_volumes():
     add_long_map("thin", "other")
     tens = [f"{c}:{v}-{v + 9}" for c in range(1, 501) for v in range(1, 101, 10)]
     add_volumes("thin", repeat("other"), ([(t, ten, 1) for t in ["original"] + TEXTS] for ten in tens))
-    assert try_up_to(500, "thin", TEXTS, is_complete_with(lambda length: length * 10))
+    longest_answered("thin", 500, TEXTS, is_right=is_complete_with(lambda length: length * 10))
 
 
 def many_editions():
@@ -78,7 +61,7 @@ def many_editions():
         add_map("edited", edition, runs)
     ends = [(t, verses, 1) for t in ["original"] + TEXTS for verses in ["1-2", "500:200"]]
     add_volumes("edited", editions, repeat(ends))
-    assert try_up_to(500, "edited", TEXTS, lambda found, _: len(found["covered"]) == 31)
+    longest_answered("edited", 500, TEXTS, is_right=lambda found, _: len(found["covered"]) == 31)
 
 
 def missing_pages():
@@ -86,7 +69,7 @@ def missing_pages():
     add_volumes("torn", repeat("plain"), ([("original", str(c), 1)] for c in range(1, 101)))
     for i in range(100):
         lose_pages(key("torn", i), "2-50000")
-    assert try_up_to(100, "torn", [], is_complete_with(lambda length: length))
+    longest_answered("torn", 100, is_right=is_complete_with(lambda length: length))
 
 
 def shared_positions():
@@ -96,7 +79,7 @@ def shared_positions():
     add_map("shared", "other", runs)
     shares = ([("original", f"{c}:{v}-{v + 9}", 1) for c in range(1, 21)] for v in range(1, 5001, 10))
     add_volumes("shared", repeat("other"), shares)
-    assert try_up_to(999, "shared", [], is_complete_with(lambda _: 500))
+    longest_answered("shared", 999, is_right=is_complete_with(lambda _: 500))
 
 
 def long_answer():
@@ -105,13 +88,13 @@ def long_answer():
     add_map("broken", "plain", runs)
     add_map("broken", "other", even_runs(500, 20))
     add_volumes("broken", ["other"], [[(t, "1-500", 1) for t in ["original"] + TEXTS]])
-    assert try_up_to(500, "broken", TEXTS, lambda found, length: len(found["missing"]) == 31 * 20 * length)
+    longest_answered("broken", 500, TEXTS, is_right=lambda found, length: len(found["missing"]) == 31 * 20 * length)
 
     # Each of these volumes is needed for one text, and refers to every other verse of the original.
     add_map("referred", "plain", even_runs(500, 20))
     add_map("referred", "other", runs)
     add_volumes("referred", repeat("other"), ([(TEXTS[0], "1-500", 1)] * 24 + [(t, "1:1", 1)] for t in TEXTS[1:]))
-    assert try_up_to(500, "referred", TEXTS, lambda found, _: len(found["volumes"]) == 29)
+    longest_answered("referred", 500, TEXTS, is_right=lambda found, _: len(found["volumes"]) == 29)
 
 
 def many_ties():
@@ -122,13 +105,14 @@ def many_ties():
     notes = [[(TEXTS[28], str(c), 1), (TEXTS[29], str(c), 1)] for c in range(1, 501)]
     add_volumes("tied", repeat("other"), chapters + notes)
     first_keys = lambda found, length: all(int(it["key"][5:10]) // 500 != 1 for it in found["volumes"])
-    assert try_up_to(500, "tied", TEXTS, first_keys) >= 25
+    assert longest_answered("tied", 500, TEXTS, is_right=first_keys).length >= 25
 
     # Each of 4,000 parts of one verse is in four volumes, so there are too many swaps to try them all.
     add_map("twins", "plain", [{"verses": "1:1", "positions": "1-4000"}])
     add_map("twins", "other", [{"verses": "1:1-4000", "positions": "1-4000"}])
     add_volumes("twins", repeat("other"), ([("original", f"1:{i // 4 + 1}", 1)] for i in range(16_000)))
-    assert try_up_to(1, "twins", [], lambda found, _: [int(it["key"][6:11]) for it in found["volumes"]] == list(range(0, 16_000, 4)))
+    first_twins = lambda found, _: [int(it["key"][6:11]) for it in found["volumes"]] == list(range(0, 16_000, 4))
+    longest_answered("twins", 1, is_right=first_twins)
 
 
 on_server(

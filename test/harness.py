@@ -6,6 +6,7 @@ import subprocess
 import time
 import urllib.error
 import urllib.request
+from collections import namedtuple
 from contextlib import contextmanager
 
 URL = os.environ["URL"]
@@ -155,3 +156,26 @@ def ends_in_time_avoiding(label, path, found):
     other = ends_in_time(f"{label}, avoiding {len(keys)}", path + "".join(f"&avoid={key}" for key in keys))
     assert other["missing"] == found["missing"], label
     return [suggested["key"] for suggested in other["volumes"] if suggested["key"] in keys]
+
+
+Longest = namedtuple("Longest", "length found")
+
+
+def longest_answered(work, chapters, texts=(), languages=(), is_right=lambda found, length: True):
+    """Closes in on the most chapters of edition `plain` that a search is answered for, since that costs the most.
+
+    Some passage has to be answered, and `is_right` checks each answer on the way.
+    """
+    longest, refused, length = Longest(0, None), chapters + 1, chapters
+    while length > longest.length:
+        label, path = f"{work}, 1-{length}", search(work, "plain", f"1-{length}", texts, languages)
+        found = ends_in_time(label, path)
+        if found is None:
+            refused = length
+        else:
+            assert is_right(found, length), label
+            ends_in_time_avoiding(label, path, found)
+            longest = Longest(length, found)
+        length = (longest.length + refused) // 2
+    assert longest.found, work
+    return longest
