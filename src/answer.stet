@@ -8,9 +8,9 @@ import ./names { are_distinct }
 import ./numbering
 import ./passage { Passage }
 import ./plan { Plan, is_enough, is_essential, others, with_others }
-import ./text_cover
-import ./suggesting { Suggestion, are_references, lead_to, shown }
 import ./position_supply { have_one_map_per_edition }
+import ./suggesting { Suggestion, are_references, lead_to, shown }
+import ./text_cover
 import ./wishes { Wish, are_all_different, is_given, meets }
 
 // `passage`, `covered` and `missing` are in the teacher's own numbering.

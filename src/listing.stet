@@ -4,10 +4,10 @@ import ./lines { Covered, Missing, Outcome, times_listed }
 import ./numbering { Verse, has_ends_in }
 import ./passage { Passage }
 import ./plan { Plan, availability, is_enough }
-import ./wish_cover { WishCover }
 import ./reasons { Reason }
 import ./text_cover { gives }
-import ./wishes { Wish, are_all_different, differ, is_given, meets }
+import ./wish_cover { WishCover }
+import ./wishes { Wish, are_all_different, is_given, meets }
 
 // Each of the line's verses is given in its text, so the volumes that are taken cover it there. The
 // line names those that give some of it.

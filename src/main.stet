@@ -1,9 +1,43 @@
 // A library service that finds the volumes holding a passage and its commentaries, across editions
-// that number the text differently. NOTES.md lists the rules that must always hold.
+// that number the text differently. README.md explains its terms, and NOTES.md lists the rules that
+// must always hold.
 //
-// A search goes from citation.stet through numbering.stet, holdings.stet, text_cover.stet,
-// wish_cover.stet and plan.stet to answer.stet, none of which touches the database. search.stet
-// loads what they need, and window.stet proves that that's enough.
+// ## Cataloging
+// The routes are in catalogers.stet, catalog.stet, edition_maps.stet and volumes.stet. access.stet
+// says who may reach which rows, turns.stet has changes take turns, and database.stet has the
+// tables.
+//
+// ## A search
+// search.stet is the route. Only the second of its steps touches the database.
+// 1. question.stet reads the query, with citation.stet for the passage.
+// 2. loading.stet gets the passage from refusals.stet, and the volumes from search_rows.stet. It
+//    counts the search's size with allowance.stet. It loads only the chapters around the
+//    passage, and window.stet proves that those are enough.
+// 3. plan.stet begins with all of the available volumes, and puts back those that it can do
+//    without, starting with any that are avoided. choosing/ranking.stet gives it the order to try
+//    them in.
+// 4. answer.stet words the answer, with suggesting.stet for volumes and listing.stet for verses.
+//
+// ## What some volumes cover
+// Each of these layers is built on the one before it, and all of them are proved.
+// - A Numbering has an edition's verses of a work, each with its positions.
+// - A Holding says which of those verses can be read in one volume.
+// - A PositionSupply says which positions of one text the volumes of other editions supply.
+// - A TextCover adds the cited edition's volumes, and says which cited verses are covered in the
+//   text.
+// - A WishCover says which are covered for one wish, which is a named text or a language.
+// - A Plan has a WishCover for each wish, of just the volumes to suggest.
+//
+// The covers can only lose volumes. A Trial follows the same thing for all wishes at once, and can
+// gain volumes too. Like the rest of choosing/, it's only tested. A mistake there could give a
+// larger set or settle a tie wrongly, but couldn't lose a verse or leave a spare volume.
+//
+// As indexes, `i` is for a volume, `v` a cited verse, `w` a volume's own verse and `c` a candidate.
+//
+// ## Tests
+// A module's own tests are beside it. Those of the whole server are in scenes/, by subject, and
+// share scenes/helpers/. model.tests and library.tests are the plain models that answers are
+// compared with.
 
 import cores
 import error
@@ -20,8 +54,8 @@ import ./catalog
 import ./catalogers
 import ./citation { Span }
 import ./database
-import ./names { Slug }
 import ./edition_maps
+import ./names { Slug }
 import ./search
 import ./volumes
 

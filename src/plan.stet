@@ -1,10 +1,10 @@
 // Decides which volumes to suggest for a passage, and which text each of its verses is given in.
+import ./choosing/ranking
 import ./holdings { Volume }
 import ./passage { Passage }
-import ./wish_cover { WishCover }
-import ./choosing/ranking
-import ./text_cover
 import ./position_supply { have_one_map_per_edition }
+import ./text_cover
+import ./wish_cover { WishCover }
 import ./wishes { Wish, meets }
 
 pub data Plan {

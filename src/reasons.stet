@@ -5,8 +5,8 @@ import ./citation { Ref }
 import ./holdings { Holding, Volume }
 import ./numbering { Verse }
 import ./passage { Passage }
-import ./text_cover { TextCover }
 import ./position_supply { have_one_map_per_edition }
+import ./text_cover { TextCover }
 import ./wishes { Wish, meets }
 
 pub type Reason = not_mapped | unavailable | missing_pages | not_held

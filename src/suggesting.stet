@@ -7,9 +7,9 @@ import ./names { are_distinct }
 import ./numbering { Verse }
 import ./passage { Passage }
 import ./plan { Plan }
-import ./wish_cover { WishCover }
-import ./text_cover { TextCover, covers, gives }
 import ./position_supply { can_read, completes, have_one_map_per_edition }
+import ./text_cover { TextCover, gives }
+import ./wish_cover { WishCover }
 import ./wishes { Wish, is_given }
 
 pub data Suggestion is Json {

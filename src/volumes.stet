@@ -9,10 +9,10 @@ import server/verbs { Verbs }
 import ./access
 import ./catalog { Paging }
 import ./citation { Chapter, Citation, Ref, Span, VerseNumber, VerseRange }
+import ./edition_maps
 import ./holdings { Stretch }
 import ./names { Slug, Title }
 import ./numbering
-import ./edition_maps
 import ./turns { Turn }
 
 pub fn add_routes(edit router: http.Router<Text>) {

@@ -1,6 +1,6 @@
 // A search loads only a window on each volume. This says plainly what that has to have in it, and
-// proves that it's enough. The server never runs it: a test checks that search.stet's statements
-// load exactly this.
+// proves that it's enough. The server never runs it: a test checks that search_rows.stet's
+// statements load exactly this.
 import ./citation { Span }
 import ./holdings { Holding, Stretch }
 import ./numbering { Verse }

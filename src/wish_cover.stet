@@ -3,9 +3,9 @@
 import ./holdings { Volume }
 import ./numbering { Verse }
 import ./passage { Passage }
-import ./text_cover { TextCover, covers }
 import ./position_supply { have_one_map_per_edition }
 import ./tally { are_rising }
+import ./text_cover { TextCover, covers }
 import ./wishes { Wish, count_covered, is_given, meets }
 
 pub type WishCover {
